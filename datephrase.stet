@@ -1,0 +1,1 @@
+// Reads the date phrases of a museum catalog.
