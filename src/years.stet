@@ -1,0 +1,42 @@
+// The historians' calendar, in which 1 BC is followed by AD 1.
+
+// A year AD, or a year BC if it's negative: -44 is 44 BC.
+pub type Year = Int where it != 0, "there's no year zero"
+
+// This is far beyond the age of the universe. It only keeps arithmetic on years from overflowing.
+const horizon = 1_000_000_000_000
+
+pub type NamedYear = Year where -horizon <= it <= horizon
+pub type Distance = Int where -horizon <= it <= horizon
+
+// Every year from `first` to `last`, including both.
+pub data Years { first: NamedYear, last: NamedYear } where first <= last
+
+pub type Percent = Int where 0 <= it <= 100
+
+// Returns the year that comes `distance` years after `year`, or before it if that's negative.
+pub fn shift(year: NamedYear, distance: Distance) -> Year {
+  claim steps_between(year, result) == distance
+
+  moved = year + distance
+  if year < 0 <= moved { moved + 1 } else if moved <= 0 < year { moved - 1 } else { moved }
+}
+
+// How many times the year changes on the way from one year to another.
+pub spec fn steps_between(from: Int, to: Int) -> Int {
+  if from < 0 < to { to - from - 1 } else if to < 0 < from { to - from + 1 } else { to - from }
+}
+
+// Returns the years that lie from `from / whole` to `to / whole` of the way through these. A year
+// that's only partly inside is included, so the result is never empty.
+pub fn Years.portion(self, from: Percent, to: Percent, whole: Percent) -> Years {
+  require from < to <= whole
+  claim @first <= result.first and result.last <= @last
+  claim if from == 0 { result.first == @first }
+  claim if to == whole { result.last == @last }
+
+  count = @last - @first + if @first < 0 < @last { 0 } else { 1 }
+  skipped_at_start = count * from / whole
+  skipped_at_end = count * (whole - to) / whole
+  Years { first: shift(@first, skipped_at_start), last: shift(@last, -skipped_at_end) }
+}
