@@ -1,0 +1,78 @@
+// Cuts a phrase into runs of letters, runs of digits and single signs, and evens out their
+// spelling.
+
+import scan { Scanner }
+import unicode
+
+pub type Kind = letters | digits | sign
+
+// `key` is the spelling to look up. `start` and `end` are byte offsets in the phrase.
+pub data Piece { kind: Kind, key: Text, start: Size, end: Size }
+
+const digit = ascii_set_where(c => c is '0'..='9')
+
+pub fn split(phrase: Str) -> List<Piece> {
+  var scanner = scan.new(phrase), pieces = List<Piece>()
+  while scanner.peek() is some(first) {
+    start = scanner.offset()
+    if first is '0'..='9' {
+      (kind, key) = read_number(edit scanner)
+      pieces.push(Piece { kind, key, start, end: scanner.offset() })
+    } else if unicode.is_letter(first) {
+      key = spelling(scanner.eat_chars_while(is_in_word))
+      pieces.push(Piece { kind: :letters, key, start, end: scanner.offset() })
+    } else {
+      _ = scanner.next()
+      if is_blank(first) or (first == '.' and not ends_with_number(pieces, start)) { continue }
+      pieces.push(Piece { kind: :sign, key: sign_spelling(first), start, end: scanner.offset() })
+    }
+  }
+
+  pieces
+}
+
+// Reads "1850" or "10,000". Digits with dots among them, like the accession number 1985.12.3, are
+// kept together as a word, so that no part of them is taken for a year.
+fn read_number(edit scanner: Scanner) -> (Kind, Text) {
+  var digits: Text = scanner.eat_while(digit), kind = Kind.digits
+  if digits.size <= 3 {
+    while eat_digits_after(edit scanner, ",", size: 3) is some(group) { digits.add(group) }
+  }
+
+  while eat_digits_after(edit scanner, ".", size: none) is some(group) {
+    digits.add(".{group}")
+    kind = :letters
+  }
+
+  (kind, digits)
+}
+
+// Moves past the separator only if digits follow it, and just `size` of them if that's given.
+fn eat_digits_after(edit scanner: Scanner, separator: Str, size: Int?) -> Text? {
+  var ahead = copy scanner
+  if not ahead.eat(separator) { return none }
+  digits: Text = ahead.eat_while(digit)
+  if digits.is_empty() or (size is some(wanted) and digits.size != wanted) { return none }
+  scanner = ahead
+  digits
+}
+
+// A dot straight after a number ends a sentence. Any other is taken for an abbreviation's.
+fn ends_with_number(pieces: [Piece], offset: Size) -> Bool {
+  pieces.last() is some(last) and last.kind == :digits and last.end == offset
+}
+
+fn is_in_word(c: Char) -> Bool {
+  unicode.is_letter(c) or unicode.category(c) == :nonspacing_mark
+}
+
+fn is_blank(c: Char) -> Bool { c.is_space() or unicode.is_default_ignorable(c) }
+
+fn spelling(text: Str) -> Text {
+  if text.bytes.is_ascii() { text.lower_ascii() } else { unicode.name_key(unicode.nfkc(text)) }
+}
+
+fn sign_spelling(sign: Char) -> Text {
+  if sign == '−' or unicode.category(sign) == :dash_punctuation { return "-" }
+  if sign == '’' { "'" } else { spelling("{sign}") }
+}
