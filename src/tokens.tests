@@ -1,0 +1,20 @@
+fn words(phrase: Str) -> List<Word> { read(phrase, Vocabulary.english()).map(token => token.word) }
+
+fn number(value: Number, digits: Size) -> Word { :number(Numeral { value, digits }) }
+
+test "the longest expression wins, however it's dotted" {
+  expect words(each("44 B.C.E.", "44bce", "44 b. c.")) == [number(44, 2), :era(:bc)]
+}
+
+test "fillers are left out" {
+  expect words("[dating from the year 0850]") == [number(850, 4)]
+}
+
+test "a number in a code, or one too long for a date, is unknown" {
+  expect words(each("K1850", "1850er", "#1850", "1234567890", "1985.12.3"))
+    .all(it => it is :unknown)
+}
+
+test "a token knows where it was written" {
+  expect read("é A.D.", Vocabulary.english())[1] == Token { word: :era(:ad), start: 3, end: 6 }
+}
