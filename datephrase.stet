@@ -1,1 +1,39 @@
-// Reads the date phrases of a museum catalog.
+// Turns a museum catalog's date phrases into labeled ranges of years.
+
+import ./src/conventions { Conventions }
+import ./src/meaning
+import ./src/ranges { Range }
+import ./src/statements
+import ./src/tokens
+import ./src/unused { Unused }
+import ./src/vocabulary { Vocabulary }
+
+// What was found in a phrase.
+pub data Reading {
+  // The phrase's dates, in the order that it gives them.
+  ranges: List<Range>,
+  // If there are any unused words, have a person look: they may change what the phrase means.
+  unused: List<Unused>,
+  // The standard wording for the gallery. It's empty if nothing could be read.
+  label: Text,
+}
+
+// Reads phrases by one museum's conventions. Make it once, and use it for the whole catalog.
+pub type Reader { house: Conventions, vocabulary: Vocabulary }
+
+export fn Reader.new(conventions: Conventions) -> Reader {
+  Reader { house: conventions, vocabulary: Vocabulary.english() }
+}
+
+// Reads a phrase. Any text is accepted, and what makes no sense as a date comes back as unused.
+export fn Reader.read(self, phrase: Str) -> Reading {
+  all = tokens.read(phrase, @vocabulary)
+  var found = List<Range>(), used = Set<Size>()
+  for statement in statements.find(all) {
+    unit = meaning.unit_of(statement.draft, @house) else continue
+    found.push(ranges.range_of(unit, @house))
+    used.extend(statement.tokens)
+  }
+
+  Reading { label: ranges.label_of(found), ranges: found, unused: unused.gather(phrase, all, used) }
+}

@@ -42,3 +42,6 @@ fn forget_codes(edit tokens: List<Token>) {
 }
 
 pub fn touch(left: Token, right: Token) -> Bool { left.end == right.start }
+
+// The edges of a phrase count as full stops.
+pub fn word_at(tokens: [Token], at: Int) -> Word { tokens.get(at)?.word else :stop }

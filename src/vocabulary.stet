@@ -16,6 +16,8 @@ pub type Word =
   | filler  // It adds nothing to a date, as "the" doesn't.
   | unknown
 
+pub fn Word.is_punctuation(self) -> Bool { self is :comma | :stop | :open_bracket | :close_bracket }
+
 // An entry's key is the keys of its pieces, with a space between them.
 pub type Vocabulary { entries: Map<Text, Word> = Map(), beginnings: Set<Text> = Set() }
 

@@ -1,0 +1,27 @@
+// The ranges and the label that the caller gets.
+
+import ./conventions { Conventions }
+import ./dates { Unit }
+import ./wording
+import ./years { Year }
+
+// The years that one date allows.
+pub data Range {
+  // The first year, or none if the start is open. Years BC are negative, and there's no year zero.
+  earliest: Year?,
+  // The last year, or none if the end is open. It's never before `earliest`.
+  latest: Year?,
+  // This range's part of the label.
+  wording: Text,
+}
+
+pub fn range_of(unit: Unit, house: Conventions) -> Range {
+  years = unit.years()
+  Range {
+    earliest: years.first,
+    latest: years.last,
+    wording: wording.of_unit(unit, house.era_style),
+  }
+}
+
+pub fn label_of(ranges: [Range]) -> Text { ranges.map(range => range.wording).join("; ") }

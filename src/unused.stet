@@ -1,0 +1,31 @@
+// The words of a phrase that no range accounts for.
+
+import ./tokens { Token }
+
+// Some words that the reader couldn't use, exactly as they were written.
+pub data Unused {
+  text: Text,
+  // Where they begin in the phrase, in bytes.
+  offset: Size,
+}
+
+// Gathers the tokens that aren't `used`. Neighbors stay together, unless punctuation parts them.
+pub fn gather(phrase: Str, all: [Token], used: Set<Size>) -> List<Unused> {
+  var found = List<Unused>(), first: Token? = none
+  for at, token in all {
+    if not is_left_over(all, at, used) { continue }
+    start = (first else token).start
+    if is_left_over(all, at + 1, used) {
+      first = first else token
+    } else {
+      found.push(Unused { text: phrase[start..token.end], offset: start })
+      first = none
+    }
+  }
+
+  found
+}
+
+fn is_left_over(all: [Token], at: Size, used: Set<Size>) -> Bool {
+  not used.has(at) and not tokens.word_at(all, at).is_punctuation()
+}

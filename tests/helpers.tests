@@ -1,0 +1,28 @@
+import ../datephrase { Reader, Reading }
+import ../src/conventions { Conventions }
+import ../src/ranges { Range }
+
+// Reads a phrase, and returns "ranges | label", followed by " | unused words" if there are any.
+pub fn summary(phrase: Str, house: Conventions = Conventions {}) -> Text {
+  reader = Reader.new(house)
+  reading = reader.read(phrase)
+
+  // Every example also checks that its label says the same as its ranges.
+  expect reader.read(reading.label) == Reading { ..reading, unused: [] }
+
+  var text = "{reading.ranges.map(of_range).join(", ")} | {reading.label}"
+  if not reading.unused.is_empty() {
+    text.add(" | {reading.unused.map(it => it.text).join(" + ")}")
+  }
+
+  text
+}
+
+// Whether a phrase gives no date, and all of it comes back.
+pub fn is_refused(phrase: Str) -> Bool { summary(phrase) == " |  | {phrase}" }
+
+fn of_range(range: Range) -> Text { "{of_end(range.earliest)}..{of_end(range.latest)}" }
+
+fn of_end(end: Int?) -> Text {
+  if end is some(year) { "{year}" } else { "" }
+}

@@ -1,0 +1,32 @@
+import ../datephrase { Reader }
+import ../src/conventions { Conventions }
+import ../src/unused { Unused }
+import ./helpers { is_refused, summary }
+
+test summary {
+  "1850"          => "1850..1850 | 1850"
+  "dated [1850]." => "1850..1850 | 1850"
+  "850"           => "850..850 | AD 850"
+  "79 A.D."       => "79..79 | AD 79"
+  "AD 1"          => "1..1 | AD 1"
+  "1 BCE"         => "-1..-1 | 1 BC"
+  "40,000 B.C."   => "-40000..-40000 | 40,000 BC"
+  "1750; 1850"    => "1750..1750, 1850..1850 | 1750; 1850"
+  ""              => " | "
+}
+
+test "a number that can't be a year is refused" {
+  expect is_refused(each("0", "AD 0", "0 BC", "12", "2101", "1985.12.3", "K1850", "99999999999 BC"))
+}
+
+test "the house chooses how eras are written, and the latest year" {
+  house = Conventions { era_style: :bce_ce, latest_year: 2027 }
+  expect summary("44 BC; AD 79", house) == "-44..-44, 79..79 | 44 BCE; 79 CE"
+  expect summary("2027; 2028", house) == "2027..2027 | 2027 | 2028"
+}
+
+test "unused words come back as they were written" {
+  reading = Reader.new(Conventions {}).read("Sèvres, 1760 (Oil  on Canvas)")
+  expect reading.unused
+    == [Unused { text: "Sèvres", offset: 0 }, Unused { text: "Oil  on Canvas", offset: 15 }]
+}
