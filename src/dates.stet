@@ -1,5 +1,6 @@
 // What a date says, apart from how it was spelled, and the years that it allows.
 
+import ./conventions { CenturyStart }
 import ./years { Years }
 
 pub type Era = bc | ad
@@ -8,12 +9,30 @@ pub type Era = bc | ad
 pub type Number = Int where 0 <= it <= 999_999_999
 pub type Count = Int where 1 <= it <= 999_999_999
 
-// A stretch of time that has a name.
-pub type Unit = year(Count, Era)
+// `hundred` is "the 1800s" when that means a hundred years.
+pub type Scale = year | decade | hundred | century | millennium
 
-pub fn Unit.years(self) -> Years {
+// A stretch of time that has a name. Its number is the one that's written, such as 1850 for the
+// 1850s and 18 for the 18th century.
+pub type Unit = numbered(Scale, Count, Era)
+
+pub fn Unit.years(self, start: CenturyStart) -> Years {
   match self {
-    :year(number, era) => counted(number, number, era)
+    :numbered(:year, number, era) => counted(number, number, era)
+    :numbered(:decade, number, era) => counted(number, number + 9, era)
+    :numbered(:hundred, number, era) => counted(number, number + 99, era)
+    :numbered(:century, number, era) => nth(number, 100, era, start)
+    :numbered(:millennium, number, era) => nth(number, 1000, era, start)
+  }
+}
+
+fn nth(number: Count, length: Int, era: Era, start: CenturyStart) -> Years {
+  require length == 100 or length == 1000
+
+  match start {
+    // With no year zero to begin on, the first one is a year short.
+    :year_00 => counted(max((number - 1) * length, 1), number * length - 1, era)
+    :year_01 => counted((number - 1) * length + 1, number * length, era)
   }
 }
 

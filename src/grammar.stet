@@ -1,11 +1,11 @@
 // Reads the tokens of a date as they're written. The module `meaning` decides what they stand for.
 
-import ./dates { Era }
+import ./dates { Count, Era, Scale }
 import ./tokens { Token }
 import ./vocabulary { Numeral, Word }
 
 // The main word of a draft.
-pub type Core = number(Numeral)
+pub type Core = number(Numeral) | decade(Numeral) | ordinal(Count, Scale?)
 
 // One point in time, as it's written.
 pub data Draft { core: Core, era: Era? }
@@ -23,9 +23,34 @@ fn Cursor.peek(self, ahead: Int = 0) -> Word { tokens.word_at(@tokens, @at + ahe
 
 fn Cursor.draft(edit self) -> Draft? {
   era_before = @era()
-  :number(numeral) = @peek() else return none
+  core = try @core()
+  Draft { core, era: era_before else @era() }
+}
+
+fn Cursor.core(edit self) -> Core? {
+  word = @peek()
   @at += 1
-  Draft { core: :number(numeral), era: era_before else @era() }
+  match word {
+    :number(numeral) => {
+      if Count.of(numeral.value) is some(count) and @scale() is some(scale) {
+        return :ordinal(count, scale)  // "18 century"
+      }
+
+      :number(numeral)
+    }
+    :decade(numeral) => :decade(numeral)
+    :ordinal(count) => :ordinal(count, @scale())
+    :short_century(count) => :ordinal(count, @scale() else :century)
+    else => none
+  }
+}
+
+// Reads the word after the number in "18th century" or "18th-century".
+fn Cursor.scale(edit self) -> Scale? {
+  dashes = if @peek() is :dash { 1 } else { 0 }
+  :scale(scale) = @peek(dashes) else return none
+  @at += dashes + 1
+  scale
 }
 
 fn Cursor.era(edit self) -> Era? {

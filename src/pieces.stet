@@ -31,6 +31,8 @@ pub fn split(phrase: Str) -> List<Piece> {
   pieces
 }
 
+pub fn touch(left: Piece, right: Piece) -> Bool { left.end == right.start }
+
 // Reads "1850" or "10,000". Digits with dots among them, like the accession number 1985.12.3, are
 // kept together as a word, so that no part of them is taken for a year.
 fn read_number(edit scanner: Scanner) -> (Kind, Text) {

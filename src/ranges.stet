@@ -16,7 +16,7 @@ pub data Range {
 }
 
 pub fn range_of(unit: Unit, house: Conventions) -> Range {
-  years = unit.years()
+  years = unit.years(house.century_start)
   Range {
     earliest: years.first,
     latest: years.last,

@@ -1,6 +1,6 @@
 // Gives each word of a phrase its meaning.
 
-import ./dates { Number }
+import ./dates { Count, Number }
 import ./pieces { Piece }
 import ./vocabulary { Numeral, Vocabulary, Word }
 
@@ -12,29 +12,70 @@ pub fn read(phrase: Str, vocabulary: Vocabulary) -> List<Token> {
   all = pieces.split(phrase)
   var tokens = List<Token>(), at = 0
   while at < all.size {
-    (word, last) = vocabulary.longest_match(all, at) else read_number(all, at) else (:unknown, at)
+    (word, last) = read_short_century(phrase, all, at)
+      else vocabulary.longest_match(all, at)
+      else read_number(all, at)
+      else (:unknown, at)
     token = Token { word, start: all[at].start, end: all[last].end }
     if word is not :filler { tokens.push(token) }
     at = last + 1
   }
 
   forget_codes(edit tokens)
+  expand_letter_c(edit tokens)
   tokens
 }
 
-// Returns the number at `at`, and the position of its last piece.
+// Returns the number, ordinal or decade at `at`, and the position of its last piece.
 fn read_number(all: [Piece], at: Size) -> (Word, Size)? {
   piece = try all.get(at)
   if piece.kind != :digits { return none }
   value = try Number.of(try piece.key.to_int())
-  (:number(Numeral { value, digits: piece.key.size }), at)
+  numeral = Numeral { value, digits: piece.key.size }
+  match suffix(all, at) {
+    "st" | "nd" | "rd" | "th" => (:ordinal(try Count.of(value)), at + 1)
+    "stc" | "ndc" | "rdc" | "thc" => (:short_century(try Count.of(value)), at + 1)
+    "s" => (:decade(numeral), at + 1)
+    "'" if suffix(all, at + 1) == "s" => (:decade(numeral), at + 2)
+    else => (:number(numeral), at)
+  }
+}
+
+// Returns the key of the piece that's joined to the end of this one, or "" if there's none.
+fn suffix(all: [Piece], at: Size) -> Str {
+  if all.get(at + 1) is some(next) and pieces.touch(all[at], next) { next.key } else { "" }
+}
+
+// Reads "C18" or "C18th". With a small c, a dot or a larger number, it's "circa".
+fn read_short_century(phrase: Str, all: [Piece], at: Size) -> (Word, Size)? {
+  piece = try all.get(at)
+  if phrase[piece.start..piece.end] != "C" or suffix(all, at).is_empty() { return none }
+  (word, last) = try read_number(all, at + 1)
+  number = match word {
+    :number(numeral) => try Count.of(numeral.value)
+    :ordinal(count) => count
+    else => return none
+  }
+
+  if number <= 21 { (:short_century(number), last) } else { none }
+}
+
+// It's "century" in "18th c.", but not in "Louis XV c. 1750".
+fn expand_letter_c(edit tokens: List<Token>) {
+  for at in 0..tokens.size {
+    if tokens[at].word is not :letter_c { continue }
+    before = word_at(tokens, if word_at(tokens, at - 1) is :dash { at - 2 } else { at - 1 })
+    if before is :ordinal(_) and word_at(tokens, at + 1) is not :number(_) | :decade(_) {
+      tokens[at].word = :scale(:century)
+    }
+  }
 }
 
 // A number that's joined to an unknown word is part of a code, such as "K1850" or "#1850".
 fn forget_codes(edit tokens: List<Token>) {
   for at in 0..tokens.size {
     token = tokens[at]
-    if token.word is not :number(_) { continue }
+    if token.word is not :number(_) | :decade(_) { continue }
     follows = tokens.get(at - 1) is some(other) and other.word is :unknown and touch(other, token)
     leads = tokens.get(at + 1) is some(other) and other.word is :unknown and touch(token, other)
     if follows or leads { tokens[at].word = :unknown }

@@ -1,6 +1,6 @@
 // The words and short expressions that the reader knows, and what each one means.
 
-import ./dates { Era, Number }
+import ./dates { Count, Era, Number, Scale }
 import ./pieces { Piece }
 
 // The count of digits tells "1800-05" from "1800-5".
@@ -8,7 +8,13 @@ pub data Numeral { value: Number, digits: Size }
 
 pub type Word =
   | number(Numeral)
+  | decade(Numeral)       // 1850s
+  | ordinal(Count)        // 18th
+  | short_century(Count)  // C18 or 18thC
+  | scale(Scale)
+  | letter_c  // It stands for "century" or "circa", depending on its neighbors.
   | era(Era)
+  | dash
   | comma
   | stop
   | open_bracket
@@ -23,6 +29,11 @@ pub type Vocabulary { entries: Map<Text, Word> = Map(), beginnings: Set<Text> = 
 
 pub fn Vocabulary.english() -> Vocabulary {
   var known = Vocabulary {}
+  known.add_ordinals()
+  known.add_all(:scale(:century), "century|centuries|cent.|cents.|cen.|cty")
+  known.add_all(:scale(:millennium), "millennium|millennia|millenium|mill.")
+  known.add_all(:letter_c, "c.")
+  known.add_all(:dash, "-|--")
   known.add_all(:era(:bc), "B.C.|BC|B.C.E.|BCE")
   known.add_all(:era(:ad), "A.D.|AD|C.E.|CE")
   known.add_all(:comma, ",|:")
@@ -36,13 +47,37 @@ pub fn Vocabulary.english() -> Vocabulary {
   known
 }
 
+const ones = "first second third fourth fifth sixth seventh eighth ninth"
+
+const teens = "tenth eleventh twelfth thirteenth fourteenth fifteenth sixteenth seventeenth"
+  + " eighteenth nineteenth"
+
+const tens = "twent thirt fort fift sixt sevent eight ninet"
+const roman = "I II III IV V VI VII VIII IX X XI XII XIII XIV XV XVI XVII XVIII XIX XX XXI"
+
+fn Vocabulary.add_ordinals(edit self) {
+  for at, name in ones.words().list() { @add_ordinal(1 + at, name) }
+  for at, name in teens.words().list() { @add_ordinal(10 + at, name) }
+  for at, name in roman.words().list() { @add_ordinal(1 + at, "{name}|{name}th") }
+  for ten, stem in tens.words().list() {
+    @add_ordinal(20 + 10 * ten, "{stem}ieth")
+    for at, name in ones.words().list() { @add_ordinal(21 + 10 * ten + at, "{stem}y-{name}") }
+  }
+}
+
+fn Vocabulary.add_ordinal(edit self, number: Count, spellings: Str) {
+  @add_all(:ordinal(number), spellings)
+}
+
 fn Vocabulary.add_all(edit self, word: Word, spellings: Str) {
   for spelling in spellings.split('|') { @add(word, spelling) }
 }
 
 fn Vocabulary.add(edit self, word: Word, spelling: Str) {
   var key = ""
-  for piece in pieces.split(spelling) {
+  all = pieces.split(spelling)
+  for at, piece in all {
+    if is_hyphen(all, at) { continue }
     if not key.is_empty() {
       @beginnings.add(key)
       key.add(" ")
@@ -58,11 +93,26 @@ fn Vocabulary.add(edit self, word: Word, spelling: Str) {
 pub fn Vocabulary.longest_match(self, all: [Piece], start: Size) -> (Word, Size)? {
   var key = "", longest: (Word, Size)? = none
   for at in start..all.size {
-    if at > start { key.add(" ") }
+    if at > start {
+      if is_hyphen(all, at) { continue }
+      key.add(" ")
+    }
+
     key.add(all[at].key)
     if @entries.get(key) is some(word) { longest = (word, at) }
     if not @beginnings.has(key) { break }
   }
 
   longest
+}
+
+// Inside an entry, a hyphen between two words is as good as a space.
+fn is_hyphen(all: [Piece], at: Size) -> Bool {
+  before = all.get(at - 1) else return false
+  after = all.get(at + 1) else return false
+  all[at].key == "-"
+    and before.kind == :letters
+    and after.kind == :letters
+    and pieces.touch(before, all[at])
+    and pieces.touch(all[at], after)
 }

@@ -1,0 +1,54 @@
+import ../src/conventions { Conventions }
+import ./helpers { is_refused, summary }
+
+test summary {
+  "1850s"                   => "1850..1859 | 1850s"
+  "the 1850’s"              => "1850..1859 | 1850s"
+  "440s BC"                 => "-449..-440 | 440s BC"
+  "AD 60s"                  => "60..69 | 60s AD"
+  "1800s"                   => "1800..1899 | 1800s"
+  "2000s"                   => "2000..2009 | 2000s"
+  "1st century"             => "1..99 | 1st century"
+  "1st c. B.C."             => "-99..-1 | 1st century BC"
+  "5th century BCE"         => "-499..-400 | 5th century BC"
+  "11th century"            => "1000..1099 | 11th century"
+  "twenty-first century"    => "2000..2099 | 21st century"
+  "Twenty third century BC" => "-2299..-2200 | 23rd century BC"
+  "3rd millennium BC"       => "-2999..-2000 | 3rd millennium BC"
+  "George III, 1780"        => "1780..1780 | 1780 | George III"
+}
+
+test "a century has many spellings" {
+  phrase = each(
+    "18th century",
+    "eighteenth century",
+    "18th-century",
+    "18TH CENT.",
+    "18th c.",
+    "18thC",
+    "18th-c.",
+    "C18",
+    "C18th",
+    "XVIII century",
+    "XVIIIth century",
+    "18 century",
+  )
+  expect summary(phrase) == "1700..1799 | 18th century"
+}
+
+test "the house says when a century begins" {
+  house = Conventions { century_start: :year_01 }
+  expect summary("18th century", house) == "1701..1800 | 18th century"
+  expect summary("1st century", house) == "1..100 | 1st century"
+  expect summary("5th century BC", house) == "-500..-401 | 5th century BC"
+  expect summary("1st millennium BC", house) == "-1000..-1 | 1st millennium BC"
+  expect summary("1700s", house) == "1700..1799 | 1700s"
+}
+
+test "the house says what the 1800s are" {
+  expect summary("1800s", Conventions { hundreds: :decade }) == "1800..1809 | 1800s"
+}
+
+test "what names no decade or century is refused" {
+  expect is_refused(each("18th", "century", "0th century", "25th century", "1855s", "60s", "0s BC"))
+}
