@@ -1,6 +1,6 @@
 // What a date says, apart from how it was spelled, and the years that it allows.
 
-import ./conventions { CenturyStart }
+import ./conventions { CenturyStart, Conventions, Share }
 import ./years { Years }
 
 pub type Era = bc | ad
@@ -43,5 +43,46 @@ fn counted(low: Int, high: Int, era: Era) -> Years {
   match era {
     :ad => Years { first: low, last: high }
     :bc => Years { first: -high, last: -low }
+  }
+}
+
+pub type Stage = early | mid | late | beginning | end
+
+pub table Slice | per_unit: Int {
+  half          | 2
+  third         | 3
+  quarter       | 4
+}
+
+// The third quarter, say.
+pub data Fraction { position: Int, slice: Slice } where 1 <= position <= slice.per_unit
+
+pub type Day = Int where 1 <= it <= 31
+
+// Which part of a unit is meant. A month or a season is only kept for the label.
+pub type Part = whole | stage(Stage) | fraction(Fraction) | month(Text, Day?)
+
+// A unit or a part of one, such as "late 18th century".
+pub data Point { unit: Unit, part: Part }
+
+pub fn Point.years(self, house: Conventions) -> Years {
+  whole = @unit.years(house.century_start)
+  match @part {
+    :whole | :month(_, _) => whole
+    :stage(stage) => {
+      share = share_of(stage, house)
+      whole.portion(share.from, share.to, 100)
+    }
+    :fraction(Fraction { position, slice }) => whole.portion(position - 1, position, slice.per_unit)
+  }
+}
+
+fn share_of(stage: Stage, house: Conventions) -> Share {
+  match stage {
+    :early => house.early
+    :mid => house.mid
+    :late => house.late
+    :beginning => house.beginning
+    :end => house.end
   }
 }

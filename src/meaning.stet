@@ -1,13 +1,19 @@
 // Works out the date that a draft stands for, or refuses it.
 
 import ./conventions { Conventions }
-import ./dates { Count, Era, Scale, Unit }
+import ./dates { Count, Era, Point, Scale, Unit }
 import ./grammar { Draft }
 
 // Without an era, a smaller number is more likely a day or a count than a year.
 const smallest_bare_year = 100
 
-pub fn unit_of(draft: Draft, house: Conventions) -> Unit? {
+pub fn point_of(draft: Draft, house: Conventions) -> Point? {
+  unit = try unit_of(draft, house)
+  if draft.part is :month(_, _) and unit is not :numbered(:year, _, _) { return none }
+  Point { unit, part: draft.part }
+}
+
+fn unit_of(draft: Draft, house: Conventions) -> Unit? {
   era = draft.era else :ad
   unit: Unit = match draft.core {
     :number(numeral) | :decade(numeral)

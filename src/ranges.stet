@@ -1,7 +1,7 @@
 // The ranges and the label that the caller gets.
 
 import ./conventions { Conventions }
-import ./dates { Unit }
+import ./dates { Point }
 import ./wording
 import ./years { Year }
 
@@ -15,12 +15,12 @@ pub data Range {
   wording: Text,
 }
 
-pub fn range_of(unit: Unit, house: Conventions) -> Range {
-  years = unit.years(house.century_start)
+pub fn range_of(point: Point, house: Conventions) -> Range {
+  years = point.years(house)
   Range {
     earliest: years.first,
     latest: years.last,
-    wording: wording.of_unit(unit, house.era_style),
+    wording: wording.of_point(point, house.era_style),
   }
 }
 

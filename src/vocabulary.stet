@@ -1,6 +1,6 @@
 // The words and short expressions that the reader knows, and what each one means.
 
-import ./dates { Count, Era, Number, Scale }
+import ./dates { Count, Era, Number, Scale, Slice, Stage }
 import ./pieces { Piece }
 
 // The count of digits tells "1800-05" from "1800-5".
@@ -14,6 +14,10 @@ pub type Word =
   | scale(Scale)
   | letter_c  // It stands for "century" or "circa", depending on its neighbors.
   | era(Era)
+  | stage(Stage)
+  | slice(Slice)  // "Third" is an ordinal, and the grammar tells when it's a slice.
+  | last
+  | month(Text)  // Seasons count as months.
   | dash
   | comma
   | stop
@@ -33,6 +37,15 @@ pub fn Vocabulary.english() -> Vocabulary {
   known.add_all(:scale(:century), "century|centuries|cent.|cents.|cen.|cty")
   known.add_all(:scale(:millennium), "millennium|millennia|millenium|mill.")
   known.add_all(:letter_c, "c.")
+  known.add_all(:stage(:early), "early")
+  known.add_all(:stage(:mid), "mid|middle")
+  known.add_all(:stage(:late), "late")
+  known.add_all(:stage(:beginning), "beginning|beg.|start")
+  known.add_all(:stage(:end), "end|close")
+  known.add_all(:slice(:half), "half")
+  known.add_all(:slice(:quarter), "quarter|qtr.")
+  known.add_all(:last, "last|latter|final")
+  for names in months.words() { known.add_all(:month(names.cut('|').0), names) }
   known.add_all(:dash, "-|--")
   known.add_all(:era(:bc), "B.C.|BC|B.C.E.|BCE")
   known.add_all(:era(:ad), "A.D.|AD|C.E.|CE")
@@ -46,6 +59,11 @@ pub fn Vocabulary.english() -> Vocabulary {
   known.entries["."] = :stop  // On its own, a dot isn't a piece.
   known
 }
+
+const months = """
+  January|Jan February|Feb March|Mar April|Apr May June|Jun July|Jul August|Aug September|Sep|Sept
+  October|Oct November|Nov December|Dec spring summer autumn|fall winter
+  """
 
 const ones = "first second third fourth fifth sixth seventh eighth ninth"
 

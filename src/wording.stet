@@ -1,9 +1,34 @@
 // The standard wording of a date.
 
 import ./conventions { EraStyle }
-import ./dates { Era, Unit }
+import ./dates { Era, Part, Point, Unit }
 
-pub fn of_unit(unit: Unit, style: EraStyle) -> Text {
+pub fn of_point(point: Point, style: EraStyle) -> Text {
+  article = if point.unit is :numbered(:year, _, _) { "" } else { "the " }
+  of_part(point.part, article) + of_unit(point.unit, style)
+}
+
+// Returns the words that go before the unit.
+fn of_part(part: Part, article: Str) -> Text {
+  match part {
+    :whole => ""
+    :stage(:mid) => "mid-"
+    :stage(stage) if stage is :early | :late => "{stage.name} "
+    :stage(stage) => "{stage.name} of {article}"
+    :fraction(fraction) => "{of_position(fraction.position)} {fraction.slice.name} of {article}"
+    :month(name, some(day)) => "{day} {name} "
+    :month(name, none) => "{name} "
+  }
+}
+
+table of_position(position: Int) -> Str {
+  1    => "first"
+  2    => "second"
+  3    => "third"
+  else => "last"
+}
+
+fn of_unit(unit: Unit, style: EraStyle) -> Text {
   match unit {
     :numbered(:year, number, era) => of_year(number, era, style)
     :numbered(:decade | :hundred, number, era) => {
