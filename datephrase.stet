@@ -30,8 +30,8 @@ export fn Reader.read(self, phrase: Str) -> Reading {
   all = tokens.read(phrase, @vocabulary)
   var found = List<Range>(), used = Set<Size>()
   for statement in statements.find(all) {
-    point = meaning.point_of(statement.draft, @house) else continue
-    found.push(ranges.range_of(point, @house))
+    extent = meaning.extent_of(statement.drafts, @house) else continue
+    found.push(ranges.range_of(extent, @house) else continue)
     used.extend(statement.tokens)
   }
 

@@ -77,6 +77,22 @@ pub fn Point.years(self, house: Conventions) -> Years {
   }
 }
 
+// One point, or a span from one to another.
+pub data Extent { start: Point, end: Point? = none }
+
+pub fn Extent.last_point(self) -> Point { @end else @start }
+
+// Returns none if it runs backward. Swapping the ends would be a guess at which was mistyped.
+pub fn Extent.years(self, house: Conventions) -> Years? {
+  first = @start.years(house).first
+  last = @last_point().years(house).last
+  if first <= last { Years { first, last } } else { none }
+}
+
+pub fn Extent.has_bc(self) -> Bool {
+  @start.unit is :numbered(_, _, :bc) or @last_point().unit is :numbered(_, _, :bc)
+}
+
 fn share_of(stage: Stage, house: Conventions) -> Share {
   match stage {
     :early => house.early

@@ -4,35 +4,82 @@ import ./dates { Count, Day, Era, Fraction, Part, Scale, Slice }
 import ./tokens { Token }
 import ./vocabulary { Numeral, Word }
 
-// The main word of a draft.
-pub type Core = number(Numeral) | decade(Numeral) | ordinal(Count, Scale?)
+// The main word of a draft. It's missing from the first draft of "early to mid 1850s".
+pub type Core = number(Numeral) | decade(Numeral) | ordinal(Count, Scale?) | missing
+
+// How a draft is tied to the one before it.
+pub type Joint = first | to
 
 // One point in time, as it's written.
-pub data Draft { part: Part, core: Core, era: Era? }
+pub data Draft { joint: Joint, opener: Opener?, part: Part, core: Core, era: Era? }
 
-// Reads the date that begins at `start`, and returns it with the position of the token after it.
-pub fn read_date(all: [Token], start: Size) -> (Draft, Size)? {
+pub type Opener = between | from
+
+// Reads the joined drafts that begin at `start`, and returns them with the position after them.
+// It takes all that are joined, sensible or not, so that half of a bad span is never read alone.
+pub fn read_drafts(all: [Token], start: Size) -> (List<Draft>, Size)? {
   var cursor = Cursor { tokens: all, at: start }
-  draft = try cursor.draft()
-  (draft, cursor.at)
+  var drafts: List<Draft> = [try cursor.draft(:first)]
+  while drafts.last() is some(previous) {
+    var ahead = copy cursor
+    joint = ahead.joint(previous) else break
+    drafts.push(ahead.draft(joint) else break)
+    cursor = ahead
+  }
+
+  (drafts, cursor.at)
 }
 
 type Cursor { tokens: [Token], at: Size }
 
 fn Cursor.peek(self, ahead: Int = 0) -> Word { tokens.word_at(@tokens, @at + ahead) }
 
-fn Cursor.draft(edit self) -> Draft? {
+fn Cursor.eat(edit self, word: Word) -> Bool {
+  if @peek() != word { return false }
+  @at += 1
+  true
+}
+
+fn Cursor.joint(edit self, previous: Draft) -> Joint? {
+  has_dash = @eat(:dash)
+  joint: Joint = match @peek() {
+    :to => :to
+    :also if previous.opener == :between => :to
+    else => return if has_dash { :to } else { none }
+  }
+
+  @at += 1
+  _ = @eat(:dash)  // "mid-to-late"
+  joint
+}
+
+fn Cursor.draft(edit self, joint: Joint) -> Draft? {
+  opener = @opener()
   part = @part()
-  if part is not :whole and @peek() is :dash { @at += 1 }  // "mid-18th century"
+  if part is :stage(_) and @peek() is :dash and is_core(@peek(1)) { @at += 1 }  // "mid-1850s"
   era_before = @era()
-  core = try @core()
-  Draft { part, core, era: era_before else @era() }
+  core = @core()
+  if core is :missing and (part is :whole or era_before is not none) { return none }
+  Draft { joint, opener, part, core, era: era_before else @era() }
+}
+
+fn Cursor.opener(edit self) -> Opener? {
+  opener: Opener = match @peek() {
+    :between => :between
+    :from => :from
+    else => return none
+  }
+
+  @at += 1
+  opener
 }
 
 fn Cursor.part(edit self) -> Part {
   if @peek() is :stage(stage) {
     @at += 1
-    return :stage(stage)
+    :month(name) = @peek() else return :stage(stage)
+    @at += 1
+    return :month("{stage.name} {name}", none)
   }
 
   if @fraction() is some(fraction) { :fraction(fraction) } else { @month() else :whole }
@@ -82,8 +129,13 @@ fn day_of(word: Word) -> Day? {
   }
 }
 
-fn Cursor.core(edit self) -> Core? {
+fn is_core(word: Word) -> Bool {
+  word is :number(_) | :decade(_) | :ordinal(_) | :short_century(_)
+}
+
+fn Cursor.core(edit self) -> Core {
   word = @peek()
+  if not is_core(word) { return :missing }
   @at += 1
   match word {
     :number(numeral) => {
@@ -96,7 +148,7 @@ fn Cursor.core(edit self) -> Core? {
     :decade(numeral) => :decade(numeral)
     :ordinal(count) => :ordinal(count, @scale())
     :short_century(count) => :ordinal(count, @scale() else :century)
-    else => none
+    else => never
   }
 }
 

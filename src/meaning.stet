@@ -1,39 +1,56 @@
-// Works out the date that a draft stands for, or refuses it.
+// Works out the date that some drafts stand for, or refuses them.
 
-import ./conventions { Conventions }
-import ./dates { Count, Era, Point, Scale, Unit }
+import ./conventions { Conventions, Hundreds }
+import ./dates { Count, Era, Extent, Point, Scale, Unit }
 import ./grammar { Draft }
+import ./shorthand
 
 // Without an era, a smaller number is more likely a day or a count than a year.
 const smallest_bare_year = 100
 
-pub fn point_of(draft: Draft, house: Conventions) -> Point? {
-  unit = try unit_of(draft, house)
+pub fn extent_of(written: [Draft], house: Conventions) -> Extent? {
+  match try shorthand.expand(written) {
+    [only] if only.opener is none => Extent { start: try point_of(only, house.hundreds, house) }
+    [start, end] if end.opener is none => {
+      // In "1890s-1900s" both are decades, whatever the house means by "1900s" alone.
+      has_decade = [start, end].any(it => it.core is :decade(numeral) and numeral.value % 100 != 0)
+      hundreds: Hundreds = if has_decade { :decade } else { house.hundreds }
+      Extent {
+        start: try point_of(start, hundreds, house),
+        end: try point_of(end, hundreds, house),
+      }
+    }
+    else => none
+  }
+}
+
+fn point_of(draft: Draft, hundreds: Hundreds, house: Conventions) -> Point? {
+  unit = try unit_of(draft, hundreds)
+  if unit.years(house.century_start).first > house.latest_year { return none }
   if draft.part is :month(_, _) and unit is not :numbered(:year, _, _) { return none }
   Point { unit, part: draft.part }
 }
 
-fn unit_of(draft: Draft, house: Conventions) -> Unit? {
+fn unit_of(draft: Draft, hundreds: Hundreds) -> Unit? {
   era = draft.era else :ad
-  unit: Unit = match draft.core {
+  match draft.core {
     :number(numeral) | :decade(numeral)
         if draft.era is none and numeral.value < smallest_bare_year => {
       return none
     }
     :number(numeral) => :numbered(:year, try Count.of(numeral.value), era)
     :decade(numeral) => {
-      :numbered(try scale_of_plural(numeral.value, era, house), try Count.of(numeral.value), era)
+      :numbered(try scale_of_plural(numeral.value, era, hundreds), try Count.of(numeral.value), era)
     }
     :ordinal(count, scale) => :numbered(try scale, count, era)
+    :missing => none
   }
-
-  if unit.years(house.century_start).first > house.latest_year { none } else { unit }
 }
 
 // Whether a word like "1850s" or "1800s" means ten years or a hundred. Nobody means a hundred by
 // "the 2000s".
-fn scale_of_plural(number: Int, era: Era, house: Conventions) -> Scale? {
+fn scale_of_plural(number: Int, era: Era, hundreds: Hundreds) -> Scale? {
   if number % 10 != 0 { return none }
-  is_hundred = number % 100 == 0 and house.hundreds == :century and (era == :bc or number < 2000)
+  is_hundred = number % 100 == 0 and hundreds == :century and (era == :bc or number < 2000)
   if is_hundred { :hundred } else { :decade }
 }

@@ -1,8 +1,8 @@
 // The ranges and the label that the caller gets.
 
 import ./conventions { Conventions }
-import ./dates { Point }
-import ./wording
+import ./dates { Extent }
+import ./wording { Style }
 import ./years { Year }
 
 // The years that one date allows.
@@ -15,13 +15,10 @@ pub data Range {
   wording: Text,
 }
 
-pub fn range_of(point: Point, house: Conventions) -> Range {
-  years = point.years(house)
-  Range {
-    earliest: years.first,
-    latest: years.last,
-    wording: wording.of_point(point, house.era_style),
-  }
+pub fn range_of(extent: Extent, house: Conventions) -> Range? {
+  years = try extent.years(house)
+  style = Style { eras: house.era_style, is_beside_bc: extent.has_bc() }
+  Range { earliest: years.first, latest: years.last, wording: wording.of_extent(extent, style) }
 }
 
 pub fn label_of(ranges: [Range]) -> Text { ranges.map(range => range.wording).join("; ") }

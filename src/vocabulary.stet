@@ -19,6 +19,10 @@ pub type Word =
   | last
   | month(Text)  // Seasons count as months.
   | dash
+  | to
+  | between
+  | from
+  | also  // "and"
   | comma
   | stop
   | open_bracket
@@ -47,6 +51,10 @@ pub fn Vocabulary.english() -> Vocabulary {
   known.add_all(:last, "last|latter|final")
   for names in months.words() { known.add_all(:month(names.cut('|').0), names) }
   known.add_all(:dash, "-|--")
+  known.add_all(:to, "to|through|thru|into")
+  known.add_all(:between, "between|betw.|btw.")
+  known.add_all(:from, "from")
+  known.add_all(:also, "and|&")
   known.add_all(:era(:bc), "B.C.|BC|B.C.E.|BCE")
   known.add_all(:era(:ad), "A.D.|AD|C.E.|CE")
   known.add_all(:comma, ",|:")

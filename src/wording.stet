@@ -1,9 +1,35 @@
 // The standard wording of a date.
 
 import ./conventions { EraStyle }
-import ./dates { Era, Part, Point, Unit }
+import ./dates { Era, Extent, Part, Point, Unit }
 
-pub fn of_point(point: Point, style: EraStyle) -> Text {
+// `is_beside_bc` makes a date AD say so, where a reader would take it for BC like its neighbor.
+pub data Style { eras: EraStyle, is_beside_bc: Bool }
+
+pub fn of_extent(extent: Extent, style: Style) -> Text {
+  start = extent.start
+  end = extent.end else return of_point(start, style)
+  of_short_span(start, end, style) else "{of_point(start, style)} to {of_point(end, style)}"
+}
+
+// Writes what both ends share just once, as in "500–400 BC" or "late 18th to early 19th century".
+fn of_short_span(start: Point, end: Point, style: Style) -> Text? {
+  :numbered(scale, from, era) = start.unit else return none
+  :numbered(end_scale, to, end_era) = end.unit else return none
+  if scale != end_scale or era != end_era { return none }
+
+  match scale {
+    :year if start.part == :whole and end.part == :whole => {
+      of_year("{digits(from)}–{digits(to)}", from, era, style)
+    }
+    :century | :millennium if end.part is not :fraction(_) => {
+      "{of_part(start.part, "the ")}{ordinal(from)} to {of_point(end, style)}"
+    }
+    else => none
+  }
+}
+
+fn of_point(point: Point, style: Style) -> Text {
   article = if point.unit is :numbered(:year, _, _) { "" } else { "the " }
   of_part(point.part, article) + of_unit(point.unit, style)
 }
@@ -28,27 +54,26 @@ table of_position(position: Int) -> Str {
   else => "last"
 }
 
-fn of_unit(unit: Unit, style: EraStyle) -> Text {
+fn of_unit(unit: Unit, style: Style) -> Text {
   match unit {
-    :numbered(:year, number, era) => of_year(number, era, style)
+    :numbered(:year, number, era) => of_year(digits(number), number, era, style)
     :numbered(:decade | :hundred, number, era) => {
-      "{digits(number)}s{era_suffix(era, style, shows_ad: number < 1000)}"
+      "{digits(number)}s{era_suffix(era, style, is_unclear: number < 1000)}"
     }
     :numbered(scale, number, era) => {
-      "{ordinal(number)} {scale.name}{era_suffix(era, style, shows_ad: false)}"
+      "{ordinal(number)} {scale.name}{era_suffix(era, style, is_unclear: false)}"
     }
   }
 }
 
 // A year before 1000 shows its era, so that a visitor can tell that it's a year.
-fn of_year(number: Int, era: Era, style: EraStyle) -> Text {
-  shows_ad = number < 1000
-  if era == :ad and shows_ad and style == :bc_ad { return "AD {digits(number)}" }
-  "{digits(number)}{era_suffix(era, style, shows_ad)}"
+fn of_year(written: Str, number: Int, era: Era, style: Style) -> Text {
+  suffix = era_suffix(era, style, is_unclear: number < 1000)
+  if suffix == " AD" { "AD {written}" } else { "{written}{suffix}" }
 }
 
-fn era_suffix(era: Era, style: EraStyle, shows_ad: Bool) -> Text {
-  if era == :bc or shows_ad { " {of_era(era, style)}" } else { "" }
+fn era_suffix(era: Era, style: Style, is_unclear: Bool) -> Text {
+  if era == :bc or is_unclear or style.is_beside_bc { " {of_era(era, style.eras)}" } else { "" }
 }
 
 fn ordinal(number: Int) -> Text {

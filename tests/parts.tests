@@ -22,6 +22,7 @@ test summary {
   "12th of March, 1850"              => "1850..1850 | 12 March 1850"
   "March 12, 1850"                   => "1850..1850 | 12 March 1850"
   "15 March 44 BC"                   => "-44..-44 | 15 March 44 BC"
+  "late Sept. 1850"                  => "1850..1850 | late September 1850"
   "fall 1850"                        => "1850..1850 | autumn 1850"
 }
 

@@ -1,0 +1,73 @@
+// Fills in what a phrase leaves for its reader to supply, as in "1850-60" or "5th-4th century BC".
+
+import ./dates { Count, Fraction, Number }
+import ./grammar { Core, Draft }
+import ./vocabulary { Numeral }
+
+// Returns the drafts in full, or none if it's unclear what was left out.
+pub fn expand(written: [Draft]) -> List<Draft>? {
+  var drafts = copy written
+  for at in reverse 1..drafts.size { borrow_era(edit drafts[at - 1], drafts[at]) }
+
+  for at in 1..drafts.size {
+    previous = drafts[at - 1]
+    if written[at].era is none and drafts[at].era != :bc {
+      drafts[at].core = with_leading_digits(drafts[at].core, previous.core)
+    }
+
+    if drafts[at].era is none {
+      if previous.era == :bc { return none }  // "300 BC-200" could end in either era.
+      drafts[at].era = previous.era
+    }
+  }
+
+  for at in reverse 1..drafts.size { borrow_core(edit drafts[at - 1], drafts[at]) }
+  drafts
+}
+
+fn borrow_era(edit draft: Draft, next: Draft) { draft.era = draft.era else next.era }
+
+fn borrow_core(edit draft: Draft, next: Draft) {
+  match (draft.core, next.core) {
+    (:missing, _) => draft.core = next.core
+    (:ordinal(count, none), :ordinal(_, scale)) => {
+      // In "1st to 2nd quarter of the 5th century", the 1st is a quarter too.
+      if draft.part is :whole and next.part is :fraction(fraction) and count < fraction.position {
+        draft.part = :fraction(Fraction { position: count, slice: fraction.slice })
+        draft.core = next.core
+      } else {
+        draft.core = :ordinal(count, scale)
+      }
+    }
+    // "17-18th century". In "AD 50-2nd century", the 50 is a year.
+    (:number(numeral), :ordinal(later, scale)) if draft.era is none => {
+      if Count.of(numeral.value) is some(count) and count < later {
+        draft.core = :ordinal(count, scale)
+      }
+    }
+    else => {}
+  }
+}
+
+fn with_leading_digits(core: Core, previous: Core) -> Core {
+  :number(full) | :decade(full) = previous else return core
+  match core {
+    :number(short) => :number(lengthened(short, full) else short)
+    :decade(short) => :decade(lengthened(short, full) else short)
+    else => core
+  }
+}
+
+// Reads the 60 of "1850-60" as 1860.
+fn lengthened(short: Numeral, full: Numeral) -> Numeral? {
+  if short.digits > 2 or full.value < 100 { return none }
+  modulus = if short.digits == 1 { 10 } else { 100 }
+  value = full.value - full.value % modulus + short.value
+
+  // "1898-02" ends in 1902, but "1850-45" is likelier to be a slip than to end in 1945.
+  rolls_over = value < full.value and value + modulus - full.value <= modulus / 10
+  Numeral {
+    value: try Number.of(if rolls_over { value + modulus } else { value }),
+    digits: full.digits,
+  }
+}

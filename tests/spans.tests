@@ -1,0 +1,58 @@
+import ./helpers { is_refused, summary }
+
+test "a span has many spellings" {
+  phrase = each(
+    "1850-1860",
+    "1850 – 1860",
+    "1850--60",
+    "1850 to 60",
+    "from 1850 to 1860",
+    "between 1850 and 1860",
+    "between 1850-60",
+  )
+  expect summary(phrase) == "1850..1860 | 1850–1860"
+}
+
+test summary {
+  "1850-5"                       => "1850..1855 | 1850–1855"
+  "1898-02"                      => "1898..1902 | 1898–1902"
+  "1850s-60s"                    => "1850..1869 | 1850s to 1860s"
+  "1890s-1900s"                  => "1890..1909 | 1890s to 1900s"
+  "1700s-1800s"                  => "1700..1899 | 1700s to 1800s"
+  "AD 50-70"                     => "50..70 | AD 50–70"
+  "50-70 CE"                     => "50..70 | AD 50–70"
+  "500-400 BC"                   => "-500..-400 | 500–400 BC"
+  "332-30 BC"                    => "-332..-30 | 332–30 BC"
+  "1 BC-AD 1"                    => "-1..1 | 1 BC to AD 1"
+  "100 BC - 1200 AD"             => "-100..1200 | 100 BC to AD 1200"
+  "5th-4th century BC"           => "-499..-300 | 5th to 4th century BC"
+  "1st c. BC - 1st c. AD"        => "-99..99 | 1st century BC to 1st century AD"
+  "17-18th century"              => "1600..1799 | 17th to 18th century"
+  "late 18th-early 19th century" => "1767..1832 | late 18th to early 19th century"
+  "mid-to-late 18th century"     => "1733..1799 | mid-18th to late 18th century"
+  "early-mid 1850s"              => "1850..1856 | early 1850s to mid-1850s"
+  "1770 to late 18th century"    => "1770..1799 | 1770 to late 18th century"
+  "March-June 1850"              => "1850..1850 | March 1850 to June 1850"
+}
+
+test "an ordinal can borrow a quarter" {
+  expect summary("1st-2nd quarter of the 5th century")
+    == "400..449 | first quarter of the 5th century to second quarter of the 5th century"
+}
+
+test "no half of a bad span is read" {
+  expect is_refused(
+    each(
+      "1860-1850",
+      "1850-45",
+      "400-500 BC",
+      "0-100",
+      "1850-9999",
+      "1850-60-70",
+      "1850-03-12",
+      "300 BC-200",
+      "late to early 18th century",
+      "between 1850",
+    )
+  )
+}
