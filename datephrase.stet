@@ -1,6 +1,6 @@
 // Turns a museum catalog's date phrases into labeled ranges of years.
 
-import ./src/conventions { Conventions }
+import ./src/conventions { BadConventions, Conventions }
 import ./src/meaning
 import ./src/ranges { Range }
 import ./src/statements
@@ -21,8 +21,8 @@ pub data Reading {
 // Reads phrases by one museum's conventions. Make it once, and use it for the whole catalog.
 pub type Reader { house: Conventions, vocabulary: Vocabulary }
 
-export fn Reader.new(conventions: Conventions) -> Reader {
-  Reader { house: conventions, vocabulary: Vocabulary.english() }
+export fn Reader.new(conventions: Conventions) -> Reader fails BadConventions {
+  Reader { house: conventions, vocabulary: Vocabulary.new(conventions) }
 }
 
 // Reads a phrase. Any text is accepted, and what makes no sense as a date comes back as unused.

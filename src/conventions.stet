@@ -14,6 +14,19 @@ pub type Hundreds = century | decade
 // A stretch of a century, decade or period, in percent of the way from its start to its end.
 pub data Share { from: Percent, to: Percent } where from < to, "a share has to run forward"
 
+// A named period. Years BC are negative.
+pub data Period {
+  // How a label writes it, such as "Edo period".
+  name: Text,
+  first: NamedYear,
+  last: NamedYear,
+  // Other ways that a phrase may write it, such as "Tokugawa".
+  other_names: List<Text> = [],
+} where first <= last, "a period has to run forward"
+
+// Another word for one that the reader knows, such as "Jahrhundert" for "century".
+pub data Synonym { word: Text, means: Text }
+
 // A museum's house conventions.
 pub data Conventions {
   early: Share = Share { from: 0, to: 33 },
@@ -28,6 +41,45 @@ pub data Conventions {
   // A number, decade or century that begins after this year isn't taken for a date.
   latest_year: NamedYear = 2100,
   era_style: EraStyle = :bc_ad,
+  periods: List<Period> = standard_periods,
+  synonyms: List<Synonym> = [],
+}
+
+// These are only a start. Museums disagree on the dates of most periods.
+const standard_periods: List<Period> = [
+  Period { name: "Hellenistic period", first: -323, last: -31, other_names: ["Hellenistic"] },
+  Period { name: "Ptolemaic period", first: -332, last: -30, other_names: ["Ptolemaic"] },
+  Period { name: "Han dynasty", first: -206, last: 220, other_names: ["Han"] },
+  Period { name: "Tang dynasty", first: 618, last: 907, other_names: ["Tang"] },
+  Period { name: "Song dynasty", first: 960, last: 1279, other_names: ["Song"] },
+  Period { name: "Yuan dynasty", first: 1271, last: 1368, other_names: ["Yuan"] },
+  Period { name: "Ming dynasty", first: 1368, last: 1644, other_names: ["Ming"] },
+  Period { name: "Qing dynasty", first: 1644, last: 1912, other_names: ["Qing"] },
+  Period { name: "Edo period", first: 1603, last: 1868, other_names: ["Edo", "Tokugawa"] },
+  Period { name: "Meiji period", first: 1868, last: 1912, other_names: ["Meiji"] },
+  Period { name: "Tudor period", first: 1485, last: 1603, other_names: ["Tudor"] },
+  Period { name: "Georgian period", first: 1714, last: 1837, other_names: ["Georgian"] },
+  Period { name: "Victorian period", first: 1837, last: 1901, other_names: ["Victorian"] },
+  Period { name: "Edwardian period", first: 1901, last: 1910, other_names: ["Edwardian"] },
+]
+
+// Why some conventions can't be used. Each case holds the word at fault.
+pub type BadConventions =
+  // A name has no letters, so it would be mistaken for a number or for punctuation.
+  | not_a_word(Text)
+  // A name already means something else.
+  | two_meanings(Text)
+  // What a synonym stands for isn't a word that the reader knows.
+  | unknown_meaning(Text)
+
+BadConventions is Shown {
+  fn text(self) -> Text {
+    match self {
+      :not_a_word(word) => "the name '{word}' has no letters"
+      :two_meanings(word) => "'{word}' already means something else"
+      :unknown_meaning(word) => "a synonym stands for '{word}', which isn't a known word"
+    }
+  }
 }
 
 // Returns conventions to start from. Change the ones that differ in your museum.

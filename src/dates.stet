@@ -14,7 +14,7 @@ pub type Scale = year | decade | hundred | century | millennium
 
 // A stretch of time that has a name. Its number is the one that's written, such as 1850 for the
 // 1850s and 18 for the 18th century.
-pub type Unit = numbered(Scale, Count, Era)
+pub type Unit = numbered(Scale, Count, Era) | period(Text, Years)
 
 pub fn Unit.years(self, start: CenturyStart) -> Years {
   match self {
@@ -23,6 +23,7 @@ pub fn Unit.years(self, start: CenturyStart) -> Years {
     :numbered(:hundred, number, era) => counted(number, number + 99, era)
     :numbered(:century, number, era) => nth(number, 100, era, start)
     :numbered(:millennium, number, era) => nth(number, 1000, era, start)
+    :period(_, years) => years
   }
 }
 

@@ -3,9 +3,17 @@
 import ./dates { Count, Day, Era, Fraction, Part, Scale, Slice }
 import ./tokens { Token }
 import ./vocabulary { Numeral, Word }
+import ./years { Years }
 
 // The main word of a draft. It's missing from the first draft of "early to mid 1850s".
-pub type Core = number(Numeral) | decade(Numeral) | ordinal(Count, Scale?) | missing
+pub type Core =
+  | number(Numeral)
+  | decade(Numeral)
+  | ordinal(Count, Scale?)
+  | period(Text, Years)
+  | missing
+
+fn Core.has_era(self) -> Bool { self is :number(_) | :decade(_) | :ordinal(_, _) }
 
 // How a draft is tied to the one before it.
 pub type Joint = first | to
@@ -59,8 +67,12 @@ fn Cursor.draft(edit self, joint: Joint) -> Draft? {
   if part is :stage(_) and @peek() is :dash and is_core(@peek(1)) { @at += 1 }  // "mid-1850s"
   era_before = @era()
   core = @core()
-  if core is :missing and (part is :whole or era_before is not none) { return none }
-  Draft { joint, opener, part, core, era: era_before else @era() }
+  if core is :missing and part is :whole { return none }
+  if era_before is not none and not core.has_era() { return none }
+
+  // In "Han dynasty AD 100", the era is the year's.
+  era = if core.has_era() { era_before else @era() } else { none }
+  Draft { joint, opener, part, core, era }
 }
 
 fn Cursor.opener(edit self) -> Opener? {
@@ -130,7 +142,7 @@ fn day_of(word: Word) -> Day? {
 }
 
 fn is_core(word: Word) -> Bool {
-  word is :number(_) | :decade(_) | :ordinal(_) | :short_century(_)
+  word is :number(_) | :decade(_) | :ordinal(_) | :short_century(_) | :period(_, _)
 }
 
 fn Cursor.core(edit self) -> Core {
@@ -148,6 +160,7 @@ fn Cursor.core(edit self) -> Core {
     :decade(numeral) => :decade(numeral)
     :ordinal(count) => :ordinal(count, @scale())
     :short_century(count) => :ordinal(count, @scale() else :century)
+    :period(name, years) => :period(name, years)
     else => never
   }
 }

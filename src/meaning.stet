@@ -43,6 +43,7 @@ fn unit_of(draft: Draft, hundreds: Hundreds) -> Unit? {
       :numbered(try scale_of_plural(numeral.value, era, hundreds), try Count.of(numeral.value), era)
     }
     :ordinal(count, scale) => :numbered(try scale, count, era)
+    :period(name, years) => :period(name, years)
     :missing => none
   }
 }

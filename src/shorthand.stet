@@ -15,7 +15,7 @@ pub fn expand(written: [Draft]) -> List<Draft>? {
       drafts[at].core = with_leading_digits(drafts[at].core, previous.core)
     }
 
-    if drafts[at].era is none {
+    if drafts[at].era is none and drafts[at].core is not :period(_, _) {
       if previous.era == :bc { return none }  // "300 BC-200" could end in either era.
       drafts[at].era = previous.era
     }
@@ -25,7 +25,9 @@ pub fn expand(written: [Draft]) -> List<Draft>? {
   drafts
 }
 
-fn borrow_era(edit draft: Draft, next: Draft) { draft.era = draft.era else next.era }
+fn borrow_era(edit draft: Draft, next: Draft) {
+  if draft.core is not :period(_, _) { draft.era = draft.era else next.era }
+}
 
 fn borrow_core(edit draft: Draft, next: Draft) {
   match (draft.core, next.core) {

@@ -1,4 +1,8 @@
-fn words(phrase: Str) -> List<Word> { read(phrase, Vocabulary.english()).map(token => token.word) }
+import ./conventions { Conventions }
+
+fn words(phrase: Str) -> List<Word> {
+  read(phrase, Vocabulary.new(Conventions {})).map(token => token.word)
+}
 
 fn number(value: Number, digits: Size) -> Word { :number(Numeral { value, digits }) }
 
@@ -16,5 +20,6 @@ test "a number in a code, or one too long for a date, is unknown" {
 }
 
 test "a token knows where it was written" {
-  expect read("é A.D.", Vocabulary.english())[1] == Token { word: :era(:ad), start: 3, end: 6 }
+  expect read("é A.D.", Vocabulary.new(Conventions {}))[1]
+    == Token { word: :era(:ad), start: 3, end: 6 }
 }

@@ -1,7 +1,10 @@
 // The words and short expressions that the reader knows, and what each one means.
 
+import unicode
+import ./conventions { BadConventions, Conventions }
 import ./dates { Count, Era, Number, Scale, Slice, Stage }
 import ./pieces { Piece }
+import ./years { Years }
 
 // The count of digits tells "1800-05" from "1800-5".
 pub data Numeral { value: Number, digits: Size }
@@ -14,6 +17,7 @@ pub type Word =
   | scale(Scale)
   | letter_c  // It stands for "century" or "circa", depending on its neighbors.
   | era(Era)
+  | period(Text, Years)
   | stage(Stage)
   | slice(Slice)  // "Third" is an ordinal, and the grammar tells when it's a slice.
   | last
@@ -35,7 +39,35 @@ pub fn Word.is_punctuation(self) -> Bool { self is :comma | :stop | :open_bracke
 // An entry's key is the keys of its pieces, with a space between them.
 pub type Vocabulary { entries: Map<Text, Word> = Map(), beginnings: Set<Text> = Set() }
 
-pub fn Vocabulary.english() -> Vocabulary {
+// Returns English with the house's own words added.
+pub fn Vocabulary.new(house: Conventions) -> Vocabulary fails BadConventions {
+  var known = english()
+  for period in house.periods {
+    word: Word = :period(period.name, Years { first: period.first, last: period.last })
+    for name in [period.name] + period.other_names { known.define(word, name) }
+  }
+
+  for synonym in house.synonyms {
+    word = known.look_up(synonym.means) else fail :unknown_meaning(synonym.means)
+    known.define(word, synonym.word)
+  }
+
+  known
+}
+
+fn Vocabulary.define(edit self, word: Word, spelling: Str) fails BadConventions {
+  if not spelling.char_list().any(unicode.is_letter) { fail :not_a_word(spelling) }
+  if @look_up(spelling) is some(other) and other != word { fail :two_meanings(spelling) }
+  @add(word, spelling)
+}
+
+fn Vocabulary.look_up(self, spelling: Str) -> Word? {
+  all = pieces.split(spelling)
+  (word, last) = try @longest_match(all, 0)
+  if last == all.size - 1 { word } else { none }
+}
+
+fn english() -> Vocabulary {
   var known = Vocabulary {}
   known.add_ordinals()
   known.add_all(:scale(:century), "century|centuries|cent.|cents.|cen.|cty")
@@ -61,7 +93,7 @@ pub fn Vocabulary.english() -> Vocabulary {
   known.add_all(:stop, ";")
   known.add_all(:open_bracket, "(")
   known.add_all(:close_bracket, ")")
-  known.add_all(:filler, "the|of|in|on|during|sometime|year|[|]|'|\"|‘|“|”")
+  known.add_all(:filler, "the|of|in|on|during|sometime|year|period|era|[|]|'|\"|‘|“|”")
   known.add_all(:filler, "date|dated|dated to|dates to|dating to|datable to")
   known.add_all(:filler, "date from|dates from|dating from")
   known.entries["."] = :stop  // On its own, a dot isn't a piece.

@@ -63,6 +63,7 @@ fn of_unit(unit: Unit, style: Style) -> Text {
     :numbered(scale, number, era) => {
       "{ordinal(number)} {scale.name}{era_suffix(era, style, is_unclear: false)}"
     }
+    :period(name, _) => name
   }
 }
 

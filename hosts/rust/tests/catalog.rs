@@ -1,5 +1,5 @@
 use importer::Catalog;
-use stet_datephrase::{Conventions, Reader, Unused};
+use stet_datephrase::{stet, BadConventions, Conventions, Period, Reader, Unused};
 
 fn standard() -> Conventions {
     Conventions::standard().unwrap()
@@ -25,4 +25,32 @@ fn an_unused_word_can_be_found_in_the_phrase() {
     for Unused { text, offset } in reading.unused {
         assert!(phrase[offset..].starts_with(&text));
     }
+}
+
+fn with_period(name: &str, first: i64, last: i64) -> Conventions {
+    Conventions { periods: vec![Period::with_defaults(name.into(), first, last)], ..standard() }
+}
+
+#[test]
+fn the_house_supplies_its_own_periods() {
+    let reader = Reader::new(&with_period("Heian period", 794, 1185)).unwrap();
+    let range = &reader.read("late Heian period").unwrap().ranges[0];
+    assert_eq!((range.earliest, range.latest), (Some(1056), Some(1185)));
+}
+
+#[test]
+fn a_period_that_runs_backward_or_ends_on_year_zero_is_rejected() {
+    for (first, last) in [(1185, 794), (0, 100), (-100, 0)] {
+        let result = Reader::new(&with_period("Heian period", first, last));
+        assert!(matches!(result, Err(stet::Error::Call(_))));
+    }
+}
+
+#[test]
+fn a_name_that_is_taken_is_reported() {
+    let Err(stet::Error::Failed(why)) = Reader::new(&with_period("Late", -664, -332)) else {
+        panic!("the conventions were accepted")
+    };
+    assert_eq!(why, BadConventions::TwoMeanings("Late".into()));
+    assert_eq!(why.to_string(), "'Late' already means something else");
 }

@@ -1,0 +1,56 @@
+import ../datephrase { Reader }
+import ../src/conventions { Conventions, Period, Synonym }
+import ./helpers { summary }
+
+test summary {
+  "Tokugawa era"                   => "1603..1868 | Edo period"
+  "HAN"                            => "-206..220 | Han dynasty"
+  "early Han"                      => "-206..-66 | early Han dynasty"
+  "mid-Victorian"                  => "1858..1880 | mid-Victorian period"
+  "second half of the Han dynasty" => "8..220 | second half of the Han dynasty"
+  "Ming-Qing"                      => "1368..1912 | Ming dynasty to Qing dynasty"
+  "300 BC to Han"                  => "-300..220 | 300 BC to Han dynasty"
+  "Han dynasty AD 100"             => "-206..220, 100..100 | Han dynasty; AD 100"
+  "Edo period, 18th century"       => "1603..1868, 1700..1799 | Edo period; 18th century"
+  "Jomon period"                   => " |  | Jomon"
+}
+
+const house = Conventions {
+  periods: [
+    Period { name: "Bronze Age", first: -3300, last: -1201 },
+    Period { name: "Late Bronze Age", first: -1550, last: -1201 },
+    Period { name: "Dynasty 18", first: -1550, last: -1295, other_names: ["18th Dynasty"] },
+    Period { name: "Belle Époque", first: 1871, last: 1914 },
+  ],
+  synonyms: [Synonym { word: "Jh.", means: "century" }, Synonym { word: "spätes", means: "late" }],
+}
+
+test "the house's periods replace the standard ones" {
+  expect summary("18th dynasty", house) == "-1550..-1295 | Dynasty 18"
+  expect summary("belle-ÉPOQUE", house) == "1871..1914 | Belle Époque"
+  expect summary("Victorian", house) == " |  | Victorian"
+}
+
+test "the longest name wins" {
+  expect summary("late bronze age", house) == "-1550..-1201 | Late Bronze Age"
+  expect summary("early bronze age", house) == "-3300..-2608 | early Bronze Age"
+}
+
+test "the house can add its own words" {
+  expect summary("spätes 18 Jh.", house) == "1767..1799 | late 18th century"
+}
+
+fn with_periods(names: [Str]) -> Conventions {
+  Conventions {
+    periods: List.filled_by(names.size, at => Period { name: names[at], first: 1, last: 1 + at }),
+  }
+}
+
+test "conventions that could be read two ways are refused" {
+  expect Reader.new(with_periods(["Iron Age", "iron-age"])) fails :two_meanings("iron-age")
+  expect Reader.new(with_periods(["Late"])) fails :two_meanings("Late")
+  expect Reader.new(with_periods([each("", "1850", "?")])) fails :not_a_word(_)
+  expect Reader.new(Conventions {
+    synonyms: [Synonym { word: "um", means: "abuot" }],
+  }) fails :unknown_meaning("abuot")
+}
