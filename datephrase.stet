@@ -30,9 +30,13 @@ export fn Reader.read(self, phrase: Str) -> Reading {
   all = tokens.read(phrase, @vocabulary)
   var found = List<Range>(), used = Set<Size>()
   for statement in statements.find(all) {
-    extent = meaning.extent_of(statement.drafts, @house) else continue
-    found.push(ranges.range_of(extent, @house) else continue)
-    used.extend(statement.tokens)
+    groups = meaning.groups_of(statement.drafts, @house) else continue
+    size_before = found.size
+    if groups.all(group => ranges.add_group(edit found, group, @house)) {
+      used.extend(statement.tokens)
+    } else {
+      found.truncate(size_before)
+    }
   }
 
   Reading { label: ranges.label_of(found), ranges: found, unused: unused.gather(phrase, all, used) }

@@ -11,6 +11,9 @@ pub type CenturyStart = year_00 | year_01
 // Whether "the 1800s" is 1800–1899 or 1800–1809.
 pub type Hundreds = century | decade
 
+// Whether "1850/1860" is one year or the other, or any year from one to the other.
+pub type Slash = alternatives | span
+
 // A stretch of a century, decade or period, in percent of the way from its start to its end.
 pub data Share { from: Percent, to: Percent } where from < to, "a share has to run forward"
 
@@ -38,6 +41,7 @@ pub data Conventions {
   end: Share = Share { from: 90, to: 100 },
   century_start: CenturyStart = :year_00,
   hundreds: Hundreds = :century,
+  slash: Slash = :alternatives,
   // A number, decade or century that begins after this year isn't taken for a date.
   latest_year: NamedYear = 2100,
   era_style: EraStyle = :bc_ad,

@@ -16,7 +16,7 @@ pub type Core =
 fn Core.has_era(self) -> Bool { self is :number(_) | :decade(_) | :ordinal(_, _) }
 
 // How a draft is tied to the one before it.
-pub type Joint = first | to
+pub type Joint = first | to | otherwise | also | slash | comma
 
 // One point in time, as it's written.
 pub data Draft { joint: Joint, opener: Opener?, part: Part, core: Core, era: Era? }
@@ -31,11 +31,23 @@ pub fn read_drafts(all: [Token], start: Size) -> (List<Draft>, Size)? {
   while drafts.last() is some(previous) {
     var ahead = copy cursor
     joint = ahead.joint(previous) else break
-    drafts.push(ahead.draft(joint) else break)
+    draft = ahead.draft(joint) else break
+    if joint == :comma and not are_alike(previous.core, draft) { break }
+    drafts.push(draft)
     cursor = ahead
   }
 
   (drafts, cursor.at)
+}
+
+// A comma makes a list of "1850, 1855 or 1860", but not of "18th century, 1750 or 1760".
+fn are_alike(previous: Core, next: Draft) -> Bool {
+  match (previous, next.core) {
+    (:number(a), :number(b)) | (:decade(a), :decade(b)) => b.digits >= 3 or b.digits == a.digits
+    (:ordinal(_, _), :ordinal(_, _)) => true
+    (:missing, _) => next.part is not :whole
+    else => false
+  }
 }
 
 type Cursor { tokens: [Token], at: Size }
@@ -49,10 +61,15 @@ fn Cursor.eat(edit self, word: Word) -> Bool {
 }
 
 fn Cursor.joint(edit self, previous: Draft) -> Joint? {
+  if @peek() is :comma | :open_bracket and @peek(1) is :otherwise { @at += 1 }  // "1850 (or 1860)"
+  if @peek() is :comma and @peek(1) is :also { @at += 1 }
   has_dash = @eat(:dash)
   joint: Joint = match @peek() {
     :to => :to
-    :also if previous.opener == :between => :to
+    :also => if previous.opener == :between { :to } else { :also }
+    :otherwise => :otherwise
+    :slash => :slash
+    :comma => :comma
     else => return if has_dash { :to } else { none }
   }
 

@@ -8,8 +8,37 @@ import ./shorthand
 // Without an era, a smaller number is more likely a day or a count than a year.
 const smallest_bare_year = 100
 
-pub fn extent_of(written: [Draft], house: Conventions) -> Extent? {
-  match try shorthand.expand(written) {
+// Returns the dates in groups. Those in one group are alternatives.
+pub fn groups_of(written: [Draft], house: Conventions) -> List<List<Extent>>? {
+  drafts = try shorthand.expand(written, house.slash)
+  var groups = List<List<Extent>>()
+  for group in cut_before(drafts, draft => draft.joint is :also | :comma) {
+    var alternatives = List<Extent>()
+    for date in cut_before(group, draft => draft.joint is :otherwise) {
+      alternatives.push(try extent_of(date, house))
+    }
+
+    groups.push(alternatives)
+  }
+
+  groups
+}
+
+fn cut_before(drafts: [Draft], starts_anew: fn(Draft) -> Bool) -> List<List<Draft>> {
+  var cuts = List<List<Draft>>()
+  for draft in drafts {
+    if edit cuts.last() is some(cut) and not starts_anew(draft) {
+      cut.push(draft)
+    } else {
+      cuts.push([draft])
+    }
+  }
+
+  cuts
+}
+
+fn extent_of(drafts: [Draft], house: Conventions) -> Extent? {
+  match drafts {
     [only] if only.opener is none => Extent { start: try point_of(only, house.hundreds, house) }
     [start, end] if end.opener is none => {
       // In "1890s-1900s" both are decades, whatever the house means by "1900s" alone.

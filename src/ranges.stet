@@ -7,6 +7,8 @@ import ./years { Year }
 
 // The years that one date allows.
 pub data Range {
+  // Ranges with the same number are alternatives: one of them is right. Groups count from 0.
+  group: Size,
   // The first year, or none if the start is open. Years BC are negative, and there's no year zero.
   earliest: Year?,
   // The last year, or none if the end is open. It's never before `earliest`.
@@ -15,10 +17,33 @@ pub data Range {
   wording: Text,
 }
 
-pub fn range_of(extent: Extent, house: Conventions) -> Range? {
-  years = try extent.years(house)
-  style = Style { eras: house.era_style, is_beside_bc: extent.has_bc() }
-  Range { earliest: years.first, latest: years.last, wording: wording.of_extent(extent, style) }
+// Adds a range for each alternative, as a new group. Returns false if one of them runs backward.
+pub fn add_group(edit ranges: List<Range>, alternatives: [Extent], house: Conventions) -> Bool {
+  group = if ranges.last() is some(last) { last.group + 1 } else { 0 }
+  style = Style { eras: house.era_style, is_beside_bc: alternatives.any(it => it.has_bc()) }
+  for extent in alternatives {
+    years = extent.years(house) else return false
+    ranges.push(Range {
+      group,
+      earliest: years.first,
+      latest: years.last,
+      wording: wording.of_extent(extent, style),
+    })
+  }
+
+  true
 }
 
-pub fn label_of(ranges: [Range]) -> Text { ranges.map(range => range.wording).join("; ") }
+pub fn label_of(ranges: [Range]) -> Text {
+  var label = ""
+  for at, range in ranges {
+    if at > 0 { label.add(separator(ranges[at - 1], range)) }
+    label.add(range.wording)
+  }
+
+  label
+}
+
+fn separator(previous: Range, next: Range) -> Str {
+  if previous.group == next.group { " or " } else { "; " }
+}

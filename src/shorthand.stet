@@ -1,17 +1,26 @@
 // Fills in what a phrase leaves for its reader to supply, as in "1850-60" or "5th-4th century BC".
 
+import ./conventions { Slash }
 import ./dates { Count, Fraction, Number }
-import ./grammar { Core, Draft }
+import ./grammar { Core, Draft, Joint }
 import ./vocabulary { Numeral }
 
 // Returns the drafts in full, or none if it's unclear what was left out.
-pub fn expand(written: [Draft]) -> List<Draft>? {
+pub fn expand(written: [Draft], slash: Slash) -> List<Draft>? {
   var drafts = copy written
-  for at in reverse 1..drafts.size { borrow_era(edit drafts[at - 1], drafts[at]) }
+  settle_joints(edit drafts, slash)
+  for at in reverse 1..drafts.size {
+    // In "1920, 1500-1200 BC", the first could be in either era.
+    if drafts[at].joint == :comma and drafts[at].era == :bc and drafts[at - 1].era is none {
+      return none
+    }
+
+    borrow_era(edit drafts[at - 1], drafts[at])
+  }
 
   for at in 1..drafts.size {
     previous = drafts[at - 1]
-    if written[at].era is none and drafts[at].era != :bc {
+    if written[at].era is none and drafts[at].era != :bc and drafts[at].joint != :also {
       drafts[at].core = with_leading_digits(drafts[at].core, previous.core)
     }
 
@@ -23,6 +32,20 @@ pub fn expand(written: [Draft]) -> List<Draft>? {
 
   for at in reverse 1..drafts.size { borrow_core(edit drafts[at - 1], drafts[at]) }
   drafts
+}
+
+// Gives each slash the house's meaning, and each comma that of the "or" or "and" that ends its
+// list.
+fn settle_joints(edit drafts: List<Draft>, slash: Slash) {
+  var list_joint = Joint.comma
+  for at in reverse 0..drafts.size {
+    match drafts[at].joint {
+      :slash => drafts[at].joint = if slash == :span { :to } else { :otherwise }
+      :comma => drafts[at].joint = list_joint
+      :otherwise | :also => list_joint = drafts[at].joint
+      :first | :to => {}
+    }
+  }
 }
 
 fn borrow_era(edit draft: Draft, next: Draft) {

@@ -23,6 +23,7 @@ pub fn read(phrase: Str, vocabulary: Vocabulary) -> List<Token> {
 
   forget_codes(edit tokens)
   expand_letter_c(edit tokens)
+  settle_roman_numerals(edit tokens)
   tokens
 }
 
@@ -65,8 +66,23 @@ fn expand_letter_c(edit tokens: List<Token>) {
   for at in 0..tokens.size {
     if tokens[at].word is not :letter_c { continue }
     before = word_at(tokens, if word_at(tokens, at - 1) is :dash { at - 2 } else { at - 1 })
-    if before is :ordinal(_) and word_at(tokens, at + 1) is not :number(_) | :decade(_) {
+    if before is :ordinal(_) | :roman(_)
+        and word_at(tokens, at + 1) is not :number(_) | :decade(_) {
       tokens[at].word = :scale(:century)
+    }
+  }
+}
+
+// A Roman numeral has to lead to "century" through others of its kind, as in "XVII or XVIII c.", or
+// "Louis XV or 19th century" would offer the 15th.
+fn settle_roman_numerals(edit tokens: List<Token>) {
+  var leads_to_century = false
+  for at in reverse 0..tokens.size {
+    match tokens[at].word {
+      :scale(_) => leads_to_century = true
+      :roman(count) => tokens[at].word = if leads_to_century { :ordinal(count) } else { :unknown }
+      :dash | :to | :also | :otherwise | :slash | :comma | :stage(_) => {}
+      else => leads_to_century = false
     }
   }
 }

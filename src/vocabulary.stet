@@ -14,6 +14,7 @@ pub type Word =
   | decade(Numeral)       // 1850s
   | ordinal(Count)        // 18th
   | short_century(Count)  // C18 or 18thC
+  | roman(Count)          // It's an ordinal in "XV century", but not in "Louis XV".
   | scale(Scale)
   | letter_c  // It stands for "century" or "circa", depending on its neighbors.
   | era(Era)
@@ -26,7 +27,9 @@ pub type Word =
   | to
   | between
   | from
-  | also  // "and"
+  | also       // "and"
+  | otherwise  // "or"
+  | slash
   | comma
   | stop
   | open_bracket
@@ -87,13 +90,15 @@ fn english() -> Vocabulary {
   known.add_all(:between, "between|betw.|btw.")
   known.add_all(:from, "from")
   known.add_all(:also, "and|&")
+  known.add_all(:otherwise, "or|and/or")
+  known.add_all(:slash, "/")
   known.add_all(:era(:bc), "B.C.|BC|B.C.E.|BCE")
   known.add_all(:era(:ad), "A.D.|AD|C.E.|CE")
   known.add_all(:comma, ",|:")
   known.add_all(:stop, ";")
   known.add_all(:open_bracket, "(")
   known.add_all(:close_bracket, ")")
-  known.add_all(:filler, "the|of|in|on|during|sometime|year|period|era|[|]|'|\"|‘|“|”")
+  known.add_all(:filler, "the|of|in|on|during|either|sometime|year|period|era|[|]|'|\"|‘|“|”")
   known.add_all(:filler, "date|dated|dated to|dates to|dating to|datable to")
   known.add_all(:filler, "date from|dates from|dating from")
   known.entries["."] = :stop  // On its own, a dot isn't a piece.
@@ -114,17 +119,13 @@ const tens = "twent thirt fort fift sixt sevent eight ninet"
 const roman = "I II III IV V VI VII VIII IX X XI XII XIII XIV XV XVI XVII XVIII XIX XX XXI"
 
 fn Vocabulary.add_ordinals(edit self) {
-  for at, name in ones.words().list() { @add_ordinal(1 + at, name) }
-  for at, name in teens.words().list() { @add_ordinal(10 + at, name) }
-  for at, name in roman.words().list() { @add_ordinal(1 + at, "{name}|{name}th") }
+  for at, name in ones.words().list() { @add(:ordinal(1 + at), name) }
+  for at, name in teens.words().list() { @add(:ordinal(10 + at), name) }
+  for at, name in roman.words().list() { @add_all(:roman(1 + at), "{name}|{name}th") }
   for ten, stem in tens.words().list() {
-    @add_ordinal(20 + 10 * ten, "{stem}ieth")
-    for at, name in ones.words().list() { @add_ordinal(21 + 10 * ten + at, "{stem}y-{name}") }
+    @add(:ordinal(20 + 10 * ten), "{stem}ieth")
+    for at, name in ones.words().list() { @add(:ordinal(21 + 10 * ten + at), "{stem}y-{name}") }
   }
-}
-
-fn Vocabulary.add_ordinal(edit self, number: Count, spellings: Str) {
-  @add_all(:ordinal(number), spellings)
 }
 
 fn Vocabulary.add_all(edit self, word: Word, spellings: Str) {

@@ -10,7 +10,7 @@ pub fn summary(phrase: Str, house: Conventions = Conventions {}) -> Text {
   // Every example also checks that its label says the same as its ranges.
   expect reader.read(reading.label) == Reading { ..reading, unused: [] }
 
-  var text = "{reading.ranges.map(of_range).join(", ")} | {reading.label}"
+  var text = "{of_ranges(reading.ranges)} | {reading.label}"
   if not reading.unused.is_empty() {
     text.add(" | {reading.unused.map(it => it.text).join(" + ")}")
   }
@@ -20,6 +20,10 @@ pub fn summary(phrase: Str, house: Conventions = Conventions {}) -> Text {
 
 // Whether a phrase gives no date, and all of it comes back.
 pub fn is_refused(phrase: Str) -> Bool { summary(phrase) == " |  | {phrase}" }
+
+fn of_ranges(ranges: [Range]) -> Text {
+  ranges.chunks_by(range => range.group).map(group => group.map(of_range).join(" / ")).join(", ")
+}
 
 fn of_range(range: Range) -> Text { "{of_end(range.earliest)}..{of_end(range.latest)}" }
 

@@ -1,0 +1,51 @@
+import ../src/conventions { Conventions }
+import ./helpers { is_refused, summary }
+
+test "alternatives have many spellings" {
+  phrase = each(
+    "1850 or 1860",
+    "either 1850 or 60",
+    "1850/1860",
+    "1850/60",
+    "1850 (or 1860)",
+    "1850, or 1860",
+    "1850 and/or 1860",
+  )
+  expect summary(phrase) == "1850..1850 / 1860..1860 | 1850 or 1860"
+}
+
+test summary {
+  "1860 or 1850"         => "1860..1860 / 1850..1850 | 1860 or 1850"
+  "1899/00"              => "1899..1899 / 1900..1900 | 1899 or 1900"
+  "1850, 1855 or 1860"   => "1850..1850 / 1855..1855 / 1860..1860 | 1850 or 1855 or 1860"
+  "1850-55 or 1870-75"   => "1850..1855 / 1870..1875 | 1850–1855 or 1870–1875"
+  "16th or 19th century" => "1500..1599 / 1800..1899 | 16th century or 19th century"
+  "XVI/XIX c."           => "1500..1599 / 1800..1899 | 16th century or 19th century"
+  "early or late 1850s"  => "1850..1853 / 1856..1859 | early 1850s or late 1850s"
+  "500 or 300 BC"        => "-500..-500 / -300..-300 | 500 BC or 300 BC"
+  "AD 1850 or 500 BC"    => "1850..1850 / -500..-500 | AD 1850 or 500 BC"
+  "Tang or Qing"         => "618..907 / 1644..1912 | Tang dynasty or Qing dynasty"
+}
+
+test "dates that are both true aren't alternatives, nor a span" {
+  expect summary(each("1850 and 1860", "1850, 1860")) == "1850..1850, 1860..1860 | 1850; 1860"
+  expect summary("16th and 19th centuries") == "1500..1599, 1800..1899 | 16th century; 19th century"
+  expect summary("18th century, 1750 or 1760")
+    == "1700..1799, 1750..1750 / 1760..1760 | 18th century; 1750 or 1760"
+}
+
+test "a king's number isn't a century" {
+  expect summary("Louis XV, 18th or 19th century")
+    == "1700..1799 / 1800..1899 | 18th century or 19th century | Louis XV"
+}
+
+test "the house says what a slash means" {
+  house = Conventions { slash: :span }
+  expect summary("1850/1860", house) == "1850..1860 | 1850–1860"
+  expect summary("1850 or 1860", house) == "1850..1850 / 1860..1860 | 1850 or 1860"
+}
+
+test "if one alternative is bad, the other isn't offered as the date" {
+  expect is_refused(each("1850 or 9999", "1850 or 1870-1860", "12/3/1850", "1850 or early"))
+  expect summary("1920, 1500-1200 BC") == " |  | 1920 + 1500-1200 BC"
+}
