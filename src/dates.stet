@@ -1,7 +1,7 @@
 // What a date says, apart from how it was spelled, and the years that it allows.
 
 import ./conventions { CenturyStart, Conventions, Share }
-import ./years { Years }
+import ./years { Bounds, Year, Years }
 
 pub type Era = bc | ad
 
@@ -83,16 +83,66 @@ pub data Extent { start: Point, end: Point? = none }
 
 pub fn Extent.last_point(self) -> Point { @end else @start }
 
-// Returns none if it runs backward. Swapping the ends would be a guess at which was mistyped.
-pub fn Extent.years(self, house: Conventions) -> Years? {
+fn Extent.years(self, house: Conventions) -> Years? {
   first = @start.years(house).first
   last = @last_point().years(house).last
   if first <= last { Years { first, last } } else { none }
 }
 
-pub fn Extent.has_bc(self) -> Bool {
-  @start.unit is :numbered(_, _, :bc) or @last_point().unit is :numbered(_, _, :bc)
+fn Extent.has(self, test: fn(Point) -> Bool) -> Bool { test(@start) or test(@last_point()) }
+
+// One side of a date. "1850 or later" is inclusive, and "after 1850" isn't.
+pub data Limit { extent: Extent, is_inclusive: Bool }
+
+pub type Shape = during(Extent) | after(Limit) | before(Limit) | between(Limit, Limit)
+
+// Returns none if it runs backward. Swapping the ends would be a guess at which was mistyped.
+pub fn Shape.bounds(self, house: Conventions) -> Bounds? {
+  match self {
+    :during(extent) => {
+      limit = Limit { extent, is_inclusive: true }
+      bounds_between(limit, limit, house)
+    }
+    :after(limit) => Bounds { earliest: try limit.earliest(house), latest: none }
+    :before(limit) => Bounds { earliest: none, latest: try limit.latest(house) }
+    :between(lower, upper) => bounds_between(lower, upper, house)
+  }
 }
+
+fn bounds_between(lower: Limit, upper: Limit, house: Conventions) -> Bounds? {
+  earliest = try lower.earliest(house)
+  latest = try upper.latest(house)
+  if earliest <= latest { Bounds { earliest, latest } } else { none }
+}
+
+fn Limit.earliest(self, house: Conventions) -> Year? {
+  named = try @extent.years(house)
+  if @excludes_its_years() { years.shift(named.last, 1) } else { named.first }
+}
+
+fn Limit.latest(self, house: Conventions) -> Year? {
+  named = try @extent.years(house)
+  if @excludes_its_years() { years.shift(named.first, -1) } else { named.last }
+}
+
+// "Before March 1850" may still be in 1850, and "before the end of the 18th century" in 1799.
+fn Limit.excludes_its_years(self) -> Bool {
+  not @is_inclusive and not @extent.has(point => point.is_a_moment())
+}
+
+fn Point.is_a_moment(self) -> Bool {
+  @part is :stage(:beginning | :mid | :end) or (@unit is :numbered(:year, _, _) and @part != :whole)
+}
+
+pub fn Shape.has(self, test: fn(Point) -> Bool) -> Bool {
+  match self {
+    :during(extent) => extent.has(test)
+    :after(limit) | :before(limit) => limit.extent.has(test)
+    :between(lower, upper) => lower.extent.has(test) or upper.extent.has(test)
+  }
+}
+
+pub fn Point.is_bc(self) -> Bool { @unit is :numbered(_, _, :bc) }
 
 fn share_of(stage: Stage, house: Conventions) -> Share {
   match stage {

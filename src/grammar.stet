@@ -2,7 +2,7 @@
 
 import ./dates { Count, Day, Era, Fraction, Part, Scale, Slice }
 import ./tokens { Token }
-import ./vocabulary { Numeral, Word }
+import ./vocabulary { Direction, Numeral, Opener, Word }
 import ./years { Years }
 
 // The main word of a draft. It's missing from the first draft of "early to mid 1850s".
@@ -19,9 +19,14 @@ fn Core.has_era(self) -> Bool { self is :number(_) | :decade(_) | :ordinal(_, _)
 pub type Joint = first | to | otherwise | also | slash | comma
 
 // One point in time, as it's written.
-pub data Draft { joint: Joint, opener: Opener?, part: Part, core: Core, era: Era? }
-
-pub type Opener = between | from
+pub data Draft {
+  joint: Joint,
+  opener: Opener?,
+  part: Part,
+  core: Core,
+  era: Era?,
+  open_end: Direction?,
+}
 
 // Reads the joined drafts that begin at `start`, and returns them with the position after them.
 // It takes all that are joined, sensible or not, so that half of a bad span is never read alone.
@@ -61,6 +66,8 @@ fn Cursor.eat(edit self, word: Word) -> Bool {
 }
 
 fn Cursor.joint(edit self, previous: Draft) -> Joint? {
+  if previous.opener is some(opener) and @eat_link_to_opposite(opener) { return :to }
+  if @peek() is :until { return :to }
   if @peek() is :comma | :open_bracket and @peek(1) is :otherwise { @at += 1 }  // "1850 (or 1860)"
   if @peek() is :comma and @peek(1) is :also { @at += 1 }
   has_dash = @eat(:dash)
@@ -78,6 +85,24 @@ fn Cursor.joint(edit self, previous: Draft) -> Joint? {
   joint
 }
 
+// The two limits in "after 1850, before 1860" are one date, which neither says alone.
+fn Cursor.eat_link_to_opposite(edit self, opener: Opener) -> Bool {
+  var link = 0
+  if @peek(link) is :comma { link += 1 }
+  if @peek(link) is :also { link += 1 }
+  :opener(next) = @peek(link) else return false
+  if not (is_lower(opener) and is_upper(next)) and not (is_upper(opener) and is_lower(next)) {
+    return false
+  }
+
+  @at += link
+  true
+}
+
+pub fn is_lower(opener: Opener?) -> Bool { opener is some(:after | :not_before) }
+
+pub fn is_upper(opener: Opener?) -> Bool { opener is some(:before | :not_after) }
+
 fn Cursor.draft(edit self, joint: Joint) -> Draft? {
   opener = @opener()
   part = @part()
@@ -89,18 +114,43 @@ fn Cursor.draft(edit self, joint: Joint) -> Draft? {
 
   // In "Han dynasty AD 100", the era is the year's.
   era = if core.has_era() { era_before else @era() } else { none }
-  Draft { joint, opener, part, core, era }
+  Draft { joint, opener, part, core, era, open_end: @open_end(core) }
 }
 
 fn Cursor.opener(edit self) -> Opener? {
   opener: Opener = match @peek() {
-    :between => :between
-    :from => :from
+    :opener(named) => named
+    :until => :not_after
     else => return none
   }
 
   @at += 1
+  if opener is :after | :before { _ = @eat(:dash) }  // "pre-1850"
   opener
+}
+
+// Reads what leaves a date open, such as "or later", "onward" or the dash of "1850-".
+fn Cursor.open_end(edit self, core: Core) -> Direction? {
+  var ahead = copy self
+  if ahead.peek() is :comma | :open_bracket { ahead.at += 1 }
+  (direction, size): (Direction, Size) = match (ahead.peek(), ahead.peek(1)) {
+    (:open_end(direction), _) => (direction, 1)
+    (:otherwise | :also, :direction(direction)) => (direction, 2)
+    (:otherwise | :also, :opener(:after)) if not ahead.has_draft_at(2) => (:later, 2)
+    (:otherwise | :also, :opener(:before)) if not ahead.has_draft_at(2) => (:earlier, 2)
+    (:dash | :to | :until, :present) => (:later, 2)
+    (:dash | :to, next) if next.is_punctuation() => (:later, 1)
+    (:dash, :otherwise) if core is :number(_) => (:later, 1)  // Compare "18th- or 19th-century".
+    else => return none
+  }
+
+  @at = ahead.at + size
+  direction
+}
+
+fn Cursor.has_draft_at(self, ahead: Size) -> Bool {
+  word = @peek(if @peek(ahead) is :dash { ahead + 1 } else { ahead })
+  is_core(word) or word is :era(_) | :stage(_) | :last | :month(_)
 }
 
 fn Cursor.part(edit self) -> Part {

@@ -1,7 +1,7 @@
 // Works out the date that some drafts stand for, or refuses them.
 
 import ./conventions { Conventions, Hundreds }
-import ./dates { Count, Era, Extent, Point, Scale, Unit }
+import ./dates { Count, Era, Extent, Limit, Point, Scale, Shape, Unit }
 import ./grammar { Draft }
 import ./shorthand
 
@@ -9,13 +9,13 @@ import ./shorthand
 const smallest_bare_year = 100
 
 // Returns the dates in groups. Those in one group are alternatives.
-pub fn groups_of(written: [Draft], house: Conventions) -> List<List<Extent>>? {
+pub fn groups_of(written: [Draft], house: Conventions) -> List<List<Shape>>? {
   drafts = try shorthand.expand(written, house.slash)
-  var groups = List<List<Extent>>()
+  var groups = List<List<Shape>>()
   for group in cut_before(drafts, draft => draft.joint is :also | :comma) {
-    var alternatives = List<Extent>()
+    var alternatives = List<Shape>()
     for date in cut_before(group, draft => draft.joint is :otherwise) {
-      alternatives.push(try extent_of(date, house))
+      alternatives.push(try shape_of(date, house))
     }
 
     groups.push(alternatives)
@@ -37,10 +37,59 @@ fn cut_before(drafts: [Draft], starts_anew: fn(Draft) -> Bool) -> List<List<Draf
   cuts
 }
 
+fn shape_of(drafts: [Draft], house: Conventions) -> Shape? {
+  extent = try extent_of(drafts, house)
+  first = try drafts.first()
+  last = try drafts.last()
+  if extent.end is some(end) {
+    if first.open_end is not none { return none }
+    if last.opener is not none { return two_limits(first, extent.start, last, end) }
+  }
+
+  inclusive = Limit { extent, is_inclusive: true }
+  exclusive = Limit { extent, is_inclusive: false }
+  is_span = extent.end is not none
+  match (first.opener, last.open_end) {
+    (none, none) => :during(extent)
+    (some(:between), none) if is_span => :during(extent)
+    // "From 1850" has no end, but an object "from the 18th century" was made in it.
+    (some(:from), none) if is_span or extent.start.unit is not :numbered(:year, _, _) =>
+      :during(extent)
+    (some(:from | :not_before), none) | (none | some(:from | :not_before), some(:later)) =>
+      :after(inclusive)
+    (some(:not_after), none) | (none | some(:not_after), some(:earlier)) => :before(inclusive)
+    // "Before 1850-1860" could end in 1849 or in 1860, so only a single point is taken.
+    (some(:after), none) if not is_span => :after(exclusive)
+    (some(:before), none) if not is_span => :before(exclusive)
+    else => none
+  }
+}
+
+// Reads "after 1850 and before 1860" in either order, or "1850 until 1860".
+fn two_limits(first: Draft, start: Point, last: Draft, end: Point) -> Shape? {
+  if last.open_end is not none { return none }
+  one = Limit { extent: Extent { start }, is_inclusive: first.opener is not some(:after | :before) }
+  other = Limit {
+    extent: Extent { start: end },
+    is_inclusive: last.opener is not some(:after | :before),
+  }
+
+  if grammar.is_upper(first.opener) {
+    if grammar.is_lower(last.opener) { between(other, one) } else { none }
+  } else {
+    if grammar.is_upper(last.opener) { between(one, other) } else { none }
+  }
+}
+
+fn between(lower: Limit, upper: Limit) -> Shape {
+  if not lower.is_inclusive or not upper.is_inclusive { return :between(lower, upper) }
+  :during(Extent { start: lower.extent.start, end: upper.extent.start })
+}
+
 fn extent_of(drafts: [Draft], house: Conventions) -> Extent? {
   match drafts {
-    [only] if only.opener is none => Extent { start: try point_of(only, house.hundreds, house) }
-    [start, end] if end.opener is none => {
+    [only] => Extent { start: try point_of(only, house.hundreds, house) }
+    [start, end] => {
       // In "1890s-1900s" both are decades, whatever the house means by "1900s" alone.
       has_decade = [start, end].any(it => it.core is :decade(numeral) and numeral.value % 100 != 0)
       hundreds: Hundreds = if has_decade { :decade } else { house.hundreds }

@@ -1,7 +1,7 @@
 // The ranges and the label that the caller gets.
 
 import ./conventions { Conventions }
-import ./dates { Extent }
+import ./dates { Shape }
 import ./wording { Style }
 import ./years { Year }
 
@@ -18,16 +18,20 @@ pub data Range {
 }
 
 // Adds a range for each alternative, as a new group. Returns false if one of them runs backward.
-pub fn add_group(edit ranges: List<Range>, alternatives: [Extent], house: Conventions) -> Bool {
+pub fn add_group(edit ranges: List<Range>, alternatives: [Shape], house: Conventions) -> Bool {
   group = if ranges.last() is some(last) { last.group + 1 } else { 0 }
-  style = Style { eras: house.era_style, is_beside_bc: alternatives.any(it => it.has_bc()) }
-  for extent in alternatives {
-    years = extent.years(house) else return false
+  style = Style {
+    eras: house.era_style,
+    is_beside_bc: alternatives.any(it => it.has(point => point.is_bc())),
+  }
+
+  for shape in alternatives {
+    bounds = shape.bounds(house) else return false
     ranges.push(Range {
       group,
-      earliest: years.first,
-      latest: years.last,
-      wording: wording.of_extent(extent, style),
+      earliest: bounds.earliest,
+      latest: bounds.latest,
+      wording: wording.of_shape(shape, style),
     })
   }
 

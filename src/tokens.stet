@@ -21,6 +21,7 @@ pub fn read(phrase: Str, vocabulary: Vocabulary) -> List<Token> {
     at = last + 1
   }
 
+  settle_on(edit tokens)
   forget_codes(edit tokens)
   expand_letter_c(edit tokens)
   settle_roman_numerals(edit tokens)
@@ -59,6 +60,16 @@ fn read_short_century(phrase: Str, all: [Piece], at: Size) -> (Word, Size)? {
   }
 
   if number <= 21 { (:short_century(number), last) } else { none }
+}
+
+fn settle_on(edit tokens: List<Token>) {
+  for at in 0..tokens.size {
+    if tokens[at].word is :on and word_at(tokens, at + 1).is_punctuation() {
+      tokens[at].word = :open_end(:later)
+    }
+  }
+
+  tokens.retain(token => token.word is not :on)
 }
 
 // It's "century" in "18th c.", but not in "Louis XV c. 1750".

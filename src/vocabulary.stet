@@ -9,6 +9,11 @@ import ./years { Years }
 // The count of digits tells "1800-05" from "1800-5".
 pub data Numeral { value: Number, digits: Size }
 
+// A word that goes before a date, and says how it limits the years.
+pub type Opener = between | from | after | not_before | before | not_after
+
+pub type Direction = earlier | later
+
 pub type Word =
   | number(Numeral)
   | decade(Numeral)       // 1850s
@@ -25,8 +30,12 @@ pub type Word =
   | month(Text)  // Seasons count as months.
   | dash
   | to
-  | between
-  | from
+  | opener(Opener)
+  | until                 // It opens a date in "until 1860", and ends a span in "1850 until 1860".
+  | direction(Direction)  // "earlier" or "later"
+  | open_end(Direction)   // "at the latest" or "onward"
+  | on                    // It's a filler, except in "from the 1850s on".
+  | present
   | also       // "and"
   | otherwise  // "or"
   | slash
@@ -87,9 +96,22 @@ fn english() -> Vocabulary {
   for names in months.words() { known.add_all(:month(names.cut('|').0), names) }
   known.add_all(:dash, "-|--")
   known.add_all(:to, "to|through|thru|into")
-  known.add_all(:between, "between|betw.|btw.")
-  known.add_all(:from, "from")
-  known.add_all(:also, "and|&")
+  known.add_all(:opener(:between), "between|betw.|btw.")
+  known.add_all(:opener(:from), "from")
+  known.add_all(:opener(:after), "after|aft.|post|later than|>")
+  known.add_all(:opener(:before), "before|bef.|pre|ante|prior to|earlier than|<")
+  known.add_all(:opener(:not_before), "not before|no earlier than|not earlier than|since")
+  known.add_all(:opener(:not_before), "in or after|on or after|terminus post quem")
+  known.add_all(:opener(:not_after), "not after|no later than|not later than|by")
+  known.add_all(:opener(:not_after), "in or before|on or before|terminus ante quem")
+  known.add_all(:until, "until|till|up to")
+  known.add_all(:direction(:earlier), "earlier")
+  known.add_all(:direction(:later), "later|subsequently|afterward|afterwards|thereafter")
+  known.add_all(:open_end(:earlier), "at the latest|at latest")
+  known.add_all(:open_end(:later), "at the earliest|at earliest|onward|onwards|+")
+  known.add_all(:on, "on")
+  known.add_all(:present, "present|present day|now|today|ongoing")
+  known.add_all(:also, "and|&|but")
   known.add_all(:otherwise, "or|and/or")
   known.add_all(:slash, "/")
   known.add_all(:era(:bc), "B.C.|BC|B.C.E.|BCE")
@@ -98,7 +120,7 @@ fn english() -> Vocabulary {
   known.add_all(:stop, ";")
   known.add_all(:open_bracket, "(")
   known.add_all(:close_bracket, ")")
-  known.add_all(:filler, "the|of|in|on|during|either|sometime|year|period|era|[|]|'|\"|‘|“|”")
+  known.add_all(:filler, "the|of|in|during|either|sometime|year|period|era|[|]|'|\"|‘|“|”")
   known.add_all(:filler, "date|dated|dated to|dates to|dating to|datable to")
   known.add_all(:filler, "date from|dates from|dating from")
   known.entries["."] = :stop  // On its own, a dot isn't a piece.

@@ -1,12 +1,35 @@
 // The standard wording of a date.
 
 import ./conventions { EraStyle }
-import ./dates { Era, Extent, Part, Point, Unit }
+import ./dates { Era, Extent, Limit, Part, Point, Shape, Unit }
 
 // `is_beside_bc` makes a date AD say so, where a reader would take it for BC like its neighbor.
 pub data Style { eras: EraStyle, is_beside_bc: Bool }
 
-pub fn of_extent(extent: Extent, style: Style) -> Text {
+pub fn of_shape(shape: Shape, style: Style) -> Text {
+  match shape {
+    :during(extent) => of_extent(extent, style)
+    :after(limit) if limit.is_inclusive => "{of_extent(limit.extent, style)} or later"
+    :before(limit) if limit.is_inclusive => "{of_extent(limit.extent, style)} or earlier"
+    :after(limit) => "after {of_limit(limit, style)}"
+    :before(limit) => "before {of_limit(limit, style)}"
+    :between(lower, upper) => {
+      after = if lower.is_inclusive { "no earlier than" } else { "after" }
+      before = if upper.is_inclusive { "no later than" } else { "before" }
+      "{after} {of_limit(lower, style)} and {before} {of_limit(upper, style)}"
+    }
+  }
+}
+
+fn of_limit(limit: Limit, style: Style) -> Text {
+  article(limit.extent.start.unit) + of_extent(limit.extent, style)
+}
+
+fn article(unit: Unit) -> Str {
+  if unit is :numbered(:year, _, _) { "" } else { "the " }
+}
+
+fn of_extent(extent: Extent, style: Style) -> Text {
   start = extent.start
   end = extent.end else return of_point(start, style)
   of_short_span(start, end, style) else "{of_point(start, style)} to {of_point(end, style)}"
@@ -30,18 +53,17 @@ fn of_short_span(start: Point, end: Point, style: Style) -> Text? {
 }
 
 fn of_point(point: Point, style: Style) -> Text {
-  article = if point.unit is :numbered(:year, _, _) { "" } else { "the " }
-  of_part(point.part, article) + of_unit(point.unit, style)
+  of_part(point.part, article(point.unit)) + of_unit(point.unit, style)
 }
 
 // Returns the words that go before the unit.
-fn of_part(part: Part, article: Str) -> Text {
+fn of_part(part: Part, the: Str) -> Text {
   match part {
     :whole => ""
     :stage(:mid) => "mid-"
     :stage(stage) if stage is :early | :late => "{stage.name} "
-    :stage(stage) => "{stage.name} of {article}"
-    :fraction(fraction) => "{of_position(fraction.position)} {fraction.slice.name} of {article}"
+    :stage(stage) => "{stage.name} of {the}"
+    :fraction(fraction) => "{of_position(fraction.position)} {fraction.slice.name} of {the}"
     :month(name, some(day)) => "{day} {name} "
     :month(name, none) => "{name} "
   }

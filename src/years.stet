@@ -12,6 +12,13 @@ pub type Distance = Int where -horizon <= it <= horizon
 // Every year from `first` to `last`, including both.
 pub data Years { first: NamedYear, last: NamedYear } where first <= last
 
+// The same, where either end may be open.
+pub data Bounds { earliest: Year?, latest: Year? } where runs_forward(earliest, latest)
+
+pub fn runs_forward(earliest: Int?, latest: Int?) -> Bool {
+  if earliest is some(first) and latest is some(last) { first <= last } else { true }
+}
+
 pub type Percent = Int where 0 <= it <= 100
 
 // Returns the year that comes `distance` years after `year`, or before it if that's negative.

@@ -54,3 +54,13 @@ fn a_name_that_is_taken_is_reported() {
     assert_eq!(why, BadConventions::TwoMeanings("Late".into()));
     assert_eq!(why.to_string(), "'Late' already means something else");
 }
+
+#[test]
+fn the_years_between_alternatives_find_nothing() {
+    assert_eq!(years_that_find("1850 or 1860", &[1850, 1851, 1859, 1860]), [1850, 1860]);
+}
+
+#[test]
+fn an_open_end_is_found_by_any_later_year() {
+    assert_eq!(years_that_find("after 1 BC", &[-1, 0, 1, 2027]), [1, 2027]);
+}

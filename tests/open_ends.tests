@@ -1,0 +1,64 @@
+import ./helpers { is_refused, summary }
+
+test "an open end has many spellings" {
+  phrase = each(
+    "1850 or later",
+    "1850 (or later)",
+    "1850 and after",
+    "1850 onwards",
+    "from 1850",
+    "since 1850",
+    "not before 1850",
+    "in or after 1850",
+    "1850-",
+    "1850–present",
+    "1850 to date",
+    "1850+",
+    "1850, at the earliest",
+  )
+  expect summary(phrase) == "1850.. | 1850 or later"
+}
+
+test "an open start has many spellings" {
+  phrase = each("1850 or earlier", "1850 or before", "by 1850", "until 1850", "no later than 1850")
+  expect summary(phrase) == "..1850 | 1850 or earlier"
+}
+
+test summary {
+  "before 1850"                        => "..1849 | before 1850"
+  "post-1850"                          => "1851.. | after 1850"
+  "after 1 BC"                         => "1.. | after 1 BC"
+  "before AD 1"                        => "..-1 | before AD 1"
+  "after 18th century"                 => "1800.. | after the 18th century"
+  "pre-Ming"                           => "..1367 | before the Ming dynasty"
+  "before the late 18th century"       => "..1766 | before the late 18th century"
+  "before the end of the 18th century" => "..1799 | before the end of the 18th century"
+  "after 12 March 1850"                => "1850.. | after 12 March 1850"
+  "1850-60 or later"                   => "1850.. | 1850–1860 or later"
+  "from the 18th century"              => "1700..1799 | 18th century"
+  "from the 18th century on"           => "1700.. | 18th century or later"
+  "on 1 May 1850"                      => "1850..1850 | 1 May 1850"
+  "before 1800 or after 1850"          => "..1799 / 1851.. | before 1800 or after 1850"
+  "1850- or 1860-"                     => "1850.. / 1860.. | 1850 or later or 1860 or later"
+  "1850 until 1860"                    => "1850..1860 | 1850–1860"
+  "1850-before 1860"                   => "1850..1859 | no earlier than 1850 and before 1860"
+}
+
+test "two limits make one range" {
+  phrase =
+    each("after 1850, before 1860", "after 1850 but before 1860", "before 1860 and after 1850")
+  expect summary(phrase) == "1851..1859 | after 1850 and before 1860"
+}
+
+test "limits that leave no year, or could be read two ways, are refused" {
+  expect is_refused(
+    each(
+      "after 1850 and before 1851",
+      "after 1860 but before 1850",
+      "before 1850-1860",
+      "1850-after 1860",
+      "before 1850 or later",
+      "1860-1850 or later",
+    )
+  )
+}
