@@ -17,6 +17,18 @@ pub type Slash = alternatives | span
 // A stretch of a century, decade or period, in percent of the way from its start to its end.
 pub data Share { from: Percent, to: Percent } where from < to, "a share has to run forward"
 
+pub type Margin = Int where 0 <= it <= 999_999_999
+
+// How many years "about" adds on each side, by what it's said of.
+pub data Margins {
+  year: Margin = 5,
+  year_bc: Margin = 25,
+  decade: Margin = 5,
+  century: Margin = 25,
+  millennium: Margin = 250,
+  period: Margin = 25,
+}
+
 // A named period. Years BC are negative.
 pub data Period {
   // How a label writes it, such as "Edo period".
@@ -39,6 +51,7 @@ pub data Conventions {
   beginning: Share = Share { from: 0, to: 10 },
   // As in "the end of the 18th century".
   end: Share = Share { from: 90, to: 100 },
+  about: Margins = Margins {},
   century_start: CenturyStart = :year_00,
   hundreds: Hundreds = :century,
   slash: Slash = :alternatives,

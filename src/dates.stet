@@ -1,6 +1,6 @@
 // What a date says, apart from how it was spelled, and the years that it allows.
 
-import ./conventions { CenturyStart, Conventions, Share }
+import ./conventions { CenturyStart, Conventions, Margin, Margins, Share }
 import ./years { Bounds, Year, Years }
 
 pub type Era = bc | ad
@@ -64,9 +64,22 @@ pub type Day = Int where 1 <= it <= 31
 pub type Part = whole | stage(Stage) | fraction(Fraction) | month(Text, Day?)
 
 // A unit or a part of one, such as "late 18th century".
-pub data Point { unit: Unit, part: Part }
+pub data Point { unit: Unit, part: Part, is_approximate: Bool }
 
-pub fn Point.years(self, house: Conventions) -> Years {
+fn Point.margin(self, about: Margins) -> Margin {
+  if not @is_approximate { return 0 }
+  match @unit {
+    :numbered(:year, _, :ad) => about.year
+    :numbered(:year, _, :bc) => about.year_bc
+    :numbered(:decade, _, _) => about.decade
+    :numbered(:hundred | :century, _, _) => about.century
+    :numbered(:millennium, _, _) => about.millennium
+    :period(_, _) => about.period
+  }
+}
+
+// Returns its years without any margin for "about".
+fn Point.years(self, house: Conventions) -> Years {
   whole = @unit.years(house.century_start)
   match @part {
     :whole | :month(_, _) => whole
@@ -117,12 +130,22 @@ fn bounds_between(lower: Limit, upper: Limit, house: Conventions) -> Bounds? {
 
 fn Limit.earliest(self, house: Conventions) -> Year? {
   named = try @extent.years(house)
-  if @excludes_its_years() { years.shift(named.last, 1) } else { named.first }
+  margin = @extent.start.margin(house.about)
+  if @excludes_its_years() {
+    years.shift(named.last, 1 - margin)
+  } else {
+    years.shift(named.first, -margin)
+  }
 }
 
 fn Limit.latest(self, house: Conventions) -> Year? {
   named = try @extent.years(house)
-  if @excludes_its_years() { years.shift(named.first, -1) } else { named.last }
+  margin = @extent.last_point().margin(house.about)
+  if @excludes_its_years() {
+    years.shift(named.first, margin - 1)
+  } else {
+    years.shift(named.last, margin)
+  }
 }
 
 // "Before March 1850" may still be in 1850, and "before the end of the 18th century" in 1799.
@@ -141,6 +164,11 @@ pub fn Shape.has(self, test: fn(Point) -> Bool) -> Bool {
     :between(lower, upper) => lower.extent.has(test) or upper.extent.has(test)
   }
 }
+
+// How sure the phrase is of a date, from most to least.
+pub type Certainty = certain | probable | possible
+
+pub data Date { shape: Shape, certainty: Certainty }
 
 pub fn Point.is_bc(self) -> Bool { @unit is :numbered(_, _, :bc) }
 

@@ -2,7 +2,7 @@
 
 import ./dates { Count, Day, Era, Fraction, Part, Scale, Slice }
 import ./tokens { Token }
-import ./vocabulary { Direction, Numeral, Opener, Word }
+import ./vocabulary { Direction, Marks, Numeral, Opener, Word }
 import ./years { Years }
 
 // The main word of a draft. It's missing from the first draft of "early to mid 1850s".
@@ -21,6 +21,7 @@ pub type Joint = first | to | otherwise | also | slash | comma
 // One point in time, as it's written.
 pub data Draft {
   joint: Joint,
+  marks: Marks,
   opener: Opener?,
   part: Part,
   core: Core,
@@ -42,6 +43,8 @@ pub fn read_drafts(all: [Token], start: Size) -> (List<Draft>, Size)? {
     cursor = ahead
   }
 
+  // A mark on the first draft covers them all, and so does one that trails any of them.
+  drafts[0].marks.add(cursor.trailing_marks)
   (drafts, cursor.at)
 }
 
@@ -55,7 +58,7 @@ fn are_alike(previous: Core, next: Draft) -> Bool {
   }
 }
 
-type Cursor { tokens: [Token], at: Size }
+type Cursor { tokens: [Token], at: Size, trailing_marks: Marks = Marks {} }
 
 fn Cursor.peek(self, ahead: Int = 0) -> Word { tokens.word_at(@tokens, @at + ahead) }
 
@@ -104,17 +107,48 @@ pub fn is_lower(opener: Opener?) -> Bool { opener is some(:after | :not_before) 
 pub fn is_upper(opener: Opener?) -> Bool { opener is some(:before | :not_after) }
 
 fn Cursor.draft(edit self, joint: Joint) -> Draft? {
+  var marks = Marks {}
+  @eat_marks(edit marks)
   opener = @opener()
+  @eat_marks(edit marks)
   part = @part()
   if part is :stage(_) and @peek() is :dash and is_core(@peek(1)) { @at += 1 }  // "mid-1850s"
   era_before = @era()
+  if era_before is not none { @eat_marks(edit marks) }
   core = @core()
   if core is :missing and part is :whole { return none }
   if era_before is not none and not core.has_era() { return none }
 
+  @eat_trailing_marks()  // "500? BC"
+
   // In "Han dynasty AD 100", the era is the year's.
   era = if core.has_era() { era_before else @era() } else { none }
-  Draft { joint, opener, part, core, era, open_end: @open_end(core) }
+  @eat_trailing_marks()
+  open_end = @open_end(core)
+  @eat_trailing_marks()
+  Draft { joint, marks, opener, part, core, era, open_end }
+}
+
+fn Cursor.eat_marks(edit self, edit marks: Marks) {
+  while @peek() is :mark(more) | :trailing_mark(more) {
+    marks.add(more)
+    @at += 1
+  }
+}
+
+fn Cursor.eat_trailing_marks(edit self) {
+  loop {
+    (marks, size): (Marks, Size) = match (@peek(), @peek(1), @peek(2)) {
+      (:trailing_mark(marks), _, _) => (marks, 1)
+      (:dash, :trailing_mark(marks), _) if marks.is_approximate => (marks, 2)  // "1850-ish"
+      (:open_bracket, :mark(marks) | :trailing_mark(marks), :close_bracket) => (marks, 3)
+      (:mark(marks), :dash | :to | :otherwise | :slash | :also, _) => (marks, 1)
+      else => return
+    }
+
+    @trailing_marks.add(marks)
+    @at += size
+  }
 }
 
 fn Cursor.opener(edit self) -> Opener? {
@@ -140,6 +174,7 @@ fn Cursor.open_end(edit self, core: Core) -> Direction? {
     (:otherwise | :also, :opener(:before)) if not ahead.has_draft_at(2) => (:earlier, 2)
     (:dash | :to | :until, :present) => (:later, 2)
     (:dash | :to, next) if next.is_punctuation() => (:later, 1)
+    (:dash | :to, :trailing_mark(_)) if not ahead.has_draft_at(1) => (:later, 1)
     (:dash, :otherwise) if core is :number(_) => (:later, 1)  // Compare "18th- or 19th-century".
     else => return none
   }
@@ -149,7 +184,9 @@ fn Cursor.open_end(edit self, core: Core) -> Direction? {
 }
 
 fn Cursor.has_draft_at(self, ahead: Size) -> Bool {
-  word = @peek(if @peek(ahead) is :dash { ahead + 1 } else { ahead })
+  var next = ahead
+  while @peek(next) is :dash | :mark(_) | :trailing_mark(_) { next += 1 }
+  word = @peek(next)
   is_core(word) or word is :era(_) | :stage(_) | :last | :month(_)
 }
 

@@ -1,7 +1,7 @@
 // Works out the date that some drafts stand for, or refuses them.
 
 import ./conventions { Conventions, Hundreds }
-import ./dates { Count, Era, Extent, Limit, Point, Scale, Shape, Unit }
+import ./dates { Count, Date, Era, Extent, Limit, Point, Scale, Shape, Unit }
 import ./grammar { Draft }
 import ./shorthand
 
@@ -9,13 +9,13 @@ import ./shorthand
 const smallest_bare_year = 100
 
 // Returns the dates in groups. Those in one group are alternatives.
-pub fn groups_of(written: [Draft], house: Conventions) -> List<List<Shape>>? {
+pub fn groups_of(written: [Draft], house: Conventions) -> List<List<Date>>? {
   drafts = try shorthand.expand(written, house.slash)
-  var groups = List<List<Shape>>()
+  var groups = List<List<Date>>()
   for group in cut_before(drafts, draft => draft.joint is :also | :comma) {
-    var alternatives = List<Shape>()
+    var alternatives = List<Date>()
     for date in cut_before(group, draft => draft.joint is :otherwise) {
-      alternatives.push(try shape_of(date, house))
+      alternatives.push(try date_of(date, house))
     }
 
     groups.push(alternatives)
@@ -35,6 +35,11 @@ fn cut_before(drafts: [Draft], starts_anew: fn(Draft) -> Bool) -> List<List<Draf
   }
 
   cuts
+}
+
+fn date_of(drafts: [Draft], house: Conventions) -> Date? {
+  // Marks are passed along, so the last draft has them all.
+  Date { shape: try shape_of(drafts, house), certainty: (try drafts.last()).marks.certainty }
 }
 
 fn shape_of(drafts: [Draft], house: Conventions) -> Shape? {
@@ -81,7 +86,9 @@ fn two_limits(first: Draft, start: Point, last: Draft, end: Point) -> Shape? {
   }
 }
 
-fn between(lower: Limit, upper: Limit) -> Shape {
+fn between(lower: Limit, take upper: Limit) -> Shape {
+  // The label puts the lower limit first, where its "about" covers both.
+  if lower.extent.start.is_approximate { upper.extent.start.is_approximate = true }
   if not lower.is_inclusive or not upper.is_inclusive { return :between(lower, upper) }
   :during(Extent { start: lower.extent.start, end: upper.extent.start })
 }
@@ -106,7 +113,7 @@ fn point_of(draft: Draft, hundreds: Hundreds, house: Conventions) -> Point? {
   unit = try unit_of(draft, hundreds)
   if unit.years(house.century_start).first > house.latest_year { return none }
   if draft.part is :month(_, _) and unit is not :numbered(:year, _, _) { return none }
-  Point { unit, part: draft.part }
+  Point { unit, part: draft.part, is_approximate: draft.marks.is_approximate }
 }
 
 fn unit_of(draft: Draft, hundreds: Hundreds) -> Unit? {

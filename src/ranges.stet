@@ -1,7 +1,7 @@
 // The ranges and the label that the caller gets.
 
 import ./conventions { Conventions }
-import ./dates { Shape }
+import ./dates { Certainty, Date }
 import ./wording { Style }
 import ./years { Year }
 
@@ -13,25 +13,28 @@ pub data Range {
   earliest: Year?,
   // The last year, or none if the end is open. It's never before `earliest`.
   latest: Year?,
+  // Whether the phrase doubts the date. Doubt doesn't move the years.
+  certainty: Certainty,
+  // Whether the phrase says "about". The years already include the house's margin for that.
+  is_approximate: Bool,
   // This range's part of the label.
   wording: Text,
 }
 
 // Adds a range for each alternative, as a new group. Returns false if one of them runs backward.
-pub fn add_group(edit ranges: List<Range>, alternatives: [Shape], house: Conventions) -> Bool {
+pub fn add_group(edit ranges: List<Range>, alternatives: [Date], house: Conventions) -> Bool {
   group = if ranges.last() is some(last) { last.group + 1 } else { 0 }
-  style = Style {
-    eras: house.era_style,
-    is_beside_bc: alternatives.any(it => it.has(point => point.is_bc())),
-  }
-
-  for shape in alternatives {
-    bounds = shape.bounds(house) else return false
+  is_beside_bc = alternatives.any(date => date.shape.has(point => point.is_bc()))
+  style = Style { eras: house.era_style, is_beside_bc }
+  for date in alternatives {
+    bounds = date.shape.bounds(house) else return false
     ranges.push(Range {
       group,
       earliest: bounds.earliest,
       latest: bounds.latest,
-      wording: wording.of_shape(shape, style),
+      certainty: date.certainty,
+      is_approximate: date.shape.has(point => point.is_approximate),
+      wording: "{wording.of_certainty(date.certainty)}{wording.of_shape(date.shape, style)}",
     })
   }
 

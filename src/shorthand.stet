@@ -20,6 +20,7 @@ pub fn expand(written: [Draft], slash: Slash) -> List<Draft>? {
 
   for at in 1..drafts.size {
     previous = drafts[at - 1]
+    drafts[at].marks.add(previous.marks)
     if written[at].era is none and drafts[at].era != :bc and drafts[at].joint != :also {
       drafts[at].core = with_leading_digits(drafts[at].core, previous.core)
     }

@@ -8,12 +8,12 @@ import ./vocabulary { Numeral, Vocabulary, Word }
 pub data Token { word: Word, start: Size, end: Size }
 
 // Returns the phrase's tokens, without its fillers.
-pub fn read(phrase: Str, vocabulary: Vocabulary) -> List<Token> {
+pub fn read(phrase: Str, known: Vocabulary) -> List<Token> {
   all = pieces.split(phrase)
   var tokens = List<Token>(), at = 0
   while at < all.size {
     (word, last) = read_short_century(phrase, all, at)
-      else vocabulary.longest_match(all, at)
+      else known.longest_match(all, at)
       else read_number(all, at)
       else (:unknown, at)
     token = Token { word, start: all[at].start, end: all[last].end }
@@ -77,10 +77,9 @@ fn expand_letter_c(edit tokens: List<Token>) {
   for at in 0..tokens.size {
     if tokens[at].word is not :letter_c { continue }
     before = word_at(tokens, if word_at(tokens, at - 1) is :dash { at - 2 } else { at - 1 })
-    if before is :ordinal(_) | :roman(_)
-        and word_at(tokens, at + 1) is not :number(_) | :decade(_) {
-      tokens[at].word = :scale(:century)
-    }
+    is_century =
+      before is :ordinal(_) | :roman(_) and word_at(tokens, at + 1) is not :number(_) | :decade(_)
+    tokens[at].word = if is_century { :scale(:century) } else { :mark(vocabulary.about) }
   }
 }
 

@@ -2,7 +2,7 @@
 
 import unicode
 import ./conventions { BadConventions, Conventions }
-import ./dates { Count, Era, Number, Scale, Slice, Stage }
+import ./dates { Certainty, Count, Era, Number, Scale, Slice, Stage }
 import ./pieces { Piece }
 import ./years { Years }
 
@@ -11,6 +11,19 @@ pub data Numeral { value: Number, digits: Size }
 
 // A word that goes before a date, and says how it limits the years.
 pub type Opener = between | from | after | not_before | before | not_after
+
+// The doubt that words such as "probably" and "about" put on a date.
+pub data Marks { certainty: Certainty = :certain, is_approximate: Bool = false }
+
+// Adds to the doubt. Nothing ever takes any away.
+pub fn Marks.add(edit self, other: Marks) {
+  if Int(other.certainty) > Int(@certainty) { @certainty = other.certainty }
+  if other.is_approximate { @is_approximate = true }
+}
+
+pub const about = Marks { is_approximate: true }
+pub const probably = Marks { certainty: :probable }
+pub const possibly = Marks { certainty: :possible }
 
 pub type Direction = earlier | later
 
@@ -27,7 +40,9 @@ pub type Word =
   | stage(Stage)
   | slice(Slice)  // "Third" is an ordinal, and the grammar tells when it's a slice.
   | last
-  | month(Text)  // Seasons count as months.
+  | month(Text)           // Seasons count as months.
+  | mark(Marks)           // It usually goes before its date.
+  | trailing_mark(Marks)  // It usually goes after its date, as "?" does.
   | dash
   | to
   | opener(Opener)
@@ -94,6 +109,26 @@ fn english() -> Vocabulary {
   known.add_all(:slice(:quarter), "quarter|qtr.")
   known.add_all(:last, "last|latter|final")
   for names in months.words() { known.add_all(:month(names.cut('|').0), names) }
+  known.add_all(:mark(about), "about|abt.|around|circa|ca.|cca.|cir.|circ.|approximately|approx.")
+  known.add_all(:mark(about), "approximate|roughly|near|nearly|toward|towards|estimated|est.|~|≈")
+  known.add_all(:trailing_mark(about), "or so|or thereabouts|ish|±|+/-")
+  known.add_all(:mark(probably), "probably|probable|prob.|likely|most likely|presumably|presumed")
+  known.add_all(
+    :mark(probably),
+    "apparently|almost certainly|believed|believed to be|thought to be",
+  )
+  known.add_all(
+    :mark(possibly),
+    "possibly|possible|poss.|perhaps|maybe|may be|may date|may have been",
+  )
+  known.add_all(
+    :mark(possibly),
+    "might be|could be|attributed|attributed to|attr.|attrib.|said to be",
+  )
+  known.add_all(:mark(possibly), "reputedly|reportedly|allegedly|supposedly|purportedly")
+  known.add_all(:mark(possibly), "traditionally|tentatively")
+  known.add_all(:trailing_mark(possibly), "?|uncertain|doubtful|questionable|disputed|unconfirmed")
+  known.add_all(:trailing_mark(possibly), "unverified|not certain|not sure|unsure")
   known.add_all(:dash, "-|--")
   known.add_all(:to, "to|through|thru|into")
   known.add_all(:opener(:between), "between|betw.|btw.")

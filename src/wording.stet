@@ -1,10 +1,16 @@
 // The standard wording of a date.
 
 import ./conventions { EraStyle }
-import ./dates { Era, Extent, Limit, Part, Point, Shape, Unit }
+import ./dates { Certainty, Era, Extent, Limit, Part, Point, Shape, Unit }
 
 // `is_beside_bc` makes a date AD say so, where a reader would take it for BC like its neighbor.
 pub data Style { eras: EraStyle, is_beside_bc: Bool }
+
+pub table of_certainty(certainty: Certainty) -> Str {
+  :certain  => ""
+  :probable => "probably "
+  :possible => "possibly "
+}
 
 pub fn of_shape(shape: Shape, style: Style) -> Text {
   match shape {
@@ -22,7 +28,9 @@ pub fn of_shape(shape: Shape, style: Style) -> Text {
 }
 
 fn of_limit(limit: Limit, style: Style) -> Text {
-  article(limit.extent.start.unit) + of_extent(limit.extent, style)
+  start = limit.extent.start
+  the = if start.is_approximate { "" } else { article(start.unit) }
+  "{the}{of_extent(limit.extent, style)}"
 }
 
 fn article(unit: Unit) -> Str {
@@ -31,8 +39,18 @@ fn article(unit: Unit) -> Str {
 
 fn of_extent(extent: Extent, style: Style) -> Text {
   start = extent.start
-  end = extent.end else return of_point(start, style)
-  of_short_span(start, end, style) else "{of_point(start, style)} to {of_point(end, style)}"
+  end = extent.end else return of_about(start) + of_point(start, style)
+  if end.is_approximate and not start.is_approximate {
+    return "{of_point(start, style)} to {of_about(end)}{of_point(end, style)}"
+  }
+
+  // An "about" at the start of a span covers its end too.
+  span = of_short_span(start, end, style) else "{of_point(start, style)} to {of_point(end, style)}"
+  of_about(start) + span
+}
+
+fn of_about(point: Point) -> Text {
+  if point.is_approximate { "about {article(point.unit)}" } else { "" }
 }
 
 // Writes what both ends share just once, as in "500–400 BC" or "late 18th to early 19th century".

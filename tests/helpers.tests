@@ -25,7 +25,11 @@ fn of_ranges(ranges: [Range]) -> Text {
   ranges.chunks_by(range => range.group).map(group => group.map(of_range).join(" / ")).join(", ")
 }
 
-fn of_range(range: Range) -> Text { "{of_end(range.earliest)}..{of_end(range.latest)}" }
+// An approximate range has a ~ before it. A probable one has a ? after it, and a possible one two.
+fn of_range(range: Range) -> Text {
+  about = if range.is_approximate { "~" } else { "" }
+  "{about}{of_end(range.earliest)}..{of_end(range.latest)}{"?".repeat(Int(range.certainty))}"
+}
 
 fn of_end(end: Int?) -> Text {
   if end is some(year) { "{year}" } else { "" }
