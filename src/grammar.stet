@@ -186,7 +186,10 @@ fn Cursor.open_end(edit self, core: Core) -> Direction? {
 fn Cursor.has_draft_at(self, ahead: Size) -> Bool {
   var next = ahead
   while @peek(next) is :dash | :mark(_) | :trailing_mark(_) { next += 1 }
-  word = @peek(next)
+  begins_date(@peek(next))
+}
+
+pub fn begins_date(word: Word) -> Bool {
   is_core(word) or word is :era(_) | :stage(_) | :last | :month(_)
 }
 
@@ -278,6 +281,11 @@ fn Cursor.scale(edit self) -> Scale? {
 }
 
 fn Cursor.era(edit self) -> Era? {
+  if @peek() is :open_bracket and @peek(1) is :era(era) and @peek(2) is :close_bracket {
+    @at += 3
+    return era
+  }
+
   :era(era) = @peek() else return none
   @at += 1
   era

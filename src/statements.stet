@@ -1,11 +1,11 @@
-// Finds the dates in a phrase, and decides which of them each stray mark of doubt belongs to.
+// Finds the dates in a phrase, and decides what the words around them say about each one.
 
 import ./grammar { Draft }
 import ./tokens { Token }
 import ./vocabulary { Marks }
 
 // What a phrase says about one date. `tokens` has the positions of the tokens that say it.
-pub data Statement { drafts: List<Draft>, tokens: List<Size> }
+pub data Statement { drafts: List<Draft>, tokens: List<Size>, is_spoiled: Bool }
 
 pub fn find(all: [Token]) -> List<Statement> {
   var finder = Finder {}, at = 0
@@ -18,18 +18,13 @@ pub fn find(all: [Token]) -> List<Statement> {
       finder.add_statement(drafts, at, end)
       at = end
     } else {
-      if word is :stop {
-        finder.end_sentence()
-      } else if word.is_punctuation() {
-        finder.end_clause()
-      }
-
+      finder.add_word(all, at)
       at += 1
     }
   }
 
   finder.end_sentence()
-  finder.found
+  finder.found.filter(statement => not statement.is_spoiled)
 }
 
 // Words that are waiting to learn which date they belong to.
@@ -46,28 +41,80 @@ fn Waiting.give_to(edit self, edit statement: Statement) {
   self = Waiting {}
 }
 
+// Whether an "or" outside any date makes the next date just one of the possibilities.
+type Choice = absent | in_clause | in_sentence
+
 type Finder {
   found: List<Statement> = [],
   // The marks that no date has taken yet.
   loose: Waiting = Waiting {},
+  // The position after the last date that was found.
+  end_of_date: Size? = none,
   sentence_has_date: Bool = false,
+  clause_has_date: Bool = false,
+  spoils_next: Bool = false,
+  choice: Choice = :absent,
 }
 
 fn Finder.add_statement(edit self, take drafts: List<Draft>, start: Size, end: Size) {
-  var statement = Statement { drafts, tokens: List.filled_by(end - start, i => start + i) }
+  positions: List<Size> = List.filled_by(end - start, i => start + i)
+  var statement = Statement { drafts, tokens: positions, is_spoiled: @spoils_next }
   @loose.give_to(edit statement)
+  if @choice != :absent { statement.drafts[0].marks.add(vocabulary.possibly) }
   @found.push(statement)
-  @sentence_has_date = true
+  (@end_of_date, @sentence_has_date, @clause_has_date) = (end, true, true)
+  (@spoils_next, @choice) = (false, :absent)
+}
+
+// Takes note of a word that isn't part of a date.
+fn Finder.add_word(edit self, all: [Token], at: Size) {
+  before = tokens.word_at(all, at - 1)
+  after = tokens.word_at(all, at + 1)
+  follows_date = @end_of_date == at
+  match all[at].word {
+    :stop => @end_sentence()
+    :comma | :open_bracket | :close_bracket => @end_clause()
+    :otherwise | :slash => {
+      follows_date_closely = follows_date or (before.is_punctuation() and @end_of_date == at - 1)
+      if follows_date_closely or @clause_has_date { @doubt_previous() }
+      @choice = if follows_date_closely { :in_sentence } else { :in_clause }
+    }
+    :spoiler(side) => {
+      is_bracketed = before is :open_bracket and after is :close_bracket and @end_of_date == at - 1
+      if side != :next and (follows_date or is_bracketed) { @spoil_previous() }
+      if side != :previous { @spoils_next = true }
+    }
+    // The date is one end of a span whose other end is unknown, or it has a minus sign.
+    :to | :dash => {
+      is_joining =
+        all[at].word is :to or (all.get(at + 1) is some(next) and tokens.touch(all[at], next))
+      if is_joining and follows_date { @spoil_previous() }
+      is_leading = before.is_punctuation() or before is :trailing_mark(_)
+      if (is_joining or is_leading) and grammar.begins_date(after) { @spoils_next = true }
+    }
+    else => {}
+  }
+}
+
+fn Finder.spoil_previous(edit self) {
+  if edit @found.last() is some(statement) { statement.is_spoiled = true }
+}
+
+fn Finder.doubt_previous(edit self) {
+  if edit @found.last() is some(statement) { statement.drafts[0].marks.add(vocabulary.possibly) }
 }
 
 // A mark with no date after it in its clause looks back, as in "1850, probably".
 fn Finder.end_clause(edit self) {
   if @sentence_has_date { @look_back() }
+  (@clause_has_date, @spoils_next) = (false, false)
+  if @choice == :in_clause { @choice = :absent }
 }
 
 fn Finder.end_sentence(edit self) {
+  @end_clause()
   @look_back()
-  @sentence_has_date = false
+  (@sentence_has_date, @choice) = (false, :absent)
 }
 
 fn Finder.look_back(edit self) {

@@ -23,6 +23,7 @@ pub fn read(phrase: Str, known: Vocabulary) -> List<Token> {
 
   settle_on(edit tokens)
   forget_codes(edit tokens)
+  forget_cut_years(edit tokens)
   expand_letter_c(edit tokens)
   settle_roman_numerals(edit tokens)
   tokens
@@ -105,6 +106,19 @@ fn forget_codes(edit tokens: List<Token>) {
     follows = tokens.get(at - 1) is some(other) and other.word is :unknown and touch(other, token)
     leads = tokens.get(at + 1) is some(other) and other.word is :unknown and touch(token, other)
     if follows or leads { tokens[at].word = :unknown }
+  }
+}
+
+// Librarians write "185-" or "185?" for some year in the 1850s, so neither is safe to read as
+// AD 185.
+fn forget_cut_years(edit tokens: List<Token>) {
+  for at in 1..tokens.size {
+    if tokens[at - 1].word is not :number(Numeral { value: 100..=209, digits: 3 }) { continue }
+    is_cut = touch(tokens[at - 1], tokens[at]) and tokens[at].word is :dash | :trailing_mark(_)
+    is_continued = word_at(tokens, at + 1) is :number(_) | :era(_) | :letter_c | :mark(_)
+    if is_cut and not is_continued and word_at(tokens, at - 2) is not :era(_) | :dash | :to {
+      tokens[at - 1].word = :unknown
+    }
   }
 }
 

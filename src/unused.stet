@@ -18,7 +18,10 @@ pub fn gather(phrase: Str, all: [Token], used: Set<Size>) -> List<Unused> {
     if is_left_over(all, at + 1, used) {
       first = first else token
     } else {
-      found.push(Unused { text: phrase[start..token.end], offset: start })
+      // An abbreviation's dot is in no token, but it belongs to its word.
+      has_dot = phrase.get(token.end) == '.' and all.get(at + 1)?.start != token.end
+      end = if has_dot { token.end + 1 } else { token.end }
+      found.push(Unused { text: phrase[start..end], offset: start })
       first = none
     }
   }

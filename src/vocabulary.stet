@@ -25,6 +25,8 @@ pub const about = Marks { is_approximate: true }
 pub const probably = Marks { certainty: :probable }
 pub const possibly = Marks { certainty: :possible }
 
+pub type Side = previous | next | both
+
 pub type Direction = earlier | later
 
 pub type Word =
@@ -54,6 +56,7 @@ pub type Word =
   | also       // "and"
   | otherwise  // "or"
   | slash
+  | spoiler(Side)  // The date beside it isn't the object's, or isn't a date at all.
   | comma
   | stop
   | open_bracket
@@ -151,11 +154,17 @@ fn english() -> Vocabulary {
   known.add_all(:slash, "/")
   known.add_all(:era(:bc), "B.C.|BC|B.C.E.|BCE")
   known.add_all(:era(:ad), "A.D.|AD|C.E.|CE")
+  known.add_all(:spoiler(:next), "not|never|no.|nr.|number|inv.|acc.|cat.|lot|neo|turn|imitating")
+  known.add_all(:spoiler(:previous), "years|yrs.|ago|B.P.|BP|revival|taste|cm|mm|kg")
+  known.add_all(:spoiler(:both), "A.H.|AH|style|manner")
   known.add_all(:comma, ",|:")
   known.add_all(:stop, ";")
   known.add_all(:open_bracket, "(")
   known.add_all(:close_bracket, ")")
-  known.add_all(:filler, "the|of|in|during|either|sometime|year|period|era|[|]|'|\"|‘|“|”")
+  known.add_all(
+    :filler,
+    "the|of|in|during|either|sometime|year|period|era|-period|-era|[|]|'|\"|‘|“|”",
+  )
   known.add_all(:filler, "date|dated|dated to|dates to|dating to|datable to")
   known.add_all(:filler, "date from|dates from|dating from")
   known.entries["."] = :stop  // On its own, a dot isn't a piece.

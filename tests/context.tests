@@ -1,0 +1,62 @@
+import ./helpers { is_refused, summary }
+
+test "a date that isn't the object's is refused" {
+  expect is_refused(
+    each(
+      "not 1850",
+      "probably not 18th century",
+      "18th-century style",
+      "Victorian-style",
+      "Tudor revival",
+      "neo-Tudor",
+      "manner of the 1850s",
+      "inv. no. 1234",
+      "500 years old",
+      "120 cm",
+    )
+  )
+}
+
+test "a date that could mean very different years is refused" {
+  expect is_refused(
+    each(
+      "AH 1250",
+      "1250 A.H.",
+      "2000 BP",
+      "turn of the 19th century",
+      "-500",
+      "?-1850",
+      "185-",
+      "185?",
+      "1850 to Showa",
+      "Jomon to AD 300",
+    )
+  )
+}
+
+test summary {
+  "1250 (AH)"                 => " |  | 1250 + AH"
+  "1834 (AH 1250)"            => "1834..1834 | 1834 | AH 1250"
+  "1850, not 1860"            => "1850..1850 | 1850 | not 1860"
+  "Tudor style, 1920"         => "1920..1920 | 1920 | Tudor style"
+  "Vase - 1850"               => "1850..1850 | 1850 | Vase -"
+  "1850 - gift to the museum" => "1850..1850 | 1850 | - gift to the museum"
+  "Victorian-era"             => "1837..1901 | Victorian period"
+  "500 (BC)"                  => "-500..-500 | 500 BC"
+  "150-185?"                  => "150..185?? | possibly AD 150–185"
+  "AD 185?"                   => "185..185?? | possibly AD 185"
+}
+
+test "a date whose alternative can't be read is only possible" {
+  expect summary("1930 or Showa") == "1930..1930?? | possibly 1930 | or Showa"
+  expect summary("Showa/1930") == "1930..1930?? | possibly 1930 | Showa/"
+  expect summary("1850 in Paris or 1860")
+    == "1850..1850??, 1860..1860?? | possibly 1850; possibly 1860 | Paris or"
+  expect summary("1850 or, I think, 1860")
+    == "1850..1850??, 1860..1860?? | possibly 1850; possibly 1860 | or + I think"
+}
+
+test "a choice in another clause casts no doubt" {
+  expect summary(each("England or France, 1850", "1850, England or France"))
+    == "1850..1850 | 1850 | England or France"
+}
