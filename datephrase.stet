@@ -32,7 +32,7 @@ export fn Reader.read(self, phrase: Str) -> Reading {
   for statement in statements.find(all) {
     groups = meaning.groups_of(statement.drafts, @house) else continue
     size_before = found.size
-    if groups.all(group => ranges.add_group(edit found, group, @house)) {
+    if groups.all(group => ranges.add_group(edit found, statement.topic, group, @house)) {
       used.extend(statement.tokens)
     } else {
       found.truncate(size_before)

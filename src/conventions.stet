@@ -39,6 +39,20 @@ pub data Period {
   other_names: List<Text> = [],
 } where first <= last, "a period has to run forward"
 
+// Whether an event helped to make the object, changed it afterward, or only happened to it.
+pub type Role = making | alteration | history
+
+// Something that a date can be the date of.
+pub data Event {
+  // How a range and a label name it, such as "altered".
+  name: Text,
+  role: Role,
+  // Other words for it that go before a date, such as "modified".
+  verbs: List<Text> = [],
+  // Words for it that may also follow a date, as in "19th-century alterations".
+  nouns: List<Text> = [],
+}
+
 // Another word for one that the reader knows, such as "Jahrhundert" for "century".
 pub data Synonym { word: Text, means: Text }
 
@@ -59,6 +73,8 @@ pub data Conventions {
   latest_year: NamedYear = 2100,
   era_style: EraStyle = :bc_ad,
   periods: List<Period> = standard_periods,
+  // "Made" needn't be listed. It's the event of every date that names no other.
+  events: List<Event> = standard_events,
   synonyms: List<Synonym> = [],
 }
 
@@ -78,6 +94,41 @@ const standard_periods: List<Period> = [
   Period { name: "Georgian period", first: 1714, last: 1837, other_names: ["Georgian"] },
   Period { name: "Victorian period", first: 1837, last: 1901, other_names: ["Victorian"] },
   Period { name: "Edwardian period", first: 1901, last: 1910, other_names: ["Edwardian"] },
+]
+
+const standard_events: List<Event> = [
+  Event { name: "designed", role: :making, nouns: ["design"] },
+  Event { name: "modeled", role: :making, verbs: ["modelled"] },
+  Event { name: "begun", role: :making, verbs: ["started"] },
+  Event { name: "completed", role: :making, verbs: ["finished"] },
+  Event { name: "built", role: :making },
+  Event { name: "painted", role: :making },
+  Event { name: "carved", role: :making },
+  Event { name: "cast", role: :making },
+  Event { name: "printed", role: :making },
+  Event { name: "published", role: :making },
+  Event {
+    name: "altered",
+    role: :alteration,
+    verbs: ["modified"],
+    nouns: ["alteration", "alterations", "modifications"],
+  },
+  Event { name: "added to", role: :alteration, verbs: ["added"], nouns: ["addition", "additions"] },
+  Event { name: "restored", role: :alteration, nouns: ["restoration", "restorations"] },
+  Event { name: "repaired", role: :alteration, nouns: ["repair", "repairs"] },
+  Event { name: "mounted", role: :alteration, nouns: ["mount", "mounts"] },
+  Event { name: "remodeled", role: :alteration, verbs: ["remodelled"] },
+  Event { name: "rebuilt", role: :alteration },
+  Event { name: "reworked", role: :alteration },
+  Event { name: "repainted", role: :alteration, verbs: ["overpainted"] },
+  Event { name: "regilded", role: :alteration, verbs: ["regilt"] },
+  Event { name: "relined", role: :alteration },
+  Event { name: "reframed", role: :alteration },
+  Event { name: "reupholstered", role: :alteration },
+  Event { name: "acquired", role: :history, verbs: ["purchased", "bought", "donated"] },
+  Event { name: "excavated", role: :history },
+  Event { name: "found", role: :history, verbs: ["discovered"] },
+  Event { name: "collected", role: :history },
 ]
 
 // Why some conventions can't be used. Each case holds the word at fault.

@@ -1,6 +1,6 @@
 // What a date says, apart from how it was spelled, and the years that it allows.
 
-import ./conventions { CenturyStart, Conventions, Margin, Margins, Share }
+import ./conventions { CenturyStart, Conventions, Margin, Margins, Role, Share }
 import ./years { Bounds, Year, Years }
 
 pub type Era = bc | ad
@@ -169,6 +169,11 @@ pub fn Shape.has(self, test: fn(Point) -> Bool) -> Bool {
 pub type Certainty = certain | probable | possible
 
 pub data Date { shape: Shape, certainty: Certainty }
+
+// What a date is the date of.
+pub data Topic { event: Text, role: Role }
+
+pub const made = Topic { event: "made", role: :making }
 
 pub fn Point.is_bc(self) -> Bool { @unit is :numbered(_, _, :bc) }
 

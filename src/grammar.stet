@@ -143,6 +143,7 @@ fn Cursor.eat_trailing_marks(edit self) {
       (:dash, :trailing_mark(marks), _) if marks.is_approximate => (marks, 2)  // "1850-ish"
       (:open_bracket, :mark(marks) | :trailing_mark(marks), :close_bracket) => (marks, 3)
       (:mark(marks), :dash | :to | :otherwise | :slash | :also, _) => (marks, 1)
+      (:mark(marks), :verb(_) | :along_with, _) if marks.is_approximate => (marks, 1)
       else => return
     }
 

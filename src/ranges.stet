@@ -1,12 +1,15 @@
 // The ranges and the label that the caller gets.
 
-import ./conventions { Conventions }
-import ./dates { Certainty, Date }
+import ./conventions { Conventions, Role }
+import ./dates { Certainty, Date, Topic }
 import ./wording { Style }
 import ./years { Year }
 
 // The years that one date allows.
 pub data Range {
+  // What this is the date of, such as "made" or "altered".
+  event: Text,
+  role: Role,
   // Ranges with the same number are alternatives: one of them is right. Groups count from 0.
   group: Size,
   // The first year, or none if the start is open. Years BC are negative, and there's no year zero.
@@ -22,19 +25,30 @@ pub data Range {
 }
 
 // Adds a range for each alternative, as a new group. Returns false if one of them runs backward.
-pub fn add_group(edit ranges: List<Range>, alternatives: [Date], house: Conventions) -> Bool {
+pub fn add_group(
+  edit ranges: List<Range>,
+  topic: Topic,
+  alternatives: [Date],
+  house: Conventions,
+) -> Bool {
   group = if ranges.last() is some(last) { last.group + 1 } else { 0 }
   is_beside_bc = alternatives.any(date => date.shape.has(point => point.is_bc()))
   style = Style { eras: house.era_style, is_beside_bc }
-  for date in alternatives {
+
+  // "Made" goes without saying, unless it would be taken for more of the event before it.
+  is_implied = topic == dates.made and (ranges.last()?.event else topic.event) == topic.event
+  for at, date in alternatives {
+    event = if is_implied or at > 0 { "" } else { "{topic.event} " }
     bounds = date.shape.bounds(house) else return false
     ranges.push(Range {
+      event: topic.event,
+      role: topic.role,
       group,
       earliest: bounds.earliest,
       latest: bounds.latest,
       certainty: date.certainty,
       is_approximate: date.shape.has(point => point.is_approximate),
-      wording: "{wording.of_certainty(date.certainty)}{wording.of_shape(date.shape, style)}",
+      wording: "{wording.of_certainty(date.certainty)}{event}{wording.of_shape(date.shape, style)}",
     })
   }
 
@@ -52,5 +66,8 @@ pub fn label_of(ranges: [Range]) -> Text {
 }
 
 fn separator(previous: Range, next: Range) -> Str {
-  if previous.group == next.group { " or " } else { "; " }
+  if previous.group == next.group { return " or " }
+
+  // With only a comma between them, two bare dates would look like a list.
+  if previous.event == dates.made.event and next.event == dates.made.event { "; " } else { ", " }
 }

@@ -1,11 +1,12 @@
 // Finds the dates in a phrase, and decides what the words around them say about each one.
 
+import ./dates { Topic }
 import ./grammar { Draft }
 import ./tokens { Token }
 import ./vocabulary { Marks }
 
 // What a phrase says about one date. `tokens` has the positions of the tokens that say it.
-pub data Statement { drafts: List<Draft>, tokens: List<Size>, is_spoiled: Bool }
+pub data Statement { topic: Topic, drafts: List<Draft>, tokens: List<Size>, is_spoiled: Bool }
 
 pub fn find(all: [Token]) -> List<Statement> {
   var finder = Finder {}, at = 0
@@ -16,7 +17,7 @@ pub fn find(all: [Token]) -> List<Statement> {
       at += 1
     } else if grammar.read_drafts(all, at) is some((drafts, end)) {
       finder.add_statement(drafts, at, end)
-      at = end
+      at = if finder.take_trailing_noun(all, end) { end + 1 } else { end }
     } else {
       finder.add_word(all, at)
       at += 1
@@ -35,6 +36,12 @@ fn Waiting.add(edit self, marks: Marks, at: Size) {
   @tokens.push(at)
 }
 
+fn Waiting.take_over(edit self, edit other: Waiting) {
+  @marks.add(other.marks)
+  @tokens.extend(other.tokens)
+  other = Waiting {}
+}
+
 fn Waiting.give_to(edit self, edit statement: Statement) {
   statement.drafts[0].marks.add(@marks)
   statement.tokens.extend(@tokens)
@@ -44,10 +51,20 @@ fn Waiting.give_to(edit self, edit statement: Statement) {
 // Whether an "or" outside any date makes the next date just one of the possibilities.
 type Choice = absent | in_clause | in_sentence
 
+// The word for an event that has no date yet, with the marks that will go to that date.
+type Lead { at: Size, waiting: Waiting = Waiting {} }
+
+// Where a bracket opened, and the topic to go back to when it closes.
+type Bracket { at: Size, topic: Topic }
+
 type Finder {
   found: List<Statement> = [],
   // The marks that no date has taken yet.
   loose: Waiting = Waiting {},
+  // An event goes on applying to the end of its sentence or its brackets.
+  topic: Topic = dates.made,
+  lead: Lead? = none,
+  brackets: List<Bracket> = [],
   // The position after the last date that was found.
   end_of_date: Size? = none,
   sentence_has_date: Bool = false,
@@ -58,12 +75,29 @@ type Finder {
 
 fn Finder.add_statement(edit self, take drafts: List<Draft>, start: Size, end: Size) {
   positions: List<Size> = List.filled_by(end - start, i => start + i)
-  var statement = Statement { drafts, tokens: positions, is_spoiled: @spoils_next }
+  var statement = Statement { topic: @topic, drafts, tokens: positions, is_spoiled: @spoils_next }
   @loose.give_to(edit statement)
+  if @lead.take() is some(lead) {
+    statement.drafts[0].marks.add(lead.waiting.marks)
+    statement.tokens.extend(lead.waiting.tokens + [lead.at])
+  }
+
   if @choice != :absent { statement.drafts[0].marks.add(vocabulary.possibly) }
   @found.push(statement)
   (@end_of_date, @sentence_has_date, @clause_has_date) = (end, true, true)
   (@spoils_next, @choice) = (false, :absent)
+}
+
+// Reads the last word of "19th-century additions", unless it has a date of its own.
+fn Finder.take_trailing_noun(edit self, all: [Token], at: Size) -> Bool {
+  :noun(topic) = tokens.word_at(all, at) else return false
+  if grammar.read_drafts(all, at + 1) is not none { return false }
+  edit statement = @found.last() else return false
+  if statement.topic != dates.made and statement.topic != topic { return false }
+  statement.topic = topic
+  statement.tokens.push(at)
+  @end_of_date = at + 1
+  true
 }
 
 // Takes note of a word that isn't part of a date.
@@ -73,7 +107,18 @@ fn Finder.add_word(edit self, all: [Token], at: Size) {
   follows_date = @end_of_date == at
   match all[at].word {
     :stop => @end_sentence()
-    :comma | :open_bracket | :close_bracket => @end_clause()
+    :comma => @end_clause()
+    :open_bracket => {
+      @end_clause()
+      @brackets.push(Bracket { at, topic: @topic })
+    }
+    :close_bracket => {
+      @end_clause()
+      bracket = @brackets.pop() else return
+      if @lead is some(lead) and lead.at > bracket.at { @lead = none }
+      @topic = bracket.topic
+    }
+    :verb(topic) | :noun(topic) => @add_event(topic, at)
     :otherwise | :slash => {
       follows_date_closely = follows_date or (before.is_punctuation() and @end_of_date == at - 1)
       if follows_date_closely or @clause_has_date { @doubt_previous() }
@@ -96,6 +141,19 @@ fn Finder.add_word(edit self, all: [Token], at: Size) {
   }
 }
 
+// If the event before this one never got a date, its word stays unused, but its marks carry over.
+fn Finder.add_event(edit self, topic: Topic, at: Size) {
+  if edit @lead is some(lead) and topic == dates.made and lead.at == at - 1 {
+    lead.waiting.tokens.push(at)  // "alterations made in 1850"
+    return
+  }
+
+  var lead = @lead.take() else Lead { at }
+  lead.at = at
+  lead.waiting.take_over(edit @loose)
+  (@topic, @lead) = (topic, lead)
+}
+
 fn Finder.spoil_previous(edit self) {
   if edit @found.last() is some(statement) { statement.is_spoiled = true }
 }
@@ -106,6 +164,7 @@ fn Finder.doubt_previous(edit self) {
 
 // A mark with no date after it in its clause looks back, as in "1850, probably".
 fn Finder.end_clause(edit self) {
+  if edit @lead is some(lead) { lead.waiting.take_over(edit @loose) }
   if @sentence_has_date { @look_back() }
   (@clause_has_date, @spoils_next) = (false, false)
   if @choice == :in_clause { @choice = :absent }
@@ -115,6 +174,7 @@ fn Finder.end_sentence(edit self) {
   @end_clause()
   @look_back()
   (@sentence_has_date, @choice) = (false, :absent)
+  (@topic, @lead) = (dates.made, none)
 }
 
 fn Finder.look_back(edit self) {

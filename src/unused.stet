@@ -30,5 +30,9 @@ pub fn gather(phrase: Str, all: [Token], used: Set<Size>) -> List<Unused> {
 }
 
 fn is_left_over(all: [Token], at: Size, used: Set<Size>) -> Bool {
-  not used.has(at) and not tokens.word_at(all, at).is_punctuation()
+  word = tokens.word_at(all, at)
+
+  // These only part one date from the next, as in "made 1750 and altered 1850".
+  is_link = word.is_punctuation() or (word is :also | :along_with and used.has(at + 1))
+  not used.has(at) and not is_link
 }

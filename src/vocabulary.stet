@@ -2,7 +2,7 @@
 
 import unicode
 import ./conventions { BadConventions, Conventions }
-import ./dates { Certainty, Count, Era, Number, Scale, Slice, Stage }
+import ./dates { Certainty, Count, Era, Number, Scale, Slice, Stage, Topic }
 import ./pieces { Piece }
 import ./years { Years }
 
@@ -45,6 +45,9 @@ pub type Word =
   | month(Text)           // Seasons count as months.
   | mark(Marks)           // It usually goes before its date.
   | trailing_mark(Marks)  // It usually goes after its date, as "?" does.
+  | verb(Topic)
+  | noun(Topic)
+  | along_with  // "with"
   | dash
   | to
   | opener(Opener)
@@ -75,6 +78,12 @@ pub fn Vocabulary.new(house: Conventions) -> Vocabulary fails BadConventions {
   for period in house.periods {
     word: Word = :period(period.name, Years { first: period.first, last: period.last })
     for name in [period.name] + period.other_names { known.define(word, name) }
+  }
+
+  for event in house.events {
+    topic = Topic { event: event.name, role: event.role }
+    for verb in [event.name] + event.verbs { known.define(:verb(topic), verb) }
+    for noun in event.nouns { known.define(:noun(topic), noun) }
   }
 
   for synonym in house.synonyms {
@@ -132,6 +141,8 @@ fn english() -> Vocabulary {
   known.add_all(:mark(possibly), "traditionally|tentatively")
   known.add_all(:trailing_mark(possibly), "?|uncertain|doubtful|questionable|disputed|unconfirmed")
   known.add_all(:trailing_mark(possibly), "unverified|not certain|not sure|unsure")
+  known.add_all(:verb(dates.made), "made|created|produced|manufactured|executed")
+  known.add_all(:along_with, "with")
   known.add_all(:dash, "-|--")
   known.add_all(:to, "to|through|thru|into")
   known.add_all(:opener(:between), "between|betw.|btw.")

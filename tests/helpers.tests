@@ -22,7 +22,12 @@ pub fn summary(phrase: Str, house: Conventions = Conventions {}) -> Text {
 pub fn is_refused(phrase: Str) -> Bool { summary(phrase) == " |  | {phrase}" }
 
 fn of_ranges(ranges: [Range]) -> Text {
-  ranges.chunks_by(range => range.group).map(group => group.map(of_range).join(" / ")).join(", ")
+  ranges.chunks_by(range => range.group).map(of_group).join(", ")
+}
+
+fn of_group(group: [Range]) -> Text {
+  event = if group[0].event == "made" { "" } else { "{group[0].event} " }
+  "{event}{group.map(of_range).join(" / ")}"
 }
 
 // An approximate range has a ~ before it. A probable one has a ? after it, and a possible one two.

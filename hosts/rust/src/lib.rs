@@ -1,5 +1,5 @@
 //! A stand-in for the museum's importer. It keeps the catalog, and asks the library about each date.
-use stet_datephrase::{stet::CallError, Conventions, Range, Reader, Reading};
+use stet_datephrase::{stet::CallError, Conventions, Range, Reader, Reading, Role};
 
 pub struct Object {
     pub number: String,
@@ -25,7 +25,7 @@ impl Catalog {
     /// The objects that may have been made in `year`.
     pub fn made_in(&self, year: i64) -> Vec<&Object> {
         // Each range is tested on its own. Merging them would fill the gap between alternatives.
-        let matches = |range: &Range| covers(range, year);
+        let matches = |range: &Range| range.role == Role::Making && covers(range, year);
         self.objects.iter().filter(|object| object.reading.ranges.iter().any(matches)).collect()
     }
 }

@@ -64,3 +64,9 @@ fn the_years_between_alternatives_find_nothing() {
 fn an_open_end_is_found_by_any_later_year() {
     assert_eq!(years_that_find("after 1 BC", &[-1, 0, 1, 2027]), [1, 2027]);
 }
+
+#[test]
+fn an_alteration_is_not_the_date_of_making() {
+    let phrase = "late 18th century, altered about 1850";
+    assert_eq!(years_that_find(phrase, &[1766, 1767, 1799, 1850]), [1767, 1799]);
+}
