@@ -30,7 +30,7 @@ export fn Reader.read(self, phrase: Str) -> Reading {
   all = tokens.read(phrase, @vocabulary)
   var found = List<Range>(), used = Set<Size>()
   for statement in statements.find(all) {
-    groups = meaning.groups_of(statement.drafts, @house) else continue
+    groups = meaning.groups_of(statement, found, @house) else continue
     size_before = found.size
     if groups.all(group => ranges.add_group(edit found, statement.topic, group, @house)) {
       used.extend(statement.tokens)

@@ -107,7 +107,13 @@ fn Extent.has(self, test: fn(Point) -> Bool) -> Bool { test(@start) or test(@las
 // One side of a date. "1850 or later" is inclusive, and "after 1850" isn't.
 pub data Limit { extent: Extent, is_inclusive: Bool }
 
-pub type Shape = during(Extent) | after(Limit) | before(Limit) | between(Limit, Limit)
+pub type Shape =
+  | during(Extent)
+  | after(Limit)
+  | before(Limit)
+  | between(Limit, Limit)
+  // "Altered later" holds the earliest year of the date before it.
+  | later(Year?)
 
 // Returns none if it runs backward. Swapping the ends would be a guess at which was mistyped.
 pub fn Shape.bounds(self, house: Conventions) -> Bounds? {
@@ -119,6 +125,7 @@ pub fn Shape.bounds(self, house: Conventions) -> Bounds? {
     :after(limit) => Bounds { earliest: try limit.earliest(house), latest: none }
     :before(limit) => Bounds { earliest: none, latest: try limit.latest(house) }
     :between(lower, upper) => bounds_between(lower, upper, house)
+    :later(earliest) => Bounds { earliest, latest: none }
   }
 }
 
@@ -162,6 +169,7 @@ pub fn Shape.has(self, test: fn(Point) -> Bool) -> Bool {
     :during(extent) => extent.has(test)
     :after(limit) | :before(limit) => limit.extent.has(test)
     :between(lower, upper) => lower.extent.has(test) or upper.extent.has(test)
+    :later(_) => false
   }
 }
 

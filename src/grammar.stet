@@ -170,7 +170,9 @@ fn Cursor.open_end(edit self, core: Core) -> Direction? {
   if ahead.peek() is :comma | :open_bracket { ahead.at += 1 }
   (direction, size): (Direction, Size) = match (ahead.peek(), ahead.peek(1)) {
     (:open_end(direction), _) => (direction, 1)
-    (:otherwise | :also, :direction(direction)) => (direction, 2)
+    (:otherwise, :direction(direction)) => (direction, 2)
+    // In "1750 and later additions", it's the additions that are later.
+    (:also, :direction(direction)) if ends_date(ahead.peek(2)) => (direction, 2)
     (:otherwise | :also, :opener(:after)) if not ahead.has_draft_at(2) => (:later, 2)
     (:otherwise | :also, :opener(:before)) if not ahead.has_draft_at(2) => (:earlier, 2)
     (:dash | :to | :until, :present) => (:later, 2)
@@ -182,6 +184,10 @@ fn Cursor.open_end(edit self, core: Core) -> Direction? {
 
   @at = ahead.at + size
   direction
+}
+
+fn ends_date(word: Word) -> Bool {
+  word.is_punctuation() or word is :trailing_mark(_) | :otherwise
 }
 
 fn Cursor.has_draft_at(self, ahead: Size) -> Bool {

@@ -3,14 +3,19 @@
 import ./conventions { Conventions, Hundreds }
 import ./dates { Count, Date, Era, Extent, Limit, Point, Scale, Shape, Unit }
 import ./grammar { Draft }
+import ./ranges { Range }
 import ./shorthand
+import ./statements { Statement }
+import ./vocabulary { Marks }
 
 // Without an era, a smaller number is more likely a day or a count than a year.
 const smallest_bare_year = 100
 
-// Returns the dates in groups. Those in one group are alternatives.
-pub fn groups_of(written: [Draft], house: Conventions) -> List<List<Date>>? {
-  drafts = try shorthand.expand(written, house.slash)
+// Returns the statement's dates in groups. Those in one group are alternatives. `earlier` has the
+// ranges that the phrase gave before it.
+pub fn groups_of(statement: Statement, earlier: [Range], house: Conventions) -> List<List<Date>>? {
+  :written(written) = statement.when else return [[try later_than(earlier, statement.marks)]]
+  drafts = try shorthand.expand(written, statement.marks, house.slash)
   var groups = List<List<Date>>()
   for group in cut_before(drafts, draft => draft.joint is :also | :comma) {
     var alternatives = List<Date>()
@@ -22,6 +27,22 @@ pub fn groups_of(written: [Draft], house: Conventions) -> List<List<Date>>? {
   }
 
   groups
+}
+
+// All that's known of something "later" is that it didn't come before the last group of ranges.
+fn later_than(earlier: [Range], marks: Marks) -> Date? {
+  last = try earlier.last()
+  var earliest = last.earliest
+  for range in reverse earlier {
+    if range.group != last.group { break }
+    earliest = if earliest is some(a) and range.earliest is some(b) { min(a, b) } else { none }
+  }
+
+  // There's no year for "about" to widen, so it counts as doubt.
+  Date {
+    shape: :later(earliest),
+    certainty: if marks.is_approximate { :possible } else { marks.certainty },
+  }
 }
 
 fn cut_before(drafts: [Draft], starts_anew: fn(Draft) -> Bool) -> List<List<Draft>> {

@@ -38,7 +38,12 @@ pub fn add_group(
   // "Made" goes without saying, unless it would be taken for more of the event before it.
   is_implied = topic == dates.made and (ranges.last()?.event else topic.event) == topic.event
   for at, date in alternatives {
-    event = if is_implied or at > 0 { "" } else { "{topic.event} " }
+    event = if at > 0 or (is_implied and date.shape is not :later(_)) {
+      ""
+    } else {
+      "{topic.event} "
+    }
+
     bounds = date.shape.bounds(house) else return false
     ranges.push(Range {
       event: topic.event,

@@ -3,11 +3,12 @@
 import ./conventions { Slash }
 import ./dates { Count, Fraction, Number }
 import ./grammar { Core, Draft, Joint }
-import ./vocabulary { Numeral }
+import ./vocabulary { Marks, Numeral }
 
 // Returns the drafts in full, or none if it's unclear what was left out.
-pub fn expand(written: [Draft], slash: Slash) -> List<Draft>? {
+pub fn expand(written: [Draft], marks: Marks, slash: Slash) -> List<Draft>? {
   var drafts = copy written
+  if edit drafts.first() is some(first) { first.marks.add(marks) }
   settle_joints(edit drafts, slash)
   for at in reverse 1..drafts.size {
     // In "1920, 1500-1200 BC", the first could be in either era.

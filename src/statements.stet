@@ -5,8 +5,19 @@ import ./grammar { Draft }
 import ./tokens { Token }
 import ./vocabulary { Marks }
 
-// What a phrase says about one date. `tokens` has the positions of the tokens that say it.
-pub data Statement { topic: Topic, drafts: List<Draft>, tokens: List<Size>, is_spoiled: Bool }
+// An event's date is either written out, or only said to be later, as in "with later additions".
+pub type When = written(List<Draft>) | later
+
+// What a phrase says about one event.
+pub data Statement {
+  topic: Topic,
+  when: When,
+  // The marks that stood apart from the date.
+  marks: Marks = Marks {},
+  // The positions of the tokens that say all this.
+  tokens: List<Size> = [],
+  is_spoiled: Bool = false,
+}
 
 pub fn find(all: [Token]) -> List<Statement> {
   var finder = Finder {}, at = 0
@@ -16,8 +27,7 @@ pub fn find(all: [Token]) -> List<Statement> {
       finder.loose.add(marks, at)
       at += 1
     } else if grammar.read_drafts(all, at) is some((drafts, end)) {
-      finder.add_statement(drafts, at, end)
-      at = if finder.take_trailing_noun(all, end) { end + 1 } else { end }
+      at = finder.add_date(all, drafts, at, end)
     } else {
       finder.add_word(all, at)
       at += 1
@@ -43,7 +53,7 @@ fn Waiting.take_over(edit self, edit other: Waiting) {
 }
 
 fn Waiting.give_to(edit self, edit statement: Statement) {
-  statement.drafts[0].marks.add(@marks)
+  statement.marks.add(@marks)
   statement.tokens.extend(@tokens)
   self = Waiting {}
 }
@@ -52,7 +62,7 @@ fn Waiting.give_to(edit self, edit statement: Statement) {
 type Choice = absent | in_clause | in_sentence
 
 // The word for an event that has no date yet, with the marks that will go to that date.
-type Lead { at: Size, waiting: Waiting = Waiting {} }
+type Lead { at: Size, waiting: Waiting = Waiting {}, is_later: Bool = false }
 
 // Where a bracket opened, and the topic to go back to when it closes.
 type Bracket { at: Size, topic: Topic }
@@ -64,40 +74,59 @@ type Finder {
   // An event goes on applying to the end of its sentence or its brackets.
   topic: Topic = dates.made,
   lead: Lead? = none,
+  // The position of a "later" that no event has taken yet.
+  later: Size? = none,
   brackets: List<Bracket> = [],
   // The position after the last date that was found.
   end_of_date: Size? = none,
   sentence_has_date: Bool = false,
   clause_has_date: Bool = false,
+  clause_has_lead: Bool = false,
   spoils_next: Bool = false,
   choice: Choice = :absent,
 }
 
-fn Finder.add_statement(edit self, take drafts: List<Draft>, start: Size, end: Size) {
-  positions: List<Size> = List.filled_by(end - start, i => start + i)
-  var statement = Statement { topic: @topic, drafts, tokens: positions, is_spoiled: @spoils_next }
+// Adds the date that's written from `start` to `end`, and returns where to go on reading.
+fn Finder.add_date(
+  edit self,
+  all: [Token],
+  take drafts: List<Draft>,
+  start: Size,
+  end: Size,
+) -> Size {
+  var statement = Statement { topic: @topic, when: :written(drafts) }, next = end
+  if @lead is none and trailing_noun(all, end) is some(topic) {
+    statement.topic = topic
+    if @later is some(later) { statement.tokens.push(later) }
+    next += 1
+  }
+
+  for at in start..next { statement.tokens.push(at) }
   @loose.give_to(edit statement)
+  @add_statement(statement)
+  (@end_of_date, @sentence_has_date, @clause_has_date, @later) = (next, true, true, none)
+  next
+}
+
+// Adds a statement, with what the words before it have said about it.
+fn Finder.add_statement(edit self, take statement: Statement) {
   if @lead.take() is some(lead) {
-    statement.drafts[0].marks.add(lead.waiting.marks)
+    statement.marks.add(lead.waiting.marks)
     statement.tokens.extend(lead.waiting.tokens + [lead.at])
   }
 
-  if @choice != :absent { statement.drafts[0].marks.add(vocabulary.possibly) }
+  if @choice != :absent { statement.marks.add(vocabulary.possibly) }
+  statement.is_spoiled = @spoils_next
   @found.push(statement)
-  (@end_of_date, @sentence_has_date, @clause_has_date) = (end, true, true)
-  (@spoils_next, @choice) = (false, :absent)
+  (@spoils_next, @choice, @clause_has_lead) = (false, :absent, false)
 }
 
 // Reads the last word of "19th-century additions", unless it has a date of its own.
-fn Finder.take_trailing_noun(edit self, all: [Token], at: Size) -> Bool {
-  :noun(topic) = tokens.word_at(all, at) else return false
-  if grammar.read_drafts(all, at + 1) is not none { return false }
-  edit statement = @found.last() else return false
-  if statement.topic != dates.made and statement.topic != topic { return false }
-  statement.topic = topic
-  statement.tokens.push(at)
-  @end_of_date = at + 1
-  true
+fn trailing_noun(all: [Token], at: Size) -> Topic? {
+  :noun(topic) = tokens.word_at(all, at) else return none
+  has_date =
+    tokens.word_at(all, at + 1) is :direction(_) or grammar.read_drafts(all, at + 1) is not none
+  if has_date { none } else { topic }
 }
 
 // Takes note of a word that isn't part of a date.
@@ -115,10 +144,11 @@ fn Finder.add_word(edit self, all: [Token], at: Size) {
     :close_bracket => {
       @end_clause()
       bracket = @brackets.pop() else return
-      if @lead is some(lead) and lead.at > bracket.at { @lead = none }
+      if @lead is some(lead) and lead.at > bracket.at { @give_up_on_date() }
       @topic = bracket.topic
     }
     :verb(topic) | :noun(topic) => @add_event(topic, at)
+    :direction(:later) => @add_later(at)
     :otherwise | :slash => {
       follows_date_closely = follows_date or (before.is_punctuation() and @end_of_date == at - 1)
       if follows_date_closely or @clause_has_date { @doubt_previous() }
@@ -148,10 +178,31 @@ fn Finder.add_event(edit self, topic: Topic, at: Size) {
     return
   }
 
+  if @lead is some(previous) and previous.is_later { @give_up_on_date() }
   var lead = @lead.take() else Lead { at }
   lead.at = at
   lead.waiting.take_over(edit @loose)
-  (@topic, @lead) = (topic, lead)
+  (@topic, @lead, @clause_has_lead) = (topic, lead, true)
+  if @later.take() is some(later) { @add_later(later) }
+}
+
+fn Finder.add_later(edit self, at: Size) {
+  if edit @lead is some(lead) and @clause_has_lead and not lead.is_later {
+    lead.is_later = true
+    lead.waiting.tokens.push(at)
+    lead.waiting.take_over(edit @loose)
+  } else {
+    @later = at
+  }
+}
+
+// Stops waiting for the lead's date. It still makes a statement if it was said to be later.
+fn Finder.give_up_on_date(edit self) {
+  if @lead is some(lead) and lead.is_later {
+    @add_statement(Statement { topic: @topic, when: :later })
+  }
+
+  @lead = none
 }
 
 fn Finder.spoil_previous(edit self) {
@@ -159,22 +210,27 @@ fn Finder.spoil_previous(edit self) {
 }
 
 fn Finder.doubt_previous(edit self) {
-  if edit @found.last() is some(statement) { statement.drafts[0].marks.add(vocabulary.possibly) }
+  if edit @found.last() is some(statement) { statement.marks.add(vocabulary.possibly) }
 }
 
 // A mark with no date after it in its clause looks back, as in "1850, probably".
 fn Finder.end_clause(edit self) {
-  if edit @lead is some(lead) { lead.waiting.take_over(edit @loose) }
-  if @sentence_has_date { @look_back() }
-  (@clause_has_date, @spoils_next) = (false, false)
+  if edit @lead is some(lead) {
+    // In "1750, painted wood, date uncertain", the doubt waits to see if "painted" gets a date.
+    if @clause_has_lead { lead.waiting.take_over(edit @loose) }
+  } else if @sentence_has_date {
+    @look_back()
+  }
+
+  (@clause_has_date, @clause_has_lead, @spoils_next, @later) = (false, false, false, none)
   if @choice == :in_clause { @choice = :absent }
 }
 
 fn Finder.end_sentence(edit self) {
   @end_clause()
+  @give_up_on_date()
   @look_back()
-  (@sentence_has_date, @choice) = (false, :absent)
-  (@topic, @lead) = (dates.made, none)
+  (@sentence_has_date, @choice, @topic) = (false, :absent, dates.made)
 }
 
 fn Finder.look_back(edit self) {

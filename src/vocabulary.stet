@@ -156,6 +156,7 @@ fn english() -> Vocabulary {
   known.add_all(:until, "until|till|up to")
   known.add_all(:direction(:earlier), "earlier")
   known.add_all(:direction(:later), "later|subsequently|afterward|afterwards|thereafter")
+  known.add_all(:direction(:later), "subsequent|at a later date|at a later time")
   known.add_all(:open_end(:earlier), "at the latest|at latest")
   known.add_all(:open_end(:later), "at the earliest|at earliest|onward|onwards|+")
   known.add_all(:on, "on")

@@ -19,6 +19,7 @@ pub fn of_shape(shape: Shape, style: Style) -> Text {
     :before(limit) if limit.is_inclusive => "{of_extent(limit.extent, style)} or earlier"
     :after(limit) => "after {of_limit(limit, style)}"
     :before(limit) => "before {of_limit(limit, style)}"
+    :later(_) => "later"
     :between(lower, upper) => {
       after = if lower.is_inclusive { "no earlier than" } else { "after" }
       before = if upper.is_inclusive { "no later than" } else { "before" }

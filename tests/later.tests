@@ -1,0 +1,37 @@
+import ./helpers { is_refused, summary }
+
+test "an alteration with no date is open from the start of the date before it" {
+  phrase = each(
+    "18th century with later alterations",
+    "18th century and later alterations",
+    "18th century, later altered",
+    "18th century (altered later)",
+    "18th century; modified at a later date",
+    "18th century alterations later",
+  )
+  expect summary(phrase) == "1700..1799, altered 1700.. | 18th century, altered later"
+}
+
+test summary {
+  "1860 or 1850, later mounts"         => "1860..1860 / 1850..1850, mounted 1850.. | 1860 or 1850, mounted later"
+  "by 1800, later mounts"              => "..1800, mounted .. | 1800 or earlier, mounted later"
+  "1750, later altered, 1850"          => "1750..1750, altered 1850..1850 | 1750, altered 1850"
+  "designed 1925, made later"          => "designed 1925..1925, 1925.. | designed 1925, made later"
+  "18th century and later"             => "1700.. | 18th century or later"
+  "later 18th century"                 => "1700..1799 | 18th century | later"
+  "1750, painted wood, date uncertain" => "1750..1750?? | possibly 1750 | painted wood"
+}
+
+test "doubt about an alteration isn't doubt about the object" {
+  expect summary(each("1750, possibly with later repairs", "1750, repairs perhaps later"))
+    == "1750..1750, repaired 1750..?? | 1750, possibly repaired later"
+}
+
+test "a later alteration may have a date too" {
+  expect summary("designed 1750, with later 19th-century additions")
+    == "designed 1750..1750, added to 1800..1899 | designed 1750, added to 19th century"
+  expect summary("1750, later mounts, restored 1900")
+    == "1750..1750, mounted 1750.., restored 1900..1900 | 1750, mounted later, restored 1900"
+}
+
+test "later needs something to be later than" { expect is_refused("later additions") }
