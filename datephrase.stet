@@ -39,5 +39,9 @@ export fn Reader.read(self, phrase: Str) -> Reading {
     }
   }
 
-  Reading { label: ranges.label_of(found), ranges: found, unused: unused.gather(phrase, all, used) }
+  left_over = unused.gather(phrase, all, used)
+  is_undated =
+    found.is_empty() and left_over.is_empty() and all.any(token => token.word is :undated)
+  label = if is_undated { "undated" } else { ranges.label_of(found) }
+  Reading { ranges: found, unused: left_over, label }
 }

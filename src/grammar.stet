@@ -175,7 +175,7 @@ fn Cursor.open_end(edit self, core: Core) -> Direction? {
     (:also, :direction(direction)) if ends_date(ahead.peek(2)) => (direction, 2)
     (:otherwise | :also, :opener(:after)) if not ahead.has_draft_at(2) => (:later, 2)
     (:otherwise | :also, :opener(:before)) if not ahead.has_draft_at(2) => (:earlier, 2)
-    (:dash | :to | :until, :present) => (:later, 2)
+    (:dash | :to | :until, :present | :undated) => (:later, 2)
     (:dash | :to, next) if next.is_punctuation() => (:later, 1)
     (:dash | :to, :trailing_mark(_)) if not ahead.has_draft_at(1) => (:later, 1)
     (:dash, :otherwise) if core is :number(_) => (:later, 1)  // Compare "18th- or 19th-century".

@@ -34,5 +34,8 @@ fn is_left_over(all: [Token], at: Size, used: Set<Size>) -> Bool {
 
   // These only part one date from the next, as in "made 1750 and altered 1850".
   is_link = word.is_punctuation() or (word is :also | :along_with and used.has(at + 1))
-  not used.has(at) and not is_link
+
+  // "Undated" needs no range, but the "unknown" of "maker unknown" isn't about the date.
+  is_undated = word is :undated and tokens.word_at(all, at - 1).is_punctuation()
+  not used.has(at) and not is_link and not is_undated
 }

@@ -60,6 +60,7 @@ pub type Word =
   | otherwise  // "or"
   | slash
   | spoiler(Side)  // The date beside it isn't the object's, or isn't a date at all.
+  | undated
   | comma
   | stop
   | open_bracket
@@ -169,6 +170,7 @@ fn english() -> Vocabulary {
   known.add_all(:spoiler(:next), "not|never|no.|nr.|number|inv.|acc.|cat.|lot|neo|turn|imitating")
   known.add_all(:spoiler(:previous), "years|yrs.|ago|B.P.|BP|revival|taste|cm|mm|kg")
   known.add_all(:spoiler(:both), "A.H.|AH|style|manner")
+  known.add_all(:undated, "undated|n.d.|no date|not dated|date unknown|unknown date|unknown")
   known.add_all(:comma, ",|:")
   known.add_all(:stop, ";")
   known.add_all(:open_bracket, "(")
