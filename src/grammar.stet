@@ -112,7 +112,8 @@ fn Cursor.draft(edit self, joint: Joint) -> Draft? {
   opener = @opener()
   @eat_marks(edit marks)
   part = @part()
-  if part is :stage(_) and @peek() is :dash and is_core(@peek(1)) { @at += 1 }  // "mid-1850s"
+  is_hyphen = @peek() is :dash and (is_core(@peek(1)) or @peek(1) is :era(_))
+  if part is :stage(_) and is_hyphen { @at += 1 }  // "mid-1850s"
   era_before = @era()
   if era_before is not none { @eat_marks(edit marks) }
   core = @core()

@@ -23,6 +23,7 @@ test summary {
   "March 12, 1850"                   => "1850..1850 | 12 March 1850"
   "15 March 44 BC"                   => "-44..-44 | 15 March 44 BC"
   "late Sept. 1850"                  => "1850..1850 | late September 1850"
+  "mid-AD 79"                        => "79..79 | mid-AD 79"
   "fall 1850"                        => "1850..1850 | autumn 1850"
 }
 

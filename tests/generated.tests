@@ -1,0 +1,142 @@
+// Tries the rules in NOTES.md on phrases that nobody chose.
+
+import random
+import ../datephrase { Reader, Reading }
+import ../src/conventions { CenturyStart, Conventions, EraStyle, Hundreds, Margins, Share, Slash }
+
+// The conventions, apart from the lists of words.
+data House {
+  early: Share,
+  late: Share,
+  about: Margins,
+  century_start: CenturyStart,
+  hundreds: Hundreds,
+  slash: Slash,
+  era_style: EraStyle,
+}
+
+fn House.reader(self) -> Reader {
+  Reader.new(Conventions {
+    early: @early,
+    late: @late,
+    about: @about,
+    century_start: @century_start,
+    hundreds: @hundreds,
+    slash: @slash,
+    era_style: @era_style,
+  })
+}
+
+const dates = """
+  1|5|60|150|850|1800|1850|1860|1899|02|1800s|1850s|60s|1 BC|AD 1|500 BC|1st century|18th century|C19
+  2nd millennium|1st|3rd|18th|XVIII|Han|Ming|Victorian
+  """
+
+const others = """
+  -|-|/|or|or|and|to|,|,|;|(|)|BC|AD|century|early|mid|late|end of|first half|last quarter|March
+  before|after|by|since|from|between|until|later|earlier|or later|onward|?|c.|about|probably
+  made|altered|additions|with|not|style|undated|zebra
+  """
+
+fn choices(text: Str) -> List<Str> { text.split_in(ascii_set("|\n")) }
+
+// Returns 300 phrases of jumbled words, many of which make some sense.
+fn jumbles(seed: u64) -> List<Text> {
+  var rng = random.new(seed), phrases = List<Text>()
+  (date_words, other_words) = (choices(dates), choices(others))
+  for _ in 0..300 {
+    var phrase = ""
+    for _ in 0..=rng.below(9) {
+      words = if rng.below(5) < 2 { date_words } else { other_words }
+      phrase.add("{words[rng.below(words.size)]} ")
+    }
+
+    phrases.push(phrase)
+  }
+
+  phrases
+}
+
+test "a label reads back as the same ranges and the same label" (house: House, seed: u64) {
+  reader = house.reader()
+  for phrase in jumbles(seed) {
+    reading = reader.read(phrase)
+    expect (phrase, reader.read(reading.label)) == (phrase, Reading { ..reading, unused: [] })
+  }
+}
+
+// How often a word comes back as unused.
+fn times_unused(reading: Reading, word: Str) -> Int {
+  reading.unused.sum(it => it.text.count(word))
+}
+
+test "doubt in a phrase reaches its label, or comes back as unused" (house: House, seed: u64) {
+  reader = house.reader()
+  for phrase in jumbles(seed) {
+    reading = reader.read(phrase)
+    has_doubt = reading.label.contains("probably") or reading.label.contains("possibly")
+    for word in ["?", "probably"] {
+      expect has_doubt or (phrase, times_unused(reading, word)) == (phrase, phrase.count(word))
+    }
+
+    has_about = reading.label.contains("about") or reading.label.contains("possibly")
+    expect has_about or (phrase, times_unused(reading, "about")) == (phrase, phrase.count("about"))
+  }
+}
+
+test "an unknown word always comes back" (house: House, seed: u64) {
+  reader = house.reader()
+  for phrase in jumbles(seed) {
+    expect (phrase, times_unused(reader.read(phrase), "zebra")) == (phrase, phrase.count("zebra"))
+  }
+}
+
+test "unused words are quoted exactly, in order" (phrase: Text) {
+  var end = 0
+  for unused in Reader.new(Conventions {}).read(phrase).unused {
+    expect unused.offset >= end and not unused.text.is_empty()
+    expect phrase[unused.offset..].starts_with(unused.text)
+    end = unused.offset + unused.text.size
+  }
+}
+
+type Year = Int where -3000 <= it <= 2100 and it != 0
+
+fn written(year: Year) -> Text {
+  if year < 0 { "{-year} BC" } else { "AD {year}" }
+}
+
+fn covers(reading: Reading, year: Int) -> Bool {
+  reading.ranges.any(range => (range.earliest else year) <= year <= (range.latest else year))
+}
+
+test "alternative years cover themselves and no other" (house: House, years: List<Year>) {
+  reading = house.reader().read(years.map(written).join(" or "))
+  expect reading.ranges.all(range => range.group == 0)
+  for year in -3001..=2101 { expect covers(reading, year) == years.any(it => it == year) }
+}
+
+// This walks the calendar a year at a time, and shares no arithmetic with the library.
+fn walk(from: Int, steps: Int, direction: Int) -> Int {
+  var year = from
+  for _ in 0..steps {
+    year += if year + direction == 0 { 2 * direction } else { direction }
+  }
+
+  year
+}
+
+test "years near the change of era agree with a walk through the calendar" {
+  for margin in [0, 1, 5] {
+    reader = Reader.new(Conventions { about: Margins { year: margin, year_bc: margin } })
+    for year in -7..=7 {
+      text = written(Year.of(year) else continue)
+      (low, high) = (walk(year, margin, -1), walk(year, margin, 1))
+      expect ends(reader.read("about {text}")) == (low, high)
+      expect ends(reader.read("after about {text}")) == (walk(low, 1, 1), none)
+      expect ends(reader.read("before about {text}")) == (none, walk(high, 1, -1))
+    }
+  }
+}
+
+fn ends(reading: Reading) -> (Int?, Int?) { (reading.ranges[0].earliest, reading.ranges[0].latest) }
