@@ -1,0 +1,54 @@
+use std::io::Write;
+use std::process::{Command, Output, Stdio};
+
+const SAMPLE: &str = include_str!("../sample.tsv");
+
+fn run(args: &[&str], input: &str) -> Output {
+    let mut child = Command::new(env!("CARGO_BIN_EXE_importer"))
+        .args(args)
+        .stdin(Stdio::piped())
+        .stdout(Stdio::piped())
+        .stderr(Stdio::piped())
+        .spawn()
+        .unwrap();
+    child.stdin.take().unwrap().write_all(input.as_bytes()).unwrap();
+    child.wait_with_output().unwrap()
+}
+
+#[test]
+fn the_sample_is_imported() {
+    let expected = "\
+A1: late 18th century, altered about 1850
+  made 1767..1799
+  altered 1845..1855 approximate
+A2: possibly 1790 or possibly 1810
+  made 1790..1790 possible
+  or 1810..1810 possible
+A3: Ming dynasty, mounted later
+  made 1368..1644
+  mounted 1368..
+A4: about 500–480 BC
+  made -525..-455 approximate
+A5: 1756 or later
+  made 1756..
+  unused: Sèvres
+A6: undated
+A7: (no date read)
+  unused: AH 1250
+";
+    assert_eq!(String::from_utf8(run(&[], SAMPLE).stdout).unwrap(), expected);
+}
+
+#[test]
+fn a_year_picks_out_objects() {
+    let printed = String::from_utf8(run(&["1800"], SAMPLE).stdout).unwrap();
+    assert_eq!(printed, "A5: 1756 or later\n  made 1756..\n  unused: Sèvres\n");
+}
+
+#[test]
+fn a_line_without_a_tab_stops_the_import() {
+    let output = run(&[], "A1\t1850\nA2 1860\n");
+    assert_eq!(output.status.code(), Some(1));
+    assert_eq!(output.stderr, b"importer: line 2 has no tab\n");
+    assert!(output.stdout.is_empty());
+}

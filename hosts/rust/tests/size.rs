@@ -1,0 +1,43 @@
+//! A reader that took quadratic time on any of these would run for minutes.
+use std::time::{Duration, Instant};
+use stet_datephrase::{Conventions, Reader};
+
+#[test]
+fn a_huge_phrase_is_read_in_good_time() {
+    let reader = Reader::new(&Conventions::standard().unwrap()).unwrap();
+    let repeated = [
+        ("1850 or ", 100_000),
+        ("1850, ", 100_000),
+        ("1850 with later repairs; ", 200_000),
+        ("1850 additions ", 100_000),
+        ("1850-", 0),
+        ("possibly altered ", 0),
+        ("? ", 0),
+        ("(", 0),
+        ("before ", 0),
+        ("9", 0),
+        (",000", 0),
+        ("e\u{301}", 0),
+    ];
+    for (part, ranges) in repeated {
+        let started = Instant::now();
+        let reading = reader.read(&part.repeat(100_000)).unwrap();
+        assert_eq!(reading.ranges.len(), ranges, "{part}");
+        assert!(started.elapsed() < Duration::from_secs(20), "{part}");
+    }
+}
+
+#[test]
+fn threads_can_share_a_reader() {
+    let reader = &Reader::new(&Conventions::standard().unwrap()).unwrap();
+    std::thread::scope(|scope| {
+        for century in [1500, 1600, 1700, 1800] {
+            scope.spawn(move || {
+                for year in (century..century + 100).cycle().take(5_000) {
+                    let reading = reader.read(&format!("c. {year}")).unwrap();
+                    assert_eq!(reading.label, format!("about {year}"));
+                }
+            });
+        }
+    });
+}
