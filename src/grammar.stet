@@ -38,7 +38,7 @@ pub fn read_drafts(all: [Token], start: Size) -> (List<Draft>, Size)? {
     var ahead = copy cursor
     joint = ahead.joint(previous) else break
     draft = ahead.draft(joint) else break
-    if joint == :comma and not are_alike(previous.core, draft) { break }
+    if joint == :comma and not are_alike(previous, draft) { break }
     drafts.push(draft)
     cursor = ahead
   }
@@ -49,9 +49,12 @@ pub fn read_drafts(all: [Token], start: Size) -> (List<Draft>, Size)? {
 }
 
 // A comma makes a list of "1850, 1855 or 1860", but not of "18th century, 1750 or 1760".
-fn are_alike(previous: Core, next: Draft) -> Bool {
-  match (previous, next.core) {
-    (:number(a), :number(b)) | (:decade(a), :decade(b)) => b.digits >= 3 or b.digits == a.digits
+fn are_alike(previous: Draft, next: Draft) -> Bool {
+  match (previous.core, next.core) {
+    (:number(a), :number(b)) | (:decade(a), :decade(b)) => {
+      // The 60 of "1850-60, 1870" is a year, but the 18 of "Dynasty 18, 1390 BC" isn't.
+      a.digits == b.digits or (b.digits >= 3 and (a.digits >= 3 or previous.joint != :first))
+    }
     (:ordinal(_, _), :ordinal(_, _)) => true
     (:missing, _) => next.part is not :whole
     else => false
@@ -171,19 +174,40 @@ fn Cursor.open_end(edit self, core: Core) -> Direction? {
   if ahead.peek() is :comma | :open_bracket { ahead.at += 1 }
   (direction, size): (Direction, Size) = match (ahead.peek(), ahead.peek(1)) {
     (:open_end(direction), _) => (direction, 1)
-    (:otherwise, :direction(direction)) => (direction, 2)
-    // In "1750 and later additions", it's the additions that are later.
-    (:also, :direction(direction)) if ends_date(ahead.peek(2)) => (direction, 2)
-    (:otherwise | :also, :opener(:after)) if not ahead.has_draft_at(2) => (:later, 2)
-    (:otherwise | :also, :opener(:before)) if not ahead.has_draft_at(2) => (:earlier, 2)
     (:dash | :to | :until, :present | :undated) => (:later, 2)
     (:dash | :to, next) if next.is_punctuation() => (:later, 1)
     (:dash | :to, :trailing_mark(_)) if not ahead.has_draft_at(1) => (:later, 1)
     (:dash, :otherwise) if core is :number(_) => (:later, 1)  // Compare "18th- or 19th-century".
+    else => (try ahead.or_later(), 0)
+  }
+
+  self = ahead
+  @at += size
+  direction
+}
+
+// Reads "or later", "and before", "or slightly later" or "but possibly earlier".
+fn Cursor.or_later(edit self) -> Direction? {
+  link = @peek()
+  if link is :otherwise | :also { @at += 1 }
+  start = @at
+  var marks = Marks {}
+  @eat_marks(edit marks)
+  if link is not :otherwise | :also and marks.certainty == :certain { return none }
+  while link is :otherwise and @peek() is :unknown { @at += 1 }
+
+  direction: Direction = match @peek() {
+    :direction(named) => named
+    :opener(:after) if not @has_draft_at(1) => :later
+    :opener(:before) if not @has_draft_at(1) => :earlier
     else => return none
   }
 
-  @at = ahead.at + size
+  // In "1750 and later additions", it's the additions that are later.
+  is_plain = link is :otherwise and @at == start
+  if not is_plain and not ends_date(@peek(1)) { return none }
+  @trailing_marks.add(marks)
+  @at += 1
   direction
 }
 

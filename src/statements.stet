@@ -101,7 +101,10 @@ fn Finder.add_date(
     next += 1
   }
 
-  for at in start..next { statement.tokens.push(at) }
+  for at in start..next {
+    if all[at].word is not :unknown { statement.tokens.push(at) }  // "or slightly later"
+  }
+
   @loose.give_to(edit statement)
   @add_statement(statement)
   (@end_of_date, @sentence_has_date, @clause_has_date, @later) = (next, true, true, none)

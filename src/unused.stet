@@ -33,9 +33,17 @@ fn is_left_over(all: [Token], at: Size, used: Set<Size>) -> Bool {
   word = tokens.word_at(all, at)
 
   // These only part one date from the next, as in "made 1750 and altered 1850".
-  is_link = word.is_punctuation() or (word is :also | :along_with and used.has(at + 1))
+  is_link = word.is_punctuation()
+    or (word is :also | :along_with and used.has(at + 1))
+    or (word is :dash and used.has(at + 1) and stands_apart(all, at))
 
   // "Undated" needs no range, but the "unknown" of "maker unknown" isn't about the date.
   is_undated = word is :undated and tokens.word_at(all, at - 1).is_punctuation()
   not used.has(at) and not is_link and not is_undated
+}
+
+// In "1750 - altered 1850" the dash is punctuation, but in "1750- altered 1850" it may be an open
+// end.
+fn stands_apart(all: [Token], at: Size) -> Bool {
+  all.get(at - 1) is some(before) and all.get(at) is some(dash) and not tokens.touch(before, dash)
 }

@@ -49,3 +49,10 @@ test "if one alternative is bad, the other isn't offered as the date" {
   expect is_refused(each("1850 or 9999", "1850 or 1870-1860", "12/3/1850", "1850 or early"))
   expect summary("1920, 1500-1200 BC") == " |  | 1920 + 1500-1200 BC"
 }
+
+test "a dynasty's number doesn't begin a list of years" {
+  expect summary("Dynasty 18, ca. 1390-1352 B.C.")
+    == "~-1415..-1327 | about 1390–1352 BC | Dynasty 18"
+  expect summary("1850-55, 1860 or 1870")
+    == "1850..1855 / 1860..1860 / 1870..1870 | 1850–1855 or 1860 or 1870"
+}

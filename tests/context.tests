@@ -39,7 +39,7 @@ test summary {
   "1834 (AH 1250)"            => "1834..1834 | 1834 | AH 1250"
   "1850, not 1860"            => "1850..1850 | 1850 | not 1860"
   "Tudor style, 1920"         => "1920..1920 | 1920 | Tudor style"
-  "Vase - 1850"               => "1850..1850 | 1850 | Vase -"
+  "Vase - 1850"               => "1850..1850 | 1850 | Vase"
   "1850 - gift to the museum" => "1850..1850 | 1850 | - gift to the museum"
   "Victorian-era"             => "1837..1901 | Victorian period"
   "500 (BC)"                  => "-500..-500 | 500 BC"

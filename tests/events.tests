@@ -12,6 +12,7 @@ test "an alteration has many spellings" {
     "1750, altered 1850",
     "made in 1750 and modified in 1850",
     "1750 (altered 1850)",
+    "1750 — altered 1850",
     "1750. Altered: 1850",
     "1750 with alterations of 1850",
     "1750, with 1850 alterations",

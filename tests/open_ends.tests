@@ -62,3 +62,9 @@ test "limits that leave no year, or could be read two ways, are refused" {
     )
   )
 }
+
+test "a hedged open end is still open" {
+  expect summary(each("1850 or possibly later", "1850, possibly later", "1850 (but perhaps after)"))
+    == "1850..?? | possibly 1850 or later"
+  expect summary("1850 or slightly earlier") == "..1850 | 1850 or earlier | slightly"
+}
