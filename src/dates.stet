@@ -53,6 +53,7 @@ pub table Slice | per_unit: Int {
   half          | 2
   third         | 3
   quarter       | 4
+  decade        | 10
 }
 
 // The third quarter, say.

@@ -134,6 +134,10 @@ fn point_of(draft: Draft, hundreds: Hundreds, house: Conventions) -> Point? {
   unit = try unit_of(draft, hundreds)
   if unit.years(house.century_start).first > house.latest_year { return none }
   if draft.part is :month(_, _) and unit is not :numbered(:year, _, _) { return none }
+
+  // A decade is counted as a tenth, which it only is of a century.
+  is_decade = draft.part is :fraction(fraction) and fraction.slice == :decade
+  if is_decade and unit is not :numbered(:century | :hundred, _, _) { return none }
   Point { unit, part: draft.part, is_approximate: draft.marks.is_approximate }
 }
 

@@ -113,13 +113,14 @@ fn english() -> Vocabulary {
   known.add_all(:scale(:century), "century|centuries|cent.|cents.|cen.|cty")
   known.add_all(:scale(:millennium), "millennium|millennia|millenium|mill.")
   known.add_all(:letter_c, "c.")
-  known.add_all(:stage(:early), "early")
+  known.add_all(:stage(:early), "early|early years|early part")
   known.add_all(:stage(:mid), "mid|middle")
-  known.add_all(:stage(:late), "late")
-  known.add_all(:stage(:beginning), "beginning|beg.|start")
-  known.add_all(:stage(:end), "end|close")
+  known.add_all(:stage(:late), "late|latter part")
+  known.add_all(:stage(:beginning), "beginning|beg.|start|first years|opening years")
+  known.add_all(:stage(:end), "end|close|last years|final years|closing years")
   known.add_all(:slice(:half), "half")
   known.add_all(:slice(:quarter), "quarter|qtr.")
+  known.add_all(:slice(:decade), "decade")
   known.add_all(:last, "last|latter|final")
   for names in months.words() { known.add_all(:month(names.cut('|').0), names) }
   known.add_all(:mark(about), "about|abt.|around|circa|ca.|cca.|cir.|circ.|approximately|approx.")

@@ -1,7 +1,7 @@
 // The standard wording of a date.
 
 import ./conventions { EraStyle }
-import ./dates { Certainty, Era, Extent, Limit, Part, Point, Shape, Unit }
+import ./dates { Certainty, Era, Extent, Fraction, Limit, Part, Point, Shape, Unit }
 
 // `is_beside_bc` makes a date AD say so, where a reader would take it for BC like its neighbor.
 pub data Style { eras: EraStyle, is_beside_bc: Bool }
@@ -82,17 +82,20 @@ fn of_part(part: Part, the: Str) -> Text {
     :stage(:mid) => "mid-"
     :stage(stage) if stage is :early | :late => "{stage.name} "
     :stage(stage) => "{stage.name} of {the}"
-    :fraction(fraction) => "{of_position(fraction.position)} {fraction.slice.name} of {the}"
+    :fraction(fraction) => "{of_position(fraction)} {fraction.slice.name} of {the}"
     :month(name, some(day)) => "{day} {name} "
     :month(name, none) => "{name} "
   }
 }
 
-table of_position(position: Int) -> Str {
-  1    => "first"
-  2    => "second"
-  3    => "third"
-  else => "last"
+fn of_position(fraction: Fraction) -> Text {
+  match fraction.position {
+    1 => "first"
+    2 => "second"
+    last if last == fraction.slice.per_unit => "last"
+    3 => "third"
+    other => ordinal(other)
+  }
 }
 
 fn of_unit(unit: Unit, style: Style) -> Text {

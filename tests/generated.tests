@@ -34,6 +34,7 @@ const dates = """
 
 const others = """
   -|-|/|or|or|and|to|,|,|;|(|)|BC|AD|century|early|mid|late|end of|first half|last quarter|March
+  second decade|third|slightly|possibly
   before|after|by|since|from|between|until|later|earlier|or later|onward|?|c.|about|probably
   made|altered|additions|with|not|style|undated|zebra
   """

@@ -18,6 +18,9 @@ test summary {
   "third quarter 18th century"       => "1750..1774 | third quarter of the 18th century"
   "4th quarter of the 3rd century"   => "275..299 | last quarter of the 3rd century"
   "first third of the third century" => "200..233 | first third of the 3rd century"
+  "first decade of the 20th century" => "1900..1909 | first decade of the 20th century"
+  "fifth decade of the 20th century" => "1940..1949 | 5th decade of the 20th century"
+  "last years of the 18th century"   => "1790..1799 | end of the 18th century"
   "Mar. 1850"                        => "1850..1850 | March 1850"
   "12th of March, 1850"              => "1850..1850 | 12 March 1850"
   "March 12, 1850"                   => "1850..1850 | 12 March 1850"
@@ -33,5 +36,7 @@ test "the house says what early means" {
 }
 
 test "a part of nothing is refused" {
-  expect is_refused(each("early", "mid-century", "first half", "12 March", "May 1850s"))
+  expect is_refused(
+    each("early", "mid-century", "first half", "12 March", "May 1850s", "first decade of the Ming")
+  )
 }
