@@ -1,5 +1,7 @@
 // Turns a museum catalog's date phrases into labeled ranges of years.
 
+must only panic explicitly
+
 import ./src/conventions { BadConventions, Conventions }
 import ./src/meaning
 import ./src/ranges { Range }
@@ -27,6 +29,9 @@ export fn Reader.new(conventions: Conventions) -> Reader fails BadConventions {
 
 // Reads a phrase. Any text is accepted, and what makes no sense as a date comes back as unused.
 export fn Reader.read(self, phrase: Str) -> Reading {
+  claim terminates
+  claim never panics except [unused.gather]
+
   all = tokens.read(phrase, @vocabulary)
   var found = List<Range>(), used = Set<Size>()
   for statement in statements.find(all) {

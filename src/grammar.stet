@@ -32,9 +32,14 @@ pub data Draft {
 // Reads the joined drafts that begin at `start`, and returns them with the position after them.
 // It takes all that are joined, sensible or not, so that half of a bad span is never read alone.
 pub fn read_drafts(all: [Token], start: Size) -> (List<Draft>, Size)? {
+  claim if result is some((_, end)) { start < end }
+
+  if start > all.size { return none }
   var cursor = Cursor { tokens: all, at: start }
   var drafts: List<Draft> = [try cursor.draft(:first)]
   while drafts.last() is some(previous) {
+    decreases cursor.tokens.size - cursor.at
+
     var ahead = copy cursor
     joint = ahead.joint(previous) else break
     draft = ahead.draft(joint) else break
@@ -61,12 +66,13 @@ fn are_alike(previous: Draft, next: Draft) -> Bool {
   }
 }
 
-type Cursor { tokens: [Token], at: Size, trailing_marks: Marks = Marks {} }
+type Cursor { tokens: [Token], at: Size, trailing_marks: Marks = Marks {} } where at <= tokens.size
+  claim every method { @at >= old @at and @tokens.size == old @tokens.size }
 
-fn Cursor.peek(self, ahead: Int = 0) -> Word { tokens.word_at(@tokens, @at + ahead) }
+fn Cursor.peek(self, ahead: Size = 0) -> Word { tokens.word_at(@tokens, @at + ahead) }
 
-fn Cursor.eat(edit self, word: Word) -> Bool {
-  if @peek() != word { return false }
+fn Cursor.eat_dash(edit self) -> Bool {
+  if @peek() is not :dash { return false }
   @at += 1
   true
 }
@@ -76,7 +82,7 @@ fn Cursor.joint(edit self, previous: Draft) -> Joint? {
   if @peek() is :until { return :to }
   if @peek() is :comma | :open_bracket and @peek(1) is :otherwise { @at += 1 }  // "1850 (or 1860)"
   if @peek() is :comma and @peek(1) is :also { @at += 1 }
-  has_dash = @eat(:dash)
+  has_dash = @eat_dash()
   joint: Joint = match @peek() {
     :to => :to
     :also => if previous.opener == :between { :to } else { :also }
@@ -87,7 +93,7 @@ fn Cursor.joint(edit self, previous: Draft) -> Joint? {
   }
 
   @at += 1
-  _ = @eat(:dash)  // "mid-to-late"
+  _ = @eat_dash()  // "mid-to-late"
   joint
 }
 
@@ -110,6 +116,8 @@ pub fn is_lower(opener: Opener?) -> Bool { opener is some(:after | :not_before) 
 pub fn is_upper(opener: Opener?) -> Bool { opener is some(:before | :not_after) }
 
 fn Cursor.draft(edit self, joint: Joint) -> Draft? {
+  claim if result is not none { @at > old @at }
+
   var marks = Marks {}
   @eat_marks(edit marks)
   opener = @opener()
@@ -164,7 +172,7 @@ fn Cursor.opener(edit self) -> Opener? {
   }
 
   @at += 1
-  if opener is :after | :before { _ = @eat(:dash) }  // "pre-1850"
+  if opener is :after | :before { _ = @eat_dash() }  // "pre-1850"
   opener
 }
 
@@ -217,7 +225,12 @@ fn ends_date(word: Word) -> Bool {
 
 fn Cursor.has_draft_at(self, ahead: Size) -> Bool {
   var next = ahead
-  while @peek(next) is :dash | :mark(_) | :trailing_mark(_) { next += 1 }
+  while @peek(next) is :dash | :mark(_) | :trailing_mark(_) {
+    decreases @tokens.size - next
+
+    next += 1
+  }
+
   begins_date(@peek(next))
 }
 

@@ -13,16 +13,18 @@ const digit = ascii_set_where(c => c is '0'..='9')
 
 pub fn split(phrase: Str) -> List<Piece> {
   var scanner = scan.new(phrase), pieces = List<Piece>()
-  while scanner.peek() is some(first) {
+  loop {
+    decreases scanner.remaining()
+
     start = scanner.offset()
+    first = scanner.next() else break
     if first is '0'..='9' {
-      (kind, key) = read_number(edit scanner)
+      (kind, key) = read_number(first, edit scanner)
       pieces.push(Piece { kind, key, start, end: scanner.offset() })
     } else if unicode.is_letter(first) {
-      key = spelling(scanner.eat_chars_while(is_in_word))
+      key = spelling("{first}{scanner.eat_chars_while(is_in_word)}")
       pieces.push(Piece { kind: :letters, key, start, end: scanner.offset() })
     } else {
-      _ = scanner.next()
       if is_blank(first) or (first == '.' and not ends_with_number(pieces, start)) { continue }
       pieces.push(Piece { kind: :sign, key: sign_spelling(first), start, end: scanner.offset() })
     }
@@ -35,8 +37,10 @@ pub fn touch(left: Piece, right: Piece) -> Bool { left.end == right.start }
 
 // Reads "1850" or "10,000". Digits with dots among them, like the accession number 1985.12.3, are
 // kept together as a word, so that no part of them is taken for a year.
-fn read_number(edit scanner: Scanner) -> (Kind, Text) {
-  var digits: Text = scanner.eat_while(digit), kind = Kind.digits
+fn read_number(first: Char, edit scanner: Scanner) -> (Kind, Text) {
+  claim scanner.remaining() <= old scanner.remaining()
+
+  var digits = "{first}{scanner.eat_while(digit)}", kind = Kind.digits
   if digits.size <= 3 {
     while eat_digits_after(edit scanner, ",", size: 3) is some(group) { digits.add(group) }
   }

@@ -10,7 +10,8 @@ pub data Range {
   // What this is the date of, such as "made" or "altered".
   event: Text,
   role: Role,
-  // Ranges with the same number are alternatives: one of them is right. Groups count from 0.
+  // Ranges with the same number are alternatives: one of them is right. The number is the position
+  // of the first of them.
   group: Size,
   // The first year, or none if the start is open. Years BC are negative, and there's no year zero.
   earliest: Year?,
@@ -31,7 +32,7 @@ pub fn add_group(
   alternatives: [Date],
   house: Conventions,
 ) -> Bool {
-  group = if ranges.last() is some(last) { last.group + 1 } else { 0 }
+  group = ranges.size
   is_beside_bc = alternatives.any(date => date.shape.has(point => point.is_bc()))
   style = Style { eras: house.era_style, is_beside_bc }
 

@@ -94,6 +94,8 @@ fn Finder.add_date(
   start: Size,
   end: Size,
 ) -> Size {
+  claim result >= end
+
   var statement = Statement { topic: @topic, when: :written(drafts) }, next = end
   if @lead is none and trailing_noun(all, end) is some(topic) {
     statement.topic = topic
@@ -102,7 +104,7 @@ fn Finder.add_date(
   }
 
   for at in start..next {
-    if all[at].word is not :unknown { statement.tokens.push(at) }  // "or slightly later"
+    if tokens.word_at(all, at) is not :unknown { statement.tokens.push(at) }  // "or slightly later"
   }
 
   @loose.give_to(edit statement)
@@ -134,10 +136,13 @@ fn trailing_noun(all: [Token], at: Size) -> Topic? {
 
 // Takes note of a word that isn't part of a date.
 fn Finder.add_word(edit self, all: [Token], at: Size) {
+  proved require at < all.size
+
+  word = all[at].word
   before = tokens.word_at(all, at - 1)
   after = tokens.word_at(all, at + 1)
   follows_date = @end_of_date == at
-  match all[at].word {
+  match word {
     :stop => @end_sentence()
     :comma => @end_clause()
     :open_bracket => {
@@ -164,8 +169,7 @@ fn Finder.add_word(edit self, all: [Token], at: Size) {
     }
     // The date is one end of a span whose other end is unknown, or it has a minus sign.
     :to | :dash => {
-      is_joining =
-        all[at].word is :to or (all.get(at + 1) is some(next) and tokens.touch(all[at], next))
+      is_joining = word is :to or (all.get(at + 1) is some(next) and tokens.touch(all[at], next))
       if is_joining and follows_date { @spoil_previous() }
       is_leading = before.is_punctuation() or before is :trailing_mark(_)
       if (is_joining or is_leading) and grammar.begins_date(after) { @spoils_next = true }

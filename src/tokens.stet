@@ -12,6 +12,8 @@ pub fn read(phrase: Str, known: Vocabulary) -> List<Token> {
   all = pieces.split(phrase)
   var tokens = List<Token>(), at = 0
   while at < all.size {
+    decreases all.size - at
+
     (word, last) = read_short_century(phrase, all, at)
       else known.longest_match(all, at)
       else read_number(all, at)
@@ -52,7 +54,10 @@ fn suffix(all: [Piece], at: Size) -> Str {
 // Reads "C18" or "C18th". With a small c, a dot or a larger number, it's "circa".
 fn read_short_century(phrase: Str, all: [Piece], at: Size) -> (Word, Size)? {
   piece = try all.get(at)
-  if phrase[piece.start..piece.end] != "C" or suffix(all, at).is_empty() { return none }
+  if piece.key != "c" or phrase.get(piece.start) != 'C' or suffix(all, at).is_empty() {
+    return none
+  }
+
   (word, last) = try read_number(all, at + 1)
   number = match word {
     :number(numeral) => try Count.of(numeral.value)

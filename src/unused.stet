@@ -21,7 +21,8 @@ pub fn gather(phrase: Str, all: [Token], used: Set<Size>) -> List<Unused> {
       // An abbreviation's dot is in no token, but it belongs to its word.
       has_dot = phrase.get(token.end) == '.' and all.get(at + 1)?.start != token.end
       end = if has_dot { token.end + 1 } else { token.end }
-      found.push(Unused { text: phrase[start..end], offset: start })
+      text = phrase.slice(start, end) else panic("tokens lie in their phrase, in order")
+      found.push(Unused { text, offset: start })
       first = none
     }
   }

@@ -231,6 +231,8 @@ fn Vocabulary.add(edit self, word: Word, spelling: Str) {
 
 // Returns the longest entry that begins at `start`, and the position of its last piece.
 pub fn Vocabulary.longest_match(self, all: [Piece], start: Size) -> (Word, Size)? {
+  claim if result is some((_, last)) { start <= last < all.size }
+
   var key = "", longest: (Word, Size)? = none
   for at in start..all.size {
     if at > start {

@@ -7,7 +7,7 @@ pub type Year = Int where it != 0, "there's no year zero"
 const horizon = 1_000_000_000_000
 
 pub type NamedYear = Year where -horizon <= it <= horizon
-pub type Distance = Int where -horizon <= it <= horizon
+pub type Distance = Int where -2 * horizon <= it <= 2 * horizon
 
 // Every year from `first` to `last`, including both.
 pub data Years { first: NamedYear, last: NamedYear } where first <= last
