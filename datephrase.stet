@@ -29,19 +29,32 @@ export fn Reader.new(conventions: Conventions) -> Reader fails BadConventions {
 
 // Reads a phrase. Any text is accepted, and what makes no sense as a date comes back as unused.
 export fn Reader.read(self, phrase: Str) -> Reading {
+  // A range never runs backward, and has no year zero.
+  claim every range in result.ranges {
+    range.earliest != 0
+      and range.latest != 0
+      and if range.earliest is some(first) and range.latest is some(last) { first <= last }
+  }
+
+  // A doubtful or approximate date stays that way in the label.
+  claim every range in result.ranges {
+    result.label.contains(range.wording)
+      and (if range.certainty == :probable { range.wording.starts_with("probably ") })
+      and (if range.certainty == :possible { range.wording.starts_with("possibly ") })
+      and (if range.is_approximate { range.wording.contains("about ") })
+  }
+
   claim terminates
   claim never panics except [unused.gather]
 
   all = tokens.read(phrase, @vocabulary)
   var found = List<Range>(), used = Set<Size>()
   for statement in statements.find(all) {
+    invariant every range in found { range.is_faithful() }
+
     groups = meaning.groups_of(statement, found, @house) else continue
-    size_before = found.size
-    if groups.all(group => ranges.add_group(edit found, statement.topic, group, @house)) {
-      used.extend(statement.tokens)
-    } else {
-      found.truncate(size_before)
-    }
+    found.append(ranges.of_groups(statement.topic, groups, found, @house) else continue)
+    used.extend(statement.tokens)
   }
 
   left_over = unused.gather(phrase, all, used)

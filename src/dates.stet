@@ -174,6 +174,8 @@ pub fn Shape.has(self, test: fn(Point) -> Bool) -> Bool {
   }
 }
 
+pub fn Shape.is_approximate(self) -> Bool { @has(point => point.is_approximate) }
+
 // How sure the phrase is of a date, from most to least.
 pub type Certainty = certain | probable | possible
 

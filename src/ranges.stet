@@ -25,27 +25,58 @@ pub data Range {
   wording: Text,
 }
 
-// Adds a range for each alternative, as a new group. Returns false if one of them runs backward.
-pub fn add_group(
-  edit ranges: List<Range>,
+// Whether a range runs forward, and its wording has its marks.
+pub spec fn Range.is_faithful(self) -> Bool {
+  years.runs_forward(@earliest, @latest)
+    and (if @certainty == :probable { @wording.starts_with("probably ") })
+    and (if @certainty == :possible { @wording.starts_with("possibly ") })
+    and (if @is_approximate { @wording.contains("about ") })
+}
+
+// Returns the ranges that follow `earlier`, or none if any of the dates runs backward.
+pub fn of_groups(
   topic: Topic,
-  alternatives: [Date],
+  groups: [List<Date>],
+  earlier: [Range],
   house: Conventions,
-) -> Bool {
-  group = ranges.size
-  is_beside_bc = alternatives.any(date => date.shape.has(point => point.is_bc()))
-  style = Style { eras: house.era_style, is_beside_bc }
+) -> List<Range>? {
+  claim if result is some(ranges) {
+    every range in ranges { range.is_faithful() }
+  }
 
   // "Made" goes without saying, unless it would be taken for more of the event before it.
-  is_implied = topic == dates.made and (ranges.last()?.event else topic.event) == topic.event
-  for at, date in alternatives {
-    event = if at > 0 or (is_implied and date.shape is not :later(_)) {
-      ""
-    } else {
-      "{topic.event} "
-    }
+  follows_other_event = earlier.last() is some(last) and last.event != topic.event
+  var ranges = List<Range>()
+  for alternatives in groups {
+    invariant every range in ranges { range.is_faithful() }
 
-    bounds = date.shape.bounds(house) else return false
+    names_event = topic != dates.made or (follows_other_event and ranges.is_empty())
+    group = earlier.size + ranges.size
+    ranges.append(try of_alternatives(topic, names_event, group, alternatives, house))
+  }
+
+  ranges
+}
+
+fn of_alternatives(
+  topic: Topic,
+  names_event: Bool,
+  group: Size,
+  alternatives: [Date],
+  house: Conventions,
+) -> List<Range>? {
+  claim if result is some(ranges) {
+    every range in ranges { range.is_faithful() }
+  }
+
+  is_beside_bc = alternatives.any(date => date.shape.has(point => point.is_bc()))
+  style = Style { eras: house.era_style, is_beside_bc }
+  var ranges = List<Range>()
+  for at, date in alternatives {
+    invariant every range in ranges { range.is_faithful() }
+
+    bounds = try date.shape.bounds(house)
+    shows_event = at == 0 and (names_event or date.shape is :later(_))
     ranges.push(Range {
       event: topic.event,
       role: topic.role,
@@ -53,17 +84,21 @@ pub fn add_group(
       earliest: bounds.earliest,
       latest: bounds.latest,
       certainty: date.certainty,
-      is_approximate: date.shape.has(point => point.is_approximate),
-      wording: "{wording.of_certainty(date.certainty)}{event}{wording.of_shape(date.shape, style)}",
+      is_approximate: date.shape.is_approximate(),
+      wording: wording.of_date(date, if shows_event { "{topic.event} " } else { "" }, style),
     })
   }
 
-  true
+  ranges
 }
 
 pub fn label_of(ranges: [Range]) -> Text {
+  claim every range in ranges { result.contains(range.wording) }
+
   var label = ""
   for at, range in ranges {
+    invariant every done in ranges[..at] { label.contains(done.wording) }
+
     if at > 0 { label.add(separator(ranges[at - 1], range)) }
     label.add(range.wording)
   }

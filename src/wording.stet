@@ -1,18 +1,29 @@
 // The standard wording of a date.
 
 import ./conventions { EraStyle }
-import ./dates { Certainty, Era, Extent, Fraction, Limit, Part, Point, Shape, Unit }
+import ./dates { Certainty, Date, Era, Extent, Fraction, Limit, Part, Point, Shape, Unit }
 
 // `is_beside_bc` makes a date AD say so, where a reader would take it for BC like its neighbor.
 pub data Style { eras: EraStyle, is_beside_bc: Bool }
 
-pub table of_certainty(certainty: Certainty) -> Str {
+// `event` goes between the doubt and the years, as in "possibly altered about 1850".
+pub fn of_date(date: Date, event: Str, style: Style) -> Text {
+  claim if date.certainty == :probable { result.starts_with("probably ") }
+  claim if date.certainty == :possible { result.starts_with("possibly ") }
+  claim if date.shape.is_approximate() { result.contains("about ") }
+
+  "{of_certainty(date.certainty)}{event}{of_shape(date.shape, style)}"
+}
+
+table of_certainty(certainty: Certainty) -> Str {
   :certain  => ""
   :probable => "probably "
   :possible => "possibly "
 }
 
-pub fn of_shape(shape: Shape, style: Style) -> Text {
+fn of_shape(shape: Shape, style: Style) -> Text {
+  claim if shape.is_approximate() { result.contains("about ") }
+
   match shape {
     :during(extent) => of_extent(extent, style)
     :after(limit) if limit.is_inclusive => "{of_extent(limit.extent, style)} or later"
@@ -39,6 +50,10 @@ fn article(unit: Unit) -> Str {
 }
 
 fn of_extent(extent: Extent, style: Style) -> Text {
+  claim if extent.start.is_approximate or extent.last_point().is_approximate {
+    result.contains("about ")
+  }
+
   start = extent.start
   end = extent.end else return of_about(start) + of_point(start, style)
   if end.is_approximate and not start.is_approximate {
