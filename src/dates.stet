@@ -67,6 +67,12 @@ pub type Part = whole | stage(Stage) | fraction(Fraction) | month(Text, Day?)
 // A unit or a part of one, such as "late 18th century".
 pub data Point { unit: Unit, part: Part, is_approximate: Bool }
 
+// The year that a point names, if it's a year with no "about".
+pub spec fn Point.exact_year(self) -> Int? {
+  :numbered(:year, number, era) = @unit else return none
+  if @is_approximate { none } else if era == :bc { -number } else { number }
+}
+
 fn Point.margin(self, about: Margins) -> Margin {
   if not @is_approximate { return 0 }
   match @unit {
@@ -118,6 +124,23 @@ pub type Shape =
 
 // Returns none if it runs backward. Swapping the ends would be a guess at which was mistyped.
 pub fn Shape.bounds(self, house: Conventions) -> Bounds? {
+  // An open end stays open, and no other end is.
+  claim if result is some(bounds) {
+    (bounds.earliest is none) == (self is :before(_) | :later(none))
+      and (bounds.latest is none) == (self is :after(_) | :later(_))
+  }
+
+  // "1850" is that year alone, and "1850-1860" is refused only if it runs backward.
+  claim if self is :during(extent)
+      and extent.start.exact_year() is some(first)
+      and extent.last_point().exact_year() is some(last) {
+    if first <= last {
+      result is some(bounds) and bounds.earliest == first and bounds.latest == last
+    } else {
+      result is none
+    }
+  }
+
   match self {
     :during(extent) => {
       limit = Limit { extent, is_inclusive: true }

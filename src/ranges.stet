@@ -33,6 +33,19 @@ pub spec fn Range.is_faithful(self) -> Bool {
     and (if @is_approximate { @wording.contains("about ") })
 }
 
+spec fn Range.covers(self, year: Int) -> Bool {
+  (@earliest else year) <= year <= (@latest else year)
+}
+
+// The year that a date names, if it's just one year with no "about".
+spec fn single_year(date: Date) -> Int? {
+  if date.shape is :during(extent) and extent.end is none {
+    extent.start.exact_year()
+  } else {
+    none
+  }
+}
+
 // Returns the ranges that follow `earlier`, or none if any of the dates runs backward.
 pub fn of_groups(
   topic: Topic,
@@ -69,11 +82,34 @@ fn of_alternatives(
     every range in ranges { range.is_faithful() }
   }
 
+  // Each alternative gets a range of its own, with the years and marks that it would have alone.
+  claim (result is none) == alternatives.any(date => date.shape.bounds(house) is none)
+  claim if result is some(ranges) {
+    ranges.size == alternatives.size and every at, range in ranges {
+      range.group == group and is_range_of(range, alternatives[at], house)
+    }
+  }
+
+  // "1850 or 1860" says nothing of 1855, however many years are offered and in whatever order.
+  claim if result is some(ranges) and every date in alternatives { single_year(date) is not none } {
+    every year: Int {
+      every range in ranges {
+        if range.covers(year) {
+          any date in alternatives { single_year(date) == year }
+        }
+      }
+    }
+  }
+
   is_beside_bc = alternatives.any(date => date.shape.has(point => point.is_bc()))
   style = Style { eras: house.era_style, is_beside_bc }
   var ranges = List<Range>()
   for at, date in alternatives {
     invariant every range in ranges { range.is_faithful() }
+    invariant ranges.size == at
+    invariant every done, range in ranges {
+      range.group == group and is_range_of(range, alternatives[done], house)
+    }
 
     bounds = try date.shape.bounds(house)
     shows_event = at == 0 and (names_event or date.shape is :later(_))
@@ -90,6 +126,14 @@ fn of_alternatives(
   }
 
   ranges
+}
+
+spec fn is_range_of(range: Range, date: Date, house: Conventions) -> Bool {
+  date.shape.bounds(house) is some(bounds)
+    and range.earliest == bounds.earliest
+    and range.latest == bounds.latest
+    and range.certainty == date.certainty
+    and range.is_approximate == date.shape.is_approximate()
 }
 
 pub fn label_of(ranges: [Range]) -> Text {
