@@ -19,8 +19,10 @@ pub fn groups_of(statement: Statement, earlier: [Range], house: Conventions) -> 
   var groups = List<List<Date>>()
   for group in cut_before(drafts, draft => draft.joint is :also | :comma) {
     var alternatives = List<Date>()
-    for date in cut_before(group, draft => draft.joint is :otherwise) {
-      alternatives.push(try date_of(date, house))
+    choices = cut_before(group, draft => draft.joint is :otherwise)
+    for choice in choices {
+      if choices.size > 1 and is_bare_from(choice) { return none }
+      alternatives.push(try date_of(choice, house))
     }
 
     groups.push(alternatives)
@@ -43,6 +45,11 @@ fn later_than(earlier: [Range], marks: Marks) -> Date? {
     shape: :later(earliest),
     certainty: if marks.is_approximate { :possible } else { marks.certainty },
   }
+}
+
+// "From 1850 or 1860" may be two single years, and an open end would fill the gap between them.
+fn is_bare_from(drafts: [Draft]) -> Bool {
+  drafts is [only] and only.opener == :from and only.core is :number(_) and only.open_end is none
 }
 
 fn cut_before(drafts: [Draft], starts_anew: fn(Draft) -> Bool) -> List<List<Draft>> {

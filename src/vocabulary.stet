@@ -164,7 +164,7 @@ fn english() -> Vocabulary {
   known.add_all(:on, "on")
   known.add_all(:present, "present|present day|now|today|ongoing")
   known.add_all(:also, "and|&|but")
-  known.add_all(:otherwise, "or|and/or")
+  known.add_all(:otherwise, "or|and/or|or else|alternatively")
   known.add_all(:slash, "/")
   known.add_all(:era(:bc), "B.C.|BC|B.C.E.|BCE")
   known.add_all(:era(:ad), "A.D.|AD|C.E.|CE")

@@ -9,6 +9,7 @@ test "alternatives have many spellings" {
     "1850/60",
     "1850 (or 1860)",
     "1850, or 1860",
+    "1850, alternatively 1860",
     "1850 and/or 1860",
   )
   expect summary(phrase) == "1850..1850 / 1860..1860 | 1850 or 1860"
@@ -55,4 +56,11 @@ test "a dynasty's number doesn't begin a list of years" {
     == "~-1415..-1327 | about 1390–1352 BC | Dynasty 18"
   expect summary("1850-55, 1860 or 1870")
     == "1850..1855 / 1860..1860 / 1870..1870 | 1850–1855 or 1860 or 1870"
+}
+
+test "from doesn't fill the gap between alternatives" {
+  expect is_refused("from 1850 or 1860")
+  expect summary("dates from 1850 or 1860") == "1850..1850 / 1860..1860 | 1850 or 1860"
+  expect summary("from the 16th or 19th century")
+    == "1500..1599 / 1800..1899 | 16th century or 19th century"
 }
