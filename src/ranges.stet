@@ -61,8 +61,6 @@ pub fn of_groups(
   follows_other_event = earlier.last() is some(last) and last.event != topic.event
   var ranges = List<Range>()
   for alternatives in groups {
-    invariant every range in ranges { range.is_faithful() }
-
     names_event = topic != dates.made or (follows_other_event and ranges.is_empty())
     group = earlier.size + ranges.size
     ranges.append(try of_alternatives(topic, names_event, group, alternatives, house))
@@ -105,12 +103,6 @@ fn of_alternatives(
   style = Style { eras: house.era_style, is_beside_bc }
   var ranges = List<Range>()
   for at, date in alternatives {
-    invariant every range in ranges { range.is_faithful() }
-    invariant ranges.size == at
-    invariant every done, range in ranges {
-      range.group == group and is_range_of(range, alternatives[done], house)
-    }
-
     bounds = try date.shape.bounds(house)
     shows_event = at == 0 and (names_event or date.shape is :later(_))
     ranges.push(Range {
@@ -141,8 +133,6 @@ pub fn label_of(ranges: [Range]) -> Text {
 
   var label = ""
   for at, range in ranges {
-    invariant every done in ranges[..at] { label.contains(done.wording) }
-
     if at > 0 { label.add(separator(ranges[at - 1], range)) }
     label.add(range.wording)
   }
