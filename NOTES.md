@@ -2,6 +2,8 @@
 
 ## Open questions
 - The spec gives no numbers for "early" or "about", and no dates for any period. They're all house conventions, and the museum should check the defaults.
+- Should a second date for the same event narrow the first? "Edo period, 18th century" gives two ranges, as "1850 and 1860" does, so a search for 1620 finds it. Nothing in the phrase tells narrowing from a second campaign of work, and a wide match seemed better than a missed one.
+- Should a phrase with unused words get a label at all? It does, from the part that was read, and the importer decides whether to show it.
 
 ## Rules that must always hold
 1. A range uses whole years, never runs backward and never includes a year zero.
@@ -11,3 +13,34 @@
 5. No word is dropped in silence. What couldn't be used comes back as it was written.
 6. The label says what the ranges say: reading it again gives the same ranges.
 7. No phrase crashes or hangs the import.
+
+## Other rules
+Refusing
+- A date that's refused gives no range, and all its words come back as unused. If one end of a span or one alternative is bad, the dates joined to it are refused too.
+- A backward span is refused, and never swapped.
+- A number under 100 needs an era to be a year. A number has at most nine digits.
+- These could mean very different years, and are refused: "turn of the 19th century", "-500", "185-", "185?", "300 BC-200", "before 1850-1860", "from 1850 or 1860", "12/3/1850", "1850-03-12", and dates AH or BP.
+- A date is refused after words such as "not", "no." and "neo", and beside ones such as "style" and "revival".
+- Fillers such as "the", "dated" and square brackets are never reported as unused, and cast no doubt.
+
+Years
+- "1850-60" ends in 1860. A short end rolls into the next century only within ten years, as in "1898-02". Years BC are never taken as shortened, so "332-30 BC" ends in 30 BC.
+- "Early" is earlier in time, BC too. A year that's partly inside a part belongs to it.
+- Where centuries begin on 00, the 1st is a year short in each era.
+- "2000s" is always a decade, and so is "1900s" in a span with a decade.
+- A day, month or season stays in the label, and its range is the whole year.
+- "Before" and "after" leave out what they name, unless it's part of a year, or a beginning, middle or end: "before March 1850" includes 1850.
+- "From 1850" has an open end, but "from the 18th century" and "dates from 1850" don't.
+- "After 1850, before 1860" is one range.
+
+Doubt
+- "?" and "uncertain" are written as "possibly". Doubt never moves the years.
+- A mark before a date covers the dates joined on after it, and a mark after a date covers all that are joined to it. So "1850 or 1860?" doubts both.
+- A mark that stands apart goes to the next date in its clause, or else to the one before it, or else to the next. So "probably French, 1850" doubts the date.
+- A date beside an "or" whose other side can't be read is only possible.
+
+Events
+- A date with no event is "made". An event applies until the next one, a semicolon, a full stop after a number, or the end of its brackets.
+- An event that's only "later" is open from the earliest year of the date before it. One with no date at all is unused.
+- "n.d." has no range, and its label is "undated". A phrase where nothing could be read has an empty label.
+- Conventions are refused if a name has no letters or already means something else. The longest name wins, so a house's "Late Bronze Age" isn't the late part of its "Bronze Age".
