@@ -36,7 +36,7 @@ const others = """
   -|-|/|or|or|and|to|,|,|;|(|)|BC|AD|century|early|mid|late|end of|first half|last quarter|March
   second decade|third|slightly|possibly
   before|after|by|since|from|between|until|later|earlier|or later|onward|?|c.|about|probably
-  made|altered|additions|with|not|style|undated|zebra
+  made|altered|additions|with|not|style|undated|zebra|±|± 30|(± 200)|years
   """
 
 fn choices(text: Str) -> List<Str> { text.split_in(ascii_set("|\n")) }
@@ -141,3 +141,60 @@ test "years near the change of era agree with a walk through the calendar" {
 }
 
 fn ends(reading: Reading) -> (Int?, Int?) { (reading.ranges[0].earliest, reading.ranges[0].latest) }
+
+type EraPlace = before_year | after_year | after_margin
+
+// A year with a margin, and the way that a curator wrote it.
+data Measured {
+  year: Year,
+  margin: u16,
+  has_ascii_sign: Bool,
+  era_place: EraPlace,
+  has_about: Bool,
+  has_brackets: Bool,
+  says_years: Bool,
+}
+
+fn Measured.text(self) -> Text {
+  (number, era) = (@year.abs(), if @year < 0 { "BC" } else { "AD" })
+  var margin = "{if @has_ascii_sign { "+/-" } else { "± " }}{@margin}"
+  if @says_years { margin.add(" years") }
+  if @has_brackets { margin = "({margin})" }
+  about = if @has_about { "c. " } else { "" }
+  match @era_place {
+    :before_year => "{about}{era} {number} {margin}"
+    :after_year => "{about}{number} {era} {margin}"
+    :after_margin => "{about}{number} {margin} {era}"
+  }
+}
+
+test "each year with a margin is one range of just that reach" (house: House, all: List<Measured>) {
+  reader = house.reader()
+  reading = reader.read(all.map(it => it.text()).join(" or "))
+  expect reading.ranges.size == all.size and reading.unused.is_empty()
+  for at, measured in all {
+    range = reading.ranges[at]
+    expect range.is_approximate and range.group == 0
+    expect range.earliest == walk(measured.year, measured.margin, -1)
+    expect range.latest == walk(measured.year, measured.margin, 1)
+  }
+
+  expect reader.read(reading.label) == reading
+}
+
+// Returns jumbles with `middle` in each one.
+fn jumbles_around(middle: Str, seed: u64) -> List<Text> {
+  jumbles(seed).chunks(2).map(pair => "{pair[0]}{middle} {pair[1]}")
+}
+
+test "no words around a margin make it a year, or narrow its date" (house: House, seed: u64) {
+  reader = house.reader()
+  for phrase in jumbles_around(each("AD 1234 ± 777", "AD 1234 (± 777 years)"), seed) {
+    for range in reader.read(phrase).ranges {
+      if not range.wording.contains("1234") and not range.wording.contains("777") { continue }
+      year = if range.wording.contains("1234 BC") { -1234 } else { 1234 }
+      expect (phrase, range.is_approximate, range.earliest, range.latest)
+        == (phrase, true, year - 777, year + 777)
+    }
+  }
+}
