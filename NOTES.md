@@ -4,6 +4,7 @@
 - The spec gives no numbers for "early" or "about", and no dates for any period. They're all house conventions, and the museum should check the defaults.
 - Should a second date for the same event narrow the first? "Edo period, 18th century" gives two ranges, as "1850 and 1860" does, so a search for 1620 finds it. Nothing in the phrase tells narrowing from a second campaign of work, and a wide match seemed better than a missed one.
 - Should a phrase with unused words get a label at all? It does, from the part that was read, and the importer decides whether to show it.
+- Is "1200, ± 100" a margin, or a second date of about AD 100? The ticket says that the sign means "about" with no date just before it, and also that a margin is never a year. After a comma it's taken for a margin if it says "years", or if it's a bare number that's less than both 1000 and the year before it. So "1750, ± 1850" is still two dates.
 
 ## Rules that must always hold
 1. A range uses whole years, never runs backward and never includes a year zero.
@@ -13,6 +14,7 @@
 5. No word is dropped in silence. What couldn't be used comes back as it was written.
 6. The label says what the ranges say: reading it again gives the same ranges.
 7. No phrase crashes or hangs the import.
+8. A stated margin is never taken for a year, and its date is never shown as exact or given a narrower range than the phrase states.
 
 ## Other rules
 Refusing
@@ -32,6 +34,12 @@ Years
 - "Before" and "after" leave out what they name, unless it's part of a year, or a beginning, middle or end: "before March 1850" includes 1850.
 - "From 1850" has an open end, but "from the 18th century" and "dates from 1850" don't.
 - "After 1850, before 1860" is one range.
+
+Stated margins
+- A single year followed by "±" or "+/-" and a whole number is one approximate range, reaching that many years each way. The margin may be in brackets and may say "years", and the era may come after it. It takes the place of the house's margin, even with "about".
+- A margin belongs to its own year, which otherwise acts as if "about" stood before it. So in "1200 ± 100 or 1400" the 1400 gets the house's margin, and in "1400 or 1200 ± 100" it's exact. A year with a month or a season counts as a single year.
+- A margin on a span, an open end, a decade, a century, a millennium, a period or a date BP or AH is refused with its date. So is one that isn't a single whole number of years, as in "1200 ± 10%", or that's outside its date's brackets, as in "(AD 1200) ± 100".
+- The sign means "about" if there's no number after it, or no date just before it. Any number counts as a date there, so the 1850 of "plate 12 (± 1850)" is refused.
 
 Doubt
 - "?" and "uncertain" are written as "possibly". Doubt never moves the years.

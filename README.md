@@ -10,6 +10,7 @@ couldn't use, and writes a standard wording for the gallery label.
 | 1790 or 1810? | made 1790 or 1810, each possible | possibly 1790 or possibly 1810 |
 | Ming dynasty, with later mounts | made 1368..1644; mounted 1368.. | Ming dynasty, mounted later |
 | ca. 500-480 B.C. | made -525..-455, approximate | about 500–480 BC |
+| 2500 ± 150 BC | made -2650..-2350, approximate | about 2500 BC ± 150 |
 | Sèvres, not before 1756 | made 1756.., with "Sèvres" unused | 1756 or later |
 
 ## Using it from Rust
@@ -54,7 +55,7 @@ catalog. Add `-- 1790` to list only what may have been made in that year.
 |-|-|
 | `early`, `mid`, `late` | 0–33%, 33–67% and 67–100% of a century, decade or period |
 | `beginning`, `end` | Its first and last 10% |
-| `about` | Years added on each side: 5 for a year AD or a decade, 25 for a year BC, a century or a period, and 250 for a millennium |
+| `about` | Years added on each side: 5 for a year AD or a decade, 25 for a year BC, a century or a period, and 250 for a millennium. A margin that the phrase states takes its place |
 | `century_start` | The 18th century is 1700–1799, and not 1701–1800 |
 | `hundreds` | "1800s" is a hundred years, and not ten |
 | `slash` | "1850/1860" is two alternatives, and not a span |
@@ -78,9 +79,10 @@ NOTES.md says how doubtful cases are read, and tests/ has many examples.
 - Each alternative gets its own range, with the years and marks that it would have alone.
   Alternatives that are single exact years cover no other year.
 - A span between two exact years gets just those ends, or is refused if it's written backward.
+- A single year with a stated margin is approximate, and reaches just that many years each way.
 - "Before" has no first year, "after" and "later" have no last one, and a plain date has both.
 
-**Only tested:** the parsing itself, including finding each "or" and deciding which date a mark of
-doubt belongs to; that every parsed date reaches the result; the years of centuries, parts, periods
-and margins; that unused words come back; that a label reads back as the same ranges; that huge
-phrases are read quickly; and the Rust caller.
+**Only tested:** the parsing itself, including finding each "or" and each stated margin, and
+deciding which date a mark of doubt belongs to; that every parsed date reaches the result; the years
+of centuries, parts, periods and the house's margins; that unused words come back; that a label
+reads back as the same ranges; that huge phrases are read quickly; and the Rust caller.

@@ -65,7 +65,13 @@ pub type Day = Int where 1 <= it <= 31
 pub type Part = whole | stage(Stage) | fraction(Fraction) | month(Text, Day?)
 
 // A unit or a part of one, such as "late 18th century".
-pub data Point { unit: Unit, part: Part, is_approximate: Bool }
+pub data Point {
+  unit: Unit,
+  part: Part,
+  is_approximate: Bool,
+  // The 100 of "1200 ± 100", which takes the place of the house's margin.
+  stated_margin: Margin? = none,
+} where stated_margin is none or is_approximate
 
 // The year that a point names, if it's a year with no "about".
 pub spec fn Point.exact_year(self) -> Int? {
@@ -74,6 +80,7 @@ pub spec fn Point.exact_year(self) -> Int? {
 }
 
 fn Point.margin(self, about: Margins) -> Margin {
+  if @stated_margin is some(stated) { return stated }
   if not @is_approximate { return 0 }
   match @unit {
     :numbered(:year, _, :ad) => about.year
@@ -139,6 +146,19 @@ pub fn Shape.bounds(self, house: Conventions) -> Bounds? {
     } else {
       result is none
     }
+  }
+
+  // "1200 ± 100" is approximate, and reaches just that far each way whatever the house's margin is.
+  claim if self is :during(extent)
+      and extent.end is none
+      and extent.start.unit is :numbered(:year, number, era)
+      and extent.start.stated_margin is some(margin) {
+    @is_approximate()
+      and result is some(bounds)
+      and bounds.earliest is some(earliest)
+      and bounds.latest is some(latest)
+      and years.steps_between(earliest, if era == :bc { -number } else { number }) == margin
+      and years.steps_between(if era == :bc { -number } else { number }, latest) == margin
   }
 
   match self {

@@ -1,6 +1,6 @@
 // Reads the tokens of a date as they're written. The module `meaning` decides what they stand for.
 
-import ./dates { Count, Day, Era, Fraction, Part, Scale, Slice }
+import ./dates { Count, Day, Era, Fraction, Number, Part, Scale, Slice }
 import ./tokens { Token }
 import ./vocabulary { Direction, Marks, Numeral, Opener, Word }
 import ./years { Years }
@@ -18,6 +18,9 @@ fn Core.has_era(self) -> Bool { self is :number(_) | :decade(_) | :ordinal(_, _)
 // How a draft is tied to the one before it.
 pub type Joint = first | to | otherwise | also | slash | comma
 
+// What follows the sign in "1200 ± 100". It's unclear unless it's one whole number of years.
+pub type StatedMargin = years(Number) | unclear
+
 // One point in time, as it's written.
 pub data Draft {
   joint: Joint,
@@ -26,7 +29,8 @@ pub data Draft {
   part: Part,
   core: Core,
   era: Era?,
-  open_end: Direction?,
+  margin: StatedMargin? = none,
+  open_end: Direction? = none,
 }
 
 // Reads the joined drafts that begin at `start`, and returns them with the position after them.
@@ -71,8 +75,11 @@ type Cursor { tokens: [Token], at: Size, trailing_marks: Marks = Marks {} } wher
 
 fn Cursor.peek(self, ahead: Size = 0) -> Word { tokens.word_at(@tokens, @at + ahead) }
 
-fn Cursor.eat_dash(edit self) -> Bool {
-  if @peek() is not :dash { return false }
+fn Cursor.eat(edit self, word: Word) -> Bool {
+  claim if result { @at > old @at }
+
+  token = @tokens.get(@at) else return false
+  if token.word != word { return false }
   @at += 1
   true
 }
@@ -82,7 +89,7 @@ fn Cursor.joint(edit self, previous: Draft) -> Joint? {
   if @peek() is :until { return :to }
   if @peek() is :comma | :open_bracket and @peek(1) is :otherwise { @at += 1 }  // "1850 (or 1860)"
   if @peek() is :comma and @peek(1) is :also { @at += 1 }
-  has_dash = @eat_dash()
+  has_dash = @eat(:dash)
   joint: Joint = match @peek() {
     :to => :to
     :also => if previous.opener == :between { :to } else { :also }
@@ -93,7 +100,7 @@ fn Cursor.joint(edit self, previous: Draft) -> Joint? {
   }
 
   @at += 1
-  _ = @eat_dash()  // "mid-to-late"
+  _ = @eat(:dash)  // "mid-to-late"
   joint
 }
 
@@ -131,14 +138,18 @@ fn Cursor.draft(edit self, joint: Joint) -> Draft? {
   if core is :missing and part is :whole { return none }
   if era_before is not none and not core.has_era() { return none }
 
-  @eat_trailing_marks()  // "500? BC"
+  var draft = Draft { joint, marks, opener, part, core, era: era_before }
+  @eat_marks_and_margin(edit draft)  // "500? BC" or "2500 ± 150 BC"
+  @eat_era(edit draft)
+  @eat_marks_and_margin(edit draft)
+  draft.open_end = @open_end(core)
+  @eat_marks_and_margin(edit draft)
+  draft
+}
 
+fn Cursor.eat_era(edit self, edit draft: Draft) {
   // In "Han dynasty AD 100", the era is the year's.
-  era = if core.has_era() { era_before else @era() } else { none }
-  @eat_trailing_marks()
-  open_end = @open_end(core)
-  @eat_trailing_marks()
-  Draft { joint, marks, opener, part, core, era, open_end }
+  if draft.core.has_era() and draft.era is none { draft.era = @era() }
 }
 
 fn Cursor.eat_marks(edit self, edit marks: Marks) {
@@ -148,8 +159,9 @@ fn Cursor.eat_marks(edit self, edit marks: Marks) {
   }
 }
 
-fn Cursor.eat_trailing_marks(edit self) {
+fn Cursor.eat_marks_and_margin(edit self, edit draft: Draft) {
   loop {
+    if draft.core is not :missing and @eat_margin(edit draft) { continue }
     (marks, size): (Marks, Size) = match (@peek(), @peek(1), @peek(2)) {
       (:trailing_mark(marks), _, _) => (marks, 1)
       (:dash, :trailing_mark(marks), _) if marks.is_approximate => (marks, 2)  // "1850-ish"
@@ -164,6 +176,66 @@ fn Cursor.eat_trailing_marks(edit self) {
   }
 }
 
+fn Cursor.eat_margin(edit self, edit draft: Draft) -> Bool {
+  claim if result { @at > old @at }
+
+  opening = @peek()
+  start = if opening is :comma | :open_bracket { @at + 1 } else { @at }
+  (margin, end) = read_margin(@tokens, start) else return false
+  if opening is :comma and may_be_next_date(@tokens, end, margin, draft.core) { return false }
+  @at = end
+  draft.margin = if draft.margin is none { margin } else { :unclear }
+  draft.marks.add(vocabulary.about)
+  if opening is :open_bracket {
+    @eat_era(edit draft)
+    if @peek() is :trailing_mark(marks) and @peek(1) is :close_bracket {
+      @trailing_marks.add(marks)
+      @at += 1
+    }
+
+    if @eat(:close_bracket) { @eat_word_years() }
+  }
+
+  true
+}
+
+// Reads "± 100" or "± (100 years)" at `start`, and returns it with the position after it.
+pub fn read_margin(all: [Token], start: Size) -> (StatedMargin, Size)? {
+  claim if result is some((_, end)) { start < end <= all.size }
+
+  if start > all.size { return none }
+  var cursor = Cursor { tokens: all, at: start }
+  (try cursor.margin(), cursor.at)
+}
+
+fn Cursor.margin(edit self) -> StatedMargin? {
+  claim if result is not none { @at > old @at }
+
+  _ = @eat(:mark(vocabulary.about))  // "1200 ca. ± 100"
+  if not @eat(:trailing_mark(vocabulary.plus_minus)) { return none }
+  _ = @eat(:mark(vocabulary.about))
+  if @eat(:odd_amount) { return :unclear }
+
+  is_bracketed = @eat(:open_bracket)
+  :number(numeral) | :cut_year(numeral) = @peek() else return none
+  @at += 1
+  if @peek() is :scale(_) | :slice(_) { return :unclear }  // "± 1 century"
+  @eat_word_years()
+  if is_bracketed and not @eat(:close_bracket) { return none }
+  @eat_word_years()
+  :years(numeral.value)
+}
+
+fn Cursor.eat_word_years(edit self) { _ = @eat(:spoiler(:previous, :duration)) }
+
+// After a comma the sign may begin another date, as in "1750, ± 1850". But "1200, ± 100" and
+// "1200, ± 1500 years" state margins. `end` is the position after the margin.
+fn may_be_next_date(all: [Token], end: Size, margin: StatedMargin, previous: Core) -> Bool {
+  if tokens.word_at(all, end - 1) is :spoiler(_, :duration) { return false }
+  (:years(years), :number(year)) = (margin, previous) else return true
+  years >= min(year.value, 1000) or not ends_date(tokens.word_at(all, end))
+}
+
 fn Cursor.opener(edit self) -> Opener? {
   opener: Opener = match @peek() {
     :opener(named) => named
@@ -172,7 +244,7 @@ fn Cursor.opener(edit self) -> Opener? {
   }
 
   @at += 1
-  if opener is :after | :before { _ = @eat_dash() }  // "pre-1850"
+  if opener is :after | :before { _ = @eat(:dash) }  // "pre-1850"
   opener
 }
 

@@ -74,6 +74,8 @@ fn shape_of(drafts: [Draft], house: Conventions) -> Shape? {
   extent = try extent_of(drafts, house)
   first = try drafts.first()
   last = try drafts.last()
+  is_single = extent.end is none and first.opener is none and first.open_end is none
+  if not is_single and drafts.any(draft => draft.margin is not none) { return none }
   if extent.end is some(end) {
     if first.open_end is not none { return none }
     if last.opener is not none { return two_limits(first, extent.start, last, end) }
@@ -145,7 +147,16 @@ fn point_of(draft: Draft, hundreds: Hundreds, house: Conventions) -> Point? {
   // A decade is counted as a tenth, which it only is of a century.
   is_decade = draft.part is :fraction(fraction) and fraction.slice == :decade
   if is_decade and unit is not :numbered(:century | :hundred, _, _) { return none }
-  Point { unit, part: draft.part, is_approximate: draft.marks.is_approximate }
+  match (draft.margin, unit) {
+    (none, _) => Point { unit, part: draft.part, is_approximate: draft.marks.is_approximate }
+    (some(:years(margin)), :numbered(:year, _, _)) => Point {
+      unit,
+      part: draft.part,
+      is_approximate: true,
+      stated_margin: margin,
+    }
+    else => none
+  }
 }
 
 fn unit_of(draft: Draft, hundreds: Hundreds) -> Unit? {

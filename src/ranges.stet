@@ -19,7 +19,7 @@ pub data Range {
   latest: Year?,
   // Whether the phrase doubts the date. Doubt doesn't move the years.
   certainty: Certainty,
-  // Whether the phrase says "about". The years already include the house's margin for that.
+  // Whether the phrase says "about" or states a margin. The years already include the margin.
   is_approximate: Bool,
   // This range's part of the label.
   wording: Text,

@@ -56,7 +56,8 @@ fn borrow_era(edit draft: Draft, next: Draft) {
 
 fn borrow_core(edit draft: Draft, next: Draft) {
   match (draft.core, next.core) {
-    (:missing, _) => draft.core = next.core
+    // In "March or June 1850 ± 2", the margin comes with its year.
+    (:missing, _) => (draft.core, draft.margin) = (next.core, next.margin)
     (:ordinal(count, none), :ordinal(_, scale)) => {
       // In "1st to 2nd quarter of the 5th century", the 1st is a quarter too.
       if draft.part is :whole and next.part is :fraction(fraction) and count < fraction.position {

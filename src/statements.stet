@@ -23,7 +23,10 @@ pub fn find(all: [Token]) -> List<Statement> {
   var finder = Finder {}, at = 0
   while at < all.size {
     word = all[at].word
-    if word is :mark(marks) | :trailing_mark(marks) {
+    if grammar.read_margin(all, at) is some((_, end)) and finder.is_close_behind_date(all, at) {
+      finder.spoil_previous()
+      at = end
+    } else if word is :mark(marks) | :trailing_mark(marks) {
       finder.loose.add(marks, at)
       at += 1
     } else if grammar.read_drafts(all, at) is some((drafts, end)) {
@@ -126,6 +129,22 @@ fn Finder.add_statement(edit self, take statement: Statement) {
   (@spoils_next, @choice, @clause_has_lead) = (false, :absent, false)
 }
 
+// Whether a margin at `at` is the last date's, though the date ended without it, as in
+// "4500 BP ± 120" or "1200 (or later) ± 100".
+fn Finder.is_close_behind_date(self, all: [Token], at: Size) -> Bool {
+  last = @found.last() else return false
+  end = @end_of_date else return false
+  if last.when is :written(drafts) and drafts.last()?.core == :missing { return false }
+  for between in reverse end..at {
+    word = tokens.word_at(all, between)
+    if word is not :open_bracket | :close_bracket | :spoiler(_, :duration | :reckoning) {
+      return false
+    }
+  }
+
+  true
+}
+
 // Reads the last word of "19th-century additions", unless it has a date of its own.
 fn trailing_noun(all: [Token], at: Size) -> Topic? {
   :noun(topic) = tokens.word_at(all, at) else return none
@@ -162,7 +181,7 @@ fn Finder.add_word(edit self, all: [Token], at: Size) {
       if follows_date_closely or @clause_has_date { @doubt_previous() }
       @choice = if follows_date_closely { :in_sentence } else { :in_clause }
     }
-    :spoiler(side) => {
+    :spoiler(side, _) => {
       is_bracketed = before is :open_bracket and after is :close_bracket and @end_of_date == at - 1
       if side != :next and (follows_date or is_bracketed) { @spoil_previous() }
       if side != :previous { @spoils_next = true }

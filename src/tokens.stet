@@ -28,6 +28,7 @@ pub fn read(phrase: Str, known: Vocabulary) -> List<Token> {
   forget_cut_years(edit tokens)
   expand_letter_c(edit tokens)
   settle_roman_numerals(edit tokens)
+  find_odd_amounts(phrase, edit tokens)
   tokens
 }
 
@@ -118,13 +119,33 @@ fn forget_codes(edit tokens: List<Token>) {
 // AD 185.
 fn forget_cut_years(edit tokens: List<Token>) {
   for at in 1..tokens.size {
-    if tokens[at - 1].word is not :number(Numeral { value: 100..=209, digits: 3 }) { continue }
+    :number(numeral) = tokens[at - 1].word else continue
+    if numeral is not Numeral { value: 100..=209, digits: 3 } { continue }
     is_cut = touch(tokens[at - 1], tokens[at]) and tokens[at].word is :dash | :trailing_mark(_)
     is_continued = word_at(tokens, at + 1) is :number(_) | :era(_) | :letter_c | :mark(_)
     if is_cut and not is_continued and word_at(tokens, at - 2) is not :era(_) | :dash | :to {
-      tokens[at - 1].word = :unknown
+      tokens[at - 1].word = :cut_year(numeral)
     }
   }
+}
+
+// Finds the amounts in "± 2.5", "± 10%" and "± 2 decades", which would otherwise leave a date with
+// less of a margin than they state.
+fn find_odd_amounts(phrase: Str, edit tokens: List<Token>) {
+  for at in 1..tokens.size {
+    if tokens[at - 1].word != :trailing_mark(vocabulary.plus_minus) { continue }
+    is_odd = match tokens[at].word {
+      :unknown => phrase.get(tokens[at].start) is some('0'..='9')
+      :number(_) => tokens.get(at + 1) is some(unit) and is_spelled(phrase, unit, "decades")
+      else => false
+    }
+
+    if is_odd { tokens[at].word = :odd_amount }
+  }
+}
+
+fn is_spelled(phrase: Str, token: Token, spelling: Str) -> Bool {
+  phrase.slice(token.start, token.end) is some(text) and text.equals_no_case_ascii(spelling)
 }
 
 pub fn touch(left: Token, right: Token) -> Bool { left.end == right.start }

@@ -13,7 +13,12 @@ pub data Numeral { value: Number, digits: Size }
 pub type Opener = between | from | after | not_before | before | not_after
 
 // The doubt that words such as "probably" and "about" put on a date.
-pub data Marks { certainty: Certainty = :certain, is_approximate: Bool = false }
+pub data Marks {
+  certainty: Certainty = :certain,
+  is_approximate: Bool = false,
+  // "±" means "about", unless the grammar finds it between a date and a number.
+  may_begin_margin: Bool = false,
+}
 
 // Adds to the doubt. Nothing ever takes any away.
 pub fn Marks.add(edit self, other: Marks) {
@@ -22,15 +27,24 @@ pub fn Marks.add(edit self, other: Marks) {
 }
 
 pub const about = Marks { is_approximate: true }
+pub const plus_minus = Marks { is_approximate: true, may_begin_margin: true }
 pub const probably = Marks { certainty: :probable }
 pub const possibly = Marks { certainty: :possible }
 
 pub type Side = previous | next | both
 
+// Why a word spoils the date beside it.
+pub type Reason =
+  | duration   // "years"
+  | reckoning  // The years are counted in another way, as with "BP".
+  | other
+
 pub type Direction = earlier | later
 
 pub type Word =
   | number(Numeral)
+  | cut_year(Numeral)     // The 185 of "185?" isn't a year, but it may be a margin.
+  | odd_amount            // It follows "±" and isn't a whole number of years, as "2.5" isn't.
   | decade(Numeral)       // 1850s
   | ordinal(Count)        // 18th
   | short_century(Count)  // C18 or 18thC
@@ -59,7 +73,7 @@ pub type Word =
   | also       // "and"
   | otherwise  // "or"
   | slash
-  | spoiler(Side)  // The date beside it isn't the object's, or isn't a date at all.
+  | spoiler(Side, Reason)  // The date beside it isn't the object's, or isn't a date at all.
   | undated
   | comma
   | stop
@@ -125,7 +139,8 @@ fn english() -> Vocabulary {
   for names in months.words() { known.add_all(:month(names.cut('|').0), names) }
   known.add_all(:mark(about), "about|abt.|around|circa|ca.|cca.|cir.|circ.|approximately|approx.")
   known.add_all(:mark(about), "approximate|roughly|near|nearly|toward|towards|estimated|est.|~|≈")
-  known.add_all(:trailing_mark(about), "or so|or thereabouts|ish|±|+/-")
+  known.add_all(:trailing_mark(about), "or so|or thereabouts|ish")
+  known.add_all(:trailing_mark(plus_minus), "±|+/-")
   known.add_all(:mark(probably), "probably|probable|prob.|likely|most likely|presumably|presumed")
   known.add_all(
     :mark(probably),
@@ -168,9 +183,15 @@ fn english() -> Vocabulary {
   known.add_all(:slash, "/")
   known.add_all(:era(:bc), "B.C.|BC|B.C.E.|BCE")
   known.add_all(:era(:ad), "A.D.|AD|C.E.|CE")
-  known.add_all(:spoiler(:next), "not|never|no.|nr.|number|inv.|acc.|cat.|lot|neo|turn|imitating")
-  known.add_all(:spoiler(:previous), "years|yrs.|ago|B.P.|BP|revival|taste|cm|mm|kg")
-  known.add_all(:spoiler(:both), "A.H.|AH|style|manner")
+  known.add_all(:spoiler(:next, :other), "not|never|no.|nr.|number|inv.|acc.|cat.|lot|turn")
+  known.add_all(:spoiler(:next, :other), "neo|imitating")
+  known.add_all(:spoiler(:previous, :other), "revival|taste")
+  known.add_all(:spoiler(:both, :other), "style|manner")
+  known.add_all(:spoiler(:previous, :other), "cm|mm|kg")
+  known.add_all(:spoiler(:previous, :duration), "years|yrs.")
+  known.add_all(:spoiler(:previous, :reckoning), "ago|B.P.|BP|years old|yrs. old")
+  known.add_all(:spoiler(:previous, :reckoning), "years before present|yrs. before present")
+  known.add_all(:spoiler(:both, :reckoning), "A.H.|AH")
   known.add_all(:undated, "undated|n.d.|no date|not dated|date unknown|unknown date|unknown")
   known.add_all(:comma, ",|:")
   known.add_all(:stop, ";")

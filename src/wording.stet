@@ -87,7 +87,8 @@ fn of_short_span(start: Point, end: Point, style: Style) -> Text? {
 }
 
 fn of_point(point: Point, style: Style) -> Text {
-  of_part(point.part, article(point.unit)) + of_unit(point.unit, style)
+  margin = if point.stated_margin is some(years) { " ± {digits(years)}" } else { "" }
+  of_part(point.part, article(point.unit)) + of_unit(point.unit, style) + margin
 }
 
 // Returns the words that go before the unit.

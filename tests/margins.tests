@@ -10,6 +10,8 @@ test "a stated margin has many spellings" {
     "1200 ca. ± 100",
     "1200 ± about 100",
     "1200 ± (100 yrs.)",
+    "1200 (± 100) years",
+    "1200 ± (100) years",
     "1200 [± 100]",
     "1200 (+/- 100 years) AD",
   )
@@ -81,6 +83,33 @@ test "a margin on anything but a single year is refused, margin and all" {
   )
 }
 
+test "a margin that isn't one whole number of years is refused with its date" {
+  expect is_refused(
+    each("1200 ± 12.5", "1200 ± 10%", "1200 ± 2 centuries", "1200 ± 2 decades", "1200 ± 100 ± 200")
+  )
+}
+
+test "a margin is never a year, even where its date ended without it" {
+  phrase = each(
+    "4500 BP ± 120",
+    "1500 BP (± 120)",
+    "1500 (± 120 BP)",
+    "1500 years ago ± 120",
+    "1500 ± 120 years old",
+    "1500 ± 120 years before present",
+    "1200 (or later) ± 100",
+    "(AD 1200) ± 100",
+  )
+  expect summary(phrase).starts_with(" |  | ")
+}
+
+test "after a comma, a margin is told from the next date" {
+  expect summary(each("AD 1200, ± 100", "1200, ± 100 years")) == "~1100..1300 | about 1200 ± 100"
+  expect summary("AD 800, ± 850") == "800..800, ~845..855 | AD 800; about AD 850"
+  expect summary("Tang, ± 750") == "618..907, ~745..755 | Tang dynasty; about AD 750"
+  expect summary("1850, ± 30 cm") == "1850..1850 | 1850 | ± 30 cm"
+}
+
 test "with no number after it, or no date just before it, the sign means about" {
   expect summary(each("± 1850", "1850±", "1850 (±)", "+/- 1850")) == "~1845..1855 | about 1850"
   expect summary(each("1750, ± 1850", "1750; ± 1850", "1750 and ± 1850"))
@@ -88,5 +117,7 @@ test "with no number after it, or no date just before it, the sign means about" 
   expect summary("1750 altered ± 1850")
     == "1750..1750, altered ~1845..1855 | 1750, altered about 1850"
   expect summary("Louis XV ± 1750") == "~1745..1755 | about 1750 | Louis XV"
+  expect summary("Tudor revival ± 1920") == "~1915..1925 | about 1920 | Tudor revival"
+  expect summary("spring (± 1850)") == "~1845..1855 | about 1850 | spring"
   expect is_refused("± 185?")
 }

@@ -10,6 +10,10 @@ fn a_huge_phrase_is_read_in_good_time() {
         ("1850, ", 100_000),
         ("1850 with later repairs; ", 200_000),
         ("1850 additions ", 100_000),
+        ("1200 (± 100) or ", 100_000),
+        ("1200 ± 100 ", 100_000),
+        ("1500 BP ± 100 ", 0),
+        (") ± 1 ", 0),
         ("1850-", 0),
         ("possibly altered ", 0),
         ("? ", 0),
