@@ -5,6 +5,7 @@
 - Should a second date for the same event narrow the first? "Edo period, 18th century" gives two ranges, as "1850 and 1860" does, so a search for 1620 finds it. Nothing in the phrase tells narrowing from a second campaign of work, and a wide match seemed better than a missed one.
 - Should a phrase with unused words get a label at all? It does, from the part that was read, and the importer decides whether to show it.
 - Is "1200, ± 100" a margin, or a second date of about AD 100? The ticket says that the sign means "about" with no date just before it, and also that a margin is never a year. After a comma it's taken for a margin if it says "years", or if it's a bare number that's less than both 1000 and the year before it. So "1750, ± 1850" is still two dates.
+- Whose date is it in "in the style of Louis XV (1750)", "style of Louis XV, 1715-1774", "style: 18th century" or "Victorian Gothic style"? It may be the style's, which must never become the object's, but "in the style of Boulle (1880)" and "18th century French style" have the same shape. They're read as the object's, and the words about style come back as unused.
 
 ## Rules that must always hold
 1. A range uses whole years, never runs backward and never includes a year zero.
@@ -15,6 +16,7 @@
 6. The label says what the ranges say: reading it again gives the same ranges.
 7. No phrase crashes or hangs the import.
 8. A stated margin is never taken for a year, and its date is never shown as exact or given a narrower range than the phrase states.
+9. The date of a style that an object imitates never becomes the object's date.
 
 ## Other rules
 Refusing
@@ -22,7 +24,7 @@ Refusing
 - A backward span is refused, and never swapped.
 - A number under 100 needs an era to be a year. A number has at most nine digits.
 - These could mean very different years, and are refused: "turn of the 19th century", "-500", "185-", "185?", "300 BC-200", "before 1850-1860", "from 1850 or 1860", "12/3/1850", "1850-03-12", and dates AH or BP.
-- A date is refused after words such as "not", "no." and "neo", and beside ones such as "style" and "revival".
+- A date is refused after words such as "not" and "no.", and before ones such as "years" and "cm".
 - Fillers such as "the", "dated" and square brackets are never reported as unused, and cast no doubt.
 
 Years
@@ -40,6 +42,13 @@ Stated margins
 - A margin belongs to its own year, which otherwise acts as if "about" stood before it. So in "1200 ± 100 or 1400" the 1400 gets the house's margin, and in "1400 or 1200 ± 100" it's exact. A year with a month or a season counts as a single year.
 - A margin on a span, an open end, a decade, a century, a millennium, a period or a date BP or AH is refused with its date. So is one that isn't a single whole number of years, as in "1200 ± 10%", or that's outside its date's brackets, as in "(AD 1200) ± 100".
 - The sign means "about" if there's no number after it, or no date just before it. Any number counts as a date there, so the 1850 of "plate 12 (± 1850)" is refused.
+
+Styles
+- A style's date is refused. That's one beside "style", "styles" or "manner", before "revival" or "taste", or after "neo" or "imitating". So is "18th century in style".
+- A date that's followed by "in the style of" or "in the manner of" is the object's, unless nothing follows those words, as in "Victorian (in the style of)".
+- Once a sentence has a date, any other from "in the style of" to the end of that clause is the style's, brackets included, unless it has an event of its own. So "1880 in the style of Louis XV (1715-1774)" gives just 1880.
+- A date that's complete in itself, and is parted by a comma from a style's date, is the object's, whichever comes first. Neither takes the other's doubt.
+- A list of styles is refused whole. It's a list if it ends with "or" or "and", or if a date may borrow a word from the next, such as "century" or "BC". Only dates of one kind make a list, so "20th century, Tudor or Georgian style" keeps its century.
 
 Doubt
 - "?" and "uncertain" are written as "possibly". Doubt never moves the years.

@@ -11,6 +11,7 @@ couldn't use, and writes a standard wording for the gallery label.
 | Ming dynasty, with later mounts | made 1368..1644; mounted 1368.. | Ming dynasty, mounted later |
 | ca. 500-480 B.C. | made -525..-455, approximate | about 500–480 BC |
 | 2500 ± 150 BC | made -2650..-2350, approximate | about 2500 BC ± 150 |
+| 19th century, in 16th-century style | made 1800..1899, with "16th-century style" unused | 19th century |
 | Sèvres, not before 1756 | made 1756.., with "Sèvres" unused | 1756 or later |
 
 ## Using it from Rust
@@ -67,6 +68,15 @@ catalog. Add `-- 1790` to list only what may have been made in that year.
 
 NOTES.md says how doubtful cases are read, and tests/ has many examples.
 
+## Limits
+- **A list of styles is refused whole, and may take the object's date with it.** "20th century, 17th
+  or 18th century style" gives no range, since all three could be styles. Nor do "20th century, 16th,
+  17th century style" and "19th century, 5th century BC style". A semicolon after the object's date
+  keeps it.
+- **A style's date can be taken for the object's if other words part it from "style",** as in
+  "Victorian Gothic style" or "in the style of Louis XV (1715-1774)". Such a phrase always has unused
+  words.
+
 ## What's proved, and what's tested
 **Proved, for every phrase and all conventions:**
 - No range runs backward, or begins or ends on a year zero.
@@ -82,7 +92,8 @@ NOTES.md says how doubtful cases are read, and tests/ has many examples.
 - A single year with a stated margin is approximate, and reaches just that many years each way.
 - "Before" has no first year, "after" and "later" have no last one, and a plain date has both.
 
-**Only tested:** the parsing itself, including finding each "or" and each stated margin, and
-deciding which date a mark of doubt belongs to; that every parsed date reaches the result; the years
-of centuries, parts, periods and the house's margins; that unused words come back; that a label
-reads back as the same ranges; that huge phrases are read quickly; and the Rust caller.
+**Only tested:** the parsing itself, including finding each "or" and each stated margin, telling a
+style's date from the object's, and deciding which date a mark of doubt belongs to; that every parsed
+date reaches the result; the years of centuries, parts, periods and the house's margins; that unused
+words come back; that a label reads back as the same ranges; that huge phrases are read quickly; and
+the Rust caller.

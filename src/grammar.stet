@@ -31,6 +31,8 @@ pub data Draft {
   era: Era?,
   margin: StatedMargin? = none,
   open_end: Direction? = none,
+  // The position after its last token.
+  end: Size = 0,
 }
 
 // Reads the joined drafts that begin at `start`, and returns them with the position after them.
@@ -144,7 +146,7 @@ fn Cursor.draft(edit self, joint: Joint) -> Draft? {
   @eat_marks_and_margin(edit draft)
   draft.open_end = @open_end(core)
   @eat_marks_and_margin(edit draft)
-  draft
+  Draft { ..draft, end: @at }
 }
 
 fn Cursor.eat_era(edit self, edit draft: Draft) {
@@ -291,9 +293,7 @@ fn Cursor.or_later(edit self) -> Direction? {
   direction
 }
 
-fn ends_date(word: Word) -> Bool {
-  word.is_punctuation() or word is :trailing_mark(_) | :otherwise
-}
+fn ends_date(word: Word) -> Bool { word.ends_clause() or word is :trailing_mark(_) | :otherwise }
 
 fn Cursor.has_draft_at(self, ahead: Size) -> Bool {
   var next = ahead

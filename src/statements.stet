@@ -2,8 +2,9 @@
 
 import ./dates { Topic }
 import ./grammar { Draft }
+import ./styles
 import ./tokens { Token }
-import ./vocabulary { Marks }
+import ./vocabulary { Marks, Reason }
 
 // An event's date is either written out, or only said to be later, as in "with later additions".
 pub type When = written(List<Draft>) | later
@@ -29,7 +30,7 @@ pub fn find(all: [Token]) -> List<Statement> {
     } else if word is :mark(marks) | :trailing_mark(marks) {
       finder.loose.add(marks, at)
       at += 1
-    } else if grammar.read_drafts(all, at) is some((drafts, end)) {
+    } else if finder.read_date(all, at) is some((drafts, end)) {
       at = finder.add_date(all, drafts, at, end)
     } else {
       finder.add_word(all, at)
@@ -70,6 +71,10 @@ type Lead { at: Size, waiting: Waiting = Waiting {}, is_later: Bool = false }
 // Where a bracket opened, and the topic to go back to when it closes.
 type Bracket { at: Size, topic: Topic }
 
+// Periods with commas between them, which the grammar reads one at a time. `first` is the position
+// of the first one's statement.
+type PeriodList { first: Size, follows_style: Bool }
+
 type Finder {
   found: List<Statement> = [],
   // The marks that no date has taken yet.
@@ -85,8 +90,30 @@ type Finder {
   sentence_has_date: Bool = false,
   clause_has_date: Bool = false,
   clause_has_lead: Bool = false,
-  spoils_next: Bool = false,
+  // Why the next date will be refused, if it will be.
+  spoils_next: Reason? = none,
+  // In "1880 in the style of Louis XV (1715-1774)", the rest of the clause describes the style,
+  // with its brackets. This is how many were open where that began.
+  style_depth: Size? = none,
+  // The list that the last date ended, if that was a period.
+  periods: PeriodList? = none,
   choice: Choice = :absent,
+}
+
+// Reads the joined drafts at `start`, but stops at a comma that parts a style's from the object's.
+fn Finder.read_date(self, all: [Token], start: Size) -> (List<Draft>, Size)? {
+  claim if result is some((_, end)) { start < end }
+
+  (drafts, end) = try grammar.read_drafts(all, start)
+  comma = if @spoils_next == :style and not styles.ends_list_with_name(all, end) {
+    styles.partings(drafts).first()
+  } else if styles.is_named_at(all, end) {
+    styles.partings(drafts).last()
+  } else {
+    none
+  }
+
+  if comma is some(at) { grammar.read_drafts(all.first_items(at), start) } else { (drafts, end) }
 }
 
 // Adds the date that's written from `start` to `end`, and returns where to go on reading.
@@ -99,11 +126,14 @@ fn Finder.add_date(
 ) -> Size {
   claim result >= end
 
+  is_last_style = @add_to_period_list(all, drafts, start, end)
   var statement = Statement { topic: @topic, when: :written(drafts) }, next = end
   if @lead is none and trailing_noun(all, end) is some(topic) {
     statement.topic = topic
     if @later is some(later) { statement.tokens.push(later) }
     next += 1
+  } else {
+    statement.is_spoiled = @style_depth is not none
   }
 
   for at in start..next {
@@ -112,8 +142,35 @@ fn Finder.add_date(
 
   @loose.give_to(edit statement)
   @add_statement(statement)
+  if is_last_style { @spoil_period_list() }
   (@end_of_date, @sentence_has_date, @clause_has_date, @later) = (next, true, true, none)
   next
+}
+
+// Returns whether the drafts end a list of styles, as in "Tudor, Georgian or Victorian style".
+fn Finder.add_to_period_list(
+  edit self,
+  all: [Token],
+  drafts: [Draft],
+  start: Size,
+  end: Size,
+) -> Bool {
+  if not drafts.all(draft => draft.core is :period(_, _)) {
+    @periods = none
+    return false
+  }
+
+  follows_comma = @end_of_date == start - 1 and tokens.word_at(all, start - 1) is :comma
+  list = (if follows_comma { @periods } else { none })
+    else PeriodList { first: @found.size, follows_style: @spoils_next == :style }
+  @periods = list
+  drafts.any(styles.ends_list) and (list.follows_style or styles.is_named_at(all, end))
+}
+
+fn Finder.spoil_period_list(edit self) {
+  edit list = @periods else return
+  for at in list.first..@found.size { @found[at].is_spoiled = true }
+  list.first = @found.size
 }
 
 // Adds a statement, with what the words before it have said about it.
@@ -124,9 +181,9 @@ fn Finder.add_statement(edit self, take statement: Statement) {
   }
 
   if @choice != :absent { statement.marks.add(vocabulary.possibly) }
-  statement.is_spoiled = @spoils_next
+  if @spoils_next is not none { statement.is_spoiled = true }
   @found.push(statement)
-  (@spoils_next, @choice, @clause_has_lead) = (false, :absent, false)
+  (@spoils_next, @choice, @clause_has_lead) = (none, :absent, false)
 }
 
 // Whether a margin at `at` is the last date's, though the date ended without it, as in
@@ -161,6 +218,10 @@ fn Finder.add_word(edit self, all: [Token], at: Size) {
   before = tokens.word_at(all, at - 1)
   after = tokens.word_at(all, at + 1)
   follows_date = @end_of_date == at
+  if word is :comma | :stop | :close_bracket and @style_depth == @brackets.size {
+    @style_depth = none
+  }
+
   match word {
     :stop => @end_sentence()
     :comma => @end_clause()
@@ -181,17 +242,25 @@ fn Finder.add_word(edit self, all: [Token], at: Size) {
       if follows_date_closely or @clause_has_date { @doubt_previous() }
       @choice = if follows_date_closely { :in_sentence } else { :in_clause }
     }
-    :spoiler(side, _) => {
+    :spoiler(side, reason) => {
       is_bracketed = before is :open_bracket and after is :close_bracket and @end_of_date == at - 1
       if side != :next and (follows_date or is_bracketed) { @spoil_previous() }
-      if side != :previous { @spoils_next = true }
+      if side != :previous { @spoils_next = reason }
+    }
+    :in_style_of => {
+      if follows_date { @end_clause() }
+      if @sentence_has_date or after is :open_bracket {
+        @style_depth = @style_depth else @brackets.size
+      }
+
+      @spoils_next = :style
     }
     // The date is one end of a span whose other end is unknown, or it has a minus sign.
     :to | :dash => {
       is_joining = word is :to or (all.get(at + 1) is some(next) and tokens.touch(all[at], next))
       if is_joining and follows_date { @spoil_previous() }
       is_leading = before.is_punctuation() or before is :trailing_mark(_)
-      if (is_joining or is_leading) and grammar.begins_date(after) { @spoils_next = true }
+      if (is_joining or is_leading) and grammar.begins_date(after) { @spoils_next = :other }
     }
     else => {}
   }
@@ -208,7 +277,7 @@ fn Finder.add_event(edit self, topic: Topic, at: Size) {
   var lead = @lead.take() else Lead { at }
   lead.at = at
   lead.waiting.take_over(edit @loose)
-  (@topic, @lead, @clause_has_lead) = (topic, lead, true)
+  (@topic, @lead, @clause_has_lead, @style_depth) = (topic, lead, true, none)
   if @later.take() is some(later) { @add_later(later) }
 }
 
@@ -248,7 +317,7 @@ fn Finder.end_clause(edit self) {
     @look_back()
   }
 
-  (@clause_has_date, @clause_has_lead, @spoils_next, @later) = (false, false, false, none)
+  (@clause_has_date, @clause_has_lead, @spoils_next, @later) = (false, false, none, none)
   if @choice == :in_clause { @choice = :absent }
 }
 

@@ -15,6 +15,7 @@ pub fn read(phrase: Str, known: Vocabulary) -> List<Token> {
     decreases all.size - at
 
     (word, last) = read_short_century(phrase, all, at)
+      else read_in_style_of(all, at, known)
       else known.longest_match(all, at)
       else read_number(all, at)
       else (:unknown, at)
@@ -23,6 +24,7 @@ pub fn read(phrase: Str, known: Vocabulary) -> List<Token> {
     at = last + 1
   }
 
+  settle_bare_style_of(edit tokens)
   settle_on(edit tokens)
   forget_codes(edit tokens)
   forget_cut_years(edit tokens)
@@ -69,9 +71,32 @@ fn read_short_century(phrase: Str, all: [Piece], at: Size) -> (Word, Size)? {
   if number <= 21 { (:short_century(number), last) } else { none }
 }
 
+// Reads the "style" of "in the style of". The words around it are fillers, and so is a colon after
+// them.
+fn read_in_style_of(all: [Piece], at: Size, known: Vocabulary) -> (Word, Size)? {
+  if not has_key(all, at - 1, "the") or not has_key(all, at - 2, "in") { return none }
+  (word, last) = try known.longest_match(all, at)
+  if word is not :spoiler(:both, :style) or not has_key(all, last + 1, "of") { return none }
+  (:in_style_of, if has_key(all, last + 2, ":") { last + 2 } else { last })
+}
+
+fn has_key(all: [Piece], at: Int, key: Str) -> Bool {
+  all.get(at) is some(piece) and piece.key == key
+}
+
+// With nothing after it, as in "Victorian (in the style of)", it's said of what comes before it.
+fn settle_bare_style_of(edit tokens: List<Token>) {
+  for at in 0..tokens.size {
+    if tokens[at].word is :in_style_of
+        and word_at(tokens, at + 1) is :comma | :stop | :close_bracket {
+      tokens[at].word = :spoiler(:both, :style)
+    }
+  }
+}
+
 fn settle_on(edit tokens: List<Token>) {
   for at in 0..tokens.size {
-    if tokens[at].word is :on and word_at(tokens, at + 1).is_punctuation() {
+    if tokens[at].word is :on and word_at(tokens, at + 1).ends_clause() {
       tokens[at].word = :open_end(:later)
     }
   }

@@ -37,6 +37,7 @@ pub type Side = previous | next | both
 pub type Reason =
   | duration   // "years"
   | reckoning  // The years are counted in another way, as with "BP".
+  | style      // The date is that of a style which the object imitates.
   | other
 
 pub type Direction = earlier | later
@@ -74,6 +75,7 @@ pub type Word =
   | otherwise  // "or"
   | slash
   | spoiler(Side, Reason)  // The date beside it isn't the object's, or isn't a date at all.
+  | in_style_of            // The date after it is a style's, but the one before it is the object's.
   | undated
   | comma
   | stop
@@ -83,6 +85,9 @@ pub type Word =
   | unknown
 
 pub fn Word.is_punctuation(self) -> Bool { self is :comma | :stop | :open_bracket | :close_bracket }
+
+// Whether a date that comes before this word has to be over.
+pub fn Word.ends_clause(self) -> Bool { @is_punctuation() or self is :in_style_of }
 
 // An entry's key is the keys of its pieces, with a space between them.
 pub type Vocabulary { entries: Map<Text, Word> = Map(), beginnings: Set<Text> = Set() }
@@ -184,9 +189,9 @@ fn english() -> Vocabulary {
   known.add_all(:era(:bc), "B.C.|BC|B.C.E.|BCE")
   known.add_all(:era(:ad), "A.D.|AD|C.E.|CE")
   known.add_all(:spoiler(:next, :other), "not|never|no.|nr.|number|inv.|acc.|cat.|lot|turn")
-  known.add_all(:spoiler(:next, :other), "neo|imitating")
-  known.add_all(:spoiler(:previous, :other), "revival|taste")
-  known.add_all(:spoiler(:both, :other), "style|manner")
+  known.add_all(:spoiler(:next, :style), "neo|imitating")
+  known.add_all(:spoiler(:previous, :style), "revival|taste")
+  known.add_all(:spoiler(:both, :style), "style|styles|manner")
   known.add_all(:spoiler(:previous, :other), "cm|mm|kg")
   known.add_all(:spoiler(:previous, :duration), "years|yrs.")
   known.add_all(:spoiler(:previous, :reckoning), "ago|B.P.|BP|years old|yrs. old")

@@ -42,15 +42,28 @@ test "a list of styles is refused whole" {
     "16th, 17th century style",
     "16th century, 17th century or 18th century style",
     "20th century, 17th or 18th century style",
+    "20th century, 16th, 17th century style",
+    "19th century, 5th century BC style",
+    "style of 50, 70 AD",
     "early, late 18th century style",
     "5th century, 4th-3rd century BC style",
     "in the style of the 16th, 17th century",
     "in the style of 1740, 1750 and 1760",
+    "in the style of the 16th century, 17th century or Louis XV",
     "16th and 17th century styles",
     "Tudor, Georgian or Victorian style",
     "in the style of the Tang, Song, Yuan and Ming dynasties",
   )
   expect summary(phrase).starts_with(" |  | ")
+}
+
+test "a semicolon, or a date of another kind, is no part of a list of styles" {
+  phrase = each(
+    "20th century; 17th or 18th century style",
+    "20th century; 5th century BC style",
+    "20th century, Tudor or Georgian style",
+  )
+  expect summary(phrase).starts_with("1900..1999 | 20th century | ")
 }
 
 test "a date that only says what the style is stays refused" {
@@ -65,6 +78,7 @@ test "the dates of what a dated object imitates aren't its own" {
   phrase = each(
     "1880 in the style of Louis XV (1715-1774)",
     "1880, in the manner of Chippendale (English, 1718-1779)",
+    "1880 in the manner of Chippendale (b. 1718; d. 1779)",
     "1880 in the style of: 1750",
     "1880 in the style of 17th-century Dutch and 18th-century French work",
   )
@@ -75,6 +89,8 @@ test "the dates of what a dated object imitates aren't its own" {
       "1880 in the style of Boulle (1950 restoration)",
     )
   ) == "1880..1880, restored 1950..1950 | 1880, restored 1950 | style of Boulle"
+  expect summary(each("1880 in the style of Boulle; 1890", "1880 (in the style of Boulle) 1890"))
+    == "1880..1880, 1890..1890 | 1880; 1890 | style of Boulle"
   expect summary("in the style of Boulle (1880)") == "1880..1880 | 1880 | style of Boulle"
 }
 

@@ -14,6 +14,10 @@ fn a_huge_phrase_is_read_in_good_time() {
         ("1200 ± 100 ", 100_000),
         ("1500 BP ± 100 ", 0),
         (") ± 1 ", 0),
+        ("1880, 1750 style; ", 100_000),
+        ("1880 in the style of 1750, ", 100_000),
+        ("style of Ming or Qing, Tang or Song, ", 0),
+        ("Ming or Qing, ", 200_000),
         ("1850-", 0),
         ("possibly altered ", 0),
         ("? ", 0),
@@ -27,6 +31,17 @@ fn a_huge_phrase_is_read_in_good_time() {
         let started = Instant::now();
         let reading = reader.read(&part.repeat(100_000)).unwrap();
         assert_eq!(reading.ranges.len(), ranges, "{part}");
+        assert!(started.elapsed() < Duration::from_secs(20), "{part}");
+    }
+}
+
+#[test]
+fn a_huge_list_beside_a_style_is_read_in_good_time() {
+    let reader = Reader::new(&Conventions::standard().unwrap()).unwrap();
+    for (part, ranges) in [("1880, ", 99_999), ("Ming, ", 99_999), ("Ming or Qing, ", 0)] {
+        let started = Instant::now();
+        let phrase = format!("in the style of {}1750 style", part.repeat(100_000));
+        assert_eq!(reader.read(&phrase).unwrap().ranges.len(), ranges, "{part}");
         assert!(started.elapsed() < Duration::from_secs(20), "{part}");
     }
 }
