@@ -189,7 +189,8 @@ fn jumbles_around(middle: Str, seed: u64) -> List<Text> {
 
 test "no words around a margin make it a year, or narrow its date" (house: House, seed: u64) {
   reader = house.reader()
-  for phrase in jumbles_around(each("AD 1234 ± 777", "AD 1234 (± 777 years)"), seed) {
+  middle = each("AD 1234 ± 777", "AD 1234 (± 777 years)", "AD 1234 - ± 777 years")
+  for phrase in jumbles_around(middle, seed) {
     for range in reader.read(phrase).ranges {
       if not range.wording.contains("1234") and not range.wording.contains("777") { continue }
       year = if range.wording.contains("1234 BC") { -1234 } else { 1234 }

@@ -99,6 +99,7 @@ test "a margin is never a year, even where its date ended without it" {
     "1500 ± 120 years before present",
     "1200 (or later) ± 100",
     "(AD 1200) ± 100",
+    "1200 - ± 100",
   )
   expect summary(phrase).starts_with(" |  | ")
 }
