@@ -4,7 +4,7 @@
 - The spec gives no numbers for "early" or "about", and no dates for any period. They're all house conventions, and the museum should check the defaults.
 - Should a second date for the same event narrow the first? "Edo period, 18th century" gives two ranges, as "1850 and 1860" does, so a search for 1620 finds it. Nothing in the phrase tells narrowing from a second campaign of work, and a wide match seemed better than a missed one.
 - Should a phrase with unused words get a label at all? It does, from the part that was read, and the importer decides whether to show it.
-- Is "1200, ± 100" a margin, or a second date of about AD 100? The ticket says that the sign means "about" with no date just before it, and also that a margin is never a year. After a comma it's taken for a margin if it says "years", or if it's a bare number that's less than both 1000 and the year before it. So "1750, ± 1850" is still two dates.
+- Is "1200, ± 100" a margin, or a second date of about AD 100? The ticket says that the sign means "about" with no date just before it, and also that a margin is never a year. After a comma it's taken for a margin if it says "years", or if it's a bare number that's less than both 1000 and the year before it. So "1750, ± 1850" is still two dates. After a dash, what passes that test is refused, since "1850 - ± 60" could be a span.
 - Whose date is it in "in the style of Louis XV (1750)", "style of Louis XV, 1715-1774", "style: 18th century" or "Victorian Gothic style"? It may be the style's, which must never become the object's, but "in the style of Boulle (1880)" and "18th century French style" have the same shape. They're read as the object's, and the words about style come back as unused.
 
 ## Rules that must always hold

@@ -182,11 +182,16 @@ fn Cursor.eat_margin(edit self, edit draft: Draft) -> Bool {
   claim if result { @at > old @at }
 
   opening = @peek()
-  start = if opening is :comma | :open_bracket { @at + 1 } else { @at }
+  start = if opening is :comma | :dash | :open_bracket { @at + 1 } else { @at }
   (margin, end) = read_margin(@tokens, start) else return false
-  if opening is :comma and may_be_next_date(@tokens, end, margin, draft.core) { return false }
+  if opening is :comma | :dash and may_be_next_date(@tokens, end, margin, draft.core) {
+    return false
+  }
+
   @at = end
-  draft.margin = if draft.margin is none { margin } else { :unclear }
+
+  // "1850 - ± 60" could also be a span that ends in about 1860.
+  draft.margin = if draft.margin is none and opening is not :dash { margin } else { :unclear }
   draft.marks.add(vocabulary.about)
   if opening is :open_bracket {
     @eat_era(edit draft)
@@ -230,8 +235,8 @@ fn Cursor.margin(edit self) -> StatedMargin? {
 
 fn Cursor.eat_word_years(edit self) { _ = @eat(:spoiler(:previous, :duration)) }
 
-// After a comma the sign may begin another date, as in "1750, ± 1850". But "1200, ± 100" and
-// "1200, ± 1500 years" state margins. `end` is the position after the margin.
+// After a comma or a dash the sign may begin another date, as in "1750, ± 1850". But "1200, ± 100"
+// and "1200, ± 1500 years" state margins. `end` is the position after the margin.
 fn may_be_next_date(all: [Token], end: Size, margin: StatedMargin, previous: Core) -> Bool {
   if tokens.word_at(all, end - 1) is :spoiler(_, :duration) { return false }
   (:years(years), :number(year)) = (margin, previous) else return true
