@@ -2,30 +2,8 @@
 
 import random
 import ../datephrase { Reader, Reading }
-import ../src/conventions { CenturyStart, Conventions, EraStyle, Hundreds, Margins, Share, Slash }
-
-// The conventions, apart from the lists of words.
-data House {
-  early: Share,
-  late: Share,
-  about: Margins,
-  century_start: CenturyStart,
-  hundreds: Hundreds,
-  slash: Slash,
-  era_style: EraStyle,
-}
-
-fn House.reader(self) -> Reader {
-  Reader.new(Conventions {
-    early: @early,
-    late: @late,
-    about: @about,
-    century_start: @century_start,
-    hundreds: @hundreds,
-    slash: @slash,
-    era_style: @era_style,
-  })
-}
+import ../src/conventions { Conventions, Margins }
+import ./model { House }
 
 const dates = """
   1|5|60|150|850|1800|1850|1860|1899|02|1800s|1850s|60s|1 BC|AD 1|500 BC|1st century|18th century|C19
