@@ -264,13 +264,20 @@ fn Cursor.open_end(edit self, core: Core) -> Direction? {
     (:dash | :to | :until, :present | :undated) => (:later, 2)
     (:dash | :to, next) if next.is_punctuation() => (:later, 1)
     (:dash | :to, :trailing_mark(_)) if not ahead.has_draft_at(1) => (:later, 1)
-    (:dash, :otherwise) if core is :number(_) => (:later, 1)  // Compare "18th- or 19th-century".
+    // Compare "1850- or 1860-" with "18th- or 19th-century" and "1850 - or 1860".
+    (:dash, :otherwise) if core is :number(_) and ahead.is_hanging() => (:later, 1)
     else => (try ahead.or_later(), 0)
   }
 
   self = ahead
   @at += size
   direction
+}
+
+// Whether the next token is joined to the one before it, and not to the one after it.
+fn Cursor.is_hanging(self) -> Bool {
+  [before, next, after] = @tokens.slice(@at - 1, @at + 2) else return false
+  tokens.touch(before, next) and not tokens.touch(next, after)
 }
 
 // Reads "or later", "and before", "or slightly later" or "but possibly earlier".
@@ -290,8 +297,9 @@ fn Cursor.or_later(edit self) -> Direction? {
     else => return none
   }
 
-  // In "1750 and later additions", it's the additions that are later.
-  is_plain = link is :otherwise and @at == start
+  // In "1750 and later additions", it's the additions that are later, and in "16th century or later
+  // 18th century" it's the other century.
+  is_plain = link is :otherwise and @at == start and not begins_date(@peek(1))
   if not is_plain and not ends_date(@peek(1)) { return none }
   @trailing_marks.add(marks)
   @at += 1

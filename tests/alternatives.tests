@@ -1,5 +1,7 @@
+import random
 import ../src/conventions { Conventions }
 import ./helpers { is_refused, summary }
+import ./model { House }
 
 test "alternatives have many spellings" {
   phrase = each(
@@ -63,4 +65,43 @@ test "from doesn't fill the gap between alternatives" {
   expect summary("dates from 1850 or 1860") == "1850..1850 / 1860..1860 | 1850 or 1860"
   expect summary("from the 16th or 19th century")
     == "1500..1599 / 1800..1899 | 16th century or 19th century"
+}
+
+test "an open end that isn't meant doesn't fill the gap either" {
+  expect summary(each("1750 — or 1760", "1750—or 1760")) == "1750..1750 / 1760..1760 | 1750 or 1760"
+  expect summary("16th century or later 18th century")
+    == "1500..1599??, 1700..1799?? | possibly 16th century; possibly 18th century | or later"
+}
+
+test "alternatives of any form each get their own years and no more" (house: House, seed: u64) {
+  reader = house.reader()
+  var rng = random.new(seed)
+  for _ in 0..100 {
+    (dates, phrase) = model.draw_alternatives(edit rng, house)
+    reading = reader.read(phrase)
+    expect (phrase, reading.ranges.map(model.ends_of)) == (phrase, dates.map(date => date.ends()))
+    expect reading.ranges.all(range => range.group == 0) and reading.unused.is_empty()
+  }
+}
+
+test "no words around an or make its two years a span" (house: House, seed: u64) {
+  reader = house.reader()
+  var rng = random.new(seed)
+  for _ in 0..200 {
+    var phrase = "{model.pick(edit rng, "|between|either|probably|made")} 1234"
+    words = "-|/|,|;|(|)|or|and|AD|?|altered|zebra"
+    for _ in 0..rng.below(3) { phrase.add(" {model.pick(edit rng, words)}") }
+    phrase.add(" or")
+
+    // A part only goes on this side, since "1234 - early or late 1777" does write a span.
+    for _ in 0..rng.below(3) { phrase.add(" {model.pick(edit rng, "{words}|early|March")}") }
+    phrase.add(" 1777")
+
+    // A dash with nothing after it, as in "1234 -, or 1777", is an open end and no span.
+    for range in reader.read(phrase).ranges {
+      if model.ends_of(range) is (some(first), some(last)) and first <= 1500 <= last {
+        panic("'{phrase}' gives {range.wording}")
+      }
+    }
+  }
 }

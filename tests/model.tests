@@ -153,6 +153,21 @@ pub fn draw_date(edit rng: Rng, house: House) -> Drawn {
   Drawn { text, earliest, latest }
 }
 
+// Returns two to four dates, and a phrase that offers them as alternatives.
+pub fn draw_alternatives(edit rng: Rng, house: House) -> (List<Drawn>, Text) {
+  var dates: List<Drawn> = [draw_date(edit rng, house)]
+  var phrase = dates[0].text
+  for _ in 0..rng.between(1, 3) {
+    date = draw_date(edit rng, house)
+    is_slash = house.slash == :alternatives and rng.chance(0.2)
+    link = if is_slash { "/" } else { pick(edit rng, " or |, or | — or |—or |, alternatively ") }
+    phrase.add("{link}{date.text}")
+    dates.push(date)
+  }
+
+  (dates, phrase)
+}
+
 test "a date of any form gets the model's years, open ends included" (house: House, seed: u64) {
   reader = house.reader()
   var rng = random.new(seed)
