@@ -10,6 +10,14 @@ pub fn expand(written: [Draft], marks: Marks, slash: Slash) -> List<Draft>? {
   var drafts = copy written
   if edit drafts.first() is some(first) { first.marks.add(marks) }
   settle_joints(edit drafts, slash)
+
+  // The 20 of "AD 10-20 or 30 BC" has its own span's era, and not the next date's.
+  for at in 1..drafts.size {
+    if drafts[at].joint == :to and drafts[at - 1].era == :ad {
+      borrow_era(edit drafts[at], drafts[at - 1])
+    }
+  }
+
   for at in reverse 1..drafts.size {
     // In "1920, 1500-1200 BC", the first could be in either era.
     if drafts[at].joint == :comma and drafts[at].era == :bc and drafts[at - 1].era is none {
@@ -22,7 +30,11 @@ pub fn expand(written: [Draft], marks: Marks, slash: Slash) -> List<Draft>? {
   for at in 1..drafts.size {
     previous = drafts[at - 1]
     drafts[at].marks.add(previous.marks)
-    if written[at].era is none and drafts[at].era != :bc and drafts[at].joint != :also {
+
+    // The 13 of "1782 or 13-1874 CE" is no more shortened than that of "1782 or 13 CE".
+    ends_in_era = drafts.get(at + 1)?.joint == :to and written[at + 1].era is not none
+    has_era = written[at].era is not none or ends_in_era
+    if not has_era and drafts[at].era != :bc and drafts[at].joint != :also {
       drafts[at].core = with_leading_digits(drafts[at].core, previous.core)
     }
 
@@ -50,8 +62,8 @@ fn settle_joints(edit drafts: List<Draft>, slash: Slash) {
   }
 }
 
-fn borrow_era(edit draft: Draft, next: Draft) {
-  if draft.core is not :period(_, _) { draft.era = draft.era else next.era }
+fn borrow_era(edit draft: Draft, other: Draft) {
+  if draft.core is not :period(_, _) { draft.era = draft.era else other.era }
 }
 
 fn borrow_core(edit draft: Draft, next: Draft) {
