@@ -62,4 +62,4 @@ Events
 - A date with no event is "made". An event applies until the next one, a semicolon, a full stop after a number, or the end of its brackets.
 - An event that's only "later" is open from the earliest year of the date before it. One with no date at all is unused.
 - "n.d." has no range, and its label is "undated". A phrase where nothing could be read has an empty label.
-- Conventions are refused if a name has no letters or already means something else. The longest name wins, so a house's "Late Bronze Age" isn't the late part of its "Bronze Age".
+- Conventions are refused if a name has no letters or already means something else. The longest name wins, so a house's "Late Bronze Age" isn't the late part of its "Bronze Age", which is then labeled "latter part of the Bronze Age".

@@ -100,7 +100,7 @@ fn of_alternatives(
   }
 
   is_beside_bc = alternatives.any(date => date.shape.has(point => point.is_bc()))
-  style = Style { eras: house.era_style, is_beside_bc }
+  style = Style { eras: house.era_style, is_beside_bc, periods: house.periods }
   var ranges = List<Range>()
   for at, date in alternatives {
     bounds = try date.shape.bounds(house)

@@ -1,10 +1,10 @@
 // The standard wording of a date.
 
-import ./conventions { EraStyle }
-import ./dates { Certainty, Date, Era, Extent, Fraction, Limit, Part, Point, Shape, Unit }
+import ./conventions { EraStyle, Period }
+import ./dates { Certainty, Date, Era, Extent, Fraction, Limit, Part, Point, Shape, Stage, Unit }
 
 // `is_beside_bc` makes a date AD say so, where a reader would take it for BC like its neighbor.
-pub data Style { eras: EraStyle, is_beside_bc: Bool }
+pub data Style { eras: EraStyle, is_beside_bc: Bool, periods: [Period] }
 
 // `event` goes between the doubt and the years, as in "possibly altered about 1850".
 pub fn of_date(date: Date, event: Str, style: Style) -> Text {
@@ -87,8 +87,35 @@ fn of_short_span(start: Point, end: Point, style: Style) -> Text? {
 }
 
 fn of_point(point: Point, style: Style) -> Text {
+  // A house's "Late Bronze Age" isn't the late part of its "Bronze Age".
+  if point.unit is :period(name, _)
+      and point.part is :stage(stage)
+      and style.periods.any(period => is_named(period, stage, name)) {
+    return "{in_full(stage)} of the {name}"
+  }
+
   margin = if point.stated_margin is some(years) { " ± {digits(years)}" } else { "" }
   of_part(point.part, article(point.unit)) + of_unit(point.unit, style) + margin
+}
+
+// Whether one of a period's names is a stage, a space or a hyphen, and `rest`.
+fn is_named(period: Period, stage: Stage, rest: Str) -> Bool {
+  has_parts(period.name, stage.name, rest)
+    or period.other_names.any(name => has_parts(name, stage.name, rest))
+}
+
+fn has_parts(name: Str, first: Str, last: Str) -> Bool {
+  name.size == first.size + 1 + last.size
+    and name.first_bytes(first.size).equals_no_case_ascii(first)
+    and name.last_bytes(last.size).equals_no_case_ascii(last)
+}
+
+table in_full(stage: Stage) -> Str {
+  :early     => "early part"
+  :mid       => "middle"
+  :late      => "latter part"
+  :beginning => "beginning"
+  :end       => "end"
 }
 
 // Returns the words that go before the unit.

@@ -54,3 +54,12 @@ test "conventions that could be read two ways are refused" {
     synonyms: [Synonym { word: "um", means: "abuot" }],
   }) fails :unknown_meaning("abuot")
 }
+
+test "a part of a period isn't labeled with another period's name" {
+  expect summary(each("latter part of the Bronze Age", "spätes Bronze Age"), house)
+    == "-1893..-1201 | latter part of the Bronze Age"
+
+  periods = with_periods(["Han", "Early Han", "mid Han"])
+  expect summary("early in the Han", periods) == "1..1 | early part of the Han"
+  expect summary("middle Han", periods) == "1..1 | middle of the Han"
+}
