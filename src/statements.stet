@@ -29,7 +29,11 @@ pub fn find(all: [Token]) -> List<Statement> {
       at = end
     } else if word is :mark(marks) | :trailing_mark(marks) {
       finder.loose.add(marks, at)
+      if word is :trailing_mark(_) { finder.loose.may_trail = true }
       at += 1
+    } else if read_leading_mark(all, at) is some(marks) {
+      finder.loose.add(marks, at + 1)
+      at += 3
     } else if finder.read_date(all, at) is some((drafts, end)) {
       at = finder.add_date(all, drafts, at, end)
     } else {
@@ -42,8 +46,17 @@ pub fn find(all: [Token]) -> List<Statement> {
   finder.found.filter(statement => not statement.is_spoiled)
 }
 
-// Words that are waiting to learn which date they belong to.
-type Waiting { marks: Marks = Marks {}, tokens: List<Size> = [] }
+// Reads a mark in brackets that begins its clause, as in "1750, (probably) restored 1950".
+fn read_leading_mark(all: [Token], at: Size) -> Marks? {
+  if tokens.word_at(all, at) is not :open_bracket { return none }
+  :mark(marks) | :trailing_mark(marks) = tokens.word_at(all, at + 1) else return none
+  begins_clause = tokens.word_at(all, at - 1) is :comma | :stop
+  if begins_clause and tokens.word_at(all, at + 2) is :close_bracket { marks } else { none }
+}
+
+// Words that are waiting to learn which date they belong to. They may trail it if one of them
+// usually does, as "uncertain" does.
+type Waiting { marks: Marks = Marks {}, tokens: List<Size> = [], may_trail: Bool = false }
 
 fn Waiting.add(edit self, marks: Marks, at: Size) {
   @marks.add(marks)
@@ -53,6 +66,7 @@ fn Waiting.add(edit self, marks: Marks, at: Size) {
 fn Waiting.take_over(edit self, edit other: Waiting) {
   @marks.add(other.marks)
   @tokens.extend(other.tokens)
+  if other.may_trail { @may_trail = true }
   other = Waiting {}
 }
 
@@ -77,8 +91,10 @@ type PeriodList { first: Size, follows_style: Bool }
 
 type Finder {
   found: List<Statement> = [],
-  // The marks that no date has taken yet.
+  // The marks in this clause that no date has taken yet.
   loose: Waiting = Waiting {},
+  // The same, from clauses that have ended.
+  stray: Waiting = Waiting {},
   // An event goes on applying to the end of its sentence or its brackets.
   topic: Topic = dates.made,
   lead: Lead? = none,
@@ -141,6 +157,7 @@ fn Finder.add_date(
   }
 
   @loose.give_to(edit statement)
+  @stray.give_to(edit statement)
   @add_statement(statement)
   if is_last_style { @spoil_period_list() }
   (@end_of_date, @sentence_has_date, @clause_has_date, @later) = (next, true, true, none)
@@ -235,7 +252,7 @@ fn Finder.add_word(edit self, all: [Token], at: Size) {
       if @lead is some(lead) and lead.at > bracket.at { @give_up_on_date() }
       @topic = bracket.topic
     }
-    :verb(topic) | :noun(topic) => @add_event(topic, at)
+    :verb(topic) | :noun(topic) => @add_event(all, topic, at)
     :direction(:later) => @add_later(at)
     :otherwise | :slash => {
       follows_date_closely = follows_date or (before.is_punctuation() and @end_of_date == at - 1)
@@ -266,19 +283,35 @@ fn Finder.add_word(edit self, all: [Token], at: Size) {
   }
 }
 
-// If the event before this one never got a date, its word stays unused, but its marks carry over.
-fn Finder.add_event(edit self, topic: Topic, at: Size) {
+// If the event before this one never got a date, its word stays unused.
+fn Finder.add_event(edit self, all: [Token], topic: Topic, at: Size) {
   if edit @lead is some(lead) and topic == dates.made and lead.at == at - 1 {
     lead.waiting.tokens.push(at)  // "alterations made in 1850"
     return
   }
 
-  if @lead is some(previous) and previous.is_later { @give_up_on_date() }
+  if @lead is some(previous) and (previous.is_later or not @carries_marks_to(all, at)) {
+    @give_up_on_date()
+  }
+
+  if @sentence_has_date or @stray.may_trail { @look_back() }
   var lead = @lead.take() else Lead { at }
   lead.at = at
   lead.waiting.take_over(edit @loose)
   (@topic, @lead, @clause_has_lead, @style_depth) = (topic, lead, true, none)
   if @later.take() is some(later) { @add_later(later) }
+}
+
+// Whether the marks of an event with no date may also be meant for the one at `at`, as in "probably
+// altered, restored and regilded 1850". They may if there's no earlier date, or if it's a list.
+fn Finder.carries_marks_to(self, all: [Token], at: Size) -> Bool {
+  lead = @lead else return false
+  if @clause_has_lead or @found.is_empty() { return true }
+  for between in lead.at + 1..at {
+    if tokens.word_at(all, between) is not :comma | :also | :otherwise { return false }
+  }
+
+  true
 }
 
 fn Finder.add_later(edit self, at: Size) {
@@ -293,11 +326,10 @@ fn Finder.add_later(edit self, at: Size) {
 
 // Stops waiting for the lead's date. It still makes a statement if it was said to be later.
 fn Finder.give_up_on_date(edit self) {
-  if @lead is some(lead) and lead.is_later {
-    @add_statement(Statement { topic: @topic, when: :later })
-  }
-
+  is_later = @lead is some(lead) and lead.is_later
+  if is_later { @add_statement(Statement { topic: @topic, when: :later }) }
   @lead = none
+  if is_later or @sentence_has_date { @look_back() }
 }
 
 fn Finder.spoil_previous(edit self) {
@@ -310,13 +342,11 @@ fn Finder.doubt_previous(edit self) {
 
 // A mark with no date after it in its clause looks back, as in "1850, probably".
 fn Finder.end_clause(edit self) {
-  if edit @lead is some(lead) {
-    // In "1750, painted wood, date uncertain", the doubt waits to see if "painted" gets a date.
-    if @clause_has_lead { lead.waiting.take_over(edit @loose) }
-  } else if @sentence_has_date {
-    @look_back()
-  }
+  if edit @lead is some(lead) and @clause_has_lead { lead.waiting.take_over(edit @loose) }
+  @stray.take_over(edit @loose)
 
+  // In "1750, painted wood, date uncertain", the doubt waits to see if "painted" gets a date.
+  if @lead is none and @sentence_has_date { @look_back() }
   (@clause_has_date, @clause_has_lead, @spoils_next, @later) = (false, false, none, none)
   if @choice == :in_clause { @choice = :absent }
 }
@@ -329,5 +359,5 @@ fn Finder.end_sentence(edit self) {
 }
 
 fn Finder.look_back(edit self) {
-  if edit @found.last() is some(statement) { @loose.give_to(edit statement) }
+  if edit @found.last() is some(statement) { @stray.give_to(edit statement) }
 }

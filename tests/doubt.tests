@@ -1,5 +1,8 @@
+import random { Rng }
 import ../src/conventions { Conventions, Margins }
+import ../src/dates { Certainty }
 import ./helpers { summary }
+import ./model { House, pick }
 
 test "about has many spellings" {
   phrase = each(
@@ -73,4 +76,84 @@ test "the house says how wide about is, and the mark stays even if that's nothin
     == "~1840..1860 | about 1850"
   expect summary("c. 1850", Conventions { about: Margins { year: 0 } })
     == "~1850..1850 | about 1850"
+}
+
+test "doubt that stands apart isn't taken by the next event" {
+  phrase = each(
+    "1750, painted wood, date uncertain, restored 1950",
+    "1750, painted wood (date uncertain), restored 1950",
+    "1750 (painted wood, date uncertain) restored 1950",
+    "1750, painted wood; date uncertain, restored 1950",
+    "date uncertain, painted wood; 1750, restored 1950",
+  )
+  expect summary(phrase)
+    == "1750..1750??, restored 1950..1950 | possibly 1750, restored 1950 | painted wood"
+}
+
+test "doubt that's said of an event stays with it" {
+  expect summary("1750, restored at an uncertain date, altered 1950")
+    == "1750..1750, altered 1950..1950 | 1750, altered 1950 | restored at an uncertain"
+  expect summary("1750, later mounts, date uncertain, restored 1950")
+    .ends_with("| 1750, possibly mounted later, restored 1950")
+  expect summary(each("1750, (probably) restored 1950", "1750; probably, restored 1950"))
+    .ends_with("| 1750, probably restored 1950")
+  expect summary("1750, probably altered, restored and regilded 1950")
+    .contains("| 1750, probably regilded 1950 |")
+}
+
+// What a range should say: its event, its ends, its certainty and whether it's approximate.
+type Expected = (Text, (Int?, Int?), Certainty, Bool)
+
+const descriptions = "|||, Paris|, painted wood|, carved oak (Paris)| (cast bronze)|, with repairs"
+
+// Returns what a catalog says of one event, with a mark in any of the places where curators put
+// one, and the ranges that it should give.
+fn draw_event(edit rng: Rng, house: House, event: Str) -> (Text, List<Expected>) {
+  single = model.draw_date(edit rng, house)
+  (dates, date): (List<model.Drawn>, Text) = if rng.chance(0.3) {
+    model.draw_alternatives(edit rng, house)
+  } else {
+    ([single], single.text)
+  }
+
+  marks: List<(Text, Certainty, Bool)> = [
+    ("probably", :probable, false),
+    ("perhaps", :possible, false),
+    ("date uncertain", :possible, false),
+    ("approximately", :certain, true),
+    ("probably about", :probable, true),
+  ]
+  (mark, certainty, is_approximate) = marks[rng.below(marks.size)]
+  verb = if event == "made" { "" } else { event }
+  description = pick(edit rng, descriptions)
+  is_marked = rng.chance(0.6)
+  text = match rng.below(5) {
+    _ if not is_marked => "{verb} {date}{description}"
+    0 => "{mark} {verb} {date}{description}"
+    1 => "{verb} {mark} {date}{description}"
+    2 => "{verb} {date}, {mark}{description}"
+    3 => "{verb} {date}{description} ({mark})"
+    else => "{verb} {date}{description}, {mark}"
+  }
+
+  is_about = is_marked and is_approximate
+  sureness = if is_marked { certainty } else { :certain }
+  (text, dates.map(it => (Text(event), it.ends(is_about), sureness, is_about)))
+}
+
+test "each mark goes to its own date, and to no other" (house: House, seed: u64) {
+  reader = house.reader()
+  var rng = random.new(seed)
+  for _ in 0..100 {
+    var phrase = "", expected = List<Expected>()
+    for event in ["made", "altered", "restored"].first_items(rng.between(1, 3)) {
+      (text, ranges) = draw_event(edit rng, house, event)
+      phrase.add("{text}{pick(edit rng, ", |; ")}")
+      expected.append(ranges)
+    }
+
+    found = reader.read(phrase).ranges
+      .map(it => (it.event, model.ends_of(it), it.certainty, it.is_approximate))
+    if found != expected { panic("'{phrase}' gives '{reader.read(phrase).label}'") }
+  }
 }
