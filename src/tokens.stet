@@ -20,6 +20,7 @@ pub fn read(phrase: Str, known: Vocabulary) -> List<Token> {
       else read_number(all, at)
       else (:unknown, at)
     token = Token { word, start: all[at].start, end: all[last].end }
+    if implied_comma(tokens, token, phrase) is some(comma) { tokens.push(comma) }
     if word is not :filler { tokens.push(token) }
     at = last + 1
   }
@@ -32,6 +33,33 @@ pub fn read(phrase: Str, known: Vocabulary) -> List<Token> {
   settle_roman_numerals(edit tokens)
   find_odd_amounts(phrase, edit tokens)
   tokens
+}
+
+// A mark that ends a sentence mustn't go to the next one, so it's given a comma, as in "date
+// uncertain. Restored" or "oak? Restored". There's none in "prob. restored" or "?restored".
+fn implied_comma(earlier: [Token], next: Token, phrase: Str) -> Token? {
+  if next.word is not :verb(_) | :noun(_) | :direction(:later) | :mark(_) | :trailing_mark(_) {
+    return none
+  }
+
+  mark = try earlier.last()
+  has_dot = phrase.get(mark.end) == '.'
+  ends_sentence = match mark.word {
+    :mark(_) =>
+      has_dot and is_capitalized(phrase, mark.end + 1) and not is_capitalized(phrase, mark.start)
+    :trailing_mark(_) if has_dot => true
+    :trailing_mark(marks) if not marks.is_approximate => {
+      earlier.get(earlier.size - 2) is some(other) and other.word is :unknown and touch(other, mark)
+    }
+    else => false
+  }
+
+  if ends_sentence { Token { word: :comma, start: mark.end, end: mark.end } } else { none }
+}
+
+// Whether the next word from this offset on begins with a capital.
+fn is_capitalized(phrase: Str, offset: Int) -> Bool {
+  phrase.slice(offset, phrase.size)?.trim_start().get(0) is some('A'..='Z')
 }
 
 // Returns the number, ordinal or decade at `at`, and the position of its last piece.

@@ -90,6 +90,22 @@ test "doubt that stands apart isn't taken by the next event" {
     == "1750..1750??, restored 1950..1950 | possibly 1750, restored 1950 | painted wood"
 }
 
+test "a mark that ends a sentence isn't the next one's" {
+  expect summary("1750, date uncertain. Restored 1950").ends_with("| possibly 1750, restored 1950")
+  expect summary(
+    "1750, {each("date uncertain", "perhaps")}. {each("Perhaps", "Date uncertain")} restored 1950"
+  ).ends_with("| possibly 1750, possibly restored 1950")
+  expect summary("1750, probably. Later mounts").ends_with("| probably 1750, mounted later")
+  expect summary("1750, oak? Restored 1950").ends_with("| possibly 1750, restored 1950 | oak")
+}
+
+test "an abbreviated mark, or a leading question mark, ends no sentence" {
+  expect summary(each("1750, prob. restored 1950", "1750, Prob. Restored 1950"))
+    .ends_with("| 1750, probably restored 1950")
+  expect summary("1750, ?restored 1950").ends_with("| 1750, possibly restored 1950")
+  expect summary("19th-century? additions").ends_with("| possibly added to 19th century")
+}
+
 test "doubt that's said of an event stays with it" {
   expect summary("1750, restored at an uncertain date, altered 1950")
     == "1750..1750, altered 1950..1950 | 1750, altered 1950 | restored at an uncertain"
@@ -141,6 +157,8 @@ fn draw_event(edit rng: Rng, house: House, event: Str) -> (Text, List<Expected>)
   (text, dates.map(it => (Text(event), it.ends(is_about), sureness, is_about)))
 }
 
+fn capitalized(text: Str) -> Text { text[..1].upper_ascii() + text[1..] }
+
 test "each mark goes to its own date, and to no other" (house: House, seed: u64) {
   reader = house.reader()
   var rng = random.new(seed)
@@ -148,7 +166,11 @@ test "each mark goes to its own date, and to no other" (house: House, seed: u64)
     var phrase = "", expected = List<Expected>()
     for event in ["made", "altered", "restored"].first_items(rng.between(1, 3)) {
       (text, ranges) = draw_event(edit rng, house, event)
-      phrase.add("{text}{pick(edit rng, ", |; ")}")
+      phrase.add(if phrase.ends_with(". ") { capitalized(text.trim()) } else { text })
+
+      // A dot after most other words is taken for an abbreviation's.
+      ends_with_mark = text.ends_with("uncertain") or text.ends_with("perhaps")
+      phrase.add(pick(edit rng, if ends_with_mark { ", |; |. " } else { ", |; " }))
       expected.append(ranges)
     }
 
