@@ -49,7 +49,7 @@ export fn Reader.read(self, phrase: Str) -> Reading {
 
   all = tokens.read(phrase, @vocabulary)
   var found = List<Range>(), used = Set<Size>()
-  for statement in statements.find(all) {
+  for statement in statements.find(all, @house.latest_year) {
     invariant every range in found { range.is_faithful() }
 
     groups = meaning.groups_of(statement, found, @house) else continue

@@ -35,6 +35,21 @@ pub data Draft {
   end: Size = 0,
 }
 
+// Without an era, a smaller number is more likely a day or a count than a year.
+pub const smallest_bare_year = 100
+
+// Whether it could be a date without borrowing from a neighbor, as "30" and "March" can't.
+pub fn Draft.may_be_date(self, latest_year: Int) -> Bool {
+  match @core {
+    :number(numeral) | :decade(numeral) => {
+      @era is not none or smallest_bare_year <= numeral.value <= latest_year
+    }
+    :ordinal(_, scale) => scale is not none
+    :period(_, _) => true
+    :missing => false
+  }
+}
+
 // Reads the joined drafts that begin at `start`, and returns them with the position after them.
 // It takes all that are joined, sensible or not, so that half of a bad span is never read alone.
 pub fn read_drafts(all: [Token], start: Size) -> (List<Draft>, Size)? {

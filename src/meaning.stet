@@ -8,9 +8,6 @@ import ./shorthand
 import ./statements { Statement }
 import ./vocabulary { Marks }
 
-// Without an era, a smaller number is more likely a day or a count than a year.
-const smallest_bare_year = 100
-
 // Returns the statement's dates in groups. Those in one group are alternatives. `earlier` has the
 // ranges that the phrase gave before it.
 pub fn groups_of(statement: Statement, earlier: [Range], house: Conventions) -> List<List<Date>>? {
@@ -163,7 +160,7 @@ fn unit_of(draft: Draft, hundreds: Hundreds) -> Unit? {
   era = draft.era else :ad
   match draft.core {
     :number(numeral) | :decade(numeral)
-        if draft.era is none and numeral.value < smallest_bare_year => {
+        if draft.era is none and numeral.value < grammar.smallest_bare_year => {
       return none
     }
     :number(numeral) => :numbered(:year, try Count.of(numeral.value), era)

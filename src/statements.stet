@@ -18,10 +18,13 @@ pub data Statement {
   // The positions of the tokens that say all this.
   tokens: List<Size> = [],
   is_spoiled: Bool = false,
+  // The marks from other clauses, until it's known whether this is spoiled.
+  aside: Waiting = Waiting {},
 }
 
-pub fn find(all: [Token]) -> List<Statement> {
-  var finder = Finder {}, at = 0
+// A number after `latest_year` isn't a date.
+pub fn find(all: [Token], latest_year: Int) -> List<Statement> {
+  var finder = Finder { latest_year }, at = 0
   while at < all.size {
     word = all[at].word
     if grammar.read_margin(all, at) is some((_, end)) and finder.is_close_behind_date(all, at) {
@@ -43,7 +46,24 @@ pub fn find(all: [Token]) -> List<Statement> {
   }
 
   finder.end_sentence()
-  finder.found.filter(statement => not statement.is_spoiled)
+  without_spoiled(take finder.found)
+}
+
+// Doubt from another clause passes over a spoiled date to the nearest good one, as in "1750, Tudor
+// style, date uncertain". "About" doesn't, since it may be said of a size.
+fn without_spoiled(take found: List<Statement>) -> List<Statement> {
+  var kept = List<Statement>(), passed = Waiting {}
+  for edit statement in found {
+    var aside = replace(edit statement.aside, Waiting {})
+    if not statement.is_spoiled or aside.marks.certainty != :certain {
+      passed.take_over(edit aside)
+    }
+
+    if not statement.is_spoiled { kept.push(statement) }
+    if edit kept.last() is some(last) { passed.give_to(edit last) }
+  }
+
+  kept
 }
 
 // Reads a mark in brackets that begins its clause, as in "1750, (probably) restored 1950".
@@ -56,7 +76,7 @@ fn read_leading_mark(all: [Token], at: Size) -> Marks? {
 
 // Words that are waiting to learn which date they belong to. They may trail it if one of them
 // usually does, as "uncertain" does.
-type Waiting { marks: Marks = Marks {}, tokens: List<Size> = [], may_trail: Bool = false }
+pub type Waiting { marks: Marks = Marks {}, tokens: List<Size> = [], may_trail: Bool = false }
 
 fn Waiting.add(edit self, marks: Marks, at: Size) {
   @marks.add(marks)
@@ -90,6 +110,7 @@ type Bracket { at: Size, topic: Topic }
 type PeriodList { first: Size, follows_style: Bool }
 
 type Finder {
+  latest_year: Int,
   found: List<Statement> = [],
   // The marks in this clause that no date has taken yet.
   loose: Waiting = Waiting {},
@@ -143,13 +164,14 @@ fn Finder.add_date(
   claim result >= end
 
   is_last_style = @add_to_period_list(all, drafts, start, end)
-  var statement = Statement { topic: @topic, when: :written(drafts) }, next = end
+  is_spoiled = not drafts.any(draft => draft.may_be_date(@latest_year))
+  var statement = Statement { topic: @topic, when: :written(drafts), is_spoiled }, next = end
   if @lead is none and trailing_noun(all, end) is some(topic) {
     statement.topic = topic
     if @later is some(later) { statement.tokens.push(later) }
     next += 1
-  } else {
-    statement.is_spoiled = @style_depth is not none
+  } else if @style_depth is not none {
+    statement.is_spoiled = true
   }
 
   for at in start..next {
@@ -157,7 +179,7 @@ fn Finder.add_date(
   }
 
   @loose.give_to(edit statement)
-  @stray.give_to(edit statement)
+  statement.aside.take_over(edit @stray)
   @add_statement(statement)
   if is_last_style { @spoil_period_list() }
   (@end_of_date, @sentence_has_date, @clause_has_date, @later) = (next, true, true, none)
@@ -342,7 +364,12 @@ fn Finder.doubt_previous(edit self) {
 
 // A mark with no date after it in its clause looks back, as in "1850, probably".
 fn Finder.end_clause(edit self) {
-  if edit @lead is some(lead) and @clause_has_lead { lead.waiting.take_over(edit @loose) }
+  if edit @lead is some(lead) and @clause_has_lead {
+    lead.waiting.take_over(edit @loose)
+  } else if edit @found.last() is some(last) and (@clause_has_date or @style_depth is not none) {
+    @loose.give_to(edit last)
+  }
+
   @stray.take_over(edit @loose)
 
   // In "1750, painted wood, date uncertain", the doubt waits to see if "painted" gets a date.
@@ -359,5 +386,5 @@ fn Finder.end_sentence(edit self) {
 }
 
 fn Finder.look_back(edit self) {
-  if edit @found.last() is some(statement) { @stray.give_to(edit statement) }
+  if edit @found.last() is some(statement) { statement.aside.take_over(edit @stray) }
 }

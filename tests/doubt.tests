@@ -117,6 +117,22 @@ test "doubt that's said of an event stays with it" {
     .contains("| 1750, probably regilded 1950 |")
 }
 
+test "doubt that stands apart passes over what isn't the object's date" {
+  other = each("Tudor style", "30 x 40 cm", "no. 1234", "item 5678", "AH 1250")
+  phrase = each("1750, {other}, date uncertain", "date uncertain, {other}; 1750")
+  expect summary(phrase) == "1750..1750?? | possibly 1750 | {other}"
+}
+
+test "a refused date keeps its own marks, and any about" {
+  phrase = each(
+    "1750, probably Tudor style",
+    "1750, Tudor style probably",
+    "1750, 30 x 40 cm (approx.)",
+    "1750 in the style of Boulle (1700, probably)",
+  )
+  expect summary(phrase).starts_with("1750..1750 | 1750 | ")
+}
+
 // What a range should say: its event, its ends, its certainty and whether it's approximate.
 type Expected = (Text, (Int?, Int?), Certainty, Bool)
 
@@ -141,7 +157,11 @@ fn draw_event(edit rng: Rng, house: House, event: Str) -> (Text, List<Expected>)
   ]
   (mark, certainty, is_approximate) = marks[rng.below(marks.size)]
   verb = if event == "made" { "" } else { event }
-  description = pick(edit rng, descriptions)
+  var description = pick(edit rng, descriptions)
+  if certainty != :certain {
+    description.add(pick(edit rng, "|||, oak 30 x 40 cm|, Tudor style"))
+  }
+
   is_marked = rng.chance(0.6)
   text = match rng.below(5) {
     _ if not is_marked => "{verb} {date}{description}"
