@@ -4,7 +4,8 @@
 - The spec gives no numbers for "early" or "about", and no dates for any period. They're all house conventions, and the museum should check the defaults.
 - Should a second date for the same event narrow the first? "Edo period, 18th century" gives two ranges, as "1850 and 1860" does, so a search for 1620 finds it. Nothing in the phrase tells narrowing from a second campaign of work, and a wide match seemed better than a missed one.
 - Should a phrase with unused words get a label at all? It does, from the part that was read, and the importer decides whether to show it.
-- Is "1200, ± 100" a margin, or a second date of about AD 100? The ticket says that the sign means "about" with no date just before it, and also that a margin is never a year. After a comma it's taken for a margin if it says "years", or if it's a bare number that's less than both 1000 and the year before it. So "1750, ± 1850" is still two dates. After a dash, what passes that test is refused, since "1850 - ± 60" could be a span.
+- Is "1200, ± 100" a margin, or a second date of about AD 100? The ticket says that the sign means "about" with no date just before it, and also that a margin is never a year. After a comma it's taken for a margin if it says "years", or if it has no era and is under 100, or under both 1000 and the year before it, or at most half that year. So "1750, ± 1850" is still two dates, and so are "AD 50, ± 100" and "Han, ± 200". What passes that test is refused after a dash, since "1850 - ± 60" could be a span, or if other words follow, as in "1850, ± 30 inches".
+- Should "2500 cal BC ± 150" and "1200 (TL) ± 100" be read? They're refused, since the reader can't know that an unknown word leaves the years as they are. A house that adds "cal" and "TL" as synonyms of "the" gets the first read, and the second without its brackets.
 - Whose date is it in "in the style of Louis XV (1750)", "style of Louis XV, 1715-1774", "style: 18th century" or "Victorian Gothic style"? It may be the style's, which must never become the object's, but "in the style of Boulle (1880)" and "18th century French style" have the same shape. They're read as the object's, and the words about style come back as unused.
 
 ## Rules that must always hold
@@ -24,6 +25,7 @@ Refusing
 - A backward span is refused, and never swapped.
 - A number under 100 needs an era to be a year. A number has at most nine digits.
 - These could mean very different years, and are refused: "turn of the 19th century", "-500", "185-", "185?", "300 BC-200", "before 1850-1860", "from 1850 or 1860", "12/3/1850", "1850-03-12", and dates AH or BP.
+- A date is refused if unknown words part it from "BC", as in "1500 cal BC".
 - A date is refused after words such as "not" and "no.", and before ones such as "years" and "cm".
 - Fillers such as "the", "dated" and square brackets are never reported as unused, and cast no doubt.
 
@@ -43,7 +45,8 @@ Stated margins
 - A single year followed by "±" or "+/-" and a whole number is one approximate range, reaching that many years each way. The margin may be in brackets and may say "years", and the era may come after it. It takes the place of the house's margin, even with "about".
 - A margin belongs to its own year, which otherwise acts as if "about" stood before it. So in "1200 ± 100 or 1400" the 1400 gets the house's margin, and in "1400 or 1200 ± 100" it's exact. A year with a month or a season counts as a single year.
 - A margin on a span, an open end, a decade, a century, a millennium, a period or a date BP or AH is refused with its date. So is one that isn't a single whole number of years, as in "1200 ± 10%", or that's outside its date's brackets, as in "(AD 1200) ± 100".
-- The sign means "about" if there's no number after it, or no date just before it. Any number counts as a date there, so the 1850 of "plate 12 (± 1850)" is refused.
+- A margin that other words part from its date is refused with that date, as in "1200 (TL) ± 100". After a decade, a century, a period or a code, that's only so for a number under 1000, so "Ming vase ± 1500" is two dates. If a comma, a semicolon, a dash, a link or an event is among those words, the open question's test for a comma decides.
+- Otherwise the sign means "about". It always does straight after an event, or a word such as "or" or "before". Any number just before it counts as a date, so the 1850 of "plate 12 (± 1850)" is refused.
 
 Styles
 - A style's date is refused. That's one beside "style", "styles" or "manner", before "revival" or "taste", or after "neo" or "imitating". So is "18th century in style".

@@ -15,6 +15,10 @@ pub type Core =
 
 fn Core.has_era(self) -> Bool { self is :number(_) | :decade(_) | :ordinal(_, _) }
 
+pub fn Core.year(self) -> Int? {
+  if self is :number(numeral) { numeral.value } else { none }
+}
+
 // How a draft is tied to the one before it.
 pub type Joint = first | to | otherwise | also | slash | comma
 
@@ -64,7 +68,10 @@ pub fn read_drafts(all: [Token], start: Size) -> (List<Draft>, Size)? {
     var ahead = copy cursor
     joint = ahead.joint(previous) else break
     draft = ahead.draft(joint) else break
-    if joint == :comma and not are_alike(previous, draft) { break }
+    if joint == :comma and (not are_alike(previous, draft) or is_margin_of(previous, draft, all)) {
+      break
+    }
+
     drafts.push(draft)
     cursor = ahead
   }
@@ -85,6 +92,18 @@ fn are_alike(previous: Draft, next: Draft) -> Bool {
     (:missing, _) => next.part is not :whole
     else => false
   }
+}
+
+// Whether a draft's number is likelier to be the last one's margin, as in "1200, probably ± 100".
+fn is_margin_of(previous: Draft, next: Draft, all: [Token]) -> Bool {
+  for at in previous.end..next.end {
+    if is_core(tokens.word_at(all, at)) { break }
+    if read_margin(all, at) is some((margin, end)) {
+      return is_likelier_margin(all, end, margin, previous.core.year())
+    }
+  }
+
+  false
 }
 
 type Cursor { tokens: [Token], at: Size, trailing_marks: Marks = Marks {} } where at <= tokens.size
@@ -178,10 +197,17 @@ fn Cursor.eat_marks(edit self, edit marks: Marks) {
 
 fn Cursor.eat_marks_and_margin(edit self, edit draft: Draft) {
   loop {
-    if draft.core is not :missing and @eat_margin(edit draft) { continue }
+    if draft.core is :missing {
+      if read_margin(@tokens, @at) is not none { return }  // The sign of "spring ± 1850" leads.
+    } else if @eat_margin(edit draft) {
+      continue
+    }
+
     (marks, size): (Marks, Size) = match (@peek(), @peek(1), @peek(2)) {
       (:trailing_mark(marks), _, _) => (marks, 1)
-      (:dash, :trailing_mark(marks), _) if marks.is_approximate => (marks, 2)  // "1850-ish"
+      // "1850-ish", but not "1750 - ± 1850"
+      (:dash, :trailing_mark(marks), next) if marks.is_approximate and not begins_date(next) =>
+        (marks, 2)
       (:open_bracket, :mark(marks) | :trailing_mark(marks), :close_bracket) => (marks, 3)
       (:mark(marks), :dash | :to | :otherwise | :slash | :also, _) => (marks, 1)
       (:mark(marks), :verb(_) | :along_with, _) if marks.is_approximate => (marks, 1)
@@ -199,14 +225,20 @@ fn Cursor.eat_margin(edit self, edit draft: Draft) -> Bool {
   opening = @peek()
   start = if opening is :comma | :dash | :open_bracket { @at + 1 } else { @at }
   (margin, end) = read_margin(@tokens, start) else return false
-  if opening is :comma | :dash and may_be_next_date(@tokens, end, margin, draft.core) {
+  if opening is :comma | :dash and not is_likelier_margin(@tokens, end, margin, draft.core.year()) {
     return false
   }
 
   @at = end
 
-  // "1850 - ± 60" could also be a span that ends in about 1860.
-  draft.margin = if draft.margin is none and opening is not :dash { margin } else { :unclear }
+  // "1850 - ± 60" could also be a span that ends in about 1860, and "1850, ± 30 inches" a size.
+  is_clear = match opening {
+    :dash => false
+    :comma => ends_date(@peek()) or tokens.word_at(@tokens, end - 1) is :spoiler(_, :duration)
+    else => true
+  }
+
+  draft.margin = if draft.margin is none and is_clear { margin } else { :unclear }
   draft.marks.add(vocabulary.about)
   if opening is :open_bracket {
     @eat_era(edit draft)
@@ -251,11 +283,20 @@ fn Cursor.margin(edit self) -> StatedMargin? {
 fn Cursor.eat_word_years(edit self) { _ = @eat(:spoiler(:previous, :duration)) }
 
 // After a comma or a dash the sign may begin another date, as in "1750, ± 1850". But "1200, ± 100"
-// and "1200, ± 1500 years" state margins. `end` is the position after the margin.
-fn may_be_next_date(all: [Token], end: Size, margin: StatedMargin, previous: Core) -> Bool {
-  if tokens.word_at(all, end - 1) is :spoiler(_, :duration) { return false }
-  (:years(years), :number(year)) = (margin, previous) else return true
-  years >= min(year.value, 1000) or not ends_date(tokens.word_at(all, end))
+// and "1200, ± 1500 years" state margins. `end` is the position after the margin, and `year` is the
+// number before it.
+pub fn is_likelier_margin(all: [Token], end: Size, margin: StatedMargin, year: Int?) -> Bool {
+  if tokens.word_at(all, end - 1) is :spoiler(_, :duration) { return true }
+  next = tokens.word_at(all, end)
+  if is_size(all, end) or next is :era(_) | :month(_) { return false }
+  :years(amount) = margin else return true
+  (amount < smallest_bare_year and next is not :dash | :to)
+    or (year is some(number) and amount < number and (amount < 1000 or amount <= number / 2))
+}
+
+// Whether the word at `at` is a unit such as "cm".
+pub fn is_size(all: [Token], at: Size) -> Bool {
+  tokens.word_at(all, at) is :spoiler(:previous, :other)
 }
 
 fn Cursor.opener(edit self) -> Opener? {
@@ -393,7 +434,7 @@ fn day_of(word: Word) -> Day? {
   }
 }
 
-fn is_core(word: Word) -> Bool {
+pub fn is_core(word: Word) -> Bool {
   word is :number(_) | :decade(_) | :ordinal(_) | :short_century(_) | :period(_, _)
 }
 

@@ -1,5 +1,6 @@
 // Finds the dates in a phrase, and decides what the words around them say about each one.
 
+import ./anchors { Anchor }
 import ./dates { Topic }
 import ./grammar { Draft }
 import ./styles
@@ -27,8 +28,7 @@ pub fn find(all: [Token], latest_year: Int) -> List<Statement> {
   var finder = Finder { latest_year }, at = 0
   while at < all.size {
     word = all[at].word
-    if grammar.read_margin(all, at) is some((_, end)) and finder.is_close_behind_date(all, at) {
-      finder.spoil_previous()
+    if finder.refuse_parted_margin(all, at) is some(end) {
       at = end
     } else if word is :mark(marks) | :trailing_mark(marks) {
       finder.loose.add(marks, at)
@@ -102,8 +102,8 @@ type Choice = absent | in_clause | in_sentence
 // The word for an event that has no date yet, with the marks that will go to that date.
 type Lead { at: Size, waiting: Waiting = Waiting {}, is_later: Bool = false }
 
-// Where a bracket opened, and the topic to go back to when it closes.
-type Bracket { at: Size, topic: Topic }
+// Where a bracket opened, and what to go back to when it closes.
+type Bracket { at: Size, topic: Topic, anchor: Anchor? }
 
 // Periods with commas between them, which the grammar reads one at a time. `first` is the position
 // of the first one's statement.
@@ -124,6 +124,9 @@ type Finder {
   brackets: List<Bracket> = [],
   // The position after the last date that was found.
   end_of_date: Size? = none,
+  // The last date, and the one before the last brackets, as in "1200 (Oxford, 1987) ± 100".
+  anchor: Anchor? = none,
+  outer_anchor: Anchor? = none,
   sentence_has_date: Bool = false,
   clause_has_date: Bool = false,
   clause_has_lead: Bool = false,
@@ -164,7 +167,8 @@ fn Finder.add_date(
   claim result >= end
 
   is_last_style = @add_to_period_list(all, drafts, start, end)
-  is_spoiled = not drafts.any(draft => draft.may_be_date(@latest_year))
+  is_margin = @move_anchor(all, drafts, start, end)
+  is_spoiled = is_margin or not drafts.any(draft => draft.may_be_date(@latest_year))
   var statement = Statement { topic: @topic, when: :written(drafts), is_spoiled }, next = end
   if @lead is none and trailing_noun(all, end) is some(topic) {
     statement.topic = topic
@@ -184,6 +188,26 @@ fn Finder.add_date(
   if is_last_style { @spoil_period_list() }
   (@end_of_date, @sentence_has_date, @clause_has_date, @later) = (next, true, true, none)
   next
+}
+
+// Makes the drafts the anchor, unless they're only a code or a small number. Returns whether they
+// hold the last anchor's margin, as "BC ± 150" does in "2500 cal BC ± 150".
+fn Finder.move_anchor(edit self, all: [Token], drafts: [Draft], start: Size, end: Size) -> Bool {
+  is_code = @spoils_next == :other or not drafts.any(draft => draft.may_be_date(Int.max_value()))
+  var is_margin = false
+  for at in start..end {
+    if not is_code and grammar.is_core(tokens.word_at(all, at)) { break }
+    if @refuse_parted_margin(all, at) is not none { is_margin = true }
+  }
+
+  if is_code {
+    if drafts.any(draft => draft.core is not :missing) { @anchor = anchors.after_code(@anchor) }
+  } else {
+    @anchor = Anchor { statement: @found.size, year: drafts.last()?.core.year() }
+    @outer_anchor = none
+  }
+
+  is_margin
 }
 
 // Returns whether the drafts end a list of styles, as in "Tudor, Georgian or Victorian style".
@@ -225,6 +249,36 @@ fn Finder.add_statement(edit self, take statement: Statement) {
   (@spoils_next, @choice, @clause_has_lead) = (none, :absent, false)
 }
 
+// If there's a margin at `at` that may be an earlier date's, this spoils that date, and returns the
+// position after the margin. Reading them together would be a guess at what's between them.
+fn Finder.refuse_parted_margin(edit self, all: [Token], at: Size) -> Size? {
+  claim if result is some(end) { at < end }
+
+  (margin, end) = try grammar.read_margin(all, at)
+  var is_parted = @is_close_behind_date(all, at)
+  for candidate in [@anchor, @outer_anchor] {
+    if candidate is some(anchor) and anchor.may_have(all, margin, at, end) {
+      @spoil(anchor)
+      is_parted = true
+    }
+  }
+
+  if not is_parted { return none }
+  @spoil_previous()
+
+  // "± 100 - 150"
+  if tokens.word_at(all, end) is :dash | :to and tokens.word_at(all, end + 1) is :number(_) {
+    @spoils_next = :other
+  }
+
+  end
+}
+
+fn Finder.spoil(edit self, anchor: Anchor) {
+  at = anchor.statement else return
+  if edit @found.get(at) is some(statement) { statement.is_spoiled = true }
+}
+
 // Whether a margin at `at` is the last date's, though the date ended without it, as in
 // "4500 BP ± 120" or "1200 (or later) ± 100".
 fn Finder.is_close_behind_date(self, all: [Token], at: Size) -> Bool {
@@ -261,18 +315,20 @@ fn Finder.add_word(edit self, all: [Token], at: Size) {
     @style_depth = none
   }
 
+  if edit @anchor is some(anchor) { anchor.pass(word) }
+  if edit @outer_anchor is some(anchor) { anchor.pass(word) }
   match word {
     :stop => @end_sentence()
     :comma => @end_clause()
     :open_bracket => {
       @end_clause()
-      @brackets.push(Bracket { at, topic: @topic })
+      @brackets.push(Bracket { at, topic: @topic, anchor: @outer_anchor else @anchor })
     }
     :close_bracket => {
       @end_clause()
       bracket = @brackets.pop() else return
       if @lead is some(lead) and lead.at > bracket.at { @give_up_on_date() }
-      @topic = bracket.topic
+      (@topic, @outer_anchor) = (bracket.topic, bracket.anchor)
     }
     :verb(topic) | :noun(topic) => @add_event(all, topic, at)
     :direction(:later) => @add_later(at)
@@ -301,6 +357,9 @@ fn Finder.add_word(edit self, all: [Token], at: Size) {
       is_leading = before.is_punctuation() or before is :trailing_mark(_)
       if (is_joining or is_leading) and grammar.begins_date(after) { @spoils_next = :other }
     }
+    // "1500 cal BC" isn't AD 1500.
+    :era(:bc) => if @anchor is some(anchor) and not anchor.is_parted { @spoil(anchor) }
+    :unknown | :cut_year(_) if all[at].is_numeric => @anchor = anchors.after_code(@anchor)
     else => {}
   }
 }

@@ -4,8 +4,8 @@ import ./dates { Count, Number }
 import ./pieces { Piece }
 import ./vocabulary { Numeral, Vocabulary, Word }
 
-// `start` and `end` are byte offsets in the phrase.
-pub data Token { word: Word, start: Size, end: Size }
+// `start` and `end` are byte offsets in the phrase. It's numeric if it begins with a digit.
+pub data Token { word: Word, start: Size, end: Size, is_numeric: Bool = false }
 
 // Returns the phrase's tokens, without its fillers.
 pub fn read(phrase: Str, known: Vocabulary) -> List<Token> {
@@ -19,7 +19,8 @@ pub fn read(phrase: Str, known: Vocabulary) -> List<Token> {
       else known.longest_match(all, at)
       else read_number(all, at)
       else (:unknown, at)
-    token = Token { word, start: all[at].start, end: all[last].end }
+    is_numeric = phrase.get(all[at].start) is some('0'..='9')
+    token = Token { word, start: all[at].start, end: all[last].end, is_numeric }
     if implied_comma(tokens, token, phrase) is some(comma) { tokens.push(comma) }
     if word is not :filler { tokens.push(token) }
     at = last + 1
@@ -188,7 +189,7 @@ fn find_odd_amounts(phrase: Str, edit tokens: List<Token>) {
   for at in 1..tokens.size {
     if tokens[at - 1].word != :trailing_mark(vocabulary.plus_minus) { continue }
     is_odd = match tokens[at].word {
-      :unknown => phrase.get(tokens[at].start) is some('0'..='9')
+      :unknown => tokens[at].is_numeric
       :number(_) => tokens.get(at + 1) is some(unit) and is_spelled(phrase, unit, "decades")
       else => false
     }

@@ -1,5 +1,7 @@
-import ../src/conventions { Conventions, Margins }
+import random
+import ../src/conventions { Conventions, Margins, Synonym }
 import ./helpers { is_refused, summary }
+import ./model { House, pick }
 
 test "a stated margin has many spellings" {
   phrase = each(
@@ -117,8 +119,90 @@ test "with no number after it, or no date just before it, the sign means about" 
     == "1750..1750, ~1845..1855 | 1750; about 1850"
   expect summary("1750 altered ± 1850")
     == "1750..1750, altered ~1845..1855 | 1750, altered about 1850"
+  expect summary("1750 - ± 1850") == "~1750..1855 | 1750 to about 1850"
   expect summary("Louis XV ± 1750") == "~1745..1755 | about 1750 | Louis XV"
   expect summary("Tudor revival ± 1920") == "~1915..1925 | about 1920 | Tudor revival"
-  expect summary("spring (± 1850)") == "~1845..1855 | about 1850 | spring"
+  expect summary(each("spring (± 1850)", "spring ± 1850")) == "~1845..1855 | about 1850 | spring"
   expect is_refused("± 185?")
+}
+
+test "a margin that other words part from its date is refused with it" {
+  phrase = each(
+    "2500 cal BC ± 150",
+    "2500 BC cal ± 150",
+    "2500calBC ± 150",
+    "40,000 cal BC ± 1500",
+    "4500 radiocarbon years BP ± 120",
+    "5th century cal BC ± 150",
+    "1200 (TL) ± 100",
+    "1200 (TL) ± 50",
+    "1200 (TL) ± 100 - 150",
+    "1200 (TL ± 1500)",
+    "AD 50 (TL, Oxford) ± 100",
+    "1200 (Oxford, 1987) ± 100",
+    "1200 (OxA-1234) ± 100",
+    "1200, sample 3 ± 100",
+    "1200, TL, ± 100",
+    "1200; ± 100",
+    "1200, ± 100 Oxford",
+    "1200, ± 2 centuries",
+    "1200 probably ± 100",
+    "1200, probably ± 100",
+    "1200 March - ± 100",
+    "1100 or 1200 (TL) ± 100",
+    "Han (TL) ± 200",
+    "18th century, ± 20",
+  )
+  expect summary(phrase).starts_with(" |  | ")
+}
+
+test "a house can say that a word changes nothing" {
+  house = Conventions { synonyms: [Synonym { word: "cal", means: "the" }] }
+  expect summary("2500 cal BC ± 150", house) == "~-2650..-2350 | about 2500 BC ± 150"
+}
+
+test "a year isn't read as AD if other words part it from its BC" {
+  expect is_refused(each("1500 cal BC", "1500 ± 100 cal BC"))
+}
+
+test "a parted margin leaves the other dates alone" {
+  expect summary("1200 (TL) ± 100, restored 1950").starts_with("restored 1950..1950 | ")
+  expect summary("1750; 2500 cal BC ± 150").starts_with("1750..1750 | ")
+  expect summary("1850 oak ± 30 cm").starts_with("1850..1850 | ")
+  expect summary("40,000 BC, ± 1500") == "~-41500..-38500 | about 40,000 BC ± 1500"
+}
+
+test "the sign still means about where its number is likelier to be a year" {
+  expect summary("Ming vase ± 1500").contains("| Ming dynasty; about 1500 |")
+  expect summary("Tang, China, ± 750").contains("| Tang dynasty; about AD 750 |")
+  expect summary("1750, restored in Paris ± 1850").contains("| 1750, restored about 1850 |")
+  expect summary("acquired 1950, made ± 900").ends_with("| acquired 1950, made about AD 900")
+  expect summary("acquired 1950; Greek, ± 500 BC").contains("| acquired 1950, made about 500 BC |")
+  expect summary("1880 in the style of ± 750").starts_with("1880..1880 | 1880 | ")
+}
+
+// None of these may complete another date, as "3 BC ± 777" and the span "1234 - BC ± 777" would.
+const asides = """
+  TL|cal|(TL)|(|)|,|,|;|TL -|- TL|?|probably|c.|BC|AD|BP|years|not|with|later|early|March|undated|K12
+  sample 3 oak|no. 345|(Oxford, 1987)|(OxA-1987)|(restored 1950)|painted pottery|TL or OSL|style oak
+  """
+
+test "no words between a year and its margin make that a year, or narrow the date" (
+  house: House,
+  seed: u64,
+) {
+  reader = house.reader()
+  var rng = random.new(seed)
+  for _ in 0..300 {
+    var phrase = pick(edit rng, "1234|AD 1234|1234 BC|c. 1234")
+    for _ in 0..=rng.below(4) { phrase.add(" {pick(edit rng, asides)}") }
+    phrase.add(pick(edit rng, " ± 777| ± 777 years| (+/- 777)| ± 777 Oxford"))
+    for range in reader.read(phrase).ranges {
+      if not range.wording.contains("1234") and not range.wording.contains("777") { continue }
+      year = if range.wording.contains("1234 BC") { -1234 } else { 1234 }
+      if not range.is_approximate or model.ends_of(range) != (year - 777, year + 777) {
+        panic("'{phrase}' gives {range.wording}")
+      }
+    }
+  }
 }
