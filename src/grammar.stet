@@ -268,16 +268,37 @@ fn Cursor.margin(edit self) -> StatedMargin? {
   _ = @eat(:mark(vocabulary.about))  // "1200 ca. ± 100"
   if not @eat(:trailing_mark(vocabulary.plus_minus)) { return none }
   _ = @eat(:mark(vocabulary.about))
-  if @eat(:odd_amount) { return :unclear }
-
-  is_bracketed = @eat(:open_bracket)
-  :number(numeral) | :cut_year(numeral) = @peek() else return none
-  @at += 1
+  is_bracketed = @peek() is :open_bracket
+  :number(numeral) | :cut_year(numeral) =
+    @peek(if is_bracketed { 1 } else { 0 }) else return @unclear_amount()
+  @at += if is_bracketed { 2 } else { 1 }
   if @peek() is :scale(_) | :slice(_) { return :unclear }  // "± 1 century"
   @eat_word_years()
-  if is_bracketed and not @eat(:close_bracket) { return none }
+  if is_bracketed and not @eat(:close_bracket) { return :unclear }
   @eat_word_years()
   :years(numeral.value)
+}
+
+// Reads what follows the sign in "± 2.5", "± max. 100" or "± a century".
+fn Cursor.unclear_amount(edit self) -> StatedMargin? {
+  var is_bracketed = false
+  while @tokens.get(@at) is some(token) {
+    match token.word {
+      :number(_) | :cut_year(_) | :odd_amount | :scale(_) | :spoiler(_, :duration) => {
+        @at += 1
+        return :unclear
+      }
+      :open_bracket => is_bracketed = true
+      :close_bracket if is_bracketed => is_bracketed = false
+      :mark(marks) | :trailing_mark(marks) if not marks.may_begin_margin => {}
+      :unknown => {}
+      else => break
+    }
+
+    @at += 1
+  }
+
+  none
 }
 
 fn Cursor.eat_word_years(edit self) { _ = @eat(:spoiler(:previous, :duration)) }

@@ -33,6 +33,7 @@ pub fn read(phrase: Str, known: Vocabulary) -> List<Token> {
   expand_letter_c(edit tokens)
   settle_roman_numerals(edit tokens)
   find_odd_amounts(phrase, edit tokens)
+  find_uneven_margins(edit tokens)
   tokens
 }
 
@@ -195,6 +196,22 @@ fn find_odd_amounts(phrase: Str, edit tokens: List<Token>) {
     }
 
     if is_odd { tokens[at].word = :odd_amount }
+  }
+}
+
+// The plus of "1200 +100/-150" is no open end, and neither of its amounts is a year.
+fn find_uneven_margins(edit tokens: List<Token>) {
+  for at in 1..tokens.size {
+    if tokens[at - 1].word is not :open_end(:later) or not touch(tokens[at - 1], tokens[at]) {
+      continue
+    }
+
+    minus = if word_at(tokens, at + 1) is :slash | :comma { at + 2 } else { at + 1 }
+    if not tokens[at].is_numeric or word_at(tokens, minus) is not :dash { continue }
+    edit other = tokens.get(minus + 1) else continue
+    if not other.is_numeric { continue }
+    other.word = :odd_amount
+    (tokens[at - 1].word, tokens[at].word) = (:trailing_mark(vocabulary.plus_minus), :odd_amount)
   }
 }
 

@@ -15,6 +15,9 @@ test "a stated margin has many spellings" {
     "1200 (± 100) years",
     "1200 ± (100) years",
     "1200 [± 100]",
+    "1200 plus or minus 100",
+    "1200, give or take 100 years",
+    "1200 -/+ 100",
     "1200 (+/- 100 years) AD",
   )
   expect summary(phrase) == "~1100..1300 | about 1200 ± 100"
@@ -156,6 +159,26 @@ test "a margin that other words part from its date is refused with it" {
   expect summary(phrase).starts_with(" |  | ")
 }
 
+test "a margin that other words part from its sign is refused with its date" {
+  phrase = each(
+    "1200 ± max. 100",
+    "1200 ± (TL) 100",
+    "1200 ± (100, TL)",
+    "1200 ± probably 100",
+    "1200 (TL) ± at most 100",
+    "1200 ± a century",
+    "1200 ± one hundred years",
+  )
+  expect summary(phrase).starts_with(" |  | ")
+  expect summary("1850± Paris") == "~1845..1855 | about 1850 | Paris"
+  expect summary("± probably 1850") == "~1845..1855? | probably about 1850"
+}
+
+test "a margin that's different each way is refused with its date" {
+  expect summary(each("1200 +100/-150", "1200 (+100, -150)", "1200 +100 -150 BC"))
+    .starts_with(" |  | ")
+}
+
 test "a house can say that a word changes nothing" {
   house = Conventions { synonyms: [Synonym { word: "cal", means: "the" }] }
   expect summary("2500 cal BC ± 150", house) == "~-2650..-2350 | about 2500 BC ± 150"
@@ -196,7 +219,9 @@ test "no words between a year and its margin make that a year, or narrow the dat
   for _ in 0..300 {
     var phrase = pick(edit rng, "1234|AD 1234|1234 BC|c. 1234")
     for _ in 0..=rng.below(4) { phrase.add(" {pick(edit rng, asides)}") }
-    phrase.add(pick(edit rng, " ± 777| ± 777 years| (+/- 777)| ± 777 Oxford"))
+    phrase.add(pick(edit rng, " ± | (+/-| plus or minus "))
+    for _ in 0..rng.below(3) { phrase.add(pick(edit rng, "||max. |(TL) |probably |? ")) }
+    phrase.add(pick(edit rng, "777|777 years|777)|777 Oxford"))
     for range in reader.read(phrase).ranges {
       if not range.wording.contains("1234") and not range.wording.contains("777") { continue }
       year = if range.wording.contains("1234 BC") { -1234 } else { 1234 }
