@@ -5,7 +5,7 @@ import ./dates { Topic }
 import ./grammar { Draft }
 import ./styles
 import ./tokens { Token }
-import ./vocabulary { Marks, Reason }
+import ./vocabulary { Direction, Marks, Reason }
 
 // An event's date is either written out, or only said to be later, as in "with later additions".
 pub type When = written(List<Draft>) | later
@@ -29,6 +29,8 @@ pub fn find(all: [Token], latest_year: Int) -> List<Statement> {
   while at < all.size {
     word = all[at].word
     if finder.refuse_parted_margin(all, at) is some(end) {
+      at = end
+    } else if finder.add_parted_open_end(all, at) is some(end) {
       at = end
     } else if word is :mark(marks) | :trailing_mark(marks) {
       finder.loose.add(marks, at)
@@ -293,6 +295,32 @@ fn Finder.is_close_behind_date(self, all: [Token], at: Size) -> Bool {
   }
 
   true
+}
+
+// Gives its open end to the date in "1850 (Paris) or later", and returns the position after that.
+// In "1850, frame contemporary or later", it's said of something else.
+fn Finder.add_parted_open_end(edit self, all: [Token], at: Size) -> Size? {
+  claim if result is some(end) { at < end }
+
+  (direction, end): (Direction, Size) = match tokens.word_at(all, at) {
+    :open_end(direction) => (direction, at + 1)
+    :otherwise if tokens.word_at(all, at + 1) is :direction(direction) => (direction, at + 2)
+    else => return none
+  }
+
+  if not @sentence_has_date or @lead is not none or @style_depth is not none { return none }
+  if not @clause_has_date and not tokens.word_at(all, at - 1).is_punctuation() { return none }
+  if not tokens.word_at(all, end).ends_clause() { return none }
+
+  anchor = try (@outer_anchor else @anchor)
+  if anchor.has_code { return none }
+  edit statement = @found.get(try anchor.statement) else return none
+  :written(drafts) = edit statement.when else return none
+  edit last = drafts.last() else return none
+  if last.opener is not none or last.open_end is not none { return none }
+  last.open_end = direction
+  for used in at..end { statement.tokens.push(used) }
+  end
 }
 
 // Reads the last word of "19th-century additions", unless it has a date of its own.

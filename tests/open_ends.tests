@@ -68,3 +68,28 @@ test "a hedged open end is still open" {
     == "1850..?? | possibly 1850 or later"
   expect summary("1850 or slightly earlier") == "..1850 | 1850 or earlier | slightly"
 }
+
+test "an open end stays open though other words part it from its date" {
+  expect summary(
+    each(
+      "1850 (Paris) or later",
+      "1850 in Paris or later",
+      "1850, Paris, or later",
+      "1850 (Paris) onward",
+    )
+  ) == "1850.. | 1850 or later | Paris"
+  expect summary("1850 (restored 1900) or earlier")
+    == "..1850, restored 1900..1900 | 1850 or earlier, restored 1900"
+}
+
+test "an open end that's said of something else isn't the date's" {
+  phrase = each(
+    "1850, frame contemporary or later",
+    "1850 oak + pine",
+    "1850; or later",
+    "1850; no. 12 or later",
+    "1850 (Paris) or later copy",
+  )
+  expect summary(phrase).starts_with("1850..1850")
+  expect summary("1850 in the style of Louis XV or later").starts_with("1850..1850 | ")
+}
