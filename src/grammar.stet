@@ -376,7 +376,7 @@ fn Cursor.or_later(edit self) -> Direction? {
 
   // In "1750 and later additions", it's the additions that are later, and in "16th century or later
   // 18th century" it's the other century.
-  is_plain = link is :otherwise and @at == start and not begins_date(@peek(1))
+  is_plain = link is :otherwise and @at == start and not is_core(@peek(1))
   if not is_plain and not ends_date(@peek(1)) { return none }
   @trailing_marks.add(marks)
   @at += 1

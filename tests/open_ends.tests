@@ -34,6 +34,7 @@ test summary {
   "before the late 18th century"       => "..1766 | before the late 18th century"
   "before the end of the 18th century" => "..1799 | before the end of the 18th century"
   "after 12 March 1850"                => "1850.. | after 12 March 1850"
+  "1750 or later early copy"           => "1750.. | 1750 or later | early copy"
   "1850-60 or later"                   => "1850.. | 1850–1860 or later"
   "from the 18th century"              => "1700..1799 | 18th century"
   "from the 18th century on"           => "1700.. | 18th century or later"

@@ -14,6 +14,13 @@ fn a_huge_phrase_is_read_in_good_time() {
         ("1200 ± 100 ", 100_000),
         ("1500 BP ± 100 ", 0),
         (") ± 1 ", 0),
+        ("1200 (TL) ± 100 ", 0),
+        ("(1200 TL ", 100_000),
+        ("1200 ± ( TL ? ", 0),
+        ("12 ± 1 or ", 0),
+        ("1850 (Paris) or later, ", 100_000),
+        ("no. 12, date uncertain, ", 0),
+        ("1750, painted wood, perhaps. Restored ", 100_000),
         ("1880, 1750 style; ", 100_000),
         ("1880 in the style of 1750, ", 100_000),
         ("style of Ming or Qing, Tang or Song, ", 0),
