@@ -28,6 +28,7 @@ pub type StatedMargin = years(Number) | unclear
 // One point in time, as it's written.
 pub data Draft {
   joint: Joint,
+  // Its own marks, those of the drafts before it, and any that trail one of them.
   marks: Marks,
   opener: Opener?,
   part: Part,
@@ -35,8 +36,30 @@ pub data Draft {
   era: Era?,
   margin: StatedMargin? = none,
   open_end: Direction? = none,
-  // The position after its last token.
+  // The position of its first token, counting its joint, and the position after its last.
+  start: Size = 0,
   end: Size = 0,
+}
+
+// Whether each mark from `start` to `end` is in one of two sets.
+spec fn are_kept(all: [Token], start: Int, end: Int, one: Marks, other: Marks) -> Bool {
+  every at in start..end {
+    one.keeps(tokens.word_at(all, at)) or other.keeps(tokens.word_at(all, at))
+  }
+}
+
+spec fn has_no_marks(all: [Token], start: Int, end: Int) -> Bool {
+  every at in start..end { tokens.word_at(all, at) is not :mark(_) | :trailing_mark(_) }
+}
+
+spec fn Draft.extends(self, earlier: Draft) -> Bool {
+  @marks.includes(earlier.marks)
+    and (@joint, @start, @open_end) == (earlier.joint, earlier.start, earlier.open_end)
+}
+
+// Whether a draft has every mark that's written from `start` to its own end.
+pub spec fn Draft.has_marks_from(self, all: [Token], start: Int) -> Bool {
+  every at in start..@end { @marks.keeps(tokens.word_at(all, at)) }
 }
 
 // Without an era, a smaller number is more likely a day or a count than a year.
@@ -57,17 +80,35 @@ pub fn Draft.may_be_date(self, latest_year: Int) -> Bool {
 // Reads the joined drafts that begin at `start`, and returns them with the position after them.
 // It takes all that are joined, sensible or not, so that half of a bad span is never read alone.
 pub fn read_drafts(all: [Token], start: Size) -> (List<Draft>, Size)? {
-  claim if result is some((_, end)) { start < end }
+  claim if result is some((_, end)) { start < end <= all.size }
+
+  // The drafts share out the tokens, and no mark among them is dropped.
+  claim if result is some((drafts, end)) {
+    drafts.size > 0
+      and drafts[0].start == start
+      and drafts[drafts.size - 1].end == end
+      and (every at in 1..drafts.size { drafts[at].start == drafts[at - 1].end })
+      and every draft in drafts { draft.end <= end and draft.has_marks_from(all, start) }
+  }
 
   if start > all.size { return none }
   var cursor = Cursor { tokens: all, at: start }
-  var drafts: List<Draft> = [try cursor.draft(:first)]
+  var drafts: List<Draft> = [try cursor.draft(:first, start, Marks {})]
   while drafts.last() is some(previous) {
+    invariant identical(cursor.tokens, all)
+    invariant drafts.size > 0
+      and drafts[0].start == start
+      and drafts[drafts.size - 1].end == cursor.at
+    invariant every at in 1..drafts.size { drafts[at].start == drafts[at - 1].end }
+    invariant every draft in drafts {
+      draft.end <= cursor.at and are_kept(all, start, draft.end, draft.marks, cursor.trailing_marks)
+    }
+
     decreases cursor.tokens.size - cursor.at
 
     var ahead = copy cursor
     joint = ahead.joint(previous) else break
-    draft = ahead.draft(joint) else break
+    draft = ahead.draft(joint, cursor.at, previous.marks) else break
     if joint == :comma and (not are_alike(previous, draft) or is_margin_of(previous, draft, all)) {
       break
     }
@@ -76,8 +117,7 @@ pub fn read_drafts(all: [Token], start: Size) -> (List<Draft>, Size)? {
     cursor = ahead
   }
 
-  // A mark on the first draft covers them all, and so does one that trails any of them.
-  drafts[0].marks.add(cursor.trailing_marks)
+  for edit draft in drafts { draft.marks.add(cursor.trailing_marks) }
   (drafts, cursor.at)
 }
 
@@ -107,7 +147,11 @@ fn is_margin_of(previous: Draft, next: Draft, all: [Token]) -> Bool {
 }
 
 type Cursor { tokens: [Token], at: Size, trailing_marks: Marks = Marks {} } where at <= tokens.size
-  claim every method { @at >= old @at and @tokens.size == old @tokens.size }
+  claim every method {
+    @at >= old @at
+      and identical(@tokens, old @tokens)
+      and @trailing_marks.includes(old @trailing_marks)
+  }
 
 fn Cursor.peek(self, ahead: Size = 0) -> Word { tokens.word_at(@tokens, @at + ahead) }
 
@@ -121,6 +165,8 @@ fn Cursor.eat(edit self, word: Word) -> Bool {
 }
 
 fn Cursor.joint(edit self, previous: Draft) -> Joint? {
+  claim has_no_marks(@tokens, old @at, @at)
+
   if previous.opener is some(opener) and @eat_link_to_opposite(opener) { return :to }
   if @peek() is :until { return :to }
   if @peek() is :comma | :open_bracket and @peek(1) is :otherwise { @at += 1 }  // "1850 (or 1860)"
@@ -158,10 +204,16 @@ pub fn is_lower(opener: Opener?) -> Bool { opener is some(:after | :not_before) 
 
 pub fn is_upper(opener: Opener?) -> Bool { opener is some(:before | :not_after) }
 
-fn Cursor.draft(edit self, joint: Joint) -> Draft? {
-  claim if result is not none { @at > old @at }
+// Reads a draft whose joint began at `start`. The marks of the draft before it are passed along.
+fn Cursor.draft(edit self, joint: Joint, start: Size, passed_along: Marks) -> Draft? {
+  claim if result is some(draft) {
+    @at > old @at
+      and (draft.joint, draft.start, draft.end) == (joint, start, @at)
+      and draft.marks.includes(passed_along)
+      and are_kept(@tokens, old @at, @at, draft.marks, @trailing_marks)
+  }
 
-  var marks = Marks {}
+  var marks = passed_along
   @eat_marks(edit marks)
   opener = @opener()
   @eat_marks(edit marks)
@@ -174,7 +226,7 @@ fn Cursor.draft(edit self, joint: Joint) -> Draft? {
   if core is :missing and part is :whole { return none }
   if era_before is not none and not core.has_era() { return none }
 
-  var draft = Draft { joint, marks, opener, part, core, era: era_before }
+  var draft = Draft { joint, marks, opener, part, core, era: era_before, start }
   @eat_marks_and_margin(edit draft)  // "500? BC" or "2500 ± 150 BC"
   @eat_era(edit draft)
   @eat_marks_and_margin(edit draft)
@@ -189,14 +241,23 @@ fn Cursor.eat_era(edit self, edit draft: Draft) {
 }
 
 fn Cursor.eat_marks(edit self, edit marks: Marks) {
+  claim marks.includes(old marks) and are_kept(@tokens, old @at, @at, marks, marks)
+
   while @peek() is :mark(more) | :trailing_mark(more) {
+    invariant marks.includes(old marks) and are_kept(@tokens, old @at, @at, marks, marks)
+
     marks.add(more)
     @at += 1
   }
 }
 
 fn Cursor.eat_marks_and_margin(edit self, edit draft: Draft) {
+  claim draft.extends(old draft) and are_kept(@tokens, old @at, @at, draft.marks, @trailing_marks)
+
   loop {
+    invariant draft.extends(old draft)
+    invariant are_kept(@tokens, old @at, @at, draft.marks, @trailing_marks)
+
     if draft.core is :missing {
       if read_margin(@tokens, @at) is not none { return }  // The sign of "spring ± 1850" leads.
     } else if @eat_margin(edit draft) {
@@ -221,6 +282,7 @@ fn Cursor.eat_marks_and_margin(edit self, edit draft: Draft) {
 
 fn Cursor.eat_margin(edit self, edit draft: Draft) -> Bool {
   claim if result { @at > old @at }
+  claim draft.extends(old draft) and are_kept(@tokens, old @at, @at, draft.marks, @trailing_marks)
 
   opening = @peek()
   start = if opening is :comma | :dash | :open_bracket { @at + 1 } else { @at }
@@ -229,7 +291,13 @@ fn Cursor.eat_margin(edit self, edit draft: Draft) -> Bool {
     return false
   }
 
-  @at = end
+  // The sign itself is a mark, which makes the draft approximate.
+  while @at < end {
+    invariant draft.extends(old draft) and are_kept(@tokens, old @at, @at, draft.marks, draft.marks)
+
+    if @peek() is :mark(marks) | :trailing_mark(marks) { draft.marks.add(marks) }
+    @at += 1
+  }
 
   // "1850 - ± 60" could also be a span that ends in about 1860, and "1850, ± 30 inches" a size.
   is_clear = match opening {
@@ -239,7 +307,6 @@ fn Cursor.eat_margin(edit self, edit draft: Draft) -> Bool {
   }
 
   draft.margin = if draft.margin is none and is_clear { margin } else { :unclear }
-  draft.marks.add(vocabulary.about)
   if opening is :open_bracket {
     @eat_era(edit draft)
     if @peek() is :trailing_mark(marks) and @peek(1) is :close_bracket {
@@ -334,6 +401,8 @@ fn Cursor.opener(edit self) -> Opener? {
 
 // Reads what leaves a date open, such as "or later", "onward" or the dash of "1850-".
 fn Cursor.open_end(edit self, core: Core) -> Direction? {
+  claim are_kept(@tokens, old @at, @at, @trailing_marks, @trailing_marks)
+
   var ahead = copy self
   if ahead.peek() is :comma | :open_bracket { ahead.at += 1 }
   (direction, size): (Direction, Size) = match (ahead.peek(), ahead.peek(1)) {
@@ -359,13 +428,21 @@ fn Cursor.is_hanging(self) -> Bool {
 
 // Reads "or later", "and before", "or slightly later" or "but possibly earlier".
 fn Cursor.or_later(edit self) -> Direction? {
+  claim if result is not none {
+    are_kept(@tokens, old @at, @at, @trailing_marks, @trailing_marks)
+  }
+
   link = @peek()
   if link is :otherwise | :also { @at += 1 }
   start = @at
   var marks = Marks {}
   @eat_marks(edit marks)
   if link is not :otherwise | :also and marks.certainty == :certain { return none }
-  while link is :otherwise and @peek() is :unknown { @at += 1 }
+  while link is :otherwise and @peek() is :unknown {
+    invariant are_kept(@tokens, old @at, @at, marks, marks)
+
+    @at += 1
+  }
 
   direction: Direction = match @peek() {
     :direction(named) => named
@@ -401,6 +478,8 @@ pub fn begins_date(word: Word) -> Bool {
 }
 
 fn Cursor.part(edit self) -> Part {
+  claim has_no_marks(@tokens, old @at, @at)
+
   if @peek() is :stage(stage) {
     @at += 1
     :month(name) = @peek() else return :stage(stage)
@@ -460,6 +539,8 @@ pub fn is_core(word: Word) -> Bool {
 }
 
 fn Cursor.core(edit self) -> Core {
+  claim has_no_marks(@tokens, old @at, @at)
+
   word = @peek()
   if not is_core(word) { return :missing }
   @at += 1

@@ -8,7 +8,7 @@ import ./vocabulary { Marks, Numeral }
 // Returns the drafts in full, or none if it's unclear what was left out.
 pub fn expand(written: [Draft], marks: Marks, slash: Slash) -> List<Draft>? {
   var drafts = copy written
-  if edit drafts.first() is some(first) { first.marks.add(marks) }
+  for edit draft in drafts { draft.marks.add(marks) }
   settle_joints(edit drafts, slash)
 
   // The 20 of "AD 10-20 or 30 BC" has its own span's era, and not the next date's.
@@ -29,7 +29,6 @@ pub fn expand(written: [Draft], marks: Marks, slash: Slash) -> List<Draft>? {
 
   for at in 1..drafts.size {
     previous = drafts[at - 1]
-    drafts[at].marks.add(previous.marks)
 
     // The 13 of "1782 or 13-1874 CE" is no more shortened than that of "1782 or 13 CE".
     ends_in_era = drafts.get(at + 1)?.joint == :to and written[at + 1].era is not none

@@ -22,8 +22,22 @@ pub data Marks {
 
 // Adds to the doubt. Nothing ever takes any away.
 pub fn Marks.add(edit self, other: Marks) {
+  claim @includes(other) and @includes(old self)
+
   if Int(other.certainty) > Int(@certainty) { @certainty = other.certainty }
   if other.is_approximate { @is_approximate = true }
+}
+
+// Whether these say all that the others do. "Possibly" says more than "probably".
+pub spec fn Marks.includes(self, other: Marks) -> Bool {
+  (if other.certainty == :probable { @certainty != :certain })
+    and (if other.certainty == :possible { @certainty == :possible })
+    and (if other.is_approximate { @is_approximate })
+}
+
+// Whether these say all that a word does, if it's a mark.
+pub spec fn Marks.keeps(self, word: Word) -> Bool {
+  if word is :mark(marks) | :trailing_mark(marks) { @includes(marks) }
 }
 
 pub const about = Marks { is_approximate: true }
