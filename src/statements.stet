@@ -5,7 +5,7 @@ import ./dates { Topic }
 import ./grammar { Draft }
 import ./styles
 import ./tokens { Token }
-import ./vocabulary { Direction, Marks, Reason }
+import ./vocabulary { Direction, Marks, Reason, Word }
 
 // An event's date is either written out, or only said to be later, as in "with later additions".
 pub type When = written(List<Draft>) | later
@@ -25,12 +25,12 @@ pub data Statement {
 
 // A number after `latest_year` isn't a date.
 pub fn find(all: [Token], latest_year: Int) -> List<Statement> {
-  var finder = Finder { latest_year }, at = 0
+  var finder = Finder { all, latest_year }, at = 0
   while at < all.size {
     word = all[at].word
-    if finder.refuse_parted_margin(all, at) is some(end) {
+    if finder.refuse_parted_margin(at) is some(end) {
       at = end
-    } else if finder.add_parted_open_end(all, at) is some(end) {
+    } else if finder.add_parted_open_end(at) is some(end) {
       at = end
     } else if word is :mark(marks) | :trailing_mark(marks) {
       finder.loose.add(marks, at)
@@ -39,10 +39,10 @@ pub fn find(all: [Token], latest_year: Int) -> List<Statement> {
     } else if read_leading_mark(all, at) is some(marks) {
       finder.loose.add(marks, at + 1)
       at += 3
-    } else if finder.read_date(all, at) is some((drafts, end)) {
-      at = finder.add_date(all, drafts, at, end)
+    } else if finder.read_date(at) is some((drafts, end)) {
+      at = finder.add_date(drafts, at, end)
     } else {
-      finder.add_word(all, at)
+      finder.add_word(at)
       at += 1
     }
   }
@@ -112,6 +112,7 @@ type Bracket { at: Size, topic: Topic, anchor: Anchor? }
 type PeriodList { first: Size, follows_style: Bool }
 
 type Finder {
+  all: [Token],
   latest_year: Int,
   found: List<Statement> = [],
   // The marks in this clause that no date has taken yet.
@@ -142,37 +143,33 @@ type Finder {
   choice: Choice = :absent,
 }
 
+fn Finder.word(self, at: Int) -> Word { tokens.word_at(@all, at) }
+
 // Reads the joined drafts at `start`, but stops at a comma that parts a style's from the object's.
-fn Finder.read_date(self, all: [Token], start: Size) -> (List<Draft>, Size)? {
+fn Finder.read_date(self, start: Size) -> (List<Draft>, Size)? {
   claim if result is some((_, end)) { start < end }
 
-  (drafts, end) = try grammar.read_drafts(all, start)
-  comma = if @spoils_next == :style and not styles.ends_list_with_name(all, end) {
+  (drafts, end) = try grammar.read_drafts(@all, start)
+  comma = if @spoils_next == :style and not styles.ends_list_with_name(@all, end) {
     styles.partings(drafts).first()
-  } else if styles.is_named_at(all, end) {
+  } else if styles.is_named_at(@all, end) {
     styles.partings(drafts).last()
   } else {
     none
   }
 
-  if comma is some(at) { grammar.read_drafts(all.first_items(at), start) } else { (drafts, end) }
+  if comma is some(at) { grammar.read_drafts(@all.first_items(at), start) } else { (drafts, end) }
 }
 
 // Adds the date that's written from `start` to `end`, and returns where to go on reading.
-fn Finder.add_date(
-  edit self,
-  all: [Token],
-  take drafts: List<Draft>,
-  start: Size,
-  end: Size,
-) -> Size {
+fn Finder.add_date(edit self, take drafts: List<Draft>, start: Size, end: Size) -> Size {
   claim result >= end
 
-  is_last_style = @add_to_period_list(all, drafts, start, end)
-  is_margin = @move_anchor(all, drafts, start, end)
+  is_last_style = @add_to_period_list(drafts, start, end)
+  is_margin = @move_anchor(drafts, start, end)
   is_spoiled = is_margin or not drafts.any(draft => draft.may_be_date(@latest_year))
   var statement = Statement { topic: @topic, when: :written(drafts), is_spoiled }, next = end
-  if @lead is none and trailing_noun(all, end) is some(topic) {
+  if @lead is none and trailing_noun(@all, end) is some(topic) {
     statement.topic = topic
     if @later is some(later) { statement.tokens.push(later) }
     next += 1
@@ -181,7 +178,7 @@ fn Finder.add_date(
   }
 
   for at in start..next {
-    if tokens.word_at(all, at) is not :unknown { statement.tokens.push(at) }  // "or slightly later"
+    if @word(at) is not :unknown { statement.tokens.push(at) }  // "or slightly later"
   }
 
   @loose.give_to(edit statement)
@@ -194,12 +191,12 @@ fn Finder.add_date(
 
 // Makes the drafts the anchor, unless they're only a code or a small number. Returns whether they
 // hold the last anchor's margin, as "BC ± 150" does in "2500 cal BC ± 150".
-fn Finder.move_anchor(edit self, all: [Token], drafts: [Draft], start: Size, end: Size) -> Bool {
+fn Finder.move_anchor(edit self, drafts: [Draft], start: Size, end: Size) -> Bool {
   is_code = @spoils_next == :other or not drafts.any(draft => draft.may_be_date(Int.max_value()))
   var is_margin = false
   for at in start..end {
-    if not is_code and grammar.is_core(tokens.word_at(all, at)) { break }
-    if @refuse_parted_margin(all, at) is not none { is_margin = true }
+    if not is_code and grammar.is_core(@word(at)) { break }
+    if @refuse_parted_margin(at) is not none { is_margin = true }
   }
 
   if is_code {
@@ -213,23 +210,17 @@ fn Finder.move_anchor(edit self, all: [Token], drafts: [Draft], start: Size, end
 }
 
 // Returns whether the drafts end a list of styles, as in "Tudor, Georgian or Victorian style".
-fn Finder.add_to_period_list(
-  edit self,
-  all: [Token],
-  drafts: [Draft],
-  start: Size,
-  end: Size,
-) -> Bool {
+fn Finder.add_to_period_list(edit self, drafts: [Draft], start: Size, end: Size) -> Bool {
   if not drafts.all(draft => draft.core is :period(_, _)) {
     @periods = none
     return false
   }
 
-  follows_comma = @end_of_date == start - 1 and tokens.word_at(all, start - 1) is :comma
+  follows_comma = @end_of_date == start - 1 and @word(start - 1) is :comma
   list = (if follows_comma { @periods } else { none })
     else PeriodList { first: @found.size, follows_style: @spoils_next == :style }
   @periods = list
-  drafts.any(styles.ends_list) and (list.follows_style or styles.is_named_at(all, end))
+  drafts.any(styles.ends_list) and (list.follows_style or styles.is_named_at(@all, end))
 }
 
 fn Finder.spoil_period_list(edit self) {
@@ -253,13 +244,13 @@ fn Finder.add_statement(edit self, take statement: Statement) {
 
 // If there's a margin at `at` that may be an earlier date's, this spoils that date, and returns the
 // position after the margin. Reading them together would be a guess at what's between them.
-fn Finder.refuse_parted_margin(edit self, all: [Token], at: Size) -> Size? {
+fn Finder.refuse_parted_margin(edit self, at: Size) -> Size? {
   claim if result is some(end) { at < end }
 
-  (margin, end) = try grammar.read_margin(all, at)
-  var is_parted = @is_close_behind_date(all, at)
+  (margin, end) = try grammar.read_margin(@all, at)
+  var is_parted = @is_close_behind_date(at)
   for candidate in [@anchor, @outer_anchor] {
-    if candidate is some(anchor) and anchor.may_have(all, margin, at, end) {
+    if candidate is some(anchor) and anchor.may_have(@all, margin, at, end) {
       @spoil(anchor)
       is_parted = true
     }
@@ -269,9 +260,7 @@ fn Finder.refuse_parted_margin(edit self, all: [Token], at: Size) -> Size? {
   @spoil_previous()
 
   // "± 100 - 150"
-  if tokens.word_at(all, end) is :dash | :to and tokens.word_at(all, end + 1) is :number(_) {
-    @spoils_next = :other
-  }
+  if @word(end) is :dash | :to and @word(end + 1) is :number(_) { @spoils_next = :other }
 
   end
 }
@@ -283,12 +272,12 @@ fn Finder.spoil(edit self, anchor: Anchor) {
 
 // Whether a margin at `at` is the last date's, though the date ended without it, as in
 // "4500 BP ± 120" or "1200 (or later) ± 100".
-fn Finder.is_close_behind_date(self, all: [Token], at: Size) -> Bool {
+fn Finder.is_close_behind_date(self, at: Size) -> Bool {
   last = @found.last() else return false
   end = @end_of_date else return false
   if last.when is :written(drafts) and drafts.last()?.core == :missing { return false }
   for between in reverse end..at {
-    word = tokens.word_at(all, between)
+    word = @word(between)
     if word is not :open_bracket | :close_bracket | :spoiler(_, :duration | :reckoning) {
       return false
     }
@@ -299,18 +288,18 @@ fn Finder.is_close_behind_date(self, all: [Token], at: Size) -> Bool {
 
 // Gives its open end to the date in "1850 (Paris) or later", and returns the position after that.
 // In "1850, frame contemporary or later", it's said of something else.
-fn Finder.add_parted_open_end(edit self, all: [Token], at: Size) -> Size? {
+fn Finder.add_parted_open_end(edit self, at: Size) -> Size? {
   claim if result is some(end) { at < end }
 
-  (direction, end): (Direction, Size) = match tokens.word_at(all, at) {
+  (direction, end): (Direction, Size) = match @word(at) {
     :open_end(direction) => (direction, at + 1)
-    :otherwise if tokens.word_at(all, at + 1) is :direction(direction) => (direction, at + 2)
+    :otherwise if @word(at + 1) is :direction(direction) => (direction, at + 2)
     else => return none
   }
 
   if not @sentence_has_date or @lead is not none or @style_depth is not none { return none }
-  if not @clause_has_date and not tokens.word_at(all, at - 1).is_punctuation() { return none }
-  if not tokens.word_at(all, end).ends_clause() { return none }
+  if not @clause_has_date and not @word(at - 1).is_punctuation() { return none }
+  if not @word(end).ends_clause() { return none }
 
   anchor = try (@outer_anchor else @anchor)
   if anchor.has_code { return none }
@@ -332,12 +321,12 @@ fn trailing_noun(all: [Token], at: Size) -> Topic? {
 }
 
 // Takes note of a word that isn't part of a date.
-fn Finder.add_word(edit self, all: [Token], at: Size) {
-  proved require at < all.size
+fn Finder.add_word(edit self, at: Size) {
+  proved require at < @all.size
 
-  word = all[at].word
-  before = tokens.word_at(all, at - 1)
-  after = tokens.word_at(all, at + 1)
+  word = @all[at].word
+  before = @word(at - 1)
+  after = @word(at + 1)
   follows_date = @end_of_date == at
   if word is :comma | :stop | :close_bracket and @style_depth == @brackets.size {
     @style_depth = none
@@ -358,7 +347,7 @@ fn Finder.add_word(edit self, all: [Token], at: Size) {
       if @lead is some(lead) and lead.at > bracket.at { @give_up_on_date() }
       (@topic, @outer_anchor) = (bracket.topic, bracket.anchor)
     }
-    :verb(topic) | :noun(topic) => @add_event(all, topic, at)
+    :verb(topic) | :noun(topic) => @add_event(topic, at)
     :direction(:later) => @add_later(at)
     :otherwise | :slash => {
       follows_date_closely = follows_date or (before.is_punctuation() and @end_of_date == at - 1)
@@ -380,26 +369,26 @@ fn Finder.add_word(edit self, all: [Token], at: Size) {
     }
     // The date is one end of a span whose other end is unknown, or it has a minus sign.
     :to | :dash => {
-      is_joining = word is :to or (all.get(at + 1) is some(next) and tokens.touch(all[at], next))
+      is_joining = word is :to or (@all.get(at + 1) is some(next) and tokens.touch(@all[at], next))
       if is_joining and follows_date { @spoil_previous() }
       is_leading = before.is_punctuation() or before is :trailing_mark(_)
       if (is_joining or is_leading) and grammar.begins_date(after) { @spoils_next = :other }
     }
     // "1500 cal BC" isn't AD 1500.
     :era(:bc) => if @anchor is some(anchor) and not anchor.is_parted { @spoil(anchor) }
-    :unknown | :cut_year(_) if all[at].is_numeric => @anchor = anchors.after_code(@anchor)
+    :unknown | :cut_year(_) if @all[at].is_numeric => @anchor = anchors.after_code(@anchor)
     else => {}
   }
 }
 
 // If the event before this one never got a date, its word stays unused.
-fn Finder.add_event(edit self, all: [Token], topic: Topic, at: Size) {
+fn Finder.add_event(edit self, topic: Topic, at: Size) {
   if edit @lead is some(lead) and topic == dates.made and lead.at == at - 1 {
     lead.waiting.tokens.push(at)  // "alterations made in 1850"
     return
   }
 
-  if @lead is some(previous) and (previous.is_later or not @carries_marks_to(all, at)) {
+  if @lead is some(previous) and (previous.is_later or not @carries_marks_to(at)) {
     @give_up_on_date()
   }
 
@@ -413,11 +402,11 @@ fn Finder.add_event(edit self, all: [Token], topic: Topic, at: Size) {
 
 // Whether the marks of an event with no date may also be meant for the one at `at`, as in "probably
 // altered, restored and regilded 1850". They may if there's no earlier date, or if it's a list.
-fn Finder.carries_marks_to(self, all: [Token], at: Size) -> Bool {
+fn Finder.carries_marks_to(self, at: Size) -> Bool {
   lead = @lead else return false
   if @clause_has_lead or @found.is_empty() { return true }
   for between in lead.at + 1..at {
-    if tokens.word_at(all, between) is not :comma | :also | :otherwise { return false }
+    if @word(between) is not :comma | :also | :otherwise { return false }
   }
 
   true
