@@ -57,9 +57,14 @@ spec fn Draft.extends(self, earlier: Draft) -> Bool {
     and (@joint, @start, @open_end) == (earlier.joint, earlier.start, earlier.open_end)
 }
 
-// Whether a draft has every mark that's written from `start` to its own end.
-pub spec fn Draft.has_marks_from(self, all: [Token], start: Int) -> Bool {
-  every at in start..@end { @marks.keeps(tokens.word_at(all, at)) }
+// Whether some drafts share out a run of tokens, and each has every mark that's written from the
+// start of that run to its own end.
+pub spec fn are_faithful(drafts: [Draft], all: [Token]) -> Bool {
+  drafts.size > 0
+    and (every at in 1..drafts.size { drafts[at].start == drafts[at - 1].end })
+    and every draft in drafts {
+      every at in drafts[0].start..draft.end { draft.marks.keeps(tokens.word_at(all, at)) }
+    }
 }
 
 // Without an era, a smaller number is more likely a day or a count than a year.
@@ -81,14 +86,12 @@ pub fn Draft.may_be_date(self, latest_year: Int) -> Bool {
 // It takes all that are joined, sensible or not, so that half of a bad span is never read alone.
 pub fn read_drafts(all: [Token], start: Size) -> (List<Draft>, Size)? {
   claim if result is some((_, end)) { start < end <= all.size }
-
-  // The drafts share out the tokens, and no mark among them is dropped.
   claim if result is some((drafts, end)) {
-    drafts.size > 0
-      and drafts[0].start == start
-      and drafts[drafts.size - 1].end == end
-      and (every at in 1..drafts.size { drafts[at].start == drafts[at - 1].end })
-      and every draft in drafts { draft.end <= end and draft.has_marks_from(all, start) }
+    are_faithful(drafts, all) and drafts[0].start == start and drafts[drafts.size - 1].end == end
+  }
+
+  claim if result is some((drafts, end)) {
+    every draft in drafts { draft.end <= end }
   }
 
   if start > all.size { return none }

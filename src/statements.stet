@@ -23,21 +23,38 @@ pub data Statement {
   aside: Waiting = Waiting {},
 }
 
+// Whether a statement uses no word that's unknown, and has every mark that it uses.
+pub spec fn Statement.is_faithful_to(self, all: [Token]) -> Bool {
+  (if @when is :written(drafts) { grammar.are_faithful(drafts, all) })
+    and @aside.is_faithful_to(all)
+    and every at in @tokens {
+      tokens.word_at(all, at) is not :unknown and @keeps(tokens.word_at(all, at))
+    }
+}
+
+spec fn Statement.keeps(self, word: Word) -> Bool {
+  @marks.keeps(word)
+    or (@when is :written(drafts) and drafts.last() is some(last) and last.marks.keeps(word))
+}
+
 // A number after `latest_year` isn't a date.
 pub fn find(all: [Token], latest_year: Int) -> List<Statement> {
+  claim every statement in result { statement.is_faithful_to(all) }
+
   var finder = Finder { all, latest_year }, at = 0
   while at < all.size {
+    invariant identical(finder.all, all)
+
     word = all[at].word
     if finder.refuse_parted_margin(at) is some(end) {
       at = end
     } else if finder.add_parted_open_end(at) is some(end) {
       at = end
-    } else if word is :mark(marks) | :trailing_mark(marks) {
-      finder.loose.add(marks, at)
-      if word is :trailing_mark(_) { finder.loose.may_trail = true }
+    } else if word is :mark(_) | :trailing_mark(_) {
+      finder.add_mark(at)
       at += 1
-    } else if read_leading_mark(all, at) is some(marks) {
-      finder.loose.add(marks, at + 1)
+    } else if is_leading_mark(all, at) {
+      finder.add_mark(at + 1)
       at += 3
     } else if finder.read_date(at) is some((drafts, end)) {
       at = finder.add_date(drafts, at, end)
@@ -48,41 +65,25 @@ pub fn find(all: [Token], latest_year: Int) -> List<Statement> {
   }
 
   finder.end_sentence()
-  without_spoiled(take finder.found)
+  finder.unspoiled()
 }
 
-// Doubt from another clause passes over a spoiled date to the nearest good one, as in "1750, Tudor
-// style, date uncertain". "About" doesn't, since it may be said of a size.
-fn without_spoiled(take found: List<Statement>) -> List<Statement> {
-  var kept = List<Statement>(), passed = Waiting {}
-  for edit statement in found {
-    var aside = replace(edit statement.aside, Waiting {})
-    if not statement.is_spoiled or aside.marks.certainty != :certain {
-      passed.take_over(edit aside)
-    }
-
-    if not statement.is_spoiled { kept.push(statement) }
-    if edit kept.last() is some(last) { passed.give_to(edit last) }
-  }
-
-  kept
-}
-
-// Reads a mark in brackets that begins its clause, as in "1750, (probably) restored 1950".
-fn read_leading_mark(all: [Token], at: Size) -> Marks? {
-  if tokens.word_at(all, at) is not :open_bracket { return none }
-  :mark(marks) | :trailing_mark(marks) = tokens.word_at(all, at + 1) else return none
-  begins_clause = tokens.word_at(all, at - 1) is :comma | :stop
-  if begins_clause and tokens.word_at(all, at + 2) is :close_bracket { marks } else { none }
+// Whether a mark in brackets begins its clause, as in "1750, (probably) restored 1950".
+fn is_leading_mark(all: [Token], at: Size) -> Bool {
+  tokens.word_at(all, at) is :open_bracket
+    and tokens.word_at(all, at + 1) is :mark(_) | :trailing_mark(_)
+    and tokens.word_at(all, at + 2) is :close_bracket
+    and tokens.word_at(all, at - 1) is :comma | :stop
 }
 
 // Words that are waiting to learn which date they belong to. They may trail it if one of them
 // usually does, as "uncertain" does.
 pub type Waiting { marks: Marks = Marks {}, tokens: List<Size> = [], may_trail: Bool = false }
 
-fn Waiting.add(edit self, marks: Marks, at: Size) {
-  @marks.add(marks)
-  @tokens.push(at)
+pub spec fn Waiting.is_faithful_to(self, all: [Token]) -> Bool {
+  every at in @tokens {
+    tokens.word_at(all, at) is not :unknown and @marks.keeps(tokens.word_at(all, at))
+  }
 }
 
 fn Waiting.take_over(edit self, edit other: Waiting) {
@@ -142,12 +143,27 @@ type Finder {
   periods: PeriodList? = none,
   choice: Choice = :absent,
 }
+  // However marks are passed about, none is parted from the word that it came from.
+  claim every statement in @found { statement.is_faithful_to(@all) }
+  claim @loose.is_faithful_to(@all) and @stray.is_faithful_to(@all)
+  claim if @lead is some(lead) {
+    lead.waiting.is_faithful_to(@all) and tokens.word_at(@all, lead.at) is :verb(_) | :noun(_)
+  }
+  claim if @later is some(at) { tokens.word_at(@all, at) is :direction(_) }
+  claim every method { identical(@all, old @all) }
 
 fn Finder.word(self, at: Int) -> Word { tokens.word_at(@all, at) }
 
+fn Finder.add_mark(edit self, at: Size) {
+  :mark(marks) | :trailing_mark(marks) = @word(at) else return
+  @loose.marks.add(marks)
+  @loose.tokens.push(at)
+  if @word(at) is :trailing_mark(_) { @loose.may_trail = true }
+}
+
 // Reads the joined drafts at `start`, but stops at a comma that parts a style's from the object's.
 fn Finder.read_date(self, start: Size) -> (List<Draft>, Size)? {
-  claim if result is some((_, end)) { start < end }
+  claim if result is some((drafts, end)) { start < end and are_drafts_of(drafts, @all, start, end) }
 
   (drafts, end) = try grammar.read_drafts(@all, start)
   comma = if @spoils_next == :style and not styles.ends_list_with_name(@all, end) {
@@ -161,8 +177,15 @@ fn Finder.read_date(self, start: Size) -> (List<Draft>, Size)? {
   if comma is some(at) { grammar.read_drafts(@all.first_items(at), start) } else { (drafts, end) }
 }
 
+spec fn are_drafts_of(drafts: [Draft], all: [Token], start: Size, end: Size) -> Bool {
+  grammar.are_faithful(drafts, all)
+    and drafts[0].start == start
+    and drafts[drafts.size - 1].end == end
+}
+
 // Adds the date that's written from `start` to `end`, and returns where to go on reading.
 fn Finder.add_date(edit self, take drafts: List<Draft>, start: Size, end: Size) -> Size {
+  proved require are_drafts_of(drafts, @all, start, end)
   claim result >= end
 
   is_last_style = @add_to_period_list(drafts, start, end)
@@ -231,6 +254,8 @@ fn Finder.spoil_period_list(edit self) {
 
 // Adds a statement, with what the words before it have said about it.
 fn Finder.add_statement(edit self, take statement: Statement) {
+  proved require statement.is_faithful_to(@all)
+
   if @lead.take() is some(lead) {
     statement.marks.add(lead.waiting.marks)
     statement.tokens.extend(lead.waiting.tokens + [lead.at])
@@ -383,6 +408,8 @@ fn Finder.add_word(edit self, at: Size) {
 
 // If the event before this one never got a date, its word stays unused.
 fn Finder.add_event(edit self, topic: Topic, at: Size) {
+  proved require @word(at) is :verb(_) | :noun(_)
+
   if edit @lead is some(lead) and topic == dates.made and lead.at == at - 1 {
     lead.waiting.tokens.push(at)  // "alterations made in 1850"
     return
@@ -413,6 +440,8 @@ fn Finder.carries_marks_to(self, at: Size) -> Bool {
 }
 
 fn Finder.add_later(edit self, at: Size) {
+  proved require @word(at) is :direction(_)
+
   if edit @lead is some(lead) and @clause_has_lead and not lead.is_later {
     lead.is_later = true
     lead.waiting.tokens.push(at)
@@ -463,4 +492,27 @@ fn Finder.end_sentence(edit self) {
 
 fn Finder.look_back(edit self) {
   if edit @found.last() is some(statement) { statement.aside.take_over(edit @stray) }
+}
+
+// Returns the statements that aren't spoiled. Doubt from another clause passes over a spoiled one
+// to the nearest of them, as in "1750, Tudor style, date uncertain". "About" doesn't, since it may
+// be said of a size.
+fn Finder.unspoiled(self) -> List<Statement> {
+  claim every statement in result { statement.is_faithful_to(@all) }
+
+  var kept = List<Statement>(), passed = Waiting {}
+  for statement in @found {
+    invariant passed.is_faithful_to(@all)
+    invariant every earlier in kept { earlier.is_faithful_to(@all) }
+
+    var aside = copy statement.aside
+    if not statement.is_spoiled or aside.marks.certainty != :certain {
+      passed.take_over(edit aside)
+    }
+
+    if not statement.is_spoiled { kept.push(Statement { ..statement, aside: Waiting {} }) }
+    if edit kept.last() is some(last) { passed.give_to(edit last) }
+  }
+
+  kept
 }
