@@ -52,8 +52,7 @@ export fn Reader.read(self, phrase: Str) -> Reading {
   for statement in statements.find(all, @house.latest_year) {
     invariant every range in found { range.is_faithful() }
 
-    groups = meaning.groups_of(statement, found, @house) else continue
-    found.append(ranges.of_groups(statement.topic, groups, found, @house) else continue)
+    found.append(meaning.ranges_of(statement, found, @house) else continue)
     used.extend(statement.tokens)
   }
 

@@ -222,7 +222,8 @@ pub fn Shape.is_approximate(self) -> Bool { @has(point => point.is_approximate) 
 // How sure the phrase is of a date, from most to least.
 pub type Certainty = certain | probable | possible
 
-pub data Date { shape: Shape, certainty: Certainty }
+// It's an alternative if it's offered in place of the date before it.
+pub data Date { shape: Shape, certainty: Certainty, is_alternative: Bool = false }
 
 // What a date is the date of.
 pub data Topic { event: Text, role: Role }

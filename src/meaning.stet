@@ -8,24 +8,35 @@ import ./shorthand
 import ./statements { Statement }
 import ./vocabulary { Marks }
 
-// Returns the statement's dates in groups. Those in one group are alternatives. `earlier` has the
-// ranges that the phrase gave before it.
-pub fn groups_of(statement: Statement, earlier: [Range], house: Conventions) -> List<List<Date>>? {
-  :written(written) = statement.when else return [[try later_than(earlier, statement.marks)]]
-  drafts = try shorthand.expand(written, statement.marks, house.slash)
-  var groups = List<List<Date>>()
-  for group in cut_before(drafts, draft => draft.joint is :also | :comma) {
-    var alternatives = List<Date>()
-    choices = cut_before(group, draft => draft.joint is :otherwise)
-    for choice in choices {
-      if choices.size > 1 and is_bare_from(choice) { return none }
-      alternatives.push(try date_of(choice, house))
-    }
-
-    groups.push(alternatives)
+// Returns the statement's ranges, or none if it's refused. `earlier` has the ranges that the phrase
+// gave before it.
+pub fn ranges_of(statement: Statement, earlier: [Range], house: Conventions) -> List<Range>? {
+  found: List<Date> = match statement.when {
+    :written(written) => try dates_of(written, statement.marks, house)
+    :later => [try later_than(earlier, statement.marks)]
   }
 
-  groups
+  ranges.of_dates(statement.topic, found, earlier, house)
+}
+
+// Returns a date for each span, and for each draft that's in none.
+fn dates_of(written: [Draft], marks: Marks, house: Conventions) -> List<Date>? {
+  drafts = try shorthand.expand(written, marks, house.slash)
+  var found = List<Date>(), start = 0
+  for at in 0..drafts.size {
+    next = drafts.get(at + 1)?.joint
+    if next == :to { continue }
+    run = drafts[start..at + 1]
+    is_alternative = drafts[start].joint == :otherwise
+    if (is_alternative or next == :otherwise) and is_bare_from(run) { return none }
+
+    // Marks are passed along, so the last draft has them all.
+    certainty = drafts[at].marks.certainty
+    found.push(Date { shape: try shape_of(run, house), certainty, is_alternative })
+    start = at + 1
+  }
+
+  found
 }
 
 // All that's known of something "later" is that it didn't come before the last group of ranges.
@@ -47,24 +58,6 @@ fn later_than(earlier: [Range], marks: Marks) -> Date? {
 // "From 1850 or 1860" may be two single years, and an open end would fill the gap between them.
 fn is_bare_from(drafts: [Draft]) -> Bool {
   drafts is [only] and only.opener == :from and only.core is :number(_) and only.open_end is none
-}
-
-fn cut_before(drafts: [Draft], starts_anew: fn(Draft) -> Bool) -> List<List<Draft>> {
-  var cuts = List<List<Draft>>()
-  for draft in drafts {
-    if edit cuts.last() is some(cut) and not starts_anew(draft) {
-      cut.push(draft)
-    } else {
-      cuts.push([draft])
-    }
-  }
-
-  cuts
-}
-
-fn date_of(drafts: [Draft], house: Conventions) -> Date? {
-  // Marks are passed along, so the last draft has them all.
-  Date { shape: try shape_of(drafts, house), certainty: (try drafts.last()).marks.certainty }
 }
 
 fn shape_of(drafts: [Draft], house: Conventions) -> Shape? {

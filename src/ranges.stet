@@ -47,23 +47,42 @@ spec fn single_year(date: Date) -> Int? {
 }
 
 // Returns the ranges that follow `earlier`, or none if any of the dates runs backward.
-pub fn of_groups(
-  topic: Topic,
-  groups: [List<Date>],
-  earlier: [Range],
-  house: Conventions,
-) -> List<Range>? {
+pub fn of_dates(topic: Topic, all: [Date], earlier: [Range], house: Conventions) -> List<Range>? {
   claim if result is some(ranges) {
     every range in ranges { range.is_faithful() }
+  }
+
+  // Every date gets its own range, which shares a group only with its alternatives.
+  claim if result is some(ranges) {
+    ranges.size == all.size
+      and (every at, range in ranges { is_range_of(range, all[at], house) })
+      and every at in 1..all.size {
+        (ranges[at].group == ranges[at - 1].group) == all[at].is_alternative
+      }
   }
 
   // "Made" goes without saying, unless it would be taken for more of the event before it.
   follows_other_event = earlier.last() is some(last) and last.event != topic.event
   var ranges = List<Range>()
-  for alternatives in groups {
+  for at in 0..all.size {
+    invariant ranges.size <= at
+      and every later in ranges.size + 1..min(at + 1, all.size) { all[later].is_alternative }
+    invariant at == all.size or ranges.size == 0 or not all[ranges.size].is_alternative
+    invariant at < all.size or ranges.size == at
+    invariant every done, range in ranges {
+      range.is_faithful()
+        and is_range_of(range, all[done], house)
+        and range.group < earlier.size + ranges.size
+    }
+
+    invariant every done in 1..ranges.size {
+      (ranges[done].group == ranges[done - 1].group) == all[done].is_alternative
+    }
+
+    if all.get(at + 1) is some(next) and next.is_alternative { continue }
     names_event = topic != dates.made or (follows_other_event and ranges.is_empty())
     group = earlier.size + ranges.size
-    ranges.append(try of_alternatives(topic, names_event, group, alternatives, house))
+    ranges.append(try of_alternatives(topic, names_event, group, all[ranges.size..at + 1], house))
   }
 
   ranges
@@ -120,7 +139,7 @@ fn of_alternatives(
   ranges
 }
 
-spec fn is_range_of(range: Range, date: Date, house: Conventions) -> Bool {
+pub spec fn is_range_of(range: Range, date: Date, house: Conventions) -> Bool {
   date.shape.bounds(house) is some(bounds)
     and range.earliest == bounds.earliest
     and range.latest == bounds.latest
