@@ -1,7 +1,7 @@
 // Works out the date that some drafts stand for, or refuses them.
 
-import ./conventions { Conventions, Hundreds }
-import ./dates { Count, Date, Era, Extent, Limit, Point, Scale, Shape, Unit }
+import ./conventions { Conventions, Hundreds, Slash }
+import ./dates { Certainty, Count, Date, Era, Extent, Limit, Point, Scale, Shape, Unit }
 import ./grammar { Draft }
 import ./ranges { Range }
 import ./shorthand
@@ -11,6 +11,29 @@ import ./vocabulary { Marks }
 // Returns the statement's ranges, or none if it's refused. `earlier` has the ranges that the phrase
 // gave before it.
 pub fn ranges_of(statement: Statement, earlier: [Range], house: Conventions) -> List<Range>? {
+  proved require if statement.when is :written(drafts) { drafts.size > 0 }
+  claim if result is some(made) {
+    made.size > 0 and every range in made { range.is_faithful() }
+  }
+
+  // The marks that stood apart from the date are on all of its ranges.
+  claim if result is some(made) {
+    every range in made { range.shows(statement.marks) }
+  }
+
+  // Each draft is in its own range, or its span's, which has its marks and its open end.
+  claim if result is some(made) and statement.when is :written(drafts) {
+    made.size == runs_in(drafts, house.slash) and every at, draft in drafts {
+      made.get(runs_in(drafts[..at + 1], house.slash) - 1) is some(range)
+        and is_range_for(draft, range)
+    }
+  }
+
+  // No end is open unless a word opens it.
+  claim if result is some(made) and statement.when is :written(drafts) and are_closed(drafts) {
+    every range in made { range.earliest is not none and range.latest is not none }
+  }
+
   found: List<Date> = match statement.when {
     :written(written) => try dates_of(written, statement.marks, house)
     :later => [try later_than(earlier, statement.marks)]
@@ -19,20 +42,77 @@ pub fn ranges_of(statement: Statement, earlier: [Range], house: Conventions) -> 
   ranges.of_dates(statement.topic, found, earlier, house)
 }
 
+// Counts the spans, and the drafts that are in none.
+pub spec fn runs_in(drafts: [Draft], slash: Slash) -> Int {
+  if drafts.size == 0 {
+    0
+  } else {
+    1 + drafts[1..].count(draft => not shorthand.makes_span(draft.joint, slash))
+  }
+}
+
+pub spec fn is_range_for(draft: Draft, range: Range) -> Bool {
+  marks_of(range.certainty, range.is_approximate).includes(draft.marks)
+    and (if draft.open_end == :later { range.latest is none })
+    and (if draft.open_end == :earlier { range.earliest is none })
+}
+
+spec fn is_date_for(draft: Draft, date: Date) -> Bool {
+  marks_of(date.certainty, date.shape.is_approximate()).includes(draft.marks)
+    and (if draft.open_end == :later { date.shape is :after(_) })
+    and (if draft.open_end == :earlier { date.shape is :before(_) })
+}
+
+spec fn marks_of(certainty: Certainty, is_approximate: Bool) -> Marks {
+  Marks { certainty, is_approximate }
+}
+
+pub spec fn are_closed(drafts: [Draft]) -> Bool {
+  every draft in drafts { draft.opener is none and draft.open_end is none }
+}
+
 // Returns a date for each span, and for each draft that's in none.
 fn dates_of(written: [Draft], marks: Marks, house: Conventions) -> List<Date>? {
+  claim if result is some(found) {
+    found.size == runs_in(written, house.slash) and every at, draft in written {
+      found.get(runs_in(written[..at + 1], house.slash) - 1) is some(date)
+        and is_date_for(draft, date)
+    }
+  }
+
+  claim if result is some(found) {
+    every date in found {
+      marks_of(date.certainty, date.shape.is_approximate()).includes(marks)
+        and if are_closed(written) { date.shape is :during(_) }
+    }
+  }
+
   drafts = try shorthand.expand(written, marks, house.slash)
   var found = List<Date>(), start = 0
   for at in 0..drafts.size {
+    invariant start <= at and (at < drafts.size or start == at)
+    invariant every within in start + 1..min(at + 1, drafts.size) { drafts[within].joint == :to }
+    invariant found.size == runs_in(written[..start], house.slash)
+    invariant every within in start..min(at + 1, drafts.size) {
+      runs_in(written[..within + 1], house.slash) == found.size + 1
+    }
+
+    invariant every done in 0..start {
+      found.get(runs_in(written[..done + 1], house.slash) - 1) is some(date)
+        and is_date_for(written[done], date)
+    }
+
+    invariant every date in found {
+      marks_of(date.certainty, date.shape.is_approximate()).includes(marks)
+        and if are_closed(written) { date.shape is :during(_) }
+    }
+
     next = drafts.get(at + 1)?.joint
     if next == :to { continue }
     run = drafts[start..at + 1]
     is_alternative = drafts[start].joint == :otherwise
     if (is_alternative or next == :otherwise) and is_bare_from(run) { return none }
-
-    // Marks are passed along, so the last draft has them all.
-    certainty = drafts[at].marks.certainty
-    found.push(Date { shape: try shape_of(run, house), certainty, is_alternative })
+    found.push(Date { ..try date_of(run, house), is_alternative })
     start = at + 1
   }
 
@@ -60,7 +140,26 @@ fn is_bare_from(drafts: [Draft]) -> Bool {
   drafts is [only] and only.opener == :from and only.core is :number(_) and only.open_end is none
 }
 
+fn date_of(drafts: [Draft], house: Conventions) -> Date? {
+  // Two drafts only ever become one date if they're the ends of a span.
+  proved require every at in 1..drafts.size { drafts[at].joint == :to }
+  claim if result is some(date) {
+    (every draft in drafts { is_date_for(draft, date) })
+      and if are_closed(drafts) { date.shape is :during(_) }
+  }
+
+  var marks = (try drafts.first()).marks
+  marks.add((try drafts.last()).marks)
+  Date { shape: try shape_of(drafts, house), certainty: marks.certainty }
+}
+
 fn shape_of(drafts: [Draft], house: Conventions) -> Shape? {
+  // "After 1850" has no last year, and "before 1850" no first.
+  claim if result is some(shape) and drafts is [only] {
+    (if only.opener is some(:after | :not_before) { shape is :after(_) })
+      and (if only.opener is some(:before | :not_after) { shape is :before(_) })
+  }
+
   extent = try extent_of(drafts, house)
   first = try drafts.first()
   last = try drafts.last()

@@ -2,6 +2,7 @@
 
 import ./conventions { Conventions, Role }
 import ./dates { Certainty, Date, Topic }
+import ./vocabulary { Marks }
 import ./wording { Style }
 import ./years { Year }
 
@@ -31,6 +32,13 @@ pub spec fn Range.is_faithful(self) -> Bool {
     and (if @certainty == :probable { @wording.starts_with("probably ") })
     and (if @certainty == :possible { @wording.starts_with("possibly ") })
     and (if @is_approximate { @wording.contains("about ") })
+}
+
+// Whether a range is marked as doubtful and as approximate as these marks say. An event that's only
+// "later" has no year for "about" to widen, so it's marked as possible.
+pub spec fn Range.shows(self, marks: Marks) -> Bool {
+  is_vague = @is_approximate or (@certainty == :possible and @latest is none)
+  Marks { certainty: @certainty, is_approximate: is_vague }.includes(marks)
 }
 
 spec fn Range.covers(self, year: Int) -> Bool {

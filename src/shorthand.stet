@@ -5,20 +5,42 @@ import ./dates { Count, Fraction, Number }
 import ./grammar { Core, Draft, Joint }
 import ./vocabulary { Marks, Numeral }
 
+// Whether a joint ties the two ends of a span. "Or" never does.
+pub spec fn makes_span(joint: Joint, slash: Slash) -> Bool {
+  joint == :to or (joint == :slash and slash == :span)
+}
+
+// Whether filling in the drafts has lost no mark, made no span, and opened or closed no end.
+pub spec fn are_expansions(drafts: [Draft], written: [Draft], marks: Marks, slash: Slash) -> Bool {
+  drafts.size == written.size and every at, draft in drafts {
+    draft.marks.includes(written[at].marks)
+      and draft.marks.includes(marks)
+      and (draft.joint == :to) == makes_span(written[at].joint, slash)
+      and (if written[at].joint == :otherwise { draft.joint == :otherwise })
+      and (draft.opener, draft.open_end) == (written[at].opener, written[at].open_end)
+  }
+}
+
 // Returns the drafts in full, or none if it's unclear what was left out.
 pub fn expand(written: [Draft], marks: Marks, slash: Slash) -> List<Draft>? {
+  claim if result is some(drafts) { are_expansions(drafts, written, marks, slash) }
+
   var drafts = copy written
   for edit draft in drafts { draft.marks.add(marks) }
   settle_joints(edit drafts, slash)
 
   // The 20 of "AD 10-20 or 30 BC" has its own span's era, and not the next date's.
   for at in 1..drafts.size {
+    invariant are_expansions(drafts, written, marks, slash)
+
     if drafts[at].joint == :to and drafts[at - 1].era == :ad {
       borrow_era(edit drafts[at], drafts[at - 1])
     }
   }
 
   for at in reverse 1..drafts.size {
+    invariant are_expansions(drafts, written, marks, slash)
+
     // In "1920, 1500-1200 BC", the first could be in either era.
     if drafts[at].joint == :comma and drafts[at].era == :bc and drafts[at - 1].era is none {
       return none
@@ -28,6 +50,8 @@ pub fn expand(written: [Draft], marks: Marks, slash: Slash) -> List<Draft>? {
   }
 
   for at in 1..drafts.size {
+    invariant are_expansions(drafts, written, marks, slash)
+
     previous = drafts[at - 1]
 
     // The 13 of "1782 or 13-1874 CE" is no more shortened than that of "1782 or 13 CE".
@@ -43,15 +67,27 @@ pub fn expand(written: [Draft], marks: Marks, slash: Slash) -> List<Draft>? {
     }
   }
 
-  for at in reverse 1..drafts.size { borrow_core(edit drafts[at - 1], drafts[at]) }
+  for at in reverse 1..drafts.size {
+    invariant are_expansions(drafts, written, marks, slash)
+
+    borrow_core(edit drafts[at - 1], drafts[at])
+  }
+
   drafts
 }
 
 // Gives each slash the house's meaning, and each comma that of the "or" or "and" that ends its
 // list.
 fn settle_joints(edit drafts: List<Draft>, slash: Slash) {
+  claim drafts.size == old drafts.size
+  claim every at, draft in drafts { is_settled(draft, (old drafts)[at], slash) }
+
   var list_joint = Joint.comma
   for at in reverse 0..drafts.size {
+    invariant list_joint != :to
+    invariant every left in 0..at { drafts[left] == (old drafts)[left] }
+    invariant every done in at..drafts.size { is_settled(drafts[done], (old drafts)[done], slash) }
+
     match drafts[at].joint {
       :slash => drafts[at].joint = if slash == :span { :to } else { :otherwise }
       :comma => drafts[at].joint = list_joint
@@ -59,6 +95,12 @@ fn settle_joints(edit drafts: List<Draft>, slash: Slash) {
       :first | :to => {}
     }
   }
+}
+
+spec fn is_settled(draft: Draft, written: Draft, slash: Slash) -> Bool {
+  (draft.marks, draft.opener, draft.open_end) == (written.marks, written.opener, written.open_end)
+    and (draft.joint == :to) == makes_span(written.joint, slash)
+    and (if written.joint == :otherwise { draft.joint == :otherwise })
 }
 
 fn borrow_era(edit draft: Draft, other: Draft) {
