@@ -44,6 +44,22 @@ export fn Reader.read(self, phrase: Str) -> Reading {
       and (if range.is_approximate { range.wording.contains("about ") })
   }
 
+  // Each mark of doubt in the phrase is on a range, or else comes back as unused.
+  claim every token in tokens.read(phrase, @vocabulary) {
+    if token.word is :mark(marks) | :trailing_mark(marks) {
+      unused.has(result.unused, token) or any range in result.ranges { range.shows(marks) }
+    }
+  }
+
+  // Each unknown word comes back, and what comes back is just as it was written.
+  claim every token in tokens.read(phrase, @vocabulary) {
+    if token.word is :unknown { unused.has(result.unused, token) }
+  }
+
+  claim every words in result.unused {
+    phrase.slice(words.offset, words.offset + words.text.size) == words.text
+  }
+
   claim terminates
   claim never panics except [unused.gather]
 
@@ -51,6 +67,14 @@ export fn Reader.read(self, phrase: Str) -> Reading {
   var found = List<Range>(), used = Set<Size>()
   for statement in statements.find(all, @house.latest_year) {
     invariant every range in found { range.is_faithful() }
+    invariant every at, token in all {
+      if used.has(at) {
+        token.word is not :unknown
+          and if token.word is :mark(marks) | :trailing_mark(marks) {
+            any range in found { range.shows(marks) }
+          }
+      }
+    }
 
     found.append(meaning.ranges_of(statement, found, @house) else continue)
     used.extend(statement.tokens)

@@ -12,8 +12,11 @@ pub data Piece { kind: Kind, key: Text, start: Size, end: Size }
 const digit = ascii_set_where(c => c is '0'..='9')
 
 pub fn split(phrase: Str) -> List<Piece> {
+  claim are_in_order(result)
+
   var scanner = scan.new(phrase), pieces = List<Piece>()
   loop {
+    invariant are_in_order(pieces) and every piece in pieces { piece.end <= scanner.offset() }
     decreases scanner.remaining()
 
     start = scanner.offset()
@@ -33,12 +36,18 @@ pub fn split(phrase: Str) -> List<Piece> {
   pieces
 }
 
+pub spec fn are_in_order(pieces: [Piece]) -> Bool {
+  every at, piece in pieces {
+    piece.start <= piece.end and every earlier in 0..at { pieces[earlier].end <= piece.start }
+  }
+}
+
 pub fn touch(left: Piece, right: Piece) -> Bool { left.end == right.start }
 
 // Reads "1850" or "10,000". Digits with dots among them, like the accession number 1985.12.3, are
 // kept together as a word, so that no part of them is taken for a year.
 fn read_number(first: Char, edit scanner: Scanner) -> (Kind, Text) {
-  claim scanner.remaining() <= old scanner.remaining()
+  claim scanner.remaining() <= old scanner.remaining() and scanner.offset() >= old scanner.offset()
 
   var digits = "{first}{scanner.eat_while(digit)}", kind = Kind.digits
   if digits.size <= 3 {

@@ -9,9 +9,16 @@ pub data Token { word: Word, start: Size, end: Size, is_numeric: Bool = false }
 
 // Returns the phrase's tokens, without its fillers.
 pub fn read(phrase: Str, known: Vocabulary) -> List<Token> {
+  claim are_in_order(result)
+
   all = pieces.split(phrase)
   var tokens = List<Token>(), at = 0
   while at < all.size {
+    invariant are_in_order(tokens)
+    invariant if at < all.size {
+      every token in tokens { token.end <= all[at].start }
+    }
+
     decreases all.size - at
 
     (word, last) = read_short_century(phrase, all, at)
@@ -35,6 +42,12 @@ pub fn read(phrase: Str, known: Vocabulary) -> List<Token> {
   find_odd_amounts(phrase, edit tokens)
   find_uneven_margins(edit tokens)
   tokens
+}
+
+pub spec fn are_in_order(tokens: [Token]) -> Bool {
+  every at, token in tokens {
+    token.start <= token.end and every earlier in 0..at { tokens[earlier].end <= token.start }
+  }
 }
 
 // A mark that ends a sentence mustn't go to the next one, so it's given a comma, as in "date
@@ -116,6 +129,8 @@ fn has_key(all: [Piece], at: Int, key: Str) -> Bool {
 
 // With nothing after it, as in "Victorian (in the style of)", it's said of what comes before it.
 fn settle_bare_style_of(edit tokens: List<Token>) {
+  claim if are_in_order(old tokens) { are_in_order(tokens) }
+
   for at in 0..tokens.size {
     if tokens[at].word is :in_style_of
         and word_at(tokens, at + 1) is :comma | :stop | :close_bracket {
@@ -125,6 +140,8 @@ fn settle_bare_style_of(edit tokens: List<Token>) {
 }
 
 fn settle_on(edit tokens: List<Token>) {
+  claim if are_in_order(old tokens) { are_in_order(tokens) }
+
   for at in 0..tokens.size {
     if tokens[at].word is :on and word_at(tokens, at + 1).ends_clause() {
       tokens[at].word = :open_end(:later)
@@ -136,6 +153,8 @@ fn settle_on(edit tokens: List<Token>) {
 
 // It's "century" in "18th c.", but not in "Louis XV c. 1750".
 fn expand_letter_c(edit tokens: List<Token>) {
+  claim if are_in_order(old tokens) { are_in_order(tokens) }
+
   for at in 0..tokens.size {
     if tokens[at].word is not :letter_c { continue }
     before = word_at(tokens, if word_at(tokens, at - 1) is :dash { at - 2 } else { at - 1 })
@@ -148,6 +167,8 @@ fn expand_letter_c(edit tokens: List<Token>) {
 // A Roman numeral has to lead to "century" through others of its kind, as in "XVII or XVIII c.", or
 // "Louis XV or 19th century" would offer the 15th.
 fn settle_roman_numerals(edit tokens: List<Token>) {
+  claim if are_in_order(old tokens) { are_in_order(tokens) }
+
   var leads_to_century = false
   for at in reverse 0..tokens.size {
     match tokens[at].word {
@@ -161,6 +182,8 @@ fn settle_roman_numerals(edit tokens: List<Token>) {
 
 // A number that's joined to an unknown word is part of a code, such as "K1850" or "#1850".
 fn forget_codes(edit tokens: List<Token>) {
+  claim if are_in_order(old tokens) { are_in_order(tokens) }
+
   for at in 0..tokens.size {
     token = tokens[at]
     if token.word is not :number(_) | :decade(_) { continue }
@@ -173,6 +196,8 @@ fn forget_codes(edit tokens: List<Token>) {
 // Librarians write "185-" or "185?" for some year in the 1850s, so neither is safe to read as
 // AD 185.
 fn forget_cut_years(edit tokens: List<Token>) {
+  claim if are_in_order(old tokens) { are_in_order(tokens) }
+
   for at in 1..tokens.size {
     :number(numeral) = tokens[at - 1].word else continue
     if numeral is not Numeral { value: 100..=209, digits: 3 } { continue }
@@ -187,6 +212,8 @@ fn forget_cut_years(edit tokens: List<Token>) {
 // Finds the amounts in "± 2.5", "± 10%" and "± 2 decades", which would otherwise leave a date with
 // less of a margin than they state.
 fn find_odd_amounts(phrase: Str, edit tokens: List<Token>) {
+  claim if are_in_order(old tokens) { are_in_order(tokens) }
+
   for at in 1..tokens.size {
     if tokens[at - 1].word != :trailing_mark(vocabulary.plus_minus) { continue }
     is_odd = match tokens[at].word {
@@ -201,6 +228,8 @@ fn find_odd_amounts(phrase: Str, edit tokens: List<Token>) {
 
 // The plus of "1200 +100/-150" is no open end, and neither of its amounts is a year.
 fn find_uneven_margins(edit tokens: List<Token>) {
+  claim if are_in_order(old tokens) { are_in_order(tokens) }
+
   for at in 1..tokens.size {
     if tokens[at - 1].word is not :open_end(:later) or not touch(tokens[at - 1], tokens[at]) {
       continue

@@ -1,6 +1,7 @@
 // The words of a phrase that no range accounts for.
 
 import ./tokens { Token }
+import ./vocabulary { Word }
 
 // Some words that the reader couldn't use, exactly as they were written.
 pub data Unused {
@@ -9,10 +10,45 @@ pub data Unused {
   offset: Size,
 }
 
+// Whether all of a token is in one of these.
+pub spec fn has(found: [Unused], token: Token) -> Bool {
+  any words in found {
+    words.offset <= token.start and token.end <= words.offset + words.text.size
+  }
+}
+
+// Whether a word has to come back if it isn't used. Only the ones that part dates, or say that
+// there's none, needn't.
+pub spec fn is_owed(word: Word) -> Bool {
+  word is not :comma | :stop | :open_bracket | :close_bracket | :also | :along_with | :dash
+    | :undated
+}
+
 // Gathers the tokens that aren't `used`. Neighbors stay together, unless punctuation parts them.
 pub fn gather(phrase: Str, all: [Token], used: Set<Size>) -> List<Unused> {
+  proved require tokens.are_in_order(all)
+  claim every at, token in all {
+    if is_owed(token.word) and not used.has(at) { has(result, token) }
+  }
+
+  claim every words in result {
+    phrase.slice(words.offset, words.offset + words.text.size) == words.text
+  }
+
   var found = List<Unused>(), first: Token? = none
   for at, token in all {
+    invariant if first is not none { is_left_over(all, at, used) }
+    invariant every done in 0..at {
+      if is_left_over(all, done, used) {
+        has(found, all[done]) or (first is some(open) and open.start <= all[done].start)
+      }
+    }
+
+    invariant if first is some(open) and at < all.size { open.start <= all[at].start }
+    invariant every words in found {
+      phrase.slice(words.offset, words.offset + words.text.size) == words.text
+    }
+
     if not is_left_over(all, at, used) { continue }
     start = (first else token).start
     if is_left_over(all, at + 1, used) {
