@@ -57,13 +57,40 @@ spec fn Draft.extends(self, earlier: Draft) -> Bool {
     and (@joint, @start, @open_end) == (earlier.joint, earlier.start, earlier.open_end)
 }
 
-// Whether some drafts share out a run of tokens, and each has every mark that's written from the
-// start of that run to its own end.
+// Whether no word from `start` to `end` offers a choice or leaves an end open.
+spec fn are_definite(all: [Token], start: Int, end: Int) -> Bool {
+  every at in start..end {
+    tokens.word_at(all, at) is not :otherwise | :slash | :open_end(_) | :direction(_)
+  }
+}
+
+// Whether a joint and an open end account for each such word from `start` to `end`. An "or" is
+// either the joint or part of the open end, as in "or later".
+spec fn are_heeded(
+  all: [Token],
+  start: Int,
+  end: Int,
+  joint: Joint?,
+  open_end: Direction?,
+) -> Bool {
+  every at in start..end {
+    match tokens.word_at(all, at) {
+      :otherwise => joint == :otherwise or open_end is not none
+      :slash => joint == :slash
+      :open_end(direction) | :direction(direction) => open_end == direction
+      else => true
+    }
+  }
+}
+
+// Whether some drafts share out a run of tokens, each heeds its own words, and each has every mark
+// that's written from the start of that run to its own end.
 pub spec fn are_faithful(drafts: [Draft], all: [Token]) -> Bool {
   drafts.size > 0
     and (every at in 1..drafts.size { drafts[at].start == drafts[at - 1].end })
     and every draft in drafts {
-      every at in drafts[0].start..draft.end { draft.marks.keeps(tokens.word_at(all, at)) }
+      are_heeded(all, draft.start, draft.end, draft.joint, draft.open_end)
+        and every at in drafts[0].start..draft.end { draft.marks.keeps(tokens.word_at(all, at)) }
     }
 }
 
@@ -105,6 +132,10 @@ pub fn read_drafts(all: [Token], start: Size) -> (List<Draft>, Size)? {
     invariant every at in 1..drafts.size { drafts[at].start == drafts[at - 1].end }
     invariant every draft in drafts {
       draft.end <= cursor.at and are_kept(all, start, draft.end, draft.marks, cursor.trailing_marks)
+    }
+
+    invariant every draft in drafts {
+      are_heeded(all, draft.start, draft.end, draft.joint, draft.open_end)
     }
 
     decreases cursor.tokens.size - cursor.at
@@ -169,6 +200,7 @@ fn Cursor.eat(edit self, word: Word) -> Bool {
 
 fn Cursor.joint(edit self, previous: Draft) -> Joint? {
   claim has_no_marks(@tokens, old @at, @at)
+  claim if result is not none { are_heeded(@tokens, old @at, @at, result, none) }
 
   if previous.opener is some(opener) and @eat_link_to_opposite(opener) { return :to }
   if @peek() is :until { return :to }
@@ -216,6 +248,8 @@ fn Cursor.draft(edit self, joint: Joint, start: Size, passed_along: Marks) -> Dr
       and are_kept(@tokens, old @at, @at, draft.marks, @trailing_marks)
   }
 
+  claim if result is some(draft) { are_heeded(@tokens, old @at, @at, none, draft.open_end) }
+
   var marks = passed_along
   @eat_marks(edit marks)
   opener = @opener()
@@ -245,8 +279,10 @@ fn Cursor.eat_era(edit self, edit draft: Draft) {
 
 fn Cursor.eat_marks(edit self, edit marks: Marks) {
   claim marks.includes(old marks) and are_kept(@tokens, old @at, @at, marks, marks)
+  claim are_definite(@tokens, old @at, @at)
 
   while @peek() is :mark(more) | :trailing_mark(more) {
+    invariant are_definite(@tokens, old @at, @at)
     invariant marks.includes(old marks) and are_kept(@tokens, old @at, @at, marks, marks)
 
     marks.add(more)
@@ -256,9 +292,10 @@ fn Cursor.eat_marks(edit self, edit marks: Marks) {
 
 fn Cursor.eat_marks_and_margin(edit self, edit draft: Draft) {
   claim draft.extends(old draft) and are_kept(@tokens, old @at, @at, draft.marks, @trailing_marks)
+  claim are_definite(@tokens, old @at, @at)
 
   loop {
-    invariant draft.extends(old draft)
+    invariant draft.extends(old draft) and are_definite(@tokens, old @at, @at)
     invariant are_kept(@tokens, old @at, @at, draft.marks, @trailing_marks)
 
     if draft.core is :missing {
@@ -286,6 +323,7 @@ fn Cursor.eat_marks_and_margin(edit self, edit draft: Draft) {
 fn Cursor.eat_margin(edit self, edit draft: Draft) -> Bool {
   claim if result { @at > old @at }
   claim draft.extends(old draft) and are_kept(@tokens, old @at, @at, draft.marks, @trailing_marks)
+  claim are_definite(@tokens, old @at, @at)
 
   opening = @peek()
   start = if opening is :comma | :dash | :open_bracket { @at + 1 } else { @at }
@@ -326,6 +364,7 @@ fn Cursor.eat_margin(edit self, edit draft: Draft) -> Bool {
 // Reads "± 100" or "± (100 years)" at `start`, and returns it with the position after it.
 pub fn read_margin(all: [Token], start: Size) -> (StatedMargin, Size)? {
   claim if result is some((_, end)) { start < end <= all.size }
+  claim if result is some((_, end)) { are_definite(all, start, end) }
 
   if start > all.size { return none }
   var cursor = Cursor { tokens: all, at: start }
@@ -334,6 +373,7 @@ pub fn read_margin(all: [Token], start: Size) -> (StatedMargin, Size)? {
 
 fn Cursor.margin(edit self) -> StatedMargin? {
   claim if result is not none { @at > old @at }
+  claim are_definite(@tokens, old @at, @at)
 
   _ = @eat(:mark(vocabulary.about))  // "1200 ca. ± 100"
   if not @eat(:trailing_mark(vocabulary.plus_minus)) { return none }
@@ -351,8 +391,12 @@ fn Cursor.margin(edit self) -> StatedMargin? {
 
 // Reads what follows the sign in "± 2.5", "± max. 100" or "± a century".
 fn Cursor.unclear_amount(edit self) -> StatedMargin? {
+  claim are_definite(@tokens, old @at, @at)
+
   var is_bracketed = false
   while @tokens.get(@at) is some(token) {
+    invariant are_definite(@tokens, old @at, @at)
+
     match token.word {
       :number(_) | :cut_year(_) | :odd_amount | :scale(_) | :spoiler(_, :duration) => {
         @at += 1
@@ -405,6 +449,7 @@ fn Cursor.opener(edit self) -> Opener? {
 // Reads what leaves a date open, such as "or later", "onward" or the dash of "1850-".
 fn Cursor.open_end(edit self, core: Core) -> Direction? {
   claim are_kept(@tokens, old @at, @at, @trailing_marks, @trailing_marks)
+  claim are_heeded(@tokens, old @at, @at, none, result)
 
   var ahead = copy self
   if ahead.peek() is :comma | :open_bracket { ahead.at += 1 }
@@ -435,6 +480,8 @@ fn Cursor.or_later(edit self) -> Direction? {
     are_kept(@tokens, old @at, @at, @trailing_marks, @trailing_marks)
   }
 
+  claim if result is not none { are_heeded(@tokens, old @at, @at, none, result) }
+
   link = @peek()
   if link is :otherwise | :also { @at += 1 }
   start = @at
@@ -442,7 +489,7 @@ fn Cursor.or_later(edit self) -> Direction? {
   @eat_marks(edit marks)
   if link is not :otherwise | :also and marks.certainty == :certain { return none }
   while link is :otherwise and @peek() is :unknown {
-    invariant are_kept(@tokens, old @at, @at, marks, marks)
+    invariant are_kept(@tokens, old @at, @at, marks, marks) and are_definite(@tokens, start, @at)
 
     @at += 1
   }
@@ -482,6 +529,7 @@ pub fn begins_date(word: Word) -> Bool {
 
 fn Cursor.part(edit self) -> Part {
   claim has_no_marks(@tokens, old @at, @at)
+  claim are_definite(@tokens, old @at, @at)
 
   if @peek() is :stage(stage) {
     @at += 1
@@ -543,6 +591,7 @@ pub fn is_core(word: Word) -> Bool {
 
 fn Cursor.core(edit self) -> Core {
   claim has_no_marks(@tokens, old @at, @at)
+  claim are_definite(@tokens, old @at, @at)
 
   word = @peek()
   if not is_core(word) { return :missing }
