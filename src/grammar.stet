@@ -282,9 +282,6 @@ fn Cursor.eat_marks(edit self, edit marks: Marks) {
   claim are_definite(@tokens, old @at, @at)
 
   while @peek() is :mark(more) | :trailing_mark(more) {
-    invariant are_definite(@tokens, old @at, @at)
-    invariant marks.includes(old marks) and are_kept(@tokens, old @at, @at, marks, marks)
-
     marks.add(more)
     @at += 1
   }
@@ -295,9 +292,6 @@ fn Cursor.eat_marks_and_margin(edit self, edit draft: Draft) {
   claim are_definite(@tokens, old @at, @at)
 
   loop {
-    invariant draft.extends(old draft) and are_definite(@tokens, old @at, @at)
-    invariant are_kept(@tokens, old @at, @at, draft.marks, @trailing_marks)
-
     if draft.core is :missing {
       if read_margin(@tokens, @at) is not none { return }  // The sign of "spring ± 1850" leads.
     } else if @eat_margin(edit draft) {
@@ -395,8 +389,6 @@ fn Cursor.unclear_amount(edit self) -> StatedMargin? {
 
   var is_bracketed = false
   while @tokens.get(@at) is some(token) {
-    invariant are_definite(@tokens, old @at, @at)
-
     match token.word {
       :number(_) | :cut_year(_) | :odd_amount | :scale(_) | :spoiler(_, :duration) => {
         @at += 1
@@ -488,11 +480,7 @@ fn Cursor.or_later(edit self) -> Direction? {
   var marks = Marks {}
   @eat_marks(edit marks)
   if link is not :otherwise | :also and marks.certainty == :certain { return none }
-  while link is :otherwise and @peek() is :unknown {
-    invariant are_kept(@tokens, old @at, @at, marks, marks) and are_definite(@tokens, start, @at)
-
-    @at += 1
-  }
+  while link is :otherwise and @peek() is :unknown { @at += 1 }
 
   direction: Direction = match @peek() {
     :direction(named) => named

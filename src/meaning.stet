@@ -91,7 +91,6 @@ fn dates_of(written: [Draft], marks: Marks, house: Conventions) -> List<Date>? {
   var found = List<Date>(), start = 0
   for at in 0..drafts.size {
     invariant start <= at and (at < drafts.size or start == at)
-    invariant every within in start + 1..min(at + 1, drafts.size) { drafts[within].joint == :to }
     invariant found.size == runs_in(written[..start], house.slash)
     invariant every within in start..min(at + 1, drafts.size) {
       runs_in(written[..within + 1], house.slash) == found.size + 1

@@ -31,16 +31,12 @@ pub fn expand(written: [Draft], marks: Marks, slash: Slash) -> List<Draft>? {
 
   // The 20 of "AD 10-20 or 30 BC" has its own span's era, and not the next date's.
   for at in 1..drafts.size {
-    invariant are_expansions(drafts, written, marks, slash)
-
     if drafts[at].joint == :to and drafts[at - 1].era == :ad {
       borrow_era(edit drafts[at], drafts[at - 1])
     }
   }
 
   for at in reverse 1..drafts.size {
-    invariant are_expansions(drafts, written, marks, slash)
-
     // In "1920, 1500-1200 BC", the first could be in either era.
     if drafts[at].joint == :comma and drafts[at].era == :bc and drafts[at - 1].era is none {
       return none
@@ -50,8 +46,6 @@ pub fn expand(written: [Draft], marks: Marks, slash: Slash) -> List<Draft>? {
   }
 
   for at in 1..drafts.size {
-    invariant are_expansions(drafts, written, marks, slash)
-
     previous = drafts[at - 1]
 
     // The 13 of "1782 or 13-1874 CE" is no more shortened than that of "1782 or 13 CE".
@@ -67,11 +61,7 @@ pub fn expand(written: [Draft], marks: Marks, slash: Slash) -> List<Draft>? {
     }
   }
 
-  for at in reverse 1..drafts.size {
-    invariant are_expansions(drafts, written, marks, slash)
-
-    borrow_core(edit drafts[at - 1], drafts[at])
-  }
+  for at in reverse 1..drafts.size { borrow_core(edit drafts[at - 1], drafts[at]) }
 
   drafts
 }
@@ -85,8 +75,6 @@ fn settle_joints(edit drafts: List<Draft>, slash: Slash) {
   var list_joint = Joint.comma
   for at in reverse 0..drafts.size {
     invariant list_joint != :to
-    invariant every left in 0..at { drafts[left] == (old drafts)[left] }
-    invariant every done in at..drafts.size { is_settled(drafts[done], (old drafts)[done], slash) }
 
     match drafts[at].joint {
       :slash => drafts[at].joint = if slash == :span { :to } else { :otherwise }

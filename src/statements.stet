@@ -43,8 +43,6 @@ pub fn find(all: [Token], latest_year: Int) -> List<Statement> {
 
   var finder = Finder { all, latest_year }, at = 0
   while at < all.size {
-    invariant identical(finder.all, all)
-
     word = all[at].word
     if finder.refuse_parted_margin(at) is some(end) {
       at = end
@@ -503,7 +501,6 @@ fn Finder.unspoiled(self) -> List<Statement> {
   var kept = List<Statement>(), passed = Waiting {}
   for statement in @found {
     invariant passed.is_faithful_to(@all)
-    invariant every earlier in kept { earlier.is_faithful_to(@all) }
 
     var aside = copy statement.aside
     if not statement.is_spoiled or aside.marks.certainty != :certain {

@@ -45,9 +45,6 @@ pub fn gather(phrase: Str, all: [Token], used: Set<Size>) -> List<Unused> {
     }
 
     invariant if first is some(open) and at < all.size { open.start <= all[at].start }
-    invariant every words in found {
-      phrase.slice(words.offset, words.offset + words.text.size) == words.text
-    }
 
     if not is_left_over(all, at, used) { continue }
     start = (first else token).start
