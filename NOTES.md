@@ -6,6 +6,7 @@
 - Should a phrase with unused words get a label at all? It does, from the part that was read, and the importer decides whether to show it.
 - Is "1200, ± 100" a margin, or a second date of about AD 100? The ticket says that the sign means "about" with no date just before it, and also that a margin is never a year. After a comma it's taken for a margin if it says "years", or if it has no era and is under 100, or under both 1000 and the year before it, or at most half that year. So "1750, ± 1850" is still two dates, and so are "AD 50, ± 100" and "Han, ± 200". What passes that test is refused after a dash, since "1850 - ± 60" could be a span, or if other words follow, as in "1850, ± 30 inches".
 - Should "2500 cal BC ± 150" and "1200 (TL) ± 100" be read? They're refused, since the reader can't know that an unknown word leaves the years as they are. A house that adds "cal" and "TL" as synonyms of "the" gets the first read, and the second without its brackets.
+- Does "1750, possibly restored, altered 1950" doubt 1950? It's read as if it did, since "probably altered, restored and regilded 1950" begins the same way, and too much doubt seemed better than too little.
 - Whose date is it in "in the style of Louis XV (1750)", "style of Louis XV, 1715-1774", "style: 18th century" or "Victorian Gothic style"? It may be the style's, which must never become the object's, but "in the style of Boulle (1880)" and "18th century French style" have the same shape. They're read as the object's, and the words about style come back as unused.
 
 ## Rules that must always hold
@@ -53,7 +54,7 @@ Styles
 - A style's date is refused. That's one beside "style", "styles" or "manner", before "revival" or "taste", or after "neo" or "imitating". So is "18th century in style".
 - A date that's followed by "in the style of" or "in the manner of" is the object's, unless nothing follows those words, as in "Victorian (in the style of)".
 - Once a sentence has a date, any other from "in the style of" to the end of that clause is the style's, brackets included, unless it has an event of its own. So "1880 in the style of Louis XV (1715-1774)" gives just 1880.
-- A date that's complete in itself, and is parted by a comma from a style's date, is the object's, whichever comes first. Neither takes the other's doubt.
+- A date that's complete in itself, and is parted by a comma from a style's date, is the object's, whichever comes first. Neither takes the doubt that's written in the other's clause.
 - A list of styles is refused whole. It's a list if it ends with "or" or "and", or if a date may borrow a word from the next, such as "century" or "BC". Only dates of one kind make a list, so "20th century, Tudor or Georgian style" keeps its century.
 
 Doubt

@@ -76,24 +76,50 @@ NOTES.md says how doubtful cases are read, and tests/ has many examples.
 - **A style's date can be taken for the object's if other words part it from "style",** as in
   "Victorian Gothic style" or "in the style of Louis XV (1715-1774)". Such a phrase always has unused
   words.
+- **A margin can still be missed.** Its year stays exact if another date stands between them outside
+  brackets, as in "1200, Oxford 1987 ± 100", or if the margin comes first. It only gets the house's
+  margin if the amount is spelled out with no unit, as in "1200 ± fifty". Such a phrase has unused
+  words, unless the margin is a bare number before its year, which reads as "about". NOTES.md has the
+  margins after a comma that are read as dates.
+- **Doubt in the clause of an event with no date stays out of the label,** even if it was meant for
+  the object, as in "1750, painted wood of uncertain date". It comes back as unused.
 
 ## What's proved, and what's tested
 **Proved, for every phrase and all conventions:**
 - No range runs backward, or begins or ends on a year zero.
+- Each word that's recognized as a mark, such as "probably", "?" or "about", either comes back as
+  unused, or some range is marked at least as strongly. "About" may become "possibly" on a range with
+  no last year, as it does for an event that's only "later".
 - A range that's marked probable, possible or approximate has "probably", "possibly" or "about" in
   its wording, and the label contains that wording.
+- Each word that isn't recognized comes back as unused, and what comes back is quoted exactly.
 - Reading a phrase ends, and no index or sum in it can fail. That unused words are cut from within
   the phrase is checked at run time.
 
+**Proved, from the words of each date that's found and isn't refused** (proved.stet):
+- A mark that's written inside a date is on that date's own range, and on those joined on after it.
+- What follows an "or" gets a new range, and is never the end of a span. So does what follows a slash,
+  unless the house makes that a span. For a date that also ends with "or later" or the like, this is
+  only proved of the grammar's step that reads the link.
+- "Or later" and "onward" leave their date with no last year, and "or earlier" with no first.
+
 **Proved, once the words have been parsed:**
-- Each alternative gets its own range, with the years and marks that it would have alone.
+- Each date that isn't refused gets its own range, with the years and marks that it would have alone.
   Alternatives that are single exact years cover no other year.
 - A span between two exact years gets just those ends, or is refused if it's written backward.
 - A single year with a stated margin is approximate, and reaches just that many years each way.
-- "Before" has no first year, "after" and "later" have no last one, and a plain date has both.
+- "Before" has no first year, and "after" and "later" have no last one, unless a second limit gives
+  it. Plain dates have both.
 
-**Only tested:** the parsing itself, including finding each "or" and each stated margin, telling a
-style's date from the object's, and deciding which date a mark of doubt belongs to; that every parsed
-date reaches the result; the years of centuries, parts, periods and the house's margins; that unused
-words come back; that a label reads back as the same ranges; that huge phrases are read quickly; and
-the Rust caller.
+**Only tested:**
+- Cutting a phrase into words, recognizing them, and finding where a date begins and ends.
+- That good dates are read at all. A reader that refused them would keep most of the proved rules.
+- That alternatives share a `group`, and that other dates don't.
+- Which date gets a mark that stands apart, or that follows several alternatives, and which gets an
+  open end that other words part from it.
+- Filling in shorthand, and the years of decades, centuries, parts, periods and the house's margins.
+  Drawn dates and alternatives of every form are compared with a plain model, in tests/model.tests.
+- Finding each stated margin, and telling a style's date from the object's.
+- That a known word which wasn't used comes back, if it isn't a mark.
+- That a label reads back as the same ranges.
+- That huge phrases are read quickly, and the Rust caller.
