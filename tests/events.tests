@@ -63,3 +63,22 @@ test "the house can name its own events" {
   expect summary("1480, 18th-century binding", house)
     == "1480..1480, rebound 1700..1799 | 1480, rebound 18th century"
 }
+
+test "an event that's named after its date doesn't take the object's date too" {
+  expect summary("18th century, 19th-century mounts")
+    == "1700..1799, mounted 1800..1899 | 18th century, mounted 19th century"
+  expect summary(each("c. 1750, 1850 additions", "made c. 1750, 1850 additions"))
+    == "~1745..1755, added to 1850..1850 | about 1750, added to 1850"
+  expect summary("18th century, 19th or 20th century repairs")
+    .ends_with("| 18th century, repaired 19th century or 20th century")
+}
+
+test "an event that's named after a list of dates takes them all" {
+  phrase = each(
+    "Ming, 17th, 18th and 19th century repairs",
+    "Ming, with 17th-century, 18th-century and 19th-century repairs",
+    "Ming; 17th century, 18th century and 19th century repairs",
+  )
+  expect summary(phrase)
+    .ends_with("Ming dynasty, repaired 17th century, repaired 18th century, repaired 19th century")
+}
