@@ -1,6 +1,8 @@
+import random
 import ../datephrase { Reader }
 import ../src/conventions { Conventions, Event }
 import ./helpers { summary }
+import ./model { House, pick }
 
 test "the example in the specification" {
   expect summary("late 18th century, altered about 1850")
@@ -81,4 +83,26 @@ test "an event that's named after a list of dates takes them all" {
   )
   expect summary(phrase)
     .ends_with("Ming dynasty, repaired 17th century, repaired 18th century, repaired 19th century")
+}
+
+test "the object and its alteration each get their own date" (house: House, seed: u64) {
+  reader = house.reader()
+  var rng = random.new(seed)
+  for _ in 0..100 {
+    (object, repair) = (model.draw_closed(edit rng, house), model.draw_closed(edit rng, house))
+    start = "{pick(edit rng, "|made|Paris,|no. 12;")} {object.text}"
+    for phrase in [
+      "{start}, {repair.text} repairs",
+      "{start}, with {repair.text} repairs",
+      "{start} ({repair.text} repairs)",
+      "{start}, repaired {repair.text}",
+      "{start}, repairs: {repair.text}",
+    ] {
+      reading = reader.read(phrase)
+      found = reading.ranges.map(range => (range.role, model.ends_of(range)))
+      if found != [(:making, object.ends()), (:alteration, repair.ends())] {
+        panic("'{phrase}' gives '{reading.label}'")
+      }
+    }
+  }
 }

@@ -153,6 +153,13 @@ pub fn draw_date(edit rng: Rng, house: House) -> Drawn {
   Drawn { text, earliest, latest }
 }
 
+pub fn draw_closed(edit rng: Rng, house: House) -> Drawn {
+  loop {
+    date = draw_date(edit rng, house)
+    if date.earliest is not none and date.latest is not none { return date }
+  }
+}
+
 // Returns two to four dates, and a phrase that offers them as alternatives.
 pub fn draw_alternatives(edit rng: Rng, house: House) -> (List<Drawn>, Text) {
   var dates: List<Drawn> = [draw_date(edit rng, house)]
