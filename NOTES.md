@@ -68,6 +68,7 @@ Doubt
 
 Events
 - A date with no event is "made". An event applies until the next one, a semicolon, a full stop after a number, or the end of its brackets.
+- An event that's named after its date goes back only as far as a comma, so "18th century, 19th-century mounts" was made in the 18th. It takes a whole list that follows "with", borrows a word or ends with "or" or "and", except that a phrase's first date stays the object's if it's complete and no "with" comes before it.
 - An event that's only "later" is open from the earliest year of the date before it. One with no date at all is unused.
 - "n.d." has no range, and its label is "undated". A phrase where nothing could be read has an empty label.
 - Conventions are refused if a name has no letters or already means something else. The longest name wins, so a house's "Late Bronze Age" isn't the late part of its "Bronze Age", which is then labeled "latter part of the Bronze Age".

@@ -202,7 +202,10 @@ fn Cursor.joint(edit self, previous: Draft) -> Joint? {
   claim has_no_marks(@tokens, old @at, @at)
   claim if result is not none { are_heeded(@tokens, old @at, @at, result, none) }
 
-  if previous.opener is some(opener) and @eat_link_to_opposite(opener) { return :to }
+  if previous.joint != :to and previous.opener is some(opener) and @eat_link_to_opposite(opener) {
+    return :to
+  }
+
   if @peek() is :until { return :to }
   if @peek() is :comma | :open_bracket and @peek(1) is :otherwise { @at += 1 }  // "1850 (or 1860)"
   if @peek() is :comma and @peek(1) is :also { @at += 1 }

@@ -6,6 +6,7 @@ import ./grammar { Draft }
 import ./styles
 import ./tokens { Token }
 import ./vocabulary { Direction, Marks, Reason, Word }
+import ./lists
 
 // An event's date is either written out, or only said to be later, as in "with later additions".
 pub type When = written(List<Draft>) | later
@@ -159,21 +160,29 @@ fn Finder.add_mark(edit self, at: Size) {
   if @word(at) is :trailing_mark(_) { @loose.may_trail = true }
 }
 
-// Reads the joined drafts at `start`, but stops at a comma that parts a style's from the object's.
+// Reads the joined drafts at `start`, but stops at a comma that parts the object's from others.
 fn Finder.read_date(self, start: Size) -> (List<Draft>, Size)? {
   claim if result is some((drafts, end)) { start < end and are_drafts_of(drafts, @all, start, end) }
 
   (drafts, end) = try grammar.read_drafts(@all, start)
   comma = if @spoils_next == :style and not styles.ends_list_with_name(@all, end) {
-    styles.partings(drafts).first()
+    lists.partings(drafts).first()
   } else if styles.is_named_at(@all, end) {
-    styles.partings(drafts).last()
+    lists.partings(drafts).last()
+  } else if trailing_noun(@all, end) is not none and not @opens_event(start) {
+    // In "18th century, 19th or 20th century repairs", the list would leave the object no date.
+    is_first_date = @anchor?.statement is none
+    lists.partings(drafts).last()
+      else if is_first_date { lists.first_parting(drafts) } else { none }
   } else {
     none
   }
 
   if comma is some(at) { grammar.read_drafts(@all.first_items(at), start) } else { (drafts, end) }
 }
+
+// Whether "with" or "later" says that an event's dates begin at `at`.
+fn Finder.opens_event(self, at: Size) -> Bool { @word(at - 1) is :along_with or @later is not none }
 
 spec fn are_drafts_of(drafts: [Draft], all: [Token], start: Size, end: Size) -> Bool {
   grammar.are_faithful(drafts, all)
@@ -241,7 +250,7 @@ fn Finder.add_to_period_list(edit self, drafts: [Draft], start: Size, end: Size)
   list = (if follows_comma { @periods } else { none })
     else PeriodList { first: @found.size, follows_style: @spoils_next == :style }
   @periods = list
-  drafts.any(styles.ends_list) and (list.follows_style or styles.is_named_at(@all, end))
+  drafts.any(lists.ends_list) and (list.follows_style or styles.is_named_at(@all, end))
 }
 
 fn Finder.spoil_period_list(edit self) {

@@ -51,6 +51,11 @@ test "two limits make one range" {
   expect summary(phrase) == "1851..1859 | after 1850 and before 1860"
 }
 
+test "a second pair of limits is another date" {
+  expect summary("after 1750 and before 1760, after 1850 and before 1860 repairs")
+    .starts_with("1751..1759, repaired 1851..1859 | ")
+}
+
 test "limits that leave no year, or could be read two ways, are refused" {
   expect is_refused(
     each(

@@ -1,0 +1,42 @@
+// Tells the commas of a list from those that part the object's date from something else's.
+
+import ./dates { Era }
+import ./grammar { Draft }
+
+// Whether a draft ends a list, so that the commas before it part no dates.
+pub fn ends_list(draft: Draft) -> Bool { draft.joint is :otherwise | :also }
+
+// Returns the position of each comma that could part two dates, in order. There's none if a date
+// borrows a word across one, as in "16th, 17th century style".
+pub fn partings(drafts: [Draft]) -> List<Size> {
+  var commas = List<Size>(), next_era: Era? = none
+  for at in reverse 1..drafts.size {
+    if ends_list(drafts[at]) { break }
+    next_era = drafts[at].era else next_era
+    if drafts[at].joint != :comma { continue }
+    if may_borrow(drafts[at - 1], drafts[0], next_era) { return [] }
+    commas.push(drafts[at - 1].end)
+  }
+
+  commas.reversed()
+}
+
+// Returns the position of the first comma, even in a list, if the date before it is complete.
+pub fn first_parting(drafts: [Draft]) -> Size? {
+  at = try drafts.find_where(draft => draft.joint == :comma)
+  previous = try drafts.get(at - 1)
+  next_era = drafts[at..].filter_map(draft => draft.era).first()
+  if may_borrow(previous, drafts[0], next_era) { none } else { previous.end }
+}
+
+// Whether a draft may need a word from the next. `first` begins its list.
+fn may_borrow(draft: Draft, first: Draft, next_era: Era?) -> Bool {
+  draft.core is :missing | :ordinal(_, none)
+    or (draft.era is none and next_era == :bc)
+    or (needs_era(draft) and needs_era(first))
+}
+
+// The 60 of "50-60" does, though after "1850-" it would be filled out instead.
+fn needs_era(draft: Draft) -> Bool {
+  draft.era is none and draft.core is :number(numeral) | :decade(numeral) and numeral.digits < 3
+}
