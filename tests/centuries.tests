@@ -52,3 +52,18 @@ test "the house says what the 1800s are" {
 test "what names no decade or century is refused" {
   expect is_refused(each("18th", "century", "0th century", "25th century", "1855s", "60s", "0s BC"))
 }
+
+test "a number borrows its century along with its era" {
+  expect summary("5-6th century AD") == "400..599 | 5th to 6th century"
+  expect summary("12/13th century CE") == "1100..1199 / 1200..1299 | 12th century or 13th century"
+  expect summary("5-4th century BC") == "-499..-300 | 5th to 4th century BC"
+  expect summary(each("AD 5-6th century", "5 CE-6th century")) == "5..599 | AD 5 to 6th century"
+  expect summary("50-2nd century AD") == "50..199 | AD 50 to 2nd century"
+}
+
+test "a number that may count quarters isn't taken for a far-off century" {
+  expect is_refused("4th or 1st quarter of the 18th century")
+  expect summary("3-4th quarter of the 18th century").starts_with("1750..1799 | ")
+  expect summary("4th or 1st quarter of the 5th century").starts_with("300..399 / 400..424 | ")
+  expect summary("2nd to first half of the 4th century").starts_with("100..349 | ")
+}
