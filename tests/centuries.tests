@@ -1,5 +1,7 @@
+import random
 import ../src/conventions { Conventions }
 import ./helpers { is_refused, summary }
+import ./model { House, pick }
 
 test summary {
   "1850s"                   => "1850..1859 | 1850s"
@@ -66,4 +68,28 @@ test "a number that may count quarters isn't taken for a far-off century" {
   expect summary("3-4th quarter of the 18th century").starts_with("1750..1799 | ")
   expect summary("4th or 1st quarter of the 5th century").starts_with("300..399 / 400..424 | ")
   expect summary("2nd to first half of the 4th century").starts_with("100..349 | ")
+}
+
+const ordinals = "1st 2nd 3rd 4th 5th 6th 7th 8th 9th 10th 11th 12th 13th 14th 15th 16th 17th 18th"
+
+fn ordinal(count: Int) -> Str { ordinals.words().list()[count - 1] }
+
+test "leaving out the words that two dates share changes nothing" (house: House, seed: u64) {
+  reader = house.reader()
+  var rng = random.new(seed)
+  for _ in 0..100 {
+    era = pick(edit rng, "|AD|CE|BC")
+    is_quarter = rng.chance(0.3)
+    unit = if is_quarter { "quarter of the 18th century" } else { "century" }
+    low = rng.between(1, if is_quarter { 2 } else { 16 })
+    high = low + rng.between(1, 2)
+    (one, other) = if era == "BC" and not is_quarter { (high, low) } else { (low, high) }
+    rest = "{pick(edit rng, "-| to |/| or | and ")}{ordinal(other)} {unit} {era}"
+    in_full = reader.read("{ordinal(one)} {unit} {era}{rest}")
+    expect not in_full.ranges.is_empty()
+    for phrase in ["{one}{rest}", "{ordinal(one)}{rest}"] {
+      reading = reader.read(phrase)
+      if reading != in_full { panic("'{phrase}' gives '{reading.label}'") }
+    }
+  }
 }
