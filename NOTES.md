@@ -33,6 +33,8 @@ Refusing
 Years
 - "1850-60" ends in 1860. A short end rolls into the next century only within ten years, as in "1898-02". Years BC are never taken as shortened, so "332-30 BC" ends in 30 BC.
 - A span's own era comes before a neighbor's, so "AD 10-20 or 30 BC" has one date in each era. A span that ends with an era isn't shortened from the date before it.
+- A small number before a century is one too, so "5-6th century AD" begins in 400. It's a year if it has its own era, or is ten or more above that century's number.
+- "1st or 2nd quarter" is two quarters. "4th or 1st quarter of the 5th century" offers the century before, but with any century that isn't next to the 4th it's refused.
 - "Early" is earlier in time, BC too. A year that's partly inside a part belongs to it.
 - Where centuries begin on 00, the 1st is a year short in each era.
 - "2000s" is always a decade, and so is "1900s" in a span with a decade.

@@ -61,7 +61,9 @@ pub fn expand(written: [Draft], marks: Marks, slash: Slash) -> List<Draft>? {
     }
   }
 
-  for at in reverse 1..drafts.size { borrow_core(edit drafts[at - 1], drafts[at]) }
+  for at in reverse 1..drafts.size {
+    borrow_core(edit drafts[at - 1], drafts[at], has_own_era(written, at - 1, drafts[at - 1].joint))
+  }
 
   drafts
 }
@@ -95,24 +97,38 @@ fn borrow_era(edit draft: Draft, other: Draft) {
   if draft.core is not :period(_, _) { draft.era = draft.era else other.era }
 }
 
-fn borrow_core(edit draft: Draft, next: Draft) {
+// Whether an era is written on the draft at `at`, or at the start of the span that it ends.
+fn has_own_era(written: [Draft], at: Size, joint: Joint) -> Bool {
+  written.get(at)?.era is not none or (joint == :to and written.get(at - 1)?.era is not none)
+}
+
+fn borrow_core(edit draft: Draft, next: Draft, has_era: Bool) {
+  // The 5 of "5-4th century BC" is an ordinal. "AD 5-6th century" and "50-2nd century AD" begin
+  // with years.
+  if draft.core is :number(numeral) and next.core is :ordinal(other, _) and not has_era {
+    if Count.of(numeral.value) is some(count) and count < other + 10 {
+      draft.core = :ordinal(count, none)
+    }
+  }
+
   match (draft.core, next.core) {
     // In "March or June 1850 ± 2", the margin comes with its year.
     (:missing, _) => (draft.core, draft.margin) = (next.core, next.margin)
-    (:ordinal(count, none), :ordinal(_, scale)) => {
-      // In "1st to 2nd quarter of the 5th century", the 1st is a quarter too.
-      if draft.part is :whole and next.part is :fraction(fraction) and count < fraction.position {
-        draft.part = :fraction(Fraction { position: count, slice: fraction.slice })
-        draft.core = next.core
-      } else {
-        draft.core = :ordinal(count, scale)
+    (:ordinal(count, none), :ordinal(other, scale)) => {
+      if draft.part is :whole and next.part is :fraction(fraction) {
+        // In "1st to 2nd quarter of the 5th century", the 1st is a quarter too.
+        if count < fraction.position {
+          draft.part = :fraction(Fraction { position: count, slice: fraction.slice })
+          draft.core = next.core
+          return
+        }
+
+        // In "4th or 1st quarter of the 18th century", nothing says what the 4th is part of.
+        is_far = (count - other).abs() != 1
+        if count <= fraction.slice.per_unit and is_far and next.joint != :to { return }
       }
-    }
-    // "17-18th century". In "AD 50-2nd century", the 50 is a year.
-    (:number(numeral), :ordinal(later, scale)) if draft.era is none => {
-      if Count.of(numeral.value) is some(count) and count < later {
-        draft.core = :ordinal(count, scale)
-      }
+
+      draft.core = :ordinal(count, scale)
     }
     else => {}
   }
