@@ -105,3 +105,13 @@ test "no words around an or make its two years a span" (house: House, seed: u64)
     }
   }
 }
+
+test "a list of periods is a list of alternatives" {
+  expect summary(each("Tang, Ming or Qing?", "possibly Tang, Ming or Qing"))
+    .starts_with("618..907?? / 1368..1644?? / 1644..1912?? | ")
+}
+
+test "a period that holds the next one is no alternative to it" {
+  expect summary("Qing, Victorian or Edwardian?")
+    .starts_with("1644..1912, 1837..1901?? / 1901..1910?? | ")
+}
