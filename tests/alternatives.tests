@@ -1,4 +1,5 @@
 import random
+import ../datephrase { Reader }
 import ../src/conventions { Conventions }
 import ./helpers { is_refused, summary }
 import ./model { House }
@@ -114,4 +115,24 @@ test "a list of periods is a list of alternatives" {
 test "a period that holds the next one is no alternative to it" {
   expect summary("Qing, Victorian or Edwardian?")
     .starts_with("1644..1912, 1837..1901?? / 1901..1910?? | ")
+}
+
+const kinds: List<Text> = [
+  "1750|1760|1770|1780",
+  "1750-55|1760-65|1770-75|1780-85",
+  "1750s|1760s|1770s|1780s",
+  "15th century|late 16th century|17th century|early 19th century",
+  "Han|Tang|late Ming|Qing dynasty",
+]
+
+test "the commas of a list mean what its last link does" {
+  reader = Reader.new(Conventions {})
+  items = kinds[each(0..kinds.size)].split('|').list().first_items(each(3, 4))
+  (link, before, after) = (each(" or ", ", or ", " and "), each("", "probably c. "), each("", "?"))
+  phrase = "{before}{items[..items.size - 1].join(", ")}{link}{items[items.size - 1]}{after}"
+  reading = reader.read(phrase)
+  expect reading.ranges.size == items.size
+  if reading != reader.read("{before}{items.join(link)}{after}") {
+    panic("'{phrase}' gives '{reading.label}'")
+  }
 }
