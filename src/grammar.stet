@@ -163,6 +163,8 @@ fn are_alike(previous: Draft, next: Draft) -> Bool {
       a.digits == b.digits or (b.digits >= 3 and (a.digits >= 3 or previous.joint != :first))
     }
     (:ordinal(_, _), :ordinal(_, _)) => true
+    // A dynasty may be followed by reigns that lie within it.
+    (:period(_, one), :period(_, other)) => other.first < one.first or one.last < other.last
     (:missing, _) => next.part is not :whole
     else => false
   }

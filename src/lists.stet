@@ -31,6 +31,7 @@ pub fn first_parting(drafts: [Draft]) -> Size? {
 
 // Whether a draft may need a word from the next. `first` begins its list.
 fn may_borrow(draft: Draft, first: Draft, next_era: Era?) -> Bool {
+  if draft.core is :period(_, _) { return false }
   draft.core is :missing | :ordinal(_, none)
     or (draft.era is none and next_era == :bc)
     or (needs_era(draft) and needs_era(first))

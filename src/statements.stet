@@ -107,8 +107,8 @@ type Lead { at: Size, waiting: Waiting = Waiting {}, is_later: Bool = false }
 // Where a bracket opened, and what to go back to when it closes.
 type Bracket { at: Size, topic: Topic, anchor: Anchor? }
 
-// Periods with commas between them, which the grammar reads one at a time. `first` is the position
-// of the first one's statement.
+// Periods with commas between them, which the grammar reads apart if one lies within another.
+// `first` is the position of the first one's statement.
 type PeriodList { first: Size, follows_style: Bool }
 
 type Finder {

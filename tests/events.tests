@@ -106,3 +106,7 @@ test "the object and its alteration each get their own date" (house: House, seed
     }
   }
 }
+
+test "a period borrows no era from an alteration's date" {
+  expect summary("Han, Ptolemaic to 10 BC repairs").starts_with("-206..220, repaired -332..-10 | ")
+}
