@@ -136,3 +136,25 @@ test "the commas of a list mean what its last link does" {
     panic("'{phrase}' gives '{reading.label}'")
   }
 }
+
+test "a date is only possible though other words part it from its alternative" {
+  phrase = each(
+    "1850 (Paris) or 1860",
+    "1850, Paris, or 1860",
+    "1850, Paris or 1860",
+    "1850 (Paris)/1860",
+    "1850; Paris; or 1860",
+  )
+  expect summary(phrase).starts_with("1850..1850??, 1860..1860?? | ")
+}
+
+test "an alternative to something else casts no doubt on the date before it" {
+  phrase = each("1850, restored in Paris or 1900", "1850; Showa/1930", "1850 (Paris) or London")
+  expect summary(phrase).starts_with("1850..1850")
+  expect not summary(phrase).contains("possibly 1850")
+}
+
+test "from doesn't fill the gap though other words stand in it" {
+  expect summary(each("from 1750 in Paris or 1760", "1760 (Paris) or from 1750"))
+    .starts_with(" |  | ")
+}
