@@ -158,3 +158,24 @@ test "from doesn't fill the gap though other words stand in it" {
   expect summary(each("from 1750 in Paris or 1760", "1760 (Paris) or from 1750"))
     .starts_with(" |  | ")
 }
+
+test "no description before an or makes a fact of an alternative, or fills the gap" (
+  house: House,
+  seed: u64,
+) {
+  reader = house.reader()
+  var rng = random.new(seed)
+  for _ in 0..200 {
+    var phrase = "{model.pick(edit rng, "|from|c.|made")} 1234"
+    for _ in 0..rng.between(1, 3) {
+      phrase.add(model.pick(edit rng, " in Paris|, Paris|, oak,| (Paris)| (Paris, oak)|, no. 12,"))
+    }
+
+    phrase.add(" oak or {model.pick(edit rng, "|c.|probably|early")} 1777")
+    reading = reader.read(phrase)
+    is_fact = reading.ranges.any(range => range.certainty != :possible)
+    if is_fact or reading.ranges.any(range => range.latest is none) {
+      panic("'{phrase}' gives '{reading.label}'")
+    }
+  }
+}
