@@ -67,7 +67,7 @@ Doubt
 - Doubt in a clause of its own passes over a style's date, a size or a catalog number, so "1750, Tudor style, date uncertain" doubts 1750. "About" doesn't, and is unused.
 - An event with no date doesn't pass a mark from another clause along, so "1750, painted wood, date uncertain, restored 1950" doubts just 1750. A mark in the event's own clause is unused with it, unless there's no earlier date, or the next event follows in the same clause or in a list, as in "probably altered, restored and regilded 1950".
 - A mark with a dot after it, or a "?" on an unknown word, ends its clause if an event or another mark comes next. A mark such as "prob." only does if the next word alone has a capital. Other dots after words are taken for abbreviations'.
-- A date beside an "or" whose other side can't be read is only possible.
+- A date beside an "or" whose other side can't be read is only possible. So are both dates of "1850 (Paris) or 1860", which don't share a group.
 
 Events
 - A date with no event is "made". An event applies until the next one, a semicolon, a full stop after a number, or the end of its brackets.

@@ -109,6 +109,11 @@ pub fn Draft.may_be_date(self, latest_year: Int) -> Bool {
   }
 }
 
+// "From 1850 or 1860" may be two single years, and an open end would fill the gap between them.
+pub fn is_bare_from(drafts: [Draft]) -> Bool {
+  drafts is [only] and only.opener == :from and only.core is :number(_) and only.open_end is none
+}
+
 // Reads the joined drafts that begin at `start`, and returns them with the position after them.
 // It takes all that are joined, sensible or not, so that half of a bad span is never read alone.
 pub fn read_drafts(all: [Token], start: Size) -> (List<Draft>, Size)? {

@@ -110,7 +110,7 @@ fn dates_of(written: [Draft], marks: Marks, house: Conventions) -> List<Date>? {
     if next == :to { continue }
     run = drafts[start..at + 1]
     is_alternative = drafts[start].joint == :otherwise
-    if (is_alternative or next == :otherwise) and is_bare_from(run) { return none }
+    if (is_alternative or next == :otherwise) and grammar.is_bare_from(run) { return none }
     found.push(Date { ..try date_of(run, house), is_alternative })
     start = at + 1
   }
@@ -132,11 +132,6 @@ fn later_than(earlier: [Range], marks: Marks) -> Date? {
     shape: :later(earliest),
     certainty: if marks.is_approximate { :possible } else { marks.certainty },
   }
-}
-
-// "From 1850 or 1860" may be two single years, and an open end would fill the gap between them.
-fn is_bare_from(drafts: [Draft]) -> Bool {
-  drafts is [only] and only.opener == :from and only.core is :number(_) and only.open_end is none
 }
 
 fn date_of(drafts: [Draft], house: Conventions) -> Date? {

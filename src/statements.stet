@@ -196,8 +196,10 @@ fn Finder.add_date(edit self, take drafts: List<Draft>, start: Size, end: Size) 
   claim result >= end
 
   is_last_style = @add_to_period_list(drafts, start, end)
+  is_date = drafts.any(draft => draft.may_be_date(@latest_year))
+  fills_gap = is_date and @offer_in_place_of_anchor(drafts, start)
   is_margin = @move_anchor(drafts, start, end)
-  is_spoiled = is_margin or not drafts.any(draft => draft.may_be_date(@latest_year))
+  is_spoiled = is_margin or fills_gap or not is_date
   var statement = Statement { topic: @topic, when: :written(drafts), is_spoiled }, next = end
   if @lead is none and trailing_noun(@all, end) is some(topic) {
     statement.topic = topic
@@ -217,6 +219,23 @@ fn Finder.add_date(edit self, take drafts: List<Draft>, start: Size, end: Size) 
   if is_last_style { @spoil_period_list() }
   (@end_of_date, @sentence_has_date, @clause_has_date, @later) = (next, true, true, none)
   next
+}
+
+// If the drafts are an alternative to the last date, as in "1850 (Paris) or 1860", this doubts that
+// date. Returns whether an open end would fill the gap between them, which spoils both.
+fn Finder.offer_in_place_of_anchor(edit self, drafts: [Draft], start: Size) -> Bool {
+  link =
+    @all.first_items(start).find_last_where(token => token.word is not :mark(_)) else return false
+  if @word(link) is not :otherwise | :slash or @lead is not none { return false }
+  if not @sentence_has_date and @word(link - 1) is not :stop { return false }
+
+  at = (@outer_anchor else @anchor)?.statement else return false
+  edit other = @found.get(at) else return false
+  :written(others) = other.when else return false
+  fills_gap = grammar.is_bare_from(others.last_items(1)) or grammar.is_bare_from(drafts)
+  other.marks.add(vocabulary.possibly)
+  if fills_gap { other.is_spoiled = true }
+  fills_gap
 }
 
 // Makes the drafts the anchor, unless they're only a code or a small number. Returns whether they
