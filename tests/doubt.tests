@@ -199,3 +199,20 @@ test "each mark goes to its own date, and to no other" (house: House, seed: u64)
     if found != expected { panic("'{phrase}' gives '{reader.read(phrase).label}'") }
   }
 }
+
+test "a date in brackets has the doubt of the one that it restates" {
+  phrase = each(
+    "possibly Edo period (1615-1868)",
+    "Edo period? (1615-1868)",
+    "Edo period (1615-1868)?",
+    "Edo period (1615-1868), date uncertain",
+    "Edo period (1615-1868) or Showa",
+  )
+  expect summary(phrase).starts_with("1603..1868??, 1615..1868?? | ")
+}
+
+test "a date in brackets keeps its own doubt, and its own event" {
+  expect summary("18th century (probably 1750s)").ends_with("| 18th century; probably 1750s")
+  expect summary(each("1750? (restored 1950)", "1750? (1950 restoration)"))
+    .ends_with("| possibly 1750, restored 1950")
+}
