@@ -216,3 +216,25 @@ test "a date in brackets keeps its own doubt, and its own event" {
   expect summary(each("1750? (restored 1950)", "1750? (1950 restoration)"))
     .ends_with("| possibly 1750, restored 1950")
 }
+
+test "saying a doubtful date twice doesn't make either certain" (house: House, seed: u64) {
+  reader = house.reader()
+  var rng = random.new(seed)
+  for _ in 0..100 {
+    (one, other) = (model.draw_date(edit rng, house).text, model.draw_date(edit rng, house).text)
+    aside = "({pick(edit rng, "|Japan,")} {other})"
+    for phrase in [
+      "probably {one} {aside}",
+      "date uncertain; {one} {aside}",
+      "{one} (?) {aside}",
+      "{one} {aside}?",
+      "{one} {aside}, perhaps",
+      "{one} {aside} or 1999",
+    ] {
+      reading = reader.read(phrase)
+      if reading.ranges.size < 2 or reading.ranges.any(range => range.certainty == :certain) {
+        panic("'{phrase}' gives '{reading.label}'")
+      }
+    }
+  }
+}
