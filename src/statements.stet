@@ -1,7 +1,7 @@
 // Finds the dates in a phrase, and decides what the words around them say about each one.
 
 import ./anchors { Anchor }
-import ./dates { Topic }
+import ./dates { Certainty, Topic }
 import ./grammar { Draft }
 import ./styles
 import ./tokens { Token }
@@ -36,6 +36,14 @@ pub spec fn Statement.is_faithful_to(self, all: [Token]) -> Bool {
 spec fn Statement.keeps(self, word: Word) -> Bool {
   @marks.keeps(word)
     or (@when is :written(drafts) and drafts.last() is some(last) and last.marks.keeps(word))
+}
+
+// The most doubt that's been put on any of its dates so far.
+fn Statement.certainty(self) -> Certainty {
+  var marks = @marks
+  marks.add(@aside.marks)
+  if @when is :written(drafts) and drafts.last() is some(last) { marks.add(last.marks) }
+  marks.certainty
 }
 
 // A number after `latest_year` isn't a date.
@@ -127,6 +135,8 @@ type Finder {
   brackets: List<Bracket> = [],
   // The position after the last date that was found.
   end_of_date: Size? = none,
+  // The position of the statement that the last one says again, as in "Edo period (1615-1868)".
+  restated: Size? = none,
   // The last date, and the one before the last brackets, as in "1200 (Oxford, 1987) ± 100".
   anchor: Anchor? = none,
   outer_anchor: Anchor? = none,
@@ -149,6 +159,7 @@ type Finder {
     lead.waiting.is_faithful_to(@all) and tokens.word_at(@all, lead.at) is :verb(_) | :noun(_)
   }
   claim if @later is some(at) { tokens.word_at(@all, at) is :direction(_) }
+  claim if @restated is some(at) { at < @found.size }
   claim every method { identical(@all, old @all) }
 
 fn Finder.word(self, at: Int) -> Word { tokens.word_at(@all, at) }
@@ -213,12 +224,27 @@ fn Finder.add_date(edit self, take drafts: List<Draft>, start: Size, end: Size) 
     if @word(at) is not :unknown { statement.tokens.push(at) }  // "or slightly later"
   }
 
+  restated = @restated_by(statement.topic)
+  if restated is some(at) {
+    statement.marks.add(Marks { certainty: @found[at].certainty() })
+  }
+
   @loose.give_to(edit statement)
   statement.aside.take_over(edit @stray)
   @add_statement(statement)
+  @restated = restated
   if is_last_style { @spoil_period_list() }
   (@end_of_date, @sentence_has_date, @clause_has_date, @later) = (next, true, true, none)
   next
+}
+
+// A date in brackets says the one just before them again, unless it has an event of its own.
+fn Finder.restated_by(self, topic: Topic) -> Size? {
+  claim if result is some(at) { at < @found.size }
+
+  bracket = try @brackets.last()
+  is_same = @end_of_date == bracket.at and @lead is none and (try @found.last()).topic == topic
+  if is_same { @found.size - 1 } else { none }
 }
 
 // If the drafts are an alternative to the last date, as in "1850 (Paris) or 1860", this doubts that
@@ -290,7 +316,7 @@ fn Finder.add_statement(edit self, take statement: Statement) {
   if @choice != :absent { statement.marks.add(vocabulary.possibly) }
   if @spoils_next is not none { statement.is_spoiled = true }
   @found.push(statement)
-  (@spoils_next, @choice, @clause_has_lead) = (none, :absent, false)
+  (@spoils_next, @choice, @clause_has_lead, @restated) = (none, :absent, false, none)
 }
 
 // If there's a margin at `at` that may be an earlier date's, this spoils that date, and returns the
@@ -491,6 +517,11 @@ fn Finder.spoil_previous(edit self) {
 
 fn Finder.doubt_previous(edit self) {
   if edit @found.last() is some(statement) { statement.marks.add(vocabulary.possibly) }
+  @doubt_restated(:possible)
+}
+
+fn Finder.doubt_restated(edit self, certainty: Certainty) {
+  if @restated is some(at) { @found[at].marks.add(Marks { certainty }) }
 }
 
 // A mark with no date after it in its clause looks back, as in "1850, probably".
@@ -517,6 +548,7 @@ fn Finder.end_sentence(edit self) {
 }
 
 fn Finder.look_back(edit self) {
+  @doubt_restated(@stray.marks.certainty)
   if edit @found.last() is some(statement) { statement.aside.take_over(edit @stray) }
 }
 
