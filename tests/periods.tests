@@ -63,3 +63,15 @@ test "a part of a period isn't labeled with another period's name" {
   expect summary("early in the Han", periods) == "1..1 | early part of the Han"
   expect summary("middle Han", periods) == "1..1 | middle of the Han"
 }
+
+test "a period's own years don't become the object's" {
+  expect summary("before Ming (1368-1644)") == "..1367 | before the Ming dynasty"
+  expect summary("late Han dynasty (206 B.C.–A.D. 220)") == "80..220 | late Han dynasty"
+  phrase = each("Ming style (1368-1644)", "Ming (1368-1644) style", "not Ming (1368-1644)")
+  expect summary(phrase).starts_with(" |  | ")
+}
+
+test "other years in brackets are a date of their own" {
+  expect summary("Ming (1500-1520)") == "1368..1644, 1500..1520 | Ming dynasty; 1500–1520"
+  expect summary("Han (AD 206-220)") == "-206..220, 206..220 | Han dynasty; AD 206–220"
+}
