@@ -75,3 +75,27 @@ test "other years in brackets are a date of their own" {
   expect summary("Ming (1500-1520)") == "1368..1644, 1500..1520 | Ming dynasty; 1500–1520"
   expect summary("Han (AD 206-220)") == "-206..220, 206..220 | Han dynasty; AD 206–220"
 }
+
+fn years_of(period: Period) -> Text {
+  if period.first > 0 { return "{period.first}–{period.last}" }
+  if period.last < 0 { return "{-period.first}-{-period.last} BCE" }
+  "{-period.first} BC to AD {period.last}"
+}
+
+const settings = """
+  *|late *|before *|* or later|*?|possibly *|* or 1999|*-1999|1999 or *|* style|in the style of *
+  not *|1999, * repairs|*, restored 1999
+  """
+
+test "spelling out a period's years changes nothing, wherever it stands" {
+  reader = Reader.new(Conventions {})
+  for period in Conventions {}.periods {
+    for setting in settings.split_in(ascii_set("|\n")) {
+      phrase = setting.replace("*", "{period.name} ({years_of(period)})")
+      reading = reader.read(phrase)
+      if reading.ranges != reader.read(setting.replace("*", period.name)).ranges {
+        panic("'{phrase}' gives '{reading.label}'")
+      }
+    }
+  }
+}
