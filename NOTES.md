@@ -38,6 +38,7 @@ Years
 - "Early" is earlier in time, BC too. A year that's partly inside a part belongs to it.
 - Where centuries begin on 00, the 1st is a year short in each era.
 - "2000s" is always a decade, and so is "1900s" in a span with a decade.
+- A period's own years in brackets after it are fillers, so "late Ming (1368-1644)" is one range. Years that differ from the house's are a date of their own.
 - A day, month or season stays in the label, and its range is the whole year.
 - "Before" and "after" leave out what they name, unless it's part of a year, or a beginning, middle or end: "before March 1850" includes 1850.
 - "From 1850" has an open end, but "from the 18th century" and "dates from 1850" don't.

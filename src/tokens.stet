@@ -3,6 +3,7 @@
 import ./dates { Count, Number }
 import ./pieces { Piece }
 import ./vocabulary { Numeral, Vocabulary, Word }
+import ./years { Years }
 
 // `start` and `end` are byte offsets in the phrase. It's numeric if it begins with a digit.
 pub data Token { word: Word, start: Size, end: Size, is_numeric: Bool = false }
@@ -33,6 +34,7 @@ pub fn read(phrase: Str, known: Vocabulary) -> List<Token> {
     at = last + 1
   }
 
+  drop_years_of_periods(edit tokens)
   settle_bare_style_of(edit tokens)
   settle_on(edit tokens)
   forget_codes(edit tokens)
@@ -125,6 +127,35 @@ fn read_in_style_of(all: [Piece], at: Size, known: Vocabulary) -> (Word, Size)? 
 
 fn has_key(all: [Piece], at: Int, key: Str) -> Bool {
   all.get(at) is some(piece) and piece.key == key
+}
+
+// The years in "late Ming (1368-1644)" or "Ming style (1368-1644)" only say when the period was.
+fn drop_years_of_periods(edit tokens: List<Token>) {
+  claim if are_in_order(old tokens) { are_in_order(tokens) }
+
+  for at in 0..tokens.size {
+    :period(_, years) = tokens[at].word else continue
+    start = if word_at(tokens, at + 1) is :spoiler(_, :style) { at + 2 } else { at + 1 }
+    end = end_of_years(tokens, start, years) else continue
+    for within in start..end { tokens[within].word = :filler }
+  }
+
+  tokens.retain(token => token.word is not :filler)
+}
+
+// If just these years are written in brackets at `start`, this returns the position after them.
+fn end_of_years(tokens: [Token], start: Size, years: Years) -> Size? {
+  claim if result is some(end) { end <= tokens.size }
+
+  if word_at(tokens, start) is not :open_bracket { return none }
+  longest = (try tokens.slice(start, tokens.size)).first_items(7)  // "(206 BC-AD 220)"
+  size = try longest.find_where(token => token.word is :close_bracket)
+  words = longest[..size].map(token => token.word)
+  [_, :number(first), :dash | :to, :number(last)] =
+    words.filter(word => word is not :era(_)) else return none
+  is_same = (first.value, last.value) == (years.first.abs(), years.last.abs())
+    and words.has(:era(:bc)) == (years.first < 0)
+  if is_same { start + size + 1 } else { none }
 }
 
 // With nothing after it, as in "Victorian (in the style of)", it's said of what comes before it.
