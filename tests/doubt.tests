@@ -238,3 +238,9 @@ test "saying a doubtful date twice doesn't make either certain" (house: House, s
     }
   }
 }
+
+test "a word for how it was made doesn't swallow the object's doubt" {
+  expect summary(each("1750, painted wood of uncertain date", "1750, painted wood?"))
+    == "1750..1750?? | possibly 1750 | painted wood"
+  expect summary("1750, probably painted in Paris").starts_with("1750..1750 | 1750 | ")
+}
