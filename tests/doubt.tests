@@ -165,6 +165,9 @@ fn draw_event(edit rng: Rng, house: House, event: Str) -> (Text, List<Expected>)
   is_marked = rng.chance(0.6)
   text = match rng.below(5) {
     _ if not is_marked => "{verb} {date}{description}"
+    _ if mark == "date uncertain" and rng.chance(0.3) => {
+      "{verb} {date}, {pick(edit rng, "oak|painted wood|carved and cast bronze")} of uncertain date"
+    }
     0 => "{mark} {verb} {date}{description}"
     1 => "{verb} {mark} {date}{description}"
     2 => "{verb} {date}, {mark}{description}"
