@@ -67,7 +67,7 @@ Doubt
 - A mark that stands apart goes to the next date in its clause, or else to the one before it, or else to the next. So "probably French, 1850" doubts the date. After a semicolon it tries the next date in its sentence first, unless it's a word such as "uncertain" and that date has an event.
 - A date in brackets straight after another, with no event of its own, shares that one's doubt, and any that follows the brackets. So "Edo period (1615-1868)?" doubts both, but "18th century (probably 1750s)" only the decade.
 - Doubt in a clause of its own passes over a style's date, a size or a catalog number, so "1750, Tudor style, date uncertain" doubts 1750. "About" doesn't, and is unused.
-- An event with no date doesn't pass a mark from another clause along, so "1750, painted wood, date uncertain, restored 1950" doubts just 1750. A mark in the event's own clause is unused with it, unless there's no earlier date, or the next event follows in the same clause or in a list, as in "probably altered, restored and regilded 1950".
+- An event with no date doesn't pass a mark from another clause along, so "1750, painted wood, date uncertain, restored 1950" doubts just 1750. A mark in the event's own clause is unused with it, unless there's no earlier date, or the next event follows in the same clause or in a list, as in "probably altered, restored and regilded 1950". But "uncertain", "?" and their like pass over an event of making, so "1750, painted wood of uncertain date" doubts 1750.
 - A mark with a dot after it, or a "?" on an unknown word, ends its clause if an event or another mark comes next. A mark such as "prob." only does if the next word alone has a capital. Other dots after words are taken for abbreviations'.
 - A date beside an "or" whose other side can't be read is only possible. So are both dates of "1850 (Paris) or 1860", which don't share a group.
 

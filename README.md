@@ -81,8 +81,8 @@ NOTES.md says how doubtful cases are read, and tests/ has many examples.
   margin if the amount is spelled out with no unit, as in "1200 ± fifty". Such a phrase has unused
   words, unless the margin is a bare number before its year, which reads as "about". NOTES.md has the
   margins after a comma that are read as dates.
-- **Doubt in the clause of an event with no date stays out of the label,** even if it was meant for
-  the object, as in "1750, painted wood of uncertain date". It comes back as unused.
+- **Doubt in the clause of an alteration with no date stays out of the label,** even if it was meant
+  for the object, as in "1750, restored vase of uncertain date". It comes back as unused.
 
 ## What's proved, and what's tested
 **Proved, for every phrase and all conventions:**

@@ -507,6 +507,12 @@ fn Finder.add_later(edit self, at: Size) {
 fn Finder.give_up_on_date(edit self) {
   is_later = @lead is some(lead) and lead.is_later
   if is_later { @add_statement(Statement { topic: @topic, when: :later }) }
+
+  // "Painted wood of uncertain date" describes the object, and so does its doubt.
+  if edit @lead is some(lead) and @topic.role == :making and lead.waiting.may_trail {
+    @stray.take_over(edit lead.waiting)
+  }
+
   @lead = none
   if is_later or @sentence_has_date { @look_back() }
 }
