@@ -40,3 +40,9 @@ test "a part of nothing is refused" {
     each("early", "mid-century", "first half", "12 March", "May 1850s", "first decade of the Ming")
   )
 }
+
+test "close to and beginning in name no part" {
+  expect summary("close to 1850") == "~1845..1855 | about 1850"
+  expect summary("beginning in the 18th century") == "1700.. | 18th century or later"
+  expect summary("close of the 18th century") == "1790..1799 | end of the 18th century"
+}
