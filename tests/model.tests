@@ -147,6 +147,7 @@ pub fn draw_date(edit rng: Rng, house: House) -> Drawn {
     3 => ("{pick(edit rng, "before |pre-")}{other.text}", none, before)
     4 if after.year <= before.year => ("after {one.text} and before {other.text}", after, before)
     5 if is_span => ("between {one.text} and {other.text}", from, to)
+    6 => ("{pick(edit rng, "since|not before|beginning in|starting in")} {whole}", from, none)
     else => (whole, from, to)
   }
 
@@ -180,9 +181,13 @@ test "a date of any form gets the model's years, open ends included" (house: Hou
   var rng = random.new(seed)
   for _ in 0..100 {
     date = draw_date(edit rng, house)
-    for (phrase, is_approximate) in [(date.text, false), ("about {date.text}", true)] {
+    about = pick(edit rng, "about|about|circa|near|close to")
+    for (phrase, is_approximate) in [(date.text, false), ("{about} {date.text}", true)] {
       reading = reader.read(phrase)
-      expect (phrase, reading.ranges.map(ends_of)) == (phrase, [date.ends(is_approximate)])
+      if reading.ranges.map(ends_of) != [date.ends(is_approximate)] {
+        panic("'{phrase}' gives '{reading.label}'")
+      }
+
       expect reading.ranges[0].is_approximate == is_approximate and reading.unused.is_empty()
     }
   }
