@@ -158,6 +158,7 @@ fn english() -> Vocabulary {
   for names in months.words() { known.add_all(:month(names.cut('|').0), names) }
   known.add_all(:mark(about), "about|abt.|around|circa|ca.|cca.|cir.|circ.|approximately|approx.")
   known.add_all(:mark(about), "approximate|roughly|near|nearly|toward|towards|estimated|est.|~|≈")
+  known.add_all(:mark(about), "close to")
   known.add_all(:trailing_mark(about), "or so|or thereabouts|ish")
   known.add_all(:trailing_mark(plus_minus), "±|∓|+/-|-/+|plus or minus|plus/minus|give or take")
   known.add_all(:mark(probably), "probably|probable|prob.|likely|most likely|presumably|presumed")
@@ -187,6 +188,7 @@ fn english() -> Vocabulary {
   known.add_all(:opener(:before), "before|bef.|pre|ante|prior to|earlier than|<")
   known.add_all(:opener(:not_before), "not before|no earlier than|not earlier than|since")
   known.add_all(:opener(:not_before), "in or after|on or after|terminus post quem")
+  known.add_all(:opener(:not_before), "beginning in|beginning from|starting in|starting from")
   known.add_all(:opener(:not_after), "not after|no later than|not later than|by")
   known.add_all(:opener(:not_after), "in or before|on or before|terminus ante quem")
   known.add_all(:until, "until|till|up to")
