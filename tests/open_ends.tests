@@ -99,3 +99,22 @@ test "an open end that's said of something else isn't the date's" {
   expect summary(phrase).starts_with("1850..1850")
   expect summary("1850 in the style of Louis XV or later").starts_with("1850..1850 | ")
 }
+
+test "an open end isn't lost to the next sentence" {
+  expect summary("18th century and later. Restored 1900")
+    == "1700.., restored 1900..1900 | 18th century or later, restored 1900"
+}
+
+test "every spelling of an open end reaches back over other words" {
+  expect summary("1850 (Paris) {each("and later", "or after", "or slightly later")}")
+    .starts_with("1850.. | 1850 or later | Paris")
+  expect summary("1850 (Paris) {each("or later?", "or possibly later")}")
+    == "1850..?? | possibly 1850 or later | Paris"
+}
+
+test "an open end may be a heading for its date" {
+  expect summary(each("terminus post quem: 1850", "at the earliest 1850", "at the earliest: 1850"))
+    == "1850.. | 1850 or later"
+  expect summary("from: 1850 to: 1860") == "1850..1860 | 1850–1860"
+  expect is_refused("not: 1850")
+}
