@@ -1,4 +1,6 @@
+import random
 import ./helpers { is_refused, summary }
+import ./model { House, pick }
 
 test "an open end has many spellings" {
   phrase = each(
@@ -117,4 +119,29 @@ test "an open end may be a heading for its date" {
     == "1850.. | 1850 or later"
   expect summary("from: 1850 to: 1860") == "1850..1860 | 1850–1860"
   expect is_refused("not: 1850")
+}
+
+const open_ends = """
+  * or ~|* and ~|* or slightly ~|* or possibly ~|* (or ~)|* or ~?|* or ^|* and ^|* at the %
+  at the % *|at the %: *|not # *|not #: *
+  """
+
+test "an open end stays open, however it's spelled and whatever is near" (house: House, seed: u64) {
+  reader = house.reader()
+  var rng = random.new(seed)
+  for _ in 0..200 {
+    is_later = rng.chance(0.5)
+    date = pick(edit rng, "1850|c. 1850|1850-60|500 BC|the 1850s|late 18th century|Ming")
+    place = pick(edit rng, "|| (Paris)| in Paris|, Paris,")
+    spelling = pick(edit rng, open_ends)
+      .replace("~", if is_later { "later" } else { "earlier" })
+      .replace("^", if is_later { "after" } else { "before" })
+      .replace("#", if is_later { "before" } else { "after" })
+      .replace("%", if is_later { "earliest" } else { "latest" })
+    rest = pick(edit rng, "|.|, oak|. Oak|; restored 1900|. Restored 1900|. Later mounts")
+    phrase = spelling.replace("*", date + place) + rest
+    reading = reader.read(phrase)
+    ends = reading.ranges.first().map(range => (range.earliest is none, range.latest is none))
+    if ends != (not is_later, is_later) { panic("'{phrase}' gives '{reading.label}'") }
+  }
 }
