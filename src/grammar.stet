@@ -2,7 +2,7 @@
 
 import ./dates { Count, Day, Era, Fraction, Number, Part, Scale, Slice }
 import ./tokens { Token }
-import ./vocabulary { Direction, Marks, Numeral, Opener, Word }
+import ./vocabulary { Direction, Marks, Numeral, Opener, Word, begins_date, is_core }
 import ./years { Years }
 
 // The main word of a draft. It's missing from the first draft of "early to mid 1850s".
@@ -476,6 +476,19 @@ fn Cursor.is_hanging(self) -> Bool {
   tokens.touch(before, next) and not tokens.touch(next, after)
 }
 
+// Reads "onward" or "or possibly later" at `start`, and returns the position after it too.
+pub fn read_open_end(all: [Token], start: Size) -> (Direction, Marks, Size)? {
+  claim if result is some((_, marks, end)) {
+    start < end and are_kept(all, start, end, marks, marks)
+  }
+
+  word = (try all.get(start)).word
+  if word is :open_end(direction) { return (direction, Marks {}, start + 1) }
+  if word is not :otherwise | :also { return none }
+  var cursor = Cursor { tokens: all, at: start }
+  (try cursor.or_later(), cursor.trailing_marks, cursor.at)
+}
+
 // Reads "or later", "and before", "or slightly later" or "but possibly earlier".
 fn Cursor.or_later(edit self) -> Direction? {
   claim if result is not none {
@@ -519,10 +532,6 @@ fn Cursor.has_draft_at(self, ahead: Size) -> Bool {
   }
 
   begins_date(@peek(next))
-}
-
-pub fn begins_date(word: Word) -> Bool {
-  is_core(word) or word is :era(_) | :stage(_) | :last | :month(_)
 }
 
 fn Cursor.part(edit self) -> Part {
@@ -581,10 +590,6 @@ fn day_of(word: Word) -> Day? {
     :ordinal(count) => Day.of(count)
     else => none
   }
-}
-
-pub fn is_core(word: Word) -> Bool {
-  word is :number(_) | :decade(_) | :ordinal(_) | :short_century(_) | :period(_, _)
 }
 
 fn Cursor.core(edit self) -> Core {

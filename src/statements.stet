@@ -5,7 +5,7 @@ import ./dates { Certainty, Topic }
 import ./grammar { Draft }
 import ./styles
 import ./tokens { Token }
-import ./vocabulary { Direction, Marks, Reason, Word }
+import ./vocabulary { Marks, Reason, Word }
 import ./lists
 
 // An event's date is either written out, or only said to be later, as in "with later additions".
@@ -270,7 +270,7 @@ fn Finder.move_anchor(edit self, drafts: [Draft], start: Size, end: Size) -> Boo
   is_code = @spoils_next == :other or not drafts.any(draft => draft.may_be_date(Int.max_value()))
   var is_margin = false
   for at in start..end {
-    if not is_code and grammar.is_core(@word(at)) { break }
+    if not is_code and vocabulary.is_core(@word(at)) { break }
     if @refuse_parted_margin(at) is not none { is_margin = true }
   }
 
@@ -368,15 +368,10 @@ fn Finder.is_close_behind_date(self, at: Size) -> Bool {
 fn Finder.add_parted_open_end(edit self, at: Size) -> Size? {
   claim if result is some(end) { at < end }
 
-  (direction, end): (Direction, Size) = match @word(at) {
-    :open_end(direction) => (direction, at + 1)
-    :otherwise if @word(at + 1) is :direction(direction) => (direction, at + 2)
-    else => return none
-  }
-
+  (direction, marks, end) = try grammar.read_open_end(@all, at)
   if not @sentence_has_date or @lead is not none or @style_depth is not none { return none }
   if not @clause_has_date and not @word(at - 1).is_punctuation() { return none }
-  if not @word(end).ends_clause() { return none }
+  if not @word(end).ends_clause() and @word(end) is not :trailing_mark(_) { return none }
 
   anchor = try (@outer_anchor else @anchor)
   if anchor.has_code { return none }
@@ -385,7 +380,11 @@ fn Finder.add_parted_open_end(edit self, at: Size) -> Size? {
   edit last = drafts.last() else return none
   if last.opener is not none or last.open_end is not none { return none }
   last.open_end = direction
-  for used in at..end { statement.tokens.push(used) }
+  statement.marks.add(marks)
+  for used in at..end {
+    if tokens.word_at(@all, used) is not :unknown { statement.tokens.push(used) }
+  }
+
   end
 }
 
@@ -449,7 +448,7 @@ fn Finder.add_word(edit self, at: Size) {
       is_joining = word is :to or (@all.get(at + 1) is some(next) and tokens.touch(@all[at], next))
       if is_joining and follows_date { @spoil_previous() }
       is_leading = before.is_punctuation() or before is :trailing_mark(_)
-      if (is_joining or is_leading) and grammar.begins_date(after) { @spoils_next = :other }
+      if (is_joining or is_leading) and vocabulary.begins_date(after) { @spoils_next = :other }
     }
     // "1500 cal BC" isn't AD 1500.
     :era(:bc) => if @anchor is some(anchor) and not anchor.is_parted { @spoil(anchor) }

@@ -43,6 +43,7 @@ pub fn read(phrase: Str, known: Vocabulary) -> List<Token> {
   settle_roman_numerals(edit tokens)
   find_odd_amounts(phrase, edit tokens)
   find_uneven_margins(edit tokens)
+  settle_headings(phrase, edit tokens)
   tokens
 }
 
@@ -52,26 +53,28 @@ pub spec fn are_in_order(tokens: [Token]) -> Bool {
   }
 }
 
-// A mark that ends a sentence mustn't go to the next one, so it's given a comma, as in "date
-// uncertain. Restored" or "oak? Restored". There's none in "prob. restored" or "?restored".
+// A mark or an open end that ends a sentence mustn't go to the next one, so it's given a comma, as
+// in "date uncertain. Restored" or "and later. Restored". There's none in "prob. restored".
 fn implied_comma(earlier: [Token], next: Token, phrase: Str) -> Token? {
-  if next.word is not :verb(_) | :noun(_) | :direction(:later) | :mark(_) | :trailing_mark(_) {
-    return none
-  }
-
-  mark = try earlier.last()
-  has_dot = phrase.get(mark.end) == '.'
-  ends_sentence = match mark.word {
+  last = try earlier.last()
+  has_dot = phrase.get(last.end) == '.'
+  ends_sentence = match last.word {
+    :direction(_) | :open_end(_) | :on => has_dot and not next.word.is_punctuation()
+    // "and after. Restored", but not "aft. c. 1850"
+    :opener(_) => has_dot and next.word is :verb(_) | :noun(_) | :direction(_) | :unknown
+    _ if next.word is not :verb(_) | :noun(_) | :direction(:later) | :mark(_) | :trailing_mark(_) =>
+      false
     :mark(_) =>
-      has_dot and is_capitalized(phrase, mark.end + 1) and not is_capitalized(phrase, mark.start)
+      has_dot and is_capitalized(phrase, last.end + 1) and not is_capitalized(phrase, last.start)
     :trailing_mark(_) if has_dot => true
+    // "oak? Restored", but not "?restored"
     :trailing_mark(marks) if not marks.is_approximate => {
-      earlier.get(earlier.size - 2) is some(other) and other.word is :unknown and touch(other, mark)
+      earlier.get(earlier.size - 2) is some(other) and other.word is :unknown and touch(other, last)
     }
     else => false
   }
 
-  if ends_sentence { Token { word: :comma, start: mark.end, end: mark.end } } else { none }
+  if ends_sentence { Token { word: :comma, start: last.end, end: last.end } } else { none }
 }
 
 // Whether the next word from this offset on begins with a capital.
@@ -273,6 +276,35 @@ fn find_uneven_margins(edit tokens: List<Token>) {
     other.word = :odd_amount
     (tokens[at - 1].word, tokens[at].word) = (:trailing_mark(vocabulary.plus_minus), :odd_amount)
   }
+}
+
+// "At the latest 1850" is "by 1850", and the colon of "before: 1850" parts nothing.
+fn settle_headings(phrase: Str, edit tokens: List<Token>) {
+  claim if are_in_order(old tokens) { are_in_order(tokens) }
+
+  for at in 0..tokens.size {
+    has_colon = tokens.get(at + 1) is some(next) and is_spelled(phrase, next, ":")
+    if not is_date_at(tokens, if has_colon { at + 2 } else { at + 1 }) { continue }
+
+    before = word_at(tokens, at - 1)
+    is_heading = before.is_punctuation() or before is :verb(_) | :noun(_) | :mark(_)
+    if tokens[at].word is :open_end(direction)
+        and is_heading
+        and not is_spelled(phrase, tokens[at], "+") {
+      tokens[at].word = :opener(if direction == :later { :not_before } else { :not_after })
+    }
+
+    if has_colon and tokens[at].word is :opener(_) | :to | :until | :spoiler(:next, _) {
+      tokens[at + 1].word = :filler
+    }
+  }
+
+  tokens.retain(token => token.word is not :filler)
+}
+
+// Whether a date begins at `at`, perhaps with a mark.
+fn is_date_at(tokens: [Token], at: Int) -> Bool {
+  vocabulary.begins_date(word_at(tokens, if word_at(tokens, at) is :mark(_) { at + 1 } else { at }))
 }
 
 fn is_spelled(phrase: Str, token: Token, spelling: Str) -> Bool {

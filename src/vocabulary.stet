@@ -300,3 +300,11 @@ fn is_hyphen(all: [Piece], at: Size) -> Bool {
     and pieces.touch(before, all[at])
     and pieces.touch(all[at], after)
 }
+
+pub fn begins_date(word: Word) -> Bool {
+  is_core(word) or word is :era(_) | :stage(_) | :last | :month(_)
+}
+
+pub fn is_core(word: Word) -> Bool {
+  word is :number(_) | :decade(_) | :ordinal(_) | :short_century(_) | :period(_, _)
+}
