@@ -146,3 +146,24 @@ test "an open end stays open, however it's spelled and whatever is near" (house:
     if ends != (not is_later, is_later) { panic("'{phrase}' gives '{reading.label}'") }
   }
 }
+
+test "a dash or a plus that only parts two things is no open end" {
+  expect summary("1750 - (or 1760)") == "1750..1750 / 1760..1760 | 1750 or 1760"
+  expect summary("1750 — (restored 1900)")
+    == "1750..1750, restored 1900..1900 | 1750, restored 1900"
+  expect summary("1750 - date uncertain") == "1750..1750?? | possibly 1750"
+  expect summary(each("1750 - unknown artist", "1750 - now lost")).starts_with("1750..1750 | ")
+  expect summary("1750 + later mounts") == "1750..1750, mounted 1750.. | 1750, mounted later | +"
+  expect summary(each("1750-(1760)", "1750 to (c. 1760)")).starts_with(" |  | ")
+}
+
+test "a dash or a plus with nothing to lead to is an open end" {
+  phrase = each("1750- (Paris)", "1750 - present (Paris)", "1750-present in Paris", "1750+ Paris")
+  expect summary(phrase) == "1750.. | 1750 or later | Paris"
+  expect summary(each("1750 - ?", "1750 +?")) == "1750..?? | possibly 1750 or later"
+}
+
+test "or later is no open end before a date, however that begins" {
+  date = each("c. 1850", "mid-19th century", "AD 1850", "March 1850", "last quarter 19th century")
+  expect summary("1750 or later {date}").starts_with("1750..1750??, ")
+}
