@@ -167,3 +167,21 @@ test "or later is no open end before a date, however that begins" {
   date = each("c. 1850", "mid-19th century", "AD 1850", "March 1850", "last quarter 19th century")
   expect summary("1750 or later {date}").starts_with("1750..1750??, ")
 }
+
+const remarks = """
+  (Paris)|(restored 1900)|(or 1890)|(1890)|(?)|date uncertain|probably|unknown maker|now in Paris
+  present location unknown|later mounts|1890|restored 1900|oak|or later early 1890s
+  """
+
+test "whatever parts a date from a remark, its ends stay closed" (house: House, seed: u64) {
+  reader = house.reader()
+  var rng = random.new(seed)
+  for _ in 0..200 {
+    date = model.draw_closed(edit rng, house).text
+    phrase = "{date}{pick(edit rng, " |, |; | - | — | + ")}{pick(edit rng, remarks)}"
+    reading = reader.read(phrase)
+    if reading.ranges.any(range => range.role == :making and range.latest is none) {
+      panic("'{phrase}' gives '{reading.label}'")
+    }
+  }
+}
