@@ -45,6 +45,7 @@ Years
 - "After 1850, before 1860" is one range.
 - "Or later" and its like reach back to their date across unknown words, if they end that date's clause or have one to themselves. So "1850 (Paris) or later" is open, and "1850, frame contemporary or later" isn't.
 - A colon doesn't part "before", "to", "not" and their like from a date, and "at the latest" may come before its date. A dot after "later" or another open end ends its clause.
+- A dash isn't an open end if it only leads to a remark, as in "1750 - (Paris)", "1750 - date uncertain" and "1750 - unknown artist". Nor is a plus with more words after it, unless it hangs from its year. "1750-(1760)" is refused.
 - A dash before "or" is an open end only if it hangs from its year, as in "1850- or 1860-". "Or later" is none if a date follows straight on, as in "16th century or later 18th century".
 
 Stated margins

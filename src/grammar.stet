@@ -458,22 +458,18 @@ fn Cursor.open_end(edit self, core: Core) -> Direction? {
   (direction, size): (Direction, Size) = match (ahead.peek(), ahead.peek(1)) {
     (:open_end(direction), _) => (direction, 1)
     (:dash | :to | :until, :present | :undated) => (:later, 2)
+    (:to, :open_bracket) if tokens.is_date_at(@tokens, ahead.at + 2) => return none
     (:dash | :to, next) if next.is_punctuation() => (:later, 1)
     (:dash | :to, :trailing_mark(_)) if not ahead.has_draft_at(1) => (:later, 1)
     // Compare "1850- or 1860-" with "18th- or 19th-century" and "1850 - or 1860".
-    (:dash, :otherwise) if core is :number(_) and ahead.is_hanging() => (:later, 1)
+    (:dash, :otherwise) if core is :number(_) and tokens.is_hanging(@tokens, ahead.at) =>
+      (:later, 1)
     else => (try ahead.or_later(), 0)
   }
 
   self = ahead
   @at += size
   direction
-}
-
-// Whether the next token is joined to the one before it, and not to the one after it.
-fn Cursor.is_hanging(self) -> Bool {
-  [before, next, after] = @tokens.slice(@at - 1, @at + 2) else return false
-  tokens.touch(before, next) and not tokens.touch(next, after)
 }
 
 // Reads "onward" or "or possibly later" at `start`, and returns the position after it too.
@@ -514,11 +510,25 @@ fn Cursor.or_later(edit self) -> Direction? {
 
   // In "1750 and later additions", it's the additions that are later, and in "16th century or later
   // 18th century" it's the other century.
-  is_plain = link is :otherwise and @at == start and not is_core(@peek(1))
+  is_plain = link is :otherwise and @at == start and not @leads_to_core(1)
   if not is_plain and not ends_date(@peek(1)) { return none }
   @trailing_marks.add(marks)
   @at += 1
   direction
+}
+
+// Whether only words such as "c.", "mid-" and "AD" stand between this many tokens ahead and a core.
+fn Cursor.leads_to_core(self, ahead: Size) -> Bool {
+  for at in @at + ahead..@tokens.size {
+    match @tokens[at].word {
+      :stage(_) | :last | :slice(_) | :month(_) | :era(_) => {}
+      :mark(marks) if marks.is_approximate => {}
+      :dash if tokens.word_at(@tokens, at - 1) is :stage(_) => {}
+      else => return is_core(@tokens[at].word)
+    }
+  }
+
+  false
 }
 
 fn ends_date(word: Word) -> Bool { word.ends_clause() or word is :trailing_mark(_) | :otherwise }

@@ -415,6 +415,9 @@ fn Finder.add_word(edit self, at: Size) {
     :comma => @end_clause()
     :open_bracket => {
       @end_clause()
+
+      // The end of "1750 to (1760)" is no date by itself.
+      if before is :to and @end_of_date == at - 1 { @spoils_next = :other }
       @brackets.push(Bracket { at, topic: @topic, anchor: @outer_anchor else @anchor })
     }
     :close_bracket => {

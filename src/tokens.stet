@@ -43,6 +43,8 @@ pub fn read(phrase: Str, known: Vocabulary) -> List<Token> {
   settle_roman_numerals(edit tokens)
   find_odd_amounts(phrase, edit tokens)
   find_uneven_margins(edit tokens)
+  settle_plus_signs(phrase, edit tokens)
+  settle_dashes(phrase, edit tokens)
   settle_headings(phrase, edit tokens)
   tokens
 }
@@ -278,6 +280,51 @@ fn find_uneven_margins(edit tokens: List<Token>) {
   }
 }
 
+// The plus of "1850+" is an open end, but that of "1750 + later mounts" isn't.
+fn settle_plus_signs(phrase: Str, edit tokens: List<Token>) {
+  claim if are_in_order(old tokens) { are_in_order(tokens) }
+
+  for at in 0..tokens.size {
+    is_plus = tokens[at].word is :open_end(_) and is_spelled(phrase, tokens[at], "+")
+    if not is_plus or is_hanging(tokens, at) { continue }
+    next = tokens.get(at + 1) else continue
+    is_last = next.word is :comma | :stop | :close_bracket | :era(_)
+      or (next.word is :trailing_mark(_) and not is_in_letters(phrase, next))
+    if not is_last { tokens[at].word = :unknown }
+  }
+}
+
+// Finds the dashes that only lead to a remark, and so mustn't be taken for open ends.
+fn settle_dashes(phrase: Str, edit tokens: List<Token>) {
+  claim if are_in_order(old tokens) { are_in_order(tokens) }
+
+  for at in 1..tokens.size {
+    if tokens[at].word is not :dash or is_hanging(tokens, at) { continue }
+    next = tokens.get(at + 1) else continue
+    is_apart = not touch(tokens[at - 1], tokens[at])
+    tokens[at].word = match next.word {
+      // "1750-(1760)" is a span, but "1750 - (or 1760)" isn't.
+      :open_bracket if word_at(tokens, at + 2) is :trailing_mark(_) and not is_apart => :dash
+      :open_bracket => if is_date_at(tokens, at + 2) { :to } else { :filler }
+      // "1750 - date uncertain", but not "1750 - ?"
+      :trailing_mark(marks) if is_apart and not marks.is_approximate => {
+        if is_in_letters(phrase, next) and not is_date_at(tokens, at + 2) { :comma } else { :dash }
+      }
+      // "1750 - unknown artist"
+      :present | :undated if is_apart and word_at(tokens, at + 2) is :unknown => :comma
+      else => :dash
+    }
+  }
+
+  tokens.retain(token => token.word is not :filler)
+}
+
+// Whether a token is joined to the one before it, and not to the one after it.
+pub fn is_hanging(tokens: [Token], at: Size) -> Bool {
+  [before, token, after] = tokens.slice(at - 1, at + 2) else return false
+  touch(before, token) and not touch(token, after)
+}
+
 // "At the latest 1850" is "by 1850", and the colon of "before: 1850" parts nothing.
 fn settle_headings(phrase: Str, edit tokens: List<Token>) {
   claim if are_in_order(old tokens) { are_in_order(tokens) }
@@ -288,9 +335,7 @@ fn settle_headings(phrase: Str, edit tokens: List<Token>) {
 
     before = word_at(tokens, at - 1)
     is_heading = before.is_punctuation() or before is :verb(_) | :noun(_) | :mark(_)
-    if tokens[at].word is :open_end(direction)
-        and is_heading
-        and not is_spelled(phrase, tokens[at], "+") {
+    if tokens[at].word is :open_end(direction) and is_heading {
       tokens[at].word = :opener(if direction == :later { :not_before } else { :not_after })
     }
 
@@ -303,8 +348,12 @@ fn settle_headings(phrase: Str, edit tokens: List<Token>) {
 }
 
 // Whether a date begins at `at`, perhaps with a mark.
-fn is_date_at(tokens: [Token], at: Int) -> Bool {
+pub fn is_date_at(tokens: [Token], at: Int) -> Bool {
   vocabulary.begins_date(word_at(tokens, if word_at(tokens, at) is :mark(_) { at + 1 } else { at }))
+}
+
+fn is_in_letters(phrase: Str, token: Token) -> Bool {
+  phrase.get(token.start) is some('A'..='Z' | 'a'..='z')
 }
 
 fn is_spelled(phrase: Str, token: Token, spelling: Str) -> Bool {

@@ -41,6 +41,7 @@ test summary {
   "Tudor style, 1920"         => "1920..1920 | 1920 | Tudor style"
   "Vase - 1850"               => "1850..1850 | 1850 | Vase"
   "1850 - gift to the museum" => "1850..1850 | 1850 | - gift to the museum"
+  "Vase - (1850)"             => "1850..1850 | 1850 | Vase -"
   "Victorian-era"             => "1837..1901 | Victorian period"
   "500 (BC)"                  => "-500..-500 | 500 BC"
   "150-185?"                  => "150..185?? | possibly AD 150–185"
