@@ -61,3 +61,11 @@ test "a choice in another clause casts no doubt" {
   expect summary(each("England or France, 1850", "1850, England or France"))
     == "1850..1850 | 1850 | England or France"
 }
+
+test "what a phrase denies isn't stated" {
+  phrase = each("1750, no later additions", "1750, not altered later", "1750 without later mounts")
+  expect summary(phrase).starts_with("1750..1750 | 1750 | ")
+  expect is_refused(
+    each("not before 1850 or after 1860", "no later than 1860 or earlier than 1850")
+  )
+}
