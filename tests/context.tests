@@ -1,3 +1,5 @@
+import ../datephrase { Reader }
+import ../src/conventions { Conventions }
 import ./helpers { is_refused, summary }
 
 test "a date that isn't the object's is refused" {
@@ -68,4 +70,23 @@ test "what a phrase denies isn't stated" {
   expect is_refused(
     each("not before 1850 or after 1860", "no later than 1860 or earlier than 1850")
   )
+}
+
+test "an event that's denied gets no range" {
+  reader = Reader.new(Conventions {})
+  event = each("later additions", "later altered", "altered later", "altered 1850", "1850 repairs")
+  denial = "{each(",", ";", " -", " but")} {each("not", "no", "never")}"
+  phrase = "1750{denial} {event}{each("", ", oak")}"
+  reading = reader.read(phrase)
+  if reading.label != "1750" { panic("'{phrase}' gives '{reading.label}'") }
+}
+
+test "a limit that's denied doesn't become a claim" {
+  reader = Reader.new(Conventions {})
+  (lower, upper) = (each("before 1850", "earlier than 1850"), each("after 1860", "later than 1860"))
+  phrase = each("not {lower} or {upper}", "not {upper} or {lower}", "not {lower} and not {upper}")
+  reading = reader.read(phrase)
+  if reading.ranges.any(range => (range.earliest, range.latest) != (1850, 1860)) {
+    panic("'{phrase}' gives '{reading.label}'")
+  }
 }
