@@ -245,9 +245,9 @@ fn Cursor.eat_link_to_opposite(edit self, opener: Opener) -> Bool {
   true
 }
 
-pub fn is_lower(opener: Opener?) -> Bool { opener is some(:after | :not_before) }
+pub fn is_lower(opener: Opener?) -> Bool { opener is some(:after | :since | :not_before) }
 
-pub fn is_upper(opener: Opener?) -> Bool { opener is some(:before | :not_after) }
+pub fn is_upper(opener: Opener?) -> Bool { opener is some(:before | :by | :not_after) }
 
 // Reads a draft whose joint began at `start`. The marks of the draft before it are passed along.
 fn Cursor.draft(edit self, joint: Joint, start: Size, passed_along: Marks) -> Draft? {
@@ -439,7 +439,7 @@ pub fn is_size(all: [Token], at: Size) -> Bool {
 fn Cursor.opener(edit self) -> Opener? {
   opener: Opener = match @peek() {
     :opener(named) => named
-    :until => :not_after
+    :until => :by
     else => return none
   }
 

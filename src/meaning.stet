@@ -111,6 +111,7 @@ fn dates_of(written: [Draft], marks: Marks, house: Conventions) -> List<Date>? {
     run = drafts[start..at + 1]
     is_alternative = drafts[start].joint == :otherwise
     if (is_alternative or next == :otherwise) and grammar.is_bare_from(run) { return none }
+    if next == :otherwise and may_share_a_not(run, drafts[at + 1]) { return none }
     found.push(Date { ..try date_of(run, house), is_alternative })
     start = at + 1
   }
@@ -134,6 +135,14 @@ fn later_than(earlier: [Range], marks: Marks) -> Date? {
   }
 }
 
+// The "not" of "not before 1850 or after 1860" denies both limits. Read as alternatives, they'd
+// claim the very years that it rules out.
+fn may_share_a_not(drafts: [Draft], next: Draft) -> Bool {
+  [only] = drafts else return false
+  (only.opener == :not_before and next.opener == :after)
+    or (only.opener == :not_after and next.opener == :before)
+}
+
 fn date_of(drafts: [Draft], house: Conventions) -> Date? {
   // Two drafts only ever become one date if they're the ends of a span.
   proved require every at in 1..drafts.size { drafts[at].joint == :to }
@@ -150,8 +159,8 @@ fn date_of(drafts: [Draft], house: Conventions) -> Date? {
 fn shape_of(drafts: [Draft], house: Conventions) -> Shape? {
   // "After 1850" has no last year, and "before 1850" no first.
   claim if result is some(shape) and drafts is [only] {
-    (if only.opener is some(:after | :not_before) { shape is :after(_) })
-      and (if only.opener is some(:before | :not_after) { shape is :before(_) })
+    (if only.opener is some(:after | :since | :not_before) { shape is :after(_) })
+      and (if only.opener is some(:before | :by | :not_after) { shape is :before(_) })
   }
 
   extent = try extent_of(drafts, house)
@@ -173,9 +182,9 @@ fn shape_of(drafts: [Draft], house: Conventions) -> Shape? {
     // "From 1850" has no end, but an object "from the 18th century" was made in it.
     (some(:from), none) if is_span or extent.start.unit is not :numbered(:year, _, _) =>
       :during(extent)
-    (some(:from | :not_before), none) | (none | some(:from | :not_before), some(:later)) =>
+    (some(:from | :since | :not_before), none | some(:later)) | (none, some(:later)) =>
       :after(inclusive)
-    (some(:not_after), none) | (none | some(:not_after), some(:earlier)) => :before(inclusive)
+    (some(:by | :not_after), none | some(:earlier)) | (none, some(:earlier)) => :before(inclusive)
     // "Before 1850-1860" could end in 1849 or in 1860, so only a single point is taken.
     (some(:after), none) if not is_span => :after(exclusive)
     (some(:before), none) if not is_span => :before(exclusive)

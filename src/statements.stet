@@ -496,6 +496,7 @@ fn Finder.carries_marks_to(self, at: Size) -> Bool {
 fn Finder.add_later(edit self, at: Size) {
   proved require @word(at) is :direction(_)
 
+  if @spoils_next == :other { return }  // "no later additions"
   if edit @lead is some(lead) and @clause_has_lead and not lead.is_later {
     lead.is_later = true
     lead.waiting.tokens.push(at)

@@ -336,7 +336,7 @@ fn settle_headings(phrase: Str, edit tokens: List<Token>) {
     before = word_at(tokens, at - 1)
     is_heading = before.is_punctuation() or before is :verb(_) | :noun(_) | :mark(_)
     if tokens[at].word is :open_end(direction) and is_heading {
-      tokens[at].word = :opener(if direction == :later { :not_before } else { :not_after })
+      tokens[at].word = :opener(if direction == :later { :since } else { :by })
     }
 
     if has_colon and tokens[at].word is :opener(_) | :to | :until | :spoiler(:next, _) {

@@ -9,8 +9,9 @@ import ./years { Years }
 // The count of digits tells "1800-05" from "1800-5".
 pub data Numeral { value: Number, digits: Size }
 
-// A word that goes before a date, and says how it limits the years.
-pub type Opener = between | from | after | not_before | before | not_after
+// A word that goes before a date, and says how it limits the years. "Since" and "by" mean what "not
+// before" and "not after" do, but have no "not" that could reach the next date.
+pub type Opener = between | from | after | since | not_before | before | by | not_after
 
 // The doubt that words such as "probably" and "about" put on a date.
 pub data Marks {
@@ -186,11 +187,11 @@ fn english() -> Vocabulary {
   known.add_all(:opener(:from), "from")
   known.add_all(:opener(:after), "after|aft.|post|later than|>")
   known.add_all(:opener(:before), "before|bef.|pre|ante|prior to|earlier than|<")
-  known.add_all(:opener(:not_before), "not before|no earlier than|not earlier than|since")
-  known.add_all(:opener(:not_before), "in or after|on or after|terminus post quem")
-  known.add_all(:opener(:not_before), "beginning in|beginning from|starting in|starting from")
-  known.add_all(:opener(:not_after), "not after|no later than|not later than|by")
-  known.add_all(:opener(:not_after), "in or before|on or before|terminus ante quem")
+  known.add_all(:opener(:not_before), "not before|no earlier than|not earlier than")
+  known.add_all(:opener(:since), "since|in or after|on or after|terminus post quem")
+  known.add_all(:opener(:since), "beginning in|beginning from|starting in|starting from")
+  known.add_all(:opener(:not_after), "not after|no later than|not later than")
+  known.add_all(:opener(:by), "by|in or before|on or before|terminus ante quem")
   known.add_all(:until, "until|till|up to")
   known.add_all(:direction(:earlier), "earlier")
   known.add_all(:direction(:later), "later|subsequently|afterward|afterwards|thereafter")
@@ -205,6 +206,7 @@ fn english() -> Vocabulary {
   known.add_all(:era(:bc), "B.C.|BC|B.C.E.|BCE")
   known.add_all(:era(:ad), "A.D.|AD|C.E.|CE")
   known.add_all(:spoiler(:next, :other), "not|never|no.|nr.|number|inv.|acc.|cat.|lot|turn")
+  known.add_all(:spoiler(:next, :other), "without later")
   known.add_all(:spoiler(:next, :style), "neo|imitating")
   known.add_all(:spoiler(:previous, :style), "revival|taste")
   known.add_all(:spoiler(:both, :style), "style|styles|manner")

@@ -165,8 +165,14 @@ pub fn draw_closed(edit rng: Rng, house: House) -> Drawn {
 pub fn draw_alternatives(edit rng: Rng, house: House) -> (List<Drawn>, Text) {
   var dates: List<Drawn> = [draw_date(edit rng, house)]
   var phrase = dates[0].text
-  for _ in 0..rng.between(1, 3) {
+  count = rng.between(2, 4)
+  while dates.size < count {
     date = draw_date(edit rng, house)
+
+    // "Not before 1850 or after 1860" offers no choice.
+    is_after = date.text.starts_with("after") or date.text.starts_with("post-")
+    if is_after and dates[dates.size - 1].text.starts_with("not before") { continue }
+
     is_slash = house.slash == :alternatives and rng.chance(0.2)
     link = if is_slash { "/" } else { pick(edit rng, " or |, or | — or |—or |, alternatively ") }
     phrase.add("{link}{date.text}")

@@ -43,6 +43,7 @@ test summary {
   "on 1 May 1850"                      => "1850..1850 | 1 May 1850"
   "before 1800 or after 1850"          => "..1799 / 1851.. | before 1800 or after 1850"
   "1800 or aft. c. 1850"               => "1800..1800 / ~1846.. | 1800 or after about 1850"
+  "since 1850 or after 1860"           => "1850.. / 1861.. | 1850 or later or after 1860"
   "1850- or 1860-"                     => "1850.. / 1860.. | 1850 or later or 1860 or later"
   "1850 until 1860"                    => "1850..1860 | 1850–1860"
   "1850-before 1860"                   => "1850..1859 | no earlier than 1850 and before 1860"
