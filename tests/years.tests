@@ -37,3 +37,11 @@ test "an undated object says so, unlike one whose date can't be read" {
   expect summary("1850-unknown") == "1850.. | 1850 or later"
   expect is_refused("maker unknown")
 }
+
+test "nothing that may cast doubt on a date is dropped" {
+  expect summary(each("1850, date unknown", "1850 (date unknown)"))
+    == "1850..1850 | 1850 | date unknown"
+  expect summary("Unknown artist, 1850") == "1850..1850 | 1850 | Unknown artist"
+  expect summary("n.d. - 1850") == "1850..1850 | 1850 | n.d."
+  expect is_refused(each("1850...", "..1850", "1850..1860"))
+}
