@@ -45,3 +45,16 @@ test "nothing that may cast doubt on a date is dropped" {
   expect summary("n.d. - 1850") == "1850..1850 | 1850 | n.d."
   expect is_refused(each("1850...", "..1850", "1850..1860"))
 }
+
+test "whatever follows a date either changes its reading or comes back" {
+  reader = Reader.new(Conventions {})
+  date = each("1850", "18th century", "Ming", "500 BC")
+  words =
+    each("unknown", "date unknown", "n.d.", "...", "..", "later", "before", "now", "with", "+")
+  phrase = date + each(" *", ", *", "; *", " (*)", ", *, oak").replace("*", words)
+  reading = reader.read(phrase)
+  if reading.label == reader.read(date).label
+      and not reading.unused.any(it => it.text.contains(words)) {
+    panic("'{phrase}' gives '{reading.label}'")
+  }
+}
