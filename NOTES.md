@@ -25,7 +25,7 @@ Refusing
 - A date that's refused gives no range, and all its words come back as unused. If one end of a span or one alternative is bad, the dates joined to it are refused too.
 - A backward span is refused, and never swapped.
 - A number under 100 needs an era to be a year. A number has at most nine digits.
-- These could mean very different years, and are refused: "turn of the 19th century", "-500", "185-", "185?", "300 BC-200", "before 1850-1860", "from 1850 or 1860", "not before 1850 or after 1860", "12/3/1850", "1850-03-12", and dates AH or BP.
+- These could mean very different years, and are refused: "turn of the 19th century", "-500", "185-", "185?", "1850...", "300 BC-200", "before 1850-1860", "from 1850 or 1860", "not before 1850 or after 1860", "12/3/1850", "1850-03-12", and dates AH or BP.
 - A date is refused if unknown words part it from "BC", as in "1500 cal BC".
 - A date is refused after words such as "not" and "no.", and before ones such as "years" and "cm". So is an event that's denied, as in "no later additions".
 - Fillers such as "the", "dated" and square brackets are never reported as unused, and cast no doubt.
@@ -77,5 +77,5 @@ Events
 - A date with no event is "made". An event applies until the next one, a semicolon, a full stop after a number, or the end of its brackets.
 - An event that's named after its date goes back only as far as a comma, so "18th century, 19th-century mounts" was made in the 18th. It takes a whole list that follows "with", borrows a word or ends with "or" or "and", except that a phrase's first date stays the object's if it's complete and no "with" comes before it.
 - An event that's only "later" is open from the earliest year of the date before it. One with no date at all is unused.
-- "n.d." has no range, and its label is "undated". A phrase where nothing could be read has an empty label.
+- "n.d." has no range, and its label is "undated". After a date, as in "1850, date unknown", it's unused. A phrase where nothing could be read has an empty label.
 - Conventions are refused if a name has no letters or already means something else. The longest name wins, so a house's "Late Bronze Age" isn't the late part of its "Bronze Age", which is then labeled "latter part of the Bronze Age".

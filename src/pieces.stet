@@ -27,6 +27,9 @@ pub fn split(phrase: Str) -> List<Piece> {
     } else if unicode.is_letter(first) {
       key = spelling("{first}{scanner.eat_chars_while(is_in_word)}")
       pieces.push(Piece { kind: :letters, key, start, end: scanner.offset() })
+    } else if first == '.' and not scanner.eat_while(".").is_empty() {
+      // It may stand for an open end or a span, as "…" may.
+      pieces.push(Piece { kind: :sign, key: "...", start, end: scanner.offset() })
     } else {
       if is_blank(first) or (first == '.' and not ends_with_number(pieces, start)) { continue }
       pieces.push(Piece { kind: :sign, key: sign_spelling(first), start, end: scanner.offset() })

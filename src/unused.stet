@@ -71,9 +71,15 @@ fn is_left_over(all: [Token], at: Size, used: Set<Size>) -> Bool {
     or (word is :also | :along_with and used.has(at + 1))
     or (word is :dash and used.has(at + 1) and stands_apart(all, at))
 
-  // "Undated" needs no range, but the "unknown" of "maker unknown" isn't about the date.
-  is_undated = word is :undated and tokens.word_at(all, at - 1).is_punctuation()
-  not used.has(at) and not is_link and not is_undated
+  not used.has(at) and not is_link and not (word is :undated and is_whole_answer(all, at, used))
+}
+
+// "Undated" needs no range, even before a guess, as in "n.d. [c. 1850]". But "maker unknown" isn't
+// about the date, and "1850, date unknown" may doubt it.
+fn is_whole_answer(all: [Token], at: Size, used: Set<Size>) -> Bool {
+  is_first = at == 0 or (at == 1 and tokens.word_at(all, 0) is :open_bracket)
+  (is_first or (used.is_empty() and tokens.word_at(all, at - 1).is_punctuation()))
+    and (tokens.word_at(all, at + 1).is_punctuation() or used.has(at + 1))
 }
 
 // In "1750 - altered 1850" the dash is punctuation, but in "1750- altered 1850" it may be an open
