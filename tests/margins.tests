@@ -231,3 +231,7 @@ test "no words between a year and its margin make that a year, or narrow the dat
     }
   }
 }
+
+test "a margin in words is refused with its date" {
+  expect is_refused(each("1200 ± fifty", "1200 give or take a decade", "1200 ± a few decades"))
+}
