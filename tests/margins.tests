@@ -1,4 +1,5 @@
 import random
+import ../datephrase { Reader }
 import ../src/conventions { Conventions, Margins, Synonym }
 import ./helpers { is_refused, summary }
 import ./model { House, pick }
@@ -234,4 +235,17 @@ test "no words between a year and its margin make that a year, or narrow the dat
 
 test "a margin in words is refused with its date" {
   expect is_refused(each("1200 ± fifty", "1200 give or take a decade", "1200 ± a few decades"))
+}
+
+test "no amount in words gives a date the house's margin" {
+  reader = Reader.new(Conventions {})
+  amount = each(
+    "ten|fifteen|Twenty-five|eighty|a hundred|two thousand|a dozen|a generation|a decade|decades".split(
+      '|'
+    ).list()
+  )
+  sign = each(" ± ", " give or take ", " (± ", ", +/- ", " ± about ", " ± at most ")
+  phrase = "{each("1200", "c. 1200", "1200 BC", "1200 (TL)")}{sign}{amount}"
+  reading = reader.read(phrase)
+  if not reading.ranges.is_empty() { panic("'{phrase}' gives '{reading.label}'") }
 }
