@@ -77,10 +77,9 @@ NOTES.md says how doubtful cases are read, and tests/ has many examples.
   "Victorian Gothic style" or "in the style of Louis XV (1715-1774)". Such a phrase always has unused
   words.
 - **A margin can still be missed.** Its year stays exact if another date stands between them outside
-  brackets, as in "1200, Oxford 1987 ± 100", or if the margin comes first. It only gets the house's
-  margin if the amount is spelled out with no unit, as in "1200 ± fifty". Such a phrase has unused
-  words, unless the margin is a bare number before its year, which reads as "about". NOTES.md has the
-  margins after a comma that are read as dates.
+  brackets, as in "1200, Oxford 1987 ± 100", or if the margin comes first. Such a phrase has
+  unused words, unless the margin is a bare number before its year, which reads as "about". NOTES.md
+  has the margins after a comma that are read as dates.
 - **Doubt in the clause of an alteration with no date stays out of the label,** even if it was meant
   for the object, as in "1750, restored vase of uncertain date". It comes back as unused.
 

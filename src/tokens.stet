@@ -245,16 +245,29 @@ fn forget_cut_years(edit tokens: List<Token>) {
   }
 }
 
-// Finds the amounts in "± 2.5", "± 10%" and "± 2 decades", which would otherwise leave a date with
-// less of a margin than they state.
+const amounts = """
+  one two three four five six seven eight nine ten eleven twelve thirteen fourteen fifteen sixteen
+  seventeen eighteen nineteen twenty thirty forty fifty sixty seventy eighty ninety
+  dozen hundred thousand decade decades generation generations
+  """
+
+// Finds the amounts in "± 2.5", "± 10%", "± 2 decades" and "± fifty", which would otherwise leave a
+// date with less of a margin than they state.
 fn find_odd_amounts(phrase: Str, edit tokens: List<Token>) {
   claim if are_in_order(old tokens) { are_in_order(tokens) }
 
-  for at in 1..tokens.size {
-    if tokens[at - 1].word != :trailing_mark(vocabulary.plus_minus) { continue }
-    is_odd = match tokens[at].word {
-      :unknown => tokens[at].is_numeric
-      :number(_) => tokens.get(at + 1) is some(unit) and is_spelled(phrase, unit, "decades")
+  var awaits_amount = false
+  for at in 0..tokens.size {
+    token = tokens[at]
+    follows_sign = word_at(tokens, at - 1) == :trailing_mark(vocabulary.plus_minus)
+    awaits_amount =
+      follows_sign or (awaits_amount and word_at(tokens, at - 1) is :unknown | :mark(_))
+    is_odd = match token.word {
+      :unknown if token.is_numeric => follows_sign
+      :unknown | :slice(_) =>
+        awaits_amount and amounts.words().any(it => is_spelled(phrase, token, it))
+      :number(_) =>
+        follows_sign and tokens.get(at + 1) is some(unit) and is_spelled(phrase, unit, "decades")
       else => false
     }
 
