@@ -58,3 +58,9 @@ test "whatever follows a date either changes its reading or comes back" {
     panic("'{phrase}' gives '{reading.label}'")
   }
 }
+
+test "a date that says it's BC or BP isn't read as AD" {
+  expect summary(each("5th century, B.C.", "500 - BC", "500 before present")).starts_with(" |  | ")
+  expect summary(each("500 before Christ", "500 before the common era")) == "-500..-500 | 500 BC"
+  expect summary("1900, Vancouver, BC").starts_with("1900..1900 | ")
+}
