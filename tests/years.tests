@@ -64,3 +64,14 @@ test "a date that says it's BC or BP isn't read as AD" {
   expect summary(each("500 before Christ", "500 before the common era")) == "-500..-500 | 500 BC"
   expect summary("1900, Vancouver, BC").starts_with("1900..1900 | ")
 }
+
+test "whatever punctuation comes before a BC, its date is BC or refused" {
+  reader = Reader.new(Conventions {})
+  date = each("500", "c. 500", "500 or 400", "450s", "5th century", "late 1st millennium")
+  era = each("B.C.", "BCE", "before Christ", "before the Common Era")
+  phrase = date + each(" *", ", *", ": *", " - *", " (*)", ", (*)", " [*]", ". *").replace("*", era)
+  reading = reader.read(phrase)
+  if reading.ranges.any(range => (range.latest else 1) > 0) {
+    panic("'{phrase}' gives '{reading.label}'")
+  }
+}
