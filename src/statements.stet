@@ -453,11 +453,23 @@ fn Finder.add_word(edit self, at: Size) {
       is_leading = before.is_punctuation() or before is :trailing_mark(_)
       if (is_joining or is_leading) and vocabulary.begins_date(after) { @spoils_next = :other }
     }
-    // "1500 cal BC" isn't AD 1500.
-    :era(:bc) => if @anchor is some(anchor) and not anchor.is_parted { @spoil(anchor) }
+    // "1500 cal BC" and "1500, BC" aren't AD 1500, but "1900, Vancouver, BC" is AD 1900.
+    :era(:bc) => if @anchor is some(anchor) and (not anchor.is_parted or @is_just_after_date(at)) {
+      @spoil(anchor)
+    }
     :unknown | :cut_year(_) if @all[at].is_numeric => @anchor = anchors.after_code(@anchor)
     else => {}
   }
+}
+
+// Whether only punctuation stands between the last date and `at`.
+fn Finder.is_just_after_date(self, at: Size) -> Bool {
+  end = @end_of_date else return false
+  for between in reverse end..at {
+    if not @word(between).is_punctuation() and @word(between) is not :dash { return false }
+  }
+
+  true
 }
 
 // If the event before this one never got a date, its word stays unused.

@@ -203,7 +203,7 @@ fn english() -> Vocabulary {
   known.add_all(:also, "and|&|but")
   known.add_all(:otherwise, "or|and/or|or else|alternatively")
   known.add_all(:slash, "/")
-  known.add_all(:era(:bc), "B.C.|BC|B.C.E.|BCE")
+  known.add_all(:era(:bc), "B.C.|BC|B.C.E.|BCE|before Christ|before the common era")
   known.add_all(:era(:ad), "A.D.|AD|C.E.|CE")
   known.add_all(:spoiler(:next, :other), "not|never|no.|nr.|number|inv.|acc.|cat.|lot|turn")
   known.add_all(:spoiler(:next, :other), "without later")
@@ -214,6 +214,7 @@ fn english() -> Vocabulary {
   known.add_all(:spoiler(:previous, :duration), "years|yrs.")
   known.add_all(:spoiler(:previous, :reckoning), "ago|B.P.|BP|years old|yrs. old")
   known.add_all(:spoiler(:previous, :reckoning), "years before present|yrs. before present")
+  known.add_all(:spoiler(:previous, :reckoning), "before present|before the present")
   known.add_all(:spoiler(:both, :reckoning), "A.H.|AH")
   known.add_all(:undated, "undated|n.d.|no date|not dated|date unknown|unknown date|unknown")
   known.add_all(:comma, ",|:")
