@@ -90,3 +90,9 @@ test "a limit that's denied doesn't become a claim" {
     panic("'{phrase}' gives '{reading.label}'")
   }
 }
+
+test "a year whose last digit is unknown isn't read as a shorter one" {
+  expect summary(each("185[?]", "185[0]", "185x", "185(?)")).starts_with(" |  | ")
+  expect summary("185 (?)") == "185..185?? | possibly AD 185"
+  expect summary(each("185[BC]", "185(BC)")) == "-185..-185 | 185 BC"
+}
