@@ -96,3 +96,12 @@ test "a year whose last digit is unknown isn't read as a shorter one" {
   expect summary("185 (?)") == "185..185?? | possibly AD 185"
   expect summary(each("185[BC]", "185(BC)")) == "-185..-185 | 185 BC"
 }
+
+test "no way of blanking a year's last digit moves it back to antiquity" {
+  reader = Reader.new(Conventions {})
+  blank = each("-", "?", "-?", "_", "u", "x", "X", "[?]", "[-]", "[0]", "[0?]", "(?)", "*", "…")
+  phrase =
+    each("*", "[*]", "c. *", "*, Paris", "printed *").replace("*", "{each(100, 185, 201)}{blank}")
+  reading = reader.read(phrase)
+  if not reading.ranges.is_empty() { panic("'{phrase}' gives '{reading.label}'") }
+}
