@@ -38,7 +38,7 @@ pub fn read(phrase: Str, known: Vocabulary) -> List<Token> {
   settle_bare_style_of(edit tokens)
   settle_on(edit tokens)
   forget_codes(edit tokens)
-  forget_cut_years(edit tokens)
+  forget_cut_years(phrase, edit tokens)
   expand_letter_c(edit tokens)
   settle_roman_numerals(edit tokens)
   find_odd_amounts(phrase, edit tokens)
@@ -229,9 +229,9 @@ fn forget_codes(edit tokens: List<Token>) {
   }
 }
 
-// Librarians write "185-" or "185?" for some year in the 1850s, so neither is safe to read as
+// Librarians write "185-", "185?" or "185x" for some year in the 1850s, so none is safe to read as
 // AD 185.
-fn forget_cut_years(edit tokens: List<Token>) {
+fn forget_cut_years(phrase: Str, edit tokens: List<Token>) {
   claim if are_in_order(old tokens) { are_in_order(tokens) }
 
   for at in 1..tokens.size {
@@ -239,7 +239,15 @@ fn forget_cut_years(edit tokens: List<Token>) {
     if numeral is not Numeral { value: 100..=209, digits: 3 } { continue }
     is_cut = touch(tokens[at - 1], tokens[at]) and tokens[at].word is :dash | :trailing_mark(_)
     is_continued = word_at(tokens, at + 1) is :number(_) | :era(_) | :letter_c | :mark(_)
-    if is_cut and not is_continued and word_at(tokens, at - 2) is not :era(_) | :dash | :to {
+    end = tokens[at - 1].end
+    is_blanked = match phrase.get(end) {
+      some('[' | 'x' | 'X') => tokens[at].word is not :era(_)
+      some('(') => phrase.get(end + 1) == '?'
+      else => false
+    }
+
+    if (is_blanked or (is_cut and not is_continued))
+        and word_at(tokens, at - 2) is not :era(_) | :dash | :to {
       tokens[at - 1].word = :cut_year(numeral)
     }
   }
