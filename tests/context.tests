@@ -105,3 +105,9 @@ test "no way of blanking a year's last digit moves it back to antiquity" {
   reading = reader.read(phrase)
   if not reading.ranges.is_empty() { panic("'{phrase}' gives '{reading.label}'") }
 }
+
+test "a size isn't a date, and takes none with it" {
+  size = each("120 cm", "120-130 cm", "120 x 80 cm", "120 × 180 cm", "120 in.")
+  expect summary("1750, {size}") == "1750..1750 | 1750 | {size}"
+  expect summary("120, 130 cm").starts_with(" |  | ")
+}
