@@ -1,6 +1,8 @@
+import random
 import ../datephrase { Reader }
 import ../src/conventions { Conventions }
 import ./helpers { is_refused, summary }
+import ./model { House, pick }
 
 test "a date that isn't the object's is refused" {
   expect is_refused(
@@ -110,4 +112,17 @@ test "a size isn't a date, and takes none with it" {
   size = each("120 cm", "120-130 cm", "120 x 80 cm", "120 × 180 cm", "120 in.")
   expect summary("1750, {size}") == "1750..1750 | 1750 | {size}"
   expect summary("120, 130 cm").starts_with(" |  | ")
+}
+
+test "giving a size changes nothing about the object's date" (house: House, seed: u64) {
+  reader = house.reader()
+  var rng = random.new(seed)
+  for _ in 0..100 {
+    date = pick(edit rng, "1750|c. 1750|1750-60|1750 or 1760|1750s|18th century|Ming|500 BC|AD 850")
+    sides = List.filled_by(rng.between(1, 3), _ => "{rng.between(1, 999)}")
+    size = "{sides.join(pick(edit rng, " x |x| × "))} {pick(edit rng, "cm|mm|in.")}"
+    phrase = date + pick(edit rng, ", *|; *| (*)|, oak *").replace("*", size)
+    reading = reader.read(phrase)
+    if reading.ranges != reader.read(date).ranges { panic("'{phrase}' gives '{reading.label}'") }
+  }
 }
