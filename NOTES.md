@@ -28,6 +28,7 @@ Refusing
 - These could mean very different years, and are refused: "turn of the 19th century", "-500", "185-", "185?", "185[?]", "185x", "1850...", "300 BC-200", "before 1850-1860", "from 1850 or 1860", "not before 1850 or after 1860", "12/3/1850", "1850-03-12", and dates AH or BP.
 - A date is refused if unknown words or punctuation part it from "BC", as in "1500 cal BC" and "5th century, B.C.". It stays AD if both do, as in "1900, Vancouver, BC".
 - A date is refused after words such as "not" and "no.", and before ones such as "years" and "cm". So is an event that's denied, as in "no later additions".
+- The numbers of "120 x 80" and "120 in." are a size. A year that a comma parts from a size is kept if it has an era, or has four digits and the size has fewer.
 - Fillers such as "the", "dated" and square brackets are never reported as unused, and cast no doubt.
 
 Years

@@ -29,6 +29,14 @@ pub fn first_parting(drafts: [Draft]) -> Size? {
   if may_borrow(previous, drafts[0], next_era) { none } else { previous.end }
 }
 
+// Returns the position of the comma in "1750, 120 cm". There's none in "120, 130 cm".
+pub fn parting_before_size(drafts: [Draft]) -> Size? {
+  first = try drafts.first()
+  is_year =
+    first.era is not none or (try first.core.year()) >= 1000 > (try drafts.last()?.core.year())
+  if is_year { partings(drafts).last() } else { none }
+}
+
 // Whether a draft may need a word from the next. `first` begins its list.
 fn may_borrow(draft: Draft, first: Draft, next_era: Era?) -> Bool {
   if draft.core is :period(_, _) { return false }

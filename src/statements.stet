@@ -180,6 +180,8 @@ fn Finder.read_date(self, start: Size) -> (List<Draft>, Size)? {
     lists.partings(drafts).first()
   } else if styles.is_named_at(@all, end) {
     lists.partings(drafts).last()
+  } else if grammar.is_size(@all, end) {
+    lists.parting_before_size(drafts)
   } else if trailing_noun(@all, end) is not none and not @opens_event(start) {
     // In "18th century, 19th or 20th century repairs", the list would leave the object no date.
     is_first_date = @anchor?.statement is none

@@ -24,6 +24,7 @@ pub fn read(phrase: Str, known: Vocabulary) -> List<Token> {
 
     (word, last) = read_short_century(phrase, all, at)
       else read_in_style_of(all, at, known)
+      else read_size_word(phrase, all, at)
       else known.longest_match(all, at)
       else read_number(all, at)
       else (:unknown, at)
@@ -128,6 +129,17 @@ fn read_in_style_of(all: [Piece], at: Size, known: Vocabulary) -> (Word, Size)? 
   (word, last) = try known.longest_match(all, at)
   if word is not :spoiler(:both, :style) or not has_key(all, last + 1, "of") { return none }
   (:in_style_of, if has_key(all, last + 2, ":") { last + 2 } else { last })
+}
+
+// Reads the "x" of "120 x 80", or the "in." of "120 in.", which would otherwise be a filler.
+fn read_size_word(phrase: Str, all: [Piece], at: Size) -> (Word, Size)? {
+  piece = try all.get(at)
+  if all.get(at - 1)?.kind != :digits { return none }
+  match piece.key {
+    "x" | "×" if all.get(at + 1)?.kind == :digits => (:spoiler(:both, :other), at)
+    "in" if phrase.get(piece.end) == '.' => (:spoiler(:previous, :other), at)
+    else => none
+  }
 }
 
 fn has_key(all: [Piece], at: Int, key: Str) -> Bool {
