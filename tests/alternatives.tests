@@ -41,6 +41,7 @@ test "dates that are both true aren't alternatives, nor a span" {
 test "a king's number isn't a century" {
   expect summary("Louis XV, 18th or 19th century")
     == "1700..1799 / 1800..1899 | 18th century or 19th century | Louis XV"
+  expect summary("Napoleon III, XIX c.") == "1800..1899 | 19th century | Napoleon III"
 }
 
 test "the house says what a slash means" {
