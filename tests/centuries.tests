@@ -1,4 +1,5 @@
 import random
+import ../datephrase { Reader }
 import ../src/conventions { Conventions }
 import ./helpers { is_refused, summary }
 import ./model { House, pick }
@@ -92,4 +93,13 @@ test "leaving out the words that two dates share changes nothing" (house: House,
       if reading != in_full { panic("'{phrase}' gives '{reading.label}'") }
     }
   }
+}
+
+test "naming a king changes nothing about the century after him" {
+  reader = Reader.new(Conventions {})
+  century =
+    each("XIX c.", "XIXth century", "late XIX century", "XVIII or XIX c.", "XVI, XVII or XIX c.")
+  phrase = "{each("Louis XV", "Napoleon III", "George I")}{each(", ", " ", "; ", ": ")}{century}"
+  reading = reader.read(phrase)
+  if reading.ranges != reader.read(century).ranges { panic("'{phrase}' gives '{reading.label}'") }
 }
