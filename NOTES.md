@@ -36,6 +36,7 @@ Years
 - A span's own era comes before a neighbor's, so "AD 10-20 or 30 BC" has one date in each era. A span that ends with an era isn't shortened from the date before it.
 - A small number before a century is one too, so "5-6th century AD" begins in 400. It's a year if it has its own era, or is ten or more above that century's number.
 - "1st or 2nd quarter" is two quarters. "4th or 1st quarter of the 5th century" offers the century before, but with any century that isn't next to the 4th it's refused.
+- A Roman numeral between an unknown word and a comma is part of a name, as in "Napoleon III, XIX c.".
 - "Early" is earlier in time, BC too. A year that's partly inside a part belongs to it.
 - Where centuries begin on 00, the 1st is a year short in each era.
 - "2000s" is always a decade, and so is "1900s" in a span with a decade.

@@ -221,7 +221,12 @@ fn settle_roman_numerals(edit tokens: List<Token>) {
   for at in reverse 0..tokens.size {
     match tokens[at].word {
       :scale(_) => leads_to_century = true
-      :roman(count) => tokens[at].word = if leads_to_century { :ordinal(count) } else { :unknown }
+      :roman(count) => {
+        // "Napoleon III, XIX c."
+        is_name = word_at(tokens, at - 1) is :unknown
+          and word_at(tokens, at + 1) is :comma | :stage(_) | :ordinal(_)
+        tokens[at].word = if leads_to_century and not is_name { :ordinal(count) } else { :unknown }
+      }
       :dash | :to | :also | :otherwise | :slash | :comma | :stage(_) => {}
       else => leads_to_century = false
     }
