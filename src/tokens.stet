@@ -326,7 +326,7 @@ fn settle_plus_signs(phrase: Str, edit tokens: List<Token>) {
     is_plus = tokens[at].word is :open_end(_) and is_spelled(phrase, tokens[at], "+")
     if not is_plus or is_hanging(tokens, at) { continue }
     next = tokens.get(at + 1) else continue
-    is_last = next.word is :comma | :stop | :close_bracket | :era(_)
+    is_last = next.word is :comma | :stop | :close_bracket
       or (next.word is :trailing_mark(_) and not is_in_letters(phrase, next))
     if not is_last { tokens[at].word = :unknown }
   }
