@@ -32,7 +32,7 @@ test "unused words come back as they were written" {
 }
 
 test "an undated object says so, unlike one whose date can't be read" {
-  expect summary(each("n.d.", "Undated", "(date unknown)")) == " | undated"
+  expect summary(each("n.d.", "Undated", "(date unknown)", "n.d..")) == " | undated"
   expect summary("n.d. [c. 1850]") == "~1845..1855 | about 1850"
   expect summary("1850-unknown") == "1850.. | 1850 or later"
   expect is_refused("maker unknown")
