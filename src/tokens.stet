@@ -346,7 +346,10 @@ fn settle_dashes(phrase: Str, edit tokens: List<Token>) {
       :open_bracket => if is_date_at(tokens, at + 2) { :to } else { :filler }
       // "1750 - date uncertain", but not "1750 - ?"
       :trailing_mark(marks) if is_apart and not marks.is_approximate => {
-        if is_in_letters(phrase, next) and not is_date_at(tokens, at + 2) { :comma } else { :dash }
+        if not is_in_letters(phrase, next) or is_date_at(tokens, at + 2) { continue }
+
+        // After a comma, the doubt would go to any date that's still to come in its clause.
+        if word_at(tokens, at + 2).is_punctuation() { :comma } else { :filler }
       }
       // "1750 - unknown artist"
       :present | :undated if is_apart and word_at(tokens, at + 2) is :unknown => :comma

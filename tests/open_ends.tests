@@ -153,6 +153,8 @@ test "a dash or a plus that only parts two things is no open end" {
   expect summary("1750 — (restored 1900)")
     == "1750..1750, restored 1900..1900 | 1750, restored 1900"
   expect summary("1750 - date uncertain") == "1750..1750?? | possibly 1750"
+  expect summary("1750 - date uncertain with 1850 repairs")
+    .ends_with("possibly 1750, repaired 1850")
   expect summary(each("1750 - unknown artist", "1750 - now lost")).starts_with("1750..1750 | ")
   expect summary("1750 + later mounts") == "1750..1750, mounted 1750.. | 1750, mounted later | +"
   expect summary("1750, + AD 1850").starts_with("1750..1750, 1850..1850 | ")
