@@ -222,10 +222,7 @@ fn Finder.add_date(edit self, take drafts: List<Draft>, start: Size, end: Size) 
     statement.is_spoiled = true
   }
 
-  for at in start..next {
-    if @word(at) is not :unknown { statement.tokens.push(at) }  // "or slightly later"
-  }
-
+  statement.tokens.extend(known_words(@all, start, next))
   restated = @restated_by(statement.topic)
   if restated is some(at) {
     statement.marks.add(Marks { certainty: @found[at].certainty() })
@@ -238,6 +235,20 @@ fn Finder.add_date(edit self, take drafts: List<Draft>, start: Size, end: Size) 
   if is_last_style { @spoil_period_list() }
   (@end_of_date, @sentence_has_date, @clause_has_date, @later) = (next, true, true, none)
   next
+}
+
+// Returns the positions from `start` to `end`, but for the "slightly" of "or slightly later".
+fn known_words(all: [Token], start: Size, end: Size) -> List<Size> {
+  claim every at in result {
+    start <= at < end and tokens.word_at(all, at) is not :unknown
+  }
+
+  var known = List<Size>()
+  for at in start..end {
+    if tokens.word_at(all, at) is not :unknown { known.push(at) }
+  }
+
+  known
 }
 
 // A date in brackets says the one just before them again, unless it has an event of its own.
@@ -377,16 +388,14 @@ fn Finder.add_parted_open_end(edit self, at: Size) -> Size? {
 
   anchor = try (@outer_anchor else @anchor)
   if anchor.has_code { return none }
+  known = known_words(@all, at, end)
   edit statement = @found.get(try anchor.statement) else return none
   :written(drafts) = edit statement.when else return none
   edit last = drafts.last() else return none
   if last.opener is not none or last.open_end is not none { return none }
   last.open_end = direction
   statement.marks.add(marks)
-  for used in at..end {
-    if tokens.word_at(@all, used) is not :unknown { statement.tokens.push(used) }
-  }
-
+  statement.tokens.extend(known)
   end
 }
 
