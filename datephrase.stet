@@ -5,7 +5,7 @@ must only panic explicitly
 import ./src/conventions { BadConventions, Conventions }
 import ./src/meaning
 import ./src/ranges { Range }
-import ./src/statements
+import ./src/statements { Statement }
 import ./src/tokens
 import ./src/unused { Unused }
 import ./src/vocabulary { Vocabulary }
@@ -44,6 +44,11 @@ export fn Reader.read(self, phrase: Str) -> Reading {
       and (if range.is_approximate { range.wording.contains("about ") })
   }
 
+  // The ranges are just those of each date that's found, in order. None is merged with another or
+  // changed afterward, so the rules in proved.stet hold of what the caller gets.
+  claim result.ranges
+    == ranges_in(statements.find(tokens.read(phrase, @vocabulary), @house.latest_year), @house)
+
   // Each mark of doubt in the phrase is on a range, or else comes back as unused.
   claim every token in tokens.read(phrase, @vocabulary) {
     if token.word is :mark(marks) | :trailing_mark(marks) {
@@ -65,7 +70,9 @@ export fn Reader.read(self, phrase: Str) -> Reading {
 
   all = tokens.read(phrase, @vocabulary)
   var found = List<Range>(), used = Set<Size>()
-  for statement in statements.find(all, @house.latest_year) {
+  said = statements.find(all, @house.latest_year)
+  for done, statement in said {
+    invariant found == ranges_in(said[..done], @house)
     invariant every range in found { range.is_faithful() }
     invariant every at, token in all {
       if used.has(at) {
@@ -85,4 +92,15 @@ export fn Reader.read(self, phrase: Str) -> Reading {
     found.is_empty() and left_over.is_empty() and all.any(token => token.word is :undated)
   label = if is_undated { "undated" } else { ranges.label_of(found) }
   Reading { ranges: found, unused: left_over, label }
+}
+
+spec fn ranges_in(said: [Statement], house: Conventions) -> List<Range> {
+  require every statement in said {
+    if statement.when is :written(drafts) { drafts.size > 0 }
+  }
+
+  last = said.last() else return []
+  earlier = ranges_in(said[..said.size - 1], house)
+  if earlier.size > Size.max_items() { return earlier }  // No real list is this long.
+  earlier + (meaning.ranges_of(last, earlier, house) else [])
 }

@@ -29,6 +29,22 @@ pub fn ranges_of(statement: Statement, earlier: [Range], house: Conventions) -> 
     }
   }
 
+  // "After 1850" has no last year and "before 1850" no first, unless it's one end of a span. An
+  // event that's only "later" has no last year.
+  claim if result is some(made) and statement.when is :written(drafts) {
+    every at, draft in drafts {
+      if stands_alone(drafts, at, house.slash) {
+        made.get(runs_in(drafts[..at + 1], house.slash) - 1) is some(range)
+          and (if draft.opener is some(:after | :since | :not_before) { range.latest is none })
+          and (if draft.opener is some(:before | :by | :not_after) { range.earliest is none })
+      }
+    }
+  }
+
+  claim if result is some(made) and statement.when is :later {
+    every range in made { range.latest is none }
+  }
+
   // No end is open unless a word opens it.
   claim if result is some(made) and statement.when is :written(drafts) and are_closed(drafts) {
     every range in made { range.earliest is not none and range.latest is not none }
@@ -49,6 +65,17 @@ pub spec fn runs_in(drafts: [Draft], slash: Slash) -> Int {
   } else {
     1 + drafts[1..].count(draft => not shorthand.makes_span(draft.joint, slash))
   }
+}
+
+// Whether the draft at `at` is in no span.
+spec fn stands_alone(drafts: [Draft], at: Size, slash: Slash) -> Bool {
+  (at == 0 or not shorthand.makes_span(drafts[at].joint, slash))
+    and (at + 1 == drafts.size or not shorthand.makes_span(drafts[at + 1].joint, slash))
+}
+
+spec fn is_opened_by(draft: Draft, shape: Shape) -> Bool {
+  (if draft.opener is some(:after | :since | :not_before) { shape is :after(_) })
+    and (if draft.opener is some(:before | :by | :not_after) { shape is :before(_) })
 }
 
 pub spec fn is_range_for(draft: Draft, range: Range) -> Bool {
@@ -77,6 +104,7 @@ fn dates_of(written: [Draft], marks: Marks, house: Conventions) -> List<Date>? {
     found.size == runs_in(written, house.slash) and every at, draft in written {
       found.get(runs_in(written[..at + 1], house.slash) - 1) is some(date)
         and is_date_for(draft, date)
+        and if stands_alone(written, at, house.slash) { is_opened_by(draft, date.shape) }
     }
   }
 
@@ -99,7 +127,10 @@ fn dates_of(written: [Draft], marks: Marks, house: Conventions) -> List<Date>? {
     invariant every done in 0..start {
       found.get(runs_in(written[..done + 1], house.slash) - 1) is some(date)
         and is_date_for(written[done], date)
+        and if stands_alone(written, done, house.slash) { is_opened_by(written[done], date.shape) }
     }
+
+    invariant every within in start + 1..min(at + 1, drafts.size) { drafts[within].joint == :to }
 
     invariant every date in found {
       marks_of(date.certainty, date.shape.is_approximate()).includes(marks)
@@ -148,6 +179,7 @@ fn date_of(drafts: [Draft], house: Conventions) -> Date? {
   proved require every at in 1..drafts.size { drafts[at].joint == :to }
   claim if result is some(date) {
     (every draft in drafts { is_date_for(draft, date) })
+      and (if drafts is [only] { is_opened_by(only, date.shape) })
       and if are_closed(drafts) { date.shape is :during(_) }
   }
 
@@ -158,10 +190,7 @@ fn date_of(drafts: [Draft], house: Conventions) -> Date? {
 
 fn shape_of(drafts: [Draft], house: Conventions) -> Shape? {
   // "After 1850" has no last year, and "before 1850" no first.
-  claim if result is some(shape) and drafts is [only] {
-    (if only.opener is some(:after | :since | :not_before) { shape is :after(_) })
-      and (if only.opener is some(:before | :by | :not_after) { shape is :before(_) })
-  }
+  claim if result is some(shape) and drafts is [only] { is_opened_by(only, shape) }
 
   extent = try extent_of(drafts, house)
   first = try drafts.first()
