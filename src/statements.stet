@@ -3,10 +3,10 @@
 import ./anchors { Anchor }
 import ./dates { Certainty, Topic }
 import ./grammar { Draft }
+import ./lists
 import ./styles
 import ./tokens { Token }
 import ./vocabulary { Marks, Reason, Word }
-import ./lists
 
 // An event's date is either written out, or only said to be later, as in "with later additions".
 pub type When = written(List<Draft>) | later

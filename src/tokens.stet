@@ -341,8 +341,8 @@ fn settle_dashes(phrase: Str, edit tokens: List<Token>) {
     next = tokens.get(at + 1) else continue
     is_apart = not touch(tokens[at - 1], tokens[at])
     tokens[at].word = match next.word {
+      :open_bracket if is_unknown_end(phrase, tokens, at + 2) => :dash
       // "1750-(1760)" is a span, but "1750 - (or 1760)" isn't.
-      :open_bracket if word_at(tokens, at + 2) is :trailing_mark(_) and not is_apart => :dash
       :open_bracket => if is_date_at(tokens, at + 2) { :to } else { :filler }
       // "1750 - date uncertain", but not "1750 - ?"
       :trailing_mark(marks) if is_apart and not marks.is_approximate => {
@@ -358,6 +358,13 @@ fn settle_dashes(phrase: Str, edit tokens: List<Token>) {
   }
 
   tokens.retain(token => token.word is not :filler)
+}
+
+// Whether brackets hold just the "?" or "present" at `at`, as in "1750 - (?)".
+fn is_unknown_end(phrase: Str, tokens: [Token], at: Size) -> Bool {
+  token = tokens.get(at) else return false
+  is_sign = token.word is :trailing_mark(_) and not is_in_letters(phrase, token)
+  (is_sign or token.word is :present | :undated) and word_at(tokens, at + 1) is :close_bracket
 }
 
 // Whether a token is joined to the one before it, and not to the one after it.

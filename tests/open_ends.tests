@@ -164,7 +164,8 @@ test "a dash or a plus that only parts two things is no open end" {
 test "a dash or a plus with nothing to lead to is an open end" {
   phrase = each("1750- (Paris)", "1750 - present (Paris)", "1750-present in Paris", "1750+ Paris")
   expect summary(phrase) == "1750.. | 1750 or later | Paris"
-  expect summary(each("1750 - ?", "1750 +?")) == "1750..?? | possibly 1750 or later"
+  expect summary(each("1750 - ?", "1750 - (?)", "1750 +?")) == "1750..?? | possibly 1750 or later"
+  expect summary("1750 - (present)").starts_with("1750.. | ")
 }
 
 test "or later is no open end before a date, however that begins" {
@@ -173,7 +174,7 @@ test "or later is no open end before a date, however that begins" {
 }
 
 const remarks = """
-  (Paris)|(restored 1900)|(or 1890)|(1890)|(?)|date uncertain|probably|unknown maker|now in Paris
+  (Paris)|(restored 1900)|(or 1890)|(1890)|(date uncertain)|date uncertain|probably|unknown maker|now in Paris
   present location unknown|later mounts|1890|restored 1900|oak|or later early 1890s
   """
 
