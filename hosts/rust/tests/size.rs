@@ -25,6 +25,16 @@ fn a_huge_phrase_is_read_in_good_time() {
         ("1880 in the style of 1750, ", 100_000),
         ("style of Ming or Qing, Tang or Song, ", 0),
         ("Ming or Qing, ", 200_000),
+        ("1750, 1850 repairs, ", 200_000),
+        ("1750, 120 x 80 cm, ", 100_000),
+        ("Ming, Qing, ", 200_000),
+        ("Ming (1368-1644) ", 100_000),
+        ("1850? (1860) ", 200_000),
+        ("1850 (Paris) or ", 100_000),
+        ("1850 or later early ", 100_000),
+        ("1850 - (", 0),
+        (", BC ", 0),
+        ("± oak ", 0),
         ("1850-", 0),
         ("possibly altered ", 0),
         ("? ", 0),
