@@ -101,5 +101,5 @@ test "naming a king changes nothing about the century after him" {
     each("XIX c.", "XIXth century", "late XIX century", "XVIII or XIX c.", "XVI, XVII or XIX c.")
   phrase = "{each("Louis XV", "Napoleon III", "George I")}{each(", ", " ", "; ", ": ")}{century}"
   reading = reader.read(phrase)
-  if reading.ranges != reader.read(century).ranges { panic("'{phrase}' gives '{reading.label}'") }
+  expect reading.ranges == reader.read(century).ranges
 }

@@ -80,7 +80,7 @@ test "an event that's denied gets no range" {
   denial = "{each(",", ";", " -", " but")} {each("not", "no", "never")}"
   phrase = "1750{denial} {event}{each("", ", oak")}"
   reading = reader.read(phrase)
-  if reading.label != "1750" { panic("'{phrase}' gives '{reading.label}'") }
+  expect reading.label == "1750"
 }
 
 test "a limit that's denied doesn't become a claim" {
@@ -88,9 +88,7 @@ test "a limit that's denied doesn't become a claim" {
   (lower, upper) = (each("before 1850", "earlier than 1850"), each("after 1860", "later than 1860"))
   phrase = each("not {lower} or {upper}", "not {upper} or {lower}", "not {lower} and not {upper}")
   reading = reader.read(phrase)
-  if reading.ranges.any(range => (range.earliest, range.latest) != (1850, 1860)) {
-    panic("'{phrase}' gives '{reading.label}'")
-  }
+  expect reading.ranges.all(range => (range.earliest, range.latest) == (1850, 1860))
 }
 
 test "a year whose last digit is unknown isn't read as a shorter one" {
@@ -105,7 +103,7 @@ test "no way of blanking a year's last digit moves it back to antiquity" {
   phrase =
     each("*", "[*]", "c. *", "*, Paris", "printed *").replace("*", "{each(100, 185, 201)}{blank}")
   reading = reader.read(phrase)
-  if not reading.ranges.is_empty() { panic("'{phrase}' gives '{reading.label}'") }
+  expect reading.ranges.is_empty()
 }
 
 test "a size isn't a date, and takes none with it" {

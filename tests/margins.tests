@@ -247,5 +247,5 @@ test "no amount in words gives a date the house's margin" {
   sign = each(" ± ", " give or take ", " (± ", ", +/- ", " ± about ", " ± at most ")
   phrase = "{each("1200", "c. 1200", "1200 BC", "1200 (TL)")}{sign}{amount}"
   reading = reader.read(phrase)
-  if not reading.ranges.is_empty() { panic("'{phrase}' gives '{reading.label}'") }
+  expect reading.ranges.is_empty()
 }

@@ -93,9 +93,8 @@ test "spelling out a period's years changes nothing, wherever it stands" {
     for setting in settings.split_in(ascii_set("|\n")) {
       phrase = setting.replace("*", "{period.name} ({years_of(period)})")
       reading = reader.read(phrase)
-      if reading.ranges != reader.read(setting.replace("*", period.name)).ranges {
-        panic("'{phrase}' gives '{reading.label}'")
-      }
+      expect (phrase, reading.ranges)
+        == (phrase, reader.read(setting.replace("*", period.name)).ranges)
     }
   }
 }

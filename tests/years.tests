@@ -53,10 +53,8 @@ test "whatever follows a date either changes its reading or comes back" {
     each("unknown", "date unknown", "n.d.", "...", "..", "later", "before", "now", "with", "+")
   phrase = date + each(" *", ", *", "; *", " (*)", ", *, oak").replace("*", words)
   reading = reader.read(phrase)
-  if reading.label == reader.read(date).label
-      and not reading.unused.any(it => it.text.contains(words)) {
-    panic("'{phrase}' gives '{reading.label}'")
-  }
+  is_changed = reading.label != reader.read(date).label
+  expect is_changed or reading.unused.any(it => it.text.contains(words))
 }
 
 test "a date that says it's BC or BP isn't read as AD" {
@@ -71,7 +69,5 @@ test "whatever punctuation comes before a BC, its date is BC or refused" {
   era = each("B.C.", "BCE", "before Christ", "before the Common Era")
   phrase = date + each(" *", ", *", ": *", " - *", " (*)", ", (*)", " [*]", ". *").replace("*", era)
   reading = reader.read(phrase)
-  if reading.ranges.any(range => (range.latest else 1) > 0) {
-    panic("'{phrase}' gives '{reading.label}'")
-  }
+  expect reading.ranges.all(range => range.latest is some(last) and last < 0)
 }
