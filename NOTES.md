@@ -2,7 +2,13 @@
 
 ## Open questions
 - The spec gives no numbers for "early" or "about", and no dates for any period. They're all house conventions, and the museum should check the defaults.
-- Should a second date for the same event narrow the first? "Edo period, 18th century" gives two ranges, as "1850 and 1860" does, so a search for 1620 finds it. Nothing in the phrase tells narrowing from a second campaign of work, and a wide match seemed better than a missed one.
+- Should a second date for the same event narrow the first? "Edo period, 18th century" gives two ranges, as "1850 and 1860" does, so a search for 1620 finds it. Nothing in the phrase tells narrowing from a second campaign of work, and a wide match seemed better than a missed one. By the same rule, "18th century, before 1750" is open to the past, and "probably Ming dynasty, 16th century" is sure of its century.
+- Is the last date of "acquired 1950, 18th century" or "Vase with later mounts, 1750" the object's? It's read as the event's, as in "restored 20th century, about 1950". It could be the object's whenever the phrase has no other date of making.
+- Should "1750 (made), 1850 (altered)" be read? Both are taken for dates of making, and the events come back as unused. Giving each event to the date before it would misread "1850 (restored)", which may only describe the object.
+- What is "later" later than, in "1750, acquired 1950, with later mounts"? It's the date just before, so the mounts are from 1950 on. Counting from the date of making would be wider.
+- Does "before" cover both years of "before 1850 or 1860", and is "480/470-450 BC" one span with a doubtful start? Each side of the "or" or the slash is read by itself, so neither covers the years between.
+- Does the catalog write months in digits, or spans with a tilde? "2001-09" is read as 2001 to 2009, and "1850~1860" as 1850 and about 1860. Neither has unused words.
+- Should "December-January 1850" reach into a second year? It could be 1849 or 1851, and it gives just 1850.
 - Should a phrase with unused words get a label at all? It does, from the part that was read, and the importer decides whether to show it.
 - Is "1200, ± 100" a margin, or a second date of about AD 100? The ticket says that the sign means "about" with no date just before it, and also that a margin is never a year. After a comma it's taken for a margin if it says "years", or if it has no era and is under 100, or under both 1000 and the year before it, or at most half that year. So "1750, ± 1850" is still two dates, and so are "AD 50, ± 100" and "Han, ± 200". What passes that test is refused after a dash, since "1850 - ± 60" could be a span, or if other words follow, as in "1850, ± 30 inches".
 - Should "2500 cal BC ± 150" and "1200 (TL) ± 100" be read? They're refused, since the reader can't know that an unknown word leaves the years as they are. A house that adds "cal" and "TL" as synonyms of "the" gets the first read, and the second without its brackets.
@@ -72,12 +78,12 @@ Doubt
 - A date in brackets straight after another, with no event of its own, shares that one's doubt, and any that follows the brackets. So "Edo period (1615-1868)?" doubts both, but "18th century (probably 1750s)" only the decade.
 - Doubt in a clause of its own passes over a style's date, a size or a catalog number, so "1750, Tudor style, date uncertain" doubts 1750. "About" doesn't, and is unused.
 - An event with no date doesn't pass a mark from another clause along, so "1750, painted wood, date uncertain, restored 1950" doubts just 1750. A mark in the event's own clause is unused with it, unless there's no earlier date, or the next event follows in the same clause or in a list, as in "probably altered, restored and regilded 1950". But "uncertain", "?" and their like pass over an event of making, so "1750, painted wood of uncertain date" doubts 1750.
-- A mark with a dot after it, or a "?" on an unknown word, ends its clause if an event or another mark comes next. A mark such as "prob." only does if the next word alone has a capital. Other dots after words are taken for abbreviations'.
+- A mark with a dot after it, or a "?" on an unknown word, ends its clause if an event or another mark comes next. A mark such as "prob." only does if the next word alone has a capital. Other dots after words are taken for abbreviations', except after an open end.
 - A date beside an "or" whose other side can't be read is only possible. So are both dates of "1850 (Paris) or 1860", which don't share a group.
 
 Events
 - A date with no event is "made". An event applies until the next one, a semicolon, a full stop after a number, or the end of its brackets.
-- An event that's named after its date goes back only as far as a comma, so "18th century, 19th-century mounts" was made in the 18th. It takes a whole list that follows "with", borrows a word or ends with "or" or "and", except that a phrase's first date stays the object's if it's complete and no "with" comes before it.
+- An event that's named after its date goes back only as far as a comma, so "18th century, 19th-century mounts" was made in the 18th. It takes a whole list that follows "with" or "later", borrows a word, or ends with "or" or "and", except that a phrase's first date stays the object's if it's complete and no "with" comes before it.
 - An event that's only "later" is open from the earliest year of the date before it. One with no date at all is unused.
 - "n.d." has no range, and its label is "undated". After a date, as in "1850, date unknown", it's unused. A phrase where nothing could be read has an empty label.
 - Conventions are refused if a name has no letters or already means something else. The longest name wins, so a house's "Late Bronze Age" isn't the late part of its "Bronze Age", which is then labeled "latter part of the Bronze Age".

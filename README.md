@@ -74,8 +74,17 @@ NOTES.md says how doubtful cases are read, and tests/ has many examples.
   17th century style" and "19th century, 5th century BC style". A semicolon after the object's date
   keeps it.
 - **A style's date can be taken for the object's if other words part it from "style",** as in
-  "Victorian Gothic style" or "in the style of Louis XV (1715-1774)". Such a phrase always has unused
-  words.
+  "Victorian Gothic style", "Qing (1650-1700) style" or "in the style of Louis XV (1715-1774)". Such a
+  phrase always has unused words.
+- **An alteration's date is taken for a date of making if its event isn't before it, or a noun just
+  after it,** as in "1750 (made), 1850 (altered)" and "1750, with 19th-century gilt mounts". The
+  event comes back as unused.
+- **An event takes the dates after it, to the end of its sentence.** "Acquired 1950, 18th century"
+  and "Vase with later mounts, 1750" have no date of making. The first has no unused words.
+- **Other words can break a date in two.** "1850 (Paris) - 1860" gives just 1850, "500 (Athens) or 400
+  BC" offers AD 500, and "10 500 BC" gives 500 BC. Each has unused words.
+- **Words that aren't about the date can look as if they were,** as in "Han van Meegeren", "1850, near
+  Paris" and "1750, 120 inches". Each has unused words, but a size such as 120" has none.
 - **A margin can still be missed.** Its year stays exact if another date stands between them outside
   brackets, as in "1200, Oxford 1987 ± 100", or if the margin comes first. Such a phrase has
   unused words, unless the margin is a bare number before its year, which reads as "about". NOTES.md
@@ -86,6 +95,8 @@ NOTES.md says how doubtful cases are read, and tests/ has many examples.
 ## What's proved, and what's tested
 **Proved, for every phrase and all conventions:**
 - No range runs backward, or begins or ends on a year zero.
+- The ranges that you get are just those of each date that's found, in order. None is merged or
+  changed afterward.
 - Each word that's recognized as a mark, such as "probably", "?" or "about", either comes back as
   unused, or some range is marked at least as strongly. "About" may become "possibly" on a range with
   no last year, as it does for an event that's only "later".
@@ -103,22 +114,28 @@ NOTES.md says how doubtful cases are read, and tests/ has many examples.
 - "Or later" and "onward" leave their date with no last year, and "or earlier" with no first.
 
 **Proved, once the words have been parsed:**
-- Each date that isn't refused gets its own range, with the years and marks that it would have alone.
-  Alternatives that are single exact years cover no other year.
+- Each date that isn't refused gets its own range. "Before" has no first year and "after" no last
+  one, unless it's joined into a span. An event that's only "later" has no last year. Dates with no
+  such word, and no open end, have both.
+
+**Proved, once a date's numbers, eras and shorthand have been worked out:**
+- Being an alternative changes nothing about a date's years or marks. Alternatives that are single
+  exact years cover no other year.
 - A span between two exact years gets just those ends, or is refused if it's written backward.
 - A single year with a stated margin is approximate, and reaches just that many years each way.
-- "Before" has no first year, and "after" and "later" have no last one, unless a second limit gives
-  it. Plain dates have both.
 
 **Only tested:**
-- Cutting a phrase into words, recognizing them, and finding where a date begins and ends.
+- Cutting a phrase into words, recognizing them, and finding where a date begins and ends. That
+  includes which words are fillers, and whether a dash, a plus or "or later" is an open end.
+- Which event a date belongs to.
 - That good dates are read at all. A reader that refused them would keep most of the proved rules.
 - That alternatives share a `group`, and that other dates don't.
 - Which date gets a mark that stands apart, or that follows several alternatives, and which gets an
   open end that other words part from it.
-- Filling in shorthand, and the years of decades, centuries, parts, periods and the house's margins.
-  Drawn dates and alternatives of every form are compared with a plain model, in tests/model.tests.
+- Working out numbers, eras and shorthand, and the years of decades, centuries, parts, periods and
+  the house's margins. Drawn dates and alternatives of every form are compared with a plain model, in
+  tests/model.tests.
 - Finding each stated margin, and telling a style's date from the object's.
 - That a known word which wasn't used comes back, if it isn't a mark.
-- That a label reads back as the same ranges.
+- That a label reads back as the same ranges, and so keeps alternatives apart and ends open.
 - That huge phrases are read quickly, and the Rust caller.
