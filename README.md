@@ -115,8 +115,8 @@ NOTES.md says how doubtful cases are read, and tests/ has many examples.
 
 **Proved, once the words have been parsed:**
 - Each date that isn't refused gets its own range. "Before" has no first year and "after" no last
-  one, unless it's joined into a span. An event that's only "later" has no last year. Dates with no
-  such word, and no open end, have both.
+  one, unless it's joined into a span. An event that's only "later" has no last year. Joined dates
+  have both ends if none has an open end, or a word such as "before", "from" or "between".
 
 **Proved, once a date's numbers, eras and shorthand have been worked out:**
 - Being an alternative changes nothing about a date's years or marks. Alternatives that are single
