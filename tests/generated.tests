@@ -239,3 +239,20 @@ test "no words around a style make its date the object's" (house: House, seed: u
     expect (phrase, reader.read(phrase).label.contains("1234")) == (phrase, false)
   }
 }
+
+const signed = """
+  1234 ± 77|1234±77|1234 (± 77)|1234, ± 77|1234-±77|1234 - ± 777|1234±,|c. ± 1234|123±7|1234±. Made
+  """
+
+test "a margin reads the same however its sign is spelled" (house: House, seed: u64) {
+  reader = house.reader()
+  var rng = random.new(seed)
+  for jumble in jumbles_around("*", seed) {
+    phrase = jumble.replace("*", model.pick(edit rng, signed))
+    respelled = phrase.replace("±", model.pick(edit rng, "+/-|-/+|+-|-+|+−|+ or -|∓"))
+    (reading, expected) = (reader.read(respelled), reader.read(phrase))
+    if (reading.ranges, reading.unused.size) != (expected.ranges, expected.unused.size) {
+      panic("'{respelled}' gives '{reading.label}'")
+    }
+  }
+}
