@@ -25,6 +25,7 @@
 7. No phrase crashes or hangs the import.
 8. A stated margin is never taken for a year, and its date is never shown as exact or given a narrower range than the phrase states.
 9. The date of a style that an object imitates never becomes the object's date.
+10. A stated margin reads the same however its sign is spelled.
 
 ## Other rules
 Refusing
@@ -58,6 +59,7 @@ Years
 
 Stated margins
 - A single year followed by "±", "+/-", "plus or minus" or "give or take" and a whole number is one approximate range, reaching that many years each way. The margin may be in brackets and may say "years", and the era may come after it. It takes the place of the house's margin, even with "about".
+- "+-", "-+" and "+ or -" read just as "+/-" does. With a space in it, "+ -" only does before a number, and not if the plus hangs from a year, so "1850+ - restored 1900" is open.
 - A margin belongs to its own year, which otherwise acts as if "about" stood before it. So in "1200 ± 100 or 1400" the 1400 gets the house's margin, and in "1400 or 1200 ± 100" it's exact. A year with a month or a season counts as a single year.
 - A margin on a span, an open end, a decade, a century, a millennium, a period or a date BP or AH is refused with its date. So is one that isn't a single whole number of years, as in "1200 ± 10%", "1200 ± fifty", "1200 ± max. 100" or "1200 +100/-150", or that's outside its date's brackets, as in "(AD 1200) ± 100".
 - A margin that other words part from its date is refused with that date, as in "1200 (TL) ± 100". After a decade, a century, a period or a code, that's only so for a number under 1000, so "Ming vase ± 1500" is two dates. If a comma, a semicolon, a dash, a link or an event is among those words, the open question's test for a comma decides.

@@ -25,6 +25,7 @@ pub fn read(phrase: Str, known: Vocabulary) -> List<Token> {
     (word, last) = read_short_century(phrase, all, at)
       else read_in_style_of(all, at, known)
       else read_size_word(phrase, all, at)
+      else read_sign(all, at, known)
       else known.longest_match(all, at)
       else read_number(all, at)
       else (:unknown, at)
@@ -140,6 +141,33 @@ fn read_size_word(phrase: Str, all: [Piece], at: Size) -> (Word, Size)? {
     "in" if phrase.get(piece.end) == '.' => (:spoiler(:previous, :other), at)
     else => none
   }
+}
+
+// Reads a sign that means "±", or the dash of "1750 - +/- 1850", which mustn't take a piece of one.
+fn read_sign(all: [Piece], at: Size, known: Vocabulary) -> (Word, Size)? {
+  // In "1750--+/-1850", both dashes come before the sign.
+  if has_key(all, at, "-") and end_of_sign(all, at + 1, known) is not none {
+    if end_of_sign(all, at + 2, known) is none { return (:dash, at) }
+  }
+
+  (:trailing_mark(vocabulary.plus_minus), try end_of_sign(all, at, known))
+}
+
+// If a sign that means "±" begins at `at`, this returns the position of its last piece. "+-" and
+// "-+" aren't in the vocabulary, which ignores spaces, since "1850+ - restored 1900" has no margin.
+fn end_of_sign(all: [Piece], at: Size, known: Vocabulary) -> Size? {
+  [first, second] = all.slice(at, at + 2) else return none
+  if first.kind != :sign { return none }
+  is_pair = match (first.key[..], second.key[..]) {
+    ("+", "-") | ("-", "+") if pieces.touch(first, second) => true
+    // "1200 + - 100"
+    ("+", "-") => all.get(at - 1)?.end != first.start and all.get(at + 2)?.kind == :digits
+    else => false
+  }
+
+  if is_pair { return at + 1 }
+  (word, last) = try known.longest_match(all, at)
+  if word == :trailing_mark(vocabulary.plus_minus) { last } else { none }
 }
 
 fn has_key(all: [Piece], at: Int, key: Str) -> Bool {

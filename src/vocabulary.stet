@@ -161,7 +161,8 @@ fn english() -> Vocabulary {
   known.add_all(:mark(about), "approximate|roughly|near|nearly|toward|towards|estimated|est.|~|≈")
   known.add_all(:mark(about), "close to")
   known.add_all(:trailing_mark(about), "or so|or thereabouts|ish")
-  known.add_all(:trailing_mark(plus_minus), "±|∓|+/-|-/+|plus or minus|plus/minus|give or take")
+  known.add_all(:trailing_mark(plus_minus), "±|∓|+/-|-/+|+ or -")
+  known.add_all(:trailing_mark(plus_minus), "plus or minus|plus/minus|give or take")
   known.add_all(:mark(probably), "probably|probable|prob.|likely|most likely|presumably|presumed")
   known.add_all(
     :mark(probably),

@@ -253,6 +253,7 @@ test "no amount in words gives a date the house's margin" {
 test "a plus and a minus need no slash between them" {
   phrase = each("AD 1200 +- 100", "1200+-100", "1200 (-+ 100)", "1200 + or - 100 years")
   expect summary(phrase) == "~1100..1300 | about 1200 ± 100"
+  expect summary("1200 + - 100") == summary(phrase)
   expect summary("2500 +- 150 BC") == "~-2650..-2350 | about 2500 BC ± 150"
   expect summary("+- 1850") == "~1845..1855 | about 1850"
   expect is_refused("1850-60 +- 10")
@@ -261,5 +262,6 @@ test "a plus and a minus need no slash between them" {
 test "a plus and a minus that aren't one sign keep their own meanings" {
   expect summary("1850+") == "1850.. | 1850 or later"
   expect summary("1850+ - restored 1900").ends_with("| 1850 or later, restored 1900")
-  expect summary(each("1750 - +/- 1850", "1750-+/-1850")) == "~1750..1855 | 1750 to about 1850"
+  expect summary(each("1750 - +/- 1850", "1750-+/-1850", "1750--+/-1850"))
+    == "~1750..1855 | 1750 to about 1850"
 }
