@@ -1,6 +1,8 @@
 // An event that's alone in brackets after a date, as in "1750 (made), 1850 (altered)".
 
+import random
 import ./helpers { summary }
+import ./model { House, pick }
 
 test summary {
   "1750 (made), 1850 (altered)"    => "1750..1750, altered 1850..1850 | 1750, altered 1850"
@@ -56,4 +58,33 @@ test "the first date stays the object's if it would have no other" {
   expect summary("1850, 1855 or 1860 (restored)").ends_with("| 1850 or 1855 or 1860 | restored")
   expect summary("1850 (restored), cast 1750").ends_with("| restored 1850, cast 1750")
   expect summary("acquired 1950, 1850 (restored)").ends_with("| acquired 1950, restored 1850")
+}
+
+test "each date gets the event after it, and keeps its years and doubt" (house: House, seed: u64) {
+  reader = house.reader()
+  var rng = random.new(seed)
+  for _ in 0..50 {
+    count = rng.between(1, 4)
+    making = rng.below(count)
+    var phrase = "", plainly = "", is_bare = false
+    for at in 0..count {
+      // After a bare date and a comma, alternatives would be a list that begins with that date.
+      date = if is_bare or rng.chance(0.5) {
+        model.draw_closed(edit rng, house).text
+      } else {
+        model.draw_alternatives(edit rng, house).1
+      }
+
+      marked = pick(edit rng, "*|*|c. *|probably *|* (?)").replace("*", date)
+      event = pick(edit rng, if at == making { "made|cast" } else { "made|altered|repairs|found" })
+      is_bare = at == 0 and event == "made" and rng.chance(0.5)
+      phrase.add(
+        if is_bare { "{marked}, " } else { "{marked} ({event}){pick(edit rng, ", |; | ")}" }
+      )
+      plainly.add("{event} {marked}; ")
+    }
+
+    reading = reader.read(phrase)
+    if reading != reader.read(plainly) { panic("'{phrase}' gives '{reading.label}'") }
+  }
 }
