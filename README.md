@@ -76,9 +76,10 @@ NOTES.md says how doubtful cases are read, and tests/ has many examples.
 - **A style's date can be taken for the object's if other words part it from "style",** as in
   "Victorian Gothic style", "Qing (1650-1700) style" or "in the style of Louis XV (1715-1774)". Such a
   phrase always has unused words.
-- **An alteration's date is taken for a date of making if its event isn't before it, or a noun just
-  after it,** as in "1750 (made), 1850 (altered)" and "1750, with 19th-century gilt mounts". The
-  event comes back as unused.
+- **An alteration's date is taken for a date of making unless its event is before it, a noun just
+  after it, or alone in round brackets just after it.** That's so in "1750, 1850 (partly restored)" and
+  "1750, with 19th-century gilt mounts". It's also so for a phrase's first date if there would be no
+  other date of making, as in "1850 (restored)". The event comes back as unused.
 - **An event takes the dates after it, to the end of its sentence.** "Acquired 1950, 18th century"
   and "Vase with later mounts, 1750" have no date of making. The first has no unused words.
 - **Other words can break a date in two.** "1850 (Paris) - 1860" gives just 1850, "500 (Athens) or 400

@@ -3,6 +3,7 @@
 must only panic explicitly
 
 import ./src/conventions { BadConventions, Conventions }
+import ./src/making
 import ./src/meaning
 import ./src/ranges { Range }
 import ./src/statements { Statement }
@@ -46,8 +47,7 @@ export fn Reader.read(self, phrase: Str) -> Reading {
 
   // The ranges are just those of each date that's found, in order. None is merged with another or
   // changed afterward, so the rules in proved.stet hold of what the caller gets.
-  claim result.ranges
-    == ranges_in(statements.find(tokens.read(phrase, @vocabulary), @house.latest_year), @house)
+  claim result.ranges == ranges_in(making.find(tokens.read(phrase, @vocabulary), @house), @house)
 
   // Each mark of doubt in the phrase is on a range, or else comes back as unused.
   claim every token in tokens.read(phrase, @vocabulary) {
@@ -70,7 +70,7 @@ export fn Reader.read(self, phrase: Str) -> Reading {
 
   all = tokens.read(phrase, @vocabulary)
   var found = List<Range>(), used = Set<Size>()
-  said = statements.find(all, @house.latest_year)
+  said = making.find(all, @house)
   for done, statement in said {
     invariant found == ranges_in(said[..done], @house)
     invariant every range in found { range.is_faithful() }

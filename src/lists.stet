@@ -6,6 +6,12 @@ import ./grammar { Draft }
 // Whether a draft ends a list, so that the commas before it part no dates.
 pub fn ends_list(draft: Draft) -> Bool { draft.joint is :otherwise | :also }
 
+// Whether the drafts are one date and its alternatives, as "1850, 1855 or 1860" is.
+pub fn is_one_date(drafts: [Draft]) -> Bool {
+  last_link = drafts.last_where(draft => draft.joint is :comma | :otherwise)?.joint
+  last_link != :comma and not drafts.any(draft => draft.joint == :also)
+}
+
 // Returns the position of each comma that could part two dates, in order. There's none if a date
 // borrows a word across one, as in "16th, 17th century style".
 pub fn partings(drafts: [Draft]) -> List<Size> {

@@ -55,7 +55,7 @@ pub fn ranges_of(statement: Statement, earlier: [Range], house: Conventions) -> 
     :later => [try later_than(earlier, statement.marks)]
   }
 
-  ranges.of_dates(statement.topic, found, earlier, house)
+  ranges.of_dates(statement.topic, statement.last_topic, found, earlier, house)
 }
 
 // Counts the spans, and the drafts that are in none.

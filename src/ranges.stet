@@ -54,8 +54,15 @@ spec fn single_year(date: Date) -> Int? {
   }
 }
 
-// Returns the ranges that follow `earlier`, or none if any of the dates runs backward.
-pub fn of_dates(topic: Topic, all: [Date], earlier: [Range], house: Conventions) -> List<Range>? {
+// Returns the ranges that follow `earlier`, or none if any of the dates runs backward. Any
+// `last_topic` is for the last date and its alternatives.
+pub fn of_dates(
+  topic: Topic,
+  last_topic: Topic?,
+  all: [Date],
+  earlier: [Range],
+  house: Conventions,
+) -> List<Range>? {
   claim if result is some(ranges) {
     every range in ranges { range.is_faithful() }
   }
@@ -69,8 +76,6 @@ pub fn of_dates(topic: Topic, all: [Date], earlier: [Range], house: Conventions)
       }
   }
 
-  // "Made" goes without saying, unless it would be taken for more of the event before it.
-  follows_other_event = earlier.last() is some(last) and last.event != topic.event
   var ranges = List<Range>()
   for at in 0..all.size {
     invariant ranges.size <= at
@@ -88,9 +93,14 @@ pub fn of_dates(topic: Topic, all: [Date], earlier: [Range], house: Conventions)
     }
 
     if all.get(at + 1) is some(next) and next.is_alternative { continue }
-    names_event = topic != dates.made or (follows_other_event and ranges.is_empty())
+    own = if at + 1 == all.size { last_topic else topic } else { topic }
+
+    // "Made" goes without saying, unless it would be taken for more of the event before it.
+    follows_other_event =
+      (ranges.last() else earlier.last()) is some(last) and last.event != own.event
+    names_event = own != dates.made or follows_other_event
     group = earlier.size + ranges.size
-    ranges.append(try of_alternatives(topic, names_event, group, all[ranges.size..at + 1], house))
+    ranges.append(try of_alternatives(own, names_event, group, all[ranges.size..at + 1], house))
   }
 
   ranges

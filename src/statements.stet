@@ -15,6 +15,9 @@ pub type When = written(List<Draft>) | later
 pub data Statement {
   topic: Topic,
   when: When,
+  // The event in the brackets of "1750 and 1850 (restored)", which only the last date and its
+  // alternatives get.
+  last_topic: Topic? = none,
   // The marks that stood apart from the date.
   marks: Marks = Marks {},
   // The positions of the tokens that say all this.
@@ -38,6 +41,20 @@ spec fn Statement.keeps(self, word: Word) -> Bool {
     or (@when is :written(drafts) and drafts.last() is some(last) and last.marks.keeps(word))
 }
 
+pub spec fn Statement.has_drafts(self) -> Bool {
+  if @when is :written(drafts) { drafts.size > 0 }
+}
+
+// Whether it has just one date, and any alternatives to that.
+pub fn Statement.is_one_date(self) -> Bool {
+  @when is :written(drafts) and lists.is_one_date(drafts)
+}
+
+// The position after its last date, if that's written out.
+pub fn Statement.end(self) -> Size? {
+  if @when is :written(drafts) { drafts.last()?.end } else { none }
+}
+
 // The most doubt that's been put on any of its dates so far.
 fn Statement.certainty(self) -> Certainty {
   var marks = @marks
@@ -46,11 +63,17 @@ fn Statement.certainty(self) -> Certainty {
   marks.certainty
 }
 
+// What only a reading of the whole phrase can tell.
+pub data Hints {
+  // The position after a date that doesn't get the event in the brackets there.
+  described: Size? = none,
+}
+
 // A number after `latest_year` isn't a date.
-pub fn find(all: [Token], latest_year: Int) -> List<Statement> {
+pub fn find(all: [Token], latest_year: Int, hints: Hints) -> List<Statement> {
   claim every statement in result { statement.is_faithful_to(all) }
 
-  var finder = Finder { all, latest_year }, at = 0
+  var finder = Finder { all, latest_year, hints }, at = 0
   while at < all.size {
     word = all[at].word
     if finder.refuse_parted_margin(at) is some(end) {
@@ -112,6 +135,16 @@ type Choice = absent | in_clause | in_sentence
 // The word for an event that has no date yet, with the marks that will go to that date.
 type Lead { at: Size, waiting: Waiting = Waiting {}, is_later: Bool = false }
 
+// Whether only a colon or words such as "probably" part it from the date at `start`.
+fn Lead.is_straight_before(self, all: [Token], start: Size) -> Bool {
+  between = all.slice(@at + 1, start) else return false
+  between.all(token => {
+    token.is_colon
+      or token.word is :mark(_) | :trailing_mark(_) | :direction(_) | :verb(_)
+      or token.word is :open_bracket | :close_bracket
+  })
+}
+
 // Where a bracket opened, and what to go back to when it closes.
 type Bracket { at: Size, topic: Topic, anchor: Anchor? }
 
@@ -122,6 +155,7 @@ type PeriodList { first: Size, follows_style: Bool }
 type Finder {
   all: [Token],
   latest_year: Int,
+  hints: Hints,
   found: List<Statement> = [],
   // The marks in this clause that no date has taken yet.
   loose: Waiting = Waiting {},
@@ -182,6 +216,8 @@ fn Finder.read_date(self, start: Size) -> (List<Draft>, Size)? {
     lists.partings(drafts).last()
   } else if grammar.is_size(@all, end) {
     lists.parting_before_size(drafts)
+  } else if @bracketed_event(end) is not none {
+    lists.partings(drafts).last()
   } else if trailing_noun(@all, end) is not none and not @opens_event(start) {
     // In "18th century, 19th or 20th century repairs", the list would leave the object no date.
     is_first_date = @anchor?.statement is none
@@ -208,12 +244,16 @@ fn Finder.add_date(edit self, take drafts: List<Draft>, start: Size, end: Size) 
   proved require are_drafts_of(drafts, @all, start, end)
   claim result >= end
 
-  is_last_style = @add_to_period_list(drafts, start, end)
   is_date = drafts.any(draft => draft.may_be_date(@latest_year))
+  bracketed = if is_date { @take_bracketed_event(drafts, start, end) } else { none }
+  last_topic = bracketed else @event_of_alternative(drafts, start, end)
+  is_last_style = @add_to_period_list(drafts, start, end)
   fills_gap = is_date and @offer_in_place_of_anchor(drafts, start)
   is_margin = @move_anchor(drafts, start, end)
   is_spoiled = is_margin or fills_gap or not is_date
-  var statement = Statement { topic: @topic, when: :written(drafts), is_spoiled }, next = end
+  var statement = Statement { topic: @topic, when: :written(drafts), last_topic, is_spoiled }
+  var next = end
+  if bracketed is not none { statement.tokens.push(end + 1) }
   if @lead is none and trailing_noun(@all, end) is some(topic) {
     statement.topic = topic
     if @later is some(later) { statement.tokens.push(later) }
@@ -235,6 +275,32 @@ fn Finder.add_date(edit self, take drafts: List<Draft>, start: Size, end: Size) 
   if is_last_style { @spoil_period_list() }
   (@end_of_date, @sentence_has_date, @clause_has_date, @later) = (next, true, true, none)
   next
+}
+
+// Reads the "(restored)" of "1850 (restored)", unless the date before it is already refused.
+fn Finder.bracketed_event(self, at: Size) -> Topic? {
+  if @word(at) is not :open_bracket or @word(at + 2) is not :close_bracket { return none }
+  :verb(topic) | :noun(topic) = @word(at + 1) else return none
+  if @hints.described == at or @spoils_next is not none { none } else { topic }
+}
+
+// Returns the event in brackets after the drafts, unless they have their own, as in "cast 1925
+// (restored)". One that's further off, as in "painted wood, 1750 (made)", is left with no date.
+fn Finder.take_bracketed_event(edit self, drafts: [Draft], start: Size, end: Size) -> Topic? {
+  claim if result is not none { tokens.word_at(@all, end + 1) is :verb(_) | :noun(_) }
+
+  topic = try @bracketed_event(end)
+  if not lists.is_one_date(drafts) { return topic }
+  if @lead is some(lead) and lead.is_straight_before(@all, start) { return none }
+  if @lead is some(lead) and lead.is_later { @give_up_on_date() }
+  if edit @lead is some(lead) { lead.at = end + 1 }
+  topic
+}
+
+// The event in "1850 (restored) or 1860" is 1860's too.
+fn Finder.event_of_alternative(self, drafts: [Draft], start: Size, end: Size) -> Topic? {
+  topic = try (try @found.get(try @offered_for(start))).last_topic
+  if lists.is_one_date(drafts) and trailing_noun(@all, end) is none { topic } else { none }
 }
 
 // Returns the positions from `start` to `end`, but for the "slightly" of "or slightly later".
@@ -260,15 +326,19 @@ fn Finder.restated_by(self, topic: Topic) -> Size? {
   if is_same { @found.size - 1 } else { none }
 }
 
-// If the drafts are an alternative to the last date, as in "1850 (Paris) or 1860", this doubts that
-// date. Returns whether an open end would fill the gap between them, which spoils both.
-fn Finder.offer_in_place_of_anchor(edit self, drafts: [Draft], start: Size) -> Bool {
-  link =
-    @all.first_items(start).find_last_where(token => token.word is not :mark(_)) else return false
-  if @word(link) is not :otherwise | :slash or @lead is not none { return false }
-  if not @sentence_has_date and @word(link - 1) is not :stop { return false }
+// If the date at `start` is an alternative to the last one, as in "1850 (Paris) or 1860", this
+// returns the position of that one's statement.
+fn Finder.offered_for(self, start: Size) -> Size? {
+  link = try @all.first_items(start).find_last_where(token => token.word is not :mark(_))
+  if @word(link) is not :otherwise | :slash or @lead is not none { return none }
+  if not @sentence_has_date and @word(link - 1) is not :stop { return none }
+  (@outer_anchor else @anchor)?.statement
+}
 
-  at = (@outer_anchor else @anchor)?.statement else return false
+// Doubts the date that the drafts are an alternative to, if there's one. Returns whether an open
+// end would fill the gap between them, which spoils both.
+fn Finder.offer_in_place_of_anchor(edit self, drafts: [Draft], start: Size) -> Bool {
+  at = @offered_for(start) else return false
   edit other = @found.get(at) else return false
   :written(others) = other.when else return false
   fills_gap = grammar.is_bare_from(others.last_items(1)) or grammar.is_bare_from(drafts)

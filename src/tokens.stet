@@ -5,8 +5,15 @@ import ./pieces { Piece }
 import ./vocabulary { Numeral, Vocabulary, Word }
 import ./years { Years }
 
-// `start` and `end` are byte offsets in the phrase. It's numeric if it begins with a digit.
-pub data Token { word: Word, start: Size, end: Size, is_numeric: Bool = false }
+// `start` and `end` are byte offsets in the phrase. It's numeric if it begins with a digit. A
+// colon's word is a comma.
+pub data Token {
+  word: Word,
+  start: Size,
+  end: Size,
+  is_numeric: Bool = false,
+  is_colon: Bool = false,
+}
 
 // Returns the phrase's tokens, without its fillers.
 pub fn read(phrase: Str, known: Vocabulary) -> List<Token> {
@@ -30,7 +37,8 @@ pub fn read(phrase: Str, known: Vocabulary) -> List<Token> {
       else read_number(all, at)
       else (:unknown, at)
     is_numeric = phrase.get(all[at].start) is some('0'..='9')
-    token = Token { word, start: all[at].start, end: all[last].end, is_numeric }
+    is_colon = word is :comma and all[at].key == ":"
+    token = Token { word, start: all[at].start, end: all[last].end, is_numeric, is_colon }
     if implied_comma(tokens, token, phrase) is some(comma) { tokens.push(comma) }
     if word is not :filler { tokens.push(token) }
     at = last + 1

@@ -68,16 +68,19 @@ test "each date gets the event after it, and keeps its years and doubt" (house: 
     making = rng.below(count)
     var phrase = "", plainly = "", is_bare = false
     for at in 0..count {
-      // After a bare date and a comma, alternatives would be a list that begins with that date.
-      date = if is_bare or rng.chance(0.5) {
+      event = pick(edit rng, if at == making { "made|cast" } else { "made|altered|repairs|found" })
+      follows_bare = is_bare
+      is_bare = at == 0 and event == "made" and rng.chance(0.5)
+
+      // With only a comma between them, "1750, 1850 or 1860" and "before 1860, after 1850" are each
+      // one date.
+      date = if is_bare or follows_bare or rng.chance(0.5) {
         model.draw_closed(edit rng, house).text
       } else {
         model.draw_alternatives(edit rng, house).1
       }
 
       marked = pick(edit rng, "*|*|c. *|probably *|* (?)").replace("*", date)
-      event = pick(edit rng, if at == making { "made|cast" } else { "made|altered|repairs|found" })
-      is_bare = at == 0 and event == "made" and rng.chance(0.5)
       phrase.add(
         if is_bare { "{marked}, " } else { "{marked} ({event}){pick(edit rng, ", |; | ")}" }
       )
