@@ -1,0 +1,62 @@
+// The object's date may come after another event's, as in "acquired 1950, 18th century".
+
+import ./helpers { summary }
+
+// The label of a phrase, and any unused words.
+fn label(phrase: Str) -> Text { summary(phrase).cut_text(" | ").1 else panic("no label") }
+
+test "an earlier date after an event's is the object's" {
+  expect summary("acquired 1950, 18th century")
+    == "acquired 1950..1950, 1700..1799 | acquired 1950, made 18th century"
+  expect summary("restored 1900, 17th or 18th century")
+    == "restored 1900..1900, 1600..1699 / 1700..1799"
+      + " | restored 1900, made 17th century or 18th century"
+}
+
+test label {
+  "acquired c. 1950, 1750?"           => "acquired about 1950, possibly made 1750"
+  "acquired 1950, 1750 or 1760"       => "acquired 1950, made 1750 or 1760"
+  "excavated 1920, 500 BC"            => "excavated 1920, made 500 BC"
+  "acquired 1950, French, 1750"       => "acquired 1950, made 1750 | French"
+  "acquired 1950, before 1950"        => "acquired 1950, made before 1950"
+  "restored 1900, 1910 or 1920, 1750" => "restored 1900 or 1910 or 1920, made 1750"
+  "restored 1900, 1750, 1950"         => "restored 1900, made 1750, restored 1950"
+  "found 1950, Ming (1400-1450)"      => "found 1950, made Ming dynasty; 1400–1450"
+  "1850 (restored), found 1950, 1750" => "restored 1850, found 1950, made 1750"
+  "found 1950, 1750 and 1760"         => "found 1950, made 1750; 1760"
+}
+
+test "a date that may be the event's stays so" {
+  phrase = each(
+    "restored 1900, 1950",
+    "restored 1900, 1900",
+    "restored 20th century, about 1950",
+    "1750, restored 1950, 1900",
+    "restored 1950, 1900; cast 1750",
+    "restored 1900, 19th or 20th century",
+    "restored 1900, 1950, 1920",
+    "restored 1900 or 1800, 1850",
+    "restored c. 1900, 1895",
+    "restored before 1900, 1750",
+    "restored 1900, after 1750",
+    "restored 1950 and 1900",
+    "restored 1950, and 1900",
+    "restored 1950 (1900)",
+    "restored 1950, Paris, or 1900",
+    "restored 1950, 1900 (Paris) or 1960",
+    "acquired 1950, restored 1900",
+    "acquired 1950, 1900 repairs",
+    "acquired 1950, 1900 (restored)",
+    "acquired 1950, 1750 style",
+  )
+  expect not label(phrase).contains("made")
+}
+
+test "an alternative that other words part from the object's date is the object's too" {
+  expect label("acquired 1950, 1750 (Paris) or 1760")
+    == "acquired 1950, possibly made 1750; possibly 1760 | Paris + or"
+}
+
+test "a year that could be BC isn't taken for an event's year AD" {
+  expect label("restored 500, 400 BC") == " | restored 500 + 400 BC"
+}
