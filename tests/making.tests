@@ -1,6 +1,8 @@
 // The object's date may come after another event's, as in "acquired 1950, 18th century".
 
+import random
 import ./helpers { summary }
+import ./model { House, pick }
 
 // The label of a phrase, and any unused words.
 fn label(phrase: Str) -> Text { summary(phrase).cut_text(" | ").1 else panic("no label") }
@@ -59,4 +61,35 @@ test "an alternative that other words part from the object's date is the object'
 
 test "a year that could be BC isn't taken for an event's year AD" {
   expect label("restored 500, 400 BC") == " | restored 500 + 400 BC"
+}
+
+test "a date after an event's is the object's just if it's earlier and there's no other" (
+  house: House,
+  seed: u64,
+) {
+  reader = house.reader()
+  var rng = random.new(seed)
+  for _ in 0..100 {
+    year = rng.between(1000, 2000)
+    event = "{pick(edit rng, "acquired|restored|found in|repairs:")} AD {year}"
+    (dates, text) = if rng.chance(0.5) {
+      model.draw_alternatives(edit rng, house)
+    } else {
+      date = model.draw_date(edit rng, house)
+      ([date], date.text)
+    }
+
+    rest = pick(edit rng, "|||; altered 2001|; 1066|, cast 1066")
+    is_objects =
+      not rest.contains("1066") and dates.all(date => date.ends().1 is some(last) and last < year)
+    phrase = "{event}, {text}{rest}"
+    reading = reader.read(phrase)
+    is_right = if is_objects {
+      reading == reader.read("{event}; made {text}{rest}")
+    } else {
+      reading.ranges.all(range => range.role != :making or range.earliest == 1066)
+    }
+
+    if not is_right { panic("'{phrase}' gives '{reading.label}'") }
+  }
 }
