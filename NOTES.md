@@ -3,7 +3,6 @@
 ## Open questions
 - The spec gives no numbers for "early" or "about", and no dates for any period. They're all house conventions, and the museum should check the defaults.
 - Should a second date for the same event narrow the first? "Edo period, 18th century" gives two ranges, as "1850 and 1860" does, so a search for 1620 finds it. Nothing in the phrase tells narrowing from a second campaign of work, and a wide match seemed better than a missed one. By the same rule, "18th century, before 1750" is open to the past, and "probably Ming dynasty, 16th century" is sure of its century.
-- Is the last date of "acquired 1950, 18th century" or "Vase with later mounts, 1750" the object's? It's read as the event's, as in "restored 20th century, about 1950". It could be the object's whenever the phrase has no other date of making.
 - What is "later" later than, in "1750, acquired 1950, with later mounts"? It's the date just before, so the mounts are from 1950 on. Counting from the date of making would be wider.
 - Does "before" cover both years of "before 1850 or 1860", and is "480/470-450 BC" one span with a doubtful start? Each side of the "or" or the slash is read by itself, so neither covers the years between.
 - Does the catalog write months in digits, or spans with a tilde? "2001-09" is read as 2001 to 2009, and "1850~1860" as 1850 and about 1860. Neither has unused words.
@@ -85,6 +84,8 @@ Doubt
 
 Events
 - A date with no event is "made". An event applies until the next one, a semicolon, a full stop after a number, or the end of its brackets.
+- A date with no event of its own, that follows an alteration's or a history's date after a comma, is the date of making if the phrase has no other, and if it and all its alternatives end before that event's dates begin. Other words may stand between them, as in "acquired 1950, French, 1750". It's read as if "made" stood before it, so "acquired c. 1950, 1750" has an exact 1750.
+- Only the first such date is taken, with any earlier ones in brackets straight after it. Dates that "and" joins are taken or left together, so "restored 1950, 1900 and 1960" has three restorations. In "restored 500, 400 BC", the first could be in either era, and both are refused. A year of four digits is AD there.
 - An event that's named after its date goes back only as far as a comma, so "18th century, 19th-century mounts" was made in the 18th. It takes a whole list that follows "with" or "later", borrows a word, or ends with "or" or "and", except that a phrase's first date stays the object's if it's complete and no "with" comes before it.
 - An event that's alone in round brackets, straight after a date, belongs to that date and its alternatives, and to no other. So "1750 and 1850 (restored)" was made in 1750. After a comma, the date is read as if the event stood before it, so "c. 1750, 1850 (restored)" has an exact 1850.
 - There are two exceptions, where the event in brackets is unused. One is a date with an event straight before it, as in "cast 1925 (restored)", or with only a colon or a mark between them. The other is a phrase's first date, if the phrase would be left with no date of making, as in "1850 (restored)". Any event whose role is making gives a date of making.

@@ -80,8 +80,11 @@ NOTES.md says how doubtful cases are read, and tests/ has many examples.
   after it, or alone in round brackets just after it.** That's so in "1750, 1850 (partly restored)" and
   "1750, with 19th-century gilt mounts". It's also so for a phrase's first date if there would be no
   other date of making, as in "1850 (restored)". The event comes back as unused.
-- **An event takes the dates after it, to the end of its sentence.** "Acquired 1950, 18th century"
-  and "Vase with later mounts, 1750" have no date of making. The first has no unused words.
+- **An event takes the dates after it, to the end of its sentence.** A date after a comma is only the
+  object's if the phrase has no other date of making, and if it and its alternatives end before the
+  event's date begins, as in "acquired 1950, 18th century". So "acquired 1950, 20th century",
+  "acquired before 1950, 18th century" and "with later mounts, 1750" have no date of making, and
+  "acquired 1950, Edo period, 18th century" has just the period. None has unused words.
 - **Other words can break a date in two.** "1850 (Paris) - 1860" gives just 1850, "500 (Athens) or 400
   BC" offers AD 500, and "10 500 BC" gives 500 BC. Each has unused words.
 - **Words that aren't about the date can look as if they were,** as in "Han van Meegeren", "1850, near

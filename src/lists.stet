@@ -35,6 +35,16 @@ pub fn first_parting(drafts: [Draft]) -> Size? {
   if may_borrow(previous, drafts[0], next_era) { none } else { previous.end }
 }
 
+// Returns the partings of drafts that begin with an event's own date. That one is apart even from a
+// list, and borrows no BC if it has four digits, as in "excavated 1920, 500 BC".
+pub fn partings_after_event(drafts: [Draft]) -> List<Size> {
+  at = drafts.find_where(draft => draft.joint == :comma) else return []
+  own = drafts.get(at - 1) else return []
+  is_complete =
+    first_parting(drafts) is not none or (own.core.year() is some(year) and year >= 1000)
+  if is_complete { [own.end] + partings(drafts) } else { partings(drafts) }
+}
+
 // Returns the position of the comma in "1750, 120 cm". There's none in "120, 130 cm".
 pub fn parting_before_size(drafts: [Draft]) -> Size? {
   first = try drafts.first()

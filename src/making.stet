@@ -1,37 +1,111 @@
 // Looks for the object's own date in a phrase that would otherwise have no date of making.
 
 import ./conventions { Conventions }
+import ./lists
 import ./meaning
 import ./ranges { Range }
-import ./statements { Hints, Statement }
+import ./statements { Hints, Statement, Tie }
 import ./tokens { Token }
+import ./years { Year }
 
 // Returns the phrase's statements, each with the event that it's finally given.
 pub fn find(all: [Token], house: Conventions) -> List<Statement> {
   claim every statement in result { statement.is_faithful_to(all) }
 
   said = statements.find(all, house.latest_year, Hints {})
-  hints = hints_for(said, house) else return said
+  hints = hints_for(said, all, house) else return said
   statements.find(all, house.latest_year, hints)
 }
 
 // Returns how to read the phrase again, if that may give it a date of making.
-fn hints_for(said: [Statement], house: Conventions) -> Hints? {
+fn hints_for(said: [Statement], all: [Token], house: Conventions) -> Hints? {
   proved require every statement in said { statement.has_drafts() }
 
-  if not said.any(statement => statement.last_topic is not none) { return none }
-  var found = List<Range>(), hints: Hints? = none
+  if not said.any(may_be_objects) { return none }
+  var found = List<Range>(), described: Size? = none
   for statement in said {
     made = meaning.ranges_of(statement, found, house) else continue
     if made.any(range => range.role == :making) { return none }
 
     // The brackets of "1850 (restored)" may only describe the object.
     if found.is_empty() and statement.last_topic is not none and statement.is_one_date() {
-      hints = Hints { described: statement.end() }
+      described = statement.end()
     }
 
     found.append(made)
   }
 
-  hints
+  find_earlier_date(said, all, house) else Hints { described: try described }
+}
+
+// Whether a date that it gives to another event could be the object's. That's seldom so, and asking
+// saves working out each phrase's years twice.
+fn may_be_objects(statement: Statement) -> Bool {
+  if statement.last_topic is some(topic) and topic.role != :making { return true }
+  statement.topic.role != :making and (statement.tie != :event or partings_in(statement).size > 0)
+}
+
+// Returns the commas among an event's dates that could lead to the object's. There's none if the
+// event is the noun after them all, as in "with 1950, 1900 and 1850 repairs".
+fn partings_in(statement: Statement) -> List<Size> {
+  :written(drafts) = statement.when else return []
+  if statement.end() is some(end) and statement.tokens.has(end) { return [] }
+  if statement.tie == :event { lists.partings_after_event(drafts) } else { lists.partings(drafts) }
+}
+
+// Finds the last date of "acquired 1950, 18th century" or "acquired 1950, 1750".
+fn find_earlier_date(said: [Statement], all: [Token], house: Conventions) -> Hints? {
+  commas = said.flat_map(partings_in)
+  entries = read_entries(all, commas, house)
+
+  // The first year of all the dates that the last event has had, unless that's open.
+  var begins: Year? = none, start = 0
+  for at, entry in entries {
+    follows_comma = (try all.slice(start, entry.start)).any(token => token.word is :comma)
+    if entry.tie == :nothing and follows_comma and begins is some(year) {
+      if end_of_earlier(entries[at..], year) is some(end) {
+        partings = commas.filter(comma => start <= comma <= end)
+        return Hints { partings, making: (entry.start, end) }
+      }
+    }
+
+    earliest = ranges.earliest_of(entry.ranges)
+    begins = if entry.tie == :event { earliest } else { years.earlier_start(begins, earliest) }
+    start = entry.end
+  }
+
+  none
+}
+
+// If the first entry and its alternatives are over before `year`, this returns the position after
+// them, and after any such entries that are tied to them.
+fn end_of_earlier(entries: [Entry], year: Year) -> Size? {
+  var end: Size? = none
+  for at, entry in entries {
+    if at > 0 and entry.tie is :event | :nothing { break }
+    is_earlier = entry.ranges.all(range => range.latest is some(last) and last < year)
+    if not is_earlier {
+      return if entry.tie == :alternative { none } else { end }
+    }
+
+    end = entry.end
+  }
+
+  end
+}
+
+// A statement's dates, which are written from `start` to `end`.
+data Entry { tie: Tie, start: Size, end: Size, ranges: List<Range> }
+
+// Reads the phrase with its dates parted at these commas, and leaves out any that are refused.
+fn read_entries(all: [Token], commas: [Size], house: Conventions) -> List<Entry> {
+  statements.find(all, house.latest_year, Hints { partings: commas }).filter_map(statement => {
+    :written(drafts) = statement.when else return none
+    Entry {
+      tie: statement.tie,
+      start: (try drafts.first()).start,
+      end: try statement.end(),
+      ranges: try meaning.ranges_of(statement, [], house),
+    }
+  })
 }

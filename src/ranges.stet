@@ -165,6 +165,13 @@ pub spec fn is_range_of(range: Range, date: Date, house: Conventions) -> Bool {
     and range.is_approximate == date.shape.is_approximate()
 }
 
+// Returns the first year that any of them covers, or none if one has an open start.
+pub fn earliest_of(ranges: [Range]) -> Year? {
+  var earliest = (try ranges.first()).earliest
+  for range in ranges { earliest = years.earlier_start(earliest, range.earliest) }
+  earliest
+}
+
 pub fn label_of(ranges: [Range]) -> Text {
   claim every range in ranges { result.contains(range.wording) }
 

@@ -11,6 +11,13 @@ import ./vocabulary { Marks, Reason, Word }
 // An event's date is either written out, or only said to be later, as in "with later additions".
 pub type When = written(List<Draft>) | later
 
+// What a statement's date is tied to.
+pub type Tie =
+  | event        // It has an event of its own.
+  | alternative  // It's offered in place of the last date, as in "1750 (Paris) or 1760".
+  | addition     // It adds to the last date, as in "1750 (Paris) and 1760" or "Ming (1400-1450)".
+  | nothing
+
 // What a phrase says about one event.
 pub data Statement {
   topic: Topic,
@@ -18,6 +25,7 @@ pub data Statement {
   // The event in the brackets of "1750 and 1850 (restored)", which only the last date and its
   // alternatives get.
   last_topic: Topic? = none,
+  tie: Tie = :event,
   // The marks that stood apart from the date.
   marks: Marks = Marks {},
   // The positions of the tokens that say all this.
@@ -67,6 +75,10 @@ fn Statement.certainty(self) -> Certainty {
 pub data Hints {
   // The position after a date that doesn't get the event in the brackets there.
   described: Size? = none,
+  // The positions of commas that end a date, even if the next one is like it, in order.
+  partings: List<Size> = [],
+  // Where the object's date starts and ends, if it comes among another event's.
+  making: (Size, Size)? = none,
 }
 
 // A number after `latest_year` isn't a date.
@@ -209,7 +221,8 @@ fn Finder.add_mark(edit self, at: Size) {
 fn Finder.read_date(self, start: Size) -> (List<Draft>, Size)? {
   claim if result is some((drafts, end)) { start < end and are_drafts_of(drafts, @all, start, end) }
 
-  (drafts, end) = try grammar.read_drafts(@all, start)
+  limit = @hints.partings.get(@hints.partings.partition_point(at => at < start)) else @all.size
+  (drafts, end) = try grammar.read_drafts(@all.first_items(limit), start)
   comma = if @spoils_next == :style and not styles.ends_list_with_name(@all, end) {
     lists.partings(drafts).first()
   } else if styles.is_named_at(@all, end) {
@@ -247,12 +260,14 @@ fn Finder.add_date(edit self, take drafts: List<Draft>, start: Size, end: Size) 
   is_date = drafts.any(draft => draft.may_be_date(@latest_year))
   bracketed = if is_date { @take_bracketed_event(drafts, start, end) } else { none }
   last_topic = bracketed else @event_of_alternative(drafts, start, end)
+  tie: Tie = if bracketed is none { @tie_of(start, end) } else { :event }
   is_last_style = @add_to_period_list(drafts, start, end)
   fills_gap = is_date and @offer_in_place_of_anchor(drafts, start)
   is_margin = @move_anchor(drafts, start, end)
   is_spoiled = is_margin or fills_gap or not is_date
-  var statement = Statement { topic: @topic, when: :written(drafts), last_topic, is_spoiled }
+  var statement = Statement { topic: @topic, when: :written(drafts), last_topic, tie, is_spoiled }
   var next = end
+  if @hints.making is some((from, to)) and from <= start < to { statement.topic = dates.made }
   if bracketed is not none { statement.tokens.push(end + 1) }
   if @lead is none and trailing_noun(@all, end) is some(topic) {
     statement.topic = topic
@@ -275,6 +290,19 @@ fn Finder.add_date(edit self, take drafts: List<Draft>, start: Size, end: Size) 
   if is_last_style { @spoil_period_list() }
   (@end_of_date, @sentence_has_date, @clause_has_date, @later) = (next, true, true, none)
   next
+}
+
+fn Finder.tie_of(self, start: Size, end: Size) -> Tie {
+  if @lead is not none or trailing_noun(@all, end) is not none { return :event }
+  if @offered_for(start) is not none { return :alternative }
+  link = @link_before(start) else return :nothing
+  is_bracketed = @word(link) is :open_bracket and @end_of_date == link
+  if @word(link) is :also or is_bracketed { :addition } else { :nothing }
+}
+
+// Returns the position of the word before the date at `start` and its marks.
+fn Finder.link_before(self, start: Size) -> Size? {
+  @all.first_items(start).find_last_where(token => token.word is not :mark(_))
 }
 
 // Reads the "(restored)" of "1850 (restored)", unless the date before it is already refused.
@@ -329,7 +357,7 @@ fn Finder.restated_by(self, topic: Topic) -> Size? {
 // If the date at `start` is an alternative to the last one, as in "1850 (Paris) or 1860", this
 // returns the position of that one's statement.
 fn Finder.offered_for(self, start: Size) -> Size? {
-  link = try @all.first_items(start).find_last_where(token => token.word is not :mark(_))
+  link = try @link_before(start)
   if @word(link) is not :otherwise | :slash or @lead is not none { return none }
   if not @sentence_has_date and @word(link - 1) is not :stop { return none }
   (@outer_anchor else @anchor)?.statement

@@ -19,6 +19,9 @@ pub fn runs_forward(earliest: Int?, latest: Int?) -> Bool {
   if earliest is some(first) and latest is some(last) { first <= last } else { true }
 }
 
+// Returns the earlier of two first years. An open start is earlier than any.
+pub fn earlier_start(one: Year?, other: Year?) -> Year? { min(try one, try other) }
+
 pub type Percent = Int where 0 <= it <= 100
 
 // Returns the year that comes `distance` years after `year`, or before it if that's negative.
