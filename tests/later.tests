@@ -35,3 +35,17 @@ test "a later alteration may have a date too" {
 }
 
 test "later needs something to be later than" { expect is_refused("later additions") }
+
+test "later counts from the last date of making" {
+  expect summary("1750 or 1760, acquired 1950, with later mounts")
+    == "1750..1750 / 1760..1760, acquired 1950..1950, mounted 1750.."
+      + " | 1750 or 1760, acquired 1950, mounted later"
+  expect summary("designed 1929, cast 1960, repaired 1990, later restored")
+    .contains(", restored 1960.. | ")
+  expect summary("acquired 1950, 18th century, later restored").contains(", restored 1700.. | ")
+}
+
+test "with no date of making before it, later counts from the last date" {
+  expect summary(each("acquired 1950, restored later", "acquired 1950, restored later; 1750"))
+    .starts_with("acquired 1950..1950, restored 1950..")
+}
