@@ -1,4 +1,6 @@
+import random
 import ./helpers { is_refused, summary }
+import ./model { House, pick }
 
 test "an alteration with no date is open from the start of the date before it" {
   phrase = each(
@@ -48,4 +50,28 @@ test "later counts from the last date of making" {
 test "with no date of making before it, later counts from the last date" {
   expect summary(each("acquired 1950, restored later", "acquired 1950, restored later; 1750"))
     .starts_with("acquired 1950..1950, restored 1950..")
+}
+
+test "no other event's date cuts a later one short" (house: House, seed: u64) {
+  reader = house.reader()
+  var rng = random.new(seed)
+  for _ in 0..50 {
+    var phrase = "", starts = List<Int?>()
+    for at in 0..rng.between(1, 5) {
+      (dates, text) = model.draw_alternatives(edit rng, house)
+      if at == 0 or rng.chance(0.3) {
+        phrase.add(pick(edit rng, "*; |designed *; |* (cast); ").replace("*", text))
+        starts = dates.map(date => date.ends().0)
+      } else {
+        phrase.add(pick(edit rng, "acquired *; |* (restored); |later repairs; ").replace("*", text))
+      }
+    }
+
+    phrase.add(pick(edit rng, "with later mounts|altered later|later cast"))
+    reading = reader.read(phrase)
+    earliest = if starts.has(none) { none } else { starts.filter_map(it => it).min() }
+    if reading.ranges.last().map(model.ends_of) != (earliest, none) {
+      panic("'{phrase}' ends with the wrong years")
+    }
+  }
 }
