@@ -3,7 +3,6 @@
 ## Open questions
 - The spec gives no numbers for "early" or "about", and no dates for any period. They're all house conventions, and the museum should check the defaults.
 - Should a second date for the same event narrow the first? "Edo period, 18th century" gives two ranges, as "1850 and 1860" does, so a search for 1620 finds it. Nothing in the phrase tells narrowing from a second campaign of work, and a wide match seemed better than a missed one. By the same rule, "18th century, before 1750" is open to the past, and "probably Ming dynasty, 16th century" is sure of its century.
-- What is "later" later than, in "1750, acquired 1950, with later mounts"? It's the date just before, so the mounts are from 1950 on. Counting from the date of making would be wider.
 - Does "before" cover both years of "before 1850 or 1860", and is "480/470-450 BC" one span with a doubtful start? Each side of the "or" or the slash is read by itself, so neither covers the years between.
 - Does the catalog write months in digits, or spans with a tilde? "2001-09" is read as 2001 to 2009, and "1850~1860" as 1850 and about 1860. Neither has unused words.
 - Should "December-January 1850" reach into a second year? It could be 1849 or 1851, and it gives just 1850.
@@ -25,6 +24,7 @@
 9. The date of a style that an object imitates never becomes the object's date.
 10. A stated margin reads the same however its sign is spelled.
 11. A date gets the event that's alone in brackets after it, and keeps its years and its doubt. The two exceptions are under Events.
+12. An event that's only "later" is never cut short by the date of an acquisition or of another alteration, where a date of making comes before it.
 
 ## Other rules
 Refusing
@@ -89,6 +89,6 @@ Events
 - An event that's named after its date goes back only as far as a comma, so "18th century, 19th-century mounts" was made in the 18th. It takes a whole list that follows "with" or "later", borrows a word, or ends with "or" or "and", except that a phrase's first date stays the object's if it's complete and no "with" comes before it.
 - An event that's alone in round brackets, straight after a date, belongs to that date and its alternatives, and to no other. So "1750 and 1850 (restored)" was made in 1750. After a comma, the date is read as if the event stood before it, so "c. 1750, 1850 (restored)" has an exact 1850.
 - There are two exceptions, where the event in brackets is unused. One is a date with an event straight before it, as in "cast 1925 (restored)", or with only a colon or a mark between them. The other is a phrase's first date, if the phrase would be left with no date of making, as in "1850 (restored)". Any event whose role is making gives a date of making.
-- An event that's only "later" is open from the earliest year of the date before it. One with no date at all is unused.
+- An event that's only "later" is open from the earliest year of the last date of making before it, counting all its alternatives. With no such date, it counts from the date just before it. One with no date at all is unused.
 - "n.d." has no range, and its label is "undated". After a date, as in "1850, date unknown", it's unused. A phrase where nothing could be read has an empty label.
 - Conventions are refused if a name has no letters or already means something else. The longest name wins, so a house's "Late Bronze Age" isn't the late part of its "Bronze Age", which is then labeled "latter part of the Bronze Age".

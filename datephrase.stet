@@ -5,7 +5,7 @@ must only panic explicitly
 import ./src/conventions { BadConventions, Conventions }
 import ./src/making
 import ./src/meaning
-import ./src/ranges { Range }
+import ./src/ranges { Origin, Range }
 import ./src/statements { Statement }
 import ./src/tokens
 import ./src/unused { Unused }
@@ -69,10 +69,11 @@ export fn Reader.read(self, phrase: Str) -> Reading {
   claim never panics except [unused.gather]
 
   all = tokens.read(phrase, @vocabulary)
-  var found = List<Range>(), used = Set<Size>()
+  var found = List<Range>(), used = Set<Size>(), origin: Origin? = none
   said = making.find(all, @house)
   for done, statement in said {
     invariant found == ranges_in(said[..done], @house)
+    invariant origin == ranges.origin_of(found)
     invariant every range in found { range.is_faithful() }
     invariant every at, token in all {
       if used.has(at) {
@@ -83,8 +84,13 @@ export fn Reader.read(self, phrase: Str) -> Reading {
       }
     }
 
-    found.append(meaning.ranges_of(statement, found, @house) else continue)
+    made = meaning.ranges_of(statement, found, origin, @house) else continue
+    has_making = made.any(range => range.role == :making)
+    found.append(made)
     used.extend(statement.tokens)
+
+    // Looking back for it from each later event would take quadratic time.
+    if has_making { origin = ranges.origin_of(found) }
   }
 
   left_over = unused.gather(phrase, all, used)
@@ -102,5 +108,5 @@ spec fn ranges_in(said: [Statement], house: Conventions) -> List<Range> {
   last = said.last() else return []
   earlier = ranges_in(said[..said.size - 1], house)
   if earlier.size > Size.max_items() { return earlier }  // No real list is this long.
-  earlier + (meaning.ranges_of(last, earlier, house) else [])
+  earlier + (meaning.ranges_of(last, earlier, ranges.origin_of(earlier), house) else [])
 }

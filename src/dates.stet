@@ -126,7 +126,7 @@ pub type Shape =
   | after(Limit)
   | before(Limit)
   | between(Limit, Limit)
-  // "Altered later" holds the earliest year of the date before it.
+  // "Altered later" holds the earliest year of the date that it counts from.
   | later(Year?)
 
 // Returns none if it runs backward. Swapping the ends would be a guess at which was mistyped.

@@ -24,7 +24,7 @@ fn hints_for(said: [Statement], all: [Token], house: Conventions) -> Hints? {
   if not said.any(may_be_objects) { return none }
   var found = List<Range>(), described: Size? = none
   for statement in said {
-    made = meaning.ranges_of(statement, found, house) else continue
+    made = meaning.ranges_of(statement, found, none, house) else continue
     if made.any(range => range.role == :making) { return none }
 
     // The brackets of "1850 (restored)" may only describe the object.
@@ -105,7 +105,7 @@ fn read_entries(all: [Token], commas: [Size], house: Conventions) -> List<Entry>
       tie: statement.tie,
       start: (try drafts.first()).start,
       end: try statement.end(),
-      ranges: try meaning.ranges_of(statement, [], house),
+      ranges: try meaning.ranges_of(statement, [], none, house),
     }
   })
 }

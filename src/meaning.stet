@@ -3,14 +3,19 @@
 import ./conventions { Conventions, Hundreds, Slash }
 import ./dates { Certainty, Count, Date, Era, Extent, Limit, Point, Scale, Shape, Unit }
 import ./grammar { Draft }
-import ./ranges { Range }
+import ./ranges { Origin, Range }
 import ./shorthand
 import ./statements { Statement }
 import ./vocabulary { Marks }
 
 // Returns the statement's ranges, or none if it's refused. `earlier` has the ranges that the phrase
-// gave before it.
-pub fn ranges_of(statement: Statement, earlier: [Range], house: Conventions) -> List<Range>? {
+// gave before it, and `origin` is theirs.
+pub fn ranges_of(
+  statement: Statement,
+  earlier: [Range],
+  origin: Origin?,
+  house: Conventions,
+) -> List<Range>? {
   proved require if statement.when is :written(drafts) { drafts.size > 0 }
   claim if result is some(made) {
     made.size > 0 and every range in made { range.is_faithful() }
@@ -45,6 +50,11 @@ pub fn ranges_of(statement: Statement, earlier: [Range], house: Conventions) -> 
     every range in made { range.latest is none }
   }
 
+  // It's open from the last date of making, whatever has happened since.
+  claim if result is some(made) and statement.when is :later and origin is some(making) {
+    every range in made { range.earliest == making.earliest }
+  }
+
   // No end is open unless a word opens it.
   claim if result is some(made) and statement.when is :written(drafts) and are_closed(drafts) {
     every range in made { range.earliest is not none and range.latest is not none }
@@ -52,7 +62,7 @@ pub fn ranges_of(statement: Statement, earlier: [Range], house: Conventions) -> 
 
   found: List<Date> = match statement.when {
     :written(written) => try dates_of(written, statement.marks, house)
-    :later => [try later_than(earlier, statement.marks)]
+    :later => [try later_than(earlier, origin, statement.marks)]
   }
 
   ranges.of_dates(statement.topic, statement.last_topic, found, earlier, house)
@@ -150,14 +160,11 @@ fn dates_of(written: [Draft], marks: Marks, house: Conventions) -> List<Date>? {
   found
 }
 
-// All that's known of something "later" is that it didn't come before the last group of ranges.
-fn later_than(earlier: [Range], marks: Marks) -> Date? {
-  last = try earlier.last()
-  var earliest = last.earliest
-  for range in reverse earlier {
-    if range.group != last.group { break }
-    earliest = if earliest is some(a) and range.earliest is some(b) { min(a, b) } else { none }
-  }
+// All that's known of something "later" is that it didn't come before the making, or else before
+// the last date.
+fn later_than(earlier: [Range], origin: Origin?, marks: Marks) -> Date? {
+  if earlier.is_empty() { return none }
+  earliest = if origin is some(making) { making.earliest } else { ranges.start_of_last(earlier) }
 
   // There's no year for "about" to widen, so it counts as doubt.
   Date {

@@ -167,9 +167,27 @@ pub spec fn is_range_of(range: Range, date: Date, house: Conventions) -> Bool {
 
 // Returns the first year that any of them covers, or none if one has an open start.
 pub fn earliest_of(ranges: [Range]) -> Year? {
+  claim every range in ranges { years.starts_by(result, range.earliest) }
+
   var earliest = (try ranges.first()).earliest
   for range in ranges { earliest = years.earlier_start(earliest, range.earliest) }
   earliest
+}
+
+// Returns the first year of the last range and its alternatives.
+pub fn start_of_last(ranges: [Range]) -> Year? {
+  group = (try ranges.last()).group
+  other = ranges.find_last_where(range => range.group != group) else return earliest_of(ranges)
+  earliest_of(ranges[other + 1..])
+}
+
+// Where the last date of making begins, counting all its alternatives.
+pub data Origin { earliest: Year? }
+
+// Returns none if there's no date of making.
+pub fn origin_of(ranges: [Range]) -> Origin? {
+  last = try ranges.find_last_where(range => range.role == :making)
+  Origin { earliest: start_of_last(ranges[..last + 1]) }
 }
 
 pub fn label_of(ranges: [Range]) -> Text {

@@ -22,6 +22,11 @@ pub fn runs_forward(earliest: Int?, latest: Int?) -> Bool {
 // Returns the earlier of two first years. An open start is earlier than any.
 pub fn earlier_start(one: Year?, other: Year?) -> Year? { min(try one, try other) }
 
+// Whether one first year is no later than another.
+pub spec fn starts_by(one: Int?, other: Int?) -> Bool {
+  if one is some(year) { other is some(limit) and year <= limit }
+}
+
 pub type Percent = Int where 0 <= it <= 100
 
 // Returns the year that comes `distance` years after `year`, or before it if that's negative.
