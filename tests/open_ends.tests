@@ -1,4 +1,5 @@
 import random
+import ../src/conventions { Conventions }
 import ./helpers { is_refused, summary }
 import ./model { House, pick }
 
@@ -189,4 +190,21 @@ test "whatever parts a date from a remark, its ends stay closed" (house: House, 
       panic("'{phrase}' gives '{reading.label}'")
     }
   }
+}
+
+test "a limit covers each year that slashes join on" {
+  expect summary("before 1520/21") == "..1519 / ..1520 | before 1520 or before 1521"
+  expect summary("after 480/470 BC") == "-479.. / -469.. | after 480 BC or after 470 BC"
+  expect summary("by 1520/21/22").starts_with("..1520 / ..1521 / ..1522 | ")
+  expect summary("since c. 1520/21").starts_with("~1515.. / ~1516.. | ")
+}
+
+test "a limit covers nothing else" {
+  expect summary("before 1520 or 1521") == "..1519 / 1521..1521 | before 1520 or 1521"
+  expect summary("before 1520/21 or 1530").starts_with("..1519 / ..1520 / 1530..1530 | ")
+  expect summary("before 1520/after 1530").starts_with("..1519 / 1531.. | ")
+  expect summary("before 1520/30 or later").starts_with("..1519 / 1530.. | ")
+  expect summary("before the 16th/17th century").starts_with("..1499 / 1600..1699 | ")
+  expect summary("by 1520/21", Conventions { slash: :span }) == "..1521 | 1520–1521 or earlier"
+  expect is_refused(each("from 1520/21", "between 1520/21", "not before 1520/21 or after 1530"))
 }
