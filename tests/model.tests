@@ -41,7 +41,7 @@ fn to_calendar(year: Int) -> Int {
 }
 
 // A year, decade, century, millennium or period, or a part of one. `margin` is what "about" adds.
-data Stretch { text: Text, first: Int, last: Int, margin: Int }
+data Stretch { text: Text, first: Int, last: Int, margin: Int, is_year: Bool = false }
 
 fn draw_stretch(edit rng: Rng, house: House) -> Stretch {
   is_bc = rng.chance(0.3)
@@ -70,7 +70,7 @@ fn draw_stretch(edit rng: Rng, house: House) -> Stretch {
 fn draw_year(edit rng: Rng, is_bc: Bool, house: House) -> Stretch {
   number = rng.between(1, [99, 999, if is_bc { 12_000 } else { 2100 }][rng.below(3)])
   margin = if is_bc { house.about.year_bc } else { house.about.year }
-  in_era(edit rng, "{number}", number, number, is_bc, margin)
+  Stretch { ..in_era(edit rng, "{number}", number, number, is_bc, margin), is_year: true }
 }
 
 fn draw_decade(edit rng: Rng, is_bc: Bool, house: House) -> Stretch {
@@ -115,7 +115,23 @@ fn Stretch.part(self, name: Str, from: Int, to: Int) -> Stretch {
 pub data End { year: Int, by_about: Int }
 
 // A date that's complete in itself, with no marks. An end that's none is open.
-pub data Drawn { text: Text, earliest: End?, latest: End? }
+pub data Drawn { text: Text, earliest: End?, latest: End?, form: Form, has_not: Bool }
+
+// What matters of a date when a slash is beside it. The limits are words before a single stretch.
+pub type Form = year | after | since | before | other
+
+// Returns a year as it's read after a slash, where the limit of the date before it covers it too.
+fn Drawn.after_slash(self, previous: Drawn) -> Drawn {
+  if @form != :year { return self }
+  (earliest, latest): (End?, End?) = match previous.form {
+    :after => (@earliest.map(end => End { ..end, year: end.year + 1 }), none)
+    :since => (@earliest, none)
+    :before => (none, @latest.map(end => End { ..end, year: end.year - 1 }))
+    :year | :other => return self
+  }
+
+  Drawn { ..self, earliest, latest, form: previous.form, has_not: previous.has_not }
+}
 
 // Returns the first and last years that it should get.
 pub fn Drawn.ends(self, is_approximate: Bool = false) -> (Int?, Int?) {
@@ -140,7 +156,8 @@ pub fn draw_date(edit rng: Rng, house: House) -> Drawn {
   before = End { ..to, year: other.first - 1 }
   link = pick(edit rng, "-| – | to ")
   whole = if is_span { "{one.text}{link}{other.text}" } else { one.text }
-  (text, earliest, latest): (Text, End?, End?) = match rng.below(10) {
+  choice = rng.below(10)
+  (text, earliest, latest): (Text, End?, End?) = match choice {
     0 => ("{whole} {pick(edit rng, "or later|onward|at the earliest")}", from, none)
     1 => ("{whole} {pick(edit rng, "or earlier|at the latest")}", none, to)
     2 => ("{pick(edit rng, "after |post-")}{one.text}", after, none)
@@ -151,7 +168,15 @@ pub fn draw_date(edit rng: Rng, house: House) -> Drawn {
     else => (whole, from, to)
   }
 
-  Drawn { text, earliest, latest }
+  form: Form = match choice {
+    2 => :after
+    3 => :before
+    6 if not is_span => :since
+    _ if text == one.text and one.is_year => :year
+    else => :other
+  }
+
+  Drawn { text, earliest, latest, form, has_not: text.starts_with("not before") }
 }
 
 pub fn draw_closed(edit rng: Rng, house: House) -> Drawn {
@@ -171,12 +196,13 @@ pub fn draw_alternatives(edit rng: Rng, house: House) -> (List<Drawn>, Text) {
 
     // "Not before 1850 or after 1860" offers no choice.
     is_after = date.text.starts_with("after") or date.text.starts_with("post-")
-    if is_after and dates[dates.size - 1].text.starts_with("not before") { continue }
+    previous = dates[dates.size - 1]
+    if is_after and previous.has_not { continue }
 
     is_slash = house.slash == :alternatives and rng.chance(0.2)
     link = if is_slash { "/" } else { pick(edit rng, " or |, or | — or |—or |, alternatively ") }
     phrase.add("{link}{date.text}")
-    dates.push(date)
+    dates.push(if is_slash { date.after_slash(previous) } else { date })
   }
 
   (dates, phrase)

@@ -1,4 +1,5 @@
 import random
+import ../datephrase { Reader }
 import ../src/conventions { Conventions }
 import ./helpers { is_refused, summary }
 import ./model { House, pick }
@@ -207,4 +208,21 @@ test "a limit covers nothing else" {
   expect summary("before the 16th/17th century").starts_with("..1499 / 1600..1699 | ")
   expect summary("by 1520/21", Conventions { slash: :span }) == "..1521 | 1520–1521 or earlier"
   expect is_refused(each("from 1520/21", "between 1520/21", "not before 1520/21 or after 1530"))
+}
+
+test "each limit means the same before years with slashes as before each of them" (seed: u64) {
+  reader = Reader.new(Conventions {})
+  var rng = random.new(seed)
+  for _ in 0..100 {
+    limit =
+      pick(edit rng, "before|pre-|<|by|until|not after|after|post-|since|not before|in or after")
+    form = pick(edit rng, "*|*|c. *|* BC|AD *|March *")
+    years = List.filled_by(rng.between(2, 4), _ => form.replace("*", "{rng.between(100, 2000)}"))
+    phrase = "{limit} {years.join(pick(edit rng, "/| / "))}"
+    reading = reader.read(phrase)
+    expected = reader.read(years.map(year => "{limit} {year}").join(" or "))
+    if reading != expected or reading.ranges.size != years.size {
+      panic("'{phrase}' gives '{reading.label}'")
+    }
+  }
 }
