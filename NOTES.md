@@ -3,7 +3,6 @@
 ## Open questions
 - The spec gives no numbers for "early" or "about", and no dates for any period. They're all house conventions, and the museum should check the defaults.
 - Should a second date for the same event narrow the first? "Edo period, 18th century" gives two ranges, as "1850 and 1860" does, so a search for 1620 finds it. Nothing in the phrase tells narrowing from a second campaign of work, and a wide match seemed better than a missed one. By the same rule, "18th century, before 1750" is open to the past, and "probably Ming dynasty, 16th century" is sure of its century.
-- Does "before" cover both years of "before 1850 or 1860", and is "480/470-450 BC" one span with a doubtful start? Each side of the "or" or the slash is read by itself, so neither covers the years between.
 - Does the catalog write months in digits, or spans with a tilde? "2001-09" is read as 2001 to 2009, and "1850~1860" as 1850 and about 1860. Neither has unused words.
 - Should "December-January 1850" reach into a second year? It could be 1849 or 1851, and it gives just 1850.
 - Should a phrase with unused words get a label at all? It does, from the part that was read, and the importer decides whether to show it.
@@ -51,6 +50,7 @@ Years
 - "Before" and "after" leave out what they name, unless it's part of a year, or a beginning, middle or end: "before March 1850" includes 1850.
 - "From 1850" has an open end, but "from the 18th century" and "dates from 1850" don't.
 - "After 1850, before 1860" is one range.
+- "Before", "after", "by", "since" and their like cover each year that slashes join on, so "before 1520/21" is before 1520 or before 1521. They don't cover a date after "or", a decade, a century, a period, a span, or a year with an open end of its own.
 - "Or later" and its like reach back to their date across unknown words, if they end that date's clause or have one to themselves. So "1850 (Paris) or later" is open, and "1850, frame contemporary or later" isn't.
 - A colon doesn't part "before", "to", "not" and their like from a date, and "at the latest" may come before its date. A dot after "later" or another open end ends its clause.
 - A dash isn't an open end if it only leads to a remark, as in "1750 - (Paris)", "1750 - date uncertain" and "1750 - unknown artist". Nor is a plus with more words after it, unless it hangs from its year. "1750-(1760)" is refused.

@@ -10,15 +10,24 @@ pub spec fn makes_span(joint: Joint, slash: Slash) -> Bool {
   joint == :to or (joint == :slash and slash == :span)
 }
 
-// Whether filling in the drafts has lost no mark, made no span, and opened or closed no end.
+// Whether filling in the drafts has lost no mark, made no span and closed no end. It only opens one
+// after a slash, with a word that's written earlier.
 pub spec fn are_expansions(drafts: [Draft], written: [Draft], marks: Marks, slash: Slash) -> Bool {
   drafts.size == written.size and every at, draft in drafts {
     draft.marks.includes(written[at].marks)
       and draft.marks.includes(marks)
       and (draft.joint == :to) == makes_span(written[at].joint, slash)
       and (if written[at].joint == :otherwise { draft.joint == :otherwise })
-      and (draft.opener, draft.open_end) == (written[at].opener, written[at].open_end)
+      and draft.open_end == written[at].open_end
+      and (draft.opener == written[at].opener or may_borrow_limit(written, at))
   }
+}
+
+spec fn may_borrow_limit(written: [Draft], at: Size) -> Bool {
+  written.get(at) is some(draft)
+    and draft.joint == :slash
+    and draft.opener is none
+    and any earlier in 0..at { written[earlier].opener is not none }
 }
 
 // Returns the drafts in full, or none if it's unclear what was left out.
@@ -65,7 +74,29 @@ pub fn expand(written: [Draft], marks: Marks, slash: Slash) -> List<Draft>? {
     borrow_core(edit drafts[at - 1], drafts[at], has_own_era(written, at - 1, drafts[at - 1].joint))
   }
 
+  for at in 1..drafts.size {
+    if written[at].joint == :slash and is_under_limit(drafts, at) {
+      drafts[at].opener = drafts[at - 1].opener
+    }
+  }
+
   drafts
+}
+
+// Whether the draft after a slash is a year that "before" or the like covers, as in "before
+// 1520/21".
+fn is_under_limit(drafts: [Draft], at: Size) -> Bool {
+  [previous, draft] = drafts.slice(at - 1, at + 1) else return false
+  (grammar.is_lower(previous.opener) or grammar.is_upper(previous.opener))
+    and draft.core is :number(_)
+    and draft.opener is none
+    and draft.open_end is none
+    and not is_in_span(drafts, at - 1)
+    and not is_in_span(drafts, at)
+}
+
+fn is_in_span(drafts: [Draft], at: Int) -> Bool {
+  drafts.get(at)?.joint == :to or drafts.get(at + 1)?.joint == :to
 }
 
 // Gives each slash the house's meaning, and each comma that of the "or" or "and" that ends its
