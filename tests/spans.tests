@@ -56,3 +56,17 @@ test "no half of a bad span is read" {
     )
   )
 }
+
+test "a slash between a span of years and a single year is refused" {
+  expect is_refused(
+    each("1850/52-1860/62", "480/470-450 BC", "1850-60/62", "between 1850 and 1860/62")
+  )
+}
+
+test "other dates beside a slash are still alternatives" {
+  expect summary("1850-55/1860-65").starts_with("1850..1855 / 1860..1865 | ")
+  expect summary("1850/52 or 1860-65").starts_with("1850..1850 / 1852..1852 / 1860..1865 | ")
+  expect summary("1850-55/1870s").starts_with("1850..1855 / 1870..1879 | ")
+  expect summary("1850-55/after 1860").starts_with("1850..1855 / 1861.. | ")
+  expect summary("March-April/May 1850").starts_with("1850..1850 / 1850..1850 | ")
+}
