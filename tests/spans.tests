@@ -1,4 +1,8 @@
+import random
+import ../datephrase { Reader }
+import ../src/conventions { Conventions }
 import ./helpers { is_refused, summary }
+import ./model { pick }
 
 test "a span has many spellings" {
   phrase = each(
@@ -69,4 +73,29 @@ test "other dates beside a slash are still alternatives" {
   expect summary("1850-55/1870s").starts_with("1850..1855 / 1870..1879 | ")
   expect summary("1850-55/after 1860").starts_with("1850..1855 / 1861.. | ")
   expect summary("March-April/May 1850").starts_with("1850..1850 / 1850..1850 | ")
+}
+
+test "years and spans with slashes between them are read only if they're all alike" (seed: u64) {
+  reader = Reader.new(Conventions {})
+  var rng = random.new(seed)
+  for _ in 0..100 {
+    (start, step, era) = if rng.chance(0.5) { (1800, 10, "") } else { (500, -10, " BC") }
+    are_spans = List.filled_by(rng.between(2, 4), _ => rng.chance(0.5))
+    var parts = List<Text>()
+    for at, is_span in are_spans {
+      year = start + 2 * at * step
+      end = if era.is_empty() and rng.chance(0.5) { (year + step) % 100 } else { year + step }
+      parts.push(if is_span { "{year}{pick(edit rng, "-|–| to ")}{end}" } else { "{year}" })
+    }
+
+    phrase = "{pick(edit rng, "||c. |probably |cast ")}{parts.join(pick(edit rng, "/| / "))}{era}"
+    reading = reader.read(phrase)
+    is_right = if are_spans.all(is_span => is_span == are_spans[0]) {
+      reading.ranges.size == parts.size and reading.unused.is_empty()
+    } else {
+      reading.ranges.is_empty() and reading.unused.map(it => it.text) == [phrase]
+    }
+
+    if not is_right { panic("'{phrase}' gives '{reading.label}'") }
+  }
 }
