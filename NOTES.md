@@ -29,6 +29,7 @@
 Refusing
 - A date that's refused gives no range, and all its words come back as unused. If one end of a span or one alternative is bad, the dates joined to it are refused too.
 - A backward span is refused, and never swapped.
+- Dates are refused where a slash joins a span of years to a single year, as in "1850/52-1860/62" and "1850-60/62". They're still alternatives if it joins two spans, if it touches a decade, a century or a period, or if the span is within one year.
 - A number under 100 needs an era to be a year. A number has at most nine digits.
 - These could mean very different years, and are refused: "turn of the 19th century", "-500", "185-", "185?", "185[?]", "185x", "1850...", "300 BC-200", "before 1850-1860", "from 1850 or 1860", "not before 1850 or after 1860", "12/3/1850", "1850-03-12", and dates AH or BP.
 - A date is refused if unknown words or punctuation part it from "BC", as in "1500 cal BC" and "5th century, B.C.". It stays AD if both do, as in "1900, Vancouver, BC".

@@ -75,12 +75,29 @@ pub fn expand(written: [Draft], marks: Marks, slash: Slash) -> List<Draft>? {
   }
 
   for at in 1..drafts.size {
-    if written[at].joint == :slash and is_under_limit(drafts, at) {
-      drafts[at].opener = drafts[at - 1].opener
-    }
+    if written[at].joint != :slash { continue }
+    if joins_year_to_span(drafts, at) { return none }
+    if is_under_limit(drafts, at) { drafts[at].opener = drafts[at - 1].opener }
   }
 
   drafts
+}
+
+// Whether the slash before a draft has a single year on one side, and a span of years on the other.
+// "1850-60/62" may be one span with a doubtful end.
+fn joins_year_to_span(drafts: [Draft], at: Size) -> Bool {
+  [left, right] = drafts.slice(at - 1, at + 1) else return false
+  if left.core is not :number(_) or right.core is not :number(_) { return false }
+  if left.open_end is not none or right.joint == :to { return false }
+  match (is_in_span(drafts, at - 1), is_in_span(drafts, at)) {
+    (true, false) => right.opener is none and not is_same_year(drafts.get(at - 2), left)
+    (false, true) => not is_same_year(drafts.get(at + 1), right)
+    else => false
+  }
+}
+
+fn is_same_year(one: Draft?, other: Draft) -> Bool {
+  one?.core == other.core and one?.era == other.era
 }
 
 // Whether the draft after a slash is a year that "before" or the like covers, as in "before

@@ -115,7 +115,17 @@ fn Stretch.part(self, name: Str, from: Int, to: Int) -> Stretch {
 pub data End { year: Int, by_about: Int }
 
 // A date that's complete in itself, with no marks. An end that's none is open.
-pub data Drawn { text: Text, earliest: End?, latest: End?, form: Form, has_not: Bool }
+pub data Drawn {
+  text: Text,
+  earliest: End?,
+  latest: End?,
+  form: Form,
+  has_not: Bool,
+  edges: (Edge, Edge),
+}
+
+// What a slash would touch at one side of a date.
+pub type Edge = year | span_of_years | other
 
 // What matters of a date when a slash is beside it. The limits are words before a single stretch.
 pub type Form = year | after | since | before | other
@@ -176,7 +186,14 @@ pub fn draw_date(edit rng: Rng, house: House) -> Drawn {
     else => :other
   }
 
-  Drawn { text, earliest, latest, form, has_not: text.starts_with("not before") }
+  edge: Edge = if is_span and choice is not 2 | 3 { :span_of_years } else { :year }
+  has_limit = form is :after | :since | :before
+  ends_with_year = choice > 1 and if choice == 2 { one.is_year } else { other.is_year }
+  edges: (Edge, Edge) = (
+    if one.is_year and not has_limit { edge } else { :other },
+    if ends_with_year { edge } else { :other },
+  )
+  Drawn { text, earliest, latest, form, has_not: text.starts_with("not before"), edges }
 }
 
 pub fn draw_closed(edit rng: Rng, house: House) -> Drawn {
@@ -199,7 +216,9 @@ pub fn draw_alternatives(edit rng: Rng, house: House) -> (List<Drawn>, Text) {
     previous = dates[dates.size - 1]
     if is_after and previous.has_not { continue }
 
-    is_slash = house.slash == :alternatives and rng.chance(0.2)
+    // Nor does "1850-60/62".
+    is_mixed = (previous.edges.1, date.edges.0) is (:year, :span_of_years) | (:span_of_years, :year)
+    is_slash = house.slash == :alternatives and not is_mixed and rng.chance(0.2)
     link = if is_slash { "/" } else { pick(edit rng, " or |, or | — or |—or |, alternatively ") }
     phrase.add("{link}{date.text}")
     dates.push(if is_slash { date.after_slash(previous) } else { date })

@@ -63,7 +63,13 @@ test "no half of a bad span is read" {
 
 test "a slash between a span of years and a single year is refused" {
   expect is_refused(
-    each("1850/52-1860/62", "480/470-450 BC", "1850-60/62", "between 1850 and 1860/62")
+    each(
+      "1850/52-1860/62",
+      "480/470-450 BC",
+      "1850-60/62",
+      "50 BC-AD 50/52",
+      "between 1850 and 1860/62",
+    )
   )
 }
 
