@@ -105,3 +105,21 @@ test "years and spans with slashes between them are read only if they're all ali
     if not is_right { panic("'{phrase}' gives '{reading.label}'") }
   }
 }
+
+test "a span can't run backward within its year" {
+  expect is_refused(
+    each(
+      "November-February 1890",
+      "November 1890 to February 1890",
+      "20 March-10 March 1890",
+      "late Nov.-early Feb. 1890 or later",
+      "after November 1890 and before February 1890",
+    )
+  )
+}
+
+test "months in two years, and seasons, may come in any order" {
+  expect summary("November 1889-February 1890") == "1889..1890 | November 1889 to February 1890"
+  expect summary("winter-spring 1890") == "1890..1890 | winter 1890 to spring 1890"
+  expect summary("November or February 1890").starts_with("1890..1890 / 1890..1890 | ")
+}
