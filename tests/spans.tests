@@ -123,3 +123,27 @@ test "months in two years, and seasons, may come in any order" {
   expect summary("winter-spring 1890") == "1890..1890 | winter 1890 to spring 1890"
   expect summary("November or February 1890").starts_with("1890..1890 / 1890..1890 | ")
 }
+
+const months = "Jan. February March April May June July Aug. Sept. October November Dec."
+
+test "a span of months or days is read just if it runs forward" (seed: u64) {
+  reader = Reader.new(Conventions {})
+  names = months.words().list()
+  var rng = random.new(seed)
+  for _ in 0..200 {
+    first = rng.below(12)
+    last = if rng.chance(0.5) { first } else { rng.below(12) }
+    (first_day, last_day) = (rng.below(5) * 7, rng.below(5) * 7)  // Day 0 isn't written.
+    start = if first_day == 0 { "{names[first]}" } else { "{first_day} {names[first]}" }
+    end = if last_day == 0 { "{names[last]}" } else { "{last_day} {names[last]}" }
+    forms = """
+      <-> #|< # to > #|between < and > #|c. <-> #|since <-> #|< # until > #
+      after < # and before > #|before > # and after < #
+      """
+    year = pick(edit rng, "1890|44 BC")
+    phrase = pick(edit rng, forms).replace("<", start).replace(">", end).replace("#", year)
+    is_backward = first > last or (first == last and first_day > last_day > 0)
+    reading = reader.read(phrase)
+    if reading.ranges.is_empty() != is_backward { panic("'{phrase}' gives '{reading.label}'") }
+  }
+}
