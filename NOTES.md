@@ -4,7 +4,6 @@
 - The spec gives no numbers for "early" or "about", and no dates for any period. They're all house conventions, and the museum should check the defaults.
 - Should a second date for the same event narrow the first? "Edo period, 18th century" gives two ranges, as "1850 and 1860" does, so a search for 1620 finds it. Nothing in the phrase tells narrowing from a second campaign of work, and a wide match seemed better than a missed one. By the same rule, "18th century, before 1750" is open to the past, and "probably Ming dynasty, 16th century" is sure of its century.
 - Does the catalog write months in digits, or spans with a tilde? "2001-09" is read as 2001 to 2009, and "1850~1860" as 1850 and about 1860. Neither has unused words.
-- Should "December-January 1850" reach into a second year? It could be 1849 or 1851, and it gives just 1850.
 - Should a phrase with unused words get a label at all? It does, from the part that was read, and the importer decides whether to show it.
 - Is "1200, ± 100" a margin, or a second date of about AD 100? The ticket says that the sign means "about" with no date just before it, and also that a margin is never a year. After a comma it's taken for a margin if it says "years", or if it has no era and is under 100, or under both 1000 and the year before it, or at most half that year. So "1750, ± 1850" is still two dates, and so are "AD 50, ± 100" and "Han, ± 200". What passes that test is refused after a dash, since "1850 - ± 60" could be a span, or if other words follow, as in "1850, ± 30 inches".
 - Should "2500 cal BC ± 150" and "1200 (TL) ± 100" be read? They're refused, since the reader can't know that an unknown word leaves the years as they are. A house that adds "cal" and "TL" as synonyms of "the" gets the first read, and the second without its brackets.
@@ -28,7 +27,7 @@
 ## Other rules
 Refusing
 - A date that's refused gives no range, and all its words come back as unused. If one end of a span or one alternative is bad, the dates joined to it are refused too.
-- A backward span is refused, and never swapped.
+- A backward span is refused, and never swapped. So is one whose months or days run backward within one year, as in "November-February 1890". Seasons may come in any order.
 - Dates are refused where a slash joins a span of years to a single year, as in "1850/52-1860/62" and "1850-60/62". They're still alternatives if it joins two spans, if it touches a decade, a century or a period, or if the span is within one year.
 - A number under 100 needs an era to be a year. A number has at most nine digits.
 - These could mean very different years, and are refused: "turn of the 19th century", "-500", "185-", "185?", "185[?]", "185x", "1850...", "300 BC-200", "before 1850-1860", "from 1850 or 1860", "not before 1850 or after 1860", "12/3/1850", "1850-03-12", and dates AH or BP.

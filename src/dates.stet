@@ -217,6 +217,16 @@ pub fn Shape.has(self, test: fn(Point) -> Bool) -> Bool {
   }
 }
 
+// Returns its two points, if it has two.
+pub fn Shape.ends(self) -> (Point, Point)? {
+  match self {
+    :during(extent) => (extent.start, try extent.end)
+    :after(limit) | :before(limit) => (limit.extent.start, try limit.extent.end)
+    :between(lower, upper) => (lower.extent.start, upper.extent.last_point())
+    :later(_) => none
+  }
+}
+
 pub fn Shape.is_approximate(self) -> Bool { @has(point => point.is_approximate) }
 
 // How sure the phrase is of a date, from most to least.

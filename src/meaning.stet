@@ -192,7 +192,19 @@ fn date_of(drafts: [Draft], house: Conventions) -> Date? {
 
   var marks = (try drafts.first()).marks
   marks.add((try drafts.last()).marks)
-  Date { shape: try shape_of(drafts, house), certainty: marks.certainty }
+  shape = try shape_of(drafts, house)
+  if runs_backward_in_year(shape) { none } else { Date { shape, certainty: marks.certainty } }
+}
+
+// "November-February 1890" could begin in 1889 or end in 1891. Seasons have no order.
+fn runs_backward_in_year(shape: Shape) -> Bool {
+  (start, end) = shape.ends() else return false
+  :month(start_name, start_day) = start.part else return false
+  :month(end_name, end_day) = end.part else return false
+  first = vocabulary.month_of(start_name) else return false
+  last = vocabulary.month_of(end_name) else return false
+  has_backward_days = start_day is some(from) and end_day is some(to) and from > to
+  start.unit == end.unit and (first > last or (first == last and has_backward_days))
 }
 
 fn shape_of(drafts: [Draft], house: Conventions) -> Shape? {

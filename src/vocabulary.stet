@@ -156,7 +156,10 @@ fn english() -> Vocabulary {
   known.add_all(:slice(:quarter), "quarter|qtr.")
   known.add_all(:slice(:decade), "decade")
   known.add_all(:last, "last|latter|final")
-  for names in months.words() { known.add_all(:month(names.cut('|').0), names) }
+  for names in months.words().list() + seasons.words().list() {
+    known.add_all(:month(names.cut('|').0), names)
+  }
+
   known.add_all(:mark(about), "about|abt.|around|circa|ca.|cca.|cir.|circ.|approximately|approx.")
   known.add_all(:mark(about), "approximate|roughly|near|nearly|toward|towards|estimated|est.|~|≈")
   known.add_all(:mark(about), "close to")
@@ -234,8 +237,15 @@ fn english() -> Vocabulary {
 
 const months = """
   January|Jan February|Feb March|Mar April|Apr May June|Jun July|Jul August|Aug September|Sep|Sept
-  October|Oct November|Nov December|Dec spring summer autumn|fall winter
+  October|Oct November|Nov December|Dec
   """
+
+const seasons = "spring summer autumn|fall winter"
+
+// Returns how many months come before the one in "March" or "early March", or none for a season.
+pub fn month_of(name: Str) -> Int? {
+  months.words().list().find_where(names => name.ends_with(names.cut('|').0))
+}
 
 const ones = "first second third fourth fifth sixth seventh eighth ninth"
 
