@@ -147,3 +147,19 @@ test "a span of months or days is read just if it runs forward" (seed: u64) {
     if reading.ranges.is_empty() != is_backward { panic("'{phrase}' gives '{reading.label}'") }
   }
 }
+
+test "a tilde between two dates is a dash" {
+  expect summary(each("1850~1860", "1850 ~ 1860", "1850～1860", "1850~60"))
+    == "1850..1860 | 1850–1860"
+  expect summary("late Ming (1368~1644)") == summary("late Ming")
+}
+
+test "any other tilde means about" {
+  expect summary(each("1750, ~1850", "1750 ~1850", "1750~ 1850", "1750, ~ 1850"))
+    == "1750..1750, ~1845..1855 | 1750; about 1850"
+  expect summary("1750 ~ 30 cm") == "1750..1750 | 1750 | ~ 30 cm"
+  expect summary("1200 ± ~ 100") == "~1100..1300 | about 1200 ± 100"
+  before =
+    each("", "cast", "AD", "c.", "?", "vase", "Louis XV", "plate 12", "K1750", "March", "2nd")
+  expect summary("{before} ~ 1850").starts_with(if before == "cast" { "cast ~" } else { "~1845" })
+}
