@@ -2,7 +2,7 @@ import random
 import ../datephrase { Reader }
 import ../src/conventions { Conventions }
 import ./helpers { is_refused, summary }
-import ./model { pick }
+import ./model { House, pick }
 
 test "a span has many spellings" {
   phrase = each(
@@ -162,4 +162,30 @@ test "any other tilde means about" {
   before =
     each("", "cast", "AD", "c.", "?", "vase", "Louis XV", "plate 12", "K1750", "March", "2nd")
   expect summary("{before} ~ 1850").starts_with(if before == "cast" { "cast ~" } else { "~1845" })
+}
+
+const spans = """
+  1850*60|1850?*1860|1850 (?)*c. 1860|1850s*60s|50*150 AD|70*50 BC|500 B.C.*A.D. 50|1850*before 1860
+  17*18th century|17th*18th c.|17th c.*18th c.|XVII*XVIII c.|late XVII*early XVIII c.|C17*C18
+  1st*2nd quarter of the 5th century|early*mid 1850s|March*June 1850|Edo period*the Meiji period
+  [1850]*[1860]|1850/52*1860/62|1850*55 or 60*65|1860*1850|1850*60*70|1850*1860 style
+  """
+
+test "the spaces around a tilde between dates say what it means" (house: House, seed: u64) {
+  reader = house.reader()
+  var rng = random.new(seed)
+  for _ in 0..100 {
+    (one, other) = (model.draw_date(edit rng, house), model.draw_date(edit rng, house))
+    is_plain = [one, other].all(date => date.form == :year)
+    span = if is_plain { "{one.text}*{other.text}" } else { pick(edit rng, spans) }
+    (left, right) = (pick(edit rng, "| |\u{3000}"), pick(edit rng, "| |\u{a0}"))
+    meaning = if left.is_empty() == right.is_empty() { "-" } else { "≈" }
+    form = pick(edit rng, "*|*|c. *|1750, restored *|Paris, *?").replace("*", span)
+    phrase = form.replace("*", "{left}{pick(edit rng, "~|～")}{right}")
+    reading = reader.read(phrase)
+    expected = reader.read(form.replace("*", "{left}{meaning}{right}"))
+    if (reading.ranges, reading.unused.size) != (expected.ranges, expected.unused.size) {
+      panic("'{phrase}' gives '{reading.label}'")
+    }
+  }
 }
