@@ -3,7 +3,6 @@
 ## Open questions
 - The spec gives no numbers for "early" or "about", and no dates for any period. They're all house conventions, and the museum should check the defaults.
 - Should a second date for the same event narrow the first? "Edo period, 18th century" gives two ranges, as "1850 and 1860" does, so a search for 1620 finds it. Nothing in the phrase tells narrowing from a second campaign of work, and a wide match seemed better than a missed one. By the same rule, "18th century, before 1750" is open to the past, and "probably Ming dynasty, 16th century" is sure of its century.
-- Does the catalog write months in digits, or spans with a tilde? "2001-09" is read as 2001 to 2009, and "1850~1860" as 1850 and about 1860. Neither has unused words.
 - Should a phrase with unused words get a label at all? It does, from the part that was read, and the importer decides whether to show it.
 - Is "1200, ± 100" a margin, or a second date of about AD 100? The ticket says that the sign means "about" with no date just before it, and also that a margin is never a year. After a comma it's taken for a margin if it says "years", or if it has no era and is under 100, or under both 1000 and the year before it, or at most half that year. So "1750, ± 1850" is still two dates, and so are "AD 50, ± 100" and "Han, ± 200". What passes that test is refused after a dash, since "1850 - ± 60" could be a span, or if other words follow, as in "1850, ± 30 inches".
 - Should "2500 cal BC ± 150" and "1200 (TL) ± 100" be read? They're refused, since the reader can't know that an unknown word leaves the years as they are. A house that adds "cal" and "TL" as synonyms of "the" gets the first read, and the second without its brackets.
@@ -38,6 +37,8 @@ Refusing
 
 Years
 - "1850-60" ends in 1860. A short end rolls into the next century only within ten years, as in "1898-02". Years BC are never taken as shortened, so "332-30 BC" ends in 30 BC.
+- Months are never read from digits, so "2001-09" is 2001 to 2009.
+- A tilde between two dates, narrow or full-width, is a dash if it has a space on both sides or on neither. Elsewhere it means "about", as in "1750 ~1850", "plate 12 ~ 1850" and "1750 ~ 30 cm".
 - A span's own era comes before a neighbor's, so "AD 10-20 or 30 BC" has one date in each era. A span that ends with an era isn't shortened from the date before it.
 - A small number before a century is one too, so "5-6th century AD" begins in 400. It's a year if it has its own era, or is ten or more above that century's number.
 - "1st or 2nd quarter" is two quarters. "4th or 1st quarter of the 5th century" offers the century before, but with any century that isn't next to the 4th it's refused.

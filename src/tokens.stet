@@ -2,6 +2,7 @@
 
 import ./dates { Count, Number }
 import ./pieces { Piece }
+import ./tildes
 import ./vocabulary { Numeral, Vocabulary, Word }
 import ./years { Years }
 
@@ -44,18 +45,19 @@ pub fn read(phrase: Str, known: Vocabulary) -> List<Token> {
     at = last + 1
   }
 
-  drop_years_of_periods(edit tokens)
+  drop_years_of_periods(phrase, edit tokens)
   settle_bare_style_of(edit tokens)
   settle_on(edit tokens)
   forget_codes(edit tokens)
   forget_cut_years(phrase, edit tokens)
   expand_letter_c(edit tokens)
-  settle_roman_numerals(edit tokens)
+  settle_roman_numerals(phrase, edit tokens)
   find_odd_amounts(phrase, edit tokens)
   find_uneven_margins(edit tokens)
   settle_plus_signs(phrase, edit tokens)
   settle_dashes(phrase, edit tokens)
   settle_headings(phrase, edit tokens)
+  for tilde in tildes.find_dashes(phrase, tokens) { tokens[tilde].word = :dash }
   tokens
 }
 
@@ -183,13 +185,13 @@ fn has_key(all: [Piece], at: Int, key: Str) -> Bool {
 }
 
 // The years in "late Ming (1368-1644)" or "Ming style (1368-1644)" only say when the period was.
-fn drop_years_of_periods(edit tokens: List<Token>) {
+fn drop_years_of_periods(phrase: Str, edit tokens: List<Token>) {
   claim if are_in_order(old tokens) { are_in_order(tokens) }
 
   for at in 0..tokens.size {
     :period(_, years) = tokens[at].word else continue
     start = if word_at(tokens, at + 1) is :spoiler(_, :style) { at + 2 } else { at + 1 }
-    end = end_of_years(tokens, start, years) else continue
+    end = end_of_years(phrase, tokens, start, years) else continue
     for within in start..end { tokens[within].word = :filler }
   }
 
@@ -197,13 +199,14 @@ fn drop_years_of_periods(edit tokens: List<Token>) {
 }
 
 // If just these years are written in brackets at `start`, this returns the position after them.
-fn end_of_years(tokens: [Token], start: Size, years: Years) -> Size? {
+fn end_of_years(phrase: Str, tokens: [Token], start: Size, years: Years) -> Size? {
   claim if result is some(end) { end <= tokens.size }
 
   if word_at(tokens, start) is not :open_bracket { return none }
   longest = (try tokens.slice(start, tokens.size)).first_items(7)  // "(206 BC-AD 220)"
   size = try longest.find_where(token => token.word is :close_bracket)
-  words = longest[..size].map(token => token.word)
+  words =
+    longest[..size].map(token => if tildes.is_even(phrase, token) { :dash } else { token.word })
   [_, :number(first), :dash | :to, :number(last)] =
     words.filter(word => word is not :era(_)) else return none
   is_same = (first.value, last.value) == (years.first.abs(), years.last.abs())
@@ -250,7 +253,7 @@ fn expand_letter_c(edit tokens: List<Token>) {
 
 // A Roman numeral has to lead to "century" through others of its kind, as in "XVII or XVIII c.", or
 // "Louis XV or 19th century" would offer the 15th.
-fn settle_roman_numerals(edit tokens: List<Token>) {
+fn settle_roman_numerals(phrase: Str, edit tokens: List<Token>) {
   claim if are_in_order(old tokens) { are_in_order(tokens) }
 
   var leads_to_century = false
@@ -264,6 +267,7 @@ fn settle_roman_numerals(edit tokens: List<Token>) {
         tokens[at].word = if leads_to_century and not is_name { :ordinal(count) } else { :unknown }
       }
       :dash | :to | :also | :otherwise | :slash | :comma | :stage(_) => {}
+      :mark(_) if tildes.is_even(phrase, tokens[at]) => {}
       else => leads_to_century = false
     }
   }
@@ -440,7 +444,7 @@ fn is_in_letters(phrase: Str, token: Token) -> Bool {
   phrase.get(token.start) is some('A'..='Z' | 'a'..='z')
 }
 
-fn is_spelled(phrase: Str, token: Token, spelling: Str) -> Bool {
+pub fn is_spelled(phrase: Str, token: Token, spelling: Str) -> Bool {
   phrase.slice(token.start, token.end) is some(text) and text.equals_no_case_ascii(spelling)
 }
 

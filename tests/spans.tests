@@ -152,12 +152,15 @@ test "a tilde between two dates is a dash" {
   expect summary(each("1850~1860", "1850 ~ 1860", "1850～1860", "1850~60"))
     == "1850..1860 | 1850–1860"
   expect summary("late Ming (1368~1644)") == summary("late Ming")
+  expect is_refused("not 1850~1860")
 }
 
 test "any other tilde means about" {
   expect summary(each("1750, ~1850", "1750 ~1850", "1750~ 1850", "1750, ~ 1850"))
     == "1750..1750, ~1845..1855 | 1750; about 1850"
   expect summary("1750 ~ 30 cm") == "1750..1750 | 1750 | ~ 30 cm"
+  expect summary("no. 1234 ~ 1850") == "~1845..1855 | about 1850 | no. 1234"
+  expect summary("vol. 2 ~ 18th century").starts_with("~1675..1824 | ")
   expect summary("1200 ± ~ 100") == "~1100..1300 | about 1200 ± 100"
   before =
     each("", "cast", "AD", "c.", "?", "vase", "Louis XV", "plate 12", "K1750", "March", "2nd")
