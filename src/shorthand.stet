@@ -112,7 +112,7 @@ fn is_under_limit(drafts: [Draft], at: Size) -> Bool {
     and not is_in_span(drafts, at)
 }
 
-fn is_in_span(drafts: [Draft], at: Int) -> Bool {
+fn is_in_span(drafts: [Draft], at: Size) -> Bool {
   drafts.get(at)?.joint == :to or drafts.get(at + 1)?.joint == :to
 }
 
