@@ -229,7 +229,7 @@ fn Finder.read_date(self, start: Size) -> (List<Draft>, Size)? {
     lists.partings(drafts).last()
   } else if grammar.is_size(@all, end) {
     lists.parting_before_size(drafts)
-  } else if @bracketed_event(end) is not none {
+  } else if @bracketed_event(start, end) is not none {
     lists.partings(drafts).last()
   } else if trailing_noun(@all, end) is not none and not @opens_event(start) {
     // In "18th century, 19th or 20th century repairs", the list would leave the object no date.
@@ -259,7 +259,7 @@ fn Finder.add_date(edit self, take drafts: List<Draft>, start: Size, end: Size) 
 
   is_date = drafts.any(draft => draft.may_be_date(@latest_year))
   bracketed = if is_date { @take_bracketed_event(drafts, start, end) } else { none }
-  last_topic = bracketed else @event_of_alternative(drafts, start, end)
+  last_topic = bracketed.map(event => event.0) else @event_of_alternative(drafts, start, end)
   tie: Tie = if bracketed is none { @tie_of(start, end) } else { :event }
   is_last_style = @add_to_period_list(drafts, start, end)
   fills_gap = is_date and @offer_in_place_of_anchor(drafts, start)
@@ -268,7 +268,7 @@ fn Finder.add_date(edit self, take drafts: List<Draft>, start: Size, end: Size) 
   var statement = Statement { topic: @topic, when: :written(drafts), last_topic, tie, is_spoiled }
   var next = end
   if @hints.making is some((from, to)) and from <= start < to { statement.topic = dates.made }
-  if bracketed is not none { statement.tokens.push(end + 1) }
+  if bracketed is some((_, at)) { statement.tokens.push(at) }
   if @lead is none and trailing_noun(@all, end) is some(topic) {
     statement.topic = topic
     if @later is some(later) { statement.tokens.push(later) }
@@ -305,24 +305,44 @@ fn Finder.link_before(self, start: Size) -> Size? {
   @all.first_items(start).find_last_where(token => token.word is not :mark(_))
 }
 
-// Reads the "(restored)" of "1850 (restored)", unless the date before it is already refused.
-fn Finder.bracketed_event(self, at: Size) -> Topic? {
-  if @word(at) is not :open_bracket or @word(at + 2) is not :close_bracket { return none }
-  :verb(topic) | :noun(topic) = @word(at + 1) else return none
-  if @hints.described == at or @spoils_next is not none { none } else { topic }
+// Returns the event in "1850 (restored)" and its position, unless the date before it is refused.
+fn Finder.bracketed_event(self, start: Size, end: Size) -> (Topic, Size)? {
+  claim if result is some((_, at)) { tokens.word_at(@all, at) is :verb(_) | :noun(_) }
+
+  if @hints.described == end or @spoils_next is not none { return none }
+  opening = try end_of_wording(@all, start, end)
+  if @word(opening) is not :open_bracket or @word(opening + 2) is not :close_bracket { return none }
+  :verb(topic) | :noun(topic) = @word(opening + 1) else return none
+  (topic, opening + 1)
 }
 
-// Returns the event in brackets after the drafts, unless they have their own, as in "cast 1925
-// (restored)". One that's further off, as in "painted wood, 1750 (made)", is left with no date.
-fn Finder.take_bracketed_event(edit self, drafts: [Draft], start: Size, end: Size) -> Topic? {
-  claim if result is not none { tokens.word_at(@all, end + 1) is :verb(_) | :noun(_) }
+// Returns the position of the next word after a date. The grammar leaves the last bracket of "1850
+// (or 1860)" and the mark of "1850 ca." unread, though they're part of it.
+fn end_of_wording(all: [Token], start: Size, end: Size) -> Size? {
+  last = all.slice(start, end)?.last_where(token => token.word is :open_bracket | :close_bracket)
+  is_closing = last?.word == :open_bracket and tokens.word_at(all, end) is :close_bracket
+  from = if is_closing { end + 1 } else { end }
+  from + try (try all.slice(from, all.size)).find_where(token => token.word is not :mark(_))
+}
 
-  topic = try @bracketed_event(end)
-  if not lists.is_one_date(drafts) { return topic }
-  if @lead is some(lead) and lead.is_straight_before(@all, start) { return none }
-  if @lead is some(lead) and lead.is_later { @give_up_on_date() }
-  if edit @lead is some(lead) { lead.at = end + 1 }
-  topic
+// Returns that event, unless the drafts have their own event, as in "cast 1925 (restored)". One
+// that's further off, as in "painted wood, 1750 (made)", is left with no date.
+fn Finder.take_bracketed_event(
+  edit self,
+  drafts: [Draft],
+  start: Size,
+  end: Size,
+) -> (Topic, Size)? {
+  claim if result is some((_, at)) { tokens.word_at(@all, at) is :verb(_) | :noun(_) }
+
+  (topic, at) = try @bracketed_event(start, end)
+  if lists.is_one_date(drafts) {
+    if @lead is some(lead) and lead.is_straight_before(@all, start) { return none }
+    if @lead is some(lead) and lead.is_later { @give_up_on_date() }
+    if edit @lead is some(lead) { lead.at = at }
+  }
+
+  (topic, at)
 }
 
 // The event in "1850 (restored) or 1860" is 1860's too.

@@ -36,6 +36,14 @@ test "a comma before the event's date parts their marks and their eras" {
   expect summary("500 BC, 1920 (excavated)").ends_with("| 500 BC, excavated 1920")
 }
 
+test "the event may follow a date's last mark or its own brackets" {
+  expect summary("1750 ca. (made), 1850 ca. (altered)")
+    .ends_with("| about 1750, altered about 1850")
+  expect summary("1750; 1850 (or 1860) (altered)").ends_with("| 1750, altered 1850 or 1860")
+  expect summary("1750, 1850 (or later) (altered)").ends_with("| 1750, altered 1850 or later")
+  expect summary("Edo (1615-1868) (restored)").ends_with("| Edo period; 1615–1868 | restored")
+}
+
 test "an event straight before the date comes first" {
   expect summary(each("cast 1925 (restored)", "cast in 1925 (restored)"))
     == "cast 1925..1925 | cast 1925 | restored"
@@ -80,7 +88,7 @@ test "each date gets the event after it, and keeps its years and doubt" (house: 
         model.draw_alternatives(edit rng, house).1
       }
 
-      marked = pick(edit rng, "*|*|c. *|probably *|* (?)").replace("*", date)
+      marked = pick(edit rng, "*|*|c. *|probably *|* (?)|* probably").replace("*", date)
       phrase.add(
         if is_bare { "{marked}, " } else { "{marked} ({event}){pick(edit rng, ", |; | ")}" }
       )
