@@ -229,8 +229,10 @@ fn Finder.read_date(self, start: Size) -> (List<Draft>, Size)? {
     lists.partings(drafts).last()
   } else if grammar.is_size(@all, end) {
     lists.parting_before_size(drafts)
-  } else if @bracketed_event(start, end) is not none {
-    lists.partings(drafts).last()
+  } else if @bracketed_event(start, end) is some((topic, _)) {
+    // "Acquired 1950, 500 BC (made)" is parted just as it would be without its brackets.
+    is_objects = topic.role == :making and @lead is not none and @topic.role != :making
+    (if is_objects { lists.partings_after_event(drafts) } else { lists.partings(drafts) }).last()
   } else if trailing_noun(@all, end) is not none and not @opens_event(start) {
     // In "18th century, 19th or 20th century repairs", the list would leave the object no date.
     is_first_date = @anchor?.statement is none

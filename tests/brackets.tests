@@ -33,6 +33,8 @@ test "the event belongs to no other date" {
 
 test "a comma before the event's date parts their marks and their eras" {
   expect summary("c. 1750, 1850? (restored)").ends_with("| about 1750, possibly restored 1850")
+  expect summary("found 1920, 500 BC (made)").ends_with("| found 1920, made 500 BC")
+  expect summary("found 1920, 1750 or 1760 (cast)").ends_with("| found 1920, cast 1750 or 1760")
   expect summary("500 BC, 1920 (excavated)").ends_with("| 500 BC, excavated 1920")
 }
 
