@@ -61,7 +61,8 @@ fn find_earlier_date(said: [Statement], all: [Token], house: Conventions) -> Hin
   // The first year of all the dates that the last event has had, unless that's open.
   var begins: Year? = none, start = 0
   for at, entry in entries {
-    follows_comma = (try all.slice(start, entry.start)).any(token => token.word is :comma)
+    follows_comma =
+      (try all.slice(start, entry.start)).any(token => token.word is :comma and not token.is_colon)
     if entry.tie == :nothing and follows_comma and begins is some(year) {
       if end_of_earlier(entries[at..], year) is some(end) {
         partings = commas.filter(comma => start <= comma <= end)

@@ -44,6 +44,7 @@ test "a date that may be the event's stays so" {
     "restored 1950 and 1900",
     "restored 1950, and 1900",
     "restored 1950 (1900)",
+    "restored 1950: 1900",
     "restored 1950, Paris, or 1900",
     "restored 1950, 1900 (Paris) or 1960",
     "acquired 1950, restored 1900",
