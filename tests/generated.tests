@@ -15,6 +15,7 @@ const others = """
   second decade|third|slightly|possibly
   before|after|by|since|from|between|until|later|earlier|or later|onward|?|c.|about|probably
   made|altered|additions|with|not|style|undated|zebra|±|± 30|(± 200)|years|in the style of
+  acquired|(made)|(restored)|~
   """
 
 fn choices(text: Str) -> List<Str> { text.split_in(ascii_set("|\n")) }

@@ -32,6 +32,16 @@ fn a_huge_phrase_is_read_in_good_time() {
         ("1850? (1860) ", 200_000),
         ("1850 (Paris) or ", 100_000),
         ("1850 or later early ", 100_000),
+        ("1750 (made), 1850 (altered), ", 200_000),
+        ("1850 (restored) or ", 100_000),
+        ("1850 ca. (restored) ", 100_000),
+        ("acquired 1950, 1750, ", 200_000),
+        ("acquired 1950, later restored; ", 200_000),
+        ("before 1520/21/", 200_000),
+        ("1850~60 ", 100_000),
+        ("1200 +- 100 ", 100_000),
+        ("? ~ ", 0),
+        ("-+", 0),
         ("1850 - (", 0),
         (", BC ", 0),
         ("± oak ", 0),
@@ -60,6 +70,21 @@ fn a_huge_list_beside_a_style_is_read_in_good_time() {
         let phrase = format!("in the style of {}1750 style", part.repeat(100_000));
         assert_eq!(reader.read(&phrase).unwrap().ranges.len(), ranges, "{part}");
         assert!(started.elapsed() < Duration::from_secs(20), "{part}");
+    }
+}
+
+#[test]
+fn a_huge_list_of_one_events_dates_is_read_in_good_time() {
+    let reader = Reader::new(&Conventions::standard().unwrap()).unwrap();
+    let many = |part: &str| part.repeat(100_000);
+    for (phrase, ranges) in [
+        (format!("restored {}1750", many("1950, ")), 100_001),
+        (format!("restored 1950, {}1960", many("1750 (Paris) or ")), 100_002),
+        (format!("{}1750; {}", many("1750 or "), many("later mounts; ")), 200_001),
+    ] {
+        let started = Instant::now();
+        assert_eq!(reader.read(&phrase).unwrap().ranges.len(), ranges, "{}", &phrase[..30]);
+        assert!(started.elapsed() < Duration::from_secs(20), "{}", &phrase[..30]);
     }
 }
 
