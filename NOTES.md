@@ -1,13 +1,9 @@
 # Notes
 
 ## Open questions
-- The spec gives no numbers for "early" or "about", and no dates for any period. They're all house conventions, and the museum should check the defaults.
 - Should a second date for the same event narrow the first? "Edo period, 18th century" gives two ranges, as "1850 and 1860" does, so a search for 1620 finds it. Nothing in the phrase tells narrowing from a second campaign of work, and a wide match seemed better than a missed one. By the same rule, "18th century, before 1750" is open to the past, and "probably Ming dynasty, 16th century" is sure of its century.
-- Should a phrase with unused words get a label at all? It does, from the part that was read, and the importer decides whether to show it.
-- Is "1200, ± 100" a margin, or a second date of about AD 100? The ticket says that the sign means "about" with no date just before it, and also that a margin is never a year. After a comma it's taken for a margin if it says "years", or if it has no era and is under 100, or under both 1000 and the year before it, or at most half that year. So "1750, ± 1850" is still two dates, and so are "AD 50, ± 100" and "Han, ± 200". What passes that test is refused after a dash, since "1850 - ± 60" could be a span, or if other words follow, as in "1850, ± 30 inches".
-- Should "2500 cal BC ± 150" and "1200 (TL) ± 100" be read? They're refused, since the reader can't know that an unknown word leaves the years as they are. A house that adds "cal" and "TL" as synonyms of "the" gets the first read, and the second without its brackets.
-- Does "1750, possibly restored, altered 1950" doubt 1950? It's read as if it did, since "probably altered, restored and regilded 1950" begins the same way, and too much doubt seemed better than too little.
-- Whose date is it in "in the style of Louis XV (1750)", "style of Louis XV, 1715-1774", "style: 18th century" or "Victorian Gothic style"? It may be the style's, which must never become the object's, but "in the style of Boulle (1880)" and "18th century French style" have the same shape. They're read as the object's, and the words about style come back as unused.
+- Is "1750, 1850 or 1860 (altered)" two dates? It has the shape of "1850, 1855 or 1860 (altered)", so it's read as one list of alternatives, which stays the object's, with "altered" unused. But "restored 1900, 1750 or 1760" is parted at its comma, since the order of its years tells them apart.
+- Should "before the 16th/17th century" cover both centuries, as "before 1520/21" covers both years? The rule only names years, so it offers the whole 17th century, with no unused words.
 
 ## Rules that must always hold
 1. A range uses whole years, never runs backward and never includes a year zero.
@@ -62,13 +58,16 @@ Stated margins
 - "+-", "-+" and "+ or -" read just as "+/-" does. With a space in it, "+ -" only does before a number, and not if the plus hangs from a year, so "1850+ - restored 1900" is open.
 - A margin belongs to its own year, which otherwise acts as if "about" stood before it. So in "1200 ± 100 or 1400" the 1400 gets the house's margin, and in "1400 or 1200 ± 100" it's exact. A year with a month or a season counts as a single year.
 - A margin on a span, an open end, a decade, a century, a millennium, a period or a date BP or AH is refused with its date. So is one that isn't a single whole number of years, as in "1200 ± 10%", "1200 ± fifty", "1200 ± max. 100" or "1200 +100/-150", or that's outside its date's brackets, as in "(AD 1200) ± 100".
-- A margin that other words part from its date is refused with that date, as in "1200 (TL) ± 100". After a decade, a century, a period or a code, that's only so for a number under 1000, so "Ming vase ± 1500" is two dates. If a comma, a semicolon, a dash, a link or an event is among those words, the open question's test for a comma decides.
+- A margin that other words part from its date is refused with that date, as in "1200 (TL) ± 100". After a decade, a century, a period or a code, that's only so for a number under 1000, so "Ming vase ± 1500" is two dates. If a comma, a semicolon, a dash, a link or an event is among those words, the test for a comma decides.
+- After a comma, the sign begins a margin if it says "years", or if its number has no era and is under 100, or under both 1000 and the year before it, or at most half that year. So "1200, ± 100" has a margin, but "1750, ± 1850", "AD 50, ± 100" and "Han, ± 200" are each two dates. What passes that test is refused after a dash, since "1850 - ± 60" could be a span, or if other words follow, as in "1850, ± 30 inches".
+- "2500 cal BC ± 150" is refused, since an unknown word may change the years. A house that adds "cal" and "TL" as synonyms of "the" gets it read, and "1200 TL ± 100" too.
 - Otherwise the sign means "about". It always does straight after an event, or a word such as "or" or "before". Any number just before it counts as a date, so the 1850 of "plate 12 (± 1850)" is refused.
 
 Styles
 - A style's date is refused. That's one beside "style", "styles" or "manner", before "revival" or "taste", or after "neo" or "imitating". So is "18th century in style".
 - A date that's followed by "in the style of" or "in the manner of" is the object's, unless nothing follows those words, as in "Victorian (in the style of)".
 - Once a sentence has a date, any other from "in the style of" to the end of that clause is the style's, brackets included, unless it has an event of its own. So "1880 in the style of Louis XV (1715-1774)" gives just 1880.
+- The date in "in the style of Louis XV (1750)", "style of Louis XV, 1715-1774", "style: 18th century" or "Victorian Gothic style" is read as the object's, as it is in "in the style of Boulle (1880)" and "18th century French style". The words about style come back as unused.
 - A date that's complete in itself, and is parted by a comma from a style's date, is the object's, whichever comes first. Neither takes the doubt that's written in the other's clause.
 - A list of styles is refused whole. It's a list if it ends with "or" or "and", or if a date may borrow a word from the next, such as "century" or "BC". Only dates of one kind make a list, so "20th century, Tudor or Georgian style" keeps its century.
 
@@ -79,7 +78,7 @@ Doubt
 - A mark that stands apart goes to the next date in its clause, or else to the one before it, or else to the next. So "probably French, 1850" doubts the date. After a semicolon it tries the next date in its sentence first, unless it's a word such as "uncertain" and that date has an event.
 - A date in brackets straight after another, with no event of its own, shares that one's doubt, and any that follows the brackets. So "Edo period (1615-1868)?" doubts both, but "18th century (probably 1750s)" only the decade.
 - Doubt in a clause of its own passes over a style's date, a size or a catalog number, so "1750, Tudor style, date uncertain" doubts 1750. "About" doesn't, and is unused.
-- An event with no date doesn't pass a mark from another clause along, so "1750, painted wood, date uncertain, restored 1950" doubts just 1750. A mark in the event's own clause is unused with it, unless there's no earlier date, or the next event follows in the same clause or in a list, as in "probably altered, restored and regilded 1950". But "uncertain", "?" and their like pass over an event of making, so "1750, painted wood of uncertain date" doubts 1750.
+- An event with no date doesn't pass a mark from another clause along, so "1750, painted wood, date uncertain, restored 1950" doubts just 1750. A mark in the event's own clause is unused with it, unless there's no earlier date, or the next event follows in the same clause or in a list, as in "probably altered, restored and regilded 1950". So "1750, possibly restored, altered 1950" doubts 1950. But "uncertain", "?" and their like pass over an event of making, so "1750, painted wood of uncertain date" doubts 1750.
 - A mark with a dot after it, or a "?" on an unknown word, ends its clause if an event or another mark comes next. A mark such as "prob." only does if the next word alone has a capital. Other dots after words are taken for abbreviations', except after an open end.
 - A date beside an "or" whose other side can't be read is only possible. So are both dates of "1850 (Paris) or 1860", which don't share a group.
 
@@ -89,7 +88,7 @@ Events
 - Only the first such date is taken, with any earlier ones in brackets straight after it. Dates that "and" joins are taken or left together, so "restored 1950, 1900 and 1960" has three restorations. In "restored 500, 400 BC", the first could be in either era, and both are refused. A year of four digits is AD there.
 - An event that's named after its date goes back only as far as a comma, so "18th century, 19th-century mounts" was made in the 18th. It takes a whole list that follows "with" or "later", borrows a word, or ends with "or" or "and", except that a phrase's first date stays the object's if it's complete and no "with" comes before it.
 - An event that's alone in round brackets, straight after a date, belongs to that date and its alternatives, and to no other. So "1750 and 1850 (restored)" was made in 1750. After a comma, the date is read as if the event stood before it, so "c. 1750, 1850 (restored)" has an exact 1850.
-- There are two exceptions, where the event in brackets is unused. One is a date with an event straight before it, as in "cast 1925 (restored)", or with only a colon or a mark between them. The other is a phrase's first date, if the phrase would be left with no date of making, as in "1850 (restored)". Any event whose role is making gives a date of making.
+- There are two exceptions, where the event in brackets is unused. One is a date with an event straight before it, as in "cast 1925 (restored)", or with only a colon or a mark between them. The other is a phrase's first date, if the phrase would be left with no date of making, as in "1850 (restored)". Any event whose role is making gives a date of making, and so does the 1750 of "1850 (restored), acquired 1950, 1750".
 - An event that's only "later" is open from the earliest year of the last date of making before it, counting all its alternatives. With no such date, it counts from the date just before it. One with no date at all is unused.
-- "n.d." has no range, and its label is "undated". After a date, as in "1850, date unknown", it's unused. A phrase where nothing could be read has an empty label.
+- "n.d." has no range, and its label is "undated". After a date, as in "1850, date unknown", it's unused. A phrase where nothing could be read has an empty label. One with unused words gets a label from the part that was read, and the importer decides whether to show it.
 - Conventions are refused if a name has no letters or already means something else. The longest name wins, so a house's "Late Bronze Age" isn't the late part of its "Bronze Age", which is then labeled "latter part of the Bronze Age".

@@ -12,6 +12,7 @@ couldn't use, and writes a standard wording for the gallery label.
 | ca. 500-480 B.C. | made -525..-455, approximate | about 500–480 BC |
 | 2500 ± 150 BC | made -2650..-2350, approximate | about 2500 BC ± 150 |
 | 19th century, in 16th-century style | made 1800..1899, with "16th-century style" unused | 19th century |
+| 1750 (made), 1850 (altered) | made 1750..1750; altered 1850..1850 | 1750, altered 1850 |
 | Sèvres, not before 1756 | made 1756.., with "Sèvres" unused | 1756 or later |
 
 ## Using it from Rust
@@ -66,7 +67,8 @@ catalog. Add `-- 1790` to list only what may have been made in that year.
 | `events` | Designed, cast, altered, restored, acquired and 22 more |
 | `synonyms` | None. Each gives a known word another spelling, such as "Jh." for "century" |
 
-NOTES.md says how doubtful cases are read, and tests/ has many examples.
+The defaults are only a start, so check them against your museum's practice. NOTES.md says how
+doubtful cases are read, and tests/ has many examples.
 
 ## Limits
 - **A list of styles is refused whole, and may take the object's date with it.** "20th century, 17th
@@ -86,7 +88,10 @@ NOTES.md says how doubtful cases are read, and tests/ has many examples.
   "acquired before 1950, 18th century" and "with later mounts, 1750" have no date of making, and
   "acquired 1950, Edo period, 18th century" has just the period. None has unused words.
 - **Other words can break a date in two.** "1850 (Paris) - 1860" gives just 1850, "500 (Athens) or 400
-  BC" offers AD 500, and "10 500 BC" gives 500 BC. Each has unused words.
+  BC" offers AD 500, and "10 500 BC" gives 500 BC. In "1850 (Paris) or 1860 (restored)", only 1860 is
+  restored. Each has unused words.
+- **Two limits make one range only if no slash is between them.** "After 1520/21 and before 1530" gives
+  each limit its own open range, and has no unused words.
 - **Words that aren't about the date can look as if they were,** as in "Han van Meegeren", "1850, near
   Paris" and "1750, 120 inches". Each has unused words, but a size such as 120" has none.
 - **A margin can still be missed.** Its year stays exact if another date stands between them outside
@@ -121,17 +126,24 @@ NOTES.md says how doubtful cases are read, and tests/ has many examples.
 - Each date that isn't refused gets its own range. "Before" has no first year and "after" no last
   one, unless it's joined into a span. An event that's only "later" has no last year. Joined dates
   have both ends if none has an open end, or a word such as "before", "from" or "between".
+- An event that's only "later" covers every year from the start of the last date of making before it,
+  and of that date's alternatives, whatever other dates come between.
 
 **Proved, once a date's numbers, eras and shorthand have been worked out:**
 - Being an alternative changes nothing about a date's years or marks. Alternatives that are single
   exact years cover no other year.
-- A span between two exact years gets just those ends, or is refused if it's written backward.
+- A span between two exact years gets just those ends, or is refused if its years run backward. One
+  whose months or days run backward is refused before that.
 - A single year with a stated margin is approximate, and reaches just that many years each way.
 
 **Only tested:**
 - Cutting a phrase into words, recognizing them, and finding where a date begins and ends. That
   includes which words are fillers, and whether a dash, a plus or "or later" is an open end.
-- Which event a date belongs to.
+- Which event a date belongs to. That includes an event in brackets, that its date keeps its years
+  and its doubt, and finding the object's date after another event's.
+- That a margin reads the same however its sign is spelled, and whether a tilde is a dash.
+- That "before" and its like cover the years after a slash, and the refusal of backward months and of
+  a slash between a span and a year.
 - That good dates are read at all. A reader that refused them would keep most of the proved rules.
 - That alternatives share a `group`, and that other dates don't.
 - Which date gets a mark that stands apart, or that follows several alternatives, and which gets an
