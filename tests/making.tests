@@ -55,6 +55,11 @@ test "a date that may be the event's stays so" {
   expect not label(phrase).contains("made")
 }
 
+test "two restorations stay two" {
+  expect label("restored 1900, 1950") == "restored 1900, restored 1950"
+  expect label("1750, restored 1950, 1900") == "1750, restored 1950, restored 1900"
+}
+
 test "an alternative that other words part from the object's date is the object's too" {
   expect label("acquired 1950, 1750 (Paris) or 1760")
     == "acquired 1950, possibly made 1750; possibly 1760 | Paris + or"

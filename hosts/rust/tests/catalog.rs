@@ -66,6 +66,13 @@ fn an_open_end_is_found_by_any_later_year() {
 }
 
 #[test]
+fn an_object_is_found_by_its_making_wherever_that_is_written() {
+    for phrase in ["1750 (made), 1850 (altered)", "acquired 1850, 18th century"] {
+        assert_eq!(years_that_find(phrase, &[1750, 1850]), [1750], "{phrase}");
+    }
+}
+
+#[test]
 fn an_alteration_is_not_the_date_of_making() {
     let phrase = "late 18th century, altered about 1850";
     assert_eq!(years_that_find(phrase, &[1766, 1767, 1799, 1850]), [1767, 1799]);
