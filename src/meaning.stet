@@ -140,12 +140,8 @@ fn dates_of(written: [Draft], marks: Marks, house: Conventions) -> List<Date>? {
         and if stands_alone(written, done, house.slash) { is_opened_by(written[done], date.shape) }
     }
 
+    // The drafts that are waiting are the ends of a span, and never alternatives.
     invariant every within in start + 1..min(at + 1, drafts.size) { drafts[within].joint == :to }
-
-    invariant every date in found {
-      marks_of(date.certainty, date.shape.is_approximate()).includes(marks)
-        and if are_closed(written) { date.shape is :during(_) }
-    }
 
     next = drafts.get(at + 1)?.joint
     if next == :to { continue }

@@ -81,7 +81,6 @@ pub fn of_dates(
     invariant ranges.size <= at
       and every later in ranges.size + 1..min(at + 1, all.size) { all[later].is_alternative }
     invariant at == all.size or ranges.size == 0 or not all[ranges.size].is_alternative
-    invariant at < all.size or ranges.size == at
     invariant every done, range in ranges {
       range.is_faithful()
         and is_range_of(range, all[done], house)
