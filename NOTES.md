@@ -1,23 +1,24 @@
 # Notes
 
 ## Open questions
-- Should a second date for the same event narrow the first? "Edo period, 18th century" gives two ranges, as "1850 and 1860" does, so a search for 1620 finds it. Nothing in the phrase tells narrowing from a second campaign of work, and a wide match seemed better than a missed one. By the same rule, "18th century, before 1750" is open to the past, and "probably Ming dynasty, 16th century" is sure of its century.
-- Is "1750, 1850 or 1860 (altered)" two dates? It has the shape of "1850, 1855 or 1860 (altered)", so it's read as one list of alternatives, which stays the object's, with "altered" unused. But "restored 1900, 1750 or 1760" is parted at its comma, since the order of its years tells them apart.
-- Should "before the 16th/17th century" cover both centuries, as "before 1520/21" covers both years? The rule only names years, so it offers the whole 17th century, with no unused words.
+- Is a word in brackets, or a heading before a colon, in a date's clause? It's taken to be, since it may name a part. So "Edo period, 19th century (hilt)" and "hilt: Edo period, 19th century" aren't narrowed, but nor is "Edo period, 18th century (Japan)".
+- Should two dates after another event's date both be the making if they don't narrow? They only count as one date if they do. So "acquired 1950, Ming dynasty, 18th century" still gives its century to the acquisition, and doesn't disagree.
 
 ## Rules that must always hold
 1. A range uses whole years, never runs backward and never includes a year zero.
 2. A doubtful or approximate date stays that way in the label.
 3. Two alternative dates never become a claim about the years between them.
-4. An open end stays open: "after 1850" gets no last year.
+4. An open end stays open, unless a date that it narrows with closes it: "after 1850" gets no last year.
 5. No word is dropped in silence. What couldn't be used comes back as it was written.
 6. The label says what the ranges say: reading it again gives the same ranges.
 7. No phrase crashes or hangs the import.
 8. A stated margin is never taken for a year, and its date is never shown as exact or given a narrower range than the phrase states.
 9. The date of a style that an object imitates never becomes the object's date.
 10. A stated margin reads the same however its sign is spelled.
-11. A date gets the event that's alone in brackets after it, and keeps its years and its doubt. The two exceptions are under Events.
+11. A date gets the event that's alone in brackets after it, and those brackets change neither its years nor its doubt. The two exceptions are under Events.
 12. An event that's only "later" is never cut short by the date of an acquisition or of another alteration, where a date of making comes before it.
+13. Narrowing never loses a year that both dates allow, and never adds one that neither allows.
+14. Narrowing never hides doubt, and a doubtful date never takes a year from a surer one.
 
 ## Other rules
 Refusing
@@ -42,12 +43,13 @@ Years
 - "Early" is earlier in time, BC too. A year that's partly inside a part belongs to it.
 - Where centuries begin on 00, the 1st is a year short in each era.
 - "2000s" is always a decade, and so is "1900s" in a span with a decade.
-- A period's own years in brackets after it are fillers, so "late Ming (1368-1644)" is one range. Years that differ from the house's are a date of their own.
+- An unmarked span of years, in brackets straight after a period, gives that period's own years if each end differs from the house's by at most a tenth of the period's length, counting its first and last years. They replace the house's for that mention, so "late" and "before" work from them. The label keeps them in brackets, unless they equal the house's. Any other span is a date of its own.
+- A period's own years may follow "style", as in "Edo style (1615-1868)". If the period is refused, they come back with it, unless they equal the house's.
 - A day, month or season stays in the label, and its range is the whole year.
 - "Before" and "after" leave out what they name, unless it's part of a year, or a beginning, middle or end: "before March 1850" includes 1850.
 - "From 1850" has an open end, but "from the 18th century" and "dates from 1850" don't.
 - "After 1850, before 1860" is one range.
-- "Before", "after", "by", "since" and their like cover each year that slashes join on, so "before 1520/21" is before 1520 or before 1521. They don't cover a date after "or", a decade, a century, a period, a span, or a year with an open end of its own.
+- "Before", "after", "by", "since" and their like cover each year, decade, century, millennium or period that slashes join on, so "before 1520/21" is before 1520 or before 1521. They don't cover a date after "or", a span, or a date with an open end of its own.
 - "Or later" and its like reach back to their date across unknown words, if they end that date's clause or have one to themselves. So "1850 (Paris) or later" is open, and "1850, frame contemporary or later" isn't.
 - A colon doesn't part "before", "to", "not" and their like from a date, and "at the latest" may come before its date. A dot after "later" or another open end ends its clause.
 - A dash isn't an open end if it only leads to a remark, as in "1750 - (Paris)", "1750 - date uncertain" and "1750 - unknown artist". Nor is a plus with more words after it, unless it hangs from its year. "1750-(1760)" is refused.
@@ -74,13 +76,27 @@ Styles
 Doubt
 - "?" and "uncertain" are written as "possibly". Doubt never moves the years.
 - A mark before a date covers the dates joined on after it, and a mark after a date covers all that are joined to it. So "1850 or 1860?" doubts both.
-- Commas only join dates of one kind: years, decades, centuries or periods. They don't join a period to one that lies within it. So "Tang, Ming or Qing?" doubts all three, but "18th century, 1750 or 1760?" is sure of its century.
+- Commas only join dates of one kind: years, decades, centuries or periods. They don't join a period to a later-named one that lies within it, or the two dates of a pair. So "Tang, Ming or Qing?" doubts all three, but "18th century, 1750 or 1760?" is sure of its century.
 - A mark that stands apart goes to the next date in its clause, or else to the one before it, or else to the next. So "probably French, 1850" doubts the date. After a semicolon it tries the next date in its sentence first, unless it's a word such as "uncertain" and that date has an event.
-- A date in brackets straight after another, with no event of its own, shares that one's doubt, and any that follows the brackets. So "Edo period (1615-1868)?" doubts both, but "18th century (probably 1750s)" only the decade.
+- A date in brackets straight after another, with no event of its own, shares that one's doubt, and any that follows the brackets. So "Edo period (1700-1750)?" doubts both, but "18th century (probably 1750s)" only the decade.
 - Doubt in a clause of its own passes over a style's date, a size or a catalog number, so "1750, Tudor style, date uncertain" doubts 1750. "About" doesn't, and is unused.
 - An event with no date doesn't pass a mark from another clause along, so "1750, painted wood, date uncertain, restored 1950" doubts just 1750. A mark in the event's own clause is unused with it, unless there's no earlier date, or the next event follows in the same clause or in a list, as in "probably altered, restored and regilded 1950". So "1750, possibly restored, altered 1950" doubts 1950. But "uncertain", "?" and their like pass over an event of making, so "1750, painted wood of uncertain date" doubts 1750.
 - A mark with a dot after it, or a "?" on an unknown word, ends its clause if an event or another mark comes next. A mark such as "prob." only does if the next word alone has a capital. Other dots after words are taken for abbreviations', except after an open end.
 - A date beside an "or" whose other side can't be read is only possible. So are both dates of "1850 (Paris) or 1860", which don't share a group.
+
+Narrowing
+- Two neighboring dates are a pair if they have the same event and its role is making, a comma parts them or the second is in brackets, their kinds suit, no unused word is between them or in either one's clause, and at most one has alternatives. A semicolon, a full stop, "and" or "with" keeps them apart, and a colon is no comma.
+- A clause runs from one comma, semicolon, full stop or "in the style of" to the next. A date in brackets is also in the clause around them.
+- The kinds are year, decade, century, millennium and period, from finest to coarsest. A part has the kind of its whole, "1800s" is a century if it's a hundred years, and a span has the kinds of both its ends. Two dates suit if they have no kind in common, or are periods with one inside the other. Each alternative has to suit.
+- Whole periods are compared, so "late Qing, Qianlong" is a pair. A period only suits itself if just one of the two is a part, as in "Edo period, late Edo".
+- A pair gives one range, of the years that both allow. But a finer date that's a year, a decade or a span of them, with no open end, keeps its whole range, margin included. Alternatives are each narrowed, and stay alternatives. The range has the greater doubt, and is approximate if either is.
+- A further date narrows the result in turn, if it suits each date already in it. It doesn't cut a result that has a finer year or decade with no open end, and it's only kept whole itself if it's the finest.
+- Both dates keep their own ranges if they share no year, or if one alternative shares none with the other date. The reading then says that its dates disagree. This comes before doubt, and nothing else makes a reading disagree.
+- They also keep them if one is more doubtful, and narrowing would leave out a year of the surer one. Doubtful alternatives may cover those years between them, as in "probably Edo or Meiji, 19th century". A sure date still counts as sure in a doubtful result, so "probably Ming, 16th century, probably 1550s" keeps its whole century.
+- The label gives a pair's dates in the phrase's order, each with its own marks, with a comma between, and names their event once at most. But it names the event between two opposite limits, as in "after the Ming dynasty, made before 1700", which would otherwise read back as one date.
+- A narrowed range's wording has both dates, with just its own alternative, as in "Edo period, 18th century" for the second range of "Edo period, 17th or 18th century".
+- Dates that stay apart have a semicolon between them in the label wherever a comma would read back as a pair. So a label never disagrees.
+- Narrowed dates count as one date, both when "later" counts from them and when the making follows another event's date.
 
 Events
 - A date with no event is "made". An event applies until the next one, a semicolon, a full stop after a number, or the end of its brackets.
