@@ -100,12 +100,11 @@ fn is_same_year(one: Draft?, other: Draft) -> Bool {
   one?.core == other.core and one?.era == other.era
 }
 
-// Whether the draft after a slash is a year that "before" or the like covers, as in "before
-// 1520/21".
+// Whether "before" or the like covers the draft after a slash, as in "before 1520/21" or "before
+// the 16th/17th century".
 fn is_under_limit(drafts: [Draft], at: Size) -> Bool {
   [previous, draft] = drafts.slice(at - 1, at + 1) else return false
   (grammar.is_lower(previous.opener) or grammar.is_upper(previous.opener))
-    and draft.core is :number(_)
     and draft.opener is none
     and draft.open_end is none
     and not is_in_span(drafts, at - 1)

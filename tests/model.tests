@@ -128,16 +128,17 @@ pub data Drawn {
 pub type Edge = year | span_of_years | other
 
 // What matters of a date when a slash is beside it. The limits are words before a single stretch.
-pub type Form = year | after | since | before | other
+pub type Form = stretch | after | since | before | other
 
-// Returns a year as it's read after a slash, where the limit of the date before it covers it too.
+// Returns a date as it's read after a slash, where the limit of the date before it covers it too.
 fn Drawn.after_slash(self, previous: Drawn) -> Drawn {
-  if @form != :year { return self }
+  if @form != :stretch { return self }
+  (some(from), some(to)) = (@earliest, @latest) else panic("a stretch has both ends")
   (earliest, latest): (End?, End?) = match previous.form {
-    :after => (@earliest.map(end => End { ..end, year: end.year + 1 }), none)
+    :after => (End { ..from, year: to.year + 1 }, none)
     :since => (@earliest, none)
-    :before => (none, @latest.map(end => End { ..end, year: end.year - 1 }))
-    :year | :other => return self
+    :before => (none, End { ..to, year: from.year - 1 })
+    :stretch | :other => return self
   }
 
   Drawn { ..self, earliest, latest, form: previous.form, has_not: previous.has_not }
@@ -182,7 +183,7 @@ pub fn draw_date(edit rng: Rng, house: House) -> Drawn {
     2 => :after
     3 => :before
     6 if not is_span => :since
-    _ if text == one.text and one.is_year => :year
+    _ if text == one.text => :stretch
     else => :other
   }
 

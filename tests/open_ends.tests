@@ -200,12 +200,21 @@ test "a limit covers each year that slashes join on" {
   expect summary("since c. 1520/21").starts_with("~1515.. / ~1516.. | ")
 }
 
+test "a limit covers decades, centuries and periods after a slash too" {
+  expect summary("before the 16th/17th century")
+    == "..1499 / ..1599 | before the 16th century or before the 17th century"
+  expect summary("after the 1850s/60s").starts_with("1860.. / 1870.. | ")
+  expect summary("by Ming/Qing").starts_with("..1644 / ..1912 | ")
+  expect summary("since the early/late 18th century").starts_with("1700.. / 1767.. | ")
+  expect summary("before the 2nd/1st millennium BC").starts_with("..-2000 / ..-1000 | ")
+}
+
 test "a limit covers nothing else" {
   expect summary("before 1520 or 1521") == "..1519 / 1521..1521 | before 1520 or 1521"
   expect summary("before 1520/21 or 1530").starts_with("..1519 / ..1520 / 1530..1530 | ")
   expect summary("before 1520/after 1530").starts_with("..1519 / 1531.. | ")
   expect summary("before 1520/30 or later").starts_with("..1519 / 1530.. | ")
-  expect summary("before the 16th/17th century").starts_with("..1499 / 1600..1699 | ")
+  expect summary("before the 16th/17th-18th century").starts_with("..1499 / 1600..1799 | ")
   expect summary("by 1520/21", Conventions { slash: :span }) == "..1521 | 1520–1521 or earlier"
   expect is_refused(each("from 1520/21", "between 1520/21", "not before 1520/21 or after 1530"))
 }

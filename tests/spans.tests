@@ -179,7 +179,7 @@ test "the spaces around a tilde between dates say what it means" (house: House, 
   var rng = random.new(seed)
   for _ in 0..100 {
     (one, other) = (model.draw_date(edit rng, house), model.draw_date(edit rng, house))
-    is_plain = [one, other].all(date => date.form == :year)
+    is_plain = [one, other].all(date => date.form == :stretch and date.edges.0 == :year)
     span = if is_plain { "{one.text}*{other.text}" } else { pick(edit rng, spans) }
     (left, right) = (pick(edit rng, "| |\u{3000}"), pick(edit rng, "| |\u{a0}"))
     meaning = if left.is_empty() == right.is_empty() { "-" } else { "≈" }
