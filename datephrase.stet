@@ -47,17 +47,18 @@ export fn Reader.read(self, phrase: Str) -> Reading {
 
   // The ranges are just those of each date that's found, in order. None is merged with another or
   // changed afterward, so the rules in proved.stet hold of what the caller gets.
-  claim result.ranges == ranges_in(making.find(tokens.read(phrase, @vocabulary), @house), @house)
+  claim result.ranges
+    == ranges_in(making.find(tokens.read(phrase, @vocabulary, @house), @house), @house)
 
   // Each mark of doubt in the phrase is on a range, or else comes back as unused.
-  claim every token in tokens.read(phrase, @vocabulary) {
+  claim every token in tokens.read(phrase, @vocabulary, @house) {
     if token.word is :mark(marks) | :trailing_mark(marks) {
       unused.has(result.unused, token) or any range in result.ranges { range.shows(marks) }
     }
   }
 
   // Each unknown word comes back, and what comes back is just as it was written.
-  claim every token in tokens.read(phrase, @vocabulary) {
+  claim every token in tokens.read(phrase, @vocabulary, @house) {
     if token.word is :unknown { unused.has(result.unused, token) }
   }
 
@@ -68,7 +69,7 @@ export fn Reader.read(self, phrase: Str) -> Reading {
   claim terminates
   claim never panics except [unused.gather]
 
-  all = tokens.read(phrase, @vocabulary)
+  all = tokens.read(phrase, @vocabulary, @house)
   var found = List<Range>(), used = Set<Size>(), origin: Origin? = none
   said = making.find(all, @house)
   for done, statement in said {

@@ -110,7 +110,7 @@ pub data Extent { start: Point, end: Point? = none }
 
 pub fn Extent.last_point(self) -> Point { @end else @start }
 
-fn Extent.years(self, house: Conventions) -> Years? {
+pub fn Extent.years(self, house: Conventions) -> Years? {
   first = @start.years(house).first
   last = @last_point().years(house).last
   if first <= last { Years { first, last } } else { none }

@@ -109,7 +109,7 @@ pub spec fn are_closed(drafts: [Draft]) -> Bool {
 }
 
 // Returns a date for each span, and for each draft that's in none.
-fn dates_of(written: [Draft], marks: Marks, house: Conventions) -> List<Date>? {
+pub fn dates_of(written: [Draft], marks: Marks, house: Conventions) -> List<Date>? {
   claim if result is some(found) {
     found.size == runs_in(written, house.slash) and every at, draft in written {
       found.get(runs_in(written[..at + 1], house.slash) - 1) is some(date)

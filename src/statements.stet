@@ -181,7 +181,7 @@ type Finder {
   brackets: List<Bracket> = [],
   // The position after the last date that was found.
   end_of_date: Size? = none,
-  // The position of the statement that the last one says again, as in "Edo period (1615-1868)".
+  // The position of the statement that the last one says again, as in "Edo period (1700-1750)".
   restated: Size? = none,
   // The last date, and the one before the last brackets, as in "1200 (Oxford, 1987) ± 100".
   anchor: Anchor? = none,

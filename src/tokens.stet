@@ -1,10 +1,11 @@
 // Gives each word of a phrase its meaning.
 
+import ./conventions { Conventions }
 import ./dates { Count, Number }
+import ./periods
 import ./pieces { Piece }
 import ./tildes
 import ./vocabulary { Numeral, Vocabulary, Word }
-import ./years { Years }
 
 // `start` and `end` are byte offsets in the phrase. It's numeric if it begins with a digit. A
 // colon's word is a comma.
@@ -17,7 +18,7 @@ pub data Token {
 }
 
 // Returns the phrase's tokens, without its fillers.
-pub fn read(phrase: Str, known: Vocabulary) -> List<Token> {
+pub fn read(phrase: Str, known: Vocabulary, house: Conventions) -> List<Token> {
   claim are_in_order(result)
 
   all = pieces.split(phrase)
@@ -45,7 +46,7 @@ pub fn read(phrase: Str, known: Vocabulary) -> List<Token> {
     at = last + 1
   }
 
-  drop_years_of_periods(phrase, edit tokens)
+  take_years_of_periods(phrase, edit tokens, house)
   settle_bare_style_of(edit tokens)
   settle_on(edit tokens)
   forget_codes(edit tokens)
@@ -184,34 +185,36 @@ fn has_key(all: [Piece], at: Int, key: Str) -> Bool {
   all.get(at) is some(piece) and piece.key == key
 }
 
-// The years in "late Ming (1368-1644)" or "Ming style (1368-1644)" only say when the period was.
-fn drop_years_of_periods(phrase: Str, edit tokens: List<Token>) {
+// The years in "late Edo (1615-1868)" or "Edo style (1615-1868)" only say when the period was.
+fn take_years_of_periods(phrase: Str, edit tokens: List<Token>, house: Conventions) {
   claim if are_in_order(old tokens) { are_in_order(tokens) }
 
   for at in 0..tokens.size {
-    :period(_, years) = tokens[at].word else continue
+    :period(name, usual) = tokens[at].word else continue
     start = if word_at(tokens, at + 1) is :spoiler(_, :style) { at + 2 } else { at + 1 }
-    end = end_of_years(phrase, tokens, start, years) else continue
-    for within in start..end { tokens[within].word = :filler }
+    written = in_brackets(phrase, tokens, start) else continue
+    own = periods.own_years(written, usual, house) else continue
+    closing = start + written.size + 1
+    tokens[at].word = :period(name, own)
+    for within in start..=closing { tokens[within].word = :filler }
+
+    // Years that aren't the house's have to come back if their period is refused.
+    if own != usual { tokens[start - 1].end = tokens[closing].end }
   }
 
   tokens.retain(token => token.word is not :filler)
 }
 
-// If just these years are written in brackets at `start`, this returns the position after them.
-fn end_of_years(phrase: Str, tokens: [Token], start: Size, years: Years) -> Size? {
-  claim if result is some(end) { end <= tokens.size }
+// Returns what's in the brackets that open at `start`, if it's short enough to be a span of years.
+fn in_brackets(phrase: Str, tokens: [Token], start: Size) -> List<Token>? {
+  claim if result is some(written) { start + written.size + 1 < tokens.size }
 
   if word_at(tokens, start) is not :open_bracket { return none }
-  longest = (try tokens.slice(start, tokens.size)).first_items(7)  // "(206 BC-AD 220)"
+  longest = (try tokens.slice(start + 1, tokens.size)).first_items(7)  // "from 206 BC to AD 220)"
   size = try longest.find_where(token => token.word is :close_bracket)
-  words =
-    longest[..size].map(token => if tildes.is_even(phrase, token) { :dash } else { token.word })
-  [_, :number(first), :dash | :to, :number(last)] =
-    words.filter(word => word is not :era(_)) else return none
-  is_same = (first.value, last.value) == (years.first.abs(), years.last.abs())
-    and words.has(:era(:bc)) == (years.first < 0)
-  if is_same { start + size + 1 } else { none }
+  longest[..size].map(token => {
+    if tildes.is_even(phrase, token) { Token { ..token, word: :dash } } else { token }
+  })
 }
 
 // With nothing after it, as in "Victorian (in the style of)", it's said of what comes before it.

@@ -1,8 +1,8 @@
-import ./conventions { Conventions }
-
-fn words(phrase: Str) -> List<Word> {
-  read(phrase, Vocabulary.new(Conventions {})).map(token => token.word)
+fn tokens_of(phrase: Str) -> List<Token> {
+  read(phrase, Vocabulary.new(Conventions {}), Conventions {})
 }
+
+fn words(phrase: Str) -> List<Word> { tokens_of(phrase).map(token => token.word) }
 
 fn number(value: Number, digits: Size) -> Word { :number(Numeral { value, digits }) }
 
@@ -20,6 +20,5 @@ test "a number in a code, or one too long for a date, is unknown" {
 }
 
 test "a token knows where it was written" {
-  expect read("é A.D.", Vocabulary.new(Conventions {}))[1]
-    == Token { word: :era(:ad), start: 3, end: 6 }
+  expect tokens_of("é A.D.")[1] == Token { word: :era(:ad), start: 3, end: 6 }
 }

@@ -2,6 +2,7 @@
 
 import ./conventions { EraStyle, Period }
 import ./dates { Certainty, Date, Era, Extent, Fraction, Limit, Part, Point, Shape, Stage, Unit }
+import ./years { NamedYear, Years }
 
 // `is_beside_bc` makes a date AD say so, where a reader would take it for BC like its neighbor.
 pub data Style { eras: EraStyle, is_beside_bc: Bool, periods: [Period] }
@@ -91,7 +92,7 @@ fn of_point(point: Point, style: Style) -> Text {
   if point.unit is :period(name, _)
       and point.part is :stage(stage)
       and style.periods.any(period => is_named(period, stage, name)) {
-    return "{in_full(stage)} of the {name}"
+    return "{in_full(stage)} of the {of_unit(point.unit, style)}"
   }
 
   margin = if point.stated_margin is some(years) { " ± {digits(years)}" } else { "" }
@@ -150,8 +151,26 @@ fn of_unit(unit: Unit, style: Style) -> Text {
     :numbered(scale, number, era) => {
       "{ordinal(number)} {scale.name}{era_suffix(era, style, is_unclear: false)}"
     }
-    :period(name, _) => name
+    :period(name, years) => name + of_own_years(name, years, style)
   }
+}
+
+// Returns a period's years in brackets, unless they're the house's.
+fn of_own_years(name: Str, years: Years, style: Style) -> Text {
+  usual = style.periods.first_where(period => period.name == name)
+  if (usual?.first, usual?.last) == (years.first, years.last) { return "" }
+  (first, last) = (years.first.abs(), years.last.abs())
+  (first_era, last_era) = (era_of(years.first), era_of(years.last))
+  alone = Style { ..style, is_beside_bc: first_era != last_era }
+  if first_era == last_era {
+    return " ({of_year("{digits(first)}–{digits(last)}", first, first_era, alone)})"
+  }
+
+  " ({of_year(digits(first), first, :bc, alone)} to {of_year(digits(last), last, :ad, alone)})"
+}
+
+fn era_of(year: NamedYear) -> Era {
+  if year < 0 { :bc } else { :ad }
 }
 
 // A year before 1000 shows its era, so that a visitor can tell that it's a year.

@@ -50,8 +50,24 @@ pub fn Years.portion(self, from: Percent, to: Percent, whole: Percent) -> Years 
   claim if from == 0 { result.first == @first }
   claim if to == whole { result.last == @last }
 
-  count = @last - @first + if @first < 0 < @last { 0 } else { 1 }
+  count = years_apart(@first, @last) + 1
   skipped_at_start = count * from / whole
   skipped_at_end = count * (whole - to) / whole
   Years { first: shift(@first, skipped_at_start), last: shift(@last, -skipped_at_end) }
+}
+
+// Whether each end differs from the usual one by at most a tenth of the usual length.
+pub fn Years.is_near(self, usual: Years) -> Bool {
+  claim result
+    == (10 * steps_between(@first, usual.first).abs() <= usual.length()
+      and 10 * steps_between(@last, usual.last).abs() <= usual.length())
+
+  tenth = (years_apart(usual.first, usual.last) + 1) / 10
+  years_apart(@first, usual.first) <= tenth and years_apart(@last, usual.last) <= tenth
+}
+
+spec fn Years.length(self) -> Int { steps_between(@first, @last) + 1 }
+
+fn years_apart(one: NamedYear, other: NamedYear) -> Int {
+  (one - other).abs() - if (one < 0) == (other < 0) { 0 } else { 1 }
 }

@@ -43,7 +43,8 @@ test "the event may follow a date's last mark or its own brackets" {
     .ends_with("| about 1750, altered about 1850")
   expect summary("1750; 1850 (or 1860) (altered)").ends_with("| 1750, altered 1850 or 1860")
   expect summary("1750, 1850 (or later) (altered)").ends_with("| 1750, altered 1850 or later")
-  expect summary("Edo (1615-1868) (restored)").ends_with("| Edo period; 1615–1868 | restored")
+  expect summary("Edo (1700-1750) (restored)").ends_with("| Edo period; 1700–1750 | restored")
+  expect summary("Edo (1615-1868) (restored)").ends_with("| Edo period (1615–1868) | restored")
 }
 
 test "an event straight before the date comes first" {

@@ -205,13 +205,23 @@ test "each mark goes to its own date, and to no other" (house: House, seed: u64)
 
 test "a date in brackets has the doubt of the one that it restates" {
   phrase = each(
+    "possibly 17th century (18th century)",
+    "17th century? (18th century)",
+    "17th century (18th century)?",
+    "17th century (18th century), date uncertain",
+    "17th century (18th century) or Showa",
+  )
+  expect summary(phrase).starts_with("1600..1699??, 1700..1799?? | ")
+}
+
+test "a period with its own years has any doubt that's written around them" {
+  phrase = each(
     "possibly Edo period (1615-1868)",
-    "Edo period? (1615-1868)",
     "Edo period (1615-1868)?",
     "Edo period (1615-1868), date uncertain",
     "Edo period (1615-1868) or Showa",
   )
-  expect summary(phrase).starts_with("1603..1868??, 1615..1868?? | ")
+  expect summary(phrase).starts_with("1615..1868?? | ")
 }
 
 test "a date in brackets keeps its own doubt, and its own event" {

@@ -1,6 +1,7 @@
 import ../datephrase { Reader }
 import ../src/conventions { Conventions, Period, Synonym }
-import ./helpers { summary }
+import ../src/ranges { Range }
+import ./helpers { is_refused, summary }
 
 test summary {
   "Tokugawa era"                   => "1603..1868 | Edo period"
@@ -71,6 +72,48 @@ test "a period's own years don't become the object's" {
   expect summary(phrase).starts_with(" |  | ")
 }
 
+test summary {
+  "late Edo period (1615-1868)"          => "1785..1868 | late Edo period (1615–1868)"
+  "before Edo (1615-1868)"               => "..1614 | before the Edo period (1615–1868)"
+  "Edo period (1629-1868)"               => "1629..1868 | Edo period (1629–1868)"
+  "Edo (1577 to 1894)?"                  => "1577..1894?? | possibly Edo period (1577–1894)"
+  "Meiji (1870~1910)"                    => "1870..1910 | Meiji period (1870–1910)"
+  "Edwardian (1901-11)"                  => "1901..1911 | Edwardian period (1901–1911)"
+  "Edwardian (1901-10)"                  => "1901..1910 | Edwardian period"
+  "Tang (618-906)"                       => "618..906 | Tang dynasty (AD 618–906)"
+  "Hellenistic (330-30 BC)"              => "-330..-30 | Hellenistic period (330–30 BC)"
+  "Han (from 202 BC to AD 220)"          => "-202..220 | Han dynasty (202 BC to AD 220)"
+  "Han (206 BC-220)"                     => "-206..220 | Han dynasty"
+  "Ming (1368-1644) or Qing (1644-1911)" => "1368..1644 / 1644..1911 | Ming dynasty or Qing dynasty (1644–1911)"
+}
+
+test "a period's own years follow the house's conventions" {
+  expect summary("late Edo (1615/1868)", Conventions { slash: :span }).starts_with("1785..1868 | ")
+  expect summary("latter part of the Bronze Age (3200-1200 BC)", house)
+    == "-1860..-1200 | latter part of the Bronze Age (3200–1200 BC)"
+}
+
+test "a refused period's own years are no date, and come back with it" {
+  expect is_refused(each("Edo style (1615-1868)", "Edo (1615-1868) style", "not Edo (1615-1868)"))
+}
+
+test "a span that's marked, or too far from the house's, isn't a period's own years" {
+  span = each(
+    "1630-1868",
+    "1576-1868",
+    "1615-1841",
+    "1615-1895",
+    "c. 1615-1868",
+    "1615-1868?",
+    "1615/1868",
+    "1615-1868 or later",
+    "1610s-1860s",
+    "1615-May 1868",
+    "1615-1868, Japan",
+  )
+  expect not summary("Edo period ({span})").contains("period (")
+}
+
 test "other years in brackets are a date of their own" {
   expect summary("Ming (1500-1520)") == "1368..1644, 1500..1520 | Ming dynasty; 1500–1520"
   expect summary("Han (AD 206-220)") == "-206..220, 206..220 | Han dynasty; AD 206–220"
@@ -98,3 +141,43 @@ test "spelling out a period's years changes nothing, wherever it stands" {
     }
   }
 }
+
+type Shift = Int where -50 <= it <= 50
+
+// This walks the calendar a year at a time.
+fn moved(year: Int, steps: Int) -> Int {
+  var reached = year
+  for _ in 0..steps.abs() {
+    reached += steps.sign() * if reached == -steps.sign() { 2 } else { 1 }
+  }
+
+  reached
+}
+
+test "a period's own years read as they would in a house that had them" (
+  to_first: Shift,
+  to_last: Shift,
+) {
+  reader = Reader.new(Conventions {})
+  for period in Conventions {}.periods {
+    (first, last) = (moved(period.first, to_first), moved(period.last, to_last))
+    if first > last { continue }
+    own = Period { ..period, first, last }
+    written = "{period.name} ({years_of(own)})"
+    if moved(period.first, 10 * max(to_first.abs(), to_last.abs()) - 1) > period.last {
+      expect (written, reader.read(written).label.contains("(")) == (written, false)
+      continue
+    }
+
+    other_house = Reader.new(Conventions { periods: [own] })
+    for setting in settings.split_in(ascii_set("|\n")) {
+      phrase = setting.replace("*", written)
+      reading = reader.read(phrase)
+      expected = other_house.read(setting.replace("*", period.name))
+      expect (phrase, reading.ranges.map(unworded)) == (phrase, expected.ranges.map(unworded))
+      expect (phrase, reader.read(reading.label).ranges) == (phrase, reading.ranges)
+    }
+  }
+}
+
+fn unworded(range: Range) -> Range { Range { ..range, wording: "" } }
