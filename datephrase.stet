@@ -5,8 +5,9 @@ must only panic explicitly
 import ./src/conventions { BadConventions, Conventions }
 import ./src/making
 import ./src/meaning
-import ./src/ranges { Origin, Range }
+import ./src/ranges { Range }
 import ./src/statements { Statement }
+import ./src/timeline { Timeline }
 import ./src/tokens
 import ./src/unused { Unused }
 import ./src/vocabulary { Vocabulary }
@@ -70,35 +71,28 @@ export fn Reader.read(self, phrase: Str) -> Reading {
   claim never panics except [unused.gather]
 
   all = tokens.read(phrase, @vocabulary, @house)
-  var found = List<Range>(), used = Set<Size>(), origin: Origin? = none
+  var found = Timeline.new(), used = Set<Size>()
   said = making.find(all, @house)
   for done, statement in said {
-    invariant found == ranges_in(said[..done], @house)
-    invariant origin == ranges.origin_of(found)
-    invariant every range in found { range.is_faithful() }
+    invariant found.ranges == ranges_in(said[..done], @house)
+    invariant every range in found.ranges { range.is_faithful() }
     invariant every at, token in all {
       if used.has(at) {
         token.word is not :unknown
           and if token.word is :mark(marks) | :trailing_mark(marks) {
-            any range in found { range.shows(marks) }
+            any range in found.ranges { range.shows(marks) }
           }
       }
     }
 
-    made = meaning.ranges_of(statement, found, origin, @house) else continue
-    has_making = made.any(range => range.role == :making)
-    found.append(made)
-    used.extend(statement.tokens)
-
-    // Looking back for it from each later event would take quadratic time.
-    if has_making { origin = ranges.origin_of(found) }
+    if found.add(statement, @house) != :refused { used.extend(statement.tokens) }
   }
 
   left_over = unused.gather(phrase, all, used)
   is_undated =
-    found.is_empty() and left_over.is_empty() and all.any(token => token.word is :undated)
-  label = if is_undated { "undated" } else { ranges.label_of(found) }
-  Reading { ranges: found, unused: left_over, label }
+    found.ranges.is_empty() and left_over.is_empty() and all.any(token => token.word is :undated)
+  label = if is_undated { "undated" } else { found.label }
+  Reading { ranges: found.ranges, unused: left_over, label }
 }
 
 spec fn ranges_in(said: [Statement], house: Conventions) -> List<Range> {

@@ -227,6 +227,16 @@ pub fn Shape.ends(self) -> (Point, Point)? {
   }
 }
 
+// Returns its first and last points, which may be the same one. "Later" has none.
+pub fn Shape.outer_points(self) -> (read Point, read Point)? {
+  match self {
+    :during(extent) => (extent.start, extent.end else extent.start)
+    :after(limit) | :before(limit) => (limit.extent.start, limit.extent.end else limit.extent.start)
+    :between(lower, upper) => (lower.extent.start, upper.extent.end else upper.extent.start)
+    :later(_) => none
+  }
+}
+
 pub fn Shape.is_approximate(self) -> Bool { @has(point => point.is_approximate) }
 
 // How sure the phrase is of a date, from most to least.
@@ -234,6 +244,12 @@ pub type Certainty = certain | probable | possible
 
 // It's an alternative if it's offered in place of the date before it.
 pub data Date { shape: Shape, certainty: Certainty, is_alternative: Bool = false }
+
+// Returns the first date and its alternatives.
+pub fn with_alternatives(all: [Date]) -> [Date] {
+  others = all.slice(1, all.size) else return all
+  all[..1 + (others.find_where(date => not date.is_alternative) else others.size)]
+}
 
 // What a date is the date of.
 pub data Topic { event: Text, role: Role }

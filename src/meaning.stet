@@ -8,26 +8,29 @@ import ./shorthand
 import ./statements { Statement }
 import ./vocabulary { Marks }
 
-// Returns the statement's ranges, or none if it's refused. `earlier` has the ranges that the phrase
-// gave before it, and `origin` is theirs.
-pub fn ranges_of(
+// A statement's dates, and the range of each.
+pub data Meaning { dates: List<Date>, ranges: List<Range> }
+
+// Returns none if the statement is refused. `earlier` has the ranges that the phrase gave before
+// it, and `origin` is theirs.
+pub fn of_statement(
   statement: Statement,
   earlier: [Range],
   origin: Origin?,
   house: Conventions,
-) -> List<Range>? {
+) -> Meaning? {
   proved require if statement.when is :written(drafts) { drafts.size > 0 }
-  claim if result is some(made) {
+  claim if result?.ranges is some(made) {
     made.size > 0 and every range in made { range.is_faithful() }
   }
 
   // The marks that stood apart from the date are on all of its ranges.
-  claim if result is some(made) {
+  claim if result?.ranges is some(made) {
     every range in made { range.shows(statement.marks) }
   }
 
   // Each draft is in its own range, or its span's, which has its marks and its open end.
-  claim if result is some(made) and statement.when is :written(drafts) {
+  claim if result?.ranges is some(made) and statement.when is :written(drafts) {
     made.size == runs_in(drafts, house.slash) and every at, draft in drafts {
       made.get(runs_in(drafts[..at + 1], house.slash) - 1) is some(range)
         and is_range_for(draft, range)
@@ -36,7 +39,7 @@ pub fn ranges_of(
 
   // "After 1850" has no last year and "before 1850" no first, unless it's one end of a span. An
   // event that's only "later" has no last year.
-  claim if result is some(made) and statement.when is :written(drafts) {
+  claim if result?.ranges is some(made) and statement.when is :written(drafts) {
     every at, draft in drafts {
       if stands_alone(drafts, at, house.slash) {
         made.get(runs_in(drafts[..at + 1], house.slash) - 1) is some(range)
@@ -46,17 +49,19 @@ pub fn ranges_of(
     }
   }
 
-  claim if result is some(made) and statement.when is :later {
+  claim if result?.ranges is some(made) and statement.when is :later {
     every range in made { range.latest is none }
   }
 
   // It's open from the last date of making, whatever has happened since.
-  claim if result is some(made) and statement.when is :later and origin is some(making) {
+  claim if result?.ranges is some(made) and statement.when is :later and origin is some(making) {
     every range in made { range.earliest == making.earliest }
   }
 
   // No end is open unless a word opens it.
-  claim if result is some(made) and statement.when is :written(drafts) and are_closed(drafts) {
+  claim if result?.ranges is some(made)
+      and statement.when is :written(drafts)
+      and are_closed(drafts) {
     every range in made { range.earliest is not none and range.latest is not none }
   }
 
@@ -65,7 +70,19 @@ pub fn ranges_of(
     :later => [try later_than(earlier, origin, statement.marks)]
   }
 
-  ranges.of_dates(statement.topic, statement.last_topic, found, earlier, house)
+  made = try ranges.of_dates(statement.topic, statement.last_topic, found, earlier, house)
+  Meaning { dates: found, ranges: made }
+}
+
+pub fn ranges_of(
+  statement: Statement,
+  earlier: [Range],
+  origin: Origin?,
+  house: Conventions,
+) -> List<Range>? {
+  proved require statement.has_drafts()
+
+  (try of_statement(statement, earlier, origin, house)).ranges
 }
 
 // Counts the spans, and the drafts that are in none.

@@ -188,22 +188,3 @@ pub fn origin_of(ranges: [Range]) -> Origin? {
   last = try ranges.find_last_where(range => range.role == :making)
   Origin { earliest: start_of_last(ranges[..last + 1]) }
 }
-
-pub fn label_of(ranges: [Range]) -> Text {
-  claim every range in ranges { result.contains(range.wording) }
-
-  var label = ""
-  for at, range in ranges {
-    if at > 0 { label.add(separator(ranges[at - 1], range)) }
-    label.add(range.wording)
-  }
-
-  label
-}
-
-fn separator(previous: Range, next: Range) -> Str {
-  if previous.group == next.group { return " or " }
-
-  // With only a comma between them, two bare dates would look like a list.
-  if previous.event == dates.made.event and next.event == dates.made.event { "; " } else { ", " }
-}

@@ -21,6 +21,34 @@ test "a span with an era doesn't take digits from the alternative before it" {
     == "14..1782 / 13..1874 | 14–1782 CE or 13–1874 CE"
 }
 
+test "one making's dates get a semicolon if their kinds suit" {
+  phrase = each(
+    "cast 20th century; cast 1925",
+    "cast 1920s; cast 1925 or 1926",
+    "cast 2nd millennium; cast 1800s",
+    "cast Tudor period; cast Ming dynasty",
+    "cast Edo period; cast late Edo period",
+    "cast Ming dynasty to Qing dynasty; cast after the Tudor period",
+  )
+  expect summary(phrase).ends_with("| {phrase}")
+}
+
+test "other dates with an event keep their comma" {
+  label = each(
+    "cast 1925, cast 1930",
+    "cast 1800s, cast 19th century",
+    "cast Ming dynasty, cast Qing dynasty",
+    "cast early Edo period, cast mid-Edo period",
+    "cast 19th century to 1930, cast 1925",
+    "cast 19th century or 20th century, cast 1925 or 1926",
+    "cast 20th century, cast 1925 or 19th century",
+    "cast 20th century, cast later",
+    "designed 20th century, cast 1925",
+    "restored 20th century, restored 1925",
+  )
+  expect summary(label.replace(",", ";")).ends_with("| {label}")
+}
+
 test "the label of alternatives of any form reads back" (house: House, seed: u64) {
   reader = house.reader()
   var rng = random.new(seed)

@@ -1,0 +1,55 @@
+// Which dates can say more about each other, going by their kinds.
+
+import ./dates { Date, Point, Unit }
+
+// From finest to coarsest.
+pub type Kind = year | decade | century | millennium | period
+
+table of_unit(unit: Unit) -> Kind {
+  :numbered(:year, _, _)               => :year
+  :numbered(:decade, _, _)             => :decade
+  :numbered(:hundred | :century, _, _) => :century
+  :numbered(:millennium, _, _)         => :millennium
+  :period(_, _)                        => :period
+}
+
+// Whether a date, with its alternatives, suits each of the `earlier` ones with theirs.
+pub fn suits_all(alternatives: [Date], earlier: [List<Date>]) -> Bool {
+  not earlier.is_empty() and earlier.all(others => {
+    (alternatives.size == 1 or others.size == 1)
+      and alternatives.all(date => others.all(other => suit(date, other)))
+  })
+}
+
+// Whether two dates have no kind in common, or are periods with one inside the other.
+fn suit(one: Date, other: Date) -> Bool {
+  (start, end) = one.shape.outer_points() else return false
+  (other_start, other_end) = other.shape.outer_points() else return false
+  if periods_in(start, end) is some(periods)
+      and periods_in(other_start, other_end) is some(others) {
+    return periods.nests_with(others)
+  }
+
+  kinds = [of_unit(start.unit), of_unit(end.unit)]
+  not kinds.has(of_unit(other_start.unit)) and not kinds.has(of_unit(other_end.unit))
+}
+
+// The periods that a date begins and ends in, and the years of the whole of them.
+data Periods { names: (Str, Str), first: Int, last: Int, is_part: Bool }
+
+fn periods_in(start: Point, end: Point) -> Periods? {
+  :period(start_name, start_years) = start.unit else return none
+  :period(end_name, end_years) = end.unit else return none
+  Periods {
+    names: (start_name, end_name),
+    first: start_years.first,
+    last: end_years.last,
+    is_part: start.part != :whole or end.part != :whole,
+  }
+}
+
+fn Periods.nests_with(self, other: Periods) -> Bool {
+  // "Late Edo" is inside "Edo", but "early Edo" and "mid-Edo" are two dates.
+  if @names == other.names and @is_part == other.is_part { return false }
+  (@first <= other.first and other.last <= @last) or (other.first <= @first and @last <= other.last)
+}
