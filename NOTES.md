@@ -85,7 +85,7 @@ Doubt
 - A date beside an "or" whose other side can't be read is only possible. So are both dates of "1850 (Paris) or 1860", which don't share a group.
 
 Narrowing
-- Two neighboring dates are a pair if they have the same event and its role is making, a comma parts them or the second is in brackets, their kinds suit, no unused word is between them or in either one's clause, and at most one has alternatives. A semicolon, a full stop, "and" or "with" keeps them apart, and a colon is no comma.
+- Two neighboring dates are a pair if they have the same event and its role is making, a comma parts them or the second is in brackets, their kinds suit, no unused word is between them or in either one's clause, and at most one has alternatives. A semicolon, a full stop or "and" keeps them apart, and a colon is no comma.
 - A clause runs from one comma, semicolon, full stop or "in the style of" to the next. A date in brackets is also in the clause around them.
 - The kinds are year, decade, century, millennium and period, from finest to coarsest. A part has the kind of its whole, "1800s" is a century if it's a hundred years, and a span has the kinds of both its ends. Two dates suit if they have no kind in common, or are periods with one inside the other. Each alternative has to suit.
 - Whole periods are compared, so "late Qing, Qianlong" is a pair. A period only suits itself if just one of the two is a part, as in "Edo period, late Edo".

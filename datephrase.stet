@@ -20,6 +20,9 @@ pub data Reading {
   unused: List<Unused>,
   // The standard wording for the gallery. It's empty if nothing could be read.
   label: Text,
+  // Whether two dates for one making share no year, as in "Ming dynasty, 18th century". Both keep
+  // their ranges, so have a person look.
+  dates_disagree: Bool,
 }
 
 // Reads phrases by one museum's conventions. Make it once, and use it for the whole catalog.
@@ -92,7 +95,7 @@ export fn Reader.read(self, phrase: Str) -> Reading {
   is_undated =
     found.ranges.is_empty() and left_over.is_empty() and all.any(token => token.word is :undated)
   label = if is_undated { "undated" } else { found.label }
-  Reading { ranges: found.ranges, unused: left_over, label }
+  Reading { ranges: found.ranges, unused: left_over, label, dates_disagree: found.dates_disagree }
 }
 
 spec fn ranges_in(said: [Statement], house: Conventions) -> List<Range> {

@@ -12,6 +12,17 @@ pub fn is_one_date(drafts: [Draft]) -> Bool {
   last_link != :comma and not drafts.any(draft => draft.joint == :also)
 }
 
+// Returns each position where a date and its alternatives end and another date begins, in order.
+pub fn boundaries(drafts: [Draft]) -> List<Size> {
+  var found = List<Size>(), is_choice = false
+  for draft in reverse drafts {
+    if ends_list(draft) { is_choice = draft.joint == :otherwise }
+    if draft.joint is :comma | :also and not is_choice { found.push(draft.start) }
+  }
+
+  found.reversed()
+}
+
 // Returns the position of each comma that could part two dates, in order. There's none if a date
 // borrows a word across one, as in "16th, 17th century style".
 pub fn partings(drafts: [Draft]) -> List<Size> {

@@ -3,18 +3,24 @@
 import ./conventions { Conventions }
 import ./lists
 import ./meaning
+import ./neighbors
 import ./ranges { Range }
 import ./statements { Hints, Statement, Tie }
 import ./tokens { Token }
 import ./years { Year }
 
-// Returns the phrase's statements, each with the event that it's finally given.
+// Returns the phrase's statements, each with the event that it's finally given, and linked to any
+// that it may be a pair with.
 pub fn find(all: [Token], house: Conventions) -> List<Statement> {
   claim every statement in result { statement.is_faithful_to(all) }
 
-  said = statements.find(all, house.latest_year, Hints {})
-  hints = hints_for(said, all, house) else return said
-  statements.find(all, house.latest_year, hints)
+  var said = statements.find(all, house.latest_year, Hints {})
+  if hints_for(said, all, house) is some(hints) {
+    said = statements.find(all, house.latest_year, hints)
+  }
+
+  neighbors.link(edit said, all, house)
+  said
 }
 
 // Returns how to read the phrase again, if that may give it a date of making.

@@ -26,6 +26,8 @@ pub data Statement {
   // alternatives get.
   last_topic: Topic? = none,
   tie: Tie = :event,
+  // Whether its first date and the date before it are written as a pair is.
+  is_linked: Bool = false,
   // The marks that stood apart from the date.
   marks: Marks = Marks {},
   // The positions of the tokens that say all this.

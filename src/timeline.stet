@@ -4,12 +4,14 @@ import ./conventions { Conventions }
 import ./dates { Date }
 import ./kinds
 import ./meaning
+import ./narrowing
 import ./ranges { Origin, Range }
 import ./statements { Statement }
 
 pub type Timeline {
   pub readonly ranges: List<Range> = [],
   pub readonly label: Text = "",
+  pub readonly dates_disagree: Bool = false,
   origin: Origin? = none,
   // The date that the last range comes from, with its alternatives, if it's a date of making.
   last_dates: List<List<Date>> = [],
@@ -17,19 +19,27 @@ pub type Timeline {
 
 pub fn Timeline.new() -> Timeline { Timeline {} }
 
-// What became of a statement.
-pub type Outcome = refused | alone
+// What became of a statement's first date.
+pub type Outcome =
+  | refused
+  | alone  // It isn't a pair with the date before it.
+  | disagreeing
 
 pub fn Timeline.add(edit self, statement: Statement, house: Conventions) -> Outcome {
   proved require statement.has_drafts()
 
   meant = meaning.of_statement(statement, @ranges, @origin, house) else return :refused
   has_making = meant.ranges.any(range => range.role == :making)
+  first = dates.with_alternatives(meant.dates)
+  is_pair = statement.is_linked and @suits(meant.ranges[0], first)
+  disagrees = is_pair
+    and narrowing.disagree(@ranges[@ranges[@ranges.size - 1].group..], meant.ranges[..first.size])
+  if disagrees { @dates_disagree = true }
   @append(meant.ranges, meant.dates)
 
   // Looking back for it from each later event would take quadratic time.
   if has_making { @origin = ranges.origin_of(@ranges) }
-  :alone
+  if disagrees { :disagreeing } else { :alone }
 }
 
 // Adds ranges just as they are. Each comes from the date at its position in `said`.

@@ -17,6 +17,9 @@ pub data Token {
   is_colon: Bool = false,
 }
 
+// Whether it's a comma that stands for the end of a sentence, and isn't written.
+pub fn Token.is_implied(self) -> Bool { @start == @end }
+
 // Returns the phrase's tokens, without its fillers.
 pub fn read(phrase: Str, known: Vocabulary, house: Conventions) -> List<Token> {
   claim are_in_order(result)

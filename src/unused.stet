@@ -63,7 +63,7 @@ pub fn gather(phrase: Str, all: [Token], used: Set<Size>) -> List<Unused> {
   found
 }
 
-fn is_left_over(all: [Token], at: Size, used: Set<Size>) -> Bool {
+pub fn is_left_over(all: [Token], at: Size, used: Set<Size>) -> Bool {
   word = tokens.word_at(all, at)
 
   // These only part one date from the next, as in "made 1750 and altered 1850".

@@ -77,7 +77,7 @@ test "each date gets the event after it, and keeps its years and doubt" (house: 
   for _ in 0..50 {
     count = rng.between(1, 4)
     making = rng.below(count)
-    var phrase = "", plainly = "", is_bare = false
+    var phrase = "", plainly = "", is_bare = false, before_comma = ""
     for at in 0..count {
       event = pick(edit rng, if at == making { "made|cast" } else { "made|altered|repairs|found" })
       follows_bare = is_bare
@@ -92,10 +92,16 @@ test "each date gets the event after it, and keeps its years and doubt" (house: 
       }
 
       marked = pick(edit rng, "*|*|c. *|probably *|* (?)|* probably").replace("*", date)
-      phrase.add(
-        if is_bare { "{marked}, " } else { "{marked} ({event}){pick(edit rng, ", |; | ")}" }
-      )
-      plainly.add("{event} {marked}; ")
+      link = if is_bare { ", " } else { pick(edit rng, ", |; | ") }
+      phrase.add(if is_bare { "{marked}{link}" } else { "{marked} ({event}){link}" })
+
+      // Two dates for one event may be a pair, so a comma between them stays.
+      if at > 0 {
+        plainly.add(if event == before_comma { ", " } else { "; " })
+      }
+
+      plainly.add("{event} {marked}")
+      before_comma = if link == ", " { event } else { "" }
     }
 
     reading = reader.read(phrase)

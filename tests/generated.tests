@@ -3,6 +3,7 @@
 import random
 import ../datephrase { Reader, Reading }
 import ../src/conventions { Conventions, Margins }
+import ./helpers { as_labeled }
 import ./model { House }
 
 const dates = """
@@ -41,7 +42,7 @@ test "a label reads back as the same ranges and the same label" (house: House, s
   reader = house.reader()
   for phrase in jumbles(seed) {
     reading = reader.read(phrase)
-    expect (phrase, reader.read(reading.label)) == (phrase, Reading { ..reading, unused: [] })
+    expect (phrase, reader.read(reading.label)) == (phrase, as_labeled(reading))
   }
 }
 

@@ -2,20 +2,28 @@ import ../datephrase { Reader, Reading }
 import ../src/conventions { Conventions }
 import ../src/ranges { Range }
 
-// Reads a phrase, and returns "ranges | label", followed by " | unused words" if there are any.
+// Reads a phrase, and returns "ranges | label", followed by " | unused words" if there are any,
+// and by " | disagree" if its dates do.
 pub fn summary(phrase: Str, house: Conventions = Conventions {}) -> Text {
   reader = Reader.new(house)
   reading = reader.read(phrase)
 
   // Every example also checks that its label says the same as its ranges.
-  expect reader.read(reading.label) == Reading { ..reading, unused: [] }
+  expect reader.read(reading.label) == as_labeled(reading)
 
   var text = "{of_ranges(reading.ranges)} | {reading.label}"
   if not reading.unused.is_empty() {
     text.add(" | {reading.unused.map(it => it.text).join(" + ")}")
   }
 
+  if reading.dates_disagree { text.add(" | disagree") }
   text
+}
+
+// What a reading's label should read as. It has no unused words, and it keeps dates that disagree
+// apart with a semicolon.
+pub fn as_labeled(reading: Reading) -> Reading {
+  Reading { ..reading, unused: [], dates_disagree: false }
 }
 
 // Whether a phrase gives no date, and all of it comes back.

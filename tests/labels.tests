@@ -1,14 +1,14 @@
 // A label says what its ranges say: reading it again gives the same ranges.
 
 import random { Rng }
-import ../datephrase { Reader, Reading }
+import ../datephrase { Reader }
 import ../src/conventions { Conventions }
-import ./helpers { summary }
+import ./helpers { as_labeled, summary }
 import ./model { House, pick }
 
 fn expect_label_reads_back(reader: Reader, phrase: Str) {
   reading = reader.read(phrase)
-  expect (phrase, reader.read(reading.label)) == (phrase, Reading { ..reading, unused: [] })
+  expect (phrase, reader.read(reading.label)) == (phrase, as_labeled(reading))
 }
 
 test "a span keeps its era beside an alternative in another" {

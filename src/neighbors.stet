@@ -1,0 +1,52 @@
+// Finds the dates that are written as a pair is, as in "Edo period, 18th century".
+
+import ./clauses
+import ./conventions { Conventions }
+import ./lists
+import ./statements { Statement }
+import ./timeline { Timeline }
+import ./tokens { Token }
+
+// Sets `is_linked` on each statement that only a comma or a bracket parts from a date of making.
+pub fn link(edit said: List<Statement>, all: [Token], house: Conventions) {
+  proved require every statement in said { statement.has_drafts() }
+
+  // Few phrases need this, and it takes a reading of its own.
+  var unclear: List<Bool>? = none
+  for at in 1..said.size {
+    (start, end) = extent_of_pair(said[at - 1], said[at], all) else continue
+    if unclear is none { unclear = clauses.find_unclear(all, used_by(said, house)) }
+    said[at].is_linked = unclear?.slice(start, end)?.has(true) == false
+  }
+}
+
+// Returns where the last date of one statement starts and the first date of the next ends, if
+// their punctuation is a pair's.
+fn extent_of_pair(one: Statement, next: Statement, all: [Token]) -> (Size, Size)? {
+  if (one.last_topic else one.topic).role != :making { return none }
+  :written(left) = one.when else return none
+  :written(right) = next.when else return none
+  if not is_link(try all.slice(try one.end(), (try right.first()).start)) { return none }
+  start = lists.boundaries(left).last() else (try left.first()).start
+  (start, lists.boundaries(right).first() else try next.end())
+}
+
+// Whether what stands between two dates is a comma, or puts the second in brackets.
+fn is_link(between: [Token]) -> Bool {
+  if between.any(token => token.word is :stop | :also or token.is_implied()) { return false }
+  between.any(token => token.word is :comma and not token.is_colon)
+    or between.last_where(token => token.word is :open_bracket | :close_bracket)?.word
+      == :open_bracket
+}
+
+// Returns the positions of the tokens in statements that aren't refused.
+fn used_by(said: [Statement], house: Conventions) -> Set<Size> {
+  proved require every statement in said { statement.has_drafts() }
+
+  var found = Timeline.new(), used = Set<Size>()
+  for statement in said {
+    if found.add(statement, house) != :refused { used.extend(statement.tokens) }
+  }
+
+  used
+}
