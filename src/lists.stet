@@ -1,6 +1,6 @@
 // Tells the commas of a list from those that part the object's date from something else's.
 
-import ./dates { Era }
+import ./dates { Era, Scale }
 import ./grammar { Draft }
 
 // Whether a draft ends a list, so that the commas before it part no dates.
@@ -33,6 +33,28 @@ pub fn partings(drafts: [Draft]) -> List<Size> {
     if drafts[at].joint != :comma { continue }
     if may_borrow(drafts[at - 1], drafts[0], next_era) { return [] }
     commas.push(drafts[at - 1].end)
+  }
+
+  commas.reversed()
+}
+
+// Returns the position of each comma that the grammar took for a list's, but that could part a
+// pair, as in "2nd millennium, 18th century", "1800s, 1850s" or "Tudor, Ming".
+pub fn commas_of_pairs(drafts: [Draft]) -> List<Size> {
+  has_span = drafts.any(draft => draft.joint is :to | :slash)
+  var commas = List<Size>(), next_scale: Scale? = none
+  for at in reverse 1..drafts.size {
+    if drafts[at].core is :ordinal(_, some(scale)) { next_scale = scale }
+    if drafts[at].joint != :comma { continue }
+    may_differ = match (drafts[at - 1].core, drafts[at].core) {
+      (:ordinal(_, some(scale)), _) => scale != next_scale
+      (:decade(one), :decade(other)) => one.value % 100 == 0 or other.value % 100 == 0
+      (:period(_, one), :period(_, other)) =>
+        has_span or (other.first <= one.first and one.last <= other.last)
+      else => false
+    }
+
+    if may_differ { commas.push(drafts[at].start) }
   }
 
   commas.reversed()

@@ -14,9 +14,16 @@ import ./years { Year }
 pub fn find(all: [Token], house: Conventions) -> List<Statement> {
   claim every statement in result { statement.is_faithful_to(all) }
 
-  var said = statements.find(all, house.latest_year, Hints {})
-  if hints_for(said, all, house) is some(hints) {
+  var hints = Hints {}
+  var said = statements.find(all, house.latest_year, hints)
+  if hints_for(said, all, house) is some(better) {
+    hints = better
     said = statements.find(all, house.latest_year, hints)
+  }
+
+  commas = neighbors.find_partings(said, all, hints, house)
+  if not commas.is_empty() {
+    said = statements.find(all, house.latest_year, hints.parted_at(commas))
   }
 
   neighbors.link(edit said, all, house)

@@ -3,7 +3,8 @@
 import ./clauses
 import ./conventions { Conventions }
 import ./lists
-import ./statements { Statement }
+import ./meaning
+import ./statements { Hints, Statement }
 import ./timeline { Timeline }
 import ./tokens { Token }
 
@@ -49,4 +50,56 @@ fn used_by(said: [Statement], house: Conventions) -> Set<Size> {
   }
 
   used
+}
+
+// Returns the commas that join a pair into one statement, in order. Parting it there gives each of
+// its dates its own marks. `hints` are those that `said` was found with.
+pub fn find_partings(
+  said: [Statement],
+  all: [Token],
+  hints: Hints,
+  house: Conventions,
+) -> List<Size> {
+  proved require every statement in said { statement.has_drafts() }
+
+  var commas = List<Size>(), in_refused = Set<Size>()
+  for statement in said {
+    :written(drafts) = statement.when else continue
+    if statement.topic.role != :making or drafts.size == 1 { continue }
+    own = lists.commas_of_pairs(drafts)
+    if not own.is_empty() and meaning.ranges_of(statement, [], none, house) is none {
+      in_refused.extend(own)
+    }
+
+    commas.append(own)
+  }
+
+  // A list that's put back together may no longer suit the date before it.
+  kept = between_pairs(commas, in_refused, all, hints, house)
+  if kept == commas { kept } else { between_pairs(kept, in_refused, all, hints, house) }
+}
+
+// Reads the phrase with its dates parted at these commas, and returns the ones that part a pair.
+fn between_pairs(
+  commas: [Size],
+  in_refused: Set<Size>,
+  all: [Token],
+  hints: Hints,
+  house: Conventions,
+) -> List<Size> {
+  if commas.is_empty() { return [] }
+  var said = statements.find(all, house.latest_year, hints.parted_at(commas))
+  link(edit said, all, house)
+  var found = Timeline.new(), ends_of_pairs = Set<Size>(), previous_end: Size? = none
+  for statement in said {
+    outcome = found.add(statement, house)
+    if previous_end is some(end) and outcome is not :refused | :alone {
+      // "2nd millennium, 15th century BC" stays refused, since both may be BC.
+      if outcome != :disagreeing or not in_refused.has(end) { ends_of_pairs.add(end) }
+    }
+
+    previous_end = statement.end()
+  }
+
+  commas.filter(comma => ends_of_pairs.has(comma))
 }

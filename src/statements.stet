@@ -83,6 +83,10 @@ pub data Hints {
   making: (Size, Size)? = none,
 }
 
+pub fn Hints.parted_at(self, commas: [Size]) -> Hints {
+  Hints { ..self, partings: (@partings + commas).sorted() }
+}
+
 // A number after `latest_year` isn't a date.
 pub fn find(all: [Token], latest_year: Int, hints: Hints) -> List<Statement> {
   claim every statement in result { statement.is_faithful_to(all) }

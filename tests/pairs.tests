@@ -78,3 +78,25 @@ test "an unused word between two dates, or in either one's clause, keeps them fr
     )
   )
 }
+
+test "a comma between a pair makes no list, even of dates that look alike" {
+  expect summary("probably 2nd millennium BC, 5th or 4th century BC")
+    .starts_with("-1999..-1000?, -499..-400 / -399..-300 | ")
+  expect summary("c. 1800s, 1950s").starts_with("~1775..1924, 1950..1959 | ")
+  expect summary("Tudor, early Ming?").starts_with("1485..1603, 1368..1459?? | ")
+  expect disagrees(each("1st millennium, 18th century", "1800s, 1950s", "Tudor, early Ming"))
+}
+
+test "a list of dates that aren't a pair stays a list" {
+  expect summary("Tudor, Ming or Qing").starts_with("1485..1603 / 1368..1644 / 1644..1912 | ")
+  expect summary("Edwardian, Meiji, Qing or Edo")
+    .ends_with("| Edwardian period or Meiji period or Qing dynasty or Edo period")
+  expect summary("Tudor, Ming? hilt").starts_with("1485..1603??, 1368..1644?? | ")
+  expect summary("restored Tudor, Ming?").starts_with("restored 1485..1603??, ")
+  expect summary("1800s, 1850s or 1860s", Conventions { hundreds: :decade })
+    == "1800..1809 / 1850..1859 / 1860..1869 | 1800s or 1850s or 1860s"
+}
+
+test "a millennium that may be BC like the century after it stays refused" {
+  expect summary("2nd millennium, 15th century BC").starts_with(" |  | ")
+}
