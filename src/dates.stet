@@ -242,6 +242,8 @@ pub fn Shape.is_approximate(self) -> Bool { @has(point => point.is_approximate) 
 // How sure the phrase is of a date, from most to least.
 pub type Certainty = certain | probable | possible
 
+pub fn Certainty.is_surer_than(self, other: Certainty) -> Bool { Int(self) < Int(other) }
+
 // It's an alternative if it's offered in place of the date before it.
 pub data Date { shape: Shape, certainty: Certainty, is_alternative: Bool = false }
 

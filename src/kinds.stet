@@ -5,6 +5,15 @@ import ./dates { Date, Point, Unit }
 // From finest to coarsest.
 pub type Kind = year | decade | century | millennium | period
 
+pub fn Kind.is_finer_than(self, other: Kind) -> Bool { Int(self) < Int(other) }
+
+// A span has the kind of its coarser end. "Later" is as coarse as can be.
+pub fn of_date(date: Date) -> Kind {
+  (start, end) = date.shape.outer_points() else return :period
+  (first, last) = (of_unit(start.unit), of_unit(end.unit))
+  if first.is_finer_than(last) { last } else { first }
+}
+
 table of_unit(unit: Unit) -> Kind {
   :numbered(:year, _, _)               => :year
   :numbered(:decade, _, _)             => :decade

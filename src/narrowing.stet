@@ -1,13 +1,136 @@
 // What the ranges of a pair say together.
 
+import ./dates { Certainty, Date }
+import ./kinds { Kind }
 import ./ranges { Range }
-import ./years
+import ./years { Year }
 
-// Whether some alternative on one side shares no year with the other side.
-pub fn disagree(first: [Range], second: [Range]) -> Bool {
-  first.any(one => second.any(other => not share_a_year(one, other)))
+// What narrowing needs to know of the dates that a range comes from.
+pub data Sources {
+  finest: Kind,
+  // The finest of those that are a year, a decade or a span of them, with no open end.
+  written: Kind?,
+  // The least doubt that any of them has. The range has the most.
+  surest: Certainty,
+}
+
+pub fn Sources.of(date: Date) -> Sources {
+  kind = kinds.of_date(date)
+  is_written = kind is :year | :decade and date.shape is :during(_) | :between(_, _)
+  Sources { finest: kind, written: if is_written { kind } else { none }, surest: date.certainty }
+}
+
+fn Sources.with(self, other: Sources) -> Sources {
+  Sources {
+    finest: if @finest.is_finer_than(other.finest) { @finest } else { other.finest },
+    written: if @keeps_years_beside(other.written) { @written } else { other.written },
+    surest: if @surest.is_surer_than(other.surest) { @surest } else { other.surest },
+  }
+}
+
+// Whether the curator wrote years that a date of this kind mustn't cut.
+fn Sources.keeps_years_beside(self, other: Kind?) -> Bool {
+  @written is some(kind)
+    and if other is some(other_kind) { kind.is_finer_than(other_kind) } else { true }
+}
+
+// One date of a pair, or one of its alternatives, or the result of narrowing them.
+pub data Side { range: Range, sources: Sources }
+
+pub type Verdict =
+  | narrowed(List<Side>)  // There's one for each alternative.
+  | doubtful              // A doubtful date would take a year from a surer one.
+  | disagreeing
+
+// Narrows two dates, of which at most one has alternatives.
+pub fn narrow(first: [Side], second: [Side]) -> Verdict {
+  proved require min(first.size, second.size) == 1
+
+  var narrowed = List<Side>()
+  for at in 0..max(first.size, second.size) {
+    (one, other) = (side_at(first, at), side_at(second, at))
+    if not share_a_year(one.range, other.range) { return :disagreeing }
+    narrowed.push(combine(one, other))
+  }
+
+  if is_spared(first, second, narrowed) and is_spared(second, first, narrowed) {
+    :narrowed(narrowed)
+  } else {
+    :doubtful
+  }
+}
+
+// A date with no alternatives stands beside each of the other's.
+fn side_at(sides: [Side], at: Size) -> read Side {
+  proved require sides.size == 1 or at < sides.size
+
+  sides[if sides.size == 1 { 0 } else { at }]
 }
 
 fn share_a_year(one: Range, other: Range) -> Bool {
   years.runs_forward(one.earliest, other.latest) and years.runs_forward(other.earliest, one.latest)
+}
+
+fn combine(one: Side, other: Side) -> Side {
+  (left, right) = (one.range, other.range)
+  (earliest, latest) = if one.sources.keeps_years_beside(other.sources.finest) {
+    (left.earliest, left.latest)
+  } else if other.sources.keeps_years_beside(one.sources.finest) {
+    (right.earliest, right.latest)
+  } else {
+    (years.later_start(left.earliest, right.earliest), years.earlier_end(left.latest, right.latest))
+  }
+
+  range = Range {
+    ..left,
+    earliest,
+    latest,
+    certainty: if left.certainty.is_surer_than(right.certainty) {
+      right.certainty
+    } else {
+      left.certainty
+    },
+    is_approximate: left.is_approximate or right.is_approximate,
+    wording: "{left.wording}, {right.wording}",
+  }
+
+  Side { range, sources: one.sources.with(other.sources) }
+}
+
+// Whether a date keeps all its years wherever it's surer than the other.
+fn is_spared(own: [Side], others: [Side], narrowed: [Side]) -> Bool {
+  proved require min(own.size, others.size) == 1 and narrowed.size == max(own.size, others.size)
+
+  if own is [only] {
+    is_surer = others.any(other => only.is_surer_than(other))
+    return not is_surer or cover(narrowed, only.range)
+  }
+
+  for at, side in own {
+    if side.is_surer_than(others[0]) and not cover(narrowed[at..at + 1], side.range) {
+      return false
+    }
+  }
+
+  true
+}
+
+fn Side.is_surer_than(self, other: Side) -> Bool {
+  @sources.surest.is_surer_than(other.range.certainty)
+}
+
+// Whether each year of a range is in one of the parts.
+fn cover(parts: [Side], whole: Range) -> Bool {
+  var (next, last) = ends_of(whole)
+  for (from, to) in parts.map(part => ends_of(part.range)).sorted() {
+    if from > next { break }
+    if to >= last { return true }
+    next = max(next, if to == -1 { 1 } else { to + 1 })
+  }
+
+  false
+}
+
+fn ends_of(range: Range) -> (Int, Int) {
+  (range.earliest else Int.min_value(), range.latest else Int.max_value())
 }

@@ -105,7 +105,8 @@ pub fn of_dates(
   ranges
 }
 
-fn of_alternatives(
+// Returns the ranges of a date and its alternatives, or none if any of them runs backward.
+pub fn of_alternatives(
   topic: Topic,
   names_event: Bool,
   group: Size,

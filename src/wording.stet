@@ -16,6 +16,18 @@ pub fn of_date(date: Date, event: Str, style: Style) -> Text {
   "{of_certainty(date.certainty)}{event}{of_shape(date.shape, style)}"
 }
 
+// Whether two dates' wordings would read as one date if just a comma parted them, as "after the
+// Ming dynasty" and "before 1700" would.
+pub fn run_together(one: Date, next: Date) -> Bool {
+  if next.certainty != :certain { return false }
+  match (one.shape, next.shape) {
+    (:after(lower), :before(upper)) | (:before(upper), :after(lower)) =>
+      not lower.is_inclusive and not upper.is_inclusive
+    (:before(upper), :between(_, _)) => not upper.is_inclusive
+    else => false
+  }
+}
+
 table of_certainty(certainty: Certainty) -> Str {
   :certain  => ""
   :probable => "probably "

@@ -22,6 +22,16 @@ pub fn runs_forward(earliest: Int?, latest: Int?) -> Bool {
 // Returns the earlier of two first years. An open start is earlier than any.
 pub fn earlier_start(one: Year?, other: Year?) -> Year? { min(try one, try other) }
 
+// Returns the later of two first years.
+pub fn later_start(one: Year?, other: Year?) -> Year? {
+  max(one else return other, other else return one)
+}
+
+// Returns the earlier of two last years. An open end is later than any.
+pub fn earlier_end(one: Year?, other: Year?) -> Year? {
+  min(one else return other, other else return one)
+}
+
 // Whether one first year is no later than another.
 pub spec fn starts_by(one: Int?, other: Int?) -> Bool {
   if one is some(year) { other is some(limit) and year <= limit }

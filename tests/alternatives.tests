@@ -35,7 +35,7 @@ test "dates that are both true aren't alternatives, nor a span" {
   expect summary(each("1850 and 1860", "1850, 1860")) == "1850..1850, 1860..1860 | 1850; 1860"
   expect summary("16th and 19th centuries") == "1500..1599, 1800..1899 | 16th century; 19th century"
   expect summary("18th century, 1750 or 1760")
-    == "1700..1799, 1750..1750 / 1760..1760 | 18th century; 1750 or 1760"
+    == "1750..1750 / 1760..1760 | 18th century, 1750 or 1760"
 }
 
 test "a king's number isn't a century" {

@@ -245,7 +245,8 @@ test "saying a doubtful date twice doesn't make either certain" (house: House, s
       "{one} {aside} or 1999",
     ] {
       reading = reader.read(phrase)
-      if reading.ranges.size < 2 or reading.ranges.any(range => range.certainty == :certain) {
+      doubts = reading.label.count("probably") + reading.label.count("possibly")
+      if doubts < 2 or reading.ranges.any(range => range.certainty == :certain) {
         panic("'{phrase}' gives '{reading.label}'")
       }
     }

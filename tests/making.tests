@@ -23,7 +23,7 @@ test label {
   "acquired 1950, before 1950"        => "acquired 1950, made before 1950"
   "restored 1900, 1910 or 1920, 1750" => "restored 1900 or 1910 or 1920, made 1750"
   "restored 1900, 1750, 1950"         => "restored 1900, made 1750, restored 1950"
-  "found 1950, Ming (1400-1450)"      => "found 1950, made Ming dynasty; 1400–1450"
+  "found 1950, Ming (1400-1450)"      => "found 1950, made Ming dynasty, 1400–1450"
   "1850 (restored), found 1950, 1750" => "restored 1850, found 1950, made 1750"
   "found 1950, 1750 and 1760"         => "found 1950, made 1750; 1760"
 }

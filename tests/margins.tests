@@ -113,7 +113,7 @@ test "a margin is never a year, even where its date ended without it" {
 test "after a comma, a margin is told from the next date" {
   expect summary(each("AD 1200, ± 100", "1200, ± 100 years")) == "~1100..1300 | about 1200 ± 100"
   expect summary("AD 800, ± 850") == "800..800, ~845..855 | AD 800; about AD 850"
-  expect summary("Tang, ± 750") == "618..907, ~745..755 | Tang dynasty; about AD 750"
+  expect summary("Tang, ± 750") == "~745..755 | Tang dynasty, about AD 750"
   expect summary("1850, ± 30 cm") == "1850..1850 | 1850 | ± 30 cm"
 }
 

@@ -12,7 +12,7 @@ test summary {
   "Ming-Qing"                      => "1368..1912 | Ming dynasty to Qing dynasty"
   "300 BC to Han"                  => "-300..220 | 300 BC to Han dynasty"
   "Han dynasty AD 100"             => "-206..220, 100..100 | Han dynasty; AD 100"
-  "Edo period, 18th century"       => "1603..1868, 1700..1799 | Edo period; 18th century"
+  "Edo period, 18th century"       => "1700..1799 | Edo period, 18th century"
   "Jomon period"                   => " |  | Jomon"
 }
 
@@ -115,8 +115,8 @@ test "a span that's marked, or too far from the house's, isn't a period's own ye
 }
 
 test "other years in brackets are a date of their own" {
-  expect summary("Ming (1500-1520)") == "1368..1644, 1500..1520 | Ming dynasty; 1500–1520"
-  expect summary("Han (AD 206-220)") == "-206..220, 206..220 | Han dynasty; AD 206–220"
+  expect summary("Ming (1500-1520)") == "1500..1520 | Ming dynasty, 1500–1520"
+  expect summary("Han (AD 206-220)") == "206..220 | Han dynasty, AD 206–220"
 }
 
 fn years_of(period: Period) -> Text {
