@@ -6,8 +6,10 @@ import ./meaning
 import ./neighbors
 import ./ranges { Range }
 import ./statements { Hints, Statement, Tie }
+import ./timeline { Timeline }
 import ./tokens { Token }
 import ./years { Year }
+import ./dates
 
 // Returns the phrase's statements, each with the event that it's finally given, and linked to any
 // that it may be a pair with.
@@ -83,8 +85,8 @@ fn find_earlier_date(said: [Statement], all: [Token], house: Conventions) -> Hin
       }
     }
 
-    earliest = ranges.earliest_of(entry.ranges)
-    begins = if entry.tie == :event { earliest } else { years.earlier_start(begins, earliest) }
+    if entry.tie == :event { begins = entry.earliest }
+    begins = years.earlier_start(begins, entry.earliest)
     start = entry.end
   }
 
@@ -108,18 +110,41 @@ fn end_of_earlier(entries: [Entry], year: Year) -> Size? {
   end
 }
 
-// A statement's dates, which are written from `start` to `end`.
-data Entry { tie: Tie, start: Size, end: Size, ranges: List<Range> }
+// A statement's dates and any that narrow with them, which are written from `start` to `end`.
+data Entry {
+  tie: Tie,
+  start: Size,
+  end: Size,
+  // The first year of its dates if they stay the event's, and so don't narrow.
+  earliest: Year?,
+  // Its ranges if they're the object's, and the position of the first among the phrase's.
+  ranges: List<Range> = [],
+  position: Size,
+}
 
 // Reads the phrase with its dates parted at these commas, and leaves out any that are refused.
 fn read_entries(all: [Token], commas: [Size], house: Conventions) -> List<Entry> {
-  statements.find(all, house.latest_year, Hints { partings: commas }).filter_map(statement => {
-    :written(drafts) = statement.when else return none
-    Entry {
-      tie: statement.tie,
-      start: (try drafts.first()).start,
-      end: try statement.end(),
-      ranges: try meaning.ranges_of(statement, [], none, house),
+  var said = statements.find(all, house.latest_year, Hints { partings: commas })
+
+  // Only dates of making narrow, so each one that could be the object's is tried as that.
+  for edit statement in said {
+    if statement.tie != :event { statement.topic = dates.made }
+  }
+
+  neighbors.link(edit said, all, house)
+  var found = Timeline.new(), entries = List<Entry>()
+  for statement in said {
+    :written(drafts) = statement.when else continue
+    earliest = ranges.earliest_of(meaning.ranges_of(statement, [], none, house) else continue)
+    (start, end, position) = (drafts[0].start, drafts[drafts.size - 1].end, found.ranges.size)
+    if found.add(statement, house) == :narrowed and edit entries.last() is some(entry) {
+      (entry.end, entry.earliest) = (end, years.earlier_start(entry.earliest, earliest))
+    } else {
+      entries.push(Entry { tie: statement.tie, start, end, earliest, position })
     }
-  })
+  }
+
+  var rest = copy found.ranges
+  for edit entry in reverse entries { entry.ranges = rest.split_off(entry.position) }
+  entries
 }

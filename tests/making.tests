@@ -55,6 +55,36 @@ test "a date that may be the event's stays so" {
   expect not label(phrase).contains("made")
 }
 
+test "narrowed dates are the object's together" {
+  expect summary("acquired 1850, Edo period, 18th century")
+    == "acquired 1850..1850, 1700..1799 | acquired 1850, made Edo period, 18th century"
+  expect label("acquired 1850, 18th century (Edo)")
+    == "acquired 1850, made 18th century, Edo period"
+  expect label("acquired 1950, 20th century, 1920s, 1925, restored 1960")
+    == "acquired 1950, made 20th century, 1920s, 1925, restored 1960"
+  expect label("found 1850, Edo, 17th or 18th century")
+    == "found 1850, made Edo period, 17th century or 18th century"
+  expect label("found 1850, 2nd millennium, 18th century")
+    == "found 1850, made 2nd millennium, 18th century"
+}
+
+test "narrowed dates that don't end in time stay the event's together" {
+  phrase = each(
+    "acquired 1850, Edo period, 19th century",
+    "acquired 1870, Edo period, c. 1868",
+    "acquired 1850, Edo period, 18th or 19th century",
+    "restored 1950, 20th century, 1960s, 1920",
+  )
+  expect not label(phrase).contains("made")
+}
+
+test "only the first of two dates that don't narrow is the object's" {
+  expect label("acquired 1950, Ming, 18th century")
+    == "acquired 1950, made Ming dynasty, acquired 18th century"
+  expect label("acquired 1950, Edo, 18th-century hilt")
+    == "acquired 1950, made Edo period, acquired 18th century | hilt"
+}
+
 test "two restorations stay two" {
   expect label("restored 1900, 1950") == "restored 1900, restored 1950"
   expect label("1750, restored 1950, 1900") == "1750, restored 1950, restored 1900"
