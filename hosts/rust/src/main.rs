@@ -64,6 +64,9 @@ fn print(out: &mut impl Write, Object { number, reading }: &Object) -> io::Resul
         previous_group = Some(range.group);
     }
 
+    if reading.dates_disagree {
+        writeln!(out, "  the dates disagree")?;
+    }
     for unused in &reading.unused {
         writeln!(out, "  unused: {}", unused.text)?;
     }

@@ -77,3 +77,9 @@ fn an_alteration_is_not_the_date_of_making() {
     let phrase = "late 18th century, altered about 1850";
     assert_eq!(years_that_find(phrase, &[1766, 1767, 1799, 1850]), [1767, 1799]);
 }
+
+#[test]
+fn a_period_is_only_searched_within_its_century() {
+    let phrase = "Edo period (1615–1868), 18th century";
+    assert_eq!(years_that_find(phrase, &[1620, 1699, 1700, 1799, 1800]), [1700, 1799]);
+}

@@ -35,6 +35,12 @@ A5: 1756 or later
 A6: undated
 A7: (no date read)
   unused: AH 1250
+A8: Edo period (1615–1868), 18th century
+  made 1700..1799
+A9: Ming dynasty; 18th century
+  made 1368..1644
+  made 1700..1799
+  the dates disagree
 ";
     assert_eq!(String::from_utf8(run(&[], SAMPLE).stdout).unwrap(), expected);
 }

@@ -29,6 +29,12 @@ fn a_huge_phrase_is_read_in_good_time() {
         ("1750, 120 x 80 cm, ", 100_000),
         ("Ming, Qing, ", 200_000),
         ("Ming (1368-1644) ", 100_000),
+        ("Edo (1615-1868), 18th century; ", 100_000),
+        ("Edo, 18th century, ", 100_000),
+        ("Ming, 18th century, ", 200_000),
+        ("hilt Edo (1750, ", 200_000),
+        ("2nd millennium, 18th century, ", 100_000),
+        ("Tudor, Ming, ", 100_000),
         ("1850? (1860) ", 200_000),
         ("1850 (Paris) or ", 100_000),
         ("1850 or later early ", 100_000),
@@ -81,6 +87,22 @@ fn a_huge_list_of_one_events_dates_is_read_in_good_time() {
         (format!("restored {}1750", many("1950, ")), 100_001),
         (format!("restored 1950, {}1960", many("1750 (Paris) or ")), 100_002),
         (format!("{}1750; {}", many("1750 or "), many("later mounts; ")), 200_001),
+    ] {
+        let started = Instant::now();
+        assert_eq!(reader.read(&phrase).unwrap().ranges.len(), ranges, "{}", &phrase[..30]);
+        assert!(started.elapsed() < Duration::from_secs(20), "{}", &phrase[..30]);
+    }
+}
+
+#[test]
+fn a_huge_list_of_alternatives_is_narrowed_in_good_time() {
+    let reader = Reader::new(&Conventions::standard().unwrap()).unwrap();
+    let many = |part: &str| part.repeat(100_000);
+    for (phrase, ranges) in [
+        (format!("about Edo, {}1750, 18th century", many("1750 or ")), 100_001),
+        (format!("19th century, probably {}Meiji", many("Edo or ")), 100_001),
+        (format!("{}1750, {}Edo", many("1750 or "), many("Edo or ")), 200_002),
+        (format!("acquired 1950, {}1750", many("Edo, 18th century and ")), 100_002),
     ] {
         let started = Instant::now();
         assert_eq!(reader.read(&phrase).unwrap().ranges.len(), ranges, "{}", &phrase[..30]);
