@@ -93,7 +93,8 @@ Narrowing
 - A further date narrows the result in turn, if it suits each date already in it. It doesn't cut a result that has a finer year or decade with no open end, and it's only kept whole itself if it's the finest.
 - Both dates keep their own ranges if they share no year, or if one alternative shares none with the other date. The reading then says that its dates disagree. This comes before doubt, and nothing else makes a reading disagree.
 - They also keep them if one is more doubtful, and narrowing would leave out a year of the surer one. Doubtful alternatives may cover those years between them, as in "probably Edo or Meiji, 19th century". A sure date still counts as sure in a doubtful result, so "probably Ming, 16th century, probably 1550s" keeps its whole century.
-- The label gives a pair's dates in the phrase's order, each with its own marks, with a comma between, and names their event once at most. But it names the event between two opposite limits, as in "after the Ming dynasty, made before 1700", which would otherwise read back as one date.
+- The label gives a pair's dates in the phrase's order, each with its own marks, with a comma between, and names their event once at most. But it names the event between them if they'd otherwise read back wrongly: between opposite limits, as in "after the Ming dynasty, made before 1700", or where one could borrow the other's era, as in "1st millennium, made 1st century BC or later".
+- "2nd millennium, 15th century BC" is refused, since both may be BC.
 - A narrowed range's wording has both dates, with just its own alternative, as in "Edo period, 18th century" for the second range of "Edo period, 17th or 18th century".
 - Dates that stay apart have a semicolon between them in the label wherever a comma would read back as a pair. So a label never disagrees.
 - Narrowed dates count as one date, both when "later" counts from them and when the making follows another event's date.

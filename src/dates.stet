@@ -253,6 +253,8 @@ pub fn with_alternatives(all: [Date]) -> [Date] {
   all[..1 + (others.find_where(date => not date.is_alternative) else others.size)]
 }
 
+pub fn any_bc(all: [Date]) -> Bool { all.any(date => date.shape.has(point => point.is_bc())) }
+
 // What a date is the date of.
 pub data Topic { event: Text, role: Role }
 

@@ -60,46 +60,37 @@ pub fn find_partings(
   hints: Hints,
   house: Conventions,
 ) -> List<Size> {
-  proved require every statement in said { statement.has_drafts() }
-
-  var commas = List<Size>(), in_refused = Set<Size>()
-  for statement in said {
-    :written(drafts) = statement.when else continue
-    if statement.topic.role != :making or drafts.size == 1 { continue }
-    own = lists.commas_of_pairs(drafts)
-    if not own.is_empty() and meaning.ranges_of(statement, [], none, house) is none {
-      in_refused.extend(own)
-    }
-
-    commas.append(own)
-  }
+  commas = said.flat_map(statement => commas_to_try(statement, house))
 
   // A list that's put back together may no longer suit the date before it.
-  kept = between_pairs(commas, in_refused, all, hints, house)
-  if kept == commas { kept } else { between_pairs(kept, in_refused, all, hints, house) }
+  kept = between_pairs(commas, all, hints, house)
+  if kept == commas { kept } else { between_pairs(kept, all, hints, house) }
+}
+
+fn commas_to_try(statement: Statement, house: Conventions) -> List<Size> {
+  :written(drafts) = statement.when else return []
+  if statement.topic.role != :making or drafts.size < 2 { return [] }
+  commas = lists.commas_of_pairs(drafts)
+
+  // "2nd millennium, 15th century BC" stays refused, since both may be BC.
+  if commas.is_empty() or meaning.ranges_of(statement, [], none, house) is none {
+    []
+  } else {
+    commas
+  }
 }
 
 // Reads the phrase with its dates parted at these commas, and returns the ones that part a pair.
-fn between_pairs(
-  commas: [Size],
-  in_refused: Set<Size>,
-  all: [Token],
-  hints: Hints,
-  house: Conventions,
-) -> List<Size> {
+fn between_pairs(commas: [Size], all: [Token], hints: Hints, house: Conventions) -> List<Size> {
   if commas.is_empty() { return [] }
   var said = statements.find(all, house.latest_year, hints.parted_at(commas))
   link(edit said, all, house)
-  var found = Timeline.new(), ends_of_pairs = Set<Size>(), previous_end: Size? = none
+  var found = Timeline.new(), pairs_at = Set<Size>(), previous_end: Size? = none
   for statement in said {
-    outcome = found.add(statement, house)
-    if previous_end is some(end) and outcome is not :refused | :alone {
-      // "2nd millennium, 15th century BC" stays refused, since both may be BC.
-      if outcome != :disagreeing or not in_refused.has(end) { ends_of_pairs.add(end) }
-    }
-
+    is_pair = found.add(statement, house) is :narrowed | :doubtful | :disagreeing
+    if is_pair and previous_end is some(end) { pairs_at.add(end) }
     previous_end = statement.end()
   }
 
-  commas.filter(comma => ends_of_pairs.has(comma))
+  commas.filter(comma => pairs_at.has(comma))
 }

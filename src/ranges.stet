@@ -136,7 +136,7 @@ pub fn of_alternatives(
     }
   }
 
-  is_beside_bc = alternatives.any(date => date.shape.has(point => point.is_bc()))
+  is_beside_bc = dates.any_bc(alternatives)
   style = Style { eras: house.era_style, is_beside_bc, periods: house.periods }
   var ranges = List<Range>()
   for at, date in alternatives {

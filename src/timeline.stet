@@ -55,7 +55,7 @@ pub fn Timeline.add(edit self, statement: Statement, house: Conventions) -> Outc
 fn Timeline.narrow(edit self, next: Range, alternatives: [Date], house: Conventions) -> Outcome {
   start = @ranges.size - @last_sources.size
   previous = @last_dates[@last_dates.size - 1]
-  names_event = wording.run_together(previous[previous.size - 1], alternatives[0])
+  names_event = wording.run_together(previous, alternatives)
   topic = Topic { event: next.event, role: next.role }
   worded = ranges.of_alternatives(topic, names_event, start, alternatives, house) else never
   first = List.filled_by(@last_sources.size, at => Side {

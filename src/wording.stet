@@ -16,14 +16,33 @@ pub fn of_date(date: Date, event: Str, style: Style) -> Text {
   "{of_certainty(date.certainty)}{event}{of_shape(date.shape, style)}"
 }
 
-// Whether two dates' wordings would read as one date if just a comma parted them, as "after the
-// Ming dynasty" and "before 1700" would.
-pub fn run_together(one: Date, next: Date) -> Bool {
+// Whether two dates of a pair, each with its alternatives, would be misread if just a comma parted
+// their wordings.
+pub fn run_together(first: [Date], second: [Date]) -> Bool {
+  one = first.last() else return false
+  next = second.first() else return false
+  are_opposite_limits(one, next)
+    or (dates.any_bc(first) != dates.any_bc(second) and look_alike(one, next))
+}
+
+// "After the Ming dynasty, before 1700" reads as one date.
+fn are_opposite_limits(one: Date, next: Date) -> Bool {
   if next.certainty != :certain { return false }
   match (one.shape, next.shape) {
     (:after(lower), :before(upper)) | (:before(upper), :after(lower)) =>
       not lower.is_inclusive and not upper.is_inclusive
     (:before(upper), :between(_, _)) => not upper.is_inclusive
+    else => false
+  }
+}
+
+// The first of "1st millennium, 1st century BC or later" could borrow its era from the second.
+fn look_alike(one: Date, next: Date) -> Bool {
+  (_, end) = one.shape.outer_points() else return false
+  (start, _) = next.shape.outer_points() else return false
+  match (end.unit, start.unit) {
+    (:numbered(:century | :millennium, _, _), :numbered(:century | :millennium, _, _)) => true
+    (:numbered(:decade | :hundred, _, _), :numbered(:decade | :hundred, _, _)) => true
     else => false
   }
 }

@@ -115,6 +115,11 @@ test "a label keeps opposite limits from reading as one date" {
     == "1501..1599 | before the Qing dynasty, made after 1500 and before 1600"
 }
 
+test "a label keeps a millennium from borrowing a century's era" {
+  expect summary("1st millennium AD, 1st century BC or later")
+    == "1..999 | 1st millennium, made 1st century BC or later"
+}
+
 test "dates that aren't a pair keep their ranges" {
   (phrase, expected) = each(
     ("Ming dynasty; 18th century", "1368..1644, 1700..1799 | Ming dynasty; 18th century"),

@@ -98,5 +98,10 @@ test "a list of dates that aren't a pair stays a list" {
 }
 
 test "a millennium that may be BC like the century after it stays refused" {
-  expect summary("2nd millennium, 15th century BC").starts_with(" |  | ")
+  phrase = each(
+    "2nd millennium, 15th century BC",
+    "1st millennium, c. 1st century BC",
+    "c. 1st century BC, 1st millennium",
+  )
+  expect summary(phrase).starts_with(" |  | ")
 }
