@@ -22,9 +22,10 @@ pub fn link(edit said: List<Statement>, all: [Token], house: Conventions) {
 }
 
 // Returns where the last date of one statement starts and the first date of the next ends, if
-// their punctuation is a pair's.
+// they may be of one making and their punctuation is a pair's.
 fn extent_of_pair(one: Statement, next: Statement, all: [Token]) -> (Size, Size)? {
-  if (one.last_topic else one.topic).role != :making { return none }
+  topic = one.last_topic else one.topic
+  if topic.role != :making or (next.topic != topic and next.last_topic != topic) { return none }
   :written(left) = one.when else return none
   :written(right) = next.when else return none
   if not is_link(try all.slice(try one.end(), (try right.first()).start)) { return none }
