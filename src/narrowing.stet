@@ -42,12 +42,67 @@ pub type Verdict =
   | doubtful              // A doubtful date would take a year from a surer one.
   | disagreeing
 
+// Whether a range loses no year that two others both allow, adds none that neither allows, and has
+// the marks of both.
+pub spec fn is_narrowing(range: Range, one: Range, other: Range) -> Bool {
+  (every year: Int {
+    (if one.covers(year) and other.covers(year) { range.covers(year) })
+      and if range.covers(year) { one.covers(year) or other.covers(year) }
+  })
+    and Int(range.certainty) == max(Int(one.certainty), Int(other.certainty))
+    and range.is_approximate == (one.is_approximate or other.is_approximate)
+}
+
+// Whether each year of a range is in one of the parts.
+pub spec fn is_covered(whole: Range, parts: [Side]) -> Bool {
+  every year: Year {
+    if whole.covers(year) {
+      any part in parts { part.range.covers(year) }
+    }
+  }
+}
+
 // Narrows two dates, of which at most one has alternatives.
 pub fn narrow(first: [Side], second: [Side]) -> Verdict {
   proved require min(first.size, second.size) == 1
 
+  // Each alternative is narrowed, and stays a range of its own.
+  claim if result is :narrowed(sides) {
+    sides.size == max(first.size, second.size)
+      and every at, side in sides { side.comes_from(side_at(first, at), side_at(second, at)) }
+  }
+
+  // A doubtful date never takes a year from a surer one.
+  claim if result is :narrowed(sides) {
+    every at in 0..sides.size {
+      (if side_at(first, at).is_surer_than(side_at(second, at)) {
+        is_covered(side_at(first, at).range, sides)
+      })
+        and if side_at(second, at).is_surer_than(side_at(first, at)) {
+          is_covered(side_at(second, at).range, sides)
+        }
+    }
+  }
+
+  // The dates disagree just if an alternative shares no year with the other date, whatever their
+  // doubt. Otherwise only doubt keeps them apart.
+  claim (result is :disagreeing) == any at in 0..max(first.size, second.size) {
+    not share_a_year(side_at(first, at).range, side_at(second, at).range)
+  }
+
+  claim if result is :doubtful {
+    any one in first {
+      any other in second { one.is_surer_than(other) or other.is_surer_than(one) }
+    }
+  }
+
   var narrowed = List<Side>()
   for at in 0..max(first.size, second.size) {
+    invariant narrowed.size == at and every done, side in narrowed {
+      share_a_year(side_at(first, done).range, side_at(second, done).range)
+        and side.comes_from(side_at(first, done), side_at(second, done))
+    }
+
     (one, other) = (side_at(first, at), side_at(second, at))
     if not share_a_year(one.range, other.range) { return :disagreeing }
     narrowed.push(combine(one, other))
@@ -61,17 +116,45 @@ pub fn narrow(first: [Side], second: [Side]) -> Verdict {
 }
 
 // A date with no alternatives stands beside each of the other's.
-fn side_at(sides: [Side], at: Size) -> read Side {
+pub fn side_at(sides: [Side], at: Size) -> read Side {
   proved require sides.size == 1 or at < sides.size
 
   sides[if sides.size == 1 { 0 } else { at }]
 }
 
 fn share_a_year(one: Range, other: Range) -> Bool {
+  claim every year: Int {
+    if one.covers(year) and other.covers(year) { result }
+  }
+
+  claim if result and one.runs_forward() and other.runs_forward() {
+    year = years.later_start(one.earliest, other.earliest)
+      else years.earlier_end(one.latest, other.latest)
+      else 1
+    one.covers(year) and other.covers(year)
+  }
+
   years.runs_forward(one.earliest, other.latest) and years.runs_forward(other.earliest, one.latest)
 }
 
+pub spec fn Side.comes_from(self, one: Side, other: Side) -> Bool {
+  is_narrowing(@range, one.range, other.range)
+    and (if one.range.is_marked() and other.range.is_marked() { @range.is_marked() })
+    and @range.is_of_a_pair()
+    and Int(@sources.surest) == min(Int(one.sources.surest), Int(other.sources.surest))
+}
+
 fn combine(one: Side, other: Side) -> Side {
+  proved require share_a_year(one.range, other.range)
+  claim result.comes_from(one, other)
+
+  // Only written years reach beyond the other date.
+  claim if one.sources.written is none and other.sources.written is none {
+    every year: Int {
+      result.range.covers(year) == (one.range.covers(year) and other.range.covers(year))
+    }
+  }
+
   (left, right) = (one.range, other.range)
   (earliest, latest) = if one.sources.keeps_years_beside(other.sources.finest) {
     (left.earliest, left.latest)
@@ -100,6 +183,17 @@ fn combine(one: Side, other: Side) -> Side {
 // Whether a date keeps all its years wherever it's surer than the other.
 fn is_spared(own: [Side], others: [Side], narrowed: [Side]) -> Bool {
   proved require min(own.size, others.size) == 1 and narrowed.size == max(own.size, others.size)
+  claim if result {
+    every at in 0..narrowed.size {
+      if side_at(own, at).is_surer_than(side_at(others, at)) {
+        is_covered(side_at(own, at).range, narrowed)
+      }
+    }
+  }
+
+  claim result or any side in own {
+    any other in others { side.is_surer_than(other) }
+  }
 
   if own is [only] {
     is_surer = others.any(other => only.is_surer_than(other))
@@ -115,14 +209,21 @@ fn is_spared(own: [Side], others: [Side], narrowed: [Side]) -> Bool {
   true
 }
 
-fn Side.is_surer_than(self, other: Side) -> Bool {
+pub fn Side.is_surer_than(self, other: Side) -> Bool {
   @sources.surest.is_surer_than(other.range.certainty)
 }
 
-// Whether each year of a range is in one of the parts.
 fn cover(parts: [Side], whole: Range) -> Bool {
+  claim if result { is_covered(whole, parts) }
+
   var (next, last) = ends_of(whole)
   for (from, to) in parts.map(part => ends_of(part.range)).sorted() {
+    invariant every year: Year {
+      if whole.covers(year) and year < next {
+        any part in parts { part.range.covers(year) }
+      }
+    }
+
     if from > next { break }
     if to >= last { return true }
     next = max(next, if to == -1 { 1 } else { to + 1 })

@@ -26,9 +26,24 @@ pub data Range {
   wording: Text,
 }
 
+pub spec fn Range.runs_forward(self) -> Bool { years.runs_forward(@earliest, @latest) }
+
+// Whether some text has the words for a range's marks.
+pub spec fn Range.is_marked_in(self, text: Str) -> Bool {
+  (if @certainty == :probable { text.contains("probably ") })
+    and (if @certainty == :possible { text.contains("possibly ") })
+    and (if @is_approximate { text.contains("about ") })
+}
+
 // Whether a range runs forward, and its wording has its marks.
+pub spec fn Range.is_marked(self) -> Bool { @runs_forward() and @is_marked_in(@wording) }
+
+// Whether its wording has a comma, as that of two narrowed dates does.
+pub spec fn Range.is_of_a_pair(self) -> Bool { @wording.contains(", ") }
+
+// The same as `is_marked`, for a single date, whose doubt comes first.
 pub spec fn Range.is_faithful(self) -> Bool {
-  years.runs_forward(@earliest, @latest)
+  @runs_forward()
     and (if @certainty == :probable { @wording.starts_with("probably ") })
     and (if @certainty == :possible { @wording.starts_with("possibly ") })
     and (if @is_approximate { @wording.contains("about ") })
@@ -41,7 +56,7 @@ pub spec fn Range.shows(self, marks: Marks) -> Bool {
   Marks { certainty: @certainty, is_approximate: is_vague }.includes(marks)
 }
 
-spec fn Range.covers(self, year: Int) -> Bool {
+pub spec fn Range.covers(self, year: Int) -> Bool {
   (@earliest else year) <= year <= (@latest else year)
 }
 

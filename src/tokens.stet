@@ -202,10 +202,22 @@ fn take_years_of_periods(phrase: Str, edit tokens: List<Token>, house: Conventio
     for within in start..=closing { tokens[within].word = :filler }
 
     // Years that aren't the house's have to come back if their period is refused.
-    if own != usual { tokens[start - 1].end = tokens[closing].end }
+    if own != usual { stretch(edit tokens, start - 1, closing) }
   }
 
   tokens.retain(token => token.word is not :filler)
+}
+
+// Makes the token at `at` take in the text of those that follow, as far as the one at `last`.
+fn stretch(edit tokens: List<Token>, at: Size, last: Size) {
+  proved require at < last < tokens.size
+  claim tokens.size == old tokens.size
+  claim if are_in_order(old tokens) { are_in_order(tokens) }
+
+  end = tokens[last].end
+  for within in reverse at + 1..last + 1 {
+    (tokens[within].start, tokens[within - 1].end) = (end, end)
+  }
 }
 
 // Returns what's in the brackets that open at `start`, if it's short enough to be a span of years.
