@@ -41,18 +41,22 @@ export fn Reader.read(self, phrase: Str) -> Reading {
       and if range.earliest is some(first) and range.latest is some(last) { first <= last }
   }
 
-  // A doubtful or approximate date stays that way in the label.
+  // A doubtful or approximate date stays that way in its wording, and in the label.
   claim every range in result.ranges {
-    result.label.contains(range.wording)
-      and (if range.certainty == :probable { range.wording.starts_with("probably ") })
-      and (if range.certainty == :possible { range.wording.starts_with("possibly ") })
-      and (if range.is_approximate { range.wording.contains("about ") })
+    range.is_marked_in(range.wording) and range.is_marked_in(result.label)
   }
 
-  // The ranges are just those of each date that's found, in order. None is merged with another or
-  // changed afterward, so the rules in proved.stet hold of what the caller gets.
-  claim result.ranges
-    == ranges_in(making.find(tokens.read(phrase, @vocabulary, @house), @house), @house)
+  // Unless two dates have narrowed each other, the doubt comes first and the label has the wording.
+  claim every range in result.ranges {
+    range.is_of_a_pair() or (range.is_faithful() and result.label.contains(range.wording))
+  }
+
+  // If no two dates are written as a pair is, none disagree, and the ranges are just those of each
+  // date that's found, in order. `Timeline.add` says what a pair changes.
+  spec statements = making.find(tokens.read(phrase, @vocabulary, @house), @house)
+  claim if every statement in statements { not statement.is_linked } {
+    result.ranges == ranges_in(statements, @house) and not result.dates_disagree
+  }
 
   // Each mark of doubt in the phrase is on a range, or else comes back as unused.
   claim every token in tokens.read(phrase, @vocabulary, @house) {
@@ -77,14 +81,14 @@ export fn Reader.read(self, phrase: Str) -> Reading {
   var found = Timeline.new(), used = Set<Size>()
   said = making.find(all, @house)
   for done, statement in said {
-    invariant found.ranges == ranges_in(said[..done], @house)
-    invariant every range in found.ranges { range.is_faithful() }
+    invariant if every earlier in said[..done] { not earlier.is_linked } {
+      found.ranges == ranges_in(said[..done], @house) and not found.dates_disagree
+    }
+
     invariant every at, token in all {
       if used.has(at) {
         token.word is not :unknown
-          and if token.word is :mark(marks) | :trailing_mark(marks) {
-            any range in found.ranges { range.shows(marks) }
-          }
+          and if token.word is :mark(marks) | :trailing_mark(marks) { found.shows(marks) }
       }
     }
 

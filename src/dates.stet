@@ -249,6 +249,8 @@ pub data Date { shape: Shape, certainty: Certainty, is_alternative: Bool = false
 
 // Returns the first date and its alternatives.
 pub fn with_alternatives(all: [Date]) -> [Date] {
+  claim min(all.size, 1) <= result.size <= all.size and result == all[..result.size]
+
   others = all.slice(1, all.size) else return all
   all[..1 + (others.find_where(date => not date.is_alternative) else others.size)]
 }

@@ -24,10 +24,11 @@ table of_unit(unit: Unit) -> Kind {
 
 // Whether a date, with its alternatives, suits each of the `earlier` ones with theirs.
 pub fn suits_all(alternatives: [Date], earlier: [List<Date>]) -> Bool {
-  not earlier.is_empty() and earlier.all(others => {
-    (alternatives.size == 1 or others.size == 1)
-      and alternatives.all(date => others.all(other => suit(date, other)))
-  })
+  claim if result and earlier.size > 0 and earlier[0].size > 0 {
+    every date in alternatives { date.shape is not :later(_) }
+  }
+
+  earlier.all(others => alternatives.all(date => others.all(other => suit(date, other))))
 }
 
 // Whether two dates have no kind in common, or are periods with one inside the other.

@@ -134,6 +134,11 @@ fn read_entries(all: [Token], commas: [Size], house: Conventions) -> List<Entry>
   neighbors.link(edit said, all, house)
   var found = Timeline.new(), entries = List<Entry>()
   for statement in said {
+    invariant every at, entry in entries {
+      entry.position <= found.ranges.size
+        and every earlier in 0..at { entries[earlier].position <= entry.position }
+    }
+
     :written(drafts) = statement.when else continue
     earliest = ranges.earliest_of(meaning.ranges_of(statement, [], none, house) else continue)
     (start, end, position) = (drafts[0].start, drafts[drafts.size - 1].end, found.ranges.size)
@@ -145,6 +150,11 @@ fn read_entries(all: [Token], commas: [Size], house: Conventions) -> List<Entry>
   }
 
   var rest = copy found.ranges
-  for edit entry in reverse entries { entry.ranges = rest.split_off(entry.position) }
+  for at in reverse 0..entries.size {
+    invariant every earlier in 0..at { entries[earlier].position <= rest.size }
+
+    entries[at].ranges = rest.split_off(entries[at].position)
+  }
+
   entries
 }

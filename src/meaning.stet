@@ -24,9 +24,22 @@ pub fn of_statement(
     made.size > 0 and every range in made { range.is_faithful() }
   }
 
+  claim if result is some(meant) {
+    meant.dates.size == meant.ranges.size and every at, range in meant.ranges {
+      ranges.is_range_of(range, meant.dates[at], house) and range.group >= earlier.size
+    }
+  }
+
   // The marks that stood apart from the date are on all of its ranges.
   claim if result?.ranges is some(made) {
-    every range in made { range.shows(statement.marks) }
+    every range in made {
+      range.shows(statement.marks)
+        and if statement.when is :written(_) { range.has(statement.marks) }
+    }
+  }
+
+  claim if result is some(meant) and statement.when is :later {
+    meant.dates is [date] and date.shape is :later(_) and not date.is_alternative
   }
 
   // Each draft is in its own range, or its span's, which has its marks and its open end.

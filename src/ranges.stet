@@ -56,6 +56,11 @@ pub spec fn Range.shows(self, marks: Marks) -> Bool {
   Marks { certainty: @certainty, is_approximate: is_vague }.includes(marks)
 }
 
+// The same, with no such allowance.
+pub spec fn Range.has(self, marks: Marks) -> Bool {
+  Marks { certainty: @certainty, is_approximate: @is_approximate }.includes(marks)
+}
+
 pub spec fn Range.covers(self, year: Int) -> Bool {
   (@earliest else year) <= year <= (@latest else year)
 }
@@ -86,6 +91,7 @@ pub fn of_dates(
   claim if result is some(ranges) {
     ranges.size == all.size
       and (every at, range in ranges { is_range_of(range, all[at], house) })
+      and (every range in ranges { range.group >= earlier.size })
       and every at in 1..all.size {
         (ranges[at].group == ranges[at - 1].group) == all[at].is_alternative
       }
@@ -99,7 +105,7 @@ pub fn of_dates(
     invariant every done, range in ranges {
       range.is_faithful()
         and is_range_of(range, all[done], house)
-        and range.group < earlier.size + ranges.size
+        and earlier.size <= range.group < earlier.size + ranges.size
     }
 
     invariant every done in 1..ranges.size {

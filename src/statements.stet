@@ -46,7 +46,7 @@ pub spec fn Statement.is_faithful_to(self, all: [Token]) -> Bool {
     }
 }
 
-spec fn Statement.keeps(self, word: Word) -> Bool {
+pub spec fn Statement.keeps(self, word: Word) -> Bool {
   @marks.keeps(word)
     or (@when is :written(drafts) and drafts.last() is some(last) and last.marks.keeps(word))
 }

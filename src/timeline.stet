@@ -7,20 +7,53 @@ import ./meaning { Meaning }
 import ./narrowing { Side, Sources }
 import ./ranges { Origin, Range }
 import ./statements { Statement }
+import ./vocabulary { Marks }
 import ./wording
+
+// What the last range and its alternatives come from.
+data Chain {
+  // The dates that have narrowed each other, each with its alternatives, if they're of a making.
+  dates: List<List<Date>> = [],
+  // What narrowing needs to know of them, for each of those ranges.
+  sources: List<Sources> = [],
+}
+
+// Whether a date would be a pair with these, if just a comma parted them. `previous` is their last
+// range, and `next` is its first.
+fn Chain.suits(self, previous: Range, next: Range, alternatives: [Date]) -> Bool {
+  previous.event == next.event
+    and not @dates.is_empty()
+    and min(@sources.size, alternatives.size) == 1
+    and kinds.suits_all(alternatives, @dates)
+}
 
 pub type Timeline {
   pub readonly ranges: List<Range> = [],
   pub readonly label: Text = "",
   pub readonly dates_disagree: Bool = false,
   origin: Origin? = none,
-  // The dates that the last range comes from, each with its alternatives, if they're of a making.
-  last_dates: List<List<Date>> = [],
-  // What narrowing needs to know of them, for that range and each of its alternatives.
-  last_sources: List<Sources> = [],
+  last: Chain = Chain {},
+}
+  claim every range in @ranges { is_labeled(range, @label) }
+  claim @origin == ranges.origin_of(@ranges)
+  claim @last.sources.size <= @ranges.size
+  claim every alternatives in @last.dates { alternatives.size > 0 }
+
+spec fn is_labeled(range: Range, label: Str) -> Bool {
+  range.is_marked()
+    and range.is_marked_in(label)
+    and (range.is_of_a_pair() or (range.is_faithful() and label.contains(range.wording)))
 }
 
 pub fn Timeline.new() -> Timeline { Timeline {} }
+
+// How many ranges come before those that the next date may narrow.
+pub fn Timeline.settled(self) -> Size { @ranges.size - @last.sources.size }
+
+// Whether a range has these marks, and will keep them however it's narrowed.
+pub spec fn Timeline.shows(self, marks: Marks) -> Bool {
+  any at, range in @ranges { range.has(marks) or (at < @settled() and range.shows(marks)) }
+}
 
 // What became of a statement's first date.
 pub type Outcome =
@@ -33,12 +66,29 @@ pub type Outcome =
 pub fn Timeline.add(edit self, statement: Statement, house: Conventions) -> Outcome {
   proved require statement.has_drafts()
 
+  // A statement's ranges are added just as they are, unless its first date narrows the last one.
+  spec own = meaning.ranges_of(statement, old @ranges, ranges.origin_of(old @ranges), house) else []
+  claim if result != :narrowed { @ranges == old @ranges + own }
+  claim if not statement.is_linked { result is :refused | :alone }
+
+  // Even then, no earlier date changes, and no mark is lost.
+  claim @ranges.size >= old @ranges.size
+  claim every at in 0..(old self).settled() { @ranges[at] == (old @ranges)[at] }
+  claim every marks: Marks {
+    if (old self).shows(marks) or (result != :refused and statement.keeps(:mark(marks))) {
+      @shows(marks)
+    }
+  }
+
+  claim @dates_disagree == (old @dates_disagree or result == :disagreeing)
+
   meant = meaning.of_statement(statement, @ranges, @origin, house) else return :refused
   Meaning { dates: said, ranges: made } = take meant
-  has_making = made.any(range => range.role == :making)
   first = dates.with_alternatives(said)
-  is_pair = statement.is_linked and @suits(made[0], first)
-  outcome: Outcome = if is_pair { @narrow(made[0], first, house) } else { :alone }
+  is_pair = statement.is_linked
+    and @ranges.last() is some(previous)
+    and @last.suits(previous, made[0], first)
+  outcome: Outcome = if is_pair { @narrow(made[..first.size], first, house) } else { :alone }
   if outcome == :narrowed {
     // The pair has one range fewer than its dates had.
     @append(made[first.size..].map(it => Range { ..it, group: it.group - 1 }), said[first.size..])
@@ -46,38 +96,59 @@ pub fn Timeline.add(edit self, statement: Statement, house: Conventions) -> Outc
     @append(made, said)
   }
 
-  // Looking back for it from each later event would take quadratic time.
-  if has_making { @origin = ranges.origin_of(@ranges) }
   outcome
 }
 
-// Narrows the last date by the next, unless they have to stay apart. `next` is its first range.
-fn Timeline.narrow(edit self, next: Range, alternatives: [Date], house: Conventions) -> Outcome {
-  start = @ranges.size - @last_sources.size
-  previous = @last_dates[@last_dates.size - 1]
-  names_event = wording.run_together(previous, alternatives)
-  topic = Topic { event: next.event, role: next.role }
+// Narrows the last date by the next, unless they have to stay apart. `next` has the ranges of
+// `alternatives`.
+fn Timeline.narrow(edit self, next: [Range], alternatives: [Date], house: Conventions) -> Outcome {
+  proved require @last.dates.size > 0 and min(@last.sources.size, alternatives.size) == 1
+  proved require next.size == alternatives.size
+    and every at, range in next { ranges.is_range_of(range, alternatives[at], house) }
+  claim result is :narrowed | :doubtful | :disagreeing
+  claim @dates_disagree == (old @dates_disagree or result == :disagreeing)
+  claim @settled() == (old self).settled()
+  claim if result != :narrowed { @ranges == old @ranges }
+
+  claim if result == :narrowed {
+    every marks: Marks {
+      if (old self).shows(marks) or next.any(range => range.has(marks)) { @shows(marks) }
+    }
+  }
+
+  // Each range of the last date gives way to its narrowing, and the ones before them stay.
+  spec earlier = (old @ranges)[(old self).settled()..]
+  claim every at in 0..@settled() { @ranges[at] == (old @ranges)[at] }
+  claim if result == :narrowed {
+    @last.sources.size == max(earlier.size, next.size) and every at in 0..@last.sources.size {
+      narrowing.is_narrowing(
+        @ranges[@settled() + at],
+        earlier[min(at, earlier.size - 1)],
+        next[min(at, next.size - 1)],
+      )
+    }
+  }
+
+  start = @settled()
+  names_event = wording.run_together(@last.dates[@last.dates.size - 1], alternatives)
+  topic = Topic { event: next[0].event, role: next[0].role }
   worded = ranges.of_alternatives(topic, names_event, start, alternatives, house) else never
-  first = List.filled_by(@last_sources.size, at => Side {
-    range: @ranges[start + at],
-    sources: @last_sources[at],
+  first = List.filled_by(@last.sources.size, at => {
+    Side { range: @ranges[start + at], sources: @last.sources[at] }
   })
 
-  second = List.filled_by(worded.size, at => Side {
-    range: worded[at],
-    sources: Sources.of(alternatives[at]),
+  second = List.filled_by(worded.size, at => {
+    Side { range: worded[at], sources: Sources.of(alternatives[at]) }
   })
 
   match narrowing.narrow(first, second) {
     :narrowed(sides) => {
+      add_wordings(edit @label, worded)
       @ranges.truncate(start)
       @ranges.append(sides.map(side => side.range))
-      @last_sources = sides.map(side => side.sources)
-      @last_dates.push(copy alternatives)
-      for at, range in worded {
-        @label.add("{if at == 0 { ", " } else { " or " }}{range.wording}")
-      }
-
+      @origin = ranges.origin_of(@ranges)
+      @last.dates.push(copy alternatives)
+      @last.sources = sides.map(side => side.sources)
       :narrowed
     }
     :doubtful => :doubtful
@@ -88,41 +159,55 @@ fn Timeline.narrow(edit self, next: Range, alternatives: [Date], house: Conventi
   }
 }
 
+// Adds the second date of a pair to a label.
+fn add_wordings(edit label: Text, alternatives: [Range]) {
+  claim label.starts_with(old label)
+  claim every range in alternatives { label.contains(range.wording) }
+
+  for at, range in alternatives {
+    label.add(if at == 0 { ", " } else { " or " })
+    label.add(range.wording)
+  }
+}
+
 // Adds ranges just as they are. Each comes from the date at its position in `said`.
 fn Timeline.append(edit self, take made: List<Range>, said: [Date]) {
-  proved require made.size == said.size
+  proved require made.size == said.size and every range in made { range.is_faithful() }
+  claim @ranges == old @ranges + old made and @dates_disagree == old @dates_disagree
+  claim @settled() >= (old self).settled()
+  claim if said is [only] and only.shape is :later(_) and not only.is_alternative {
+    @settled() == @ranges.size
+  }
 
+  has_making = made.any(range => range.role == :making)
   for at, range in take made {
     if said[at].is_alternative {
       @label.add(" or ")
     } else {
       alternatives = dates.with_alternatives(said[at..])
-      @label.add(@separator(range, alternatives))
-      @last_dates.clear()
-      @last_sources.clear()
-      if range.role == :making { @last_dates.push(copy alternatives) }
+      if @ranges.last() is some(previous) {
+        @label.add(separator(previous, range, @last.suits(previous, range, alternatives)))
+      }
+
+      @last.dates.clear()
+      @last.sources.clear()
+      if range.role == :making { @last.dates.push(copy alternatives) }
     }
 
     @label.add(range.wording)
-    @last_sources.push(Sources.of(said[at]))
+    if said[at].shape is not :later(_) { @last.sources.push(Sources.of(said[at])) }
     @ranges.push(range)
   }
+
+  // Looking back for it from each later event would take quadratic time.
+  if has_making { @origin = ranges.origin_of(@ranges) }
 }
 
-// Returns what goes before a date that stays apart. `next` is its first range.
-fn Timeline.separator(self, next: Range, alternatives: [Date]) -> Str {
+// Returns what goes between two dates that stay apart.
+fn separator(previous: Range, next: Range, would_be_pair: Bool) -> Str {
   from constants
-
-  previous = @ranges.last() else return ""
 
   // With only a comma between them, two bare dates would look like a list.
   are_bare = previous.event == dates.made.event and next.event == dates.made.event
-  if are_bare or @suits(next, alternatives) { "; " } else { ", " }
-}
-
-// Whether a date would be a pair with the last one, if just a comma parted them.
-fn Timeline.suits(self, next: Range, alternatives: [Date]) -> Bool {
-  @ranges.last() is some(previous)
-    and previous.event == next.event
-    and kinds.suits_all(alternatives, @last_dates)
+  if are_bare or would_be_pair { "; " } else { ", " }
 }
