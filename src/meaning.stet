@@ -39,7 +39,7 @@ pub fn of_statement(
   }
 
   claim if result is some(meant) and statement.when is :later {
-    meant.dates is [date] and date.shape is :later(_) and not date.is_alternative
+    meant.dates is [date] and date.shape is :later(_)
   }
 
   // Each draft is in its own range, or its span's, which has its marks and its open end.

@@ -122,7 +122,7 @@ pub fn side_at(sides: [Side], at: Size) -> read Side {
   sides[if sides.size == 1 { 0 } else { at }]
 }
 
-fn share_a_year(one: Range, other: Range) -> Bool {
+pub fn share_a_year(one: Range, other: Range) -> Bool {
   claim every year: Int {
     if one.covers(year) and other.covers(year) { result }
   }

@@ -9,6 +9,7 @@ import ./ranges { Origin, Range }
 import ./statements { Statement }
 import ./vocabulary { Marks }
 import ./wording
+import ./years { Year }
 
 // What the last range and its alternatives come from.
 data Chain {
@@ -37,6 +38,9 @@ pub type Timeline {
   claim every range in @ranges { is_labeled(range, @label) }
   claim @origin == ranges.origin_of(@ranges)
   claim @last.sources.size <= @ranges.size
+  claim every at, sources in @last.sources {
+    not @ranges[@ranges.size - @last.sources.size + at].certainty.is_surer_than(sources.surest)
+  }
   claim every alternatives in @last.dates { alternatives.size > 0 }
 
 spec fn is_labeled(range: Range, label: Str) -> Bool {
@@ -55,6 +59,28 @@ pub spec fn Timeline.shows(self, marks: Marks) -> Bool {
   any at, range in @ranges { range.has(marks) or (at < @settled() and range.shows(marks)) }
 }
 
+// Whether each range narrows one of the first date's and one of the second's, and no doubtful one
+// takes a year from a surer one.
+pub spec fn are_narrowed(all: [Range], first: [Range], second: [Range]) -> Bool {
+  min(first.size, second.size) == 1
+    and all.size == max(first.size, second.size)
+    and every at, range in all {
+      one = first[min(at, first.size - 1)]
+      other = second[min(at, second.size - 1)]
+      narrowing.is_narrowing(range, one, other)
+        and (if one.certainty.is_surer_than(other.certainty) { keep_each_year(all, one) })
+        and if other.certainty.is_surer_than(one.certainty) { keep_each_year(all, other) }
+    }
+}
+
+spec fn keep_each_year(all: [Range], sure: Range) -> Bool {
+  every year: Year {
+    if sure.covers(year) {
+      any range in all { range.covers(year) }
+    }
+  }
+}
+
 // What became of a statement's first date.
 pub type Outcome =
   | refused
@@ -71,7 +97,20 @@ pub fn Timeline.add(edit self, statement: Statement, house: Conventions) -> Outc
   claim if result != :narrowed { @ranges == old @ranges + own }
   claim if not statement.is_linked { result is :refused | :alone }
 
-  // Even then, no earlier date changes, and no mark is lost.
+  // Then that date's ranges and the last one's are narrowed, and its other ranges follow them.
+  claim if result == :narrowed
+      and meaning.of_statement(statement, old @ranges, old @origin, house) is some(meant) {
+    count = dates.with_alternatives(meant.dates).size
+    start = (old self).settled()
+    end = old @ranges.size + count - 1
+    @ranges.size == old @ranges.size + own.size - 1
+      and are_narrowed(@ranges[start..end], (old @ranges)[start..], own[..count])
+      and every at in count..own.size {
+        Range { ..@ranges[end + at - count], group: own[at].group } == own[at]
+      }
+  }
+
+  // No earlier date changes, and no mark is lost.
   claim @ranges.size >= old @ranges.size
   claim every at in 0..(old self).settled() { @ranges[at] == (old @ranges)[at] }
   claim every marks: Marks {
@@ -107,6 +146,10 @@ fn Timeline.narrow(edit self, next: [Range], alternatives: [Date], house: Conven
     and every at, range in next { ranges.is_range_of(range, alternatives[at], house) }
   claim result is :narrowed | :doubtful | :disagreeing
   claim @dates_disagree == (old @dates_disagree or result == :disagreeing)
+  claim (result == :disagreeing) == any one in (old @ranges)[(old self).settled()..] {
+    any other in next { not narrowing.share_a_year(one, other) }
+  }
+
   claim @settled() == (old self).settled()
   claim if result != :narrowed { @ranges == old @ranges }
 
@@ -116,17 +159,10 @@ fn Timeline.narrow(edit self, next: [Range], alternatives: [Date], house: Conven
     }
   }
 
-  // Each range of the last date gives way to its narrowing, and the ones before them stay.
-  spec earlier = (old @ranges)[(old self).settled()..]
+  // The last date's ranges give way to their narrowing, and the ones before them stay.
   claim every at in 0..@settled() { @ranges[at] == (old @ranges)[at] }
   claim if result == :narrowed {
-    @last.sources.size == max(earlier.size, next.size) and every at in 0..@last.sources.size {
-      narrowing.is_narrowing(
-        @ranges[@settled() + at],
-        earlier[min(at, earlier.size - 1)],
-        next[min(at, next.size - 1)],
-      )
-    }
+    are_narrowed(@ranges[@settled()..], (old @ranges)[@settled()..], next)
   }
 
   start = @settled()
@@ -172,12 +208,13 @@ fn add_wordings(edit label: Text, alternatives: [Range]) {
 
 // Adds ranges just as they are. Each comes from the date at its position in `said`.
 fn Timeline.append(edit self, take made: List<Range>, said: [Date]) {
-  proved require made.size == said.size and every range in made { range.is_faithful() }
+  proved require made.size == said.size and every at, range in made {
+    range.is_faithful() and range.certainty == said[at].certainty
+  }
+
   claim @ranges == old @ranges + old made and @dates_disagree == old @dates_disagree
   claim @settled() >= (old self).settled()
-  claim if said is [only] and only.shape is :later(_) and not only.is_alternative {
-    @settled() == @ranges.size
-  }
+  claim if said is [only] and only.shape is :later(_) { @settled() == @ranges.size }
 
   has_making = made.any(range => range.role == :making)
   for at, range in take made {
@@ -195,7 +232,12 @@ fn Timeline.append(edit self, take made: List<Range>, said: [Date]) {
     }
 
     @label.add(range.wording)
-    if said[at].shape is not :later(_) { @last.sources.push(Sources.of(said[at])) }
+    if said[at].shape is :later(_) {
+      @last.sources.clear()  // It has no years of its own to narrow.
+    } else {
+      @last.sources.push(Sources.of(said[at]))
+    }
+
     @ranges.push(range)
   }
 
