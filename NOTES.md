@@ -76,7 +76,7 @@ Styles
 Doubt
 - "?" and "uncertain" are written as "possibly". Doubt never moves the years.
 - A mark before a date covers the dates joined on after it, and a mark after a date covers all that are joined to it. So "1850 or 1860?" doubts both.
-- Commas only join dates of one kind: years, decades, centuries or periods. They don't join a period to a later-named one that lies within it, or the two dates of a pair. So "Tang, Ming or Qing?" doubts all three, but "18th century, 1750 or 1760?" is sure of its century.
+- Commas only join dates of one kind: years, decades, centuries or periods. They don't join a period to one after it that lies within it, or the two dates of a pair. So "Tang, Ming or Qing?" doubts all three, but "18th century, 1750 or 1760?" is sure of its century.
 - A mark that stands apart goes to the next date in its clause, or else to the one before it, or else to the next. So "probably French, 1850" doubts the date. After a semicolon it tries the next date in its sentence first, unless it's a word such as "uncertain" and that date has an event.
 - A date in brackets straight after another, with no event of its own, shares that one's doubt, and any that follows the brackets. So "Edo period (1700-1750)?" doubts both, but "18th century (probably 1750s)" only the decade.
 - Doubt in a clause of its own passes over a style's date, a size or a catalog number, so "1750, Tudor style, date uncertain" doubts 1750. "About" doesn't, and is unused.

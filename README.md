@@ -9,6 +9,8 @@ couldn't use, and writes a standard wording for the gallery label.
 | late 18th century, altered about 1850 | made 1767..1799; altered 1845..1855, approximate | late 18th century, altered about 1850 |
 | 1790 or 1810? | made 1790 or 1810, each possible | possibly 1790 or possibly 1810 |
 | Ming dynasty, with later mounts | made 1368..1644; mounted 1368.. | Ming dynasty, mounted later |
+| Edo period (1615-1868), 18th century | made 1700..1799 | Edo period (1615–1868), 18th century |
+| Ming dynasty, 18th century | made 1368..1644; made 1700..1799, and the dates disagree | Ming dynasty; 18th century |
 | ca. 500-480 B.C. | made -525..-455, approximate | about 500–480 BC |
 | 2500 ± 150 BC | made -2650..-2350, approximate | about 2500 BC ± 150 |
 | 19th century, in 16th-century style | made 1800..1899, with "16th-century style" unused | 19th century |
@@ -43,6 +45,8 @@ fn main() -> Result<(), Box<dyn std::error::Error>> {
 ```
 
 - **Have a person check any phrase with unused words.** They may change what it means.
+- **Do the same if `dates_disagree` is true.** Two dates for one making share no year, and each has
+  kept its own range.
 - **Store each range as its own row.** Ranges with the same `group` are alternatives, and merging
   them would claim the years between. `role` tells making from alteration and later history.
 - Years BC are negative, so -44 is 44 BC. Both ends are included, and `None` is an open end.
@@ -78,6 +82,12 @@ doubtful cases are read, and tests/ has many examples.
 - **A style's date can be taken for the object's if other words part it from "style",** as in
   "Victorian Gothic style", "Qing (1650-1700) style" or "in the style of Louis XV (1715-1774)". Such a
   phrase always has unused words.
+- **Two dates don't narrow each other if an unused word is between them or in either one's clause,**
+  since it may name a part or a reign mark, as in "Edo period, 19th-century hilt". Nor do they
+  disagree. Brackets, a colon and a dot after a word don't end the clause, so "Edo period, 18th century
+  (Japan)" gives two ranges, though "Japan, Edo period, 18th century" gives one.
+- **"1750, 1850 or 1860 (altered)" is one list of alternatives,** since it has the shape of "1850, 1855
+  or 1860 (altered)". They're all the object's, and "altered" is unused.
 - **An alteration's date is taken for a date of making unless its event is before it, a noun just
   after it, or alone in round brackets just after it.** That's so in "1750, 1850 (partly restored)" and
   "1750, with 19th-century gilt mounts". It's also so for a phrase's first date if there would be no
@@ -86,7 +96,8 @@ doubtful cases are read, and tests/ has many examples.
   object's if the phrase has no other date of making, and if it and its alternatives end before the
   event's date begins, as in "acquired 1950, 18th century". So "acquired 1950, 20th century",
   "acquired before 1950, 18th century" and "with later mounts, 1750" have no date of making, and
-  "acquired 1950, Edo period, 18th century" has just the period. None has unused words.
+  "acquired 1950, Ming dynasty, 18th century" has just the period, since the two don't narrow. None has
+  unused words.
 - **Other words can break a date in two.** "1850 (Paris) - 1860" gives just 1850, "500 (Athens) or 400
   BC" offers AD 500, and "10 500 BC" gives 500 BC. In "1850 (Paris) or 1860 (restored)", only 1860 is
   restored. Each has unused words.
@@ -104,32 +115,39 @@ doubtful cases are read, and tests/ has many examples.
 ## What's proved, and what's tested
 **Proved, for every phrase and all conventions:**
 - No range runs backward, or begins or ends on a year zero.
-- The ranges that you get are just those of each date that's found, in order. None is merged or
-  changed afterward.
+- The ranges that you get are just those of each date that's found, in order, but for two neighboring
+  dates that narrow each other. Their alternatives stay separate ranges.
+- A narrowed range has every year that both dates allow, and none that neither allows. It has the
+  greater doubt of the two, and is approximate if either is. If one date is surer than the other,
+  every one of its years is still in the result.
+- Once two dates are taken for a pair, they disagree just if one, or one of its alternatives, shares
+  no year with the other. Nothing else makes a reading disagree.
 - Each word that's recognized as a mark, such as "probably", "?" or "about", either comes back as
   unused, or some range is marked at least as strongly. "About" may become "possibly" on a range with
   no last year, as it does for an event that's only "later".
 - A range that's marked probable, possible or approximate has "probably", "possibly" or "about" in
-  its wording, and the label contains that wording.
+  its wording and in the label. The label contains that wording, unless it has a comma, as a narrowed
+  range's does.
 - Each word that isn't recognized comes back as unused, and what comes back is quoted exactly.
 - Reading a phrase ends, and no index or sum in it can fail. That unused words are cut from within
   the phrase is checked at run time.
 
-**Proved, from the words of each date that's found and isn't refused** (proved.stet):
+**Proved, from the words of each date that's found and isn't refused,** before any narrowing
+(proved.stet):
 - A mark that's written inside a date is on that date's own range, and on those joined on after it.
 - What follows an "or" gets a new range, and is never the end of a span. So does what follows a slash,
   unless the house makes that a span. For a date that also ends with "or later" or the like, this is
   only proved of the grammar's step that reads the link.
 - "Or later" and "onward" leave their date with no last year, and "or earlier" with no first.
 
-**Proved, once the words have been parsed:**
+**Proved, once the words have been parsed,** before any narrowing:
 - Each date that isn't refused gets its own range. "Before" has no first year and "after" no last
   one, unless it's joined into a span. An event that's only "later" has no last year. Joined dates
   have both ends if none has an open end, or a word such as "before", "from" or "between".
 - An event that's only "later" covers every year from the start of the last date of making before it,
-  and of that date's alternatives, whatever other dates come between.
+  and of that date's alternatives, whatever other dates come between. That date counts as narrowed.
 
-**Proved, once a date's numbers, eras and shorthand have been worked out:**
+**Proved, once a date's numbers, eras and shorthand have been worked out,** before any narrowing:
 - Being an alternative changes nothing about a date's years or marks. Alternatives that are single
   exact years cover no other year.
 - A span between two exact years gets just those ends, or is refused if its years run backward. One
@@ -142,8 +160,12 @@ doubtful cases are read, and tests/ has many examples.
 - Which event a date belongs to. That includes an event in brackets, that its date keeps its years
   and its doubt, and finding the object's date after another event's.
 - That a margin reads the same however its sign is spelled, and whether a tilde is a dash.
-- That "before" and its like cover the years after a slash, and the refusal of backward months and of
+- That "before" and its like cover the dates after a slash, and the refusal of backward months and of
   a slash between a span and a year.
+- Which dates are a pair, that a pair is narrowed as far as it should be, and that written years and
+  stated margins aren't cut. So is that a sure date still counts as sure beside a third. Drawn rows of
+  dates are compared with a model that uses sets of years, in tests/narrowing_model.tests.
+- Reading a period's own years.
 - That good dates are read at all. A reader that refused them would keep most of the proved rules.
 - That alternatives share a `group`, and that other dates don't.
 - Which date gets a mark that stands apart, or that follows several alternatives, and which gets an

@@ -1,5 +1,6 @@
 // Rules that hold all the way from a date's words to its ranges. Each is about every date that the
-// reader finds in any tokens, and doesn't refuse.
+// reader finds in any tokens, and doesn't refuse. `Timeline.add` says what narrowing may then
+// change.
 
 import ./src/conventions { Conventions }
 import ./src/grammar { Draft }

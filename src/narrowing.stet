@@ -28,7 +28,8 @@ fn Sources.with(self, other: Sources) -> Sources {
   }
 }
 
-// Whether the curator wrote years that a date of this kind mustn't cut.
+// Whether the curator wrote years that are finer than this kind, if there's one, and so mustn't be
+// cut.
 fn Sources.keeps_years_beside(self, other: Kind?) -> Bool {
   @written is some(kind)
     and if other is some(other_kind) { kind.is_finer_than(other_kind) } else { true }
@@ -213,6 +214,7 @@ pub fn Side.is_surer_than(self, other: Side) -> Bool {
   @sources.surest.is_surer_than(other.range.certainty)
 }
 
+// Sweeps through the parts in order, where `next` is the first year that none has covered yet.
 fn cover(parts: [Side], whole: Range) -> Bool {
   claim if result { is_covered(whole, parts) }
 

@@ -1,4 +1,4 @@
-// The ranges and the label that the caller gets.
+// The ranges that the caller gets.
 
 import ./conventions { Conventions, Role }
 import ./dates { Certainty, Date, Topic }
@@ -6,7 +6,7 @@ import ./vocabulary { Marks }
 import ./wording { Style }
 import ./years { Year }
 
-// The years that one date allows.
+// The years that one date allows, or that several allow once they've narrowed each other.
 pub data Range {
   // What this is the date of, such as "made" or "altered".
   event: Text,
@@ -22,7 +22,8 @@ pub data Range {
   certainty: Certainty,
   // Whether the phrase says "about" or states a margin. The years already include the margin.
   is_approximate: Bool,
-  // This range's part of the label.
+  // This range's part of the label. A narrowed range's has each of its dates, without their other
+  // alternatives.
   wording: Text,
 }
 

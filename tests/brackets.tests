@@ -22,6 +22,10 @@ test "the event belongs to its date's alternatives too" {
     .ends_with("| 1750, possibly altered 1850, possibly altered 1860 | or")
 }
 
+test "a comma before alternatives makes one list, which stays the object's" {
+  expect summary("1750, 1850 or 1860 (altered)").ends_with("| 1750 or 1850 or 1860 | altered")
+}
+
 test "the event belongs to no other date" {
   expect summary(each("1929 (designed) 1960 (manufactured)", "designed 1929, 1960 (made)"))
     == "designed 1929..1929, 1960..1960 | designed 1929, made 1960"
