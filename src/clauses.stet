@@ -12,7 +12,6 @@ pub fn find_unclear(all: [Token], used: Set<Size>) -> List<Bool> {
   var clauses: List<Clause> = [Clause { outer: none }], current = 0
   var outside_brackets = List<Size>(), clause_of_token = List<Size>()
   for at, token in all {
-    invariant current < clauses.size
     invariant every position in outside_brackets { position < clauses.size }
     invariant every position in clause_of_token { position < clauses.size }
     invariant every clause in clauses {

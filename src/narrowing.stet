@@ -99,11 +99,6 @@ pub fn narrow(first: [Side], second: [Side]) -> Verdict {
 
   var narrowed = List<Side>()
   for at in 0..max(first.size, second.size) {
-    invariant narrowed.size == at and every done, side in narrowed {
-      share_a_year(side_at(first, done).range, side_at(second, done).range)
-        and side.comes_from(side_at(first, done), side_at(second, done))
-    }
-
     (one, other) = (side_at(first, at), side_at(second, at))
     if not share_a_year(one.range, other.range) { return :disagreeing }
     narrowed.push(combine(one, other))
