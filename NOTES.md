@@ -1,8 +1,7 @@
 # Notes
 
 ## Open questions
-- Is a word in brackets, or a heading before a colon, in a date's clause? It's taken to be, since it may name a part. So "Edo period, 19th century (hilt)" and "hilt: Edo period, 19th century" aren't narrowed, but nor is "Edo period, 18th century (Japan)".
-- Should two dates after another event's date both be the making if they don't narrow? They only count as one date if they do. So "acquired 1950, Ming dynasty, 18th century" still gives its century to the acquisition, and doesn't disagree.
+None.
 
 ## Rules that must always hold
 1. A range uses whole years, never runs backward and never includes a year zero.
@@ -19,6 +18,9 @@
 12. An event that's only "later" is never cut short by the date of an acquisition or of another alteration, where a date of making comes before it.
 13. Narrowing never loses a year that both dates allow, and never adds one that neither allows.
 14. Narrowing never hides doubt, and a doubtful date never takes a year from a surer one.
+15. A short date that isn't empty leaves out no year of any range of making.
+16. A short date never shows a doubtful making as sure, or an approximate one as exact.
+17. The label holds the wording of each range that wasn't narrowed, and that wording has its doubt first.
 
 ## Other rules
 Refusing
@@ -86,7 +88,7 @@ Doubt
 
 Narrowing
 - Two neighboring dates are a pair if they have the same event and its role is making, a comma parts them or the second is in brackets, their kinds suit, no unused word is between them or in either one's clause, and at most one has alternatives. A semicolon, a full stop or "and" keeps them apart, and a colon is no comma.
-- A clause runs from one comma, semicolon, full stop or "in the style of" to the next. A date in brackets is also in the clause around them.
+- A clause runs from one comma, semicolon, full stop or "in the style of" to the next. A date in brackets is also in the clause around them, and a word in brackets or before a colon is in its date's clause.
 - The kinds are year, decade, century, millennium and period, from finest to coarsest. A part has the kind of its whole, "1800s" is a century if it's a hundred years, and a span has the kinds of both its ends. Two dates suit if they have no kind in common, or are periods with one inside the other. Each alternative has to suit.
 - Whole periods are compared, so "late Qing, Qianlong" is a pair. A period only suits itself if just one of the two is a part, as in "Edo period, late Edo".
 - A pair gives one range, of the years that both allow. But a finer date that's a year, a decade or a span of them, with no open end, keeps its whole range, margin included. Alternatives are each narrowed, and stay alternatives. The range has the greater doubt, and is approximate if either is.
@@ -97,7 +99,15 @@ Narrowing
 - "2nd millennium, 15th century BC" is refused, since both may be BC.
 - A narrowed range's wording has both dates, with just its own alternative, as in "Edo period, 18th century" for the second range of "Edo period, 17th or 18th century".
 - Dates that stay apart have a semicolon between them in the label wherever a comma would read back as a pair. So a label never disagrees.
-- Narrowed dates count as one date, both when "later" counts from them and when the making follows another event's date.
+- Narrowed dates count as one date, both when "later" counts from them and when the making follows another event's date. Two dates that don't narrow don't, so "acquired 1950, Ming dynasty, 18th century" gives its century to the acquisition, and doesn't disagree.
+
+Short dates
+- A short date runs from the earliest year of the ranges of making to their latest, margins included. Alterations and later history don't count.
+- It's only for showing, and needn't read back. It spans alternatives too, so "1790 or 1810" gives "1790–1810", while the ranges and the label keep them apart.
+- It's written as a label writes a span of years, with eras in the house's style, as in "AD 960–1279" and "206 BC to AD 220". A single year is written once.
+- It's "1851 or later" if a range of making has no last year, and "1849 or earlier" if one has no first.
+- It begins with "c. " if any range of making is approximate, and ends with "?" if any is probable or possible.
+- It's empty if there's no date of making, if the dates disagree, or if the making is open at both ends.
 
 Events
 - A date with no event is "made". An event applies until the next one, a semicolon, a full stop after a number, or the end of its brackets.
