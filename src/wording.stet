@@ -2,7 +2,7 @@
 
 import ./conventions { EraStyle, Period }
 import ./dates { Certainty, Date, Era, Extent, Fraction, Limit, Part, Point, Shape, Stage, Unit }
-import ./years { NamedYear, Years }
+import ./years { Bounds, Year, Years }
 
 // `is_beside_bc` makes a date AD say so, where a reader would take it for BC like its neighbor.
 pub data Style { eras: EraStyle, is_beside_bc: Bool, periods: [Period] }
@@ -190,17 +190,36 @@ fn of_unit(unit: Unit, style: Style) -> Text {
 fn of_own_years(name: Str, years: Years, style: Style) -> Text {
   usual = style.periods.first_where(period => period.name == name)
   if (usual?.first, usual?.last) == (years.first, years.last) { return "" }
-  (first, last) = (years.first.abs(), years.last.abs())
-  (first_era, last_era) = (era_of(years.first), era_of(years.last))
-  alone = Style { ..style, is_beside_bc: first_era != last_era }
-  if first_era == last_era {
-    return " ({of_year("{digits(first)}–{digits(last)}", first, first_era, alone)})"
-  }
-
-  " ({of_year(digits(first), first, :bc, alone)} to {of_year(digits(last), last, :ad, alone)})"
+  " ({of_span(years.first, years.last, style.eras)})"
 }
 
-fn era_of(year: NamedYear) -> Era {
+// Writes a span in figures, as in "1615–1868" or "206 BC to AD 220".
+fn of_span(first: Year, last: Year, eras: EraStyle) -> Text {
+  (first_era, last_era) = (era_of(first), era_of(last))
+  alone = Style { eras, is_beside_bc: first_era != last_era, periods: [] }
+  if first_era == last_era {
+    return of_year("{digits(first)}–{digits(last)}", first, first_era, alone)
+  }
+
+  "{of_year(digits(first), first, :bc, alone)} to {of_year(digits(last), last, :ad, alone)}"
+}
+
+// Writes some years in figures. Returns none if both ends are open.
+pub fn of_bounds(bounds: Bounds, eras: EraStyle) -> Text? {
+  match (bounds.earliest, bounds.latest) {
+    (some(first), some(last)) if first == last => of_lone_year(first, eras)
+    (some(first), some(last)) => of_span(first, last, eras)
+    (some(first), none) => "{of_lone_year(first, eras)} or later"
+    (none, some(last)) => "{of_lone_year(last, eras)} or earlier"
+    (none, none) => none
+  }
+}
+
+fn of_lone_year(year: Year, eras: EraStyle) -> Text {
+  of_year(digits(year), year, era_of(year), Style { eras, is_beside_bc: false, periods: [] })
+}
+
+fn era_of(year: Year) -> Era {
   if year < 0 { :bc } else { :ad }
 }
 
@@ -226,8 +245,9 @@ fn ordinal(number: Int) -> Text {
   "{number}{suffix}"
 }
 
+// Leaves out the minus of a year BC, since its era says that.
 fn digits(number: Int) -> Text {
-  if number < 10_000 { "{number}" } else { number.with_commas() }
+  if -10_000 < number < 10_000 { "{number.abs()}" } else { number.with_commas().trim_prefix("-") }
 }
 
 table of_era(era: Era, style: EraStyle) -> Str {
