@@ -3,7 +3,7 @@
 import random
 import ../datephrase { Reader, Reading }
 import ../src/conventions { Conventions, Margins }
-import ./helpers { as_labeled }
+import ./helpers { expect_label_reads_back }
 import ./model { House }
 
 const dates = """
@@ -40,10 +40,7 @@ fn jumbles(seed: u64) -> List<Text> {
 
 test "a label reads back as the same ranges and the same label" (house: House, seed: u64) {
   reader = house.reader()
-  for phrase in jumbles(seed) {
-    reading = reader.read(phrase)
-    expect (phrase, reader.read(reading.label)) == (phrase, as_labeled(reading))
-  }
+  for phrase in jumbles(seed) { expect_label_reads_back(reader, phrase) }
 }
 
 // How often a word comes back as unused.

@@ -9,7 +9,7 @@ pub fn summary(phrase: Str, house: Conventions = Conventions {}) -> Text {
   reading = reader.read(phrase)
 
   // Every example also checks that its label says the same as its ranges.
-  expect reader.read(reading.label) == as_labeled(reading)
+  expect_label_reads_back(reader, phrase)
 
   var text = "{of_ranges(reading.ranges)} | {reading.label}"
   if not reading.unused.is_empty() {
@@ -20,10 +20,12 @@ pub fn summary(phrase: Str, house: Conventions = Conventions {}) -> Text {
   text
 }
 
-// What a reading's label should read as. It has no unused words, and it keeps dates that disagree
+// A label reads as its phrase does, but it has no unused words, and it keeps dates that disagree
 // apart with a semicolon.
-pub fn as_labeled(reading: Reading) -> Reading {
-  Reading { ..reading, unused: [], dates_disagree: false }
+pub fn expect_label_reads_back(reader: Reader, phrase: Str) {
+  reading = reader.read(phrase)
+  again = reader.read(reading.label)
+  expect (phrase, again) == (phrase, Reading { ..reading, unused: [], dates_disagree: false })
 }
 
 // Whether a phrase gives no date, and all of it comes back.

@@ -3,13 +3,8 @@
 import random { Rng }
 import ../datephrase { Reader }
 import ../src/conventions { Conventions }
-import ./helpers { as_labeled, summary }
+import ./helpers { expect_label_reads_back, summary }
 import ./model { House, pick }
-
-fn expect_label_reads_back(reader: Reader, phrase: Str) {
-  reading = reader.read(phrase)
-  expect (phrase, reader.read(reading.label)) == (phrase, as_labeled(reading))
-}
 
 test "a span keeps its era beside an alternative in another" {
   expect summary(each("10 AD-20 AD or 30 BC", "AD 10-20 or 30 BC"))

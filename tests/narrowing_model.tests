@@ -5,7 +5,7 @@ import random { Rng }
 import ../datephrase { Reader }
 import ../src/conventions { Conventions, Period }
 import ../src/ranges { Range }
-import ./helpers { as_labeled }
+import ./helpers { expect_label_reads_back }
 import ./model { House, pick }
 
 const decade = 1
@@ -175,7 +175,7 @@ test "a row of dates gets the model's years and marks, and its label reads back"
       panic("'{phrase}' gives '{reading.label}'")
     }
 
-    expect (phrase, reader.read(reading.label)) == (phrase, as_labeled(reading))
+    expect_label_reads_back(reader, phrase)
   }
 }
 
@@ -196,7 +196,7 @@ test "the label of a pair reads back, however it's written" (house: House, seed:
       phrase.add(link.replace("*", form.replace("*", pick(edit rng, near_dates))))
     }
 
-    reading = reader.read(phrase + pick(edit rng, "|||, with later mounts|, cast later"))
-    expect (phrase, reader.read(reading.label)) == (phrase, as_labeled(reading))
+    phrase.add(pick(edit rng, "|||, with later mounts|, cast later"))
+    expect_label_reads_back(reader, phrase)
   }
 }
