@@ -6,6 +6,7 @@ import ./src/conventions { BadConventions, Conventions }
 import ./src/making
 import ./src/meaning
 import ./src/ranges { Range }
+import ./src/short_dates
 import ./src/statements { Statement }
 import ./src/timeline { Timeline }
 import ./src/tokens
@@ -20,6 +21,9 @@ pub data Reading {
   unused: List<Unused>,
   // The standard wording for the gallery. It's empty if nothing could be read.
   label: Text,
+  // When the object was made, in figures, as in "c. 1875–1925". It's only for showing in a list. If
+  // it's empty, show the label.
+  short_date: Text,
   // Whether two dates for one making share no year, as in "Ming dynasty, 18th century". Both keep
   // their ranges, so have a person look.
   dates_disagree: Bool,
@@ -99,7 +103,19 @@ export fn Reader.read(self, phrase: Str) -> Reading {
   is_undated =
     found.ranges.is_empty() and left_over.is_empty() and all.any(token => token.word is :undated)
   label = if is_undated { "undated" } else { found.label }
-  Reading { ranges: found.ranges, unused: left_over, label, dates_disagree: found.dates_disagree }
+  short_date = if found.dates_disagree {
+    ""
+  } else {
+    short_dates.of(found.ranges, @house.era_style)
+  }
+
+  Reading {
+    ranges: found.ranges,
+    unused: left_over,
+    label,
+    short_date,
+    dates_disagree: found.dates_disagree,
+  }
 }
 
 spec fn ranges_in(said: [Statement], house: Conventions) -> List<Range> {

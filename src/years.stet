@@ -32,6 +32,17 @@ pub fn earlier_end(one: Year?, other: Year?) -> Year? {
   min(one else return other, other else return one)
 }
 
+// Returns the later of two last years.
+fn later_end(one: Year?, other: Year?) -> Year? { max(try one, try other) }
+
+// Returns the years of both, and any between them.
+pub fn Bounds.spanning(self, other: Bounds) -> Bounds {
+  Bounds {
+    earliest: earlier_start(@earliest, other.earliest),
+    latest: later_end(@latest, other.latest),
+  }
+}
+
 // Whether one first year is no later than another.
 pub spec fn starts_by(one: Int?, other: Int?) -> Bool {
   if one is some(year) { other is some(limit) and year <= limit }

@@ -21,11 +21,13 @@ pub fn summary(phrase: Str, house: Conventions = Conventions {}) -> Text {
 }
 
 // A label reads as its phrase does, but it has no unused words, and it keeps dates that disagree
-// apart with a semicolon.
+// apart with a semicolon. Those may then have a short date, where the phrase had none.
 pub fn expect_label_reads_back(reader: Reader, phrase: Str) {
   reading = reader.read(phrase)
   again = reader.read(reading.label)
-  expect (phrase, again) == (phrase, Reading { ..reading, unused: [], dates_disagree: false })
+  short_date = if reading.dates_disagree { again.short_date } else { reading.short_date }
+  expect (phrase, again)
+    == (phrase, Reading { ..reading, unused: [], short_date, dates_disagree: false })
 }
 
 // Whether a phrase gives no date, and all of it comes back.

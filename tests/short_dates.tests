@@ -1,0 +1,85 @@
+// The short date says in figures when the object was made.
+
+import ../datephrase { Reader }
+import ../src/conventions { Conventions, Margins, Period }
+import ./helpers { summary }
+
+fn short(phrase: Str, house: Conventions = Conventions {}) -> Text {
+  Reader.new(house).read(phrase).short_date
+}
+
+test "one range of making gives its years" {
+  expect short("Edo period (1615–1868), late 18th century, restored about 1950") == "1767–1799"
+  expect short("Ming dynasty, with later mounts") == "1368–1644"
+  expect short("Sèvres, 1756") == "1756"
+  expect short("June 5, 1889") == "1889"
+  expect short("acquired 1950, 18th century") == "1700–1799"
+}
+
+test "several steps in the making run from the earliest year to the latest" {
+  expect short("begun 1503, completed 1519") == "1503–1519"
+  expect short("cast 1925, modeled 1880") == "1880–1925"
+  expect short("modeled ca. 1880, cast 1925") == "c. 1875–1925"
+  expect short("designed 1925, cast 1925") == "1925"
+  expect short("designed 20th century, cast 1925") == "1900–1999"
+}
+
+test "a short date spans alternatives, and their ranges and label don't" {
+  expect short("1810 or 1790") == "1790–1810"
+  expect summary("1810 or 1790") == "1810..1810 / 1790..1790 | 1810 or 1790"
+}
+
+test "a short date has the marks of any range of making" {
+  expect short("probably 1750s") == "1750–1759?"
+  expect short("ca. 1850?") == "c. 1845–1855?"
+  expect short("1200 ± 100") == "c. 1100–1300"
+  expect short("begun 1500; possibly carved about 1510; completed 1520") == "c. 1500–1520?"
+  expect short("ca. 1850", Conventions { about: Margins { year: 0 } }) == "c. 1850"
+}
+
+test "the marks of other events stay out of a short date" {
+  expect short("1750, possibly restored about 1900") == "1750"
+  expect short("1750, probably acquired about 1900") == "1750"
+}
+
+test "an open end stays open in a short date" {
+  expect short("after 1850") == "1851 or later"
+  expect short("1936, printed later") == "1936 or later"
+  expect short("possibly before 1850") == "1849 or earlier?"
+  expect short("before 500 BC") == "501 BC or earlier"
+  expect short("designed before 1900, cast 1925") == "1925 or earlier"
+  expect short("c. 1936, printed later") == "c. 1931 or later"
+}
+
+test "a short date has its eras in the house's style" {
+  expect short("5th century BC") == "499–400 BC"
+  expect short("Han dynasty") == "206 BC to AD 220"
+  expect short("Tang dynasty, 8th century") == "AD 700–799"
+
+  house = Conventions { era_style: :bce_ce }
+  expect short("5th century BC", house) == "499–400 BCE"
+  expect short("Han dynasty", house) == "206 BCE to 220 CE"
+  expect short("Tang dynasty, 8th century", house) == "700–799 CE"
+}
+
+test "a period with a comma in its name has a short date, and is its own label" {
+  var house = Conventions {}
+  house.periods.push(Period { name: "New Kingdom, Amarna period", first: -1353, last: -1336 })
+  phrase = "probably New Kingdom, Amarna period"
+  expect short(phrase, house) == "1353–1336 BC?"
+  expect summary(phrase, house) == "-1353..-1336? | {phrase}"
+}
+
+test "a reading with no date of making has no short date" {
+  expect short(each("acquired 1950", "n.d.", "Sèvres", "", "possibly restored c. 1900")) == ""
+}
+
+test "dates that disagree have no short date" {
+  expect short(each("Ming dynasty, 18th century", "Ming, 18th century; cast 1925")) == ""
+  expect short("Ming dynasty; 18th century") == "1368–1799"
+}
+
+test "a making that's open at both ends has no short date" {
+  expect short("designed before 1900, cast after 1920") == ""
+  expect short("possibly before about 1850, printed later") == ""
+}
