@@ -1,8 +1,10 @@
 // The short date says in figures when the object was made.
 
-import ../datephrase { Reader }
+import random
+import ../datephrase { Reader, Reading }
 import ../src/conventions { Conventions, Margins, Period }
 import ./helpers { summary }
+import ./model { House, pick }
 
 fn short(phrase: Str, house: Conventions = Conventions {}) -> Text {
   Reader.new(house).read(phrase).short_date
@@ -82,4 +84,65 @@ test "dates that disagree have no short date" {
 test "a making that's open at both ends has no short date" {
   expect short("designed before 1900, cast after 1920") == ""
   expect short("possibly before about 1850, printed later") == ""
+}
+
+fn written(year: Int) -> Text {
+  if year < 0 { "{-year} BC" } else { "AD {year}" }
+}
+
+test "the short date of plain years is just their label" {
+  reader = Reader.new(Conventions { era_style: each(:bc_ad, :bce_ce), latest_year: 20_000 })
+  years = [-999_999_999, -10_000, -9999, -1000, -999, -1, 1, 99, 999, 1000, 9999, 10_000]
+  for at, first in years {
+    spans = years[at + 1..].map(last => " to {written(last)}")
+    for rest in spans + ["", " or later", " or earlier"] {
+      reading = reader.read(written(first) + rest)
+      expect reading.ranges.size == 1 and reading.short_date == reading.label
+    }
+  }
+}
+
+// Follows NOTES.md, and shares no code with the reader.
+fn modeled(reading: Reading) -> Text {
+  made = reading.ranges.filter(range => range.role == :making)
+  (starts, ends) = (made.filter_map(it => it.earliest), made.filter_map(it => it.latest))
+  first = if starts.size == made.size { starts.min() } else { none }
+  last = if ends.size == made.size { ends.max() } else { none }
+  if reading.dates_disagree { return "" }
+  figures = match (first, last) {
+    (none, none) => return ""
+    (some(from), none) => "{with_era([from])} or later"
+    (none, some(to)) => "{with_era([to])} or earlier"
+    (some(from), some(to)) if from == to => with_era([from])
+    (some(from), some(to)) if from < 0 < to => "{number(from)} BC to AD {number(to)}"
+    (some(from), some(to)) => with_era([from, to])
+  }
+
+  about = if made.any(it => it.is_approximate) { "c. " } else { "" }
+  doubt = if made.all(it => it.certainty == :certain) { "" } else { "?" }
+  "{about}{figures}{doubt}"
+}
+
+fn with_era(years: [Int]) -> Text {
+  span = years.map(number).join("–")
+  if years[0] < 0 { "{span} BC" } else if years[0] < 1000 { "AD {span}" } else { span }
+}
+
+fn number(year: Int) -> Text {
+  if year.abs() > 9999 { year.abs().with_commas() } else { "{year.abs()}" }
+}
+
+test "drawn dates of several events get the model's short date" (house: House, seed: u64) {
+  reader = House { ..house, era_style: :bc_ad }.reader()
+  var rng = random.new(seed)
+  for _ in 0..100 {
+    var phrase = ""
+    for _ in 0..=rng.below(3) {
+      before = pick(edit rng, "||cast|cast about|probably|restored|acquired|printed later;|Han,")
+      phrase.add("{before} {model.draw_alternatives(edit rng, house).1}; ")
+    }
+
+    reading = reader.read(phrase)
+    expect (phrase, reading.short_date) == (phrase, modeled(reading))
+  }
 }
