@@ -49,6 +49,9 @@ fn run() -> Result<(), Box<dyn Error>> {
 fn print(out: &mut impl Write, Object { number, reading }: &Object) -> io::Result<()> {
     let label = if reading.label.is_empty() { "(no date read)" } else { &reading.label };
     writeln!(out, "{number}: {label}")?;
+    if !reading.short_date.is_empty() {
+        writeln!(out, "  short date: {}", reading.short_date)?;
+    }
 
     let end = |year: Option<i64>| year.map_or(String::new(), |year| year.to_string());
     let mut previous_group = None;
