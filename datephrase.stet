@@ -12,6 +12,7 @@ import ./src/timeline { Timeline }
 import ./src/tokens
 import ./src/unused { Unused }
 import ./src/vocabulary { Vocabulary }
+import ./src/wording
 
 // What was found in a phrase.
 pub data Reading {
@@ -60,6 +61,32 @@ export fn Reader.read(self, phrase: Str) -> Reading {
   spec statements = making.find(tokens.read(phrase, @vocabulary, @house), @house)
   claim if every statement in statements { not statement.is_linked } {
     result.ranges == ranges_in(statements, @house) and not result.dates_disagree
+  }
+
+  // There's a short date unless the dates disagree, or the making has no year to show.
+  claim result.short_date.is_empty()
+    == (result.dates_disagree or short_dates.has_no_year_to_show(result.ranges))
+  claim result.dates_disagree
+    or result.short_date == short_dates.of(result.ranges, @house.era_style)
+
+  // It leaves out no year of any range of making.
+  claim if not result.short_date.is_empty() {
+    short_dates.bounds_of_making(result.ranges) is some(shown)
+      and wording.of_bounds(shown, @house.era_style) is some(figures)
+      and result.short_date.contains(figures)
+      and every range in result.ranges {
+        every year: Int {
+          if range.role == :making and range.covers(year) { shown.covers(year) }
+        }
+      }
+  }
+
+  // It never shows a doubtful making as sure, or an approximate one as exact.
+  claim every range in result.ranges {
+    if range.role == :making and not result.short_date.is_empty() {
+      (if range.certainty != :certain { result.short_date.ends_with("?") })
+        and if range.is_approximate { result.short_date.starts_with("c. ") }
+    }
   }
 
   // Each mark of doubt in the phrase is on a range, or else comes back as unused.

@@ -206,6 +206,23 @@ fn of_span(first: Year, last: Year, eras: EraStyle) -> Text {
 
 // Writes some years in figures. Returns none if both ends are open.
 pub fn of_bounds(bounds: Bounds, eras: EraStyle) -> Text? {
+  claim (result is none) == (bounds.earliest is none and bounds.latest is none)
+
+  // Each end is written, or else said to be open.
+  claim if result is some(text) {
+    not text.is_empty()
+      and (if bounds.earliest is some(year) {
+        text.contains(digits(year))
+      } else {
+        text.ends_with(" or earlier")
+      })
+      and if bounds.latest is some(year) {
+        text.contains(digits(year))
+      } else {
+        text.ends_with(" or later")
+      }
+  }
+
   match (bounds.earliest, bounds.latest) {
     (some(first), some(last)) if first == last => of_lone_year(first, eras)
     (some(first), some(last)) => of_span(first, last, eras)

@@ -48,6 +48,15 @@ pub spec fn starts_by(one: Int?, other: Int?) -> Bool {
   if one is some(year) { other is some(limit) and year <= limit }
 }
 
+// Whether one last year is no later than another.
+pub spec fn ends_by(one: Int?, other: Int?) -> Bool {
+  if other is some(limit) { one is some(year) and year <= limit }
+}
+
+pub spec fn Bounds.covers(self, year: Int) -> Bool {
+  (@earliest else year) <= year <= (@latest else year)
+}
+
 pub type Percent = Int where 0 <= it <= 100
 
 // Returns the year that comes `distance` years after `year`, or before it if that's negative.
