@@ -9,7 +9,7 @@ import ./src/ranges { Range }
 import ./src/short_dates
 import ./src/statements { Statement }
 import ./src/timeline { Timeline }
-import ./src/tokens
+import ./src/tokens { Token }
 import ./src/unused { Unused }
 import ./src/vocabulary { Vocabulary }
 import ./src/wording
@@ -51,16 +51,24 @@ export fn Reader.read(self, phrase: Str) -> Reading {
     range.is_marked_in(range.wording) and range.is_marked_in(result.label)
   }
 
-  // Unless two dates have narrowed each other, the doubt comes first and the label has the wording.
-  claim every range in result.ranges {
-    range.is_of_a_pair() or (range.is_faithful() and result.label.contains(range.wording))
+  // The label has the wording of each range that wasn't narrowed, and its doubt comes first.
+  spec built = timeline_of(tokens.read(phrase, @vocabulary, @house), @house).0
+  claim result.ranges == built.ranges
+  claim every at, range in result.ranges {
+    if built.was_narrowed(at) {
+      range.is_of_a_pair()
+    } else {
+      range.is_faithful() and result.label.contains(range.wording)
+    }
   }
 
-  // If no two dates are written as a pair is, none disagree, and the ranges are just those of each
-  // date that's found, in order. `Timeline.add` says what a pair changes.
+  // If no two dates are written as a pair is, none disagree or are narrowed, and the ranges are
+  // just those of each date that's found, in order. `Timeline.add` says what a pair changes.
   spec statements = making.find(tokens.read(phrase, @vocabulary, @house), @house)
   claim if every statement in statements { not statement.is_linked } {
-    result.ranges == ranges_in(statements, @house) and not result.dates_disagree
+    result.ranges == ranges_in(statements, @house)
+      and not result.dates_disagree
+      and every at: Int { not built.was_narrowed(at) }
   }
 
   // There's a short date unless the dates disagree, or the making has no year to show.
@@ -109,23 +117,7 @@ export fn Reader.read(self, phrase: Str) -> Reading {
   claim never panics except [unused.gather]
 
   all = tokens.read(phrase, @vocabulary, @house)
-  var found = Timeline.new(), used = Set<Size>()
-  said = making.find(all, @house)
-  for done, statement in said {
-    invariant if every earlier in said[..done] { not earlier.is_linked } {
-      found.ranges == ranges_in(said[..done], @house) and not found.dates_disagree
-    }
-
-    invariant every at, token in all {
-      if used.has(at) {
-        token.word is not :unknown
-          and if token.word is :mark(marks) | :trailing_mark(marks) { found.shows(marks) }
-      }
-    }
-
-    if found.add(statement, @house) != :refused { used.extend(statement.tokens) }
-  }
-
+  (found, used) = timeline_of(all, @house)
   left_over = unused.gather(phrase, all, used)
   is_undated =
     found.ranges.is_empty() and left_over.is_empty() and all.any(token => token.word is :undated)
@@ -143,6 +135,30 @@ export fn Reader.read(self, phrase: Str) -> Reading {
     short_date,
     dates_disagree: found.dates_disagree,
   }
+}
+
+// Returns the dates that are found, and the positions of the tokens that they use.
+fn timeline_of(all: [Token], house: Conventions) -> (Timeline, Set<Size>) {
+  var found = Timeline.new(), used = Set<Size>()
+  said = making.find(all, house)
+  for done, statement in said {
+    invariant if every earlier in said[..done] { not earlier.is_linked } {
+      found.ranges == ranges_in(said[..done], house)
+        and not found.dates_disagree
+        and every at: Int { not found.was_narrowed(at) }
+    }
+
+    invariant every at, token in all {
+      if used.has(at) {
+        token.word is not :unknown
+          and if token.word is :mark(marks) | :trailing_mark(marks) { found.shows(marks) }
+      }
+    }
+
+    if found.add(statement, house) != :refused { used.extend(statement.tokens) }
+  }
+
+  (found, used)
 }
 
 spec fn ranges_in(said: [Statement], house: Conventions) -> List<Range> {

@@ -34,8 +34,12 @@ pub type Timeline {
   pub readonly dates_disagree: Bool = false,
   origin: Origin? = none,
   last: Chain = Chain {},
+  // Whether each range was narrowed. A comma in its wording doesn't tell, since a house's name
+  // for a period or an event may have one.
+  narrowed: ProofOnly<List<Bool>> = proof_only([]),
 }
-  claim every range in @ranges { is_labeled(range, @label) }
+  claim @narrowed.size == @ranges.size
+  claim every at, range in @ranges { is_labeled(range, @label, @narrowed[at]) }
   claim @origin == ranges.origin_of(@ranges)
   claim @last.sources.size <= @ranges.size
   claim every at, sources in @last.sources {
@@ -43,13 +47,22 @@ pub type Timeline {
   }
   claim every alternatives in @last.dates { alternatives.size > 0 }
 
-spec fn is_labeled(range: Range, label: Str) -> Bool {
+spec fn is_labeled(range: Range, label: Str, was_narrowed: Bool) -> Bool {
   range.is_marked()
     and range.is_marked_in(label)
-    and (range.is_of_a_pair() or (range.is_faithful() and label.contains(range.wording)))
+    and if was_narrowed {
+      range.is_of_a_pair()
+    } else {
+      range.is_faithful() and label.contains(range.wording)
+    }
 }
 
 pub fn Timeline.new() -> Timeline { Timeline {} }
+
+// Whether the range at this position comes from narrowing. `add` says just which ones do.
+pub spec fn Timeline.was_narrowed(self, at: Int) -> Bool {
+  0 <= at < @narrowed.size and @narrowed[at]
+}
 
 // How many ranges come before those that the next date may narrow.
 pub fn Timeline.settled(self) -> Size { @ranges.size - @last.sources.size }
@@ -110,6 +123,19 @@ pub fn Timeline.add(edit self, statement: Statement, house: Conventions) -> Outc
       }
   }
 
+  // Just the ranges of that pair become narrowed ones.
+  claim if result != :narrowed {
+    every at: Int { @was_narrowed(at) == (old self).was_narrowed(at) }
+  }
+
+  claim if result == :narrowed
+      and meaning.of_statement(statement, old @ranges, old @origin, house) is some(meant) {
+    end = old @ranges.size + dates.with_alternatives(meant.dates).size - 1
+    every at: Int {
+      @was_narrowed(at) == ((old self).was_narrowed(at) or (old self).settled() <= at < end)
+    }
+  }
+
   // No earlier date changes, and no mark is lost.
   claim @ranges.size >= old @ranges.size
   claim every at in 0..(old self).settled() { @ranges[at] == (old @ranges)[at] }
@@ -165,6 +191,11 @@ fn Timeline.narrow(edit self, next: [Range], alternatives: [Date], house: Conven
     are_narrowed(@ranges[@settled()..], (old @ranges)[@settled()..], next)
   }
 
+  claim every at: Int {
+    @was_narrowed(at)
+      == ((old self).was_narrowed(at) or (result == :narrowed and @settled() <= at < @ranges.size))
+  }
+
   start = @settled()
   names_event = wording.run_together(@last.dates[@last.dates.size - 1], alternatives)
   topic = Topic { event: next[0].event, role: next[0].role }
@@ -182,6 +213,7 @@ fn Timeline.narrow(edit self, next: [Range], alternatives: [Date], house: Conven
       add_wordings(edit @label, worded)
       @ranges.truncate(start)
       @ranges.append(sides.map(side => side.range))
+      @narrowed = proof_only(@narrowed[..start] + sides.map(_ => true))
       @origin = ranges.origin_of(@ranges)
       @last.dates.push(copy alternatives)
       @last.sources = sides.map(side => side.sources)
@@ -214,6 +246,7 @@ fn Timeline.append(edit self, take made: List<Range>, said: [Date]) {
 
   claim @ranges == old @ranges + old made and @dates_disagree == old @dates_disagree
   claim @settled() >= (old self).settled()
+  claim every at: Int { @was_narrowed(at) == (old self).was_narrowed(at) }
   claim if said is [only] and only.shape is :later(_) { @settled() == @ranges.size }
 
   has_making = made.any(range => range.role == :making)
@@ -239,6 +272,7 @@ fn Timeline.append(edit self, take made: List<Range>, said: [Date]) {
     }
 
     @ranges.push(range)
+    @narrowed = proof_only(@narrowed + [false])
   }
 
   // Looking back for it from each later event would take quadratic time.
