@@ -2,7 +2,7 @@
 
 A library that turns a museum catalog's date phrases into labeled ranges of years, for a Rust
 importer to store and search. It keeps doubt, open ends and alternatives, returns the words that it
-couldn't use, and writes a standard wording for the gallery label.
+couldn't use, and writes a standard wording for the gallery label and a short date for lists.
 
 | Phrase | Ranges | Label |
 |-|-|-|
@@ -38,6 +38,7 @@ fn main() -> Result<(), Box<dyn std::error::Error>> {
     }
 
     assert_eq!(reading.label, "late 18th century, altered about 1850");
+    assert_eq!(reading.short_date, "1767–1799");
     let range = &reading.ranges[1];
     assert_eq!((range.event.as_str(), range.earliest, range.latest), ("altered", Some(1840), Some(1860)));
     Ok(())
@@ -49,12 +50,27 @@ fn main() -> Result<(), Box<dyn std::error::Error>> {
   kept its own range.
 - **Store each range as its own row.** Ranges with the same `group` are alternatives, and merging
   them would claim the years between. `role` tells making from alteration and later history.
+- **In a list of results, show `short_date`, or the label if it's empty.** Search by the ranges.
 - Years BC are negative, so -44 is 44 BC. Both ends are included, and `None` is an open end.
 
 hosts/rust is a small importer. Once the crate is built, this prints what it makes of a sample
 catalog. Add `-- 1790` to list only what may have been made in that year.
 
     cargo run -q --manifest-path hosts/rust/Cargo.toml < hosts/rust/sample.tsv
+
+## Short dates
+A short date says in figures when the object was made. It runs from the earliest year of the ranges
+of making to their latest, margins included, and has its eras in the house's style.
+
+| Phrase | Short date |
+|-|-|
+| Edo period (1615–1868), late 18th century, restored about 1950 | 1767–1799 |
+| modeled ca. 1880, cast 1925 | c. 1875–1925 |
+| probably 1750s | 1750–1759? |
+| 1936, printed later | 1936 or later |
+| Han dynasty | 206 BC to AD 220 |
+
+It's empty if there's no date of making, if the dates disagree, or if the making is open at both ends.
 
 ## House conventions
 | Field | Default |
@@ -66,7 +82,7 @@ catalog. Add `-- 1790` to list only what may have been made in that year.
 | `hundreds` | "1800s" is a hundred years, and not ten |
 | `slash` | "1850/1860" is two alternatives, and not a span |
 | `latest_year` | A number after 2100 isn't a date |
-| `era_style` | Labels say BC and AD, and not BCE and CE |
+| `era_style` | Labels and short dates say BC and AD, and not BCE and CE |
 | `periods` | Fourteen well-known ones. Replace them with your own |
 | `events` | Designed, cast, altered, restored, acquired and 22 more |
 | `synonyms` | None. Each gives a known word another spelling, such as "Jh." for "century" |
@@ -75,6 +91,8 @@ The defaults are only a start, so check them against your museum's practice. NOT
 doubtful cases are read, and tests/ has many examples.
 
 ## Limits
+- **A short date is only for showing, and needn't read back.** It spans alternatives, so "1790 or 1810"
+  gives "1790–1810". Only the ranges and the label say that the years between aren't meant.
 - **A list of styles is refused whole, and may take the object's date with it.** "20th century, 17th
   or 18th century style" gives no range, since all three could be styles. Nor do "20th century, 16th,
   17th century style" and "19th century, 5th century BC style". A semicolon after the object's date
@@ -85,7 +103,8 @@ doubtful cases are read, and tests/ has many examples.
 - **Two dates don't narrow each other if an unused word is between them or in either one's clause,**
   since it may name a part or a reign mark, as in "Edo period, 19th-century hilt". Nor do they
   disagree. Brackets, a colon and a dot after a word don't end the clause, so "Edo period, 18th century
-  (Japan)" gives two ranges, though "Japan, Edo period, 18th century" gives one.
+  (Japan)" and "hilt: Edo period, 18th century" give two ranges, though "Japan, Edo period, 18th
+  century" gives one.
 - **"1750, 1850 or 1860 (altered)" is one list of alternatives,** since it has the shape of "1850, 1855
   or 1860 (altered)". They're all the object's, and "altered" is unused.
 - **An alteration's date is taken for a date of making unless its event is before it, a noun just
@@ -126,8 +145,14 @@ doubtful cases are read, and tests/ has many examples.
   unused, or some range is marked at least as strongly. "About" may become "possibly" on a range with
   no last year, as it does for an event that's only "later".
 - A range that's marked probable, possible or approximate has "probably", "possibly" or "about" in
-  its wording and in the label. The label contains that wording, unless it has a comma, as a narrowed
-  range's does.
+  its wording and in the label.
+- The label contains the wording of each range that wasn't narrowed, and that wording begins with any
+  "probably" or "possibly".
+- A short date is written from a span that leaves out no year of any range of making, and each of
+  whose ends is an end of one of them. It has each end's digits, or else "or later" or "or earlier".
+  "c. " is put first just if one of those ranges is approximate, and "?" last just if one is doubtful.
+- A short date is empty just if there's no date of making, the dates disagree, or the making is open
+  at both ends.
 - Each word that isn't recognized comes back as unused, and what comes back is quoted exactly.
 - Reading a phrase ends, and no index or sum in it can fail. That unused words are cut from within
   the phrase is checked at run time.
@@ -176,4 +201,6 @@ doubtful cases are read, and tests/ has many examples.
 - Finding each stated margin, and telling a style's date from the object's.
 - That a known word which wasn't used comes back, if it isn't a mark.
 - That a label reads back as the same ranges, and so keeps alternatives apart and ends open.
+- A short date's eras, the order of its years, and how their digits and the dash are written. Drawn
+  phrases are compared with a plain model, in tests/short_dates.tests.
 - That huge phrases are read quickly, and the Rust caller.
