@@ -1,7 +1,7 @@
 # Notes
 
 ## Open questions
-None.
+- What should a list show for "1790 or 1810"? From earliest to latest is "1790–1810", which breaks rule 3. So its short date is empty, and the list shows the label. "Begun 1503 or 1505, completed 1519" is taken not to break that rule, since 1503 alone gives the same "1503–1519".
 
 ## Rules that must always hold
 1. A range uses whole years, never runs backward and never includes a year zero.
@@ -103,11 +103,13 @@ Narrowing
 
 Short dates
 - A short date runs from the earliest year of the ranges of making to their latest, margins included. Alterations and later history don't count.
-- It's only for showing, and needn't read back. It spans alternatives too, so "1790 or 1810" gives "1790–1810", while the ranges and the label keep them apart.
+- It's only for showing, and needn't read back.
 - It's written as a label writes a span of years, with eras in the house's style, as in "AD 960–1279" and "206 BC to AD 220". A single year is written once.
 - It's "1851 or later" if a range of making has no last year, and "1849 or earlier" if one has no first.
 - It begins with "c. " if any range of making is approximate, and ends with "?" if any is probable or possible.
 - It's empty if there's no date of making, if the dates disagree, or if the making is open at both ends.
+- It's also empty if the making has one event, and a year between two of its alternatives is in none of its ranges. So "1790 or 1810" has none, but "17th or 18th century" gives "1600–1799".
+- If an unused "or" or slash stands between a phrase's dates, its possible ranges of making count as alternatives for that, as in "1850 (Paris) or 1860". If all are possible they count as one event too, as in "painted 1850 or printed 1860".
 
 Events
 - A date with no event is "made". An event applies until the next one, a semicolon, a full stop after a number, or the end of its brackets.

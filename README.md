@@ -71,6 +71,8 @@ of making to their latest, margins included, and has its eras in the house's sty
 | Han dynasty | 206 BC to AD 220 |
 
 It's empty if there's no date of making, if the dates disagree, or if the making is open at both ends.
+It's also empty for "1790 or 1810", since a span would claim the years between. Alternatives that
+leave no year out have one, so "17th or 18th century" gives "1600–1799".
 
 ## House conventions
 | Field | Default |
@@ -91,8 +93,8 @@ The defaults are only a start, so check them against your museum's practice. NOT
 doubtful cases are read, and tests/ has many examples.
 
 ## Limits
-- **A short date is only for showing, and needn't read back.** It spans alternatives, so "1790 or 1810"
-  gives "1790–1810". Only the ranges and the label say that the years between aren't meant.
+- **A short date is only for showing, and needn't read back.** It spans all the steps of a making,
+  so "modeled 1880, cast 1925 or 1930" gives "1880–1930", though no range has 1900 or 1927.
 - **A list of styles is refused whole, and may take the object's date with it.** "20th century, 17th
   or 18th century style" gives no range, since all three could be styles. Nor do "20th century, 16th,
   17th century style" and "19th century, 5th century BC style". A semicolon after the object's date

@@ -3,6 +3,7 @@
 must only panic explicitly
 
 import ./src/conventions { BadConventions, Conventions }
+import ./src/gaps
 import ./src/making
 import ./src/meaning
 import ./src/ranges { Range }
@@ -71,10 +72,15 @@ export fn Reader.read(self, phrase: Str) -> Reading {
       and every at: Int { not built.was_narrowed(at) }
   }
 
-  // There's a short date unless the dates disagree, or the making has no year to show.
+  // There's a short date unless the dates disagree, or the making has no year to show, or has a gap
+  // between alternatives.
+  spec words_read = tokens.read(phrase, @vocabulary, @house)
+  spec has_loose_or = gaps.has_unused_or(words_read, timeline_of(words_read, @house).1)
   claim result.short_date.is_empty()
-    == (result.dates_disagree or short_dates.has_no_year_to_show(result.ranges))
-  claim result.dates_disagree
+    == (result.dates_disagree
+      or short_dates.has_no_year_to_show(result.ranges)
+      or gaps.in_making(result.ranges, has_loose_or))
+  claim result.short_date.is_empty()
     or result.short_date == short_dates.of(result.ranges, @house.era_style)
 
   // It leaves out no year of any range of making.
@@ -122,7 +128,8 @@ export fn Reader.read(self, phrase: Str) -> Reading {
   is_undated =
     found.ranges.is_empty() and left_over.is_empty() and all.any(token => token.word is :undated)
   label = if is_undated { "undated" } else { found.label }
-  short_date = if found.dates_disagree {
+  has_gap = gaps.in_making(found.ranges, gaps.has_unused_or(all, used))
+  short_date = if found.dates_disagree or has_gap {
     ""
   } else {
     short_dates.of(found.ranges, @house.era_style)

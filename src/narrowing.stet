@@ -213,8 +213,8 @@ pub fn Side.is_surer_than(self, other: Side) -> Bool {
 fn cover(parts: [Side], whole: Range) -> Bool {
   claim if result { is_covered(whole, parts) }
 
-  var (next, last) = ends_of(whole)
-  for (from, to) in parts.map(part => ends_of(part.range)).sorted() {
+  var (next, last) = whole.ends()
+  for (from, to) in parts.map(part => part.range.ends()).sorted() {
     invariant every year: Year {
       if whole.covers(year) and year < next {
         any part in parts { part.range.covers(year) }
@@ -227,8 +227,4 @@ fn cover(parts: [Side], whole: Range) -> Bool {
   }
 
   false
-}
-
-fn ends_of(range: Range) -> (Int, Int) {
-  (range.earliest else Int.min_value(), range.latest else Int.max_value())
 }

@@ -29,6 +29,11 @@ pub data Range {
 
 pub spec fn Range.runs_forward(self) -> Bool { years.runs_forward(@earliest, @latest) }
 
+// Its first and last years, with the furthest Ints for open ends.
+pub fn Range.ends(self) -> (Int, Int) {
+  (@earliest else Int.min_value(), @latest else Int.max_value())
+}
+
 // Whether some text has the words for a range's marks.
 pub spec fn Range.is_marked_in(self, text: Str) -> Bool {
   (if @certainty == :probable { text.contains("probably ") })

@@ -21,11 +21,14 @@ pub fn summary(phrase: Str, house: Conventions = Conventions {}) -> Text {
 }
 
 // A label reads as its phrase does, but it has no unused words, and it keeps dates that disagree
-// apart with a semicolon. Those may then have a short date, where the phrase had none.
+// apart with a semicolon. Those may then have a short date, where the phrase had none, and so may
+// dates that had an unused "or" between them.
 pub fn expect_label_reads_back(reader: Reader, phrase: Str) {
   reading = reader.read(phrase)
   again = reader.read(reading.label)
-  short_date = if reading.dates_disagree { again.short_date } else { reading.short_date }
+  has_unused_or = reading.unused.any(it => it.text.words().has("or") or it.text.contains("/"))
+  is_withheld = reading.short_date.is_empty() and (reading.dates_disagree or has_unused_or)
+  short_date = if is_withheld { again.short_date } else { reading.short_date }
   expect (phrase, again)
     == (phrase, Reading { ..reading, unused: [], short_date, dates_disagree: false })
 }

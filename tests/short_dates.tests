@@ -3,6 +3,7 @@
 import random
 import ../datephrase { Reader, Reading }
 import ../src/conventions { Conventions, Margins, Period }
+import ../src/ranges { Range }
 import ./helpers { summary }
 import ./model { House, pick }
 
@@ -26,9 +27,57 @@ test "several steps in the making run from the earliest year to the latest" {
   expect short("designed 20th century, cast 1925") == "1900–1999"
 }
 
-test "a short date spans alternatives, and their ranges and label don't" {
-  expect short("1810 or 1790") == "1790–1810"
-  expect summary("1810 or 1790") == "1810..1810 / 1790..1790 | 1810 or 1790"
+test "alternatives with years between them have no short date" {
+  phrase = each(
+    "1790 or 1810",
+    "1810 or 1790?",
+    "1850 or 1852",
+    "1850/1860",
+    "2 BC or AD 1",
+    "1850, 1851 or 1853",
+    "before 1800 or 1850",
+    "1750 or after 1850",
+    "Edo period, 17th or 19th century",
+    "17th or 19th century, 1650 or 1850",
+    "1790 or 1810, restored 1700-1900",
+    "1850 or possibly 1860; oak or elm; restored 1900",
+  )
+  expect short(phrase) == ""
+}
+
+test "alternatives that other words part have no short date either" {
+  phrase = each(
+    "1850 (Paris) or 1860",
+    "1850 (Paris) / 1860",
+    "cast 1850 or cast 1860",
+    "painted 1850 or printed 1860",
+    "Edo period; 1850 (Kyoto) or 1900",
+  )
+  expect short(phrase) == ""
+}
+
+test "alternatives that leave no year out have a short date" {
+  expect short("17th or 18th century") == "1600–1799"
+  expect short("1850/51") == "1850–1851"
+  expect short("1 BC or AD 1") == "1 BC to AD 1"
+  expect short("1852 or 1850 or 1851") == "1850–1852"
+  expect short("c. 1850 or 1860") == "c. 1845–1865"
+  expect short("1850 (Paris) or 1851") == "1850–1851?"
+  expect short("18th century; 1750 or 1760") == "1700–1799"
+  expect short("1750 and 1790 or 1791") == "1750–1791"
+  expect short("1750, restored 1850 or 1860") == "1750"
+}
+
+test "the steps of a making span their alternatives" {
+  expect short("begun 1503 or 1505, completed 1519") == "1503–1519"
+  expect short("modeled 1880, cast 1925 (Paris) or 1930") == "1880–1930?"
+  expect short("1790 or 1810, printed later") == "1790 or later"
+}
+
+test "dates that aren't alternatives span the years between them" {
+  expect short("possibly 1850 and 1860") == "1850–1860?"
+  expect short("oak or elm; possibly begun 1503, possibly completed 1519") == "1503–1519?"
+  expect short("1850/1860", Conventions { slash: :span }) == "1850–1860"
 }
 
 test "a short date has the marks of any range of making" {
@@ -108,7 +157,10 @@ fn modeled(reading: Reading) -> Text {
   (starts, ends) = (made.filter_map(it => it.earliest), made.filter_map(it => it.latest))
   first = if starts.size == made.size { starts.min() } else { none }
   last = if ends.size == made.size { ends.max() } else { none }
-  if reading.dates_disagree { return "" }
+  if reading.dates_disagree or has_gap(made, reading.unused.any(it => it.text == "or")) {
+    return ""
+  }
+
   figures = match (first, last) {
     (none, none) => return ""
     (some(from), none) => "{with_era([from])} or later"
@@ -121,6 +173,21 @@ fn modeled(reading: Reading) -> Text {
   about = if made.any(it => it.is_approximate) { "c. " } else { "" }
   doubt = if made.all(it => it.certainty == :certain) { "" } else { "?" }
   "{about}{figures}{doubt}"
+}
+
+// Any gap begins just after a range ends, so only those years are tried.
+fn has_gap(made: [Range], has_loose_or: Bool) -> Bool {
+  loose = made.filter(it => has_loose_or and it.certainty == :possible)
+  if loose.size < made.size and made.any(it => it.event != made[0].event) { return false }
+  choices = made.map(one => made.filter(it => it.group == one.group)) + [loose]
+  made.filter_map(it => it.latest).any(end => {
+    year = if end == -1 { 1 } else { end + 1 }
+    not made.any(it => (it.earliest else year) <= year <= (it.latest else year))
+      and choices.any(choice => {
+        choice.any(it => (it.latest else year) < year)
+          and choice.any(it => (it.earliest else year) > year)
+      })
+  })
 }
 
 fn with_era(years: [Int]) -> Text {
@@ -140,6 +207,24 @@ test "drawn dates of several events get the model's short date" (house: House, s
     for _ in 0..=rng.below(3) {
       before = pick(edit rng, "||cast|cast about|probably|restored|acquired|printed later;|Han,")
       phrase.add("{before} {model.draw_alternatives(edit rng, house).1}; ")
+    }
+
+    reading = reader.read(phrase)
+    expect (phrase, reading.short_date) == (phrase, modeled(reading))
+  }
+}
+
+test "drawn alternatives that nearly touch get the model's short date" (seed: u64) {
+  reader = Reader.new(Conventions {})
+  var rng = random.new(seed)
+  for _ in 0..200 {
+    var phrase = ""
+    for at in 0..rng.between(2, 5) {
+      if at > 0 {
+        phrase.add(pick(edit rng, " or | or | or | (Rome) or |; |; cast |; restored "))
+      }
+
+      phrase.add(pick(edit rng, "3 BC|2 BC|1 BC|AD 1|AD 2|AD 3?|AD 4|2 BC to AD 2|AD 3 or later"))
     }
 
     reading = reader.read(phrase)

@@ -23,7 +23,6 @@ A1: late 18th century, altered about 1850
   made 1767..1799
   altered 1845..1855 approximate
 A2: possibly 1790 or possibly 1810
-  short date: 1790–1810?
   made 1790..1790 possible
   or 1810..1810 possible
 A3: Ming dynasty, mounted later

@@ -111,6 +111,18 @@ fn a_huge_list_of_alternatives_is_narrowed_in_good_time() {
 }
 
 #[test]
+fn a_huge_list_of_alternatives_gets_its_short_date_in_good_time() {
+    let reader = Reader::new(&Conventions::standard().unwrap()).unwrap();
+    let many: String = (1..100_000).map(|year| format!("{year} BC or ")).collect();
+    for (last, short_date) in [("AD 1", "99,999 BC to AD 1"), ("AD 2", "")] {
+        let started = Instant::now();
+        let reading = reader.read(&format!("{many}{last}")).unwrap();
+        assert_eq!((reading.ranges.len(), reading.short_date.as_str()), (100_000, short_date));
+        assert!(started.elapsed() < Duration::from_secs(20), "{last}");
+    }
+}
+
+#[test]
 fn threads_can_share_a_reader() {
     let reader = &Reader::new(&Conventions::standard().unwrap()).unwrap();
     std::thread::scope(|scope| {
