@@ -153,8 +153,9 @@ doubtful cases are read, and tests/ has many examples.
 - A short date is written from a span that leaves out no year of any range of making, and each of
   whose ends is an end of one of them. It has each end's digits, or else "or later" or "or earlier".
   "c. " is put first just if one of those ranges is approximate, and "?" last just if one is doubtful.
-- A short date is empty just if there's no date of making, the dates disagree, or the making is open
-  at both ends.
+- A short date is empty if there's no date of making, the dates disagree, or the making is open at
+  both ends. So it is if the making has one event, and a year between two ranges of one `group` is in
+  no range of making. It's otherwise only empty where the reader finds a gap between alternatives.
 - Each word that isn't recognized comes back as unused, and what comes back is quoted exactly.
 - Reading a phrase ends, and no index or sum in it can fail. That unused words are cut from within
   the phrase is checked at run time.
@@ -205,4 +206,6 @@ doubtful cases are read, and tests/ has many examples.
 - That a label reads back as the same ranges, and so keeps alternatives apart and ends open.
 - A short date's eras, the order of its years, and how their digits and the dash are written. Drawn
   phrases are compared with a plain model, in tests/short_dates.tests.
+- That a gap is found between alternatives that share no `group`, as in "1850 (Paris) or 1860", and
+  that none is found where alternatives touch, or where the making has several steps.
 - That huge phrases are read quickly, and the Rust caller.

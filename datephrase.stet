@@ -95,6 +95,19 @@ export fn Reader.read(self, phrase: Str) -> Reading {
       }
   }
 
+  // If the making has one event, it claims no year between alternatives that no range allows.
+  claim every one in result.ranges {
+    every other in result.ranges {
+      if not result.short_date.is_empty()
+          and one.role == :making
+          and other.role == :making
+          and one.group == other.group
+          and every range in result.ranges { range.role != :making or range.event == one.event } {
+        gaps.is_filled_between(one, other, result.ranges)
+      }
+    }
+  }
+
   // It never shows a doubtful making as sure, or an approximate one as exact.
   claim every range in result.ranges {
     if range.role == :making and not result.short_date.is_empty() {
