@@ -134,52 +134,53 @@ doubtful cases are read, and tests/ has many examples.
   for the object, as in "1750, restored vase of uncertain date". It comes back as unused.
 
 ## What's proved, and what's tested
-**Proved, for every phrase and all conventions:**
+The proofs hold for every phrase and all conventions, but they start from the dates that the reader
+finds. Finding those dates, working out their years, and telling which are alternatives and where
+"or later" belongs, are only tested. So a phrase can be misread with no warning and still meet every
+rule here. REVIEWS.md has some that are.
+
+**Proved, of the reading that you get:**
 - No range runs backward, or begins or ends on a year zero.
-- The ranges that you get are just those of each date that's found, in order, but for two neighboring
-  dates that narrow each other. Their alternatives stay separate ranges.
+- Each date that's found and isn't refused has its own range, in order, unless it narrows with its
+  neighbor, as in "Edo period, 18th century". Even then, alternatives stay separate ranges.
 - A narrowed range has every year that both dates allow, and none that neither allows. It has the
   greater doubt of the two, and is approximate if either is. If one date is surer than the other,
-  every one of its years is still in the result.
-- Once two dates are taken for a pair, they disagree just if one, or one of its alternatives, shares
-  no year with the other. Nothing else makes a reading disagree.
-- Each word that's recognized as a mark, such as "probably", "?" or "about", either comes back as
-  unused, or some range is marked at least as strongly. "About" may become "possibly" on a range with
-  no last year, as it does for an event that's only "later".
-- A range that's marked probable, possible or approximate has "probably", "possibly" or "about" in
-  its wording and in the label.
+  none of its years is lost.
+- Dates disagree only if the reader tried to narrow them, and then just if one, or one of its
+  alternatives, shares no year with the other.
+- No mark that's recognized, such as "probably", "?" or "about", is dropped. It comes back as unused,
+  or some range is marked at least as strongly. On a range with no last year, "about" may become
+  "possibly".
+- A range that's probable, possible or approximate has "probably", "possibly" or "about" in its
+  wording and in the label.
 - The label contains the wording of each range that wasn't narrowed, and that wording begins with any
   "probably" or "possibly".
-- A short date is written from a span that leaves out no year of any range of making, and each of
-  whose ends is an end of one of them. It has each end's digits, or else "or later" or "or earlier".
-  "c. " is put first just if one of those ranges is approximate, and "?" last just if one is doubtful.
-- A short date is empty if there's no date of making, the dates disagree, or the making is open at
-  both ends. So it is if the making has one event, and a year between two ranges of one `group` is in
-  no range of making. It's otherwise only empty where the reader finds a gap between alternatives.
-- Each word that isn't recognized comes back as unused, and what comes back is quoted exactly.
-- Reading a phrase ends, and no index or sum in it can fail. That unused words are cut from within
-  the phrase is checked at run time.
+- A short date runs from the earliest year of the ranges of making to their latest, and says "or
+  later" or "or earlier" for an open end. It begins with "c. " just if one of them is approximate, and
+  ends with "?" just if one is doubtful.
+- A short date is empty just if there's no date of making, the dates disagree, the making is open at
+  both ends, or the reader finds a gap between alternatives.
+- It finds that gap whenever the making has one event, the alternatives share a `group`, and a year
+  between them is in no range of making. Otherwise a short date may span alternatives.
+- Each word that isn't recognized comes back as unused, exactly as it was written.
+- Reading a phrase always ends, and no index or sum in it can fail. That unused words lie within the
+  phrase is checked on every call.
 
-**Proved, from the words of each date that's found and isn't refused,** before any narrowing
-(proved.stet):
-- A mark that's written inside a date is on that date's own range, and on those joined on after it.
+**Proved, of each date before it's narrowed.** Narrowing may then change its years, and may close an
+open end: "Ming dynasty, 16th century or later" ends in 1644.
+- A mark that's written inside a date is on that date's range, and on those joined on after it.
 - What follows an "or" gets a new range, and is never the end of a span. So does what follows a slash,
-  unless the house makes that a span. For a date that also ends with "or later" or the like, this is
-  only proved of the grammar's step that reads the link.
-- "Or later" and "onward" leave their date with no last year, and "or earlier" with no first.
-
-**Proved, once the words have been parsed,** before any narrowing:
-- Each date that isn't refused gets its own range. "Before" has no first year and "after" no last
-  one, unless it's joined into a span. An event that's only "later" has no last year. Joined dates
-  have both ends if none has an open end, or a word such as "before", "from" or "between".
-- An event that's only "later" covers every year from the start of the last date of making before it,
-  and of that date's alternatives, whatever other dates come between. That date counts as narrowed.
-
-**Proved, once a date's numbers, eras and shorthand have been worked out,** before any narrowing:
-- Being an alternative changes nothing about a date's years or marks. Alternatives that are single
-  exact years cover no other year.
-- A span between two exact years gets just those ends, or is refused if its years run backward. One
-  whose months or days run backward is refused before that.
+  unless the house makes that a span. The proof leaves out an "or" before a date that ends with "or
+  later" or the like, as in "1750 or 1850 or later".
+- "Or later" or "onward" straight after a date leaves it with no last year, and "or earlier" with no
+  first.
+- "Before" has no first year and "after" no last one, unless it's one end of a span.
+- Dates have both ends unless something in them, such as "before", "from" or "or later", opens one.
+- An event that's only "later" has no last year. It covers every year from the start of the last
+  range of making before it, counting that one's alternatives, whatever other dates come between.
+- Once shorthand such as "1850 or 60?" is filled out, each alternative has the years and marks that it
+  would have alone. Alternatives that are single exact years cover no other year.
+- A span between two exact years gets just those ends, or is refused if its years run backward.
 - A single year with a stated margin is approximate, and reaches just that many years each way.
 
 **Only tested:**
@@ -190,8 +191,8 @@ doubtful cases are read, and tests/ has many examples.
 - That a margin reads the same however its sign is spelled, and whether a tilde is a dash.
 - That "before" and its like cover the dates after a slash, and the refusal of backward months and of
   a slash between a span and a year.
-- Which dates are a pair, that a pair is narrowed as far as it should be, and that written years and
-  stated margins aren't cut. So is that a sure date still counts as sure beside a third. Drawn rows of
+- Which dates narrow each other, that they narrow as far as they should, that written years and stated
+  margins aren't cut, and that a sure date keeps its years when a third date is added. Drawn rows of
   dates are compared with a model that uses sets of years, in tests/narrowing_model.tests.
 - Reading a period's own years.
 - That good dates are read at all. A reader that refused them would keep most of the proved rules.
@@ -206,6 +207,6 @@ doubtful cases are read, and tests/ has many examples.
 - That a label reads back as the same ranges, and so keeps alternatives apart and ends open.
 - A short date's eras, the order of its years, and how their digits and the dash are written. Drawn
   phrases are compared with a plain model, in tests/short_dates.tests.
-- That a gap is found between alternatives that share no `group`, as in "1850 (Paris) or 1860", and
-  that none is found where alternatives touch, or where the making has several steps.
+- Finding a gap between alternatives that share no `group`, as in "1850 (Paris) or 1860", and finding
+  none where alternatives touch, or where the making has several steps.
 - That huge phrases are read quickly, and the Rust caller.
