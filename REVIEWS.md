@@ -87,3 +87,94 @@ With unused words:
 - Any unknown word stops narrowing. "Edo period, 18th century (Japan)" gives "1603–1868".
 - Other words break a date in two. "500 (Athens) or 400 BC" offers AD 500.
 - Some common forms are refused whole, such as "1920s and 30s", "June 5-10, 1889" and "18c.".
+
+## 2027-01-07, a second review, at 13cd49d
+I ran about 800 more handwritten phrases through a Rust caller, away from the cases above: shortened
+years with eras, full stops, colons and dashes between events, two limits in other words, parts after
+their century, odd Unicode, and a house's own periods, events and synonyms.
+
+These held: every label read back as the same ranges. Eight threads on one reader agreed over 1.2
+million readings, with no growth in memory. Extreme margins and 100,000 periods worked, and a negative
+margin and a backward share were refused. The importer took CRLF, a repeated line and a file cut short.
+
+### Bugs, worst first
+The conventions are the standard ones. None has a warning: no words are unused, and the dates don't
+disagree.
+
+1. **The making and the alteration swap dates.**
+   - Input: "Ming dynasty. Restoration: 1950".
+   - Right: made 1368..1644 and restored 1950, as with a semicolon for the dot, or without the colon.
+     The restoration has a date of its own, even if the dot is taken for an abbreviation's.
+   - Got: restored 1368..1644 and made 1950..1950. The label is "restored Ming dynasty, made 1950", the
+     short date is "1950", and a search for 1500 misses the object.
+   - Likewise, "18th century. Alterations made in 1850" is labeled "altered 18th century, made 1850",
+     and "18th century. Mounts: 19th century" is "mounted 18th century, made 19th century".
+2. **A shortened alternative before "AD" or "CE" lands in the first century.**
+   - Input: "1556/57 CE", a usual way to give a converted Islamic year.
+   - Right: 1556 or 1557, as for "1556/7" and "AD 1556/7", or a refusal, as for "1556-7 AD". NOTES.md
+     exempts only years BC, and a span that ends with an era, from being read as shortened.
+   - Got: 1556..1556 or 57..57, labeled "1556 or AD 57", with no short date. A search for 1557 misses
+     the object, and one for AD 57 finds it.
+   - Likewise with "850/51 AD", "1556 or 57 AD" and "1550s/60s CE". "After 1556/57 CE" has the short
+     date "AD 58 or later". Three digits go wrong with no era: "1799/800" is "1799 or AD 800".
+3. **Two limits give every year if one of them follows its date.**
+   - Input: "1750 at the earliest, 1760 at the latest".
+   - Right: 1750..1760, as for "at the earliest 1750, at the latest 1760". README.md and NOTES.md make
+     two limits one range unless a slash is between them.
+   - Got: two sure ranges, 1750.. and ..1760, and no short date. A search for any year finds it.
+   - Likewise with "1750 or later, but before 1760" and "after 1750, 1760 at the latest". So does "from
+     1750, until 1760", though both its limits come first.
+4. **A part that follows its century is given to the next century.**
+   - Input: "18th century, second half, or early 19th century".
+   - Right: 1750..1799 or 1800..1832, or else "second half" unused, as in "18th century, second half".
+   - Got: 1700..1799, then 1850..1899 or 1800..1832. The label is "18th century; second half of the
+     19th century or early 19th century", and a search for 1880 finds the object.
+   - Likewise, "1850, autumn, or 1855" is labeled "1850; autumn 1855 or 1855". Its short date,
+     "1850–1855", claims the years between the alternatives (rule 3).
+5. **"Late 1800s" means 1806–1809 in a span with a decade.**
+   - Input: "late 1800s to 1920s".
+   - Right: 1867..1929. In this house "late 1800s" is 1867..1899, and "late 1800s to 1920" begins in
+     1867. NOTES.md makes "1900s" a decade in a span with a decade, which suits "1890s-1900s", but no
+     curator means 1806 here.
+   - Got: 1806..1929, and the short date "1806–1929".
+   - Likewise, "1750s to mid-1800s" ends in 1806, so a search for 1850 misses it.
+6. **A dash before an alteration leaves no date of making.**
+   - Input: "Ming dynasty - 18th-century mounts".
+   - Right: made 1368..1644 and mounted 1700..1799, or a refusal. Such a dash only parts the events in
+     "1750 - restored 1850".
+   - Got: just mounted 1368..1799, labeled "mounted Ming dynasty to 18th century". No search by making
+     finds it.
+   - Likewise, "1750 – 19th-century additions" is labeled "added to 1750 to 19th century".
+7. **The first of two days becomes a year.** This is like bug 4 above, but with the days first.
+   - Input: "24-25 August AD 79".
+   - Right: 79..79, or a refusal, as for "15-17 March 44 BC".
+   - Got: 24..79, labeled "AD 24 to 25 August AD 79". Likewise, "5-10 June 1889 AD" gives 5..1889.
+8. **"Not dated later than" gives the opposite years.**
+   - Input: "not dated later than 1750".
+   - Right: ..1750, as for "not later than 1750", or a refusal, as for "not made after 1750". NOTES.md
+     refuses a date after "not".
+   - Got: 1751.., labeled "after 1750". Likewise, "not dated earlier than 1750" gives ..1749.
+
+### For the owner to decide
+These follow from README.md or NOTES.md, or could be deliberate, but each could hurt a user.
+
+With no warning:
+- Years BC are never taken as shortened, though Greek dates often are. "447/6 BC" is "447 BC or 6 BC",
+  and "c. 520-10 BC" has the short date "c. 545 BC to AD 16". Should they be refused?
+- A dash with spaces makes a span of a period and a date within it. "Victorian - c. 1880" is labeled
+  "Victorian period to about 1880", and "Qing dynasty — 19th century" gives 1644..1899.
+- Without a comma, dates neither narrow nor disagree. "Ming dynasty 18th century" has the short date
+  "1368–1799".
+- A period's own years undo a finer date unless they're in round brackets. "Ming dynasty, 1368-1644,
+  16th century" and "late Ming dynasty, 1368-1644" each give all of 1368..1644.
+- Two limits also give every year in "after 1750; before 1760", "after 1750 (before 1760)" and "after
+  1750, probably before 1760". A search for 1500 finds "1740-1760, before 1756" too.
+- Doubt after brackets goes to the alteration inside them. "1750 (restored 1850), date uncertain" has a
+  sure 1750.
+- "Ming dynasty (restored), 16th century" was restored in the Ming dynasty.
+- A house's "Late Period" takes those words everywhere, so "Ming dynasty, late period" has the short
+  date "664 BC to AD 1644".
+
+With unused words:
+- An unknown denial reverses the label. "Cannot be later than 1750" is labeled "after 1750".
+- A hyphen makes an alteration a making. "1750, re-painted 1850" has the short date "1750–1850".
