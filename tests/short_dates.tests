@@ -56,6 +56,18 @@ test "alternatives that other words part have no short date either" {
   expect short(phrase) == ""
 }
 
+test "a doubtful making whose ranges leave a gap has no short date" {
+  expect summary("1850, possibly 1870") == "1850..1850, 1870..1870?? | 1850; possibly 1870"
+  expect summary("probably 16th century but possibly 19th century")
+    == "1500..1599?, 1800..1899?? | probably 16th century; possibly 19th century"
+  expect short(each("1850, possibly 1870", "probably 16th century but possibly 19th century")) == ""
+}
+
+test "a doubtful making has a short date if it leaves no gap, or has several steps" {
+  expect short("18th century, probably 1750s") == "1700–1799?"
+  expect short("begun 1503, possibly completed 1519") == "1503–1519?"
+}
+
 test "alternatives that leave no year out have a short date" {
   expect short("17th or 18th century") == "1600–1799"
   expect short("1850/51") == "1850–1851"
