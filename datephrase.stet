@@ -108,6 +108,19 @@ export fn Reader.read(self, phrase: Str) -> Reading {
     }
   }
 
+  // If that making is in any doubt, each of its dates may be offered in place of the others.
+  claim every one in result.ranges {
+    every other in result.ranges {
+      if not result.short_date.is_empty()
+          and one.role == :making
+          and other.role == :making
+          and short_dates.has_doubtful_making(result.ranges)
+          and every range in result.ranges { range.role != :making or range.event == one.event } {
+        gaps.is_filled_between(one, other, result.ranges)
+      }
+    }
+  }
+
   // It never shows a doubtful making as sure, or an approximate one as exact.
   claim every range in result.ranges {
     if range.role == :making and not result.short_date.is_empty() {

@@ -39,7 +39,7 @@ spec fn has_approximate_making(all: [Range]) -> Bool {
   any range in all { range.role == :making and range.is_approximate }
 }
 
-spec fn has_doubtful_making(all: [Range]) -> Bool {
+pub spec fn has_doubtful_making(all: [Range]) -> Bool {
   any range in all {
     range.role == :making and range.certainty is :probable | :possible
   }
