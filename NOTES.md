@@ -1,7 +1,7 @@
 # Notes
 
 ## Open questions
-- What should a list show for "1790 or 1810"? From earliest to latest is "1790–1810", which breaks rule 3. So its short date is empty, and the list shows the label. "Begun 1503 or 1505, completed 1519" is taken not to break that rule, since 1503 alone gives the same "1503–1519".
+None.
 
 ## Rules that must always hold
 1. A range uses whole years, never runs backward and never includes a year zero.
@@ -108,8 +108,8 @@ Short dates
 - It's "1851 or later" if a range of making has no last year, and "1849 or earlier" if one has no first.
 - It begins with "c. " if any range of making is approximate, and ends with "?" if any is probable or possible.
 - It's empty if there's no date of making, if the dates disagree, or if the making is open at both ends.
-- It's also empty if the making has one event, and a year between two of its alternatives is in none of its ranges. So "1790 or 1810" has none, but "17th or 18th century" gives "1600–1799".
-- If an unused "or" or slash stands between a phrase's dates, its possible ranges of making count as alternatives for that, as in "1850 (Paris) or 1860". If all are possible they count as one event too, as in "painted 1850 or printed 1860".
+- It's also empty if the making has one event, and a year between two of its alternatives is in none of its ranges. So "1790 or 1810" has none, but "17th or 18th century" gives "1600–1799", and "begun 1503 or 1505, completed 1519" gives "1503–1519".
+- If any range of making is doubtful, they all count as alternatives for that, as in "1850, possibly 1870" and "1850 (Paris) or 1860". If all are possible, and an unused "or" or slash stands between the phrase's dates, they count as one event too, as in "painted 1850 or printed 1860".
 
 Events
 - A date with no event is "made". An event applies until the next one, a semicolon, a full stop after a number, or the end of its brackets.

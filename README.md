@@ -71,8 +71,8 @@ of making to their latest, margins included, and has its eras in the house's sty
 | Han dynasty | 206 BC to AD 220 |
 
 It's empty if there's no date of making, if the dates disagree, or if the making is open at both ends.
-It's also empty for "1790 or 1810", since a span would claim the years between. Alternatives that
-leave no year out have one, so "17th or 18th century" gives "1600–1799".
+It's also empty for "1790 or 1810" and "1850, possibly 1870", since a span would claim the years
+between. Alternatives that leave no year out have one, so "17th or 18th century" gives "1600–1799".
 
 ## House conventions
 | Field | Default |
@@ -160,8 +160,9 @@ rule here. REVIEWS.md has some that are.
   ends with "?" just if one is doubtful.
 - A short date is empty just if there's no date of making, the dates disagree, the making is open at
   both ends, or the reader finds a gap between alternatives.
-- It finds that gap whenever the making has one event, the alternatives share a `group`, and a year
-  between them is in no range of making. Otherwise a short date may span alternatives.
+- If the making has one event, it finds each year that's in no range of making and lies between two
+  that share a `group`, or between any two if some range of making is doubtful. Otherwise a short
+  date may span alternatives.
 - Each word that isn't recognized comes back as unused, exactly as it was written.
 - Reading a phrase always ends, and no index or sum in it can fail. That unused words lie within the
   phrase is checked on every call.
@@ -207,6 +208,6 @@ open end: "Ming dynasty, 16th century or later" ends in 1644.
 - That a label reads back as the same ranges, and so keeps alternatives apart and ends open.
 - A short date's eras, the order of its years, and how their digits and the dash are written. Drawn
   phrases are compared with a plain model, in tests/short_dates.tests.
-- Finding a gap between alternatives that share no `group`, as in "1850 (Paris) or 1860", and finding
-  none where alternatives touch, or where the making has several steps.
+- Finding a gap between two events that are alternatives, as in "painted 1850 or printed 1860", and
+  finding none where alternatives touch, or where the making has several steps.
 - That huge phrases are read quickly, and the Rust caller.

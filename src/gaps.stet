@@ -6,13 +6,13 @@ import ./years { Year }
 
 // Whether the making is one step, and a year between two of its alternatives is in none of its
 // ranges. With several steps, as in "begun 1503 or 1505, completed 1519", a span has that year even
-// if just one of the alternatives is right.
+// if just one of the alternatives is right. If it's in any doubt, as in "1850, possibly 1870", all
+// its ranges count as alternatives.
 pub fn in_making(all: [Range], has_loose_or: Bool) -> Bool {
   proved require every range in all { range.runs_forward() }
 
-  all.size > 1
-    and is_one_step(all, has_loose_or)
-    and (parts_a_group(all, false) or (has_loose_or and parts_a_group(all, true)))
+  if all.size < 2 or not is_one_step(all, has_loose_or) { return false }
+  parts_a_group(all, all.any(range => range.role == :making and range.certainty != :certain))
 }
 
 // Whether each year after one range and before another is in some range of making.
@@ -48,19 +48,19 @@ fn is_one_step(all: [Range], has_loose_or: Bool) -> Bool {
 }
 
 // Whether some year that no range of making has lies between two of one group.
-fn parts_a_group(all: [Range], groups_possible: Bool) -> Bool {
+fn parts_a_group(all: [Range], is_one_group: Bool) -> Bool {
   proved require every range in all { range.runs_forward() }
   claim result or every one in all {
     every other in all {
       if one.role == :making
           and other.role == :making
-          and group_of(one, groups_possible) == group_of(other, groups_possible) {
+          and group_of(one, is_one_group) == group_of(other, is_one_group) {
         is_filled_between(one, other, all)
       }
     }
   }
 
-  spans = spans_of_making(all, groups_possible)
+  spans = spans_of_making(all, is_one_group)
   prove every year: Year {
     if has_year(spans, year) {
       any range in all { range.role == :making and range.covers(year) }
@@ -71,20 +71,20 @@ fn parts_a_group(all: [Range], groups_possible: Bool) -> Bool {
 }
 
 // Returns a span for each range of making, in the order that they begin.
-fn spans_of_making(all: [Range], groups_possible: Bool) -> List<Span> {
+fn spans_of_making(all: [Range], is_one_group: Bool) -> List<Span> {
   claim every range in all {
-    if range.role == :making { result.has(Span.of(range, groups_possible)) }
+    if range.role == :making { result.has(Span.of(range, is_one_group)) }
   }
 
   claim every span in result {
     any range in all {
-      range.role == :making and span == Span.of(range, groups_possible)
+      range.role == :making and span == Span.of(range, is_one_group)
     }
   }
 
   var spans = List<Span>()
   for range in all {
-    if range.role == :making { spans.push(Span.of(range, groups_possible)) }
+    if range.role == :making { spans.push(Span.of(range, is_one_group)) }
   }
 
   spans.sort_by(span => span.from)
@@ -93,9 +93,9 @@ fn spans_of_making(all: [Range], groups_possible: Bool) -> List<Span> {
 
 data Span { from: Int, to: Int, group: Int }
 
-fn Span.of(range: Range, groups_possible: Bool) -> Span {
+fn Span.of(range: Range, is_one_group: Bool) -> Span {
   (from, to) = range.ends()
-  Span { from, to, group: group_of(range, groups_possible) }
+  Span { from, to, group: group_of(range, is_one_group) }
 }
 
 spec fn has_year(spans: [Span], year: Int) -> Bool {
@@ -144,7 +144,6 @@ fn has_group_in_two_runs(spans: [Span]) -> Bool {
   false
 }
 
-// With `groups_possible`, the ranges that are only possible are a group of their own.
-fn group_of(range: Range, groups_possible: Bool) -> Int {
-  if groups_possible and range.certainty == :possible { -1 } else { range.group }
+fn group_of(range: Range, is_one_group: Bool) -> Int {
+  if is_one_group { 0 } else { range.group }
 }

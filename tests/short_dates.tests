@@ -61,6 +61,7 @@ test "a doubtful making whose ranges leave a gap has no short date" {
   expect summary("probably 16th century but possibly 19th century")
     == "1500..1599?, 1800..1899?? | probably 16th century; possibly 19th century"
   expect short(each("1850, possibly 1870", "probably 16th century but possibly 19th century")) == ""
+  expect short("possibly 1850 and 1860") == ""
 }
 
 test "a doubtful making has a short date if it leaves no gap, or has several steps" {
@@ -87,7 +88,7 @@ test "the steps of a making span their alternatives" {
 }
 
 test "dates that aren't alternatives span the years between them" {
-  expect short("possibly 1850 and 1860") == "1850–1860?"
+  expect short("1850 and 1860") == "1850–1860"
   expect short("oak or elm; possibly begun 1503, possibly completed 1519") == "1503–1519?"
   expect short("1850/1860", Conventions { slash: :span }) == "1850–1860"
 }
@@ -191,7 +192,8 @@ fn modeled(reading: Reading) -> Text {
 fn has_gap(made: [Range], has_loose_or: Bool) -> Bool {
   loose = made.filter(it => has_loose_or and it.certainty == :possible)
   if loose.size < made.size and made.any(it => it.event != made[0].event) { return false }
-  choices = made.map(one => made.filter(it => it.group == one.group)) + [loose]
+  is_sure = made.all(it => it.certainty == :certain)
+  choices = if is_sure { made.map(one => made.filter(it => it.group == one.group)) } else { [made] }
   made.filter_map(it => it.latest).any(end => {
     year = if end == -1 { 1 } else { end + 1 }
     not made.any(it => (it.earliest else year) <= year <= (it.latest else year))
