@@ -55,6 +55,38 @@ test "alternatives are each narrowed" {
     .starts_with("1368..1644 / 1644..1912, 1600..1699 / 1700..1799 | ")
 }
 
+test "years that cover a gap between alternatives are cut to each" {
+  expect summary("17th or 19th century, 1650-1850")
+    == "1650..1699 / 1800..1850 | 17th century or 19th century, 1650–1850"
+  expect Reader.new(Conventions {}).read("17th or 19th century, 1650-1850").short_date == ""
+  expect summary(
+    each(
+      "1650-1850 (17th or 19th century)",
+      "1650-1850, Edo, 17th or 19th century",
+      "Edo, 17th or 19th century, 1650-1850",
+    )
+  ).starts_with("1650..1699 / 1800..1850 | ")
+  expect summary("Tang or Ming, 900s-1410s").starts_with("900..907 / 1368..1419 | ")
+  expect summary("17th or 18th century, 1650-1750").starts_with("1650..1750 / 1650..1750 | ")
+}
+
+test "a margin that covers a gap between alternatives is refused with them" {
+  expect summary("17th or 19th century, 1750 ± 100") == " |  | 17th or 19th century + 1750 ± 100"
+  expect summary(
+    each(
+      "1750 ± 100 (17th or 19th century)",
+      "1750 ± 100, Edo, 17th or 19th century",
+      "17th or 19th century, 1750 ± 100, Edo",
+      "probably 17th or 19th century, 1750 ± 100",
+    )
+  ).starts_with(" |  | ")
+  expect summary("Tang; 17th or 19th century, 1750 ± 100, restored 1900")
+    .starts_with("618..907, restored 1900..1900 | ")
+  expect summary("acquired 1950, 17th or 19th century, 1750 ± 100")
+    .starts_with("acquired 1950..1950 | ")
+  expect summary("17th or 18th century, 1700 ± 50").starts_with("~1650..1750 / ~1650..1750 | ")
+}
+
 test "each narrowed alternative has its own wording, and each group its position" {
   reading = Reader.new(Conventions {}).read("1500; probably Edo, 1650 or 1750 and 1900 or 1910")
   expect reading.ranges.map(range => range.group) == [0, 1, 1, 3, 3]
