@@ -63,14 +63,35 @@ pub spec fn is_covered(whole: Range, parts: [Side]) -> Bool {
   }
 }
 
+// Whether a range has no year that lies between two alternatives and is in none of them.
+pub spec fn fills_no_gap(range: Range, alternatives: [Range]) -> Bool {
+  every year: Year {
+    if range.covers(year)
+        and (any one in alternatives { one.latest is some(end) and end < year })
+        and (any other in alternatives { other.earliest is some(start) and year < start }) {
+      any alternative in alternatives { alternative.covers(year) }
+    }
+  }
+}
+
 // Narrows two dates, of which at most one has alternatives.
 pub fn narrow(first: [Side], second: [Side]) -> Verdict {
   proved require min(first.size, second.size) == 1
+  proved require every side in first { side.range.runs_forward() }
+  proved require every side in second { side.range.runs_forward() }
 
   // Each alternative is narrowed, and stays a range of its own.
   claim if result is :narrowed(sides) {
     sides.size == max(first.size, second.size)
       and every at, side in sides { side.comes_from(side_at(first, at), side_at(second, at)) }
+  }
+
+  // Alternatives never become a claim about the years between them.
+  claim if result is :narrowed(sides) {
+    every side in sides {
+      fills_no_gap(side.range, first.map(it => it.range))
+        and fills_no_gap(side.range, second.map(it => it.range))
+    }
   }
 
   // A doubtful date never takes a year from a surer one.

@@ -72,8 +72,8 @@ pub spec fn Timeline.shows(self, marks: Marks) -> Bool {
   any at, range in @ranges { range.has(marks) or (at < @settled() and range.shows(marks)) }
 }
 
-// Whether each range narrows one of the first date's and one of the second's, and no doubtful one
-// takes a year from a surer one.
+// Whether each range narrows one of the first date's and one of the second's, none has a year that
+// their alternatives rule out, and no doubtful one takes a year from a surer one.
 pub spec fn are_narrowed(all: [Range], first: [Range], second: [Range]) -> Bool {
   min(first.size, second.size) == 1
     and all.size == max(first.size, second.size)
@@ -81,6 +81,8 @@ pub spec fn are_narrowed(all: [Range], first: [Range], second: [Range]) -> Bool 
       one = first[min(at, first.size - 1)]
       other = second[min(at, second.size - 1)]
       narrowing.is_narrowing(range, one, other)
+        and narrowing.fills_no_gap(range, first)
+        and narrowing.fills_no_gap(range, second)
         and (if one.certainty.is_surer_than(other.certainty) { keep_each_year(all, one) })
         and if other.certainty.is_surer_than(one.certainty) { keep_each_year(all, other) }
     }
