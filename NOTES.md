@@ -92,7 +92,8 @@ Narrowing
 - The kinds are year, decade, century, millennium and period, from finest to coarsest. A part has the kind of its whole, "1800s" is a century if it's a hundred years, and a span has the kinds of both its ends. Two dates suit if they have no kind in common, or are periods with one inside the other. Each alternative has to suit.
 - Whole periods are compared, so "late Qing, Qianlong" is a pair. A period only suits itself if just one of the two is a part, as in "Edo period, late Edo".
 - A pair gives one range, of the years that both allow. But a finer date that's a year, a decade or a span of them, with no open end, keeps its whole range, margin included. Alternatives are each narrowed, and stay alternatives. The range has the greater doubt, and is approximate if either is.
-- A further date narrows the result in turn, if it suits each date already in it. It doesn't cut a result that has a finer year or decade with no open end, and it's only kept whole itself if it's the finest.
+- Even those years are cut to each alternative if the alternatives leave a gap, so "17th or 19th century, 1650-1850" is 1650 to 1699 or 1800 to 1850. A stated margin can't be cut, so it's refused with the alternatives and any date that narrows with them, whatever their doubt.
+- A further date narrows the result in turn, if it suits each date already in it. Unless it leaves such a gap, it doesn't cut a result that has a finer year or decade with no open end. It's only kept whole itself if it's the finest.
 - Both dates keep their own ranges if they share no year, or if one alternative shares none with the other date. The reading then says that its dates disagree. This comes before doubt, and nothing else makes a reading disagree.
 - They also keep them if one is more doubtful, and narrowing would leave out a year of the surer one. Doubtful alternatives may cover those years between them, as in "probably Edo or Meiji, 19th century". A sure date still counts as sure in a doubtful result, so "probably Ming, 16th century, probably 1550s" keeps its whole century.
 - The label gives a pair's dates in the phrase's order, each with its own marks, with a comma between, and names their event once at most. But it names the event between them if they'd otherwise read back wrongly: between opposite limits, as in "after the Ming dynasty, made before 1700", or where one could borrow the other's era, as in "1st millennium, made 1st century BC or later".

@@ -145,7 +145,7 @@ rule here. REVIEWS.md has some that are.
   neighbor, as in "Edo period, 18th century". Even then, alternatives stay separate ranges.
 - A narrowed range has every year that both dates allow, and none that neither allows. It has the
   greater doubt of the two, and is approximate if either is. If one date is surer than the other,
-  none of its years is lost.
+  none of its years is lost. If one has alternatives, it has no year that lies between them.
 - Dates disagree only if the reader tried to narrow them, and then just if one, or one of its
   alternatives, shares no year with the other.
 - No mark that's recognized, such as "probably", "?" or "about", is dropped. It comes back as unused,
@@ -192,9 +192,10 @@ open end: "Ming dynasty, 16th century or later" ends in 1644.
 - That a margin reads the same however its sign is spelled, and whether a tilde is a dash.
 - That "before" and its like cover the dates after a slash, and the refusal of backward months and of
   a slash between a span and a year.
-- Which dates narrow each other, that they narrow as far as they should, that written years and stated
-  margins aren't cut, and that a sure date keeps its years when a third date is added. Drawn rows of
-  dates are compared with a model that uses sets of years, in tests/narrowing_model.tests.
+- Which dates narrow each other, that they narrow as far as they should, that written years are only
+  cut by a gap between alternatives and stated margins never are, and that a sure date keeps its years
+  when a third date is added. Drawn rows of dates are compared with a model that uses sets of years,
+  in tests/narrowing_model.tests.
 - Reading a period's own years.
 - That good dates are read at all. A reader that refused them would keep most of the proved rules.
 - That alternatives share a `group`, and that other dates don't.

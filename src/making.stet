@@ -29,6 +29,12 @@ pub fn find(all: [Token], house: Conventions) -> List<Statement> {
   }
 
   neighbors.link(edit said, all, house)
+  neighbors.spoil_wide_margins(edit said, house)
+  if said.any(statement => statement.is_spoiled) {
+    said.retain(statement => not statement.is_spoiled)
+    neighbors.link(edit said, all, house)
+  }
+
   said
 }
 
@@ -142,7 +148,7 @@ fn read_entries(all: [Token], commas: [Size], house: Conventions) -> List<Entry>
     :written(drafts) = statement.when else continue
     earliest = ranges.earliest_of(meaning.ranges_of(statement, [], none, house) else continue)
     (start, end, position) = (drafts[0].start, drafts[drafts.size - 1].end, found.ranges.size)
-    if found.add(statement, house) == :narrowed and edit entries.last() is some(entry) {
+    if found.add(statement, house) is :narrowed | :too_wide and edit entries.last() is some(entry) {
       (entry.end, entry.earliest) = (end, years.earlier_start(entry.earliest, earliest))
     } else {
       entries.push(Entry { tie: statement.tie, start, end, earliest, position })

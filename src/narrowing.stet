@@ -12,12 +12,18 @@ pub data Sources {
   written: Kind?,
   // The least doubt that any of them has. The range has the most.
   surest: Certainty,
+  has_stated_margin: Bool,
 }
 
 pub fn Sources.of(date: Date) -> Sources {
   kind = kinds.of_date(date)
   is_written = kind is :year | :decade and date.shape is :during(_) | :between(_, _)
-  Sources { finest: kind, written: if is_written { kind } else { none }, surest: date.certainty }
+  Sources {
+    finest: kind,
+    written: if is_written { kind } else { none },
+    surest: date.certainty,
+    has_stated_margin: date.shape.has(point => point.stated_margin is not none),
+  }
 }
 
 fn Sources.with(self, other: Sources) -> Sources {
@@ -25,6 +31,7 @@ fn Sources.with(self, other: Sources) -> Sources {
     finest: if @finest.is_finer_than(other.finest) { @finest } else { other.finest },
     written: if @keeps_years_beside(other.written) { @written } else { other.written },
     surest: if @surest.is_surer_than(other.surest) { @surest } else { other.surest },
+    has_stated_margin: @has_stated_margin or other.has_stated_margin,
   }
 }
 
@@ -41,6 +48,7 @@ pub data Side { range: Range, sources: Sources }
 pub type Verdict =
   | narrowed(List<Side>)  // There's one for each alternative.
   | doubtful              // A doubtful date would take a year from a surer one.
+  | too_wide              // A stated margin covers a gap between alternatives, and mustn't be cut.
   | disagreeing
 
 // Whether a range loses no year that two others both allow, adds none that neither allows, and has
@@ -107,7 +115,7 @@ pub fn narrow(first: [Side], second: [Side]) -> Verdict {
   }
 
   // The dates disagree just if an alternative shares no year with the other date, whatever their
-  // doubt. Otherwise only doubt keeps them apart.
+  // doubt. Otherwise only doubt or a stated margin keeps them apart.
   claim (result is :disagreeing) == any at in 0..max(first.size, second.size) {
     not share_a_year(side_at(first, at).range, side_at(second, at).range)
   }
@@ -118,11 +126,22 @@ pub fn narrow(first: [Side], second: [Side]) -> Verdict {
     }
   }
 
+  claim if result is :too_wide {
+    side_at(first, 0).sources.has_stated_margin or side_at(second, 0).sources.has_stated_margin
+  }
+
+  // Even written years are cut, if the other date's alternatives rule some of them out.
+  (cuts_first, cuts_second) = (leave_a_gap(second), leave_a_gap(first))
   var narrowed = List<Side>()
   for at in 0..max(first.size, second.size) {
     (one, other) = (side_at(first, at), side_at(second, at))
     if not share_a_year(one.range, other.range) { return :disagreeing }
-    narrowed.push(combine(one, other))
+    narrowed.push(combine(one, other, cuts_first, cuts_second))
+  }
+
+  if (cuts_first and first[0].sources.has_stated_margin)
+      or (cuts_second and second[0].sources.has_stated_margin) {
+    return :too_wide
   }
 
   if is_spared(first, second, narrowed) and is_spared(second, first, narrowed) {
@@ -130,6 +149,28 @@ pub fn narrow(first: [Side], second: [Side]) -> Verdict {
   } else {
     :doubtful
   }
+}
+
+// Whether some year between two alternatives is in none of them.
+fn leave_a_gap(alternatives: [Side]) -> Bool {
+  proved require every side in alternatives { side.range.runs_forward() }
+  claim every range: Range {
+    result or fills_no_gap(range, alternatives.map(it => it.range))
+  }
+
+  [first, _, ..] = alternatives else return false
+  var whole = copy first.range
+  for done, side in alternatives {
+    invariant every earlier in alternatives[..done] {
+      years.starts_by(whole.earliest, earlier.range.earliest)
+        and years.ends_by(earlier.range.latest, whole.latest)
+    }
+
+    whole.earliest = years.earlier_start(whole.earliest, side.range.earliest)
+    whole.latest = years.later_end(whole.latest, side.range.latest)
+  }
+
+  not cover(alternatives, whole)
 }
 
 // A date with no alternatives stands beside each of the other's.
@@ -161,7 +202,7 @@ pub spec fn Side.comes_from(self, one: Side, other: Side) -> Bool {
     and Int(@sources.surest) == min(Int(one.sources.surest), Int(other.sources.surest))
 }
 
-fn combine(one: Side, other: Side) -> Side {
+fn combine(one: Side, other: Side, cuts_one: Bool, cuts_other: Bool) -> Side {
   proved require share_a_year(one.range, other.range)
   claim result.comes_from(one, other)
 
@@ -172,10 +213,16 @@ fn combine(one: Side, other: Side) -> Side {
     }
   }
 
+  claim every year: Int {
+    if result.range.covers(year) {
+      (if cuts_one { other.range.covers(year) }) and if cuts_other { one.range.covers(year) }
+    }
+  }
+
   (left, right) = (one.range, other.range)
-  (earliest, latest) = if one.sources.keeps_years_beside(other.sources.finest) {
+  (earliest, latest) = if not cuts_one and one.sources.keeps_years_beside(other.sources.finest) {
     (left.earliest, left.latest)
-  } else if other.sources.keeps_years_beside(one.sources.finest) {
+  } else if not cuts_other and other.sources.keeps_years_beside(one.sources.finest) {
     (right.earliest, right.latest)
   } else {
     (years.later_start(left.earliest, right.earliest), years.earlier_end(left.latest, right.latest))

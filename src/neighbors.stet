@@ -14,6 +14,7 @@ pub fn link(edit said: List<Statement>, all: [Token], house: Conventions) {
 
   // Few phrases need this, and it takes a reading of its own.
   var unclear: List<Bool>? = none
+  for edit statement in said { statement.is_linked = false }
   for at in 1..said.size {
     (start, end) = extent_of_pair(said[at - 1], said[at], all) else continue
     if unclear is none { unclear = clauses.find_unclear(all, used_by(said, house)) }
@@ -53,6 +54,31 @@ fn used_by(said: [Statement], house: Conventions) -> Set<Size> {
   used
 }
 
+// Spoils all the dates of "17th or 19th century, 1750 ± 100", and any that narrow with them. The
+// margin can neither be cut nor claim the years between the alternatives.
+pub fn spoil_wide_margins(edit said: List<Statement>, house: Conventions) {
+  proved require every statement in said { statement.has_drafts() }
+
+  if not said.any(it => it.is_linked) or not said.any(has_margin) { return }
+  var found = Timeline.new(), first = 0, is_too_wide = false
+  for at in 0..said.size {
+    match found.add(said[at], house) {
+      :narrowed => {}
+      :too_wide => is_too_wide = true
+      else => (first, is_too_wide) = (at, false)
+    }
+
+    if is_too_wide {
+      for within in first..=at { said[within].is_spoiled = true }
+      first = at
+    }
+  }
+}
+
+fn has_margin(statement: Statement) -> Bool {
+  statement.when is :written(drafts) and drafts.any(draft => draft.margin is not none)
+}
+
 // Returns the commas that join a pair into one statement, in order. Parting it there gives each of
 // its dates its own marks. `hints` are those that `said` was found with.
 pub fn find_partings(
@@ -88,7 +114,7 @@ fn between_pairs(commas: [Size], all: [Token], hints: Hints, house: Conventions)
   link(edit said, all, house)
   var found = Timeline.new(), pairs_at = Set<Size>(), previous_end: Size? = none
   for statement in said {
-    is_pair = found.add(statement, house) is :narrowed | :doubtful | :disagreeing
+    is_pair = found.add(statement, house) is not :refused | :alone
     if is_pair and previous_end is some(end) { pairs_at.add(end) }
     previous_end = statement.end()
   }

@@ -102,6 +102,7 @@ pub type Outcome =
   | alone  // It isn't a pair with the date before it.
   | narrowed
   | doubtful
+  | too_wide
   | disagreeing
 
 pub fn Timeline.add(edit self, statement: Statement, house: Conventions) -> Outcome {
@@ -172,7 +173,7 @@ fn Timeline.narrow(edit self, next: [Range], alternatives: [Date], house: Conven
   proved require @last.dates.size > 0 and min(@last.sources.size, alternatives.size) == 1
   proved require next.size == alternatives.size
     and every at, range in next { ranges.is_range_of(range, alternatives[at], house) }
-  claim result is :narrowed | :doubtful | :disagreeing
+  claim result is :narrowed | :doubtful | :too_wide | :disagreeing
   claim @dates_disagree == (old @dates_disagree or result == :disagreeing)
   claim (result == :disagreeing) == any one in (old @ranges)[(old self).settled()..] {
     any other in next { not narrowing.share_a_year(one, other) }
@@ -222,6 +223,7 @@ fn Timeline.narrow(edit self, next: [Range], alternatives: [Date], house: Conven
       :narrowed
     }
     :doubtful => :doubtful
+    :too_wide => :too_wide
     :disagreeing => {
       @dates_disagree = true
       :disagreeing

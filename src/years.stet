@@ -33,7 +33,7 @@ pub fn earlier_end(one: Year?, other: Year?) -> Year? {
 }
 
 // Returns the later of two last years.
-fn later_end(one: Year?, other: Year?) -> Year? { max(try one, try other) }
+pub fn later_end(one: Year?, other: Year?) -> Year? { max(try one, try other) }
 
 // Returns the years of both, and any between them.
 pub fn Bounds.spanning(self, other: Bounds) -> Bounds {

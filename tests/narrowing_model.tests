@@ -86,6 +86,13 @@ fn are_a_pair(first: [Result], second: [Result]) -> Bool {
     .all(one => { second.all(other => suit(one.drawn, other.members[0].drawn)) })
 }
 
+fn leave_a_gap(alternatives: [Result]) -> Bool {
+  var all = Set<Int>()
+  for result in alternatives { all.add_all(result.years) }
+  (some(first), some(last)) = (all.keys().min(), all.keys().max()) else return false
+  all.size < last - first + if first < 0 < last { 0 } else { 1 }
+}
+
 type Fate = narrowed(List<Result>) | apart | disagree
 
 fn narrow(first: [Result], second: [Result]) -> Fate {
@@ -95,9 +102,9 @@ fn narrow(first: [Result], second: [Result]) -> Fate {
   }
 
   results = pairs.map(((one, other)) => {
-    years = if one.stays_whole_beside(other) {
+    years = if one.stays_whole_beside(other) and not leave_a_gap(second) {
       one.years
-    } else if other.stays_whole_beside(one) {
+    } else if other.stays_whole_beside(one) and not leave_a_gap(first) {
       other.years
     } else {
       one.years.intersection(other.years)
