@@ -1,8 +1,11 @@
 // Alternatives that each have a period, as in "Ming, 15th century, or Qing, 19th century".
 
+import random { Rng }
 import ../datephrase { Reader }
 import ../src/conventions { Conventions }
-import ./helpers { summary }
+import ../src/ranges { Range }
+import ./helpers { expect_label_reads_back, summary }
+import ./model { House, pick }
 
 fn short(phrase: Str) -> Text { Reader.new(Conventions {}).read(phrase).short_date }
 
@@ -54,4 +57,55 @@ test "one date is still shared by alternatives that have none of their own" {
   expect summary("Edo period, 17th or 19th century").starts_with("1603..1699 / 1800..1868 | ")
   expect summary("Ming or Qing dynasty, 17th century").starts_with("1600..1644 / 1644..1699 | ")
   expect summary("17th century, Ming or Qing").starts_with("1600..1644 / 1644..1699 | ")
+}
+
+// Returns a period, and a finer date that's usually within it.
+fn draw_side(edit rng: Rng) -> (Text, Text) {
+  periods = Conventions {}.periods
+  period = periods[rng.below(periods.size)]
+  year = rng.between(period.first - 5, period.last + 5)
+  number = max(year.abs(), 1)
+  era = if year < 0 { " BC" } else if year < 100 { " AD" } else { "" }
+  finer = match rng.below(4) {
+    0 => "{number}{era}"
+    1 => "{number / 100}{max(number / 10 % 10, 1)}0s{era}"
+    2 if year > 1000 => "{number}-{(number + 3) % 100 / 10}{(number + 3) % 10}"
+    else => "{number / 100 + 1}th century{era}"
+  }
+
+  (
+    pick(edit rng, "*|*|*|*|*|late *|probably *").replace("*", period.name),
+    pick(edit rng, "*|*|*|*|*|*|c. *|* or later|*?").replace("*", finer),
+  )
+}
+
+fn unworded(range: Range) -> Range { Range { ..range, wording: "" } }
+
+test "sides give just what each would alone, or nothing if one doesn't narrow" (
+  house: House,
+  seed: u64,
+) {
+  reader = house.reader()
+  var rng = random.new(seed)
+  for _ in 0..100 {
+    event = pick(edit rng, "||cast ")
+    sides = List.filled_by(rng.between(2, 3), _ => {
+      (period, finer) = draw_side(edit rng)
+      pick(edit rng, "<, >|<, >|>, <|< (>)|> (<)").replace("<", period).replace(">", finer)
+    })
+
+    alone = sides.map(side => reader.read(event + side))
+    if alone.any(it => not it.unused.is_empty()) { panic("'{sides}' has unused words") }
+    expected: List<Range> = if alone.all(it => it.ranges.size == 1) {
+      alone.map(it => unworded(it.ranges[0]))
+    } else {
+      []
+    }
+
+    phrase = event + sides.join(", or ")
+    reading = reader.read(phrase)
+    expect (phrase, reading.ranges.map(unworded)) == (phrase, expected)
+    expect reading.unused.is_empty() != expected.is_empty()
+    expect_label_reads_back(reader, phrase)
+  }
 }
