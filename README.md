@@ -11,6 +11,7 @@ couldn't use, and writes a standard wording for the gallery label and a short da
 | Ming dynasty, with later mounts | made 1368..1644; mounted 1368.. | Ming dynasty, mounted later |
 | Edo period (1615-1868), 18th century | made 1700..1799 | Edo period (1615–1868), 18th century |
 | Ming dynasty, 18th century | made 1368..1644; made 1700..1799, and the dates disagree | Ming dynasty; 18th century |
+| Ming (15th century) or Qing (19th century) | made 1400..1499 or 1800..1899 | Ming dynasty, 15th century or Qing dynasty, 19th century |
 | ca. 500-480 B.C. | made -525..-455, approximate | about 500–480 BC |
 | 2500 ± 150 BC | made -2650..-2350, approximate | about 2500 BC ± 150 |
 | 19th century, in 16th-century style | made 1800..1899, with "16th-century style" unused | 19th century |
@@ -107,6 +108,8 @@ doubtful cases are read, and tests/ has many examples.
   disagree. Brackets, a colon and a dot after a word don't end the clause, so "Edo period, 18th century
   (Japan)" and "hilt: Edo period, 18th century" give two ranges, though "Japan, Edo period, 18th
   century" gives one.
+- **Alternatives that each have a period take just one finer date each.** "Edo period, 18th century,
+  1750s, or Meiji period, 1900" is refused.
 - **"1750, 1850 or 1860 (altered)" is one list of alternatives,** since it has the shape of "1850, 1855
   or 1860 (altered)". They're all the object's, and "altered" is unused.
 - **An alteration's date is taken for a date of making unless its event is before it, a noun just
@@ -196,6 +199,9 @@ open end: "Ming dynasty, 16th century or later" ends in 1644.
   cut by a gap between alternatives and stated margins never are, and that a sure date keeps its years
   when a third date is added. Drawn rows of dates are compared with a model that uses sets of years,
   in tests/narrowing_model.tests.
+- Telling the "or" of "Ming, 15th century, or Qing, 19th century" from one that only joins the dates
+  beside it, and refusing its sides if one doesn't narrow. Drawn sides are compared with what each
+  gives alone, in tests/sides.tests.
 - Reading a period's own years.
 - That good dates are read at all. A reader that refused them would keep most of the proved rules.
 - That alternatives share a `group`, and that other dates don't.

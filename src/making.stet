@@ -5,6 +5,7 @@ import ./lists
 import ./meaning
 import ./neighbors
 import ./ranges { Range }
+import ./sides
 import ./statements { Hints, Statement, Tie }
 import ./timeline { Timeline }
 import ./tokens { Token }
@@ -23,19 +24,28 @@ pub fn find(all: [Token], house: Conventions) -> List<Statement> {
     said = statements.find(all, house.latest_year, hints)
   }
 
+  links = sides.find(said, all, house.slash)
+  if not links.is_empty() {
+    hints.add_sides(links)
+    said = statements.find(all, house.latest_year, hints)
+  }
+
   commas = neighbors.find_partings(said, all, hints, house)
   if not commas.is_empty() {
     said = statements.find(all, house.latest_year, hints.parted_at(commas))
   }
 
   neighbors.link(edit said, all, house)
-  neighbors.spoil_wide_margins(edit said, house)
-  if said.any(statement => statement.is_spoiled) {
-    said.retain(statement => not statement.is_spoiled)
-    neighbors.link(edit said, all, house)
+  refused = neighbors.find_wide_margins(said, house).union(sides.find_unnarrowed(said, all, house))
+  if refused.is_empty() { return said }
+
+  var kept = List<Statement>()
+  for at, statement in said {
+    if refused.has(at) { continue }
+    kept.push(Statement { ..statement, is_linked: statement.is_linked and not refused.has(at - 1) })
   }
 
-  said
+  kept
 }
 
 // Returns how to read the phrase again, if that may give it a date of making.

@@ -26,7 +26,8 @@ pub fn of_statement(
 
   claim if result is some(meant) {
     meant.dates.size == meant.ranges.size and every at, range in meant.ranges {
-      ranges.is_range_of(range, meant.dates[at], house) and range.group >= earlier.size
+      ranges.is_range_of(range, meant.dates[at], house)
+        and (range.group >= earlier.size or statement.tie == :side)
     }
   }
 
@@ -78,11 +79,12 @@ pub fn of_statement(
     every range in made { range.earliest is not none and range.latest is not none }
   }
 
-  found: List<Date> = match statement.when {
+  var found: List<Date> = match statement.when {
     :written(written) => try dates_of(written, statement.marks, house)
     :later => [try later_than(earlier, origin, statement.marks)]
   }
 
+  if edit found.first() is some(date) { date.is_alternative = statement.tie == :side }
   made = try ranges.of_dates(statement.topic, statement.last_topic, found, earlier, house)
   Meaning { dates: found, ranges: made }
 }

@@ -14,7 +14,6 @@ pub fn link(edit said: List<Statement>, all: [Token], house: Conventions) {
 
   // Few phrases need this, and it takes a reading of its own.
   var unclear: List<Bool>? = none
-  for edit statement in said { statement.is_linked = false }
   for at in 1..said.size {
     (start, end) = extent_of_pair(said[at - 1], said[at], all) else continue
     if unclear is none { unclear = clauses.find_unclear(all, used_by(said, house)) }
@@ -35,7 +34,7 @@ fn extent_of_pair(one: Statement, next: Statement, all: [Token]) -> (Size, Size)
 }
 
 // Whether what stands between two dates is a comma, or puts the second in brackets.
-fn is_link(between: [Token]) -> Bool {
+pub fn is_link(between: [Token]) -> Bool {
   if between.any(token => token.word is :stop | :also or token.is_implied()) { return false }
   between.any(token => token.word is :comma and not token.is_colon)
     or between.last_where(token => token.word is :open_bracket | :close_bracket)?.word
@@ -54,25 +53,27 @@ fn used_by(said: [Statement], house: Conventions) -> Set<Size> {
   used
 }
 
-// Spoils all the dates of "17th or 19th century, 1750 ± 100", and any that narrow with them. The
-// margin can neither be cut nor claim the years between the alternatives.
-pub fn spoil_wide_margins(edit said: List<Statement>, house: Conventions) {
+// Returns the positions of the statements in "17th or 19th century, 1750 ± 100", and of any that
+// narrow with them. The margin can neither be cut nor claim the years between the alternatives.
+pub fn find_wide_margins(said: [Statement], house: Conventions) -> Set<Size> {
   proved require every statement in said { statement.has_drafts() }
 
-  if not said.any(it => it.is_linked) or not said.any(has_margin) { return }
-  var found = Timeline.new(), first = 0, is_too_wide = false
-  for at in 0..said.size {
-    match found.add(said[at], house) {
+  if not said.any(it => it.is_linked) or not said.any(has_margin) { return Set() }
+  var found = Timeline.new(), refused = Set<Size>(), first = 0, is_too_wide = false
+  for at, statement in said {
+    match found.add(statement, house) {
       :narrowed => {}
       :too_wide => is_too_wide = true
       else => (first, is_too_wide) = (at, false)
     }
 
     if is_too_wide {
-      for within in first..=at { said[within].is_spoiled = true }
+      for within in first..=at { refused.add(within) }
       first = at
     }
   }
+
+  refused
 }
 
 fn has_margin(statement: Statement) -> Bool {

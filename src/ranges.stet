@@ -81,7 +81,8 @@ spec fn single_year(date: Date) -> Int? {
 }
 
 // Returns the ranges that follow `earlier`, or none if any of the dates runs backward. Any
-// `last_topic` is for the last date and its alternatives.
+// `last_topic` is for the last date and its alternatives. If the first date is an alternative, it's
+// one to the last of `earlier`.
 pub fn of_dates(
   topic: Topic,
   last_topic: Topic?,
@@ -97,9 +98,13 @@ pub fn of_dates(
   claim if result is some(ranges) {
     ranges.size == all.size
       and (every at, range in ranges { is_range_of(range, all[at], house) })
-      and (every range in ranges { range.group >= earlier.size })
+      and (every range in ranges { range.group >= earlier.size or all[0].is_alternative })
       and every at in 1..all.size {
-        (ranges[at].group == ranges[at - 1].group) == all[at].is_alternative
+        if all[at].is_alternative {
+          ranges[at].group == ranges[at - 1].group
+        } else {
+          ranges[at].group == earlier.size + at
+        }
       }
   }
 
@@ -111,11 +116,12 @@ pub fn of_dates(
     invariant every done, range in ranges {
       range.is_faithful()
         and is_range_of(range, all[done], house)
-        and earlier.size <= range.group < earlier.size + ranges.size
+        and (range.group >= earlier.size or all[0].is_alternative)
     }
 
     invariant every done in 1..ranges.size {
-      (ranges[done].group == ranges[done - 1].group) == all[done].is_alternative
+      ranges[done].group
+        == if all[done].is_alternative { ranges[done - 1].group } else { earlier.size + done }
     }
 
     if all.get(at + 1) is some(next) and next.is_alternative { continue }
@@ -124,8 +130,14 @@ pub fn of_dates(
     // "Made" goes without saying, unless it would be taken for more of the event before it.
     follows_other_event =
       (ranges.last() else earlier.last()) is some(last) and last.event != own.event
-    names_event = own != dates.made or follows_other_event
-    group = earlier.size + ranges.size
+    (names_event, group) = if ranges.is_empty()
+        and all[0].is_alternative
+        and earlier.last() is some(last) {
+      (false, last.group)
+    } else {
+      (own != dates.made or follows_other_event, earlier.size + ranges.size)
+    }
+
     ranges.append(try of_alternatives(own, names_event, group, all[ranges.size..at + 1], house))
   }
 

@@ -15,6 +15,7 @@ pub type When = written(List<Draft>) | later
 pub type Tie =
   | event        // It has an event of its own.
   | alternative  // It's offered in place of the last date, as in "1750 (Paris) or 1760".
+  | side         // It begins a side, as Qing does in "Ming, 15th century, or Qing, 19th century".
   | addition     // It adds to the last date, as in "1750 (Paris) and 1760" or "Ming (1400-1450)".
   | nothing
 
@@ -60,6 +61,11 @@ pub fn Statement.is_one_date(self) -> Bool {
   @when is :written(drafts) and lists.is_one_date(drafts)
 }
 
+// The position of its first date, if that's written out.
+pub fn Statement.start(self) -> Size? {
+  if @when is :written(drafts) { drafts.first()?.start } else { none }
+}
+
 // The position after its last date, if that's written out.
 pub fn Statement.end(self) -> Size? {
   if @when is :written(drafts) { drafts.last()?.end } else { none }
@@ -81,10 +87,18 @@ pub data Hints {
   partings: List<Size> = [],
   // Where the object's date starts and ends, if it comes among another event's.
   making: (Size, Size)? = none,
+  // The positions of the links that part two sides, in order. Each is a parting too.
+  sides: List<Size> = [],
 }
 
 pub fn Hints.parted_at(self, commas: [Size]) -> Hints {
   Hints { ..self, partings: (@partings + commas).sorted() }
+}
+
+pub fn Hints.add_sides(edit self, links: [Size]) {
+  @sides.extend(links)
+  @partings.extend(links)
+  @partings.sort()
 }
 
 // A number after `latest_year` isn't a date.
@@ -94,7 +108,9 @@ pub fn find(all: [Token], latest_year: Int, hints: Hints) -> List<Statement> {
   var finder = Finder { all, latest_year, hints }, at = 0
   while at < all.size {
     word = all[at].word
-    if finder.refuse_parted_margin(at) is some(end) {
+    if finder.end_side(at) is some(end) {
+      at = end
+    } else if finder.refuse_parted_margin(at) is some(end) {
       at = end
     } else if finder.add_parted_open_end(at) is some(end) {
       at = end
@@ -203,6 +219,8 @@ type Finder {
   // The list that the last date ended, if that was a period.
   periods: PeriodList? = none,
   choice: Choice = :absent,
+  // Whether the next date begins a side.
+  awaits_side: Bool = false,
 }
   // However marks are passed about, none is parted from the word that it came from.
   claim every statement in @found { statement.is_faithful_to(@all) }
@@ -221,6 +239,20 @@ fn Finder.add_mark(edit self, at: Size) {
   @loose.marks.add(marks)
   @loose.tokens.push(at)
   if @word(at) is :trailing_mark(_) { @loose.may_trail = true }
+}
+
+// Reads the link at `at` if it parts two sides, and returns the position after its "or".
+fn Finder.end_side(edit self, at: Size) -> Size? {
+  claim if result is some(end) { at < end }
+
+  if @hints.sides.get(@hints.sides.partition_point(link => link < at)) != at { return none }
+  choice = at + try (try @all.slice(at, @all.size)).find_where(token => token.word is :otherwise)
+  @end_clause()
+  edit last = @found.last() else return none
+  last.tokens.push(choice)
+  if tokens.word_at(@all, at) is :dash { last.tokens.push(at) }
+  @awaits_side = true
+  choice + 1
 }
 
 // Reads the joined drafts at `start`, but stops at a comma that parts the object's from others.
@@ -268,11 +300,13 @@ fn Finder.add_date(edit self, take drafts: List<Draft>, start: Size, end: Size) 
   is_date = drafts.any(draft => draft.may_be_date(@latest_year))
   bracketed = if is_date { @take_bracketed_event(drafts, start, end) } else { none }
   last_topic = bracketed.map(event => event.0) else @event_of_alternative(drafts, start, end)
-  tie: Tie = if bracketed is none { @tie_of(start, end) } else { :event }
+  tie: Tie = if bracketed is none or @awaits_side { @tie_of(start, end) } else { :event }
   is_last_style = @add_to_period_list(drafts, start, end)
-  fills_gap = is_date and @offer_in_place_of_anchor(drafts, start)
+  fills_gap = is_date and tie != :side and @offer_in_place_of_anchor(drafts, start)
   is_margin = @move_anchor(drafts, start, end)
-  is_spoiled = is_margin or fills_gap or not is_date
+
+  // A side that's no date is kept, so that the other sides are refused with it.
+  is_spoiled = is_margin or fills_gap or (not is_date and tie != :side)
   var statement = Statement { topic: @topic, when: :written(drafts), last_topic, tie, is_spoiled }
   var next = end
   if @hints.making is some((from, to)) and from <= start < to { statement.topic = dates.made }
@@ -297,10 +331,12 @@ fn Finder.add_date(edit self, take drafts: List<Draft>, start: Size, end: Size) 
   @restated = restated
   if is_last_style { @spoil_period_list() }
   (@end_of_date, @sentence_has_date, @clause_has_date, @later) = (next, true, true, none)
+  @awaits_side = false
   next
 }
 
 fn Finder.tie_of(self, start: Size, end: Size) -> Tie {
+  if @awaits_side { return :side }
   if @lead is not none or trailing_noun(@all, end) is not none { return :event }
   if @offered_for(start) is not none { return :alternative }
   link = @link_before(start) else return :nothing

@@ -6,6 +6,7 @@ import ./kinds
 import ./meaning { Meaning }
 import ./narrowing { Side, Sources }
 import ./ranges { Origin, Range }
+import ./sides
 import ./statements { Statement }
 import ./vocabulary { Marks }
 import ./wording
@@ -17,6 +18,8 @@ data Chain {
   dates: List<List<Date>> = [],
   // What narrowing needs to know of them, for each of those ranges.
   sources: List<Sources> = [],
+  // How many of the dates come before the last place where the label names their event.
+  before_event: Size = 0,
 }
 
 // Whether a date would be a pair with these, if just a comma parted them. `previous` is their last
@@ -46,6 +49,7 @@ pub type Timeline {
     not @ranges[@ranges.size - @last.sources.size + at].certainty.is_surer_than(sources.surest)
   }
   claim every alternatives in @last.dates { alternatives.size > 0 }
+  claim @last.before_event <= @last.dates.size
 
 spec fn is_labeled(range: Range, label: Str, was_narrowed: Bool) -> Bool {
   range.is_marked()
@@ -154,6 +158,7 @@ pub fn Timeline.add(edit self, statement: Statement, house: Conventions) -> Outc
   Meaning { dates: said, ranges: made } = take meant
   first = dates.with_alternatives(said)
   is_pair = statement.is_linked
+    and statement.tie != :side
     and @ranges.last() is some(previous)
     and @last.suits(previous, made[0], first)
   outcome: Outcome = if is_pair { @narrow(made[..first.size], first, house) } else { :alone }
@@ -201,6 +206,7 @@ fn Timeline.narrow(edit self, next: [Range], alternatives: [Date], house: Conven
 
   start = @settled()
   names_event = wording.run_together(@last.dates[@last.dates.size - 1], alternatives)
+    or sides.look_like_sides(@last.dates[@last.before_event..], alternatives)
   topic = Topic { event: next[0].event, role: next[0].role }
   worded = ranges.of_alternatives(topic, names_event, start, alternatives, house) else never
   first = List.filled_by(@last.sources.size, at => {
@@ -212,14 +218,15 @@ fn Timeline.narrow(edit self, next: [Range], alternatives: [Date], house: Conven
   })
 
   match narrowing.narrow(first, second) {
-    :narrowed(sides) => {
+    :narrowed(results) => {
       add_wordings(edit @label, worded)
       @ranges.truncate(start)
-      @ranges.append(sides.map(side => side.range))
-      @narrowed = proof_only(@narrowed[..start] + sides.map(_ => true))
+      @ranges.append(results.map(side => side.range))
+      @narrowed = proof_only(@narrowed[..start] + results.map(_ => true))
       @origin = ranges.origin_of(@ranges)
+      if names_event { @last.before_event = @last.dates.size }
       @last.dates.push(copy alternatives)
-      @last.sources = sides.map(side => side.sources)
+      @last.sources = results.map(side => side.sources)
       :narrowed
     }
     :doubtful => :doubtful
@@ -255,16 +262,19 @@ fn Timeline.append(edit self, take made: List<Range>, said: [Date]) {
 
   has_making = made.any(range => range.role == :making)
   for at, range in take made {
-    if said[at].is_alternative {
+    if said[at].is_alternative and at > 0 {
       @label.add(" or ")
     } else {
       alternatives = dates.with_alternatives(said[at..])
-      if @ranges.last() is some(previous) {
+      if said[at].is_alternative and @last.dates.last() is some(others) {
+        @label.add(wording.between_sides(others, alternatives))
+      } else if @ranges.last() is some(previous) {
         @label.add(separator(previous, range, @last.suits(previous, range, alternatives)))
       }
 
       @last.dates.clear()
       @last.sources.clear()
+      @last.before_event = 0
       if range.role == :making { @last.dates.push(copy alternatives) }
     }
 

@@ -25,6 +25,18 @@ pub fn run_together(first: [Date], second: [Date]) -> Bool {
     or (dates.any_bc(first) != dates.any_bc(second) and look_alike(one, next))
 }
 
+// Returns the "or" between two sides, given the dates that it touches. A comma keeps those of "Ming
+// dynasty, 1500, or 100 BC, Han dynasty" from sharing an era or any digits.
+pub fn between_sides(first: [Date], second: [Date]) -> Str {
+  from constants
+
+  (_, end) = first.last()?.shape.outer_points() else return " or "
+  (start, _) = second.first()?.shape.outer_points() else return " or "
+  if end.unit is :period(_, _) or start.unit is :period(_, _) { return " or " }
+  is_short = start.unit is :numbered(:year | :decade, 1..=99, _)
+  if is_short or dates.any_bc(first) or dates.any_bc(second) { ", or " } else { " or " }
+}
+
 // "After the Ming dynasty, before 1700" reads as one date.
 fn are_opposite_limits(one: Date, next: Date) -> Bool {
   if next.certainty != :certain { return false }

@@ -128,13 +128,32 @@ fn narrow(first: [Result], second: [Result]) -> Fate {
   :narrowed(results)
 }
 
+// Whether commas could make sides of these dates, as in "Edo, 1750 or late Edo" and "Edo, 18th
+// century, 1750 or Meiji". Those are tried in sides.tests.
+fn could_be_sides(row: [List<Drawn>]) -> Bool {
+  periods = row.flat_map(dates => dates.filter(date => date.kind == period))
+  has_mixed_or =
+    row.any(dates => dates is [one, other] and (one.kind == period) != (other.kind == period))
+  for at, one in periods {
+    if has_mixed_or and periods[..at].any(other => not suit(one, other)) { return true }
+  }
+
+  match row.map(dates => dates.map(date => date.kind == period))[..] {
+    [.., [first], [second, third]] => first and not second and third
+    [.., [first], [second, third], [fourth]] => first != second and third != fourth
+    else => false
+  }
+}
+
 // Returns a phrase, the results that it should give in order, and whether its dates disagree.
 fn draw_row(edit rng: Rng, reader: Reader) -> (Text, List<List<Result>>, Bool) {
   near = if rng.chance(0.3) { rng.between(-330, 230) } else { rng.between(1350, 1930) }
   event = pick(edit rng, "made|made|cast")
   var phrase = "", groups = List<List<Result>>(), disagree = false, ends_with_limit = false
+  var row = List<List<Drawn>>()
   for _ in 0..rng.between(2, 4) {
     dates = draw_alternatives(edit rng, near)
+    row.push(dates)
     text =
       pick(edit rng, "||||||about |probably |possibly ") + dates.map(it => it.text).join(" or ")
     next = List.filled_by(dates.size, at => {
@@ -144,9 +163,9 @@ fn draw_row(edit rng: Rng, reader: Reader) -> (Text, List<List<Result>>, Bool) {
 
     is_pair = groups.last() is some(last) and are_a_pair(last, next) and rng.chance(0.9)
 
-    // Without the event between them, two limits could be one date.
+    // Without the event between them, two limits could be one date, and an "or" could part sides.
     phrase.add(
-      if is_pair and not ends_with_limit {
+      if is_pair and not ends_with_limit and not could_be_sides(row) {
         ", "
       } else if is_pair {
         ", {event} "

@@ -65,7 +65,7 @@ fn draw_side(edit rng: Rng) -> (Text, Text) {
   period = periods[rng.below(periods.size)]
   year = rng.between(period.first - 5, period.last + 5)
   number = max(year.abs(), 1)
-  era = if year < 0 { " BC" } else if year < 100 { " AD" } else { "" }
+  era = if year < 0 { " BC" } else if year < 210 { " AD" } else { "" }
   finer = match rng.below(4) {
     0 => "{number}{era}"
     1 => "{number / 100}{max(number / 10 % 10, 1)}0s{era}"
@@ -108,4 +108,81 @@ test "sides give just what each would alone, or nothing if one doesn't narrow" (
     expect reading.unused.is_empty() != expected.is_empty()
     expect_label_reads_back(reader, phrase)
   }
+}
+
+test "a side may have alternatives of its own" {
+  expect summary("Ming, 15th or 16th century, or Qing, 19th century")
+    .starts_with("1400..1499 / 1500..1599 / 1800..1899 | ")
+  expect summary("15th century, Ming, or 18th or 19th century, Qing")
+    .starts_with("1400..1499 / 1700..1799 / 1800..1899 | ")
+  expect summary("Ming (15th century) or early or late Qing")
+    .starts_with("1400..1499 / 1644..1732 / 1824..1912 | ")
+}
+
+test "sides may stand beside other dates" {
+  expect summary("Tang; cast Ming, 15th century, or Qing, 19th century, with later mounts")
+    == "618..907, cast 1400..1499 / 1800..1899, mounted 1400.."
+      + " | Tang dynasty, cast Ming dynasty, 15th century or Qing dynasty, 19th century, mounted later"
+  expect summary("Ming, 15th century, or Qing, 19th century, with 20th-century stand")
+    .starts_with("1400..1499 / 1800..1899, 1900..1999 | ")
+  expect summary("Tang; Ming, 18th century, or Qing, restored 1950")
+    .starts_with("618..907, restored 1950..1950 | ")
+}
+
+test "sides are refused if one has a third date, or one that's no date" {
+  phrase = each(
+    "Edo, 18th century, 1750s, or Meiji, 1900",
+    "Tang, 8th century, Ming, 15th century, or Qing, 19th century",
+    "Ming, 15th century, or Qing, 19th century, 1850s",
+    "15th century, Ming or 60, Han",
+    "1850, Victorian, 60, or Edo",
+  )
+  expect summary(phrase).starts_with(" |  | ")
+}
+
+test "an or parts no sides in brackets of its own, or where a date borrows across it" {
+  expect summary("17th century (Ming or Qing), 1640s")
+    == "1640..1649 / 1640..1649 | 17th century, Ming dynasty or Qing dynasty, made 1640s"
+  expect summary("Edo, 18th or 19th century, late Edo")
+    == "1781..1799 / 1800..1868 | Edo period, 18th century or 19th century, made late Edo period"
+  expect summary("Hellenistic, 300 or 100 BC, Ptolemaic").starts_with("-300..-300 / -100..-100 | ")
+}
+
+test "a label keeps two sides from sharing an era" {
+  expect summary("Ming (1500) or 100 BC (Han)")
+    == "1500..1500 / -100..-100 | Ming dynasty, 1500, or 100 BC, Han dynasty"
+}
+
+const dates = """
+  Ming|Qing|Edo|late Edo|Meiji|Han|Ptolemaic|Tudor|Victorian|Ming-Qing|Ming to 1750|early|15th|60
+  1450|1650|1750|1850|1650-1850|1750 ± 100|1750s|100 BC|AD 57|17th century|19th century|2nd millennium
+  """
+
+test "the label of any row of periods, dates and ors reads back" (house: House, seed: u64) {
+  reader = house.reader()
+  var rng = random.new(seed)
+  for _ in 0..200 {
+    var phrase: Text = pick(edit rng, "||||cast |acquired 1950, ")
+    for at in 0..rng.between(3, 6) {
+      form = pick(edit rng, "*|*|*|*|*|*|*|*|c. *|probably *|before *|after *|* or later")
+      links = if at % 2 == 0 {
+        " or *| or *|, or *|/*|, *|; *"
+      } else {
+        ", *|, *| (*)|, made *| or *"
+      }
+
+      link = if at == 0 { "*" } else { pick(edit rng, links) }
+      phrase.add(link.replace("*", form.replace("*", pick(edit rng, dates))))
+    }
+
+    expect_label_reads_back(reader, phrase)
+  }
+}
+
+test "a label names the event wherever its commas would make sides" {
+  expect summary("Qing (18th century or Victorian)")
+    .ends_with("| Qing dynasty, made 18th century or Victorian period")
+  expect summary("before 1880 (after Tudor), made 17th century/Tudor-Qing").ends_with(
+    "| before 1880, made after the Tudor period, made 17th century or Tudor period to Qing dynasty"
+  )
 }

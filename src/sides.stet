@@ -1,0 +1,256 @@
+// Finds each "or" that parts two sides with periods of their own, as in "Ming dynasty, 15th
+// century, or Qing dynasty, 19th century". Any other only joins the two dates beside it.
+
+import ./conventions { Conventions, Slash }
+import ./dates { Date, Part }
+import ./grammar { Core, Draft }
+import ./lists
+import ./neighbors
+import ./ranges { Range }
+import ./statements { Statement }
+import ./timeline { Timeline }
+import ./tokens { Token }
+import ./years { Years }
+
+// What stands between two dates.
+type Link =
+  | comma   // Or a bracket, with no words but marks.
+  | choice  // An "or" that may part two sides.
+  | list    // A link between alternatives that can't.
+  | other
+
+// The years of the whole periods that a date names, and whether it's only a part of them.
+data Periods { first: Int, last: Int, is_part: Bool }
+
+fn with_period(periods: Periods?, years: Years, part: Part) -> Periods {
+  own = Periods { first: years.first, last: years.last, is_part: part != :whole }
+  others = periods else return own
+  Periods {
+    first: min(own.first, others.first),
+    last: max(own.last, others.last),
+    is_part: own.is_part or others.is_part,
+  }
+}
+
+fn Periods.holds(self, other: Periods) -> Bool {
+  self != other and @first <= other.first and other.last <= @last
+}
+
+// A date or an alternative, and its link to the one before it. That's at the token `start`. It's a
+// finer date if it has no periods.
+data Item { link: Link, periods: Periods?, start: Size = 0 }
+
+fn are_alike(one: Item, other: Item) -> Bool { (one.periods is none) == (other.periods is none) }
+
+// Returns the position of each such "or", or of a comma or the like that the grammar reads with it.
+pub fn find(said: [Statement], all: [Token], slash: Slash) -> List<Size> {
+  if said.size < 2 or not all.any(token => token.word is :otherwise) { return [] }
+  gaps = gaps_before(said, all)
+  var items = List<Item>()
+  for at, statement in said {
+    :written(drafts) = statement.when else continue
+
+    // The "or" of "17th century (Ming or Qing), 1640s" is only between the periods.
+    is_enclosed = gaps[at].opened > 0 or (gaps.get(at + 1) is some(next) and next.opened < 0)
+    items.append(items_of(drafts, gaps[at], is_enclosed, all, slash))
+  }
+
+  partings(items).map(item => item.start)
+}
+
+// Whether some dates, each with its alternatives, would read as sides with commas between them.
+pub fn look_like_sides(earlier: [List<Date>], last: [Date]) -> Bool {
+  if last.size == 1 and earlier.all(alternatives => alternatives.size == 1) { return false }
+  items = earlier.flat_map(alternatives => alternatives.map(item_of)) + last.map(item_of)
+  not partings(items).is_empty()
+}
+
+fn item_of(date: Date) -> Item {
+  var item = Item { link: if date.is_alternative { :choice } else { :comma }, periods: none }
+  (start, end) = date.shape.outer_points() else return item
+  for point in [start, end] {
+    if point.unit is :period(_, years) {
+      item.periods = with_period(item.periods, years, point.part)
+    }
+  }
+
+  item
+}
+
+// Returns the items that begin a side, apart from the first side's.
+fn partings(items: [Item]) -> List<Item> {
+  // For each item, the period of the pair that it begins, if it does.
+  var ahead: List<Periods?> = List.filled(items.size, none)
+  for at in reverse 1..items.size {
+    ahead[at - 1] = pair_across(items[at - 1], items[at], ahead[at])
+  }
+
+  var found = List<Item>(), behind: Periods? = none
+  for at in 1..items.size {
+    (one, next) = (items[at - 1], items[at])
+
+    // Unless one period holds the other, the two can't narrow, however many dates go with each.
+    are_apart = not are_alike(one, next)
+      and behind is some(left)
+      and (next.periods else ahead[at]) is some(right)
+      and not left.holds(right)
+      and not right.holds(left)
+    if next.link == :choice and (are_apart or has_just_sides_around(items, at)) {
+      found.push(next)
+      behind = none
+    } else {
+      behind = pair_across(one, next, behind)
+    }
+  }
+
+  found
+}
+
+// Returns the period of the pair that two neighbors make. If they're alike, they carry on the pair
+// that one of them is already in.
+fn pair_across(one: Item, next: Item, carried: Periods?) -> Periods? {
+  if are_alike(one, next) {
+    return if next.link == :other { none } else { carried }
+  }
+
+  if next.link == :comma { one.periods else next.periods } else { none }
+}
+
+// Whether just a period and a finer date come before the item at `at`, and it begins just two more,
+// or is a period by itself after the finer date.
+fn has_just_sides_around(items: [Item], at: Size) -> Bool {
+  [first, second, third] = items.slice(at - 2, at + 1) else return false
+  if (at > 2 and first.link is :comma | :list) or pair_across(first, second, none) is none {
+    return false
+  }
+
+  if items.get(at + 1) is some(fourth) and fourth.link == :comma {
+    not are_alike(third, fourth) and items.get(at + 2)?.link != :comma
+  } else {
+    second.periods is none and third.periods is not none
+  }
+}
+
+// What stands between two statements. `opened` is how many more brackets it opens than it closes.
+data Gap { link: Link = :other, start: Size = 0, opened: Int = 0 }
+
+fn gaps_before(said: [Statement], all: [Token]) -> List<Gap> {
+  claim result.size == said.size
+
+  used = Set.of(said.flat_map(statement => statement.tokens))
+  List.filled_by(said.size, at => {
+    (if at > 0 { gap_between(said[at - 1], said[at], all, used) } else { none }) else Gap {}
+  })
+}
+
+// Returns none unless they're of one making, and just a comma, a bracket or an "or" links them.
+fn gap_between(one: Statement, next: Statement, all: [Token], used: Set<Size>) -> Gap? {
+  topics = [next.topic, one.last_topic else one.topic, next.last_topic else next.topic]
+  if one.topic.role != :making or topics.any(topic => topic != one.topic) { return none }
+  start = try one.end()
+  between = try all.slice(start, try next.start())
+  var choice: Size? = none
+  for at, token in between {
+    match token.word {
+      :comma | :open_bracket | :close_bracket if not token.is_colon and not token.is_implied() => {}
+      :verb(_) | :noun(_) => return none
+      :otherwise if next.tie == :side => choice = start + at
+      _ if used.has(start + at) => {}
+      :otherwise if choice is none => choice = start + at
+      else => return none
+    }
+  }
+
+  if choice is some(at) { return Gap { link: :choice, start: at } }
+  if not neighbors.is_link(between) { return none }
+  opening = between.count(token => token.word is :open_bracket)
+  Gap { link: :comma, opened: opening - between.count(token => token.word is :close_bracket) }
+}
+
+fn items_of(
+  drafts: [Draft],
+  gap: Gap,
+  is_enclosed: Bool,
+  all: [Token],
+  slash: Slash,
+) -> List<Item> {
+  has_bc = drafts.any(draft => draft.era == :bc)
+  commas_of_pairs = Set.of(lists.commas_of_pairs(drafts))
+  var items = List<Item>(), periods: Periods? = none, core = Core.missing
+  for at in reverse 0..drafts.size {
+    draft = drafts[at]
+    if draft.core is not :missing { core = draft.core }
+    if core is :period(_, years) { periods = with_period(periods, years, draft.part) }
+    if draft.joint == :to or (draft.joint == :slash and slash == :span) { continue }
+    (link, start): (Link, Size) = match draft.joint {
+      _ if at == 0 => (gap.link, gap.start)
+      :also => (:other, draft.start)
+      :comma if commas_of_pairs.has(draft.start) => (:comma, draft.start)
+      :otherwise if not is_enclosed and may_part(drafts[at - 1], draft, has_bc, all) =>
+        (:choice, draft.start)
+      else => (:list, draft.start)
+    }
+
+    items.push(Item { link, periods: periods.take(), start })
+  }
+
+  items.reversed()
+}
+
+// Whether neither of two drafts may need a word from the other, as they do in "17th or 18th
+// century", "300 or 100 BC" and "1650 or 60". A comma before the "or" says that two numbers don't.
+fn may_part(one: Draft, next: Draft, has_bc: Bool, all: [Token]) -> Bool {
+  if one.core is :missing | :ordinal(_, none) { return false }
+  if one.core is :period(_, _) or next.core is :period(_, _) { return true }
+  is_short = next.core is :number(numeral) | :decade(numeral) and numeral.digits < 3
+  (not has_bc and not is_short)
+    or (one.era is not none and next.era is not none)
+    or tokens.word_at(all, next.start) is :comma
+}
+
+// Returns the positions of the statements in each row that has sides, unless each side is just two
+// dates that narrow, or the last is one. Kept apart, its periods would claim the years between its
+// finer dates.
+pub fn find_unnarrowed(said: [Statement], all: [Token], house: Conventions) -> Set<Size> {
+  proved require every statement in said { statement.has_drafts() }
+
+  if not said.any(statement => statement.tie == :side) { return Set() }
+  gaps = gaps_before(said, all)
+  var found = Timeline.new(), rows = List<Row>()
+  for at, statement in said {
+    outcome = found.add(statement, house)
+    is_side = statement.tie == :side
+    if outcome is :alone | :refused and not is_side and gaps[at].link == :other {
+      rows.push(Row { start: at, end: at })
+    }
+
+    edit row = rows.last() else continue
+    is_in_place = if (at - row.start) % 2 == 0 {
+      outcome == :alone and (at == row.start or (is_side and gaps[at].link == :choice))
+    } else {
+      outcome == :narrowed
+        and gaps[at].link == :comma
+        and not found.ranges[found.settled()..].any(names_event_within)
+    }
+
+    row.end = at + 1
+    if is_side { row.has_sides = true }
+    if not is_in_place or not statement.is_one_date() { row.is_sound = false }
+  }
+
+  var refused = Set<Size>()
+  for row in rows {
+    if not row.has_sides or row.is_sound { continue }
+    for at in row.start..row.end { refused.add(at) }
+  }
+
+  refused
+}
+
+// The statements from `start` to `end`, which only commas, brackets and "or" link.
+data Row { start: Size, end: Size, has_sides: Bool = false, is_sound: Bool = true }
+
+// Whether it's worded as "after the Ming dynasty, made before 1700" is, which reads as no side.
+fn names_event_within(range: Range) -> Bool {
+  range.wording.cut_text(", ").1 is some(rest) and rest.contains("{range.event} ")
+}
