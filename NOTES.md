@@ -100,11 +100,12 @@ Narrowing
 - "2nd millennium, 15th century BC" is refused, since both may be BC.
 - A narrowed range's wording has both dates, with just its own alternative, as in "Edo period, 18th century" for the second range of "Edo period, 17th or 18th century".
 - Dates that stay apart have a semicolon between them in the label wherever a comma would read back as a pair. So a label never disagrees.
-- Narrowed dates count as one date, both when "later" counts from them and when the making follows another event's date. Two dates that don't narrow don't, so "acquired 1950, Ming dynasty, 18th century" gives its century to the acquisition, and doesn't disagree.
+- Narrowed dates, and the sides of an "or", count as one date, both when "later" counts from them and when the making follows another event's date. Two dates that don't narrow don't, so "acquired 1950, Ming dynasty, 18th century" gives its century to the acquisition, and doesn't disagree.
 
 Sides
 - An "or" parts two sides if each is a period with a finer date, in either order, after a comma or in brackets, with no words but marks between them. Each side narrows alone, with its own marks, and the results are alternatives. The last side may be just a period, if a finer date comes straight before the "or".
-- A side's date may have alternatives, as in "Ming, 15th or 16th century, or Qing, 19th century", if the "or" between the sides has a period on just one hand, and neither side's period holds the other's.
+- A side's date may have alternatives, as in "Ming, 15th or 16th century, or Qing, 19th century", if the "or" between the sides has a period on just one hand, and neither side's period holds the other's. Then too a slash may stand for the "or" straight between two dates.
+- A period after one that holds it counts as a finer date, as in "Ming, Wanli, or Qing, Qianlong", if each side begins with a period and neither of those holds the other.
 - If a side's two dates don't narrow, for whatever reason, all the sides are refused. So they are if a comma or a bracket links a further date to them, as in "Edo, 18th century, 1750s, or Meiji, 1900". But where the dates could all narrow each other, a further date leaves the "or" an ordinary one.
 - Nor does an "or" part sides if it's in brackets of its own, as in "17th century (Ming or Qing), 1640s", or if a date may borrow a word across it, as in "Edo, 18th or 19th century, late Edo". Their labels name the event, so as not to read as sides.
 - A label has just "or" between sides. It has a comma too if two numbers there could share an era or digits, as in "Ming dynasty, 1500, or 100 BC, Han dynasty".

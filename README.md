@@ -109,7 +109,9 @@ doubtful cases are read, and tests/ has many examples.
   (Japan)" and "hilt: Edo period, 18th century" give two ranges, though "Japan, Edo period, 18th
   century" gives one.
 - **Alternatives that each have a period take just one finer date each.** "Edo period, 18th century,
-  1750s, or Meiji period, 1900" is refused.
+  1750s, or Meiji period, 1900" is refused. If an event or another word comes between a period and its
+  date, the "or" only joins the two dates beside it. So "Ming, made 15th century, or Qing, made 19th
+  century" has all of both periods, and no unused words.
 - **"1750, 1850 or 1860 (altered)" is one list of alternatives,** since it has the shape of "1850, 1855
   or 1860 (altered)". They're all the object's, and "altered" is unused.
 - **An alteration's date is taken for a date of making unless its event is before it, a noun just

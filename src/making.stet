@@ -117,7 +117,7 @@ fn end_of_earlier(entries: [Entry], year: Year) -> Size? {
     if at > 0 and entry.tie is :event | :nothing { break }
     is_earlier = entry.ranges.all(range => range.latest is some(last) and last < year)
     if not is_earlier {
-      return if entry.tie == :alternative { none } else { end }
+      return if entry.tie is :alternative | :side { none } else { end }
     }
 
     end = entry.end
@@ -140,11 +140,12 @@ data Entry {
 
 // Reads the phrase with its dates parted at these commas, and leaves out any that are refused.
 fn read_entries(all: [Token], commas: [Size], house: Conventions) -> List<Entry> {
-  var said = statements.find(all, house.latest_year, Hints { partings: commas })
-
-  // Only dates of making narrow, so each one that could be the object's is tried as that.
-  for edit statement in said {
-    if statement.tie != :event { statement.topic = dates.made }
+  var hints = Hints { partings: commas }
+  var said = find_as_made(all, hints, house)
+  links = sides.find(said, all, house.slash)
+  if not links.is_empty() {
+    hints.add_sides(links)
+    said = find_as_made(all, hints, house)
   }
 
   neighbors.link(edit said, all, house)
@@ -173,4 +174,14 @@ fn read_entries(all: [Token], commas: [Size], house: Conventions) -> List<Entry>
   }
 
   entries
+}
+
+// Only dates of making narrow, so each one that could be the object's is tried as that.
+fn find_as_made(all: [Token], hints: Hints, house: Conventions) -> List<Statement> {
+  var said = statements.find(all, house.latest_year, hints)
+  for edit statement in said {
+    if statement.tie != :event { statement.topic = dates.made }
+  }
+
+  said
 }

@@ -16,6 +16,7 @@ import ./years { Years }
 type Link =
   | comma   // Or a bracket, with no words but marks.
   | choice  // An "or" that may part two sides.
+  | slash   // It may too, but only if they couldn't be anything else.
   | list    // A link between alternatives that can't.
   | other
 
@@ -36,6 +37,11 @@ fn Periods.holds(self, other: Periods) -> Bool {
   self != other and @first <= other.first and other.last <= @last
 }
 
+// Unless one period holds the other, no dates that go with them can all narrow each other.
+fn are_apart(one: Periods?, other: Periods?) -> Bool {
+  one is some(left) and other is some(right) and not left.holds(right) and not right.holds(left)
+}
+
 // A date or an alternative, and its link to the one before it. That's at the token `start`. It's a
 // finer date if it has no periods.
 data Item { link: Link, periods: Periods?, start: Size = 0 }
@@ -44,7 +50,7 @@ fn are_alike(one: Item, other: Item) -> Bool { (one.periods is none) == (other.p
 
 // Returns the position of each such "or", or of a comma or the like that the grammar reads with it.
 pub fn find(said: [Statement], all: [Token], slash: Slash) -> List<Size> {
-  if said.size < 2 or not all.any(token => token.word is :otherwise) { return [] }
+  if said.size < 2 or not all.any(token => token.word is :otherwise | :slash) { return [] }
   gaps = gaps_before(said, all)
   var items = List<Item>()
   for at, statement in said {
@@ -88,14 +94,14 @@ fn partings(items: [Item]) -> List<Item> {
   var found = List<Item>(), behind: Periods? = none
   for at in 1..items.size {
     (one, next) = (items[at - 1], items[at])
+    is_plain = not are_alike(one, next) and are_apart(behind, next.periods else ahead[at])
+    is_parting = match next.link {
+      :choice => is_plain or has_just_sides_around(items, at) or is_between_reigns(items, at)
+      :slash => is_plain
+      else => false
+    }
 
-    // Unless one period holds the other, the two can't narrow, however many dates go with each.
-    are_apart = not are_alike(one, next)
-      and behind is some(left)
-      and (next.periods else ahead[at]) is some(right)
-      and not left.holds(right)
-      and not right.holds(left)
-    if next.link == :choice and (are_apart or has_just_sides_around(items, at)) {
+    if is_parting {
       found.push(next)
       behind = none
     } else {
@@ -120,15 +126,24 @@ fn pair_across(one: Item, next: Item, carried: Periods?) -> Periods? {
 // or is a period by itself after the finer date.
 fn has_just_sides_around(items: [Item], at: Size) -> Bool {
   [first, second, third] = items.slice(at - 2, at + 1) else return false
-  if (at > 2 and first.link is :comma | :list) or pair_across(first, second, none) is none {
-    return false
-  }
-
+  if at > 2 and first.link == :comma { return false }
+  if second.link != :comma or are_alike(first, second) { return false }
   if items.get(at + 1) is some(fourth) and fourth.link == :comma {
     not are_alike(third, fourth) and items.get(at + 2)?.link != :comma
   } else {
     second.periods is none and third.periods is not none
   }
+}
+
+// A period within another is a finer date too, as in "Ming, Wanli, or Qing, Kangxi".
+fn is_between_reigns(items: [Item], at: Size) -> Bool {
+  [first, second, third, fourth] = items.slice(at - 2, at + 2) else return false
+  is_finer(second, first) and is_finer(fourth, third) and are_apart(first.periods, third.periods)
+}
+
+fn is_finer(item: Item, previous: Item) -> Bool {
+  whole = previous.periods else return false
+  item.link == :comma and if item.periods is some(part) { whole.holds(part) } else { true }
 }
 
 // What stands between two statements. `opened` is how many more brackets it opens than it closes.
@@ -154,7 +169,7 @@ fn gap_between(one: Statement, next: Statement, all: [Token], used: Set<Size>) -
     match token.word {
       :comma | :open_bracket | :close_bracket if not token.is_colon and not token.is_implied() => {}
       :verb(_) | :noun(_) => return none
-      :otherwise if next.tie == :side => choice = start + at
+      :otherwise | :slash if next.tie == :side => choice = start + at
       _ if used.has(start + at) => {}
       :otherwise if choice is none => choice = start + at
       else => return none
@@ -164,7 +179,8 @@ fn gap_between(one: Statement, next: Statement, all: [Token], used: Set<Size>) -
   if choice is some(at) { return Gap { link: :choice, start: at } }
   if not neighbors.is_link(between) { return none }
   opening = between.count(token => token.word is :open_bracket)
-  Gap { link: :comma, opened: opening - between.count(token => token.word is :close_bracket) }
+  closing = between.count(token => token.word is :close_bracket)
+  Gap { link: :comma, opened: opening - closing }
 }
 
 fn items_of(
@@ -186,8 +202,8 @@ fn items_of(
       _ if at == 0 => (gap.link, gap.start)
       :also => (:other, draft.start)
       :comma if commas_of_pairs.has(draft.start) => (:comma, draft.start)
-      :otherwise if not is_enclosed and may_part(drafts[at - 1], draft, has_bc, all) =>
-        (:choice, draft.start)
+      :otherwise | :slash if not is_enclosed and may_part(drafts[at - 1], draft, has_bc, all) =>
+        (if draft.joint == :slash { :slash } else { :choice }, draft.start)
       else => (:list, draft.start)
     }
 

@@ -246,7 +246,8 @@ fn Finder.end_side(edit self, at: Size) -> Size? {
   claim if result is some(end) { at < end }
 
   if @hints.sides.get(@hints.sides.partition_point(link => link < at)) != at { return none }
-  choice = at + try (try @all.slice(at, @all.size)).find_where(token => token.word is :otherwise)
+  choice =
+    at + try (try @all.slice(at, @all.size)).find_where(token => token.word is :otherwise | :slash)
   @end_clause()
   edit last = @found.last() else return none
   last.tokens.push(choice)

@@ -2,7 +2,7 @@
 
 import random { Rng }
 import ../datephrase { Reader }
-import ../src/conventions { Conventions }
+import ../src/conventions { Conventions, Period }
 import ../src/ranges { Range }
 import ./helpers { expect_label_reads_back, summary }
 import ./model { House, pick }
@@ -117,6 +117,30 @@ test "a side may have alternatives of its own" {
     .starts_with("1400..1499 / 1700..1799 / 1800..1899 | ")
   expect summary("Ming (15th century) or early or late Qing")
     .starts_with("1400..1499 / 1644..1732 / 1824..1912 | ")
+}
+
+test "a slash parts sides too, unless its dates may all narrow" {
+  expect summary("Ming, 15th century / Qing, 19th century")
+    == summary("Ming, 15th century, or Qing, 19th century")
+  expect summary("Qing, 18th century/Victorian").contains(", made 18th century or ")
+}
+
+test "a reign is a finer date than its dynasty" {
+  var house = Conventions {}
+  house.periods.push(Period { name: "Wanli", first: 1573, last: 1620 })
+  house.periods.push(Period { name: "Qianlong", first: 1736, last: 1795 })
+  house.periods.push(Period { name: "Jiaqing", first: 1796, last: 1820 })
+  expect summary(each("Ming, Wanli, or Qing, Qianlong", "Ming (Wanli) or Qing (Qianlong)"), house)
+    == "1573..1620 / 1736..1795 | Ming dynasty, Wanli or Qing dynasty, Qianlong"
+  expect summary("Ming, Wanli, or Qing, 1750", house).starts_with("1573..1620 / 1750..1750 | ")
+  expect summary("Qing, Qianlong or Jiaqing, 18th century", house)
+    == "1736..1795 / 1796..1799 | Qing dynasty, Qianlong or Jiaqing, 18th century"
+}
+
+test "sides are the making that follows another event's date, if they all end before it" {
+  expect summary("acquired 1950, Ming, 15th century, or Qing, 19th century")
+    .starts_with("acquired 1950..1950, 1400..1499 / 1800..1899 | ")
+  expect not summary("acquired 1850, Ming, 15th century, or Qing, 19th century").contains("made")
 }
 
 test "sides may stand beside other dates" {
