@@ -1,8 +1,10 @@
 // A dot between a date and an event, as in "Ming dynasty. Restoration: 1950".
 
+import random
 import ../datephrase { Reader }
 import ../src/conventions { Conventions, Synonym }
 import ./helpers { summary }
+import ./model { House, pick }
 
 test summary {
   "Ming dynasty. Restoration: 1950"        => "1368..1644, restored 1950..1950 | Ming dynasty, restored 1950"
@@ -42,4 +44,39 @@ test "an era without dots of its own ends a sentence before a capital" {
 test "other dots end no sentence" {
   expect summary("Tang, Han (206 B.C.–A.D. 220) mounts").starts_with("618..907, mounted -206..220 ")
   expect summary("Acquired in the 1950s. Ming dynasty").contains("acquired Ming dynasty")
+}
+
+const endings = """
+  Ming dynasty|Tokugawa era|Ming (1368-1644)|Edo (1615-1868)|Ming (15th century)|[1750]|1750 (?)|1750?
+  1750s|C18th|500 (BC)|500 before Christ|1200 ± 100 years|1200 (± 100)|1850-present|1850 to date
+  """
+
+const dated_events = """
+  Restoration: *|Date of restoration: *|Alterations made in *|mounts: probably *|Restored: *
+  """
+
+const other_events = "Restoration|Repairs *|Restored *|Mounts, *|Mounts later|Made *|Painted wood?"
+
+test "a dot between any date and an event reads as a semicolon does" (drawn: House, seed: u64) {
+  reader = drawn.reader()
+  var rng = random.new(seed)
+  for _ in 0..200 {
+    date = if rng.chance(0.5) {
+      pick(edit rng, endings)
+    } else {
+      model.draw_date(edit rng, drawn).text
+    }
+
+    is_abbreviated = date.ends_with(".")
+    event =
+      pick(edit rng, if is_abbreviated or rng.chance(0.5) { dated_events } else { other_events })
+    start = pick(edit rng, "||probably |cast |acquired 2000, |not ") + date
+    end = event.replace("*", model.draw_closed(edit rng, drawn).text)
+    phrase = "{start.trim_suffix(".")}. {end}"
+    (reading, expected) = (reader.read(phrase), reader.read("{start}; {end}"))
+    if (reading.ranges, reading.label, reading.unused.map(it => it.text))
+        != (expected.ranges, expected.label, expected.unused.map(it => it.text)) {
+      panic("'{phrase}' gives '{reading.label}'")
+    }
+  }
 }
