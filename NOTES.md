@@ -83,7 +83,7 @@ Doubt
 - A date in brackets straight after another, with no event of its own, shares that one's doubt, and any that follows the brackets. So "Edo period (1700-1750)?" doubts both, but "18th century (probably 1750s)" only the decade.
 - Doubt in a clause of its own passes over a style's date, a size or a catalog number, so "1750, Tudor style, date uncertain" doubts 1750. "About" doesn't, and is unused.
 - An event with no date doesn't pass a mark from another clause along, so "1750, painted wood, date uncertain, restored 1950" doubts just 1750. A mark in the event's own clause is unused with it, unless there's no earlier date, or the next event follows in the same clause or in a list, as in "probably altered, restored and regilded 1950". So "1750, possibly restored, altered 1950" doubts 1950. But "uncertain", "?" and their like pass over an event of making, so "1750, painted wood of uncertain date" doubts 1750.
-- A mark with a dot after it, or a "?" on an unknown word, ends its clause if an event or another mark comes next. A mark such as "prob." only does if the next word alone has a capital. Other dots after words are taken for abbreviations', except after an open end.
+- A mark with a dot after it, or a "?" on an unknown word, ends its clause if an event or another mark comes next. A mark such as "prob." only does if the next word alone has a capital. Other dots after words are taken for abbreviations', except after an open end, or between a date and an event.
 - A date beside an "or" whose other side can't be read is only possible. So are both dates of "1850 (Paris) or 1860", which don't share a group.
 
 Narrowing
@@ -122,6 +122,8 @@ Short dates
 
 Events
 - A date with no event is "made". An event applies until the next one, a semicolon, a full stop after a number, or the end of its brackets.
+- A dot between a date's last word and an event reads as a semicolon, even with fillers or a closing bracket beside it. After an abbreviation, that's only so if the event has its own date straight after a colon or "made". So "18th c. Mounts: 19th century" was made in the 18th, and "1750, 19th c. mounts" was mounted in the 19th.
+- The abbreviations are words such as "c.", "cent.", "B.C." and "18thC.", and any name or synonym that the house lists with a dot at its end. "BC." and "AD." only count if the event has no capital.
 - A date with no event of its own, that follows an alteration's or a history's date after a comma, is the date of making if the phrase has no other, and if it and all its alternatives end before that event's dates begin. Other words may stand between them, as in "acquired 1950, French, 1750". It's read as if "made" stood before it, so "acquired c. 1950, 1750" has an exact 1750.
 - Only the first such date is taken, with any earlier ones in brackets straight after it. Dates that "and" joins are taken or left together, so "restored 1950, 1900 and 1960" has three restorations. In "restored 500, 400 BC", the first could be in either era, and both are refused. A year of four digits is AD there.
 - An event that's named after its date goes back only as far as a comma, so "18th century, 19th-century mounts" was made in the 18th. It takes a whole list that follows "with" or "later", borrows a word, or ends with "or" or "and", except that a phrase's first date stays the object's if it's complete and no "with" comes before it.

@@ -193,7 +193,8 @@ open end: "Ming dynasty, 16th century or later" ends in 1644.
 - Cutting a phrase into words, recognizing them, and finding where a date begins and ends. That
   includes which words are fillers, and whether a dash, a plus or "or later" is an open end.
 - Which event a date belongs to. That includes an event in brackets, that its date keeps its years
-  and its doubt, and finding the object's date after another event's.
+  and its doubt, whether a dot before an event ends a sentence, and finding the object's date after
+  another event's.
 - That a margin reads the same however its sign is spelled, and whether a tilde is a dash.
 - That "before" and its like cover the dates after a slash, and the refusal of backward months and of
   a slash between a span and a year.

@@ -160,6 +160,24 @@ pub fn read_drafts(all: [Token], start: Size) -> (List<Draft>, Size)? {
   (drafts, cursor.at)
 }
 
+// Returns the joined drafts of each date, without any marks that come before it.
+pub fn read_all(all: [Token]) -> List<List<Draft>> {
+  var found = List<List<Draft>>(), start = 0
+  while start < all.size {
+    // A long row of marks mustn't be read again from each of them.
+    is_mark = all[start].word is :mark(_) | :trailing_mark(_)
+    (drafts, end) = (if is_mark { none } else { read_drafts(all, start) }) else {
+      start += 1
+      continue
+    }
+
+    found.push(drafts)
+    start = end
+  }
+
+  found
+}
+
 // A comma makes a list of "1850, 1855 or 1860", but not of "18th century, 1750 or 1760".
 fn are_alike(previous: Draft, next: Draft) -> Bool {
   match (previous.core, next.core) {

@@ -23,15 +23,8 @@ pub fn find_dashes(phrase: Str, all: [Token]) -> List<Size> {
   if not all.any(token => is_even(phrase, token)) { return [] }
   dashed =
     all.map(token => if is_even(phrase, token) { Token { ..token, word: :dash } } else { token })
-  var found = List<Size>(), start = 0
-  while start < all.size {
-    // A long row of marks mustn't be read again from each of them.
-    is_mark = all[start].word is :mark(_) | :trailing_mark(_)
-    (drafts, end) = (if is_mark { none } else { grammar.read_drafts(dashed, start) }) else {
-      start += 1
-      continue
-    }
-
+  var found = List<Size>()
+  for drafts in grammar.read_all(dashed) {
     for at in 1..drafts.size {
       (left, right) = (drafts[at - 1], drafts[at])
       is_tilde = all.get(right.start) is some(token) and is_even(phrase, token)
@@ -40,8 +33,6 @@ pub fn find_dashes(phrase: Str, all: [Token]) -> List<Size> {
         found.push(right.start)
       }
     }
-
-    start = end
   }
 
   found

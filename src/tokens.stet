@@ -4,6 +4,7 @@ import ./conventions { Conventions }
 import ./dates { Count, Number }
 import ./periods
 import ./pieces { Piece }
+import ./stops
 import ./tildes
 import ./vocabulary { Numeral, Vocabulary, Word }
 
@@ -15,9 +16,11 @@ pub data Token {
   end: Size,
   is_numeric: Bool = false,
   is_colon: Bool = false,
+  // Whether it's an event, and a dot that's in no token comes between it and the one before.
+  is_event_after_dot: Bool = false,
 }
 
-// Whether it's a comma that stands for the end of a sentence, and isn't written.
+// Whether it's a comma or a stop that stands for the end of a sentence, and isn't written.
 pub fn Token.is_implied(self) -> Bool { @start == @end }
 
 // Returns the phrase's tokens, without its fillers.
@@ -43,7 +46,11 @@ pub fn read(phrase: Str, known: Vocabulary, house: Conventions) -> List<Token> {
       else (:unknown, at)
     is_numeric = phrase.get(all[at].start) is some('0'..='9')
     is_colon = word is :comma and all[at].key == ":"
-    token = Token { word, start: all[at].start, end: all[last].end, is_numeric, is_colon }
+    (start, end) = (all[at].start, all[last].end)
+    is_event_after_dot = word is :verb(_) | :noun(_)
+      and tokens.last() is some(previous)
+      and phrase.slice(previous.end, start)?.contains(".") == true
+    token = Token { word, start, end, is_numeric, is_colon, is_event_after_dot }
     if implied_comma(tokens, token, phrase) is some(comma) { tokens.push(comma) }
     if word is not :filler { tokens.push(token) }
     at = last + 1
@@ -62,7 +69,7 @@ pub fn read(phrase: Str, known: Vocabulary, house: Conventions) -> List<Token> {
   settle_dashes(phrase, edit tokens)
   settle_headings(phrase, edit tokens)
   for tilde in tildes.find_dashes(phrase, tokens) { tokens[tilde].word = :dash }
-  tokens
+  stops.add(phrase, tokens, known)
 }
 
 pub spec fn are_in_order(tokens: [Token]) -> Bool {
@@ -96,7 +103,7 @@ fn implied_comma(earlier: [Token], next: Token, phrase: Str) -> Token? {
 }
 
 // Whether the next word from this offset on begins with a capital.
-fn is_capitalized(phrase: Str, offset: Int) -> Bool {
+pub fn is_capitalized(phrase: Str, offset: Int) -> Bool {
   phrase.slice(offset, phrase.size)?.trim_start().get(0) is some('A'..='Z')
 }
 

@@ -105,7 +105,12 @@ pub fn Word.is_punctuation(self) -> Bool { self is :comma | :stop | :open_bracke
 pub fn Word.ends_clause(self) -> Bool { @is_punctuation() or self is :in_style_of }
 
 // An entry's key is the keys of its pieces, with a space between them.
-pub type Vocabulary { entries: Map<Text, Word> = Map(), beginnings: Set<Text> = Set() }
+pub type Vocabulary {
+  entries: Map<Text, Word> = Map(),
+  beginnings: Set<Text> = Set(),
+  // The keys of the entries that are spelled with a dot at the end.
+  abbreviations: Set<Text> = Set(),
+}
 
 // Returns English with the house's own words added.
 pub fn Vocabulary.new(house: Conventions) -> Vocabulary fails BadConventions {
@@ -144,7 +149,7 @@ fn Vocabulary.look_up(self, spelling: Str) -> Word? {
 fn english() -> Vocabulary {
   var known = Vocabulary {}
   known.add_ordinals()
-  known.add_all(:scale(:century), "century|centuries|cent.|cents.|cen.|cty")
+  known.add_all(:scale(:century), "century|centuries|cent.|cents.|cen.|cty.")
   known.add_all(:scale(:millennium), "millennium|millennia|millenium|mill.")
   known.add_all(:letter_c, "c.")
   known.add_all(:stage(:early), "early|early years|early part")
@@ -270,19 +275,24 @@ fn Vocabulary.add_all(edit self, word: Word, spellings: Str) {
 }
 
 fn Vocabulary.add(edit self, word: Word, spelling: Str) {
-  var key = ""
+  keys = keys_of(spelling)
+  for count in 1..keys.size { @beginnings.add(keys[..count].join(" ")) }
+  if spelling.ends_with(".") { @abbreviations.add(keys.join(" ")) }
+  @entries[keys.join(" ")] = word
+}
+
+fn keys_of(spelling: Str) -> List<Text> {
+  var keys = List<Text>()
   all = pieces.split(spelling)
   for at, piece in all {
-    if is_hyphen(all, at) { continue }
-    if not key.is_empty() {
-      @beginnings.add(key)
-      key.add(" ")
-    }
-
-    key.add(piece.key)
+    if not is_hyphen(all, at) { keys.push(piece.key) }
   }
 
-  @entries[key] = word
+  keys
+}
+
+pub fn Vocabulary.is_abbreviation(self, spelling: Str) -> Bool {
+  @abbreviations.has(keys_of(spelling).join(" "))
 }
 
 // Returns the longest entry that begins at `start`, and the position of its last piece.

@@ -1,7 +1,7 @@
 // A dot between a date and an event, as in "Ming dynasty. Restoration: 1950".
 
 import random
-import ../datephrase { Reader }
+import ../datephrase { Reader, Reading }
 import ../src/conventions { Conventions, Synonym }
 import ./helpers { summary }
 import ./model { House, pick }
@@ -57,6 +57,11 @@ const dated_events = """
 
 const other_events = "Restoration|Repairs *|Restored *|Mounts, *|Mounts later|Made *|Painted wood?"
 
+// The dot of "not 1517 CE. mounts: 1870" comes back with its abbreviation.
+fn unused_words(reading: Reading) -> List<Text> {
+  reading.unused.map(it => it.text.trim_suffix("."))
+}
+
 test "a dot between any date and an event reads as a semicolon does" (drawn: House, seed: u64) {
   reader = drawn.reader()
   var rng = random.new(seed)
@@ -74,8 +79,8 @@ test "a dot between any date and an event reads as a semicolon does" (drawn: Hou
     end = event.replace("*", model.draw_closed(edit rng, drawn).text)
     phrase = "{start.trim_suffix(".")}. {end}"
     (reading, expected) = (reader.read(phrase), reader.read("{start}; {end}"))
-    if (reading.ranges, reading.label, reading.unused.map(it => it.text))
-        != (expected.ranges, expected.label, expected.unused.map(it => it.text)) {
+    if (reading.ranges, reading.label, unused_words(reading))
+        != (expected.ranges, expected.label, unused_words(expected)) {
       panic("'{phrase}' gives '{reading.label}'")
     }
   }
