@@ -1,8 +1,10 @@
 // Years that leave out their first digits, as in "1556/57 CE" and "447/6 BC".
 
+import random { Rng }
 import ../datephrase { Reader }
 import ../src/conventions { Conventions, Margins }
-import ./helpers { summary }
+import ./helpers { expect_label_reads_back, summary }
+import ./model { House, pick }
 
 fn short(phrase: Str) -> Text { Reader.new(Conventions {}).read(phrase).short_date }
 
@@ -48,4 +50,50 @@ test summary {
   "332-30 BC"   => "-332..-30 | 332–30 BC"
   "447 or 6 BC" => "-447..-447 / -6..-6 | 447 BC or 6 BC"
   "447 BC/AD 6" => "-447..-447 / 6..6 | 447 BC or AD 6"
+}
+
+test "two joined dates read the same with their AD first or last" (house: House, seed: u64) {
+  reader = house.reader()
+  var rng = random.new(seed)
+  for _ in 0..200 {
+    (first, second) = (draw_number(edit rng), draw_number(edit rng))
+    form = pick(edit rng, "*|*|*|c. *|after *|since *|probably cast *|Ming, *|* or later")
+    joined = first + pick(edit rng, "/|/|-| to | or | or c. | and ") + second
+    era = pick(edit rng, "AD|CE|A.D.")
+    phrase = form.replace("*", "{joined} {era}")
+    (reading, expected) = (reader.read(phrase), reader.read(form.replace("*", "{era} {joined}")))
+    expect (phrase, reading.ranges, reading.label) == (phrase, expected.ranges, expected.label)
+    expect_label_reads_back(reader, phrase)
+    expect_label_reads_back(reader, form.replace("*", "{first} {era} or {era} {second}"))
+  }
+}
+
+// Returns a year or a decade, with any count of digits as often as another.
+fn draw_number(edit rng: Rng) -> Text {
+  number = rng.between(1, [9, 99, 999, 2000][rng.below(4)])
+  if rng.chance(0.3) { "{number / 10}0s" } else { "{number}" }
+}
+
+test "every year and the next read the same after a slash, however many digits are left out" {
+  reader = Reader.new(Conventions { slash: each(:alternatives, :span) })
+  (form, step) = each(("* BC", -1), ("AD *", 1), ("* CE", 1))
+  for year in 10..2100 {
+    next = "{year + step}"
+    expected = reader.read(form.replace("*", "{year}/{next}"))
+    for digits in 1.."{year}".size {
+      phrase = form.replace("*", "{year}/{next.last_bytes(digits)}")
+      expect (phrase, reader.read(phrase)) == (phrase, expected)
+    }
+  }
+}
+
+test "no other year BC is shortened" {
+  reader = Reader.new(Conventions {})
+  for year in 395..=410 {
+    for other in 1..100 {
+      is_next = "{year - 1}".ends_with("{other}")
+      phrase = "{year}{if is_next { " or " } else { "/" }}{other} BC"
+      expect (phrase, reader.read(phrase).ranges.map(it => it.latest)) == (phrase, [-year, -other])
+    }
+  }
 }
