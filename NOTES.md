@@ -35,7 +35,9 @@ Refusing
 - Fillers such as "the", "dated" and square brackets are never reported as unused, and cast no doubt.
 
 Years
-- "1850-60" ends in 1860. A short end rolls into the next century only within ten years, as in "1898-02". Years BC are never taken as shortened, so "332-30 BC" ends in 30 BC.
+- "1850-60" ends in 1860. A short end rolls into the next century only within ten years, as in "1898-02".
+- An "AD" or "CE" after a year or a decade counts as standing before the one that it's joined to, if that has no era of its own. So "1556/57 CE" is 1556 or 1557, but "850 CE or 51 CE" and "1556 or AD 57" offer the first century. A label then gives both their eras if it has to, as in "1556 CE or 57 CE".
+- After a slash, fewer digits are the very next year whenever they can be, as in "447/6 BC" and "1799/800", unless they have the other era. No other year BC is taken as shortened, so "332-30 BC" ends in 30 BC.
 - Months are never read from digits, so "2001-09" is 2001 to 2009.
 - A tilde between two dates, narrow or full-width, is a dash if it has a space on both sides or on neither. Elsewhere it means "about", as in "1750 ~1850", "plate 12 ~ 1850" and "1750 ~ 30 cm".
 - A span's own era comes before a neighbor's, so "AD 10-20 or 30 BC" has one date in each era. A span that ends with an era isn't shortened from the date before it.

@@ -127,6 +127,8 @@ doubtful cases are read, and tests/ has many examples.
 - **Other words can break a date in two.** "1850 (Paris) - 1860" gives just 1850, "500 (Athens) or 400
   BC" offers AD 500, and "10 500 BC" gives 500 BC. In "1850 (Paris) or 1860 (restored)", only 1860 is
   restored. Each has unused words.
+- **A year BC is only taken as shortened if it's the very next one, after a slash,** as in "447/6 BC".
+  So "447/5 BC" offers 5 BC, and "520-10 BC" ends in 10 BC. Neither has unused words.
 - **Two limits make one range only if no slash is between them.** "After 1520/21 and before 1530" gives
   each limit its own open range, and has no unused words.
 - **Words that aren't about the date can look as if they were,** as in "Han van Meegeren", "1850, near

@@ -34,6 +34,8 @@ pub data Draft {
   part: Part,
   core: Core,
   era: Era?,
+  // Whether its era is written after it, and so may be that of the draft before it too.
+  is_era_last: Bool = false,
   margin: StatedMargin? = none,
   open_end: Direction? = none,
   // The position of its first token, counting its joint, and the position after its last.
@@ -302,7 +304,9 @@ fn Cursor.draft(edit self, joint: Joint, start: Size, passed_along: Marks) -> Dr
 
 fn Cursor.eat_era(edit self, edit draft: Draft) {
   // In "Han dynasty AD 100", the era is the year's.
-  if draft.core.has_era() and draft.era is none { draft.era = @era() }
+  if draft.core.has_era() and draft.era is none and @era() is some(era) {
+    (draft.era, draft.is_era_last) = (era, true)
+  }
 }
 
 fn Cursor.eat_marks(edit self, edit marks: Marks) {

@@ -176,10 +176,13 @@ pub fn of_alternatives(
   }
 
   is_beside_bc = dates.any_bc(alternatives)
-  style = Style { eras: house.era_style, is_beside_bc, periods: house.periods }
   var ranges = List<Range>()
   for at, date in alternatives {
     bounds = try date.shape.bounds(house)
+    says_ad = is_beside_bc
+      or (alternatives.get(at + 1) is some(next)
+        and wording.would_shorten(date, next, house.era_style))
+    style = Style { eras: house.era_style, says_ad, periods: house.periods }
     shows_event = at == 0 and (names_event or date.shape is :later(_))
     ranges.push(Range {
       event: topic.event,

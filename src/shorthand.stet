@@ -57,10 +57,9 @@ pub fn expand(written: [Draft], marks: Marks, slash: Slash) -> List<Draft>? {
   for at in 1..drafts.size {
     previous = drafts[at - 1]
 
-    // The 13 of "1782 or 13-1874 CE" is no more shortened than that of "1782 or 13 CE".
-    ends_in_era = drafts.get(at + 1)?.joint == :to and written[at + 1].era is not none
-    has_era = written[at].era is not none or ends_in_era
-    if not has_era and drafts[at].era != :bc and drafts[at].joint != :also {
+    if written[at].joint == :slash and next_year(drafts[at], previous) is some(year) {
+      (drafts[at].core, drafts[at].era) = (:number(year), previous.era)
+    } else if may_be_shortened(drafts, written, at) {
       drafts[at].core = with_leading_digits(drafts[at].core, previous.core)
     }
 
@@ -179,6 +178,34 @@ fn borrow_core(edit draft: Draft, next: Draft, has_era: Bool) {
     }
     else => {}
   }
+}
+
+// Returns the year after `previous`, if a draft has just its last digits, as in "447/6 BC".
+fn next_year(draft: Draft, previous: Draft) -> Numeral? {
+  (:number(short), :number(full)) = (draft.core, previous.core) else return none
+  if short.digits >= full.digits or (draft.era is not none and draft.era != previous.era) {
+    return none
+  }
+
+  value = try Number.of(full.value + if previous.era == :bc { -1 } else { 1 })
+  if "{value}".last_bytes(short.digits).to_int() != short.value { return none }
+  Numeral { value, digits: full.digits }
+}
+
+// Whether the draft at `at` may leave out digits that the one before it has.
+fn may_be_shortened(drafts: [Draft], written: [Draft], at: Size) -> Bool {
+  proved require 0 < at < drafts.size == written.size
+
+  if drafts[at].era == :bc or drafts[at].joint == :also { return false }
+
+  // The 13 of "1782 or 13-1874 CE" has its span's era.
+  if drafts.get(at + 1)?.joint == :to {
+    return written[at].era is none and written[at + 1].era is none
+  }
+
+  // The era of "1556/57 CE" is both years', but not those of "1556/AD 57" and "850 CE/51 CE".
+  written[at].era is none
+    or (written[at].is_era_last and not has_own_era(written, at - 1, drafts[at - 1].joint))
 }
 
 fn with_leading_digits(core: Core, previous: Core) -> Core {

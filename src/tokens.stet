@@ -321,6 +321,7 @@ fn forget_cut_years(phrase: Str, edit tokens: List<Token>) {
     if numeral is not Numeral { value: 100..=209, digits: 3 } { continue }
     is_cut = touch(tokens[at - 1], tokens[at]) and tokens[at].word is :dash | :trailing_mark(_)
     is_continued = word_at(tokens, at + 1) is :number(_) | :era(_) | :letter_c | :mark(_)
+      or (word_at(tokens, at + 1) is :decade(_) and word_at(tokens, at + 2) == :era(:ad))
     end = tokens[at - 1].end
     is_blanked = match phrase.get(end) {
       some('[' | 'x' | 'X') => tokens[at].word is not :era(_)

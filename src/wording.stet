@@ -4,8 +4,8 @@ import ./conventions { EraStyle, Period }
 import ./dates { Certainty, Date, Era, Extent, Fraction, Limit, Part, Point, Shape, Stage, Unit }
 import ./years { Bounds, Year, Years }
 
-// `is_beside_bc` makes a date AD say so, where a reader would take it for BC like its neighbor.
-pub data Style { eras: EraStyle, is_beside_bc: Bool, periods: [Period] }
+// `says_ad` makes a date AD say so, where it would seem to share its neighbor's era.
+pub data Style { eras: EraStyle, says_ad: Bool, periods: [Period] }
 
 // `event` goes between the doubt and the years, as in "possibly altered about 1850".
 pub fn of_date(date: Date, event: Str, style: Style) -> Text {
@@ -23,6 +23,24 @@ pub fn run_together(first: [Date], second: [Date]) -> Bool {
   next = second.first() else return false
   are_opposite_limits(one, next)
     or (dates.any_bc(first) != dates.any_bc(second) and look_alike(one, next))
+}
+
+// Whether a date has to say that it's AD, lest its next alternative read as shortened from it, as
+// in "1556 or 57 CE".
+pub fn would_shorten(date: Date, next: Date, eras: EraStyle) -> Bool {
+  (start, end) = date.shape.outer_points() else return false
+  (other, _) = next.shape.outer_points() else return false
+  next.shape.ends() is none
+    and start.unit is not :numbered(:year | :decade | :hundred, 1..=999, _)
+    and is_shortened_by(end, other, eras)
+}
+
+// Whether one point is written with no era, and the next with two digits at most and an era after
+// it.
+fn is_shortened_by(point: Point, next: Point, eras: EraStyle) -> Bool {
+  :numbered(:year | :decade | :hundred, number, :ad) = point.unit else return false
+  :numbered(scale, short, :ad) = next.unit else return false
+  number >= 1000 and short < 100 and (scale == :decade or (scale == :year and eras == :bce_ce))
 }
 
 // Returns the "or" between two sides, given the dates that it touches. A comma keeps those of "Ming
@@ -78,7 +96,8 @@ fn of_shape(shape: Shape, style: Style) -> Text {
     :between(lower, upper) => {
       after = if lower.is_inclusive { "no earlier than" } else { "after" }
       before = if upper.is_inclusive { "no later than" } else { "before" }
-      "{after} {of_limit(lower, style)} and {before} {of_limit(upper, style)}"
+      says_ad = style.says_ad or is_shortened_by(lower.extent.start, upper.extent.start, style.eras)
+      "{after} {of_limit(lower, Style { ..style, says_ad })} and {before} {of_limit(upper, style)}"
     }
   }
 }
@@ -208,7 +227,7 @@ fn of_own_years(name: Str, years: Years, style: Style) -> Text {
 // Writes a span in figures, as in "1615–1868" or "206 BC to AD 220".
 fn of_span(first: Year, last: Year, eras: EraStyle) -> Text {
   (first_era, last_era) = (era_of(first), era_of(last))
-  alone = Style { eras, is_beside_bc: first_era != last_era, periods: [] }
+  alone = Style { eras, says_ad: first_era != last_era, periods: [] }
   if first_era == last_era {
     return of_year("{digits(first)}–{digits(last)}", first, first_era, alone)
   }
@@ -245,7 +264,7 @@ pub fn of_bounds(bounds: Bounds, eras: EraStyle) -> Text? {
 }
 
 fn of_lone_year(year: Year, eras: EraStyle) -> Text {
-  of_year(digits(year), year, era_of(year), Style { eras, is_beside_bc: false, periods: [] })
+  of_year(digits(year), year, era_of(year), Style { eras, says_ad: false, periods: [] })
 }
 
 fn era_of(year: Year) -> Era {
@@ -259,7 +278,7 @@ fn of_year(written: Str, number: Int, era: Era, style: Style) -> Text {
 }
 
 fn era_suffix(era: Era, style: Style, is_unclear: Bool) -> Text {
-  if era == :bc or is_unclear or style.is_beside_bc { " {of_era(era, style.eras)}" } else { "" }
+  if era == :bc or is_unclear or style.says_ad { " {of_era(era, style.eras)}" } else { "" }
 }
 
 fn ordinal(number: Int) -> Text {

@@ -204,6 +204,19 @@ pub fn draw_closed(edit rng: Rng, house: House) -> Drawn {
   }
 }
 
+// Whether a date would be the next year after a slash, as in "447 BC/6 BC", and so isn't complete
+// in itself. Those are tried in shortened.tests.
+fn is_next_year(previous: Str, date: Str) -> Bool {
+  (some(full), some(short)) =
+    (numbers_in(previous).last(), numbers_in(date).first()) else return false
+  year = full.to_int() else panic("it's all digits")
+  short.size < full.size and ["{year - 1}", "{year + 1}"].any(it => it.ends_with(short))
+}
+
+fn numbers_in(text: Str) -> List<Str> {
+  text.split_in(ascii_set(" -")).filter(word => word.to_u64() is not none)
+}
+
 // Returns two to four dates, and a phrase that offers them as alternatives.
 pub fn draw_alternatives(edit rng: Rng, house: House) -> (List<Drawn>, Text) {
   var dates: List<Drawn> = [draw_date(edit rng, house)]
@@ -219,7 +232,10 @@ pub fn draw_alternatives(edit rng: Rng, house: House) -> (List<Drawn>, Text) {
 
     // Nor does "1850-60/62".
     is_mixed = (previous.edges.1, date.edges.0) is (:year, :span_of_years) | (:span_of_years, :year)
-    is_slash = house.slash == :alternatives and not is_mixed and rng.chance(0.2)
+    is_slash = house.slash == :alternatives
+      and not is_mixed
+      and not is_next_year(previous.text, date.text)
+      and rng.chance(0.2)
     link = if is_slash { "/" } else { pick(edit rng, " or |, or | — or |—or |, alternatively ") }
     phrase.add("{link}{date.text}")
     dates.push(if is_slash { date.after_slash(previous) } else { date })

@@ -226,10 +226,18 @@ test "each limit means the same before years with slashes as before each of them
     limit =
       pick(edit rng, "before|pre-|<|by|until|not after|after|post-|since|not before|in or after")
     form = pick(edit rng, "*|*|c. *|* BC|AD *|March *")
-    years = List.filled_by(rng.between(2, 4), _ => form.replace("*", "{rng.between(100, 2000)}"))
-    phrase = "{limit} {years.join(pick(edit rng, "/| / "))}"
+    var years = List.filled_by(rng.between(2, 4), _ => rng.between(100, 2000))
+    written = years.map(year => form.replace("*", "{year}"))
+    phrase = "{limit} {written.join(pick(edit rng, "/| / "))}"
     reading = reader.read(phrase)
-    expected = reader.read(years.map(year => "{limit} {year}").join(" or "))
+
+    // The 963 of "1962/963" is the very next year.
+    for at in 1..years.size {
+      next = years[at - 1] + if form == "* BC" { -1 } else { 1 }
+      if next % 1000 == years[at] { years[at] = next }
+    }
+
+    expected = reader.read(years.map(year => "{limit} {form.replace("*", "{year}")}").join(" or "))
     if reading != expected or reading.ranges.size != years.size {
       panic("'{phrase}' gives '{reading.label}'")
     }

@@ -19,6 +19,7 @@ test summary {
   "1556-57 CE"          => "1556..1557 | 1556–1557"
   "1550s/60s CE"        => "1550..1559 / 1560..1569 | 1550s or 1560s"
   "1556, 1558 or 60 CE" => "1556..1556 / 1558..1558 / 1560..1560 | 1556 or 1558 or 1560"
+  "104-350s AD"         => "104..359 | AD 104 to 350s AD"
   "850 CE or 51 CE"     => "850..850 / 51..51 | AD 850 or AD 51"
   "50 BC-20 AD"         => "-50..20 | 50 BC to AD 20"
   "1556 or AD 57"       => "1556..1556 / 57..57 | 1556 or AD 57"
