@@ -1,8 +1,10 @@
 // Periods that share their last words, as in "Middle to Late Bronze Age".
 
+import random
 import ../datephrase { Reader }
-import ../src/conventions { Conventions, Period }
-import ./helpers { summary }
+import ../src/conventions { Conventions, Period, Slash }
+import ./helpers { expect_label_reads_back, summary }
+import ./model { pick }
 
 const early = Period { name: "Early Bronze Age", first: -3300, last: -2001 }
 const middle = Period { name: "Middle Bronze Age", first: -2000, last: -1551 }
@@ -46,4 +48,50 @@ test "a part of one period stays a part" {
     ("early-LBA", "-1550..-1435"),
   )
   expect summary(phrase, house).starts_with("{years} | ")
+}
+
+const joined = """
+  1 to 2|1-2|1 – 2|1~2|between 1 and 2|from 1 until 2|1 or 2|1, or possibly 2|1/2|1? or 2|1, 2 or 3
+  1 or 2 to 3|1-2 or 3|1/2/3
+  """
+
+test "names read as they would in full, or are refused if the house lacks one" (
+  slash: Slash,
+  seed: u64,
+) {
+  var rng = random.new(seed)
+  rest = pick(edit rng, "Bronze Age|Minoan|Époque classique|Helladic III")
+  (words, lacking) = (["Early", "Middle", "Late"], pick(edit rng, "||Early|Middle"))
+  periods = List.filled_by(3, at => Period {
+    name: "{words[at]} {rest}",
+    first: 100 + 300 * at,
+    last: 399 + 300 * at,
+  })
+
+  reader =
+    Reader.new(Conventions { slash, periods: periods.filter(it => it.name != "{lacking} {rest}") })
+  for _ in 0..50 {
+    form = pick(edit rng, "*|*|c. *|probably cast *|*, 5th century|1900; *?")
+    var shortened = pick(edit rng, joined), in_full = copy shortened
+    var order = copy words[..]
+    if rng.chance(0.3) { rng.shuffle(edit order) }
+    named = order.last_items(if shortened.contains("3") { 3 } else { 2 })
+    for at, word in named {
+      in_full = in_full.replace("{at + 1}", "{word} {rest}")
+      shortened =
+        shortened.replace("{at + 1}", if at + 1 == named.size { "{word} {rest}" } else { word })
+    }
+
+    if named.last() == lacking { continue }  // Then no period is named at all.
+    phrase = form.replace("*", shortened)
+    found = reader.read(phrase)
+    if named.has(lacking) {
+      expect (phrase, found.label.contains(rest), found.unused.is_empty()) == (phrase, false, false)
+    } else {
+      expected = reader.read(form.replace("*", in_full))
+      expect (phrase, found.ranges, found.label) == (phrase, expected.ranges, expected.label)
+    }
+
+    expect_label_reads_back(reader, phrase)
+  }
 }
