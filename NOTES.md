@@ -1,7 +1,7 @@
 # Notes
 
 ## Open questions
-None.
+- Should "Early and Late Bronze Age" borrow a name, as "Early or Late Bronze Age" does? The ticket only names spans and alternatives, and says that other forms keep their answers. So "Early" is still the early part of the Late Bronze Age there, with no warning.
 
 ## Rules that must always hold
 1. A range uses whole years, never runs backward and never includes a year zero.
@@ -47,6 +47,8 @@ Years
 - "Early" is earlier in time, BC too. A year that's partly inside a part belongs to it.
 - Where centuries begin on 00, the 1st is a year short in each era.
 - "2000s" is always a decade, and so is "1900s" in a span with a decade.
+- A lone "early", "middle", "mid" or "late" borrows the rest of a period's name that begins with another of those words, if it's joined to that period in a span or as an alternative, and comes before it. So "Middle-Late Bronze Age" and "Early, Middle or Late Bronze Age" name whole periods. If the house has no such period, the dates are refused.
+- "Mid" and "middle" are one word for that, and the name is the one that's written, or else the label's. "Mid-Late Bronze Age", with its hyphen touching "mid", is a part of one period, and so are both ends of "early to mid Late Bronze Age".
 - An unmarked span of years, in brackets straight after a period, gives that period's own years if each end differs from the house's by at most a tenth of the period's length, counting its first and last years. They replace the house's for that mention, so "late" and "before" work from them. The label keeps them in brackets, unless they equal the house's. Any other span is a date of its own.
 - A period's own years may follow "style", as in "Edo style (1615-1868)". If the period is refused, they come back with it, unless they equal the house's.
 - A day, month or season stays in the label, and its range is the whole year.

@@ -129,6 +129,9 @@ doubtful cases are read, and tests/ has many examples.
   restored. Each has unused words.
 - **A year BC is only taken as shortened if it's the very next one, after a slash,** as in "447/6 BC".
   So "447/5 BC" offers 5 BC, and "520-10 BC" ends in 10 BC. Neither has unused words.
+- **A lone "Early" only borrows a period's name in a span or a choice with the whole of that period,** as
+  in "Early to Late Bronze Age". In "Early and Late Bronze Age" and "Early to mid Late Bronze Age" it's
+  the early part of the Late Bronze Age, and there are no unused words.
 - **Two limits make one range only if no slash is between them.** "After 1520/21 and before 1530" gives
   each limit its own open range, and has no unused words.
 - **Words that aren't about the date can look as if they were,** as in "Han van Meegeren", "1850, near
@@ -207,7 +210,7 @@ open end: "Ming dynasty, 16th century or later" ends in 1644.
 - Telling the "or" of "Ming, 15th century, or Qing, 19th century" from one that only joins the dates
   beside it, and refusing its sides if one doesn't narrow. Drawn sides are compared with what each
   gives alone, in tests/sides.tests.
-- Reading a period's own years.
+- Reading a period's own years, and a name that's shared, as in "Middle to Late Bronze Age".
 - That good dates are read at all. A reader that refused them would keep most of the proved rules.
 - That alternatives share a `group`, and that other dates don't.
 - Which date gets a mark that stands apart, or that follows several alternatives, and which gets an

@@ -11,6 +11,7 @@ pub type Core =
   | decade(Numeral)
   | ordinal(Count, Scale?)
   | period(Text, Years)
+  | refused_period
   | missing
 
 fn Core.has_era(self) -> Bool { self is :number(_) | :decade(_) | :ordinal(_, _) }
@@ -107,7 +108,7 @@ pub fn Draft.may_be_date(self, latest_year: Int) -> Bool {
     }
     :ordinal(_, scale) => scale is not none
     :period(_, _) => true
-    :missing => false
+    :refused_period | :missing => false
   }
 }
 
@@ -643,6 +644,7 @@ fn Cursor.core(edit self) -> Core {
     :ordinal(count) => :ordinal(count, @scale())
     :short_century(count) => :ordinal(count, @scale() else :century)
     :period(name, years) => :period(name, years)
+    :refused_period => :refused_period
     else => never
   }
 }

@@ -340,7 +340,7 @@ fn unit_of(draft: Draft, hundreds: Hundreds) -> Unit? {
     }
     :ordinal(count, scale) => :numbered(try scale, count, era)
     :period(name, years) => :period(name, years)
-    :missing => none
+    :refused_period | :missing => none
   }
 }
 

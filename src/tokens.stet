@@ -4,6 +4,7 @@ import ./conventions { Conventions }
 import ./dates { Count, Number }
 import ./periods
 import ./pieces { Piece }
+import ./shared_names
 import ./stops
 import ./tildes
 import ./vocabulary { Numeral, Vocabulary, Word }
@@ -68,6 +69,7 @@ pub fn read(phrase: Str, known: Vocabulary, house: Conventions) -> List<Token> {
   settle_plus_signs(phrase, edit tokens)
   settle_dashes(phrase, edit tokens)
   settle_headings(phrase, edit tokens)
+  shared_names.settle(phrase, edit tokens, known)
   for tilde in tildes.find_dashes(phrase, tokens) { tokens[tilde].word = :dash }
   stops.add(phrase, tokens, known)
 }

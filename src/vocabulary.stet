@@ -69,6 +69,7 @@ pub type Word =
   | letter_c  // It stands for "century" or "circa", depending on its neighbors.
   | era(Era)
   | period(Text, Years)
+  | refused_period  // It was to lend its name to a period that the house doesn't have.
   | stage(Stage)
   | slice(Slice)  // "Third" is an ordinal, and the grammar tells when it's a slice.
   | last
@@ -275,15 +276,14 @@ fn Vocabulary.add_all(edit self, word: Word, spellings: Str) {
 }
 
 fn Vocabulary.add(edit self, word: Word, spelling: Str) {
-  keys = keys_of(spelling)
+  keys = keys_of(pieces.split(spelling))
   for count in 1..keys.size { @beginnings.add(keys[..count].join(" ")) }
   if spelling.ends_with(".") { @abbreviations.add(keys.join(" ")) }
   @entries[keys.join(" ")] = word
 }
 
-fn keys_of(spelling: Str) -> List<Text> {
+fn keys_of(all: [Piece]) -> List<Text> {
   var keys = List<Text>()
-  all = pieces.split(spelling)
   for at, piece in all {
     if not is_hyphen(all, at) { keys.push(piece.key) }
   }
@@ -292,7 +292,37 @@ fn keys_of(spelling: Str) -> List<Text> {
 }
 
 pub fn Vocabulary.is_abbreviation(self, spelling: Str) -> Bool {
-  @abbreviations.has(keys_of(spelling).join(" "))
+  @abbreviations.has(keys_of(pieces.split(spelling)).join(" "))
+}
+
+// A name such as "Late Bronze Age". `rest` is the key of what follows its first word.
+pub data Name { stage: Stage, rest: Text }
+
+const first_words: List<(Text, Stage)> = [
+  ("early", :early),
+  ("middle", :mid),
+  ("mid", :mid),
+  ("late", :late),
+]
+
+// Returns the name that some text begins with, if its first word is one such as "Late".
+pub fn Vocabulary.split_name(self, text: Str) -> Name? {
+  all = pieces.split(text)
+  (_, last) = try @longest_match(all, 0)
+  keys = keys_of(all[..last + 1])
+  first = try keys.first()
+  (_, stage) = try first_words.first_where(((word, _)) => word == first)
+  Name { stage, rest: keys[1..].join(" ") }
+}
+
+// Returns the house's period of this name, however its first word is spelled.
+pub fn Vocabulary.period_named(self, name: Name) -> Word? {
+  for (first, stage) in first_words {
+    if stage != name.stage { continue }
+    if @entries.get("{first} {name.rest}") is some(word) and word is :period(_, _) { return word }
+  }
+
+  none
 }
 
 // Returns the longest entry that begins at `start`, and the position of its last piece.
@@ -331,4 +361,5 @@ pub fn begins_date(word: Word) -> Bool {
 
 pub fn is_core(word: Word) -> Bool {
   word is :number(_) | :decade(_) | :ordinal(_) | :short_century(_) | :period(_, _)
+    or word is :refused_period
 }
