@@ -94,6 +94,37 @@ test "an open end stays open though other words part it from its date" {
     == "..1850, restored 1900..1900 | 1850 or earlier, restored 1900"
 }
 
+test "an open end after a date's brackets opens the date inside them too" {
+  (phrase, years, short_date) = each(
+    ("Qing dynasty (18th century) or later", "1700..", "1700 or later"),
+    ("Qing dynasty (18th century) onward", "1700..", "1700 or later"),
+    ("18th century (Qing dynasty) or later", "1700..", "1700 or later"),
+    ("Edo period (1750) or later", "1750..", "1750 or later"),
+    ("Qing dynasty (18th century) or earlier", "..1799", "1799 or earlier"),
+    ("Qing (18th century (1750s)), or later", "1750..", "1750 or later"),
+    ("Qing (between 1750 and 1760) or later", "1750..", "1750 or later"),
+    ("Qing (after 1750) or later", "1751..", "1751 or later"),
+    ("18th century (Qing) or possibly later", "1700..??", "1700 or later?"),
+  )
+  expect summary(phrase).starts_with("{years} | ")
+  expect Reader.new(Conventions {}).read(phrase).short_date == short_date
+}
+
+test "a date in brackets that can't be opened is refused" {
+  inside = each("before 1750", "18th century or earlier", "1750 ± 20")
+  expect summary("Qing ({inside}) or later") == "1644.. | Qing dynasty or later | {inside}"
+}
+
+test "an open end stays within its brackets, and skips an event in them" {
+  expect summary(
+    each("Qing dynasty (18th century or later)", "Qing dynasty, 18th century or later")
+  ).starts_with("1700..1912 | ")
+  expect summary("1750 (restored 1850) or later").starts_with("1750.., restored 1850..1850 | ")
+  expect summary("1750 (restored 19th century (1850)) or later")
+    .starts_with("1750.., restored 1800..1899, restored 1850..1850 | ")
+  expect summary("Qing (1850 (restored)) or later").starts_with("1644.., restored 1850..1850 | ")
+}
+
 test "an open end that's said of something else isn't the date's" {
   phrase = each(
     "1850, frame contemporary or later",
