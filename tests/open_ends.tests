@@ -181,6 +181,39 @@ test "an open end stays open, however it's spelled and whatever is near" (house:
   }
 }
 
+test "an open end after brackets reads as it would after each date" (house: House, seed: u64) {
+  reader = house.reader()
+  var rng = random.new(seed)
+  for _ in 0..200 {
+    var dates: List<Text> = [
+      pick(edit rng, "Qing|late Edo|Georgian|Ming|probably Qing|Edo (1615-1868)"),
+      pick(edit rng, "18th century|c. 18th century|17th-18th century|late 18th century"),
+      pick(edit rng, "1750|1780-90|c. 1790|1790s|March 1790"),
+    ]
+    rng.shuffle(edit dates)
+    is_later = rng.chance(0.5)
+    ending = pick(edit rng, "or ~|and ~|or ^|at the %")
+      .replace("~", if is_later { "later" } else { "earlier" })
+      .replace("^", if is_later { "after" } else { "before" })
+      .replace("%", if is_later { "earliest" } else { "latest" })
+    var parted =
+      pick(edit rng, "< (=)|< (=)|< (=),|< (=, >)|< (= (>))|< (=) (>)|cast < (=)|< (=) (Canton)")
+    var in_each = copy parted
+    for at, place in ["<", "=", ">"] {
+      parted = parted.replace(place, dates[at])
+      in_each = in_each.replace(place, "{dates[at]} {ending}")
+    }
+
+    phrase = "{parted} {ending}"
+    reading = reader.read(phrase)
+    is_open =
+      reading.ranges.all(it => (it.earliest is none, it.latest is none) == (not is_later, is_later))
+    if not is_open or reading.ranges.is_empty() or reading.ranges != reader.read(in_each).ranges {
+      panic("'{phrase}' gives '{reading.label}'")
+    }
+  }
+}
+
 test "a dash or a plus that only parts two things is no open end" {
   expect summary("1750 - (or 1760)") == "1750..1750 / 1760..1760 | 1750 or 1760"
   expect summary("1750 — (restored 1900)")
