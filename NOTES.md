@@ -57,6 +57,7 @@ Years
 - "After 1850, before 1860" is one range.
 - "Before", "after", "by", "since" and their like cover each year, decade, century, millennium or period that slashes join on, so "before 1520/21" is before 1520 or before 1521. They don't cover a date after "or", a span, or a date with an open end of its own.
 - "Or later" and its like reach back to their date across unknown words, if they end that date's clause or have one to themselves. So "1850 (Paris) or later" is open, and "1850, frame contemporary or later" isn't.
+- After a date's brackets, they open each date inside them too, unless that has an event of its own. So "Qing dynasty (18th century) or later" runs from 1700. A date in there that can't be opened, such as "before 1750" or one with a stated margin, is refused.
 - A colon doesn't part "before", "to", "not" and their like from a date, and "at the latest" may come before its date. A dot after "later" or another open end ends its clause.
 - A dash isn't an open end if it only leads to a remark, as in "1750 - (Paris)", "1750 - date uncertain" and "1750 - unknown artist". Nor is a plus with more words after it, unless it hangs from its year. "1750-(1760)" is refused.
 - A dash before "or" is an open end only if it hangs from its year, as in "1850- or 1860-". "Or later" is none if a date follows straight on, as in "16th century or later 18th century".

@@ -214,7 +214,7 @@ open end: "Ming dynasty, 16th century or later" ends in 1644.
 - That good dates are read at all. A reader that refused them would keep most of the proved rules.
 - That alternatives share a `group`, and that other dates don't.
 - Which date gets a mark that stands apart, or that follows several alternatives, and which gets an
-  open end that other words part from it.
+  open end that other words or brackets part from it.
 - Working out numbers, eras and shorthand, and the years of decades, centuries, parts, periods and
   the house's margins. Drawn dates and alternatives of every form are compared with a plain model, in
   tests/model.tests.

@@ -6,7 +6,7 @@ import ./grammar { Draft }
 import ./lists
 import ./styles
 import ./tokens { Token }
-import ./vocabulary { Marks, Reason, Word }
+import ./vocabulary { Direction, Marks, Reason, Word }
 
 // An event's date is either written out, or only said to be later, as in "with later additions".
 pub type When = written(List<Draft>) | later
@@ -201,6 +201,8 @@ type Finder {
   // The position of a "later" that no event has taken yet.
   later: Size? = none,
   brackets: List<Bracket> = [],
+  // The positions of the statements in brackets that name no event, until an open end follows them.
+  in_brackets: List<Size> = [],
   // The position after the last date that was found.
   end_of_date: Size? = none,
   // The position of the statement that the last one says again, as in "Edo period (1700-1750)".
@@ -328,6 +330,10 @@ fn Finder.add_date(edit self, take drafts: List<Draft>, start: Size, end: Size) 
 
   @loose.give_to(edit statement)
   statement.aside.take_over(edit @stray)
+  if not @brackets.is_empty() and tie != :event and last_topic is none {
+    @in_brackets.push(@found.size)
+  }
+
   @add_statement(statement)
   @restated = restated
   if is_last_style { @spoil_period_list() }
@@ -552,14 +558,50 @@ fn Finder.add_parted_open_end(edit self, at: Size) -> Size? {
   anchor = try (@outer_anchor else @anchor)
   if anchor.has_code { return none }
   known = known_words(@all, at, end)
-  edit statement = @found.get(try anchor.statement) else return none
+  position = try anchor.statement
+  edit statement = @found.get(position) else return none
   :written(drafts) = edit statement.when else return none
   edit last = drafts.last() else return none
   if last.opener is not none or last.open_end is not none { return none }
   last.open_end = direction
   statement.marks.add(marks)
   statement.tokens.extend(known)
+  @open_brackets_after(position, direction, marks)
   end
+}
+
+// Opens the century of "Qing dynasty (18th century) or later" too, or it would close the dynasty.
+// `outer` is the position of the statement that the brackets follow.
+fn Finder.open_brackets_after(edit self, outer: Size, direction: Direction, marks: Marks) {
+  outer_topic = @found.get(outer)?.topic
+  while @in_brackets.last() is some(at) and at > outer {
+    decreases @in_brackets.size
+
+    _ = @in_brackets.pop()
+    edit statement = @found.get(at) else continue
+
+    // Any other event was named inside the brackets, before an earlier date.
+    if statement.topic == @topic or statement.topic == outer_topic {
+      statement.open(direction, marks)
+    }
+  }
+}
+
+// Gives its last date an open end. One that's limited the other way ends up refused.
+fn Statement.open(edit self, direction: Direction, marks: Marks) {
+  @marks.add(marks)
+  :written(drafts) = edit @when else return
+  if edit drafts.get(drafts.size - 2) is some(start) and start.opener == :between {
+    start.opener = none
+  }
+
+  edit last = drafts.last() else return
+  is_open = last.joint != :to and last.opener == if direction == :later { :after } else { :before }
+  if last.open_end is some(other) {
+    if other != direction { @is_spoiled = true }
+  } else if not is_open {
+    last.open_end = direction
+  }
 }
 
 // Reads the last word of "19th-century additions", unless it has a date of its own.
