@@ -35,7 +35,10 @@ pub type Timeline {
   pub readonly ranges: List<Range> = [],
   pub readonly label: Text = "",
   pub readonly dates_disagree: Bool = false,
+  // Looking back for it after each side of an "or", or from each later event, would take quadratic
+  // time. So it's only found when a later event needs it, and kept until the next date of making.
   origin: Origin? = none,
+  knows_origin: Bool = true,
   last: Chain = Chain {},
   // Whether each range was narrowed. A comma in its wording doesn't tell, since a house's name
   // for a period or an event may have one.
@@ -43,7 +46,7 @@ pub type Timeline {
 }
   claim @narrowed.size == @ranges.size
   claim every at, range in @ranges { is_labeled(range, @label, @narrowed[at]) }
-  claim @origin == ranges.origin_of(@ranges)
+  claim if @knows_origin { @origin == ranges.origin_of(@ranges) }
   claim @last.sources.size <= @ranges.size
   claim every at, sources in @last.sources {
     not @ranges[@ranges.size - @last.sources.size + at].certainty.is_surer_than(sources.surest)
@@ -113,13 +116,14 @@ pub fn Timeline.add(edit self, statement: Statement, house: Conventions) -> Outc
   proved require statement.has_drafts()
 
   // A statement's ranges are added just as they are, unless its first date narrows the last one.
-  spec own = meaning.ranges_of(statement, old @ranges, ranges.origin_of(old @ranges), house) else []
+  spec origin = ranges.origin_of(old @ranges)
+  spec own = meaning.ranges_of(statement, old @ranges, origin, house) else []
   claim if result != :narrowed { @ranges == old @ranges + own }
   claim if not statement.is_linked { result is :refused | :alone }
 
   // Then that date's ranges and the last one's are narrowed, and its other ranges follow them.
   claim if result == :narrowed
-      and meaning.of_statement(statement, old @ranges, old @origin, house) is some(meant) {
+      and meaning.of_statement(statement, old @ranges, origin, house) is some(meant) {
     count = dates.with_alternatives(meant.dates).size
     start = (old self).settled()
     end = old @ranges.size + count - 1
@@ -136,7 +140,7 @@ pub fn Timeline.add(edit self, statement: Statement, house: Conventions) -> Outc
   }
 
   claim if result == :narrowed
-      and meaning.of_statement(statement, old @ranges, old @origin, house) is some(meant) {
+      and meaning.of_statement(statement, old @ranges, origin, house) is some(meant) {
     end = old @ranges.size + dates.with_alternatives(meant.dates).size - 1
     every at: Int {
       @was_narrowed(at) == ((old self).was_narrowed(at) or (old self).settled() <= at < end)
@@ -153,6 +157,10 @@ pub fn Timeline.add(edit self, statement: Statement, house: Conventions) -> Outc
   }
 
   claim @dates_disagree == (old @dates_disagree or result == :disagreeing)
+
+  if statement.when is :later and not @knows_origin {
+    (@origin, @knows_origin) = (ranges.origin_of(@ranges), true)
+  }
 
   meant = meaning.of_statement(statement, @ranges, @origin, house) else return :refused
   Meaning { dates: said, ranges: made } = take meant
@@ -223,7 +231,7 @@ fn Timeline.narrow(edit self, next: [Range], alternatives: [Date], house: Conven
       @ranges.truncate(start)
       @ranges.append(results.map(side => side.range))
       @narrowed = proof_only(@narrowed[..start] + results.map(_ => true))
-      @origin = ranges.origin_of(@ranges)
+      @knows_origin = false
       if names_event { @last.before_event = @last.dates.size }
       @last.dates.push(copy alternatives)
       @last.sources = results.map(side => side.sources)
@@ -289,8 +297,7 @@ fn Timeline.append(edit self, take made: List<Range>, said: [Date]) {
     @narrowed = proof_only(@narrowed + [false])
   }
 
-  // Looking back for it from each later event would take quadratic time.
-  if has_making { @origin = ranges.origin_of(@ranges) }
+  if has_making { @knows_origin = false }
 }
 
 // Returns what goes between two dates that stay apart.

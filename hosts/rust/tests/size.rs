@@ -1,6 +1,6 @@
 //! A reader that took quadratic time on any of these would run for minutes.
 use std::time::{Duration, Instant};
-use stet_datephrase::{Conventions, Reader};
+use stet_datephrase::{Conventions, Period, Reader};
 
 #[test]
 fn a_huge_phrase_is_read_in_good_time() {
@@ -44,6 +44,15 @@ fn a_huge_phrase_is_read_in_good_time() {
         ("acquired 1950, 1750, ", 200_000),
         ("acquired 1950, later restored; ", 200_000),
         ("before 1520/21/", 200_000),
+        ("Ming, 15th century or ", 0),
+        ("17th or 19th century, 1650-1850; ", 200_000),
+        ("17th or 19th century, 1750 ± 100; ", 0),
+        ("Ming dynasty. Restoration: 1950; ", 200_000),
+        ("Ming. Restoration ", 100_000),
+        ("18th c. mounts ", 100_000),
+        ("447/6 BC or ", 200_000),
+        ("1556/57 CE or ", 200_000),
+        ("Qing (18th century) or later; ", 100_000),
         ("1850~60 ", 100_000),
         ("1200 +- 100 ", 100_000),
         ("? ~ ", 0),
@@ -103,6 +112,31 @@ fn a_huge_list_of_alternatives_is_narrowed_in_good_time() {
         (format!("19th century, probably {}Meiji", many("Edo or ")), 100_001),
         (format!("{}1750, {}Edo", many("1750 or "), many("Edo or ")), 200_002),
         (format!("acquired 1950, {}1750", many("Edo, 18th century and ")), 100_002),
+        (format!("{}Qing", many("Ming, 15th century or ")), 100_001),
+        (format!("{}Qing", many("Ming (15th century) or ")), 100_001),
+        (format!("{}Qing; {}", many("Ming, 1500 or "), many("later mounts; ")), 200_001),
+        (format!("{}Qing", many("Ming, 18th century or ")), 0),
+        (format!("{}19th century, 1650-1850", many("17th century or ")), 100_001),
+    ] {
+        let started = Instant::now();
+        assert_eq!(reader.read(&phrase).unwrap().ranges.len(), ranges, "{}", &phrase[..30]);
+        assert!(started.elapsed() < Duration::from_secs(20), "{}", &phrase[..30]);
+    }
+}
+
+#[test]
+fn a_huge_list_borrows_a_name_or_an_open_end_in_good_time() {
+    let mut house = Conventions::standard().unwrap();
+    house.periods.push(Period::with_defaults("Early Bronze Age".into(), -3300, -2001));
+    house.periods.push(Period::with_defaults("Late Bronze Age".into(), -1550, -1200));
+    let reader = Reader::new(&house).unwrap();
+    let many = |part: &str| part.repeat(100_000);
+    for (phrase, ranges) in [
+        (format!("{}Late Bronze Age", many("Early or ")), 100_001),
+        (format!("{}Late Bronze Age", many("Middle or ")), 0),
+        (many("Early-Late Bronze Age; "), 100_000),
+        (format!("1750 ({}1750) or later", many("1750, ")), 100_002),
+        (format!("{}1750{}", many("1750 ("), many(") or later")), 100_001),
     ] {
         let started = Instant::now();
         assert_eq!(reader.read(&phrase).unwrap().ranges.len(), ranges, "{}", &phrase[..30]);
