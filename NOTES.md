@@ -108,7 +108,7 @@ Narrowing
 - Narrowed dates, and the sides of an "or", count as one date, both when "later" counts from them and when the making follows another event's date. Two dates that don't narrow don't, so "acquired 1950, Ming dynasty, 18th century" gives its century to the acquisition, and doesn't disagree.
 
 Sides
-- An "or" parts two sides if each is a period with a finer date, in either order, after a comma or in brackets, with no words but marks between them. Each side narrows alone, with its own marks, and the results are alternatives. The last side may be just a period, if a finer date comes straight before the "or".
+- An "or" parts two sides if each is a period with a finer date, in either order, after a comma or in brackets, with no words but marks between them. A comma, a dash or a semicolon may come before the "or", though a semicolon still ends an event. Each side narrows alone, with its own marks, and the results are alternatives. The last side may be just a period, if a finer date comes straight before the "or".
 - A side's date may have alternatives, as in "Ming, 15th or 16th century, or Qing, 19th century", if the "or" between the sides has a period on just one hand, and neither side's period holds the other's. Then too a slash may stand for the "or" straight between two dates.
 - A period after one that holds it counts as a finer date, as in "Ming, Wanli, or Qing, Qianlong", if each side begins with a period and neither of those holds the other.
 - If a side's two dates don't narrow, for whatever reason, all the sides are refused. So they are if a comma or a bracket links a further date to them, as in "Edo, 18th century, 1750s, or Meiji, 1900". But where the dates could all narrow each other, a further date leaves the "or" an ordinary one.

@@ -171,7 +171,11 @@ fn gap_between(one: Statement, next: Statement, all: [Token], used: Set<Size>) -
       :verb(_) | :noun(_) => return none
       :otherwise | :slash if next.tie == :side => choice = start + at
       _ if used.has(start + at) => {}
-      :otherwise if choice is none => choice = start + at
+      :dash | :stop if tokens.word_at(between, at + 1) is :otherwise => {}
+      :otherwise if choice is none => {
+        follows_dash = tokens.word_at(between, at - 1) is :dash
+        choice = if follows_dash { start + at - 1 } else { start + at }
+      }
       else => return none
     }
   }
@@ -214,14 +218,15 @@ fn items_of(
 }
 
 // Whether neither of two drafts may need a word from the other, as they do in "17th or 18th
-// century", "300 or 100 BC" and "1650 or 60". A comma before the "or" says that two numbers don't.
+// century", "300 or 100 BC" and "1650 or 60". A comma or a dash before the "or" says that two
+// numbers don't.
 fn may_part(one: Draft, next: Draft, has_bc: Bool, all: [Token]) -> Bool {
   if one.core is :missing | :ordinal(_, none) { return false }
   if one.core is :period(_, _) or next.core is :period(_, _) { return true }
   is_short = next.core is :number(numeral) | :decade(numeral) and numeral.digits < 3
   (not has_bc and not is_short)
     or (one.era is not none and next.era is not none)
-    or tokens.word_at(all, next.start) is :comma
+    or tokens.word_at(all, next.start) is :comma | :dash
 }
 
 // Returns the positions of the statements in each row that has sides, unless each side is just two

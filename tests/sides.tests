@@ -15,6 +15,9 @@ test "each side of an or narrows alone, and the results are alternatives" {
     "Ming dynasty (15th century) or Qing dynasty (19th century)",
     "(Ming, 15th century) or (Qing, 19th century)",
     "Ming, 15th century—or Qing, 19th century",
+    "Ming (15th century)—or Qing (19th century)",
+    "Ming, 15th century; or Qing, 19th century",
+    "Ming (15th century); or Qing (19th century)",
   )
   expect summary(phrase)
     == "1400..1499 / 1800..1899 | Ming dynasty, 15th century or Qing dynasty, 19th century"
@@ -27,6 +30,7 @@ test "a side has its period and its finer date in either order" {
     ("15th century, Ming or Qing, 19th century", "1400..1499 / 1800..1899"),
     ("Ming, 15th century or 19th century (Qing)", "1400..1499 / 1800..1899"),
     ("Edo period, 1650, or Meiji period, 1900", "1650..1650 / 1900..1900"),
+    ("Tang, 670s - or 170s BC, Ptolemaic", "670..679 / -179..-170"),
     ("Ming dynasty, 17th century, or Qing dynasty, 17th century", "1600..1644 / 1644..1699"),
   )
   expect summary(phrase).starts_with("{years} | ")
@@ -102,7 +106,9 @@ test "sides give just what each would alone, or nothing if one doesn't narrow" (
       []
     }
 
-    phrase = event + sides.join(", or ")
+    // A semicolon would end the event.
+    link = pick(edit rng, if event.is_empty() { ", or | - or |; or " } else { ", or | - or " })
+    phrase = event + sides.join(link)
     reading = reader.read(phrase)
     expect (phrase, reading.ranges.map(unworded)) == (phrase, expected)
     expect reading.unused.is_empty() != expected.is_empty()
@@ -190,7 +196,7 @@ test "the label of any row of periods, dates and ors reads back" (house: House, 
     for at in 0..rng.between(3, 6) {
       form = pick(edit rng, "*|*|*|*|*|*|*|*|c. *|probably *|before *|after *|* or later")
       links = if at % 2 == 0 {
-        " or *| or *|, or *|/*|, *|; *"
+        " or *| or *|, or *|; or *| - or *|/*|, *|; *"
       } else {
         ", *|, *| (*)|, made *| or *"
       }
