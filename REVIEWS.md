@@ -1,4 +1,7 @@
 # Reviews
+Each review says what held at its commit. Since then, bugs 1 to 3 of the first and 1 and 2 of the
+second have been fixed. So have the short date of "probably 16th century but possibly 19th century",
+and "447/6 BC".
 
 ## 2027-01-07, at a4b3f44
 I read the code, and ran about 700 handwritten phrases through the Rust importer, some of them under
