@@ -167,11 +167,7 @@ fn read_entries(all: [Token], commas: [Size], house: Conventions) -> List<Entry>
   }
 
   var rest = copy found.ranges
-  for at in reverse 0..entries.size {
-    invariant every earlier in 0..at { entries[earlier].position <= rest.size }
-
-    entries[at].ranges = rest.split_off(entries[at].position)
-  }
+  for at in reverse 0..entries.size { entries[at].ranges = rest.split_off(entries[at].position) }
 
   entries
 }

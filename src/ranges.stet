@@ -113,11 +113,6 @@ pub fn of_dates(
     invariant ranges.size <= at
       and every later in ranges.size + 1..min(at + 1, all.size) { all[later].is_alternative }
     invariant at == all.size or ranges.size == 0 or not all[ranges.size].is_alternative
-    invariant every done, range in ranges {
-      range.is_faithful()
-        and is_range_of(range, all[done], house)
-        and (range.group >= earlier.size or all[0].is_alternative)
-    }
 
     invariant every done in 1..ranges.size {
       ranges[done].group
