@@ -227,6 +227,12 @@ fn Timeline.narrow(edit self, next: [Range], alternatives: [Date], house: Conven
 
   match narrowing.narrow(first, second) {
     :narrowed(results) => {
+      // `first` and `second` have the years of these ranges, and so leave the same gaps.
+      prove every side in results {
+        narrowing.fills_no_gap(side.range, @ranges[start..])
+          and narrowing.fills_no_gap(side.range, next)
+      }
+
       add_wordings(edit @label, worded)
       @ranges.truncate(start)
       @ranges.append(results.map(side => side.range))
