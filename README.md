@@ -61,7 +61,9 @@ catalog. Add `-- 1790` to list only what may have been made in that year.
 
 ## Short dates
 A short date says in figures when the object was made. It runs from the earliest year of the ranges
-of making to their latest, margins included, and has its eras in the house's style.
+of making to their latest, margins included, and has its eras in the house's style. It says "or later"
+or "or earlier" for an open end, begins with "c. " if any of those ranges is approximate, and ends with
+"?" if any is probable or possible. Alterations and later history don't count.
 
 | Phrase | Short date |
 |-|-|

@@ -164,7 +164,7 @@ test "the short date of plain years is just their label" {
   }
 }
 
-// Follows NOTES.md, and shares no code with the reader.
+// Follows README.md and NOTES.md, and shares no code with the reader.
 fn modeled(reading: Reading) -> Text {
   made = reading.ranges.filter(range => range.role == :making)
   (starts, ends) = (made.filter_map(it => it.earliest), made.filter_map(it => it.latest))
