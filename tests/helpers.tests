@@ -36,6 +36,10 @@ pub fn expect_label_reads_back(reader: Reader, phrase: Str) {
 // Whether a phrase gives no date, and all of it comes back.
 pub fn is_refused(phrase: Str) -> Bool { summary(phrase) == " |  | {phrase}" }
 
+pub fn short(phrase: Str, house: Conventions = Conventions {}) -> Text {
+  Reader.new(house).read(phrase).short_date
+}
+
 fn of_ranges(ranges: [Range]) -> Text {
   ranges.chunks_by(range => range.group).map(of_group).join(", ")
 }

@@ -1,5 +1,5 @@
 import random
-import ./helpers { is_refused, summary }
+import ./helpers { is_refused, short, summary }
 import ./model { House, pick }
 
 test "an alteration with no date is open from the start of the date before it" {
@@ -74,4 +74,11 @@ test "no other event's date cuts a later one short" (house: House, seed: u64) {
       panic("'{phrase}' ends with the wrong years")
     }
   }
+}
+
+test "a later event counts from a pair that has an open end" {
+  phrase = "Edo period (c. 1750) or later, with later mounts"
+  expect summary(phrase)
+    == "~1745.., mounted 1745.. | Edo period or later, about 1750 or later, mounted later"
+  expect short(phrase) == "c. 1745 or later"
 }

@@ -1,7 +1,7 @@
 // The object's date may come after another event's, as in "acquired 1950, 18th century".
 
 import random
-import ./helpers { summary }
+import ./helpers { short, summary }
 import ./model { House, pick }
 
 // The label of a phrase, and any unused words.
@@ -128,4 +128,11 @@ test "a date after an event's is the object's just if it's earlier and there's n
 
     if not is_right { panic("'{phrase}' gives '{reading.label}'") }
   }
+}
+
+test "the object's date may be a shortened one" {
+  phrase = "excavated 1920, 447/6 BC"
+  expect summary(phrase)
+    == "excavated 1920..1920, -447..-447 / -446..-446 | excavated 1920, made 447 BC or 446 BC"
+  expect short(phrase) == "447–446 BC"
 }

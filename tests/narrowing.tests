@@ -2,7 +2,7 @@
 
 import ../datephrase { Reader }
 import ../src/conventions { Conventions, Period }
-import ./helpers { summary }
+import ./helpers { short, summary }
 
 test "a pair gives the years that both allow, and is its own label" {
   (phrase, years) = each(
@@ -178,4 +178,24 @@ test "a pair may stand beside other events" {
   expect summary("Edo period, 18th century (made)") == "1700..1799 | Edo period, 18th century"
   expect summary("Edo period, 18th century (restored)")
     == "1603..1868, restored 1700..1799 | Edo period, restored 18th century"
+}
+
+test "a pair still narrows after dates that are refused" {
+  (refused, unused) = each(
+    ("Ming, 18th century, or Qing, 19th century", "Ming + 18th century + or Qing + 19th century"),
+    ("17th or 19th century, 1750 ± 100", "17th or 19th century + 1750 ± 100"),
+  )
+  phrase = "{refused}; Edo period, 18th century"
+  expect summary(phrase) == "1700..1799 | Edo period, 18th century | {unused}"
+  expect short(phrase) == "1700–1799"
+}
+
+test "the change of era is no gap" {
+  touching = "1st century BC or 1st century AD, 50 BC-AD 50"
+  expect summary(touching) == "-50..50 / -50..50 | 1st century BC or 1st century AD, 50 BC to AD 50"
+  expect short(touching) == "50 BC to AD 50"
+
+  apart = "1st century BC or 2nd century AD, 50 BC-AD 150"
+  expect summary(apart) == "-50..-1 / 100..150 | 1st century BC or 2nd century AD, 50 BC to AD 150"
+  expect short(apart) == ""
 }

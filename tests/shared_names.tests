@@ -3,7 +3,7 @@
 import random
 import ../datephrase { Reader }
 import ../src/conventions { Conventions, Period, Slash }
-import ./helpers { expect_label_reads_back, summary }
+import ./helpers { expect_label_reads_back, short, summary }
 import ./model { pick }
 
 const early = Period { name: "Early Bronze Age", first: -3300, last: -2001 }
@@ -94,4 +94,12 @@ test "names read as they would in full, or are refused if the house lacks one" (
 
     expect_label_reads_back(reader, phrase)
   }
+}
+
+test "a period that borrows its name narrows as any other does" {
+  two_ages = Conventions { periods: Conventions {}.periods + [middle, late] }
+  phrase = "Middle or Late Bronze Age, 16th century BC"
+  expect summary(phrase, two_ages)
+    == "-1599..-1551 / -1550..-1500 | Middle Bronze Age or Late Bronze Age, 16th century BC"
+  expect short(phrase, two_ages) == "1599–1500 BC"
 }

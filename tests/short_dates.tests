@@ -4,12 +4,8 @@ import random
 import ../datephrase { Reader, Reading }
 import ../src/conventions { Conventions, Margins, Period }
 import ../src/ranges { Range }
-import ./helpers { summary }
+import ./helpers { short, summary }
 import ./model { House, pick }
-
-fn short(phrase: Str, house: Conventions = Conventions {}) -> Text {
-  Reader.new(house).read(phrase).short_date
-}
 
 test "one range of making gives its years" {
   expect short("Edo period (1615–1868), late 18th century, restored about 1950") == "1767–1799"

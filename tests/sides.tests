@@ -4,10 +4,8 @@ import random { Rng }
 import ../datephrase { Reader }
 import ../src/conventions { Conventions, Period }
 import ../src/ranges { Range }
-import ./helpers { expect_label_reads_back, summary }
+import ./helpers { expect_label_reads_back, short, summary }
 import ./model { House, pick }
-
-fn short(phrase: Str) -> Text { Reader.new(Conventions {}).read(phrase).short_date }
 
 test "each side of an or narrows alone, and the results are alternatives" {
   phrase = each(
@@ -215,4 +213,27 @@ test "a label names the event wherever its commas would make sides" {
   expect summary("before 1880 (after Tudor), made 17th century/Tudor-Qing").ends_with(
     "| before 1880, made after the Tudor period, made 17th century or Tudor period to Qing dynasty"
   )
+}
+
+test "sides may have other events before and after them" {
+  phrase = "acquired 1950, Ming (15th century) or Qing (19th century), with later mounts"
+  expect summary(phrase)
+    == "acquired 1950..1950, 1400..1499 / 1800..1899, mounted 1400.. | acquired 1950,"
+      + " made Ming dynasty, 15th century or Qing dynasty, 19th century, mounted later"
+  expect short(phrase) == ""
+}
+
+test "a dot ends the last side" {
+  phrase = "Ming (15th century) or Qing (19th century). Restoration: 1950"
+  expect summary(phrase)
+    == "1400..1499 / 1800..1899, restored 1950..1950"
+      + " | Ming dynasty, 15th century or Qing dynasty, 19th century, restored 1950"
+  expect short(phrase) == ""
+}
+
+test "a part of a period is a finer date than the whole of it" {
+  phrase = "Edo period, late Edo, or Meiji, 1900"
+  expect summary(phrase)
+    == "1781..1868 / 1900..1900 | Edo period, late Edo period or Meiji period, 1900"
+  expect short(phrase) == ""
 }
