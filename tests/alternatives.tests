@@ -1,8 +1,9 @@
 import random
 import ../datephrase { Reader }
 import ../src/conventions { Conventions }
+import ./draws { House, choices, pick }
 import ./helpers { is_refused, summary }
-import ./model { House }
+import ./model
 
 test "alternatives have many spellings" {
   phrase = each(
@@ -90,13 +91,13 @@ test "no words around an or make its two years a span" (house: House, seed: u64)
   reader = house.reader()
   var rng = random.new(seed)
   for _ in 0..200 {
-    var phrase = "{model.pick(edit rng, "|between|either|probably|made")} 1234"
+    var phrase = "{pick(edit rng, "|between|either|probably|made")} 1234"
     words = "-|/|,|;|(|)|or|and|AD|?|altered|zebra"
-    for _ in 0..rng.below(3) { phrase.add(" {model.pick(edit rng, words)}") }
+    for _ in 0..rng.below(3) { phrase.add(" {pick(edit rng, words)}") }
     phrase.add(" or")
 
     // A part only goes on this side, since "1234 - early or late 1777" does write a span.
-    for _ in 0..rng.below(3) { phrase.add(" {model.pick(edit rng, "{words}|early|March")}") }
+    for _ in 0..rng.below(3) { phrase.add(" {pick(edit rng, "{words}|early|March")}") }
     phrase.add(" 1777")
 
     // A dash with nothing after it, as in "1234 -, or 1777", is an open end and no span.
@@ -128,7 +129,7 @@ const kinds: List<Text> = [
 
 test "the commas of a list mean what its last link does" {
   reader = Reader.new(Conventions {})
-  items = kinds[each(0..kinds.size)].split('|').list().first_items(each(3, 4))
+  items = choices(kinds[each(0..kinds.size)]).first_items(each(3, 4))
   (link, before, after) = (each(" or ", ", or ", " and "), each("", "probably c. "), each("", "?"))
   phrase = "{before}{items[..items.size - 1].join(", ")}{link}{items[items.size - 1]}{after}"
   reading = reader.read(phrase)
@@ -167,12 +168,12 @@ test "no description before an or makes a fact of an alternative, or fills the g
   reader = house.reader()
   var rng = random.new(seed)
   for _ in 0..200 {
-    var phrase = "{model.pick(edit rng, "|from|c.|made")} 1234"
+    var phrase = "{pick(edit rng, "|from|c.|made")} 1234"
     for _ in 0..rng.between(1, 3) {
-      phrase.add(model.pick(edit rng, " in Paris|, Paris|, oak,| (Paris)| (Paris, oak)|, no. 12,"))
+      phrase.add(pick(edit rng, " in Paris|, Paris|, oak,| (Paris)| (Paris, oak)|, no. 12,"))
     }
 
-    phrase.add(" oak or {model.pick(edit rng, "|c.|probably|early")} 1777")
+    phrase.add(" oak or {pick(edit rng, "|c.|probably|early")} 1777")
     reading = reader.read(phrase)
     is_fact = reading.ranges.any(range => range.certainty != :possible)
     if is_fact or reading.ranges.any(range => range.latest is none) {

@@ -1,8 +1,9 @@
 // An event that's alone in brackets after a date, as in "1750 (made), 1850 (altered)".
 
 import random
+import ./draws { House, pick }
 import ./helpers { summary }
-import ./model { House, pick }
+import ./model
 
 test summary {
   "1750 (made), 1850 (altered)"    => "1750..1750, altered 1850..1850 | 1750, altered 1850"

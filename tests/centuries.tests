@@ -1,8 +1,8 @@
 import random
 import ../datephrase { Reader }
 import ../src/conventions { Conventions }
+import ./draws { House, pick }
 import ./helpers { is_refused, summary }
-import ./model { House, pick }
 
 test summary {
   "1850s"                   => "1850..1859 | 1850s"

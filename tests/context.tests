@@ -1,8 +1,8 @@
 import random
 import ../datephrase { Reader }
 import ../src/conventions { Conventions }
+import ./draws { House, pick }
 import ./helpers { is_refused, summary }
-import ./model { House, pick }
 
 test "a date that isn't the object's is refused" {
   expect is_refused(

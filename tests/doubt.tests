@@ -1,8 +1,9 @@
 import random { Rng }
 import ../src/conventions { Conventions, Margins }
 import ../src/dates { Certainty }
+import ./draws { House, pick }
 import ./helpers { summary }
-import ./model { House, pick }
+import ./model
 
 test "about has many spellings" {
   phrase = each(

@@ -1,8 +1,9 @@
 import random
 import ../datephrase { Reader }
 import ../src/conventions { Conventions, Event }
+import ./draws { House, pick }
 import ./helpers { summary }
-import ./model { House, pick }
+import ./model
 
 test "the example in the specification" {
   expect summary("late 18th century, altered about 1850")

@@ -3,8 +3,8 @@
 import random
 import ../datephrase { Reader, Reading }
 import ../src/conventions { Conventions, Margins }
-import ./helpers { expect_label_reads_back }
-import ./model { House }
+import ./draws { House, choices, pick }
+import ./helpers { expect_label_reads_back, walk, written }
 
 const dates = """
   1|5|60|150|850|1800|1850|1860|1899|02|1800s|1850s|60s|1 BC|AD 1|500 BC|1st century|18th century|C19
@@ -18,8 +18,6 @@ const others = """
   made|altered|additions|with|not|style|undated|zebra|±|± 30|(± 200)|years|in the style of
   acquired|(made)|(restored)|~
   """
-
-fn choices(text: Str) -> List<Str> { text.split_in(ascii_set("|\n")) }
 
 // Returns 300 phrases of jumbled words, many of which make some sense.
 fn jumbles(seed: u64) -> List<Text> {
@@ -80,28 +78,14 @@ test "unused words are quoted exactly, in order" (phrase: Text) {
 
 type Year = Int where -3000 <= it <= 2100 and it != 0
 
-fn written(year: Year) -> Text {
-  if year < 0 { "{-year} BC" } else { "AD {year}" }
-}
-
 fn covers(reading: Reading, year: Int) -> Bool {
   reading.ranges.any(range => (range.earliest else year) <= year <= (range.latest else year))
 }
 
 test "alternative years cover themselves and no other" (house: House, years: List<Year>) {
-  reading = house.reader().read(years.map(written).join(" or "))
+  reading = house.reader().read(years.map(year => written(year)).join(" or "))
   expect reading.ranges.all(range => range.group == 0)
   for year in -3001..=2101 { expect covers(reading, year) == years.any(it => it == year) }
-}
-
-// This walks the calendar a year at a time, and shares no arithmetic with the library.
-fn walk(from: Int, steps: Int, direction: Int) -> Int {
-  var year = from
-  for _ in 0..steps {
-    year += if year + direction == 0 { 2 * direction } else { direction }
-  }
-
-  year
 }
 
 test "years near the change of era agree with a walk through the calendar" {
@@ -109,10 +93,10 @@ test "years near the change of era agree with a walk through the calendar" {
     reader = Reader.new(Conventions { about: Margins { year: margin, year_bc: margin } })
     for year in -7..=7 {
       text = written(Year.of(year) else continue)
-      (low, high) = (walk(year, margin, -1), walk(year, margin, 1))
+      (low, high) = (walk(year, -margin), walk(year, margin))
       expect ends(reader.read("about {text}")) == (low, high)
-      expect ends(reader.read("after about {text}")) == (walk(low, 1, 1), none)
-      expect ends(reader.read("before about {text}")) == (none, walk(high, 1, -1))
+      expect ends(reader.read("after about {text}")) == (walk(low, 1), none)
+      expect ends(reader.read("before about {text}")) == (none, walk(high, -1))
     }
   }
 }
@@ -152,8 +136,8 @@ test "each year with a margin is one range of just that reach" (house: House, al
   for at, measured in all {
     range = reading.ranges[at]
     expect range.is_approximate and range.group == 0
-    expect range.earliest == walk(measured.year, measured.margin, -1)
-    expect range.latest == walk(measured.year, measured.margin, 1)
+    expect range.earliest == walk(measured.year, -Int(measured.margin))
+    expect range.latest == walk(measured.year, measured.margin)
   }
 
   expect reader.read(reading.label) == reading
@@ -247,8 +231,8 @@ test "a margin reads the same however its sign is spelled" (house: House, seed: 
   reader = house.reader()
   var rng = random.new(seed)
   for jumble in jumbles_around("*", seed) {
-    phrase = jumble.replace("*", model.pick(edit rng, signed))
-    respelled = phrase.replace("±", model.pick(edit rng, "+/-|-/+|+-|-+|+−|+ or -|∓"))
+    phrase = jumble.replace("*", pick(edit rng, signed))
+    respelled = phrase.replace("±", pick(edit rng, "+/-|-/+|+-|-+|+−|+ or -|∓"))
     (reading, expected) = (reader.read(respelled), reader.read(phrase))
     if (reading.ranges, reading.unused.size) != (expected.ranges, expected.unused.size) {
       panic("'{respelled}' gives '{reading.label}'")

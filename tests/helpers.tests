@@ -40,6 +40,24 @@ pub fn short(phrase: Str, house: Conventions = Conventions {}) -> Text {
   Reader.new(house).read(phrase).short_date
 }
 
+pub fn unworded(range: Range) -> Range { Range { ..range, wording: "" } }
+
+// Writes a year with its era.
+pub fn written(year: Int) -> Text {
+  if year < 0 { "{-year} BC" } else { "AD {year}" }
+}
+
+// Walks the calendar a year at a time, backward if `steps` is negative. It shares no arithmetic
+// with the library.
+pub fn walk(from: Int, steps: Int) -> Int {
+  var year = from
+  for _ in 0..steps.abs() {
+    year += steps.sign() * if year == -steps.sign() { 2 } else { 1 }
+  }
+
+  year
+}
+
 fn of_ranges(ranges: [Range]) -> Text {
   ranges.chunks_by(range => range.group).map(of_group).join(", ")
 }

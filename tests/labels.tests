@@ -3,8 +3,9 @@
 import random { Rng }
 import ../datephrase { Reader }
 import ../src/conventions { Conventions }
+import ./draws { House, pick }
 import ./helpers { expect_label_reads_back, summary }
-import ./model { House, pick }
+import ./model
 
 test "a span keeps its era beside an alternative in another" {
   expect summary(each("10 AD-20 AD or 30 BC", "AD 10-20 or 30 BC"))

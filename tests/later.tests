@@ -1,6 +1,7 @@
 import random
+import ./draws { House, pick }
 import ./helpers { is_refused, short, summary }
-import ./model { House, pick }
+import ./model
 
 test "an alteration with no date is open from the start of the date before it" {
   phrase = each(

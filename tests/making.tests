@@ -1,8 +1,9 @@
 // The object's date may come after another event's, as in "acquired 1950, 18th century".
 
 import random
+import ./draws { House, pick }
 import ./helpers { short, summary }
-import ./model { House, pick }
+import ./model
 
 // The label of a phrase, and any unused words.
 fn label(phrase: Str) -> Text { summary(phrase).cut_text(" | ").1 else panic("no label") }

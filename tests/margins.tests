@@ -1,8 +1,9 @@
 import random
 import ../datephrase { Reader }
 import ../src/conventions { Conventions, Margins, Synonym }
+import ./draws { House, choices, pick }
 import ./helpers { is_refused, summary }
-import ./model { House, pick }
+import ./model
 
 test "a stated margin has many spellings" {
   phrase = each(
@@ -240,9 +241,9 @@ test "a margin in words is refused with its date" {
 test "no amount in words gives a date the house's margin" {
   reader = Reader.new(Conventions {})
   amount = each(
-    "ten|fifteen|Twenty-five|eighty|a hundred|two thousand|a dozen|a generation|a decade|decades".split(
-      '|'
-    ).list()
+    choices(
+      "ten|fifteen|Twenty-five|eighty|a hundred|two thousand|a dozen|a generation|a decade|decades"
+    )
   )
   sign = each(" ± ", " give or take ", " (± ", ", +/- ", " ± about ", " ± at most ")
   phrase = "{each("1200", "c. 1200", "1200 BC", "1200 (TL)")}{sign}{amount}"

@@ -2,38 +2,8 @@
 // NOTES.md, and shares no code with the reader.
 
 import random { Rng }
-import ../datephrase { Reader }
-import ../src/conventions { CenturyStart, Conventions, EraStyle, Hundreds, Margins, Share, Slash }
 import ../src/ranges { Range }
-
-// The conventions, apart from the lists of words.
-pub data House {
-  early: Share,
-  late: Share,
-  about: Margins,
-  century_start: CenturyStart,
-  hundreds: Hundreds,
-  slash: Slash,
-  era_style: EraStyle,
-}
-
-pub fn House.reader(self) -> Reader {
-  Reader.new(Conventions {
-    early: @early,
-    late: @late,
-    about: @about,
-    century_start: @century_start,
-    hundreds: @hundreds,
-    slash: @slash,
-    era_style: @era_style,
-  })
-}
-
-// Returns one of some choices that have a | or a line break between them.
-pub fn pick(edit rng: Rng, choices: Str) -> Text {
-  all = choices.split_in(ascii_set("|\n"))
-  all[rng.below(all.size)]
-}
+import ./draws { House, pick }
 
 // The model counts as astronomers do, with 1 BC as year 0, so that its sums need no special case.
 fn to_calendar(year: Int) -> Int {

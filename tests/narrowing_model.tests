@@ -5,8 +5,8 @@ import random { Rng }
 import ../datephrase { Reader }
 import ../src/conventions { Conventions, Period }
 import ../src/ranges { Range }
+import ./draws { House, pick }
 import ./helpers { expect_label_reads_back }
-import ./model { House, pick }
 
 const decade = 1
 const period = 4

@@ -1,7 +1,7 @@
 import ../datephrase { Reader }
 import ../src/conventions { Conventions, Period, Synonym }
-import ../src/ranges { Range }
-import ./helpers { is_refused, summary }
+import ./draws { choices }
+import ./helpers { is_refused, summary, unworded, walk }
 
 test summary {
   "Tokugawa era"                   => "1603..1868 | Edo period"
@@ -133,7 +133,7 @@ const settings = """
 test "spelling out a period's years changes nothing, wherever it stands" {
   reader = Reader.new(Conventions {})
   for period in Conventions {}.periods {
-    for setting in settings.split_in(ascii_set("|\n")) {
+    for setting in choices(settings) {
       phrase = setting.replace("*", "{period.name} ({years_of(period)})")
       reading = reader.read(phrase)
       expect (phrase, reading.ranges)
@@ -144,33 +144,23 @@ test "spelling out a period's years changes nothing, wherever it stands" {
 
 type Shift = Int where -50 <= it <= 50
 
-// This walks the calendar a year at a time.
-fn moved(year: Int, steps: Int) -> Int {
-  var reached = year
-  for _ in 0..steps.abs() {
-    reached += steps.sign() * if reached == -steps.sign() { 2 } else { 1 }
-  }
-
-  reached
-}
-
 test "a period's own years read as they would in a house that had them" (
   to_first: Shift,
   to_last: Shift,
 ) {
   reader = Reader.new(Conventions {})
   for period in Conventions {}.periods {
-    (first, last) = (moved(period.first, to_first), moved(period.last, to_last))
+    (first, last) = (walk(period.first, to_first), walk(period.last, to_last))
     if first > last { continue }
     own = Period { ..period, first, last }
     written = "{period.name} ({years_of(own)})"
-    if moved(period.first, 10 * max(to_first.abs(), to_last.abs()) - 1) > period.last {
+    if walk(period.first, 10 * max(to_first.abs(), to_last.abs()) - 1) > period.last {
       expect (written, reader.read(written).label.contains("(")) == (written, false)
       continue
     }
 
     other_house = Reader.new(Conventions { periods: [own] })
-    for setting in settings.split_in(ascii_set("|\n")) {
+    for setting in choices(settings) {
       phrase = setting.replace("*", written)
       reading = reader.read(phrase)
       expected = other_house.read(setting.replace("*", period.name))
@@ -179,5 +169,3 @@ test "a period's own years read as they would in a house that had them" (
     }
   }
 }
-
-fn unworded(range: Range) -> Range { Range { ..range, wording: "" } }

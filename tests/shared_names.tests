@@ -3,8 +3,8 @@
 import random
 import ../datephrase { Reader }
 import ../src/conventions { Conventions, Period, Slash }
+import ./draws { pick }
 import ./helpers { expect_label_reads_back, short, summary }
-import ./model { pick }
 
 const early = Period { name: "Early Bronze Age", first: -3300, last: -2001 }
 const middle = Period { name: "Middle Bronze Age", first: -2000, last: -1551 }

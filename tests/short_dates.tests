@@ -4,8 +4,9 @@ import random
 import ../datephrase { Reader, Reading }
 import ../src/conventions { Conventions, Margins, Period }
 import ../src/ranges { Range }
-import ./helpers { short, summary }
-import ./model { House, pick }
+import ./draws { House, pick }
+import ./helpers { short, summary, written }
+import ./model
 
 test "one range of making gives its years" {
   expect short("Edo period (1615–1868), late 18th century, restored about 1950") == "1767–1799"
@@ -142,10 +143,6 @@ test "dates that disagree have no short date" {
 test "a making that's open at both ends has no short date" {
   expect short("designed before 1900, cast after 1920") == ""
   expect short("possibly before about 1850, printed later") == ""
-}
-
-fn written(year: Int) -> Text {
-  if year < 0 { "{-year} BC" } else { "AD {year}" }
 }
 
 test "the short date of plain years is just their label" {

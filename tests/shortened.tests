@@ -3,8 +3,8 @@
 import random { Rng }
 import ../datephrase { Reader }
 import ../src/conventions { Conventions, Margins }
+import ./draws { House, pick }
 import ./helpers { expect_label_reads_back, short, summary }
-import ./model { House, pick }
 
 test "an AD after a shortened date leaves it shortened" {
   phrase = each("1556/57 CE", "1556 or 57 AD")

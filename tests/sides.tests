@@ -4,8 +4,8 @@ import random { Rng }
 import ../datephrase { Reader }
 import ../src/conventions { Conventions, Period }
 import ../src/ranges { Range }
-import ./helpers { expect_label_reads_back, short, summary }
-import ./model { House, pick }
+import ./draws { House, pick }
+import ./helpers { expect_label_reads_back, short, summary, unworded }
 
 test "each side of an or narrows alone, and the results are alternatives" {
   phrase = each(
@@ -80,8 +80,6 @@ fn draw_side(edit rng: Rng) -> (Text, Text) {
     pick(edit rng, "*|*|*|*|*|*|c. *|* or later|*?").replace("*", finer),
   )
 }
-
-fn unworded(range: Range) -> Range { Range { ..range, wording: "" } }
 
 test "sides give just what each would alone, or nothing if one doesn't narrow" (
   house: House,

@@ -1,8 +1,9 @@
 import random
 import ../datephrase { Reader }
 import ../src/conventions { Conventions }
+import ./draws { House, pick }
 import ./helpers { is_refused, summary }
-import ./model { House, pick }
+import ./model
 
 test "a span has many spellings" {
   phrase = each(

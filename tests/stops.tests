@@ -3,8 +3,9 @@
 import random
 import ../datephrase { Reader, Reading }
 import ../src/conventions { Conventions, Synonym }
+import ./draws { House, pick }
 import ./helpers { summary }
-import ./model { House, pick }
+import ./model
 
 test summary {
   "Ming dynasty. Restoration: 1950"        => "1368..1644, restored 1950..1950 | Ming dynasty, restored 1950"
