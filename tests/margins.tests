@@ -1,8 +1,8 @@
 import random
 import ../datephrase { Reader }
 import ../src/conventions { Conventions, Margins, Synonym }
-import ./draws { House, choices, pick }
-import ./helpers { is_refused, summary }
+import ./draws { House, Year, choices, jumbles_around, pick }
+import ./helpers { is_refused, summary, walk }
 import ./model
 
 test "a stated margin has many spellings" {
@@ -265,4 +265,74 @@ test "a plus and a minus that aren't one sign keep their own meanings" {
   expect summary("1850+ - restored 1900").ends_with("| 1850 or later, restored 1900")
   expect summary(each("1750 - +/- 1850", "1750-+/-1850", "1750--+/-1850"))
     == "~1750..1855 | 1750 to about 1850"
+}
+
+type EraPlace = before_year | after_year | after_margin
+
+// A year with a margin, and the way that a curator wrote it.
+data Measured {
+  year: Year,
+  margin: u16,
+  has_ascii_sign: Bool,
+  era_place: EraPlace,
+  has_about: Bool,
+  has_brackets: Bool,
+  says_years: Bool,
+}
+
+fn Measured.text(self) -> Text {
+  (number, era) = (@year.abs(), if @year < 0 { "BC" } else { "AD" })
+  var margin = "{if @has_ascii_sign { "+/-" } else { "± " }}{@margin}"
+  if @says_years { margin.add(" years") }
+  if @has_brackets { margin = "({margin})" }
+  about = if @has_about { "c. " } else { "" }
+  match @era_place {
+    :before_year => "{about}{era} {number} {margin}"
+    :after_year => "{about}{number} {era} {margin}"
+    :after_margin => "{about}{number} {margin} {era}"
+  }
+}
+
+test "each year with a margin is one range of just that reach" (house: House, all: List<Measured>) {
+  reader = house.reader()
+  reading = reader.read(all.map(it => it.text()).join(" or "))
+  expect reading.ranges.size == all.size and reading.unused.is_empty()
+  for at, measured in all {
+    range = reading.ranges[at]
+    expect range.is_approximate and range.group == 0
+    expect range.earliest == walk(measured.year, -Int(measured.margin))
+    expect range.latest == walk(measured.year, measured.margin)
+  }
+
+  expect reader.read(reading.label) == reading
+}
+
+test "no words around a margin make it a year, or narrow its date" (house: House, seed: u64) {
+  reader = house.reader()
+  middle = each("AD 1234 ± 777", "AD 1234 (± 777 years)", "AD 1234 - ± 777 years")
+  for phrase in jumbles_around(middle, seed) {
+    for range in reader.read(phrase).ranges {
+      if not range.wording.contains("1234") and not range.wording.contains("777") { continue }
+      year = if range.wording.contains("1234 BC") { -1234 } else { 1234 }
+      expect (phrase, range.is_approximate, range.earliest, range.latest)
+        == (phrase, true, year - 777, year + 777)
+    }
+  }
+}
+
+const signed = """
+  1234 ± 77|1234±77|1234 (± 77)|1234, ± 77|1234-±77|1234 - ± 777|1234±,|c. ± 1234|123±7|1234±. Made
+  """
+
+test "a margin reads the same however its sign is spelled" (house: House, seed: u64) {
+  reader = house.reader()
+  var rng = random.new(seed)
+  for jumble in jumbles_around("*", seed) {
+    phrase = jumble.replace("*", pick(edit rng, signed))
+    respelled = phrase.replace("±", pick(edit rng, "+/-|-/+|+-|-+|+−|+ or -|∓"))
+    (reading, expected) = (reader.read(respelled), reader.read(phrase))
+    if (reading.ranges, reading.unused.size) != (expected.ranges, expected.unused.size) {
+      panic("'{respelled}' gives '{reading.label}'")
+    }
+  }
 }

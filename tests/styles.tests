@@ -1,3 +1,4 @@
+import ./draws { House, jumbles_around }
 import ./helpers { is_refused, summary }
 
 test "a date that's followed by 'in the style of' is the object's" {
@@ -97,4 +98,66 @@ test "the dates of what a dated object imitates aren't its own" {
 test "a comma doesn't end a list that's refused for another reason" {
   expect summary(each("1234, 1235 AH", "no. 1234, 1235", "not 1850, 1860, 1750 style"))
     .starts_with(" |  | ")
+}
+
+type RecentYear = Int where 1000 <= it <= 2000
+type Form = year | about_year | doubted_year | span | decade | century | late_century | period
+
+// A date that's complete in itself.
+data WholeDate { form: Form, year: RecentYear }
+
+fn WholeDate.text(self) -> Text {
+  match @form {
+    :year => "{@year}"
+    :about_year => "c. {@year}"
+    :doubted_year => "{@year}?"
+    :span => "{@year}-{@year + 20}"
+    :decade => "the {@year / 10}0s"
+    :century => "{@year / 100}th century"
+    :late_century => "late {@year / 100}th-century"
+    :period => ["Ming", "Tudor", "Victorian"][@year % 3]
+  }
+}
+
+test "naming a style changes nothing about the object's date" (
+  house: House,
+  pairs: List<(WholeDate, WholeDate)>,
+) {
+  reader = house.reader()
+  for (object_date, style_date) in pairs {
+    (object, style) = (object_date.text(), style_date.text())
+    alone = reader.read(object)
+    expect alone.ranges.size == 1
+    for phrase in [
+      "{object} in the style of {style}",
+      "{object} in the manner of Boulle or Riesener ({style})",
+      "{object}, in {style} style",
+      "{object}, {style} revival",
+      "in the manner of {style}, {object}",
+      "{style} style, {object}",
+      "imitating {style}, {object}, in {style} taste",
+    ] {
+      reading = reader.read(phrase)
+      expect (phrase, reading.ranges, reading.label) == (phrase, alone.ranges, alone.label)
+    }
+  }
+}
+
+test "a list of styles gives no date" (house: House, form: Form, years: List<RecentYear>) {
+  reader = house.reader()
+  items = years.map(year => WholeDate { form, year }.text())
+  [.., last] = items else return
+  for link in ["or", "and"] {
+    list = "{items.join(", ")} {link} {last}"
+    for phrase in ["{list} style", "{list} styles", "in the style of {list}"] {
+      expect (phrase, reader.read(phrase).label) == (phrase, "")
+    }
+  }
+}
+
+test "no words around a style make its date the object's" (house: House, seed: u64) {
+  reader = house.reader()
+  for phrase in jumbles_around(each("1234 style", "in the style of 1234"), seed) {
+    expect (phrase, reader.read(phrase).label.contains("1234")) == (phrase, false)
+  }
 }
