@@ -1,10 +1,30 @@
 //! A reader that took quadratic time on any of these would run for minutes.
 use std::time::{Duration, Instant};
-use stet_datephrase::{Conventions, Period, Reader};
+use stet_datephrase::{Conventions, Period, Reader, Reading};
+
+fn standard_reader() -> Reader {
+    Reader::new(&Conventions::standard().unwrap()).unwrap()
+}
+
+fn many(part: &str) -> String {
+    part.repeat(100_000)
+}
+
+/// Checks that a phrase is read in good time, and gives this many ranges.
+#[track_caller]
+fn read_in_good_time(reader: &Reader, phrase: &str, ranges: usize) -> Reading {
+    let started = Instant::now();
+    let reading = reader.read(phrase).unwrap();
+    let elapsed = started.elapsed();
+    let start: String = phrase.chars().take(60).collect();
+    assert_eq!(reading.ranges.len(), ranges, "{start}");
+    assert!(elapsed < Duration::from_secs(20), "{start}");
+    reading
+}
 
 #[test]
 fn a_huge_phrase_is_read_in_good_time() {
-    let reader = Reader::new(&Conventions::standard().unwrap()).unwrap();
+    let reader = standard_reader();
     let repeated = [
         ("1850 or ", 100_000),
         ("1850, ", 100_000),
@@ -70,43 +90,33 @@ fn a_huge_phrase_is_read_in_good_time() {
         ("e\u{301}", 0),
     ];
     for (part, ranges) in repeated {
-        let started = Instant::now();
-        let reading = reader.read(&part.repeat(100_000)).unwrap();
-        assert_eq!(reading.ranges.len(), ranges, "{part}");
-        assert!(started.elapsed() < Duration::from_secs(20), "{part}");
+        read_in_good_time(&reader, &many(part), ranges);
     }
 }
 
 #[test]
 fn a_huge_list_beside_a_style_is_read_in_good_time() {
-    let reader = Reader::new(&Conventions::standard().unwrap()).unwrap();
+    let reader = standard_reader();
     for (part, ranges) in [("1880, ", 99_999), ("Ming, ", 99_999), ("Ming or Qing, ", 0)] {
-        let started = Instant::now();
-        let phrase = format!("in the style of {}1750 style", part.repeat(100_000));
-        assert_eq!(reader.read(&phrase).unwrap().ranges.len(), ranges, "{part}");
-        assert!(started.elapsed() < Duration::from_secs(20), "{part}");
+        read_in_good_time(&reader, &format!("in the style of {}1750 style", many(part)), ranges);
     }
 }
 
 #[test]
 fn a_huge_list_of_one_events_dates_is_read_in_good_time() {
-    let reader = Reader::new(&Conventions::standard().unwrap()).unwrap();
-    let many = |part: &str| part.repeat(100_000);
+    let reader = standard_reader();
     for (phrase, ranges) in [
         (format!("restored {}1750", many("1950, ")), 100_001),
         (format!("restored 1950, {}1960", many("1750 (Paris) or ")), 100_002),
         (format!("{}1750; {}", many("1750 or "), many("later mounts; ")), 200_001),
     ] {
-        let started = Instant::now();
-        assert_eq!(reader.read(&phrase).unwrap().ranges.len(), ranges, "{}", &phrase[..30]);
-        assert!(started.elapsed() < Duration::from_secs(20), "{}", &phrase[..30]);
+        read_in_good_time(&reader, &phrase, ranges);
     }
 }
 
 #[test]
 fn a_huge_list_of_alternatives_is_narrowed_in_good_time() {
-    let reader = Reader::new(&Conventions::standard().unwrap()).unwrap();
-    let many = |part: &str| part.repeat(100_000);
+    let reader = standard_reader();
     for (phrase, ranges) in [
         (format!("about Edo, {}1750, 18th century", many("1750 or ")), 100_001),
         (format!("19th century, probably {}Meiji", many("Edo or ")), 100_001),
@@ -118,9 +128,7 @@ fn a_huge_list_of_alternatives_is_narrowed_in_good_time() {
         (format!("{}Qing", many("Ming, 18th century or ")), 0),
         (format!("{}19th century, 1650-1850", many("17th century or ")), 100_001),
     ] {
-        let started = Instant::now();
-        assert_eq!(reader.read(&phrase).unwrap().ranges.len(), ranges, "{}", &phrase[..30]);
-        assert!(started.elapsed() < Duration::from_secs(20), "{}", &phrase[..30]);
+        read_in_good_time(&reader, &phrase, ranges);
     }
 }
 
@@ -130,7 +138,6 @@ fn a_huge_list_borrows_a_name_or_an_open_end_in_good_time() {
     house.periods.push(Period::with_defaults("Early Bronze Age".into(), -3300, -2001));
     house.periods.push(Period::with_defaults("Late Bronze Age".into(), -1550, -1200));
     let reader = Reader::new(&house).unwrap();
-    let many = |part: &str| part.repeat(100_000);
     for (phrase, ranges) in [
         (format!("{}Late Bronze Age", many("Early or ")), 100_001),
         (format!("{}Late Bronze Age", many("Middle or ")), 0),
@@ -138,27 +145,23 @@ fn a_huge_list_borrows_a_name_or_an_open_end_in_good_time() {
         (format!("1750 ({}1750) or later", many("1750, ")), 100_002),
         (format!("{}1750{}", many("1750 ("), many(") or later")), 100_001),
     ] {
-        let started = Instant::now();
-        assert_eq!(reader.read(&phrase).unwrap().ranges.len(), ranges, "{}", &phrase[..30]);
-        assert!(started.elapsed() < Duration::from_secs(20), "{}", &phrase[..30]);
+        read_in_good_time(&reader, &phrase, ranges);
     }
 }
 
 #[test]
 fn a_huge_list_of_alternatives_gets_its_short_date_in_good_time() {
-    let reader = Reader::new(&Conventions::standard().unwrap()).unwrap();
-    let many: String = (1..100_000).map(|year| format!("{year} BC or ")).collect();
+    let reader = standard_reader();
+    let years: String = (1..100_000).map(|year| format!("{year} BC or ")).collect();
     for (last, short_date) in [("AD 1", "99,999 BC to AD 1"), ("AD 2", "")] {
-        let started = Instant::now();
-        let reading = reader.read(&format!("{many}{last}")).unwrap();
-        assert_eq!((reading.ranges.len(), reading.short_date.as_str()), (100_000, short_date));
-        assert!(started.elapsed() < Duration::from_secs(20), "{last}");
+        let reading = read_in_good_time(&reader, &format!("{years}{last}"), 100_000);
+        assert_eq!(reading.short_date, short_date);
     }
 }
 
 #[test]
 fn threads_can_share_a_reader() {
-    let reader = &Reader::new(&Conventions::standard().unwrap()).unwrap();
+    let reader = &standard_reader();
     std::thread::scope(|scope| {
         for century in [1500, 1600, 1700, 1800] {
             scope.spawn(move || {
