@@ -57,7 +57,7 @@ export fn Reader.read(self, phrase: Str) -> Reading {
   claim result.ranges == built.ranges
   claim every at, range in result.ranges {
     if built.was_narrowed(at) {
-      range.is_of_a_pair()
+      range.has_comma()
     } else {
       range.is_faithful() and result.label.contains(range.wording)
     }

@@ -118,7 +118,7 @@ pub fn Extent.years(self, house: Conventions) -> Years? {
 
 fn Extent.has(self, test: fn(Point) -> Bool) -> Bool { test(@start) or test(@last_point()) }
 
-// One side of a date. "1850 or later" is inclusive, and "after 1850" isn't.
+// One end of a date. "1850 or later" is inclusive, and "after 1850" isn't.
 pub data Limit { extent: Extent, is_inclusive: Bool }
 
 pub type Shape =

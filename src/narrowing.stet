@@ -42,13 +42,14 @@ fn Sources.keeps_years_beside(self, other: Kind?) -> Bool {
     and if other is some(other_kind) { kind.is_finer_than(other_kind) } else { true }
 }
 
-// One date of a pair, or one of its alternatives, or the result of narrowing them.
-pub data Side { range: Range, sources: Sources }
+// A range with its sources. It's that of one date of a pair, or of one of its alternatives, or the
+// result of narrowing them.
+pub data Sourced { range: Range, sources: Sources }
 
 pub type Verdict =
-  | narrowed(List<Side>)  // There's one for each alternative.
-  | doubtful              // A doubtful date would take a year from a surer one.
-  | too_wide              // A stated margin covers a gap between alternatives, and mustn't be cut.
+  | narrowed(List<Sourced>)  // There's one for each alternative.
+  | doubtful  // A doubtful date would take a year from a surer one.
+  | too_wide  // A stated margin covers a gap between alternatives, and mustn't be cut.
   | disagreeing
 
 // Whether a range loses no year that two others both allow, adds none that neither allows, and has
@@ -63,7 +64,7 @@ pub spec fn is_narrowing(range: Range, one: Range, other: Range) -> Bool {
 }
 
 // Whether each year of a range is in one of the parts.
-pub spec fn is_covered(whole: Range, parts: [Side]) -> Bool {
+pub spec fn is_covered(whole: Range, parts: [Sourced]) -> Bool {
   every year: Year {
     if whole.covers(year) {
       any part in parts { part.range.covers(year) }
@@ -83,33 +84,34 @@ pub spec fn fills_no_gap(range: Range, alternatives: [Range]) -> Bool {
 }
 
 // Narrows two dates, of which at most one has alternatives.
-pub fn narrow(first: [Side], second: [Side]) -> Verdict {
+pub fn narrow(first: [Sourced], second: [Sourced]) -> Verdict {
   proved require min(first.size, second.size) == 1
-  proved require every side in first { side.range.runs_forward() }
-  proved require every side in second { side.range.runs_forward() }
+  proved require every item in first { item.range.runs_forward() }
+  proved require every item in second { item.range.runs_forward() }
 
   // Each alternative is narrowed, and stays a range of its own.
-  claim if result is :narrowed(sides) {
-    sides.size == max(first.size, second.size)
-      and every at, side in sides { side.comes_from(side_at(first, at), side_at(second, at)) }
+  claim if result is :narrowed(results) {
+    results.size == max(first.size, second.size) and every at, item in results {
+      item.comes_from(alternative_at(first, at), alternative_at(second, at))
+    }
   }
 
   // Alternatives never become a claim about the years between them.
-  claim if result is :narrowed(sides) {
-    every side in sides {
-      fills_no_gap(side.range, first.map(it => it.range))
-        and fills_no_gap(side.range, second.map(it => it.range))
+  claim if result is :narrowed(results) {
+    every item in results {
+      fills_no_gap(item.range, first.map(it => it.range))
+        and fills_no_gap(item.range, second.map(it => it.range))
     }
   }
 
   // A doubtful date never takes a year from a surer one.
-  claim if result is :narrowed(sides) {
-    every at in 0..sides.size {
-      (if side_at(first, at).is_surer_than(side_at(second, at)) {
-        is_covered(side_at(first, at).range, sides)
+  claim if result is :narrowed(results) {
+    every at in 0..results.size {
+      (if alternative_at(first, at).is_surer_than(alternative_at(second, at)) {
+        is_covered(alternative_at(first, at).range, results)
       })
-        and if side_at(second, at).is_surer_than(side_at(first, at)) {
-          is_covered(side_at(second, at).range, sides)
+        and if alternative_at(second, at).is_surer_than(alternative_at(first, at)) {
+          is_covered(alternative_at(second, at).range, results)
         }
     }
   }
@@ -117,7 +119,7 @@ pub fn narrow(first: [Side], second: [Side]) -> Verdict {
   // The dates disagree just if an alternative shares no year with the other date, whatever their
   // doubt. Otherwise only doubt or a stated margin keeps them apart.
   claim (result is :disagreeing) == any at in 0..max(first.size, second.size) {
-    not share_a_year(side_at(first, at).range, side_at(second, at).range)
+    not share_a_year(alternative_at(first, at).range, alternative_at(second, at).range)
   }
 
   claim if result is :doubtful {
@@ -127,14 +129,15 @@ pub fn narrow(first: [Side], second: [Side]) -> Verdict {
   }
 
   claim if result is :too_wide {
-    side_at(first, 0).sources.has_stated_margin or side_at(second, 0).sources.has_stated_margin
+    alternative_at(first, 0).sources.has_stated_margin
+      or alternative_at(second, 0).sources.has_stated_margin
   }
 
   // Even written years are cut, if the other date's alternatives rule some of them out.
   (cuts_first, cuts_second) = (leave_a_gap(second), leave_a_gap(first))
-  var narrowed = List<Side>()
+  var narrowed = List<Sourced>()
   for at in 0..max(first.size, second.size) {
-    (one, other) = (side_at(first, at), side_at(second, at))
+    (one, other) = (alternative_at(first, at), alternative_at(second, at))
     if not share_a_year(one.range, other.range) { return :disagreeing }
     narrowed.push(combine(one, other, cuts_first, cuts_second))
   }
@@ -152,32 +155,32 @@ pub fn narrow(first: [Side], second: [Side]) -> Verdict {
 }
 
 // Whether some year between two alternatives is in none of them.
-fn leave_a_gap(alternatives: [Side]) -> Bool {
-  proved require every side in alternatives { side.range.runs_forward() }
+fn leave_a_gap(alternatives: [Sourced]) -> Bool {
+  proved require every item in alternatives { item.range.runs_forward() }
   claim every range: Range {
     result or fills_no_gap(range, alternatives.map(it => it.range))
   }
 
   [first, _, ..] = alternatives else return false
   var whole = copy first.range
-  for done, side in alternatives {
+  for done, item in alternatives {
     invariant every earlier in alternatives[..done] {
       years.starts_by(whole.earliest, earlier.range.earliest)
         and years.ends_by(earlier.range.latest, whole.latest)
     }
 
-    whole.earliest = years.earlier_start(whole.earliest, side.range.earliest)
-    whole.latest = years.later_end(whole.latest, side.range.latest)
+    whole.earliest = years.earlier_start(whole.earliest, item.range.earliest)
+    whole.latest = years.later_end(whole.latest, item.range.latest)
   }
 
   not cover(alternatives, whole)
 }
 
 // A date with no alternatives stands beside each of the other's.
-pub fn side_at(sides: [Side], at: Size) -> read Side {
-  proved require sides.size == 1 or at < sides.size
+pub fn alternative_at(alternatives: [Sourced], at: Size) -> read Sourced {
+  proved require alternatives.size == 1 or at < alternatives.size
 
-  sides[if sides.size == 1 { 0 } else { at }]
+  alternatives[if alternatives.size == 1 { 0 } else { at }]
 }
 
 pub fn share_a_year(one: Range, other: Range) -> Bool {
@@ -195,14 +198,14 @@ pub fn share_a_year(one: Range, other: Range) -> Bool {
   years.runs_forward(one.earliest, other.latest) and years.runs_forward(other.earliest, one.latest)
 }
 
-pub spec fn Side.comes_from(self, one: Side, other: Side) -> Bool {
+pub spec fn Sourced.comes_from(self, one: Sourced, other: Sourced) -> Bool {
   is_narrowing(@range, one.range, other.range)
     and (if one.range.is_marked() and other.range.is_marked() { @range.is_marked() })
-    and @range.is_of_a_pair()
+    and @range.has_comma()
     and Int(@sources.surest) == min(Int(one.sources.surest), Int(other.sources.surest))
 }
 
-fn combine(one: Side, other: Side, cuts_one: Bool, cuts_other: Bool) -> Side {
+fn combine(one: Sourced, other: Sourced, cuts_one: Bool, cuts_other: Bool) -> Sourced {
   proved require share_a_year(one.range, other.range)
   claim result.comes_from(one, other)
 
@@ -241,22 +244,22 @@ fn combine(one: Side, other: Side, cuts_one: Bool, cuts_other: Bool) -> Side {
     wording: "{left.wording}, {right.wording}",
   }
 
-  Side { range, sources: one.sources.with(other.sources) }
+  Sourced { range, sources: one.sources.with(other.sources) }
 }
 
 // Whether a date keeps all its years wherever it's surer than the other.
-fn is_spared(own: [Side], others: [Side], narrowed: [Side]) -> Bool {
+fn is_spared(own: [Sourced], others: [Sourced], narrowed: [Sourced]) -> Bool {
   proved require min(own.size, others.size) == 1 and narrowed.size == max(own.size, others.size)
   claim if result {
     every at in 0..narrowed.size {
-      if side_at(own, at).is_surer_than(side_at(others, at)) {
-        is_covered(side_at(own, at).range, narrowed)
+      if alternative_at(own, at).is_surer_than(alternative_at(others, at)) {
+        is_covered(alternative_at(own, at).range, narrowed)
       }
     }
   }
 
-  claim result or any side in own {
-    any other in others { side.is_surer_than(other) }
+  claim result or any item in own {
+    any other in others { item.is_surer_than(other) }
   }
 
   if own is [only] {
@@ -264,8 +267,8 @@ fn is_spared(own: [Side], others: [Side], narrowed: [Side]) -> Bool {
     return not is_surer or cover(narrowed, only.range)
   }
 
-  for at, side in own {
-    if side.is_surer_than(others[0]) and not cover(narrowed[at..at + 1], side.range) {
+  for at, item in own {
+    if item.is_surer_than(others[0]) and not cover(narrowed[at..at + 1], item.range) {
       return false
     }
   }
@@ -273,12 +276,12 @@ fn is_spared(own: [Side], others: [Side], narrowed: [Side]) -> Bool {
   true
 }
 
-pub fn Side.is_surer_than(self, other: Side) -> Bool {
+pub fn Sourced.is_surer_than(self, other: Sourced) -> Bool {
   @sources.surest.is_surer_than(other.range.certainty)
 }
 
 // Sweeps through the parts in order, where `next` is the first year that none has covered yet.
-fn cover(parts: [Side], whole: Range) -> Bool {
+fn cover(parts: [Sourced], whole: Range) -> Bool {
   claim if result { is_covered(whole, parts) }
 
   var (next, last) = whole.ends()

@@ -44,8 +44,9 @@ pub spec fn Range.is_marked_in(self, text: Str) -> Bool {
 // Whether a range runs forward, and its wording has its marks.
 pub spec fn Range.is_marked(self) -> Bool { @runs_forward() and @is_marked_in(@wording) }
 
-// Whether its wording has a comma, as that of two narrowed dates does.
-pub spec fn Range.is_of_a_pair(self) -> Bool { @wording.contains(", ") }
+// Whether its wording has a comma. That of two narrowed dates does, but so may a house's name for
+// a period or an event.
+pub spec fn Range.has_comma(self) -> Bool { @wording.contains(", ") }
 
 // The same as `is_marked`, for a single date, whose doubt comes first.
 pub spec fn Range.is_faithful(self) -> Bool {

@@ -51,14 +51,15 @@ fn are_alike(one: Item, other: Item) -> Bool { (one.periods is none) == (other.p
 // Returns the position of each such "or", or of a comma or the like that the grammar reads with it.
 pub fn find(said: [Statement], all: [Token], slash: Slash) -> List<Size> {
   if said.size < 2 or not all.any(token => token.word is :otherwise | :slash) { return [] }
-  gaps = gaps_before(said, all)
+  junctions = junctions_before(said, all)
   var items = List<Item>()
   for at, statement in said {
     :written(drafts) = statement.when else continue
 
     // The "or" of "17th century (Ming or Qing), 1640s" is only between the periods.
-    is_enclosed = gaps[at].opened > 0 or (gaps.get(at + 1) is some(next) and next.opened < 0)
-    items.append(items_of(drafts, gaps[at], is_enclosed, all, slash))
+    is_enclosed =
+      junctions[at].opened > 0 or (junctions.get(at + 1) is some(next) and next.opened < 0)
+    items.append(items_of(drafts, junctions[at], is_enclosed, all, slash))
   }
 
   partings(items).map(item => item.start)
@@ -147,19 +148,20 @@ fn is_finer(item: Item, previous: Item) -> Bool {
 }
 
 // What stands between two statements. `opened` is how many more brackets it opens than it closes.
-data Gap { link: Link = :other, start: Size = 0, opened: Int = 0 }
+data Junction { link: Link = :other, start: Size = 0, opened: Int = 0 }
 
-fn gaps_before(said: [Statement], all: [Token]) -> List<Gap> {
+fn junctions_before(said: [Statement], all: [Token]) -> List<Junction> {
   claim result.size == said.size
 
   used = Set.of(said.flat_map(statement => statement.tokens))
   List.filled_by(said.size, at => {
-    (if at > 0 { gap_between(said[at - 1], said[at], all, used) } else { none }) else Gap {}
+    (if at > 0 { junction_between(said[at - 1], said[at], all, used) } else { none })
+      else Junction {}
   })
 }
 
 // Returns none unless they're of one making, and just a comma, a bracket or an "or" links them.
-fn gap_between(one: Statement, next: Statement, all: [Token], used: Set<Size>) -> Gap? {
+fn junction_between(one: Statement, next: Statement, all: [Token], used: Set<Size>) -> Junction? {
   topics = [next.topic, one.last_topic else one.topic, next.last_topic else next.topic]
   if one.topic.role != :making or topics.any(topic => topic != one.topic) { return none }
   start = try one.end()
@@ -180,16 +182,16 @@ fn gap_between(one: Statement, next: Statement, all: [Token], used: Set<Size>) -
     }
   }
 
-  if choice is some(at) { return Gap { link: :choice, start: at } }
+  if choice is some(at) { return Junction { link: :choice, start: at } }
   if not neighbors.is_link(between) { return none }
   opening = between.count(token => token.word is :open_bracket)
   closing = between.count(token => token.word is :close_bracket)
-  Gap { link: :comma, opened: opening - closing }
+  Junction { link: :comma, opened: opening - closing }
 }
 
 fn items_of(
   drafts: [Draft],
-  gap: Gap,
+  junction: Junction,
   is_enclosed: Bool,
   all: [Token],
   slash: Slash,
@@ -203,7 +205,7 @@ fn items_of(
     if core is :period(_, years) { periods = with_period(periods, years, draft.part) }
     if draft.joint == :to or (draft.joint == :slash and slash == :span) { continue }
     (link, start): (Link, Size) = match draft.joint {
-      _ if at == 0 => (gap.link, gap.start)
+      _ if at == 0 => (junction.link, junction.start)
       :also => (:other, draft.start)
       :comma if commas_of_pairs.has(draft.start) => (:comma, draft.start)
       :otherwise | :slash if not is_enclosed and may_part(drafts[at - 1], draft, has_bc, all) =>
@@ -236,21 +238,21 @@ pub fn find_unnarrowed(said: [Statement], all: [Token], house: Conventions) -> S
   proved require every statement in said { statement.has_drafts() }
 
   if not said.any(statement => statement.tie == :side) { return Set() }
-  gaps = gaps_before(said, all)
+  junctions = junctions_before(said, all)
   var found = Timeline.new(), rows = List<Row>()
   for at, statement in said {
     outcome = found.add(statement, house)
     is_side = statement.tie == :side
-    if outcome is :alone | :refused and not is_side and gaps[at].link == :other {
+    if outcome is :alone | :refused and not is_side and junctions[at].link == :other {
       rows.push(Row { start: at, end: at })
     }
 
     edit row = rows.last() else continue
     is_in_place = if (at - row.start) % 2 == 0 {
-      outcome == :alone and (at == row.start or (is_side and gaps[at].link == :choice))
+      outcome == :alone and (at == row.start or (is_side and junctions[at].link == :choice))
     } else {
       outcome == :narrowed
-        and gaps[at].link == :comma
+        and junctions[at].link == :comma
         and not found.ranges[found.settled()..].any(names_event_within)
     }
 

@@ -649,10 +649,10 @@ fn Finder.add_word(edit self, at: Size) {
       if follows_date_closely or @clause_has_date { @doubt_previous() }
       @choice = if follows_date_closely { :in_sentence } else { :in_clause }
     }
-    :spoiler(side, reason) => {
+    :spoiler(neighbor, reason) => {
       is_bracketed = before is :open_bracket and after is :close_bracket and @end_of_date == at - 1
-      if side != :next and (follows_date or is_bracketed) { @spoil_previous() }
-      if side != :previous { @spoils_next = reason }
+      if neighbor != :next and (follows_date or is_bracketed) { @spoil_previous() }
+      if neighbor != :previous { @spoils_next = reason }
     }
     :in_style_of => {
       if follows_date { @end_clause() }

@@ -4,7 +4,7 @@ import ./conventions { Conventions }
 import ./dates { Date, Topic }
 import ./kinds
 import ./meaning { Meaning }
-import ./narrowing { Side, Sources }
+import ./narrowing { Sourced, Sources }
 import ./ranges { Origin, Range }
 import ./sides
 import ./statements { Statement }
@@ -58,7 +58,7 @@ spec fn is_labeled(range: Range, label: Str, was_narrowed: Bool) -> Bool {
   range.is_marked()
     and range.is_marked_in(label)
     and if was_narrowed {
-      range.is_of_a_pair()
+      range.has_comma()
     } else {
       range.is_faithful() and label.contains(range.wording)
     }
@@ -218,29 +218,29 @@ fn Timeline.narrow(edit self, next: [Range], alternatives: [Date], house: Conven
   topic = Topic { event: next[0].event, role: next[0].role }
   worded = ranges.of_alternatives(topic, names_event, start, alternatives, house) else never
   first = List.filled_by(@last.sources.size, at => {
-    Side { range: @ranges[start + at], sources: @last.sources[at] }
+    Sourced { range: @ranges[start + at], sources: @last.sources[at] }
   })
 
   second = List.filled_by(worded.size, at => {
-    Side { range: worded[at], sources: Sources.of(alternatives[at]) }
+    Sourced { range: worded[at], sources: Sources.of(alternatives[at]) }
   })
 
   match narrowing.narrow(first, second) {
     :narrowed(results) => {
       // `first` and `second` have the years of these ranges, and so leave the same gaps.
-      prove every side in results {
-        narrowing.fills_no_gap(side.range, @ranges[start..])
-          and narrowing.fills_no_gap(side.range, next)
+      prove every item in results {
+        narrowing.fills_no_gap(item.range, @ranges[start..])
+          and narrowing.fills_no_gap(item.range, next)
       }
 
       add_wordings(edit @label, worded)
       @ranges.truncate(start)
-      @ranges.append(results.map(side => side.range))
+      @ranges.append(results.map(item => item.range))
       @narrowed = proof_only(@narrowed[..start] + results.map(_ => true))
       @knows_origin = false
       if names_event { @last.before_event = @last.dates.size }
       @last.dates.push(copy alternatives)
-      @last.sources = results.map(side => side.sources)
+      @last.sources = results.map(item => item.sources)
       :narrowed
     }
     :doubtful => :doubtful

@@ -46,7 +46,8 @@ pub const plus_minus = Marks { is_approximate: true, may_begin_margin: true }
 pub const probably = Marks { certainty: :probable }
 pub const possibly = Marks { certainty: :possible }
 
-pub type Side = previous | next | both
+// Which of the dates beside it a word spoils.
+pub type Neighbor = previous | next | both
 
 // Why a word spoils the date beside it.
 pub type Reason =
@@ -90,8 +91,8 @@ pub type Word =
   | also       // "and"
   | otherwise  // "or"
   | slash
-  | spoiler(Side, Reason)  // The date beside it isn't the object's, or isn't a date at all.
-  | in_style_of            // The date after it is a style's, but the one before it is the object's.
+  | spoiler(Neighbor, Reason)  // The date beside it isn't the object's, or isn't a date at all.
+  | in_style_of  // The date after it is a style's, but the one before it is the object's.
   | undated
   | comma
   | stop
