@@ -454,10 +454,7 @@ pub fn is_likelier_margin(all: [Token], end: Size, margin: StatedMargin, year: I
     or (year is some(number) and amount < number and (amount < 1000 or amount <= number / 2))
 }
 
-// Whether the word at `at` is a unit such as "cm", or the "x" of "120 x 80".
-pub fn is_size(all: [Token], at: Size) -> Bool {
-  tokens.word_at(all, at) is :spoiler(:previous | :both, :other)
-}
+pub fn is_size(all: [Token], at: Size) -> Bool { tokens.word_at(all, at) is :spoiler(_, :size) }
 
 fn Cursor.opener(edit self) -> Opener? {
   opener: Opener = match @peek() {

@@ -449,7 +449,8 @@ fn Finder.offer_in_place_of_anchor(edit self, drafts: [Draft], start: Size) -> B
 // Makes the drafts the anchor, unless they're only a code or a small number. Returns whether they
 // hold the last anchor's margin, as "BC ± 150" does in "2500 cal BC ± 150".
 fn Finder.move_anchor(edit self, drafts: [Draft], start: Size, end: Size) -> Bool {
-  is_code = @spoils_next == :other or not drafts.any(draft => draft.may_be_date(Int.max_value()))
+  is_code = @spoils_next is some(:size | :other)
+    or not drafts.any(draft => draft.may_be_date(Int.max_value()))
   var is_margin = false
   for at in start..end {
     if not is_code and vocabulary.is_core(@word(at)) { break }
@@ -724,7 +725,7 @@ fn Finder.carries_marks_to(self, at: Size) -> Bool {
 fn Finder.add_later(edit self, at: Size) {
   proved require @word(at) is :direction(_)
 
-  if @spoils_next == :other { return }  // "no later additions"
+  if @spoils_next is some(:size | :other) { return }  // "no later additions"
   if edit @lead is some(lead) and @clause_has_lead and not lead.is_later {
     lead.is_later = true
     lead.waiting.tokens.push(at)

@@ -70,5 +70,5 @@ fn is_catalog_number(phrase: Str, draft: Draft, all: [Token]) -> Bool {
 fn is_end(draft: Draft, all: [Token]) -> Bool {
   after = tokens.word_at(all, draft.end)
   if draft.core is :missing | :ordinal(_, none) { return after is :slash | :otherwise | :also }
-  after is not :spoiler(:previous | :both, :other | :duration)
+  after is not :spoiler(_, :size | :duration)
 }

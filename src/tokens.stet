@@ -160,8 +160,8 @@ fn read_size_word(phrase: Str, all: [Piece], at: Size) -> (Word, Size)? {
   piece = try all.get(at)
   if all.get(at - 1)?.kind != :digits { return none }
   match piece.key {
-    "x" | "×" if all.get(at + 1)?.kind == :digits => (:spoiler(:both, :other), at)
-    "in" if phrase.get(piece.end) == '.' => (:spoiler(:previous, :other), at)
+    "x" | "×" if all.get(at + 1)?.kind == :digits => (:spoiler(:both, :size), at)
+    "in" if phrase.get(piece.end) == '.' => (:spoiler(:previous, :size), at)
     else => none
   }
 }

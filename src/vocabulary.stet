@@ -53,8 +53,9 @@ pub type Neighbor = previous | next | both
 pub type Reason =
   | duration   // "years"
   | reckoning  // The years are counted in another way, as with "BP".
+  | size       // It's a unit such as "cm", or the "x" of "120 x 80".
   | style      // The date is that of a style which the object imitates.
-  | other
+  | other      // It denies the date, or makes it a code, as "not" and "no." do.
 
 pub type Direction = earlier | later
 
@@ -221,7 +222,7 @@ fn english() -> Vocabulary {
   known.add_all(:spoiler(:next, :style), "neo|imitating")
   known.add_all(:spoiler(:previous, :style), "revival|taste")
   known.add_all(:spoiler(:both, :style), "style|styles|manner")
-  known.add_all(:spoiler(:previous, :other), "cm|mm|kg")
+  known.add_all(:spoiler(:previous, :size), "cm|mm|kg")
   known.add_all(:spoiler(:previous, :duration), "years|yrs.")
   known.add_all(:spoiler(:previous, :reckoning), "ago|B.P.|BP|years old|yrs. old")
   known.add_all(:spoiler(:previous, :reckoning), "years before present|yrs. before present")
