@@ -6,7 +6,6 @@ import ./dates { Date, Part }
 import ./grammar { Core, Draft }
 import ./lists
 import ./neighbors
-import ./ranges { Range }
 import ./statements { Statement }
 import ./timeline { Timeline }
 import ./tokens { Token }
@@ -251,9 +250,8 @@ pub fn find_unnarrowed(said: [Statement], all: [Token], house: Conventions) -> S
     is_in_place = if (at - row.start) % 2 == 0 {
       outcome == :alone and (at == row.start or (is_side and junctions[at].link == :choice))
     } else {
-      outcome == :narrowed
-        and junctions[at].link == :comma
-        and not found.ranges[found.settled()..].any(names_event_within)
+      // A label that names the event within a pair wouldn't read back as a side.
+      outcome == :narrowed and junctions[at].link == :comma and not found.names_event_in_pair()
     }
 
     row.end = at + 1
@@ -272,8 +270,3 @@ pub fn find_unnarrowed(said: [Statement], all: [Token], house: Conventions) -> S
 
 // The statements from `start` to `end`, which only commas, brackets and "or" link.
 data Row { start: Size, end: Size, has_sides: Bool = false, is_sound: Bool = true }
-
-// Whether it's worded as "after the Ming dynasty, made before 1700" is, which reads as no side.
-fn names_event_within(range: Range) -> Bool {
-  range.wording.cut_text(", ").1 is some(rest) and rest.contains("{range.event} ")
-}

@@ -74,6 +74,10 @@ pub spec fn Timeline.was_narrowed(self, at: Int) -> Bool {
 // How many ranges come before those that the next date may narrow.
 pub fn Timeline.settled(self) -> Size { @ranges.size - @last.sources.size }
 
+// Whether the label names the event between the last dates that narrowed, as in "after the Ming
+// dynasty, made before 1700".
+pub fn Timeline.names_event_in_pair(self) -> Bool { @last.before_event > 0 }
+
 // Whether a range has these marks, and will keep them however it's narrowed.
 pub spec fn Timeline.shows(self, marks: Marks) -> Bool {
   any at, range in @ranges { range.has(marks) or (at < @settled() and range.shows(marks)) }

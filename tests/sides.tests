@@ -235,3 +235,16 @@ test "a part of a period is a finer date than the whole of it" {
     == "1781..1868 / 1900..1900 | Edo period, late Edo period or Meiji period, 1900"
   expect short(phrase) == ""
 }
+
+test "sides are refused if the label would have to name the event within one" {
+  expect summary("after Ming (before 1700) or Qing (19th century)").starts_with(" |  | ")
+  expect summary("after Ming (1700) or Qing (19th century)")
+    .starts_with("1700..1700 / 1800..1899 | ")
+}
+
+test "a period's name that happens to hold the event's word doesn't name the event" {
+  readymade = Period { name: "Readymade era", first: 1913, last: 1923 }
+  house = Conventions { periods: Conventions {}.periods + [readymade] }
+  side = each("Readymade era, 1915", "1915, Readymade era")
+  expect summary("{side}, or Qing, 19th century", house).starts_with("1915..1915 / 1800..1899 | ")
+}
