@@ -1,6 +1,7 @@
 // Reads the tokens of a date as they're written. The module `meaning` decides what they stand for.
 
 import ./dates { Count, Day, Era, Fraction, Number, Part, Scale, Slice }
+import ./nesting { Periods }
 import ./tokens { Token }
 import ./vocabulary { Direction, Marks, Numeral, Opener, Word, begins_date, is_core }
 import ./years { Years }
@@ -190,7 +191,7 @@ fn are_alike(previous: Draft, next: Draft) -> Bool {
     }
     (:ordinal(_, _), :ordinal(_, _)) => true
     // A dynasty may be followed by reigns that lie within it.
-    (:period(_, one), :period(_, other)) => other.first < one.first or one.last < other.last
+    (:period(_, one), :period(_, other)) => not Periods(one).holds(Periods(other))
     (:missing, _) => next.part is not :whole
     else => false
   }

@@ -1,6 +1,7 @@
 // Which dates can say more about each other, going by their kinds.
 
-import ./dates { Date, Point, Unit }
+import ./dates { Date, Unit }
+import ./nesting { Named }
 
 // From finest to coarsest.
 pub type Kind = year | decade | century | millennium | period
@@ -35,31 +36,11 @@ pub fn suits_all(alternatives: [Date], earlier: [List<Date>]) -> Bool {
 fn suit(one: Date, other: Date) -> Bool {
   (start, end) = one.shape.outer_points() else return false
   (other_start, other_end) = other.shape.outer_points() else return false
-  if periods_in(start, end) is some(periods)
-      and periods_in(other_start, other_end) is some(others) {
+  if Named.between(start, end) is some(periods)
+      and Named.between(other_start, other_end) is some(others) {
     return periods.nests_with(others)
   }
 
   kinds = [of_unit(start.unit), of_unit(end.unit)]
   not kinds.has(of_unit(other_start.unit)) and not kinds.has(of_unit(other_end.unit))
-}
-
-// The periods that a date begins and ends in, and the years of the whole of them.
-data Periods { names: (Str, Str), first: Int, last: Int, is_part: Bool }
-
-fn periods_in(start: Point, end: Point) -> Periods? {
-  :period(start_name, start_years) = start.unit else return none
-  :period(end_name, end_years) = end.unit else return none
-  Periods {
-    names: (start_name, end_name),
-    first: start_years.first,
-    last: end_years.last,
-    is_part: start.part != :whole or end.part != :whole,
-  }
-}
-
-fn Periods.nests_with(self, other: Periods) -> Bool {
-  // "Late Edo" is inside "Edo", but "early Edo" and "mid-Edo" are two dates.
-  if @names == other.names and @is_part == other.is_part { return false }
-  (@first <= other.first and other.last <= @last) or (other.first <= @first and @last <= other.last)
 }

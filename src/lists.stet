@@ -2,6 +2,7 @@
 
 import ./dates { Era, Scale }
 import ./grammar { Draft }
+import ./nesting { Periods }
 
 // Whether a draft ends a list, so that the commas before it part no dates.
 pub fn ends_list(draft: Draft) -> Bool { draft.joint is :otherwise | :also }
@@ -49,8 +50,7 @@ pub fn commas_of_pairs(drafts: [Draft]) -> List<Size> {
     may_differ = match (drafts[at - 1].core, drafts[at].core) {
       (:ordinal(_, some(scale)), _) => scale != next_scale
       (:decade(one), :decade(other)) => one.value % 100 == 0 or other.value % 100 == 0
-      (:period(_, one), :period(_, other)) =>
-        has_span or (other.first <= one.first and one.last <= other.last)
+      (:period(_, one), :period(_, other)) => has_span or Periods(other).holds(Periods(one))
       else => false
     }
 

@@ -2,14 +2,14 @@
 // century, or Qing dynasty, 19th century". Any other only joins the two dates beside it.
 
 import ./conventions { Conventions, Slash }
-import ./dates { Date, Part }
+import ./dates { Date }
 import ./grammar { Core, Draft }
 import ./lists
 import ./neighbors
+import ./nesting { Periods }
 import ./statements { Statement }
 import ./timeline { Timeline }
 import ./tokens { Token }
-import ./years { Years }
 
 // What stands between two dates.
 type Link =
@@ -19,26 +19,12 @@ type Link =
   | list    // A link between alternatives that can't.
   | other
 
-// The years of the whole periods that a date names, and whether it's only a part of them.
-data Periods { first: Int, last: Int, is_part: Bool }
-
-fn with_period(periods: Periods?, years: Years, part: Part) -> Periods {
-  own = Periods { first: years.first, last: years.last, is_part: part != :whole }
-  others = periods else return own
-  Periods {
-    first: min(own.first, others.first),
-    last: max(own.last, others.last),
-    is_part: own.is_part or others.is_part,
-  }
-}
-
-fn Periods.holds(self, other: Periods) -> Bool {
-  self != other and @first <= other.first and other.last <= @last
-}
-
 // Unless one period holds the other, no dates that go with them can all narrow each other.
 fn are_apart(one: Periods?, other: Periods?) -> Bool {
-  one is some(left) and other is some(right) and not left.holds(right) and not right.holds(left)
+  one is some(left)
+    and other is some(right)
+    and not left.is_finer_than(right)
+    and not right.is_finer_than(left)
 }
 
 // A date or an alternative, and its link to the one before it. That's at the token `start`. It's a
@@ -76,7 +62,7 @@ fn item_of(date: Date) -> Item {
   (start, end) = date.shape.outer_points() else return item
   for point in [start, end] {
     if point.unit is :period(_, years) {
-      item.periods = with_period(item.periods, years, point.part)
+      item.periods = Periods(years, point.part).along_with(item.periods)
     }
   }
 
@@ -143,7 +129,7 @@ fn is_between_reigns(items: [Item], at: Size) -> Bool {
 
 fn is_finer(item: Item, previous: Item) -> Bool {
   whole = previous.periods else return false
-  item.link == :comma and if item.periods is some(part) { whole.holds(part) } else { true }
+  item.link == :comma and if item.periods is some(part) { part.is_finer_than(whole) } else { true }
 }
 
 // What stands between two statements. `opened` is how many more brackets it opens than it closes.
@@ -201,7 +187,7 @@ fn items_of(
   for at in reverse 0..drafts.size {
     draft = drafts[at]
     if draft.core is not :missing { core = draft.core }
-    if core is :period(_, years) { periods = with_period(periods, years, draft.part) }
+    if core is :period(_, years) { periods = Periods(years, draft.part).along_with(periods) }
     if draft.joint == :to or (draft.joint == :slash and slash == :span) { continue }
     (link, start): (Link, Size) = match draft.joint {
       _ if at == 0 => (junction.link, junction.start)
