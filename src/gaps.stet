@@ -1,6 +1,7 @@
 // Finds the years that alternatives rule out, which a span across them would claim.
 
 import ./ranges { Range }
+import ./runs { Span }
 import ./tokens { Token }
 import ./years { Year }
 
@@ -60,88 +61,32 @@ fn parts_a_group(all: [Range], is_one_group: Bool) -> Bool {
     }
   }
 
-  spans = spans_of_making(all, is_one_group)
-  prove every year: Year {
-    if has_year(spans, year) {
-      any range in all { range.role == :making and range.covers(year) }
-    }
-  }
+  making = runs_of_making(all)
 
-  has_group_in_two_runs(spans)
-}
-
-// Returns a span for each range of making, in the order that they begin.
-fn spans_of_making(all: [Range], is_one_group: Bool) -> List<Span> {
-  claim every range in all {
-    if range.role == :making { result.has(Span.of(range, is_one_group)) }
-  }
-
-  claim every span in result {
-    any range in all {
-      range.role == :making and span == Span.of(range, is_one_group)
-    }
-  }
-
-  var spans = List<Span>()
+  // A group has no gap if one run holds each of its ranges together with its first.
+  var firsts = Map<Int, Span>()
   for range in all {
-    if range.role == :making { spans.push(Span.of(range, is_one_group)) }
+    if range.role != :making { continue }
+    own = range.span()
+    first = firsts.get_or_insert(group_of(range, is_one_group), own)
+    if not runs.cover(making, Span { from: min(first.from, own.from), to: max(first.to, own.to) }) {
+      return true
+    }
   }
 
-  spans.sort_by(span => span.from)
-  spans
+  false
 }
 
-data Span { from: Int, to: Int, group: Int }
-
-fn Span.of(range: Range, is_one_group: Bool) -> Span {
-  (from, to) = range.ends()
-  Span { from, to, group: group_of(range, is_one_group) }
-}
-
-spec fn has_year(spans: [Span], year: Int) -> Bool {
-  any span in spans { span.from <= year <= span.to }
-}
-
-// Sweeps through sorted spans, where `start` to `end` is the latest unbroken run of years.
-fn has_group_in_two_runs(spans: [Span]) -> Bool {
-  proved require every at, span in spans {
-    every later in spans[at..] { span.from <= later.from }
-  }
-
-  claim result or every one in spans {
-    every other in spans {
-      every year: Year {
-        if one.group == other.group and one.from <= year < other.from { has_year(spans, year) }
+fn runs_of_making(all: [Range]) -> List<Span> {
+  claim every run in result {
+    every year: Year {
+      if run.has(year) {
+        any range in all { range.role == :making and range.covers(year) }
       }
     }
   }
 
-  first = spans.first() else return false
-  var start = first.from, end = first.to, run_starts = Map<Int, Int>()
-  for done, span in spans {
-    invariant every later in spans[done..] { start <= later.from }
-    invariant every year: Year {
-      if start <= year <= end { has_year(spans, year) }
-    }
-
-    invariant every earlier in spans[..done] {
-      run_starts.get(earlier.group) is some(run_start)
-        and run_start <= earlier.from
-        and every year: Year {
-          if run_start <= year < earlier.from { has_year(spans, year) }
-        }
-    }
-
-    if span.from > end and (if span.from == 1 { -1 } else { span.from - 1 }) > end {
-      start = span.from
-    }
-
-    end = max(end, span.to)
-    if run_starts.get(span.group) is some(other) and other != start { return true }
-    run_starts[span.group] = start
-  }
-
-  false
+  runs.join(all.filter_map(range => if range.role == :making { range.span() } else { none }))
 }
 
 fn group_of(range: Range, is_one_group: Bool) -> Int {

@@ -3,6 +3,7 @@
 import ./dates { Certainty, Date }
 import ./kinds { Kind }
 import ./ranges { Range }
+import ./runs { Span }
 import ./years { Year }
 
 // What narrowing needs to know of the dates that a range comes from.
@@ -161,19 +162,7 @@ fn leave_a_gap(alternatives: [Sourced]) -> Bool {
     result or fills_no_gap(range, alternatives.map(it => it.range))
   }
 
-  [first, _, ..] = alternatives else return false
-  var whole = copy first.range
-  for done, item in alternatives {
-    invariant every earlier in alternatives[..done] {
-      years.starts_by(whole.earliest, earlier.range.earliest)
-        and years.ends_by(earlier.range.latest, whole.latest)
-    }
-
-    whole.earliest = years.earlier_start(whole.earliest, item.range.earliest)
-    whole.latest = years.later_end(whole.latest, item.range.latest)
-  }
-
-  not cover(alternatives, whole)
+  alternatives.size > 1 and runs_of(alternatives).size > 1
 }
 
 // A date with no alternatives stands beside each of the other's.
@@ -280,22 +269,10 @@ pub fn Sourced.is_surer_than(self, other: Sourced) -> Bool {
   @sources.surest.is_surer_than(other.range.certainty)
 }
 
-// Sweeps through the parts in order, where `next` is the first year that none has covered yet.
 fn cover(parts: [Sourced], whole: Range) -> Bool {
   claim if result { is_covered(whole, parts) }
 
-  var (next, last) = whole.ends()
-  for (from, to) in parts.map(part => part.range.ends()).sorted() {
-    invariant every year: Year {
-      if whole.covers(year) and year < next {
-        any part in parts { part.range.covers(year) }
-      }
-    }
-
-    if from > next { break }
-    if to >= last { return true }
-    next = max(next, if to == -1 { 1 } else { to + 1 })
-  }
-
-  false
+  runs.cover(runs_of(parts), whole.span())
 }
+
+fn runs_of(parts: [Sourced]) -> List<Span> { runs.join(parts.map(part => part.range.span())) }

@@ -2,6 +2,7 @@
 
 import ./conventions { Conventions, Role }
 import ./dates { Certainty, Date, Topic }
+import ./runs { Span }
 import ./vocabulary { Marks }
 import ./wording { Style }
 import ./years { Year }
@@ -29,9 +30,8 @@ pub data Range {
 
 pub spec fn Range.runs_forward(self) -> Bool { years.runs_forward(@earliest, @latest) }
 
-// Its first and last years, with the furthest Ints for open ends.
-pub fn Range.ends(self) -> (Int, Int) {
-  (@earliest else Int.min_value(), @latest else Int.max_value())
+pub fn Range.span(self) -> Span {
+  Span { from: @earliest else Int.min_value(), to: @latest else Int.max_value() }
 }
 
 // Whether some text has the words for a range's marks.

@@ -67,6 +67,15 @@ pub fn shift(year: NamedYear, distance: Distance) -> Year {
   if year < 0 <= moved { moved + 1 } else if moved <= 0 < year { moved - 1 } else { moved }
 }
 
+// Whether any year comes after `end` and before `start`.
+pub fn has_year_between(end: Int, start: Int) -> Bool {
+  claim every year: Year {
+    if end < year < start { result }
+  }
+
+  start > end and (if start == 1 { -1 } else { start - 1 }) > end
+}
+
 // How many times the year changes on the way from one year to another.
 pub spec fn steps_between(from: Int, to: Int) -> Int {
   if from < 0 < to { to - from - 1 } else if to < 0 < from { to - from + 1 } else { to - from }
