@@ -5,12 +5,10 @@ must only panic explicitly
 import ./src/conventions { BadConventions, Conventions }
 import ./src/gaps
 import ./src/making
-import ./src/meaning
 import ./src/ranges { Range }
+import ./src/replay { Replay }
 import ./src/short_dates
-import ./src/statements { Statement }
-import ./src/timeline { Timeline }
-import ./src/tokens { Token }
+import ./src/tokens
 import ./src/unused { Unused }
 import ./src/vocabulary { Vocabulary }
 import ./src/wording
@@ -53,7 +51,10 @@ export fn Reader.read(self, phrase: Str) -> Reading {
   }
 
   // The label has the wording of each range that wasn't narrowed, and its doubt comes first.
-  spec built = timeline_of(tokens.read(phrase, @vocabulary, @house), @house).0
+  spec words_read = tokens.read(phrase, @vocabulary, @house)
+  spec statements = making.find(words_read, @house)
+  spec replayed = replay.of(statements, @house)
+  spec built = replayed.timeline
   claim result.ranges == built.ranges
   claim every at, range in result.ranges {
     if built.was_narrowed(at) {
@@ -65,17 +66,15 @@ export fn Reader.read(self, phrase: Str) -> Reading {
 
   // If no two dates are written as a pair is, none disagree or are narrowed, and the ranges are
   // just those of each date that's found, in order. `Timeline.add` says what a pair changes.
-  spec statements = making.find(tokens.read(phrase, @vocabulary, @house), @house)
   claim if every statement in statements { not statement.is_linked } {
-    result.ranges == ranges_in(statements, @house)
+    result.ranges == replay.ranges_in(statements, @house)
       and not result.dates_disagree
       and every at: Int { not built.was_narrowed(at) }
   }
 
   // There's a short date unless the dates disagree, or the making has no year to show, or has a gap
   // between alternatives.
-  spec words_read = tokens.read(phrase, @vocabulary, @house)
-  spec has_loose_or = gaps.has_unused_or(words_read, timeline_of(words_read, @house).1)
+  spec has_loose_or = gaps.has_unused_or(words_read, replay.used_by(statements, replayed.steps))
   claim result.short_date.is_empty()
     == (result.dates_disagree
       or short_dates.has_no_year_to_show(result.ranges)
@@ -149,7 +148,9 @@ export fn Reader.read(self, phrase: Str) -> Reading {
   claim never panics except [unused.gather]
 
   all = tokens.read(phrase, @vocabulary, @house)
-  (found, used) = timeline_of(all, @house)
+  said = making.find(all, @house)
+  Replay { timeline: found, steps } = replay.of(said, @house)
+  used = replay.used_by(said, steps)
   left_over = unused.gather(phrase, all, used)
   is_undated =
     found.ranges.is_empty() and left_over.is_empty() and all.any(token => token.word is :undated)
@@ -168,39 +169,4 @@ export fn Reader.read(self, phrase: Str) -> Reading {
     short_date,
     dates_disagree: found.dates_disagree,
   }
-}
-
-// Returns the dates that are found, and the positions of the tokens that they use.
-fn timeline_of(all: [Token], house: Conventions) -> (Timeline, Set<Size>) {
-  var found = Timeline.new(), used = Set<Size>()
-  said = making.find(all, house)
-  for done, statement in said {
-    invariant if every earlier in said[..done] { not earlier.is_linked } {
-      found.ranges == ranges_in(said[..done], house)
-        and not found.dates_disagree
-        and every at: Int { not found.was_narrowed(at) }
-    }
-
-    invariant every at, token in all {
-      if used.has(at) {
-        token.word is not :unknown
-          and if token.word is :mark(marks) | :trailing_mark(marks) { found.shows(marks) }
-      }
-    }
-
-    if found.add(statement, house) != :refused { used.extend(statement.tokens) }
-  }
-
-  (found, used)
-}
-
-spec fn ranges_in(said: [Statement], house: Conventions) -> List<Range> {
-  require every statement in said {
-    if statement.when is :written(drafts) { drafts.size > 0 }
-  }
-
-  last = said.last() else return []
-  earlier = ranges_in(said[..said.size - 1], house)
-  if earlier.size > Size.max_items() { return earlier }  // No real list is this long.
-  earlier + (meaning.ranges_of(last, earlier, ranges.origin_of(earlier), house) else [])
 }

@@ -5,9 +5,9 @@ import ./lists
 import ./meaning
 import ./neighbors
 import ./ranges { Range }
+import ./replay { Replay }
 import ./sides
 import ./statements { Hints, Statement, Tie }
-import ./timeline { Timeline }
 import ./tokens { Token }
 import ./years { Year }
 import ./dates
@@ -149,17 +149,20 @@ fn read_entries(all: [Token], commas: [Size], house: Conventions) -> List<Entry>
   }
 
   neighbors.link(edit said, all, house)
-  var found = Timeline.new(), entries = List<Entry>()
-  for statement in said {
+  said.retain(statement => statement.when is :written(_))
+  Replay { timeline: found, steps } = replay.of(said, house)
+  var entries = List<Entry>()
+  for done, statement in said {
     invariant every at, entry in entries {
       entry.position <= found.ranges.size
+        and (every step in steps[done..] { entry.position <= step.position })
         and every earlier in 0..at { entries[earlier].position <= entry.position }
     }
 
     :written(drafts) = statement.when else continue
     earliest = ranges.earliest_of(meaning.ranges_of(statement, [], none, house) else continue)
-    (start, end, position) = (drafts[0].start, drafts[drafts.size - 1].end, found.ranges.size)
-    if found.add(statement, house) is :narrowed | :too_wide and edit entries.last() is some(entry) {
+    (start, end, position) = (drafts[0].start, drafts[drafts.size - 1].end, steps[done].position)
+    if steps[done].outcome is :narrowed | :too_wide and edit entries.last() is some(entry) {
       (entry.end, entry.earliest) = (end, years.earlier_start(entry.earliest, earliest))
     } else {
       entries.push(Entry { tie: statement.tie, start, end, earliest, position })

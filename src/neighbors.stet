@@ -4,8 +4,8 @@ import ./clauses
 import ./conventions { Conventions }
 import ./lists
 import ./meaning
+import ./replay
 import ./statements { Hints, Statement }
-import ./timeline { Timeline }
 import ./tokens { Token }
 
 // Sets `is_linked` on each statement that only a comma or a bracket parts from a date of making.
@@ -16,7 +16,10 @@ pub fn link(edit said: List<Statement>, all: [Token], house: Conventions) {
   var unclear: List<Bool>? = none
   for at in 1..said.size {
     (start, end) = extent_of_pair(said[at - 1], said[at], all) else continue
-    if unclear is none { unclear = clauses.find_unclear(all, used_by(said, house)) }
+    if unclear is none {
+      unclear = clauses.find_unclear(all, replay.used_by(said, replay.of(said, house).steps))
+    }
+
     said[at].is_linked = unclear?.slice(start, end)?.has(true) == false
   }
 }
@@ -41,27 +44,15 @@ pub fn is_link(between: [Token]) -> Bool {
       == :open_bracket
 }
 
-// Returns the positions of the tokens in statements that aren't refused.
-fn used_by(said: [Statement], house: Conventions) -> Set<Size> {
-  proved require every statement in said { statement.has_drafts() }
-
-  var found = Timeline.new(), used = Set<Size>()
-  for statement in said {
-    if found.add(statement, house) != :refused { used.extend(statement.tokens) }
-  }
-
-  used
-}
-
 // Returns the positions of the statements in "17th or 19th century, 1750 ± 100", and of any that
 // narrow with them. The margin can neither be cut nor claim the years between the alternatives.
 pub fn find_wide_margins(said: [Statement], house: Conventions) -> Set<Size> {
   proved require every statement in said { statement.has_drafts() }
 
   if not said.any(it => it.is_linked) or not said.any(has_margin) { return Set() }
-  var found = Timeline.new(), refused = Set<Size>(), first = 0, is_too_wide = false
-  for at, statement in said {
-    match found.add(statement, house) {
+  var refused = Set<Size>(), first = 0, is_too_wide = false
+  for at, step in replay.of(said, house).steps {
+    match step.outcome {
       :narrowed => {}
       :too_wide => is_too_wide = true
       else => (first, is_too_wide) = (at, false)
@@ -113,11 +104,11 @@ fn between_pairs(commas: [Size], all: [Token], hints: Hints, house: Conventions)
   if commas.is_empty() { return [] }
   var said = statements.find(all, house.latest_year, hints.parted_at(commas))
   link(edit said, all, house)
-  var found = Timeline.new(), pairs_at = Set<Size>(), previous_end: Size? = none
-  for statement in said {
-    is_pair = found.add(statement, house) is not :refused | :alone
-    if is_pair and previous_end is some(end) { pairs_at.add(end) }
-    previous_end = statement.end()
+  steps = replay.of(said, house).steps
+  var pairs_at = Set<Size>()
+  for at in 1..said.size {
+    is_pair = steps[at].outcome is not :refused | :alone
+    if is_pair and said[at - 1].end() is some(end) { pairs_at.add(end) }
   }
 
   commas.filter(comma => pairs_at.has(comma))

@@ -7,8 +7,8 @@ import ./grammar { Core, Draft }
 import ./lists
 import ./neighbors
 import ./nesting { Periods }
+import ./replay
 import ./statements { Statement }
-import ./timeline { Timeline }
 import ./tokens { Token }
 
 // What stands between two dates.
@@ -224,9 +224,10 @@ pub fn find_unnarrowed(said: [Statement], all: [Token], house: Conventions) -> S
 
   if not said.any(statement => statement.tie == :side) { return Set() }
   junctions = junctions_before(said, all)
-  var found = Timeline.new(), rows = List<Row>()
+  steps = replay.of(said, house).steps
+  var rows = List<Row>()
   for at, statement in said {
-    outcome = found.add(statement, house)
+    outcome = steps[at].outcome
     is_side = statement.tie == :side
     if outcome is :alone | :refused and not is_side and junctions[at].link == :other {
       rows.push(Row { start: at, end: at })
@@ -237,7 +238,7 @@ pub fn find_unnarrowed(said: [Statement], all: [Token], house: Conventions) -> S
       outcome == :alone and (at == row.start or (is_side and junctions[at].link == :choice))
     } else {
       // A label that names the event within a pair wouldn't read back as a side.
-      outcome == :narrowed and junctions[at].link == :comma and not found.names_event_in_pair()
+      outcome == :narrowed and junctions[at].link == :comma and not steps[at].names_event
     }
 
     row.end = at + 1
