@@ -5,6 +5,7 @@ import ./lists
 import ./meaning
 import ./neighbors
 import ./ranges { Range }
+import ./refusals
 import ./replay { Replay }
 import ./sides
 import ./statements { Hints, Statement, Tie }
@@ -36,16 +37,7 @@ pub fn find(all: [Token], house: Conventions) -> List<Statement> {
   }
 
   neighbors.link(edit said, all, house)
-  refused = neighbors.find_wide_margins(said, house).union(sides.find_unnarrowed(said, all, house))
-  if refused.is_empty() { return said }
-
-  var kept = List<Statement>()
-  for at, statement in said {
-    if refused.has(at) { continue }
-    kept.push(Statement { ..statement, is_linked: statement.is_linked and not refused.has(at - 1) })
-  }
-
-  kept
+  refusals.apply(said, all, house)
 }
 
 // Returns how to read the phrase again, if that may give it a date of making.

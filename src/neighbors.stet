@@ -44,33 +44,6 @@ pub fn is_link(between: [Token]) -> Bool {
       == :open_bracket
 }
 
-// Returns the positions of the statements in "17th or 19th century, 1750 ± 100", and of any that
-// narrow with them. The margin can neither be cut nor claim the years between the alternatives.
-pub fn find_wide_margins(said: [Statement], house: Conventions) -> Set<Size> {
-  proved require every statement in said { statement.has_drafts() }
-
-  if not said.any(it => it.is_linked) or not said.any(has_margin) { return Set() }
-  var refused = Set<Size>(), first = 0, is_too_wide = false
-  for at, step in replay.of(said, house).steps {
-    match step.outcome {
-      :narrowed => {}
-      :too_wide => is_too_wide = true
-      else => (first, is_too_wide) = (at, false)
-    }
-
-    if is_too_wide {
-      for within in first..=at { refused.add(within) }
-      first = at
-    }
-  }
-
-  refused
-}
-
-fn has_margin(statement: Statement) -> Bool {
-  statement.when is :written(drafts) and drafts.any(draft => draft.margin is not none)
-}
-
 // Returns the commas that join a pair into one statement, in order. Parting it there gives each of
 // its dates its own marks. `hints` are those that `said` was found with.
 pub fn find_partings(

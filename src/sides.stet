@@ -1,18 +1,17 @@
 // Finds each "or" that parts two sides with periods of their own, as in "Ming dynasty, 15th
 // century, or Qing dynasty, 19th century". Any other only joins the two dates beside it.
 
-import ./conventions { Conventions, Slash }
+import ./conventions { Slash }
 import ./dates { Date }
 import ./grammar { Core, Draft }
 import ./lists
 import ./neighbors
 import ./nesting { Periods }
-import ./replay
 import ./statements { Statement }
 import ./tokens { Token }
 
 // What stands between two dates.
-type Link =
+pub type Link =
   | comma   // Or a bracket, with no words but marks.
   | choice  // An "or" that may part two sides.
   | slash   // It may too, but only if they couldn't be anything else.
@@ -133,9 +132,9 @@ fn is_finer(item: Item, previous: Item) -> Bool {
 }
 
 // What stands between two statements. `opened` is how many more brackets it opens than it closes.
-data Junction { link: Link = :other, start: Size = 0, opened: Int = 0 }
+pub data Junction { link: Link = :other, start: Size = 0, opened: Int = 0 }
 
-fn junctions_before(said: [Statement], all: [Token]) -> List<Junction> {
+pub fn junctions_before(said: [Statement], all: [Token]) -> List<Junction> {
   claim result.size == said.size
 
   used = Set.of(said.flat_map(statement => statement.tokens))
@@ -215,45 +214,3 @@ fn may_part(one: Draft, next: Draft, has_bc: Bool, all: [Token]) -> Bool {
     or (one.era is not none and next.era is not none)
     or tokens.word_at(all, next.start) is :comma | :dash
 }
-
-// Returns the positions of the statements in each row that has sides, unless each side is just two
-// dates that narrow, or the last is one. Kept apart, its periods would claim the years between its
-// finer dates.
-pub fn find_unnarrowed(said: [Statement], all: [Token], house: Conventions) -> Set<Size> {
-  proved require every statement in said { statement.has_drafts() }
-
-  if not said.any(statement => statement.tie == :side) { return Set() }
-  junctions = junctions_before(said, all)
-  steps = replay.of(said, house).steps
-  var rows = List<Row>()
-  for at, statement in said {
-    outcome = steps[at].outcome
-    is_side = statement.tie == :side
-    if outcome is :alone | :refused and not is_side and junctions[at].link == :other {
-      rows.push(Row { start: at, end: at })
-    }
-
-    edit row = rows.last() else continue
-    is_in_place = if (at - row.start) % 2 == 0 {
-      outcome == :alone and (at == row.start or (is_side and junctions[at].link == :choice))
-    } else {
-      // A label that names the event within a pair wouldn't read back as a side.
-      outcome == :narrowed and junctions[at].link == :comma and not steps[at].names_event
-    }
-
-    row.end = at + 1
-    if is_side { row.has_sides = true }
-    if not is_in_place or not statement.is_one_date() { row.is_sound = false }
-  }
-
-  var refused = Set<Size>()
-  for row in rows {
-    if not row.has_sides or row.is_sound { continue }
-    for at in row.start..row.end { refused.add(at) }
-  }
-
-  refused
-}
-
-// The statements from `start` to `end`, which only commas, brackets and "or" link.
-data Row { start: Size, end: Size, has_sides: Bool = false, is_sound: Bool = true }
