@@ -4,7 +4,7 @@ must only panic explicitly
 
 import ./src/conventions { BadConventions, Conventions }
 import ./src/gaps
-import ./src/making
+import ./src/pipeline
 import ./src/ranges { Range }
 import ./src/replay { Replay }
 import ./src/short_dates
@@ -52,7 +52,7 @@ export fn Reader.read(self, phrase: Str) -> Reading {
 
   // The label has the wording of each range that wasn't narrowed, and its doubt comes first.
   spec words_read = tokens.read(phrase, @vocabulary, @house)
-  spec statements = making.find(words_read, @house)
+  spec statements = pipeline.find(words_read, @house)
   spec replayed = replay.of(statements, @house)
   spec built = replayed.timeline
   claim result.ranges == built.ranges
@@ -148,7 +148,7 @@ export fn Reader.read(self, phrase: Str) -> Reading {
   claim never panics except [unused.gather]
 
   all = tokens.read(phrase, @vocabulary, @house)
-  said = making.find(all, @house)
+  said = pipeline.find(all, @house)
   Replay { timeline: found, steps } = replay.of(said, @house)
   used = replay.used_by(said, steps)
   left_over = unused.gather(phrase, all, used)

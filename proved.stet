@@ -4,8 +4,8 @@
 
 import ./src/conventions { Conventions }
 import ./src/grammar { Draft }
-import ./src/making
 import ./src/meaning
+import ./src/pipeline
 import ./src/ranges { Range }
 import ./src/statements { Statement }
 import ./src/tokens { Token }
@@ -18,7 +18,7 @@ spec fn place_of(drafts: [Draft], at: Size, house: Conventions) -> Int {
 
 // A mark that's written in a date is on that date's own range, and on those joined on after it.
 pub proof fn marks_stay_on_their_dates(all: [Token], earlier: [Range], house: Conventions) {
-  claim every statement in making.find(all, house) {
+  claim every statement in pipeline.find(all, house) {
     if statement.when is :written(drafts)
         and meaning.ranges_of(statement, earlier, ranges.origin_of(earlier), house) is some(made) {
       every at, draft in drafts {
@@ -37,7 +37,7 @@ pub proof fn marks_stay_on_their_dates(all: [Token], earlier: [Range], house: Co
 // What follows an "or" gets a new range, unless it has an open end that the "or" may be part of. So
 // does what follows a slash, unless the house makes that a span.
 pub proof fn or_never_makes_a_span(all: [Token], earlier: [Range], house: Conventions) {
-  claim every statement in making.find(all, house) {
+  claim every statement in pipeline.find(all, house) {
     if statement.when is :written(drafts)
         and meaning.ranges_of(statement, earlier, ranges.origin_of(earlier), house) is some(made) {
       every at in 1..drafts.size {
@@ -54,7 +54,7 @@ pub proof fn or_never_makes_a_span(all: [Token], earlier: [Range], house: Conven
 
 // "Or later" and "onward" leave their date with no last year, and "or earlier" with no first.
 pub proof fn open_ends_stay_open(all: [Token], earlier: [Range], house: Conventions) {
-  claim every statement in making.find(all, house) {
+  claim every statement in pipeline.find(all, house) {
     if statement.when is :written(drafts)
         and meaning.ranges_of(statement, earlier, ranges.origin_of(earlier), house) is some(made) {
       every at, draft in drafts {

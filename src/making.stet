@@ -3,45 +3,22 @@
 import ./conventions { Conventions }
 import ./lists
 import ./meaning
-import ./neighbors
 import ./ranges { Range }
-import ./refusals
 import ./replay { Replay }
-import ./sides
 import ./statements { Hints, Statement, Tie }
 import ./tokens { Token }
 import ./years { Year }
-import ./dates
 
-// Returns the phrase's statements, each with the event that it's finally given, and linked to any
-// that it may be a pair with.
-pub fn find(all: [Token], house: Conventions) -> List<Statement> {
-  claim every statement in result { statement.is_faithful_to(all) }
-
-  var hints = Hints {}
-  var said = statements.find(all, house.latest_year, hints)
-  if hints_for(said, all, house) is some(better) {
-    hints = better
-    said = statements.find(all, house.latest_year, hints)
-  }
-
-  links = sides.find(said, all, house.slash)
-  if not links.is_empty() {
-    hints.add_sides(links)
-    said = statements.find(all, house.latest_year, hints)
-  }
-
-  commas = neighbors.find_partings(said, all, hints, house)
-  if not commas.is_empty() {
-    said = statements.find(all, house.latest_year, hints.parted_at(commas))
-  }
-
-  neighbors.link(edit said, all, house)
-  refusals.apply(said, all, house)
+// Where a phrase's date of making may be.
+pub type Search {
+  // The commas among an event's dates that could lead to it.
+  commas: List<Size>,
+  // The position after a first date that's the object's if no other is, as in "1850 (restored)".
+  described: Size?,
 }
 
-// Returns how to read the phrase again, if that may give it a date of making.
-fn hints_for(said: [Statement], all: [Token], house: Conventions) -> Hints? {
+// Returns none if the phrase has a date of making, or no date that could be one.
+pub fn plan_search(said: [Statement], house: Conventions) -> Search? {
   proved require every statement in said { statement.has_drafts() }
 
   if not said.any(may_be_objects) { return none }
@@ -58,7 +35,23 @@ fn hints_for(said: [Statement], all: [Token], house: Conventions) -> Hints? {
     found.append(made)
   }
 
-  find_earlier_date(said, all, house) else Hints { described: try described }
+  Search { commas: said.flat_map(partings_in), described }
+}
+
+// Only dates of making narrow, so each one that could be the object's is tried as that.
+pub fn Search.hints_for_trial(self) -> Hints { Hints { partings: @commas, assumes_making: true } }
+
+// Returns the hints that give the phrase a date of making, if any do. `trial` has the statements
+// that were found for the trial, and linked.
+pub fn Search.finish(
+  self,
+  take trial: List<Statement>,
+  all: [Token],
+  house: Conventions,
+) -> Hints? {
+  proved require every statement in trial { statement.has_drafts() }
+
+  find_earlier_date(entries_of(trial, house), @commas, all) else Hints { described: try @described }
 }
 
 // Whether a date that it gives to another event could be the object's. That's seldom so, and asking
@@ -77,10 +70,7 @@ fn partings_in(statement: Statement) -> List<Size> {
 }
 
 // Finds the last date of "acquired 1950, 18th century" or "acquired 1950, 1750".
-fn find_earlier_date(said: [Statement], all: [Token], house: Conventions) -> Hints? {
-  commas = said.flat_map(partings_in)
-  entries = read_entries(all, commas, house)
-
+fn find_earlier_date(entries: [Entry], commas: [Size], all: [Token]) -> Hints? {
   // The first year of all the dates that the last event has had, unless that's open.
   var begins: Year? = none, start = 0
   for at, entry in entries {
@@ -130,17 +120,10 @@ data Entry {
   position: Size,
 }
 
-// Reads the phrase with its dates parted at these commas, and leaves out any that are refused.
-fn read_entries(all: [Token], commas: [Size], house: Conventions) -> List<Entry> {
-  var hints = Hints { partings: commas }
-  var said = find_as_made(all, hints, house)
-  links = sides.find(said, all, house.slash)
-  if not links.is_empty() {
-    hints.add_sides(links)
-    said = find_as_made(all, hints, house)
-  }
+// Leaves out the dates that are refused, and the events that are only "later".
+fn entries_of(take said: List<Statement>, house: Conventions) -> List<Entry> {
+  proved require every statement in said { statement.has_drafts() }
 
-  neighbors.link(edit said, all, house)
   said.retain(statement => statement.when is :written(_))
   Replay { timeline: found, steps } = replay.of(said, house)
   var entries = List<Entry>()
@@ -165,14 +148,4 @@ fn read_entries(all: [Token], commas: [Size], house: Conventions) -> List<Entry>
   for at in reverse 0..entries.size { entries[at].ranges = rest.split_off(entries[at].position) }
 
   entries
-}
-
-// Only dates of making narrow, so each one that could be the object's is tried as that.
-fn find_as_made(all: [Token], hints: Hints, house: Conventions) -> List<Statement> {
-  var said = statements.find(all, house.latest_year, hints)
-  for edit statement in said {
-    if statement.tie != :event { statement.topic = dates.made }
-  }
-
-  said
 }

@@ -5,7 +5,7 @@ import ./conventions { Conventions }
 import ./lists
 import ./meaning
 import ./replay
-import ./statements { Hints, Statement }
+import ./statements { Statement }
 import ./tokens { Token }
 
 // Sets `is_linked` on each statement that only a comma or a bracket parts from a date of making.
@@ -44,22 +44,13 @@ pub fn is_link(between: [Token]) -> Bool {
       == :open_bracket
 }
 
-// Returns the commas that join a pair into one statement, in order. Parting it there gives each of
-// its dates its own marks. `hints` are those that `said` was found with.
-pub fn find_partings(
-  said: [Statement],
-  all: [Token],
-  hints: Hints,
-  house: Conventions,
-) -> List<Size> {
-  commas = said.flat_map(statement => commas_to_try(statement, house))
-
-  // A list that's put back together may no longer suit the date before it.
-  kept = between_pairs(commas, all, hints, house)
-  if kept == commas { kept } else { between_pairs(kept, all, hints, house) }
+// Returns the commas that may join a pair into one statement, in order. Parting it there gives each
+// of its dates its own marks.
+pub fn commas_to_try(said: [Statement], house: Conventions) -> List<Size> {
+  said.flat_map(statement => commas_in(statement, house))
 }
 
-fn commas_to_try(statement: Statement, house: Conventions) -> List<Size> {
+fn commas_in(statement: Statement, house: Conventions) -> List<Size> {
   :written(drafts) = statement.when else return []
   if statement.topic.role != :making or drafts.size < 2 { return [] }
   commas = lists.commas_of_pairs(drafts)
@@ -72,11 +63,10 @@ fn commas_to_try(statement: Statement, house: Conventions) -> List<Size> {
   }
 }
 
-// Reads the phrase with its dates parted at these commas, and returns the ones that part a pair.
-fn between_pairs(commas: [Size], all: [Token], hints: Hints, house: Conventions) -> List<Size> {
-  if commas.is_empty() { return [] }
-  var said = statements.find(all, house.latest_year, hints.parted_at(commas))
-  link(edit said, all, house)
+// Returns the commas that part a pair, given statements that were parted at all of them and linked.
+pub fn between_pairs(commas: [Size], said: [Statement], house: Conventions) -> List<Size> {
+  proved require every statement in said { statement.has_drafts() }
+
   steps = replay.of(said, house).steps
   var pairs_at = Set<Size>()
   for at in 1..said.size {

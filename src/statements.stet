@@ -89,16 +89,18 @@ pub data Hints {
   making: (Size, Size)? = none,
   // The positions of the links that part two sides, in order. Each is a parting too.
   sides: List<Size> = [],
+  // Whether each date with no event of its own is to be tried as the object's.
+  assumes_making: Bool = false,
 }
 
-pub fn Hints.parted_at(self, commas: [Size]) -> Hints {
-  Hints { ..self, partings: (@partings + commas).sorted() }
+pub fn Hints.add_partings(edit self, commas: [Size]) {
+  @partings.extend(commas)
+  @partings.sort()
 }
 
 pub fn Hints.add_sides(edit self, links: [Size]) {
   @sides.extend(links)
-  @partings.extend(links)
-  @partings.sort()
+  @add_partings(links)
 }
 
 // A number after `latest_year` isn't a date.
