@@ -1,12 +1,13 @@
 // Settles what a phrase's tokens say.
 //
-// `statements.find` reads from left to right, but some things only show once there are statements
+// `finder.find` reads from left to right, but some things only show once there are statements
 // to look at. So a stage looks at one attempt, and if it learns something, the statements are found
 // again with that as a hint. They aren't mended in place, since parting two dates also changes
 // which of them gets each mark. Most phrases need just the first attempt.
 
 import ./conventions { Conventions }
 import ./dates
+import ./finder/finder
 import ./making
 import ./neighbors
 import ./refusals
@@ -46,7 +47,7 @@ fn Attempt.new(all: [Token], house: Conventions, take hints: Hints) -> Attempt {
 }
 
 fn Attempt.find_statements(edit self) {
-  var said = statements.find(@all, @house.latest_year, @hints)
+  var said = finder.find(@all, @house.latest_year, @hints)
   if @hints.assumes_making {
     for edit statement in said {
       if statement.tie != :event { statement.topic = dates.made }

@@ -1,9 +1,9 @@
 // Remembers which date a margin may belong to, when other words part the two, as in
 // "1200 (TL) ± 100". The grammar only reads a margin that stands beside its year.
 
-import ./grammar { StatedMargin }
-import ./tokens { Token }
-import ./vocabulary { Word }
+import ../grammar { StatedMargin }
+import ../tokens { Token }
+import ../vocabulary { Word }
 
 // A date that came earlier in the phrase.
 pub data Anchor {

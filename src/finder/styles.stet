@@ -1,6 +1,6 @@
 // Finds the words after a date that say it's a style's.
 
-import ./tokens { Token }
+import ../tokens { Token }
 
 // Whether "style" or "(style)" stands at `at`, and says that the date before it is a style's.
 pub fn is_named_at(all: [Token], at: Size) -> Bool {

@@ -1,0 +1,681 @@
+// Finds the dates in a phrase, and decides what the words around them say about each one.
+
+import ../dates { Certainty, Topic }
+import ../grammar { Draft }
+import ../lists
+import ../statements { Hints, Statement, Tie, Waiting }
+import ../tokens { Token }
+import ../vocabulary { Direction, Marks, Reason, Word }
+import ./anchors { Anchor }
+import ./styles
+
+// A number after `latest_year` isn't a date.
+pub fn find(all: [Token], latest_year: Int, hints: Hints) -> List<Statement> {
+  claim every statement in result { statement.is_faithful_to(all) }
+
+  var finder = Finder { all, latest_year, hints }, at = 0
+  while at < all.size {
+    word = all[at].word
+    if finder.end_side(at) is some(end) {
+      at = end
+    } else if finder.refuse_parted_margin(at) is some(end) {
+      at = end
+    } else if finder.add_parted_open_end(at) is some(end) {
+      at = end
+    } else if word is :mark(_) | :trailing_mark(_) {
+      finder.add_mark(at)
+      at += 1
+    } else if is_leading_mark(all, at) {
+      finder.add_mark(at + 1)
+      at += 3
+    } else if finder.read_date(at) is some((drafts, end)) {
+      at = finder.add_date(drafts, at, end)
+    } else {
+      finder.add_word(at)
+      at += 1
+    }
+  }
+
+  finder.end_sentence()
+  finder.unspoiled()
+}
+
+// Whether a mark in brackets begins its clause, as in "1750, (probably) restored 1950".
+fn is_leading_mark(all: [Token], at: Size) -> Bool {
+  tokens.word_at(all, at) is :open_bracket
+    and tokens.word_at(all, at + 1) is :mark(_) | :trailing_mark(_)
+    and tokens.word_at(all, at + 2) is :close_bracket
+    and tokens.word_at(all, at - 1) is :comma | :stop
+}
+
+// Whether an "or" outside any date makes the next date just one of the possibilities.
+type Choice = absent | in_clause | in_sentence
+
+// The word for an event that has no date yet, with the marks that will go to that date.
+type Lead { at: Size, waiting: Waiting = Waiting {}, is_later: Bool = false }
+
+// Whether only a colon or words such as "probably" part it from the date at `start`.
+fn Lead.is_straight_before(self, all: [Token], start: Size) -> Bool {
+  between = all.slice(@at + 1, start) else return false
+  between.all(token => {
+    token.is_colon
+      or token.word is :mark(_) | :trailing_mark(_) | :direction(_) | :verb(_)
+      or token.word is :open_bracket | :close_bracket
+  })
+}
+
+// Where a bracket opened, and what to go back to when it closes.
+type Bracket { at: Size, topic: Topic, anchor: Anchor? }
+
+// Periods with commas between them, which the grammar reads apart if one lies within another.
+// `first` is the position of the first one's statement.
+type PeriodList { first: Size, follows_style: Bool }
+
+type Finder {
+  all: [Token],
+  latest_year: Int,
+  hints: Hints,
+  found: List<Statement> = [],
+  // The marks in this clause that no date has taken yet.
+  loose: Waiting = Waiting {},
+  // The same, from clauses that have ended.
+  stray: Waiting = Waiting {},
+  // An event goes on applying to the end of its sentence or its brackets.
+  topic: Topic = dates.made,
+  lead: Lead? = none,
+  // The position of a "later" that no event has taken yet.
+  later: Size? = none,
+  brackets: List<Bracket> = [],
+  // The positions of the statements in brackets that name no event, until an open end follows them.
+  in_brackets: List<Size> = [],
+  // The position after the last date that was found.
+  end_of_date: Size? = none,
+  // The position of the statement that the last one says again, as in "Edo period (1700-1750)".
+  restated: Size? = none,
+  // The last date, and the one before the last brackets, as in "1200 (Oxford, 1987) ± 100".
+  anchor: Anchor? = none,
+  outer_anchor: Anchor? = none,
+  sentence_has_date: Bool = false,
+  clause_has_date: Bool = false,
+  clause_has_lead: Bool = false,
+  // Why the next date will be refused, if it will be.
+  spoils_next: Reason? = none,
+  // In "1880 in the style of Louis XV (1715-1774)", the rest of the clause describes the style,
+  // with its brackets. This is how many were open where that began.
+  style_depth: Size? = none,
+  // The list that the last date ended, if that was a period.
+  periods: PeriodList? = none,
+  choice: Choice = :absent,
+  // Whether the next date begins a side.
+  awaits_side: Bool = false,
+}
+  // However marks are passed about, none is parted from the word that it came from.
+  claim every statement in @found { statement.is_faithful_to(@all) }
+  claim @loose.is_faithful_to(@all) and @stray.is_faithful_to(@all)
+  claim if @lead is some(lead) {
+    lead.waiting.is_faithful_to(@all) and tokens.word_at(@all, lead.at) is :verb(_) | :noun(_)
+  }
+  claim if @later is some(at) { tokens.word_at(@all, at) is :direction(_) }
+  claim if @restated is some(at) { at < @found.size }
+  claim every method { identical(@all, old @all) }
+
+fn Finder.word(self, at: Int) -> Word { tokens.word_at(@all, at) }
+
+fn Finder.add_mark(edit self, at: Size) {
+  :mark(marks) | :trailing_mark(marks) = @word(at) else return
+  @loose.marks.add(marks)
+  @loose.tokens.push(at)
+  if @word(at) is :trailing_mark(_) { @loose.may_trail = true }
+}
+
+// Reads the link at `at` if it parts two sides, and returns the position after its "or".
+fn Finder.end_side(edit self, at: Size) -> Size? {
+  claim if result is some(end) { at < end }
+
+  if @hints.sides.get(@hints.sides.partition_point(link => link < at)) != at { return none }
+  choice =
+    at + try (try @all.slice(at, @all.size)).find_where(token => token.word is :otherwise | :slash)
+  @end_clause()
+  edit last = @found.last() else return none
+  last.tokens.push(choice)
+  if tokens.word_at(@all, at) is :dash { last.tokens.push(at) }
+  @awaits_side = true
+  choice + 1
+}
+
+// Reads the joined drafts at `start`, but stops at a comma that parts the object's from others.
+fn Finder.read_date(self, start: Size) -> (List<Draft>, Size)? {
+  claim if result is some((drafts, end)) { start < end and are_drafts_of(drafts, @all, start, end) }
+
+  limit = @hints.partings.get(@hints.partings.partition_point(at => at < start)) else @all.size
+  (drafts, end) = try grammar.read_drafts(@all.first_items(limit), start)
+  comma = if @spoils_next == :style and not styles.ends_list_with_name(@all, end) {
+    lists.partings(drafts).first()
+  } else if styles.is_named_at(@all, end) {
+    lists.partings(drafts).last()
+  } else if grammar.is_size(@all, end) {
+    lists.parting_before_size(drafts)
+  } else if @bracketed_event(start, end) is some((topic, _)) {
+    // "Acquired 1950, 500 BC (made)" is parted just as it would be without its brackets.
+    is_objects = topic.role == :making and @lead is not none and @topic.role != :making
+    (if is_objects { lists.partings_after_event(drafts) } else { lists.partings(drafts) }).last()
+  } else if trailing_noun(@all, end) is not none and not @opens_event(start) {
+    // In "18th century, 19th or 20th century repairs", the list would leave the object no date.
+    is_first_date = @anchor?.statement is none
+    lists.partings(drafts).last()
+      else if is_first_date { lists.first_parting(drafts) } else { none }
+  } else {
+    none
+  }
+
+  if comma is some(at) { grammar.read_drafts(@all.first_items(at), start) } else { (drafts, end) }
+}
+
+// Whether "with" or "later" says that an event's dates begin at `at`.
+fn Finder.opens_event(self, at: Size) -> Bool { @word(at - 1) is :along_with or @later is not none }
+
+spec fn are_drafts_of(drafts: [Draft], all: [Token], start: Size, end: Size) -> Bool {
+  grammar.are_faithful(drafts, all)
+    and drafts[0].start == start
+    and drafts[drafts.size - 1].end == end
+}
+
+// Adds the date that's written from `start` to `end`, and returns where to go on reading.
+fn Finder.add_date(edit self, take drafts: List<Draft>, start: Size, end: Size) -> Size {
+  proved require are_drafts_of(drafts, @all, start, end)
+  claim result >= end
+
+  is_date = drafts.any(draft => draft.may_be_date(@latest_year))
+  bracketed = if is_date { @take_bracketed_event(drafts, start, end) } else { none }
+  last_topic = bracketed.map(event => event.0) else @event_of_alternative(drafts, start, end)
+  tie: Tie = if bracketed is none or @awaits_side { @tie_of(start, end) } else { :event }
+  is_last_style = @add_to_period_list(drafts, start, end)
+  fills_gap = is_date and tie != :side and @offer_in_place_of_anchor(drafts, start)
+  is_margin = @move_anchor(drafts, start, end)
+
+  // A side that's no date is kept, so that the other sides are refused with it.
+  is_spoiled = is_margin or fills_gap or (not is_date and tie != :side)
+  var statement = Statement { topic: @topic, when: :written(drafts), last_topic, tie, is_spoiled }
+  var next = end
+  if @hints.making is some((from, to)) and from <= start < to { statement.topic = dates.made }
+  if bracketed is some((_, at)) { statement.tokens.push(at) }
+  if @lead is none and trailing_noun(@all, end) is some(topic) {
+    statement.topic = topic
+    if @later is some(later) { statement.tokens.push(later) }
+    next += 1
+  } else if @style_depth is not none {
+    statement.is_spoiled = true
+  }
+
+  statement.tokens.extend(known_words(@all, start, next))
+  restated = @restated_by(statement.topic)
+  if restated is some(at) {
+    statement.marks.add(Marks { certainty: @found[at].certainty() })
+  }
+
+  @loose.give_to(edit statement)
+  statement.aside.take_over(edit @stray)
+  if not @brackets.is_empty() and tie != :event and last_topic is none {
+    @in_brackets.push(@found.size)
+  }
+
+  @add_statement(statement)
+  @restated = restated
+  if is_last_style { @spoil_period_list() }
+  (@end_of_date, @sentence_has_date, @clause_has_date, @later) = (next, true, true, none)
+  @awaits_side = false
+  next
+}
+
+fn Finder.tie_of(self, start: Size, end: Size) -> Tie {
+  if @awaits_side { return :side }
+  if @lead is not none or trailing_noun(@all, end) is not none { return :event }
+  if @offered_for(start) is not none { return :alternative }
+  link = @link_before(start) else return :nothing
+  is_bracketed = @word(link) is :open_bracket and @end_of_date == link
+  if @word(link) is :also or is_bracketed { :addition } else { :nothing }
+}
+
+// Returns the position of the word before the date at `start` and its marks.
+fn Finder.link_before(self, start: Size) -> Size? {
+  @all.first_items(start).find_last_where(token => token.word is not :mark(_))
+}
+
+// Returns the event in "1850 (restored)" and its position, unless the date before it is refused.
+fn Finder.bracketed_event(self, start: Size, end: Size) -> (Topic, Size)? {
+  claim if result is some((_, at)) { tokens.word_at(@all, at) is :verb(_) | :noun(_) }
+
+  if @hints.described == end or @spoils_next is not none { return none }
+  opening = try end_of_wording(@all, start, end)
+  if @word(opening) is not :open_bracket or @word(opening + 2) is not :close_bracket { return none }
+  :verb(topic) | :noun(topic) = @word(opening + 1) else return none
+  (topic, opening + 1)
+}
+
+// Returns the position of the next word after a date. The grammar leaves the last bracket of "1850
+// (or 1860)" and the mark of "1850 ca." unread, though they're part of it.
+fn end_of_wording(all: [Token], start: Size, end: Size) -> Size? {
+  last = all.slice(start, end)?.last_where(token => token.word is :open_bracket | :close_bracket)
+  is_closing = last?.word == :open_bracket and tokens.word_at(all, end) is :close_bracket
+  from = if is_closing { end + 1 } else { end }
+  from + try (try all.slice(from, all.size)).find_where(token => token.word is not :mark(_))
+}
+
+// Returns that event, unless the drafts have their own event, as in "cast 1925 (restored)". One
+// that's further off, as in "painted wood, 1750 (made)", is left with no date.
+fn Finder.take_bracketed_event(
+  edit self,
+  drafts: [Draft],
+  start: Size,
+  end: Size,
+) -> (Topic, Size)? {
+  claim if result is some((_, at)) { tokens.word_at(@all, at) is :verb(_) | :noun(_) }
+
+  (topic, at) = try @bracketed_event(start, end)
+  if lists.is_one_date(drafts) {
+    if @lead is some(lead) and lead.is_straight_before(@all, start) { return none }
+    if @lead is some(lead) and lead.is_later { @give_up_on_date() }
+    if edit @lead is some(lead) { lead.at = at }
+  }
+
+  (topic, at)
+}
+
+// The event in "1850 (restored) or 1860" is 1860's too.
+fn Finder.event_of_alternative(self, drafts: [Draft], start: Size, end: Size) -> Topic? {
+  topic = try (try @found.get(try @offered_for(start))).last_topic
+  if lists.is_one_date(drafts) and trailing_noun(@all, end) is none { topic } else { none }
+}
+
+// Returns the positions from `start` to `end`, but for the "slightly" of "or slightly later".
+fn known_words(all: [Token], start: Size, end: Size) -> List<Size> {
+  claim every at in result {
+    start <= at < end and tokens.word_at(all, at) is not :unknown
+  }
+
+  var known = List<Size>()
+  for at in start..end {
+    if tokens.word_at(all, at) is not :unknown { known.push(at) }
+  }
+
+  known
+}
+
+// A date in brackets says the one just before them again, unless it has an event of its own.
+fn Finder.restated_by(self, topic: Topic) -> Size? {
+  claim if result is some(at) { at < @found.size }
+
+  bracket = try @brackets.last()
+  is_same = @end_of_date == bracket.at and @lead is none and (try @found.last()).topic == topic
+  if is_same { @found.size - 1 } else { none }
+}
+
+// If the date at `start` is an alternative to the last one, as in "1850 (Paris) or 1860", this
+// returns the position of that one's statement.
+fn Finder.offered_for(self, start: Size) -> Size? {
+  link = try @link_before(start)
+  if @word(link) is not :otherwise | :slash or @lead is not none { return none }
+  if not @sentence_has_date and @word(link - 1) is not :stop { return none }
+  (@outer_anchor else @anchor)?.statement
+}
+
+// Doubts the date that the drafts are an alternative to, if there's one. Returns whether an open
+// end would fill the gap between them, which spoils both.
+fn Finder.offer_in_place_of_anchor(edit self, drafts: [Draft], start: Size) -> Bool {
+  at = @offered_for(start) else return false
+  edit other = @found.get(at) else return false
+  :written(others) = other.when else return false
+  fills_gap = grammar.is_bare_from(others.last_items(1)) or grammar.is_bare_from(drafts)
+  other.marks.add(vocabulary.possibly)
+  if fills_gap { other.is_spoiled = true }
+  fills_gap
+}
+
+// Makes the drafts the anchor, unless they're only a code or a small number. Returns whether they
+// hold the last anchor's margin, as "BC ± 150" does in "2500 cal BC ± 150".
+fn Finder.move_anchor(edit self, drafts: [Draft], start: Size, end: Size) -> Bool {
+  is_code = @spoils_next is some(:size | :other)
+    or not drafts.any(draft => draft.may_be_date(Int.max_value()))
+  var is_margin = false
+  for at in start..end {
+    if not is_code and vocabulary.is_core(@word(at)) { break }
+    if @refuse_parted_margin(at) is not none { is_margin = true }
+  }
+
+  if is_code {
+    if drafts.any(draft => draft.core is not :missing) { @anchor = anchors.after_code(@anchor) }
+  } else {
+    @anchor = Anchor { statement: @found.size, year: drafts.last()?.core.year() }
+    @outer_anchor = none
+  }
+
+  is_margin
+}
+
+// Returns whether the drafts end a list of styles, as in "Tudor, Georgian or Victorian style".
+fn Finder.add_to_period_list(edit self, drafts: [Draft], start: Size, end: Size) -> Bool {
+  if not drafts.all(draft => draft.core is :period(_, _)) {
+    @periods = none
+    return false
+  }
+
+  follows_comma = @end_of_date == start - 1 and @word(start - 1) is :comma
+  list = (if follows_comma { @periods } else { none })
+    else PeriodList { first: @found.size, follows_style: @spoils_next == :style }
+  @periods = list
+  drafts.any(lists.ends_list) and (list.follows_style or styles.is_named_at(@all, end))
+}
+
+fn Finder.spoil_period_list(edit self) {
+  edit list = @periods else return
+  for at in list.first..@found.size { @found[at].is_spoiled = true }
+  list.first = @found.size
+}
+
+// Adds a statement, with what the words before it have said about it.
+fn Finder.add_statement(edit self, take statement: Statement) {
+  proved require statement.is_faithful_to(@all)
+
+  if @lead.take() is some(lead) {
+    statement.marks.add(lead.waiting.marks)
+    statement.tokens.extend(lead.waiting.tokens + [lead.at])
+  }
+
+  if @choice != :absent { statement.marks.add(vocabulary.possibly) }
+  if @spoils_next is not none { statement.is_spoiled = true }
+  @found.push(statement)
+  (@spoils_next, @choice, @clause_has_lead, @restated) = (none, :absent, false, none)
+}
+
+// If there's a margin at `at` that may be an earlier date's, this spoils that date, and returns the
+// position after the margin. Reading them together would be a guess at what's between them.
+fn Finder.refuse_parted_margin(edit self, at: Size) -> Size? {
+  claim if result is some(end) { at < end }
+
+  (margin, end) = try grammar.read_margin(@all, at)
+  var is_parted = @is_close_behind_date(at)
+  for candidate in [@anchor, @outer_anchor] {
+    if candidate is some(anchor) and anchor.may_have(@all, margin, at, end) {
+      @spoil(anchor)
+      is_parted = true
+    }
+  }
+
+  if not is_parted { return none }
+  @spoil_previous()
+
+  // "± 100 - 150"
+  if @word(end) is :dash | :to and @word(end + 1) is :number(_) { @spoils_next = :other }
+
+  end
+}
+
+fn Finder.spoil(edit self, anchor: Anchor) {
+  at = anchor.statement else return
+  if edit @found.get(at) is some(statement) { statement.is_spoiled = true }
+}
+
+// Whether a margin at `at` is the last date's, though the date ended without it, as in
+// "4500 BP ± 120" or "1200 (or later) ± 100".
+fn Finder.is_close_behind_date(self, at: Size) -> Bool {
+  last = @found.last() else return false
+  end = @end_of_date else return false
+  if last.when is :written(drafts) and drafts.last()?.core == :missing { return false }
+  for between in reverse end..at {
+    word = @word(between)
+    if word is not :open_bracket | :close_bracket | :spoiler(_, :duration | :reckoning) {
+      return false
+    }
+  }
+
+  true
+}
+
+// Gives its open end to the date in "1850 (Paris) or later", and returns the position after that.
+// In "1850, frame contemporary or later", it's said of something else.
+fn Finder.add_parted_open_end(edit self, at: Size) -> Size? {
+  claim if result is some(end) { at < end }
+
+  (direction, marks, end) = try grammar.read_open_end(@all, at)
+  if not @sentence_has_date or @lead is not none or @style_depth is not none { return none }
+  if not @clause_has_date and not @word(at - 1).is_punctuation() { return none }
+  if not @word(end).ends_clause() and @word(end) is not :trailing_mark(_) { return none }
+
+  anchor = try (@outer_anchor else @anchor)
+  if anchor.has_code { return none }
+  known = known_words(@all, at, end)
+  position = try anchor.statement
+  edit statement = @found.get(position) else return none
+  :written(drafts) = edit statement.when else return none
+  edit last = drafts.last() else return none
+  if last.opener is not none or last.open_end is not none { return none }
+  last.open_end = direction
+  statement.marks.add(marks)
+  statement.tokens.extend(known)
+  @open_brackets_after(position, direction, marks)
+  end
+}
+
+// Opens the century of "Qing dynasty (18th century) or later" too, or it would close the dynasty.
+// `outer` is the position of the statement that the brackets follow.
+fn Finder.open_brackets_after(edit self, outer: Size, direction: Direction, marks: Marks) {
+  outer_topic = @found.get(outer)?.topic
+  while @in_brackets.last() is some(at) and at > outer {
+    decreases @in_brackets.size
+
+    _ = @in_brackets.pop()
+    edit statement = @found.get(at) else continue
+
+    // Any other event was named inside the brackets, before an earlier date.
+    if statement.topic == @topic or statement.topic == outer_topic {
+      statement.open(direction, marks)
+    }
+  }
+}
+
+// Reads the last word of "19th-century additions", unless it has a date of its own.
+fn trailing_noun(all: [Token], at: Size) -> Topic? {
+  :noun(topic) = tokens.word_at(all, at) else return none
+  has_date =
+    tokens.word_at(all, at + 1) is :direction(_) or grammar.read_drafts(all, at + 1) is not none
+  if has_date { none } else { topic }
+}
+
+// Takes note of a word that isn't part of a date.
+fn Finder.add_word(edit self, at: Size) {
+  proved require at < @all.size
+
+  word = @all[at].word
+  before = @word(at - 1)
+  after = @word(at + 1)
+  follows_date = @end_of_date == at
+  if word is :comma | :stop | :close_bracket and @style_depth == @brackets.size {
+    @style_depth = none
+  }
+
+  if edit @anchor is some(anchor) { anchor.pass(word) }
+  if edit @outer_anchor is some(anchor) { anchor.pass(word) }
+  match word {
+    :stop => @end_sentence()
+    :comma => @end_clause()
+    :open_bracket => {
+      @end_clause()
+
+      // The end of "1750 to (1760)" is no date by itself.
+      if before is :to and @end_of_date == at - 1 { @spoils_next = :other }
+      @brackets.push(Bracket { at, topic: @topic, anchor: @outer_anchor else @anchor })
+    }
+    :close_bracket => {
+      @end_clause()
+      bracket = @brackets.pop() else return
+      if @lead is some(lead) and lead.at > bracket.at { @give_up_on_date() }
+      (@topic, @outer_anchor) = (bracket.topic, bracket.anchor)
+    }
+    :verb(topic) | :noun(topic) => @add_event(topic, at)
+    :direction(:later) => @add_later(at)
+    :otherwise | :slash => {
+      follows_date_closely = follows_date or (before.is_punctuation() and @end_of_date == at - 1)
+      if follows_date_closely or @clause_has_date { @doubt_previous() }
+      @choice = if follows_date_closely { :in_sentence } else { :in_clause }
+    }
+    :spoiler(neighbor, reason) => {
+      is_bracketed = before is :open_bracket and after is :close_bracket and @end_of_date == at - 1
+      if neighbor != :next and (follows_date or is_bracketed) { @spoil_previous() }
+      if neighbor != :previous { @spoils_next = reason }
+    }
+    :in_style_of => {
+      if follows_date { @end_clause() }
+      if @sentence_has_date or after is :open_bracket {
+        @style_depth = @style_depth else @brackets.size
+      }
+
+      @spoils_next = :style
+    }
+    // The date is one end of a span whose other end is unknown, or it has a minus sign.
+    :to | :dash => {
+      is_joining = word is :to or (@all.get(at + 1) is some(next) and tokens.touch(@all[at], next))
+      if is_joining and follows_date { @spoil_previous() }
+      is_leading = before.is_punctuation() or before is :trailing_mark(_)
+      if (is_joining or is_leading) and vocabulary.begins_date(after) { @spoils_next = :other }
+    }
+    // "1500 cal BC" and "1500, BC" aren't AD 1500, but "1900, Vancouver, BC" is AD 1900.
+    :era(:bc) => if @anchor is some(anchor) and (not anchor.is_parted or @is_just_after_date(at)) {
+      @spoil(anchor)
+    }
+    :unknown | :cut_year(_) if @all[at].is_numeric => @anchor = anchors.after_code(@anchor)
+    else => {}
+  }
+}
+
+// Whether only punctuation stands between the last date and `at`.
+fn Finder.is_just_after_date(self, at: Size) -> Bool {
+  end = @end_of_date else return false
+  for between in reverse end..at {
+    if not @word(between).is_punctuation() and @word(between) is not :dash { return false }
+  }
+
+  true
+}
+
+// If the event before this one never got a date, its word stays unused.
+fn Finder.add_event(edit self, topic: Topic, at: Size) {
+  proved require @word(at) is :verb(_) | :noun(_)
+
+  if edit @lead is some(lead) and topic == dates.made and lead.at == at - 1 {
+    lead.waiting.tokens.push(at)  // "alterations made in 1850"
+    return
+  }
+
+  if @lead is some(previous) and (previous.is_later or not @carries_marks_to(at)) {
+    @give_up_on_date()
+  }
+
+  if @sentence_has_date or @stray.may_trail { @look_back() }
+  var lead = @lead.take() else Lead { at }
+  lead.at = at
+  lead.waiting.take_over(edit @loose)
+  (@topic, @lead, @clause_has_lead, @style_depth) = (topic, lead, true, none)
+  if @later.take() is some(later) { @add_later(later) }
+}
+
+// Whether the marks of an event with no date may also be meant for the one at `at`, as in "probably
+// altered, restored and regilded 1850". They may if there's no earlier date, or if it's a list.
+fn Finder.carries_marks_to(self, at: Size) -> Bool {
+  lead = @lead else return false
+  if @clause_has_lead or @found.is_empty() { return true }
+  for between in lead.at + 1..at {
+    if @word(between) is not :comma | :also | :otherwise { return false }
+  }
+
+  true
+}
+
+fn Finder.add_later(edit self, at: Size) {
+  proved require @word(at) is :direction(_)
+
+  if @spoils_next is some(:size | :other) { return }  // "no later additions"
+  if edit @lead is some(lead) and @clause_has_lead and not lead.is_later {
+    lead.is_later = true
+    lead.waiting.tokens.push(at)
+    lead.waiting.take_over(edit @loose)
+  } else {
+    @later = at
+  }
+}
+
+// Stops waiting for the lead's date. It still makes a statement if it was said to be later.
+fn Finder.give_up_on_date(edit self) {
+  is_later = @lead is some(lead) and lead.is_later
+  if is_later { @add_statement(Statement { topic: @topic, when: :later }) }
+
+  // "Painted wood of uncertain date" describes the object, and so does its doubt.
+  if edit @lead is some(lead) and @topic.role == :making and lead.waiting.may_trail {
+    @stray.take_over(edit lead.waiting)
+  }
+
+  @lead = none
+  if is_later or @sentence_has_date { @look_back() }
+}
+
+fn Finder.spoil_previous(edit self) {
+  if edit @found.last() is some(statement) { statement.is_spoiled = true }
+}
+
+fn Finder.doubt_previous(edit self) {
+  if edit @found.last() is some(statement) { statement.marks.add(vocabulary.possibly) }
+  @doubt_restated(:possible)
+}
+
+fn Finder.doubt_restated(edit self, certainty: Certainty) {
+  if @restated is some(at) { @found[at].marks.add(Marks { certainty }) }
+}
+
+// A mark with no date after it in its clause looks back, as in "1850, probably".
+fn Finder.end_clause(edit self) {
+  if edit @lead is some(lead) and @clause_has_lead {
+    lead.waiting.take_over(edit @loose)
+  } else if edit @found.last() is some(last) and (@clause_has_date or @style_depth is not none) {
+    @loose.give_to(edit last)
+  }
+
+  @stray.take_over(edit @loose)
+
+  // In "1750, painted wood, date uncertain", the doubt waits to see if "painted" gets a date.
+  if @lead is none and @sentence_has_date { @look_back() }
+  (@clause_has_date, @clause_has_lead, @spoils_next, @later) = (false, false, none, none)
+  if @choice == :in_clause { @choice = :absent }
+}
+
+fn Finder.end_sentence(edit self) {
+  @end_clause()
+  @give_up_on_date()
+  @look_back()
+  (@sentence_has_date, @choice, @topic) = (false, :absent, dates.made)
+}
+
+fn Finder.look_back(edit self) {
+  @doubt_restated(@stray.marks.certainty)
+  if edit @found.last() is some(statement) { statement.aside.take_over(edit @stray) }
+}
+
+// Returns the statements that aren't spoiled. Doubt from another clause passes over a spoiled one
+// to the nearest of them, as in "1750, Tudor style, date uncertain". "About" doesn't, since it may
+// be said of a size.
+fn Finder.unspoiled(self) -> List<Statement> {
+  claim every statement in result { statement.is_faithful_to(@all) }
+
+  var kept = List<Statement>(), passed = Waiting {}
+  for statement in @found {
+    invariant passed.is_faithful_to(@all)
+
+    var aside = copy statement.aside
+    if not statement.is_spoiled or aside.marks.certainty != :certain {
+      passed.take_over(edit aside)
+    }
+
+    if not statement.is_spoiled { kept.push(Statement { ..statement, aside: Waiting {} }) }
+    if edit kept.last() is some(last) { passed.give_to(edit last) }
+  }
+
+  kept
+}
