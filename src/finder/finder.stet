@@ -5,9 +5,11 @@ import ../grammar { Draft }
 import ../lists
 import ../statements { Hints, Statement, Tie, Waiting }
 import ../tokens { Token }
-import ../vocabulary { Direction, Marks, Reason, Word }
+import ../vocabulary { Direction, Marks, Word }
 import ./anchors { Anchor }
-import ./styles
+import ./found { Found }
+import ./spoilers { Spoilers }
+import ./styles { Styles }
 
 // A number after `latest_year` isn't a date.
 pub fn find(all: [Token], latest_year: Int, hints: Hints) -> List<Statement> {
@@ -67,15 +69,13 @@ fn Lead.is_straight_before(self, all: [Token], start: Size) -> Bool {
 // Where a bracket opened, and what to go back to when it closes.
 type Bracket { at: Size, topic: Topic, anchor: Anchor? }
 
-// Periods with commas between them, which the grammar reads apart if one lies within another.
-// `first` is the position of the first one's statement.
-type PeriodList { first: Size, follows_style: Bool }
-
 type Finder {
   all: [Token],
   latest_year: Int,
   hints: Hints,
-  found: List<Statement> = [],
+  found: Found = Found {},
+  spoilers: Spoilers = Spoilers(),
+  styles: Styles = Styles(),
   // The marks in this clause that no date has taken yet.
   loose: Waiting = Waiting {},
   // The same, from clauses that have ended.
@@ -88,35 +88,24 @@ type Finder {
   brackets: List<Bracket> = [],
   // The positions of the statements in brackets that name no event, until an open end follows them.
   in_brackets: List<Size> = [],
-  // The position after the last date that was found.
-  end_of_date: Size? = none,
   // The position of the statement that the last one says again, as in "Edo period (1700-1750)".
   restated: Size? = none,
   // The last date, and the one before the last brackets, as in "1200 (Oxford, 1987) ± 100".
   anchor: Anchor? = none,
   outer_anchor: Anchor? = none,
-  sentence_has_date: Bool = false,
-  clause_has_date: Bool = false,
   clause_has_lead: Bool = false,
-  // Why the next date will be refused, if it will be.
-  spoils_next: Reason? = none,
-  // In "1880 in the style of Louis XV (1715-1774)", the rest of the clause describes the style,
-  // with its brackets. This is how many were open where that began.
-  style_depth: Size? = none,
-  // The list that the last date ended, if that was a period.
-  periods: PeriodList? = none,
   choice: Choice = :absent,
   // Whether the next date begins a side.
   awaits_side: Bool = false,
 }
   // However marks are passed about, none is parted from the word that it came from.
-  claim every statement in @found { statement.is_faithful_to(@all) }
+  claim @found.is_faithful_to(@all)
   claim @loose.is_faithful_to(@all) and @stray.is_faithful_to(@all)
   claim if @lead is some(lead) {
     lead.waiting.is_faithful_to(@all) and tokens.word_at(@all, lead.at) is :verb(_) | :noun(_)
   }
   claim if @later is some(at) { tokens.word_at(@all, at) is :direction(_) }
-  claim if @restated is some(at) { at < @found.size }
+  claim if @restated is some(at) { at < @found.statements.size }
   claim every method { identical(@all, old @all) }
 
 fn Finder.word(self, at: Int) -> Word { tokens.word_at(@all, at) }
@@ -136,7 +125,7 @@ fn Finder.end_side(edit self, at: Size) -> Size? {
   choice =
     at + try (try @all.slice(at, @all.size)).find_where(token => token.word is :otherwise | :slash)
   @end_clause()
-  edit last = @found.last() else return none
+  edit last = @found.statements.last() else return none
   last.tokens.push(choice)
   if tokens.word_at(@all, at) is :dash { last.tokens.push(at) }
   @awaits_side = true
@@ -149,7 +138,7 @@ fn Finder.read_date(self, start: Size) -> (List<Draft>, Size)? {
 
   limit = @hints.partings.get(@hints.partings.partition_point(at => at < start)) else @all.size
   (drafts, end) = try grammar.read_drafts(@all.first_items(limit), start)
-  comma = if @spoils_next == :style and not styles.ends_list_with_name(@all, end) {
+  comma = if @spoilers.next == :style and not styles.ends_list_with_name(@all, end) {
     lists.partings(drafts).first()
   } else if styles.is_named_at(@all, end) {
     lists.partings(drafts).last()
@@ -189,12 +178,12 @@ fn Finder.add_date(edit self, take drafts: List<Draft>, start: Size, end: Size) 
   bracketed = if is_date { @take_bracketed_event(drafts, start, end) } else { none }
   last_topic = bracketed.map(event => event.0) else @event_of_alternative(drafts, start, end)
   tie: Tie = if bracketed is none or @awaits_side { @tie_of(start, end) } else { :event }
-  is_last_style = @add_to_period_list(drafts, start, end)
+  is_last_style = @styles.add_to_list(edit @found, @all, drafts, @spoilers.next == :style)
   fills_gap = is_date and tie != :side and @offer_in_place_of_anchor(drafts, start)
   is_margin = @move_anchor(drafts, start, end)
 
   // A side that's no date is kept, so that the other sides are refused with it.
-  is_spoiled = is_margin or fills_gap or (not is_date and tie != :side)
+  is_spoiled = is_last_style or is_margin or fills_gap or (not is_date and tie != :side)
   var statement = Statement { topic: @topic, when: :written(drafts), last_topic, tie, is_spoiled }
   var next = end
   if @hints.making is some((from, to)) and from <= start < to { statement.topic = dates.made }
@@ -203,26 +192,26 @@ fn Finder.add_date(edit self, take drafts: List<Draft>, start: Size, end: Size) 
     statement.topic = topic
     if @later is some(later) { statement.tokens.push(later) }
     next += 1
-  } else if @style_depth is not none {
+  } else if @styles.is_in_description() {
     statement.is_spoiled = true
   }
 
   statement.tokens.extend(known_words(@all, start, next))
   restated = @restated_by(statement.topic)
   if restated is some(at) {
-    statement.marks.add(Marks { certainty: @found[at].certainty() })
+    statement.marks.add(Marks { certainty: @found.statements[at].certainty() })
   }
 
   @loose.give_to(edit statement)
   statement.aside.take_over(edit @stray)
   if not @brackets.is_empty() and tie != :event and last_topic is none {
-    @in_brackets.push(@found.size)
+    @in_brackets.push(@found.statements.size)
   }
 
   @add_statement(statement)
   @restated = restated
-  if is_last_style { @spoil_period_list() }
-  (@end_of_date, @sentence_has_date, @clause_has_date, @later) = (next, true, true, none)
+  @found.end_date(next)
+  @later = none
   @awaits_side = false
   next
 }
@@ -232,7 +221,7 @@ fn Finder.tie_of(self, start: Size, end: Size) -> Tie {
   if @lead is not none or trailing_noun(@all, end) is not none { return :event }
   if @offered_for(start) is not none { return :alternative }
   link = @link_before(start) else return :nothing
-  is_bracketed = @word(link) is :open_bracket and @end_of_date == link
+  is_bracketed = @word(link) is :open_bracket and @found.end_of_date == link
   if @word(link) is :also or is_bracketed { :addition } else { :nothing }
 }
 
@@ -245,7 +234,7 @@ fn Finder.link_before(self, start: Size) -> Size? {
 fn Finder.bracketed_event(self, start: Size, end: Size) -> (Topic, Size)? {
   claim if result is some((_, at)) { tokens.word_at(@all, at) is :verb(_) | :noun(_) }
 
-  if @hints.described == end or @spoils_next is not none { return none }
+  if @hints.described == end or @spoilers.next is not none { return none }
   opening = try end_of_wording(@all, start, end)
   if @word(opening) is not :open_bracket or @word(opening + 2) is not :close_bracket { return none }
   :verb(topic) | :noun(topic) = @word(opening + 1) else return none
@@ -283,7 +272,7 @@ fn Finder.take_bracketed_event(
 
 // The event in "1850 (restored) or 1860" is 1860's too.
 fn Finder.event_of_alternative(self, drafts: [Draft], start: Size, end: Size) -> Topic? {
-  topic = try (try @found.get(try @offered_for(start))).last_topic
+  topic = try (try @found.statements.get(try @offered_for(start))).last_topic
   if lists.is_one_date(drafts) and trailing_noun(@all, end) is none { topic } else { none }
 }
 
@@ -303,11 +292,13 @@ fn known_words(all: [Token], start: Size, end: Size) -> List<Size> {
 
 // A date in brackets says the one just before them again, unless it has an event of its own.
 fn Finder.restated_by(self, topic: Topic) -> Size? {
-  claim if result is some(at) { at < @found.size }
+  claim if result is some(at) { at < @found.statements.size }
 
   bracket = try @brackets.last()
-  is_same = @end_of_date == bracket.at and @lead is none and (try @found.last()).topic == topic
-  if is_same { @found.size - 1 } else { none }
+  is_same = @found.end_of_date == bracket.at
+    and @lead is none
+    and (try @found.statements.last()).topic == topic
+  if is_same { @found.statements.size - 1 } else { none }
 }
 
 // If the date at `start` is an alternative to the last one, as in "1850 (Paris) or 1860", this
@@ -315,7 +306,7 @@ fn Finder.restated_by(self, topic: Topic) -> Size? {
 fn Finder.offered_for(self, start: Size) -> Size? {
   link = try @link_before(start)
   if @word(link) is not :otherwise | :slash or @lead is not none { return none }
-  if not @sentence_has_date and @word(link - 1) is not :stop { return none }
+  if not @found.sentence_has_date and @word(link - 1) is not :stop { return none }
   (@outer_anchor else @anchor)?.statement
 }
 
@@ -323,7 +314,7 @@ fn Finder.offered_for(self, start: Size) -> Size? {
 // end would fill the gap between them, which spoils both.
 fn Finder.offer_in_place_of_anchor(edit self, drafts: [Draft], start: Size) -> Bool {
   at = @offered_for(start) else return false
-  edit other = @found.get(at) else return false
+  edit other = @found.statements.get(at) else return false
   :written(others) = other.when else return false
   fills_gap = grammar.is_bare_from(others.last_items(1)) or grammar.is_bare_from(drafts)
   other.marks.add(vocabulary.possibly)
@@ -334,8 +325,8 @@ fn Finder.offer_in_place_of_anchor(edit self, drafts: [Draft], start: Size) -> B
 // Makes the drafts the anchor, unless they're only a code or a small number. Returns whether they
 // hold the last anchor's margin, as "BC ± 150" does in "2500 cal BC ± 150".
 fn Finder.move_anchor(edit self, drafts: [Draft], start: Size, end: Size) -> Bool {
-  is_code = @spoils_next is some(:size | :other)
-    or not drafts.any(draft => draft.may_be_date(Int.max_value()))
+  is_code =
+    @spoilers.rules_out_next() or not drafts.any(draft => draft.may_be_date(Int.max_value()))
   var is_margin = false
   for at in start..end {
     if not is_code and vocabulary.is_core(@word(at)) { break }
@@ -345,31 +336,11 @@ fn Finder.move_anchor(edit self, drafts: [Draft], start: Size, end: Size) -> Boo
   if is_code {
     if drafts.any(draft => draft.core is not :missing) { @anchor = anchors.after_code(@anchor) }
   } else {
-    @anchor = Anchor { statement: @found.size, year: drafts.last()?.core.year() }
+    @anchor = Anchor { statement: @found.statements.size, year: drafts.last()?.core.year() }
     @outer_anchor = none
   }
 
   is_margin
-}
-
-// Returns whether the drafts end a list of styles, as in "Tudor, Georgian or Victorian style".
-fn Finder.add_to_period_list(edit self, drafts: [Draft], start: Size, end: Size) -> Bool {
-  if not drafts.all(draft => draft.core is :period(_, _)) {
-    @periods = none
-    return false
-  }
-
-  follows_comma = @end_of_date == start - 1 and @word(start - 1) is :comma
-  list = (if follows_comma { @periods } else { none })
-    else PeriodList { first: @found.size, follows_style: @spoils_next == :style }
-  @periods = list
-  drafts.any(lists.ends_list) and (list.follows_style or styles.is_named_at(@all, end))
-}
-
-fn Finder.spoil_period_list(edit self) {
-  edit list = @periods else return
-  for at in list.first..@found.size { @found[at].is_spoiled = true }
-  list.first = @found.size
 }
 
 // Adds a statement, with what the words before it have said about it.
@@ -382,9 +353,10 @@ fn Finder.add_statement(edit self, take statement: Statement) {
   }
 
   if @choice != :absent { statement.marks.add(vocabulary.possibly) }
-  if @spoils_next is not none { statement.is_spoiled = true }
-  @found.push(statement)
-  (@spoils_next, @choice, @clause_has_lead, @restated) = (none, :absent, false, none)
+  if @spoilers.next is not none { statement.is_spoiled = true }
+  @found.statements.push(statement)
+  @spoilers.clear()
+  (@choice, @clause_has_lead, @restated) = (:absent, false, none)
 }
 
 // If there's a margin at `at` that may be an earlier date's, this spoils that date, and returns the
@@ -402,24 +374,24 @@ fn Finder.refuse_parted_margin(edit self, at: Size) -> Size? {
   }
 
   if not is_parted { return none }
-  @spoil_previous()
+  @found.spoil_last()
 
   // "± 100 - 150"
-  if @word(end) is :dash | :to and @word(end + 1) is :number(_) { @spoils_next = :other }
+  if @word(end) is :dash | :to and @word(end + 1) is :number(_) { @spoilers.spoil_next(:other) }
 
   end
 }
 
 fn Finder.spoil(edit self, anchor: Anchor) {
   at = anchor.statement else return
-  if edit @found.get(at) is some(statement) { statement.is_spoiled = true }
+  if edit @found.statements.get(at) is some(statement) { statement.is_spoiled = true }
 }
 
 // Whether a margin at `at` is the last date's, though the date ended without it, as in
 // "4500 BP ± 120" or "1200 (or later) ± 100".
 fn Finder.is_close_behind_date(self, at: Size) -> Bool {
-  last = @found.last() else return false
-  end = @end_of_date else return false
+  last = @found.statements.last() else return false
+  end = @found.end_of_date else return false
   if last.when is :written(drafts) and drafts.last()?.core == :missing { return false }
   for between in reverse end..at {
     word = @word(between)
@@ -437,15 +409,18 @@ fn Finder.add_parted_open_end(edit self, at: Size) -> Size? {
   claim if result is some(end) { at < end }
 
   (direction, marks, end) = try grammar.read_open_end(@all, at)
-  if not @sentence_has_date or @lead is not none or @style_depth is not none { return none }
-  if not @clause_has_date and not @word(at - 1).is_punctuation() { return none }
+  if not @found.sentence_has_date or @lead is not none or @styles.is_in_description() {
+    return none
+  }
+
+  if not @found.clause_has_date and not @word(at - 1).is_punctuation() { return none }
   if not @word(end).ends_clause() and @word(end) is not :trailing_mark(_) { return none }
 
   anchor = try (@outer_anchor else @anchor)
   if anchor.has_code { return none }
   known = known_words(@all, at, end)
   position = try anchor.statement
-  edit statement = @found.get(position) else return none
+  edit statement = @found.statements.get(position) else return none
   :written(drafts) = edit statement.when else return none
   edit last = drafts.last() else return none
   if last.opener is not none or last.open_end is not none { return none }
@@ -459,12 +434,12 @@ fn Finder.add_parted_open_end(edit self, at: Size) -> Size? {
 // Opens the century of "Qing dynasty (18th century) or later" too, or it would close the dynasty.
 // `outer` is the position of the statement that the brackets follow.
 fn Finder.open_brackets_after(edit self, outer: Size, direction: Direction, marks: Marks) {
-  outer_topic = @found.get(outer)?.topic
+  outer_topic = @found.statements.get(outer)?.topic
   while @in_brackets.last() is some(at) and at > outer {
     decreases @in_brackets.size
 
     _ = @in_brackets.pop()
-    edit statement = @found.get(at) else continue
+    edit statement = @found.statements.get(at) else continue
 
     // Any other event was named inside the brackets, before an earlier date.
     if statement.topic == @topic or statement.topic == outer_topic {
@@ -487,12 +462,8 @@ fn Finder.add_word(edit self, at: Size) {
 
   word = @all[at].word
   before = @word(at - 1)
-  after = @word(at + 1)
-  follows_date = @end_of_date == at
-  if word is :comma | :stop | :close_bracket and @style_depth == @brackets.size {
-    @style_depth = none
-  }
-
+  follows_date = @found.end_of_date == at
+  @styles.end_description_at(word, @brackets.size)
   if edit @anchor is some(anchor) { anchor.pass(word) }
   if edit @outer_anchor is some(anchor) { anchor.pass(word) }
   match word {
@@ -500,9 +471,6 @@ fn Finder.add_word(edit self, at: Size) {
     :comma => @end_clause()
     :open_bracket => {
       @end_clause()
-
-      // The end of "1750 to (1760)" is no date by itself.
-      if before is :to and @end_of_date == at - 1 { @spoils_next = :other }
       @brackets.push(Bracket { at, topic: @topic, anchor: @outer_anchor else @anchor })
     }
     :close_bracket => {
@@ -514,29 +482,14 @@ fn Finder.add_word(edit self, at: Size) {
     :verb(topic) | :noun(topic) => @add_event(topic, at)
     :direction(:later) => @add_later(at)
     :otherwise | :slash => {
-      follows_date_closely = follows_date or (before.is_punctuation() and @end_of_date == at - 1)
-      if follows_date_closely or @clause_has_date { @doubt_previous() }
+      follows_date_closely =
+        follows_date or (before.is_punctuation() and @found.end_of_date == at - 1)
+      if follows_date_closely or @found.clause_has_date { @doubt_previous() }
       @choice = if follows_date_closely { :in_sentence } else { :in_clause }
-    }
-    :spoiler(neighbor, reason) => {
-      is_bracketed = before is :open_bracket and after is :close_bracket and @end_of_date == at - 1
-      if neighbor != :next and (follows_date or is_bracketed) { @spoil_previous() }
-      if neighbor != :previous { @spoils_next = reason }
     }
     :in_style_of => {
       if follows_date { @end_clause() }
-      if @sentence_has_date or after is :open_bracket {
-        @style_depth = @style_depth else @brackets.size
-      }
-
-      @spoils_next = :style
-    }
-    // The date is one end of a span whose other end is unknown, or it has a minus sign.
-    :to | :dash => {
-      is_joining = word is :to or (@all.get(at + 1) is some(next) and tokens.touch(@all[at], next))
-      if is_joining and follows_date { @spoil_previous() }
-      is_leading = before.is_punctuation() or before is :trailing_mark(_)
-      if (is_joining or is_leading) and vocabulary.begins_date(after) { @spoils_next = :other }
+      @styles.begin_description(@found, @all, at, @brackets.size)
     }
     // "1500 cal BC" and "1500, BC" aren't AD 1500, but "1900, Vancouver, BC" is AD 1900.
     :era(:bc) => if @anchor is some(anchor) and (not anchor.is_parted or @is_just_after_date(at)) {
@@ -545,11 +498,14 @@ fn Finder.add_word(edit self, at: Size) {
     :unknown | :cut_year(_) if @all[at].is_numeric => @anchor = anchors.after_code(@anchor)
     else => {}
   }
+
+  // This comes after any end of a clause, which would clear the spoiler.
+  @spoilers.add_word(edit @found, @all, at)
 }
 
 // Whether only punctuation stands between the last date and `at`.
 fn Finder.is_just_after_date(self, at: Size) -> Bool {
-  end = @end_of_date else return false
+  end = @found.end_of_date else return false
   for between in reverse end..at {
     if not @word(between).is_punctuation() and @word(between) is not :dash { return false }
   }
@@ -570,11 +526,12 @@ fn Finder.add_event(edit self, topic: Topic, at: Size) {
     @give_up_on_date()
   }
 
-  if @sentence_has_date or @stray.may_trail { @look_back() }
+  if @found.sentence_has_date or @stray.may_trail { @look_back() }
   var lead = @lead.take() else Lead { at }
   lead.at = at
   lead.waiting.take_over(edit @loose)
-  (@topic, @lead, @clause_has_lead, @style_depth) = (topic, lead, true, none)
+  (@topic, @lead, @clause_has_lead) = (topic, lead, true)
+  @styles.end_description()
   if @later.take() is some(later) { @add_later(later) }
 }
 
@@ -582,7 +539,7 @@ fn Finder.add_event(edit self, topic: Topic, at: Size) {
 // altered, restored and regilded 1850". They may if there's no earlier date, or if it's a list.
 fn Finder.carries_marks_to(self, at: Size) -> Bool {
   lead = @lead else return false
-  if @clause_has_lead or @found.is_empty() { return true }
+  if @clause_has_lead or @found.statements.is_empty() { return true }
   for between in lead.at + 1..at {
     if @word(between) is not :comma | :also | :otherwise { return false }
   }
@@ -593,7 +550,7 @@ fn Finder.carries_marks_to(self, at: Size) -> Bool {
 fn Finder.add_later(edit self, at: Size) {
   proved require @word(at) is :direction(_)
 
-  if @spoils_next is some(:size | :other) { return }  // "no later additions"
+  if @spoilers.rules_out_next() { return }  // "no later additions"
   if edit @lead is some(lead) and @clause_has_lead and not lead.is_later {
     lead.is_later = true
     lead.waiting.tokens.push(at)
@@ -614,35 +571,33 @@ fn Finder.give_up_on_date(edit self) {
   }
 
   @lead = none
-  if is_later or @sentence_has_date { @look_back() }
-}
-
-fn Finder.spoil_previous(edit self) {
-  if edit @found.last() is some(statement) { statement.is_spoiled = true }
+  if is_later or @found.sentence_has_date { @look_back() }
 }
 
 fn Finder.doubt_previous(edit self) {
-  if edit @found.last() is some(statement) { statement.marks.add(vocabulary.possibly) }
+  if edit @found.statements.last() is some(statement) { statement.marks.add(vocabulary.possibly) }
   @doubt_restated(:possible)
 }
 
 fn Finder.doubt_restated(edit self, certainty: Certainty) {
-  if @restated is some(at) { @found[at].marks.add(Marks { certainty }) }
+  if @restated is some(at) { @found.statements[at].marks.add(Marks { certainty }) }
 }
 
 // A mark with no date after it in its clause looks back, as in "1850, probably".
 fn Finder.end_clause(edit self) {
   if edit @lead is some(lead) and @clause_has_lead {
     lead.waiting.take_over(edit @loose)
-  } else if edit @found.last() is some(last) and (@clause_has_date or @style_depth is not none) {
+  } else if edit @found.statements.last() is some(last)
+      and (@found.clause_has_date or @styles.is_in_description()) {
     @loose.give_to(edit last)
   }
 
   @stray.take_over(edit @loose)
 
   // In "1750, painted wood, date uncertain", the doubt waits to see if "painted" gets a date.
-  if @lead is none and @sentence_has_date { @look_back() }
-  (@clause_has_date, @clause_has_lead, @spoils_next, @later) = (false, false, none, none)
+  if @lead is none and @found.sentence_has_date { @look_back() }
+  @spoilers.clear()
+  (@found.clause_has_date, @clause_has_lead, @later) = (false, false, none)
   if @choice == :in_clause { @choice = :absent }
 }
 
@@ -650,12 +605,12 @@ fn Finder.end_sentence(edit self) {
   @end_clause()
   @give_up_on_date()
   @look_back()
-  (@sentence_has_date, @choice, @topic) = (false, :absent, dates.made)
+  (@found.sentence_has_date, @choice, @topic) = (false, :absent, dates.made)
 }
 
 fn Finder.look_back(edit self) {
   @doubt_restated(@stray.marks.certainty)
-  if edit @found.last() is some(statement) { statement.aside.take_over(edit @stray) }
+  if edit @found.statements.last() is some(statement) { statement.aside.take_over(edit @stray) }
 }
 
 // Returns the statements that aren't spoiled. Doubt from another clause passes over a spoiled one
@@ -665,7 +620,7 @@ fn Finder.unspoiled(self) -> List<Statement> {
   claim every statement in result { statement.is_faithful_to(@all) }
 
   var kept = List<Statement>(), passed = Waiting {}
-  for statement in @found {
+  for statement in @found.statements {
     invariant passed.is_faithful_to(@all)
 
     var aside = copy statement.aside
