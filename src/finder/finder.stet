@@ -6,7 +6,7 @@ import ../lists
 import ../statements { Hints, Statement, Tie, Waiting }
 import ../tokens { Token }
 import ../vocabulary { Direction, Marks, Word }
-import ./anchors { Anchor }
+import ./anchors { Anchor, Anchors }
 import ./found { Found }
 import ./spoilers { Spoilers }
 import ./styles { Styles }
@@ -76,6 +76,7 @@ type Finder {
   found: Found = Found {},
   spoilers: Spoilers = Spoilers(),
   styles: Styles = Styles(),
+  anchors: Anchors = Anchors(),
   // The marks in this clause that no date has taken yet.
   loose: Waiting = Waiting {},
   // The same, from clauses that have ended.
@@ -90,9 +91,6 @@ type Finder {
   in_brackets: List<Size> = [],
   // The position of the statement that the last one says again, as in "Edo period (1700-1750)".
   restated: Size? = none,
-  // The last date, and the one before the last brackets, as in "1200 (Oxford, 1987) ± 100".
-  anchor: Anchor? = none,
-  outer_anchor: Anchor? = none,
   clause_has_lead: Bool = false,
   choice: Choice = :absent,
   // Whether the next date begins a side.
@@ -150,7 +148,7 @@ fn Finder.read_date(self, start: Size) -> (List<Draft>, Size)? {
     (if is_objects { lists.partings_after_event(drafts) } else { lists.partings(drafts) }).last()
   } else if trailing_noun(@all, end) is not none and not @opens_event(start) {
     // In "18th century, 19th or 20th century repairs", the list would leave the object no date.
-    is_first_date = @anchor?.statement is none
+    is_first_date = not @anchors.has_date()
     lists.partings(drafts).last()
       else if is_first_date { lists.first_parting(drafts) } else { none }
   } else {
@@ -180,7 +178,7 @@ fn Finder.add_date(edit self, take drafts: List<Draft>, start: Size, end: Size) 
   tie: Tie = if bracketed is none or @awaits_side { @tie_of(start, end) } else { :event }
   is_last_style = @styles.add_to_list(edit @found, @all, drafts, @spoilers.next == :style)
   fills_gap = is_date and tie != :side and @offer_in_place_of_anchor(drafts, start)
-  is_margin = @move_anchor(drafts, start, end)
+  is_margin = @anchors.move_to(edit @found, edit @spoilers, @all, drafts)
 
   // A side that's no date is kept, so that the other sides are refused with it.
   is_spoiled = is_last_style or is_margin or fills_gap or (not is_date and tie != :side)
@@ -307,7 +305,7 @@ fn Finder.offered_for(self, start: Size) -> Size? {
   link = try @link_before(start)
   if @word(link) is not :otherwise | :slash or @lead is not none { return none }
   if not @found.sentence_has_date and @word(link - 1) is not :stop { return none }
-  (@outer_anchor else @anchor)?.statement
+  @anchors.current()?.statement
 }
 
 // Doubts the date that the drafts are an alternative to, if there's one. Returns whether an open
@@ -320,27 +318,6 @@ fn Finder.offer_in_place_of_anchor(edit self, drafts: [Draft], start: Size) -> B
   other.marks.add(vocabulary.possibly)
   if fills_gap { other.is_spoiled = true }
   fills_gap
-}
-
-// Makes the drafts the anchor, unless they're only a code or a small number. Returns whether they
-// hold the last anchor's margin, as "BC ± 150" does in "2500 cal BC ± 150".
-fn Finder.move_anchor(edit self, drafts: [Draft], start: Size, end: Size) -> Bool {
-  is_code =
-    @spoilers.rules_out_next() or not drafts.any(draft => draft.may_be_date(Int.max_value()))
-  var is_margin = false
-  for at in start..end {
-    if not is_code and vocabulary.is_core(@word(at)) { break }
-    if @refuse_parted_margin(at) is not none { is_margin = true }
-  }
-
-  if is_code {
-    if drafts.any(draft => draft.core is not :missing) { @anchor = anchors.after_code(@anchor) }
-  } else {
-    @anchor = Anchor { statement: @found.statements.size, year: drafts.last()?.core.year() }
-    @outer_anchor = none
-  }
-
-  is_margin
 }
 
 // Adds a statement, with what the words before it have said about it.
@@ -359,48 +336,10 @@ fn Finder.add_statement(edit self, take statement: Statement) {
   (@choice, @clause_has_lead, @restated) = (:absent, false, none)
 }
 
-// If there's a margin at `at` that may be an earlier date's, this spoils that date, and returns the
-// position after the margin. Reading them together would be a guess at what's between them.
 fn Finder.refuse_parted_margin(edit self, at: Size) -> Size? {
   claim if result is some(end) { at < end }
 
-  (margin, end) = try grammar.read_margin(@all, at)
-  var is_parted = @is_close_behind_date(at)
-  for candidate in [@anchor, @outer_anchor] {
-    if candidate is some(anchor) and anchor.may_have(@all, margin, at, end) {
-      @spoil(anchor)
-      is_parted = true
-    }
-  }
-
-  if not is_parted { return none }
-  @found.spoil_last()
-
-  // "± 100 - 150"
-  if @word(end) is :dash | :to and @word(end + 1) is :number(_) { @spoilers.spoil_next(:other) }
-
-  end
-}
-
-fn Finder.spoil(edit self, anchor: Anchor) {
-  at = anchor.statement else return
-  if edit @found.statements.get(at) is some(statement) { statement.is_spoiled = true }
-}
-
-// Whether a margin at `at` is the last date's, though the date ended without it, as in
-// "4500 BP ± 120" or "1200 (or later) ± 100".
-fn Finder.is_close_behind_date(self, at: Size) -> Bool {
-  last = @found.statements.last() else return false
-  end = @found.end_of_date else return false
-  if last.when is :written(drafts) and drafts.last()?.core == :missing { return false }
-  for between in reverse end..at {
-    word = @word(between)
-    if word is not :open_bracket | :close_bracket | :spoiler(_, :duration | :reckoning) {
-      return false
-    }
-  }
-
-  true
+  @anchors.refuse_parted_margin(edit @found, edit @spoilers, @all, at)
 }
 
 // Gives its open end to the date in "1850 (Paris) or later", and returns the position after that.
@@ -416,7 +355,7 @@ fn Finder.add_parted_open_end(edit self, at: Size) -> Size? {
   if not @found.clause_has_date and not @word(at - 1).is_punctuation() { return none }
   if not @word(end).ends_clause() and @word(end) is not :trailing_mark(_) { return none }
 
-  anchor = try (@outer_anchor else @anchor)
+  anchor = try @anchors.current()
   if anchor.has_code { return none }
   known = known_words(@all, at, end)
   position = try anchor.statement
@@ -464,20 +403,20 @@ fn Finder.add_word(edit self, at: Size) {
   before = @word(at - 1)
   follows_date = @found.end_of_date == at
   @styles.end_description_at(word, @brackets.size)
-  if edit @anchor is some(anchor) { anchor.pass(word) }
-  if edit @outer_anchor is some(anchor) { anchor.pass(word) }
+  @anchors.add_word(edit @found, @all, at)
   match word {
     :stop => @end_sentence()
     :comma => @end_clause()
     :open_bracket => {
       @end_clause()
-      @brackets.push(Bracket { at, topic: @topic, anchor: @outer_anchor else @anchor })
+      @brackets.push(Bracket { at, topic: @topic, anchor: @anchors.current() })
     }
     :close_bracket => {
       @end_clause()
       bracket = @brackets.pop() else return
       if @lead is some(lead) and lead.at > bracket.at { @give_up_on_date() }
-      (@topic, @outer_anchor) = (bracket.topic, bracket.anchor)
+      @topic = bracket.topic
+      @anchors.leave_brackets(bracket.anchor)
     }
     :verb(topic) | :noun(topic) => @add_event(topic, at)
     :direction(:later) => @add_later(at)
@@ -491,26 +430,11 @@ fn Finder.add_word(edit self, at: Size) {
       if follows_date { @end_clause() }
       @styles.begin_description(@found, @all, at, @brackets.size)
     }
-    // "1500 cal BC" and "1500, BC" aren't AD 1500, but "1900, Vancouver, BC" is AD 1900.
-    :era(:bc) => if @anchor is some(anchor) and (not anchor.is_parted or @is_just_after_date(at)) {
-      @spoil(anchor)
-    }
-    :unknown | :cut_year(_) if @all[at].is_numeric => @anchor = anchors.after_code(@anchor)
     else => {}
   }
 
   // This comes after any end of a clause, which would clear the spoiler.
   @spoilers.add_word(edit @found, @all, at)
-}
-
-// Whether only punctuation stands between the last date and `at`.
-fn Finder.is_just_after_date(self, at: Size) -> Bool {
-  end = @found.end_of_date else return false
-  for between in reverse end..at {
-    if not @word(between).is_punctuation() and @word(between) is not :dash { return false }
-  }
-
-  true
 }
 
 // If the event before this one never got a date, its word stays unused.
