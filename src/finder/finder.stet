@@ -1,12 +1,13 @@
 // Finds the dates in a phrase, and decides what the words around them say about each one.
 
-import ../dates { Certainty, Topic }
+import ../dates { Topic }
 import ../grammar { Draft }
 import ../lists
 import ../statements { Hints, Statement, Tie, Waiting }
 import ../tokens { Token }
 import ../vocabulary { Direction, Marks, Word }
 import ./anchors { Anchor, Anchors }
+import ./doubts { Doubts }
 import ./found { Found }
 import ./spoilers { Spoilers }
 import ./styles { Styles }
@@ -39,7 +40,7 @@ pub fn find(all: [Token], latest_year: Int, hints: Hints) -> List<Statement> {
   }
 
   finder.end_sentence()
-  finder.unspoiled()
+  doubts.pass_over_spoiled(take finder.found.statements, all)
 }
 
 // Whether a mark in brackets begins its clause, as in "1750, (probably) restored 1950".
@@ -49,9 +50,6 @@ fn is_leading_mark(all: [Token], at: Size) -> Bool {
     and tokens.word_at(all, at + 2) is :close_bracket
     and tokens.word_at(all, at - 1) is :comma | :stop
 }
-
-// Whether an "or" outside any date makes the next date just one of the possibilities.
-type Choice = absent | in_clause | in_sentence
 
 // The word for an event that has no date yet, with the marks that will go to that date.
 type Lead { at: Size, waiting: Waiting = Waiting {}, is_later: Bool = false }
@@ -77,10 +75,7 @@ type Finder {
   spoilers: Spoilers = Spoilers(),
   styles: Styles = Styles(),
   anchors: Anchors = Anchors(),
-  // The marks in this clause that no date has taken yet.
-  loose: Waiting = Waiting {},
-  // The same, from clauses that have ended.
-  stray: Waiting = Waiting {},
+  doubts: Doubts = Doubts(),
   // An event goes on applying to the end of its sentence or its brackets.
   topic: Topic = dates.made,
   lead: Lead? = none,
@@ -89,31 +84,23 @@ type Finder {
   brackets: List<Bracket> = [],
   // The positions of the statements in brackets that name no event, until an open end follows them.
   in_brackets: List<Size> = [],
-  // The position of the statement that the last one says again, as in "Edo period (1700-1750)".
-  restated: Size? = none,
   clause_has_lead: Bool = false,
-  choice: Choice = :absent,
   // Whether the next date begins a side.
   awaits_side: Bool = false,
 }
   // However marks are passed about, none is parted from the word that it came from.
   claim @found.is_faithful_to(@all)
-  claim @loose.is_faithful_to(@all) and @stray.is_faithful_to(@all)
+  claim @doubts.is_faithful_to(@all)
   claim if @lead is some(lead) {
     lead.waiting.is_faithful_to(@all) and tokens.word_at(@all, lead.at) is :verb(_) | :noun(_)
   }
   claim if @later is some(at) { tokens.word_at(@all, at) is :direction(_) }
-  claim if @restated is some(at) { at < @found.statements.size }
+  claim @doubts.points_into(@found)
   claim every method { identical(@all, old @all) }
 
 fn Finder.word(self, at: Int) -> Word { tokens.word_at(@all, at) }
 
-fn Finder.add_mark(edit self, at: Size) {
-  :mark(marks) | :trailing_mark(marks) = @word(at) else return
-  @loose.marks.add(marks)
-  @loose.tokens.push(at)
-  if @word(at) is :trailing_mark(_) { @loose.may_trail = true }
-}
+fn Finder.add_mark(edit self, at: Size) { @doubts.add_mark(@all, at) }
 
 // Reads the link at `at` if it parts two sides, and returns the position after its "or".
 fn Finder.end_side(edit self, at: Size) -> Size? {
@@ -196,18 +183,12 @@ fn Finder.add_date(edit self, take drafts: List<Draft>, start: Size, end: Size) 
 
   statement.tokens.extend(known_words(@all, start, next))
   restated = @restated_by(statement.topic)
-  if restated is some(at) {
-    statement.marks.add(Marks { certainty: @found.statements[at].certainty() })
-  }
-
-  @loose.give_to(edit statement)
-  statement.aside.take_over(edit @stray)
+  @doubts.give_to_date(edit statement, @found, restated)
   if not @brackets.is_empty() and tie != :event and last_topic is none {
     @in_brackets.push(@found.statements.size)
   }
 
   @add_statement(statement)
-  @restated = restated
   @found.end_date(next)
   @later = none
   @awaits_side = false
@@ -329,11 +310,10 @@ fn Finder.add_statement(edit self, take statement: Statement) {
     statement.tokens.extend(lead.waiting.tokens + [lead.at])
   }
 
-  if @choice != :absent { statement.marks.add(vocabulary.possibly) }
   if @spoilers.next is not none { statement.is_spoiled = true }
   @found.statements.push(statement)
   @spoilers.clear()
-  (@choice, @clause_has_lead, @restated) = (:absent, false, none)
+  @clause_has_lead = false
 }
 
 fn Finder.refuse_parted_margin(edit self, at: Size) -> Size? {
@@ -400,8 +380,6 @@ fn Finder.add_word(edit self, at: Size) {
   proved require at < @all.size
 
   word = @all[at].word
-  before = @word(at - 1)
-  follows_date = @found.end_of_date == at
   @styles.end_description_at(word, @brackets.size)
   @anchors.add_word(edit @found, @all, at)
   match word {
@@ -420,14 +398,9 @@ fn Finder.add_word(edit self, at: Size) {
     }
     :verb(topic) | :noun(topic) => @add_event(topic, at)
     :direction(:later) => @add_later(at)
-    :otherwise | :slash => {
-      follows_date_closely =
-        follows_date or (before.is_punctuation() and @found.end_of_date == at - 1)
-      if follows_date_closely or @found.clause_has_date { @doubt_previous() }
-      @choice = if follows_date_closely { :in_sentence } else { :in_clause }
-    }
+    :otherwise | :slash => @doubts.add_choice(edit @found, @all, at)
     :in_style_of => {
-      if follows_date { @end_clause() }
+      if @found.end_of_date == at { @end_clause() }
       @styles.begin_description(@found, @all, at, @brackets.size)
     }
     else => {}
@@ -450,10 +423,10 @@ fn Finder.add_event(edit self, topic: Topic, at: Size) {
     @give_up_on_date()
   }
 
-  if @found.sentence_has_date or @stray.may_trail { @look_back() }
+  if @found.sentence_has_date or @doubts.has_trailing_mark() { @doubts.look_back(edit @found) }
   var lead = @lead.take() else Lead { at }
   lead.at = at
-  lead.waiting.take_over(edit @loose)
+  @doubts.hand_over(edit lead.waiting)
   (@topic, @lead, @clause_has_lead) = (topic, lead, true)
   @styles.end_description()
   if @later.take() is some(later) { @add_later(later) }
@@ -478,7 +451,7 @@ fn Finder.add_later(edit self, at: Size) {
   if edit @lead is some(lead) and @clause_has_lead and not lead.is_later {
     lead.is_later = true
     lead.waiting.tokens.push(at)
-    lead.waiting.take_over(edit @loose)
+    @doubts.hand_over(edit lead.waiting)
   } else {
     @later = at
   }
@@ -487,74 +460,35 @@ fn Finder.add_later(edit self, at: Size) {
 // Stops waiting for the lead's date. It still makes a statement if it was said to be later.
 fn Finder.give_up_on_date(edit self) {
   is_later = @lead is some(lead) and lead.is_later
-  if is_later { @add_statement(Statement { topic: @topic, when: :later }) }
+  if is_later {
+    var statement = Statement { topic: @topic, when: :later }
+    @doubts.give_to_later(edit statement)
+    @add_statement(statement)
+  }
 
   // "Painted wood of uncertain date" describes the object, and so does its doubt.
   if edit @lead is some(lead) and @topic.role == :making and lead.waiting.may_trail {
-    @stray.take_over(edit lead.waiting)
+    @doubts.take_back(edit lead.waiting)
   }
 
   @lead = none
-  if is_later or @found.sentence_has_date { @look_back() }
+  if is_later or @found.sentence_has_date { @doubts.look_back(edit @found) }
 }
 
-fn Finder.doubt_previous(edit self) {
-  if edit @found.statements.last() is some(statement) { statement.marks.add(vocabulary.possibly) }
-  @doubt_restated(:possible)
-}
-
-fn Finder.doubt_restated(edit self, certainty: Certainty) {
-  if @restated is some(at) { @found.statements[at].marks.add(Marks { certainty }) }
-}
-
-// A mark with no date after it in its clause looks back, as in "1850, probably".
 fn Finder.end_clause(edit self) {
-  if edit @lead is some(lead) and @clause_has_lead {
-    lead.waiting.take_over(edit @loose)
-  } else if edit @found.statements.last() is some(last)
-      and (@found.clause_has_date or @styles.is_in_description()) {
-    @loose.give_to(edit last)
-  }
-
-  @stray.take_over(edit @loose)
+  if edit @lead is some(lead) and @clause_has_lead { @doubts.hand_over(edit lead.waiting) }
+  is_about_last = @found.clause_has_date or @styles.is_in_description()
+  @doubts.end_clause(edit @found, is_about_last)
 
   // In "1750, painted wood, date uncertain", the doubt waits to see if "painted" gets a date.
-  if @lead is none and @found.sentence_has_date { @look_back() }
+  if @lead is none and @found.sentence_has_date { @doubts.look_back(edit @found) }
   @spoilers.clear()
   (@found.clause_has_date, @clause_has_lead, @later) = (false, false, none)
-  if @choice == :in_clause { @choice = :absent }
 }
 
 fn Finder.end_sentence(edit self) {
   @end_clause()
   @give_up_on_date()
-  @look_back()
-  (@found.sentence_has_date, @choice, @topic) = (false, :absent, dates.made)
-}
-
-fn Finder.look_back(edit self) {
-  @doubt_restated(@stray.marks.certainty)
-  if edit @found.statements.last() is some(statement) { statement.aside.take_over(edit @stray) }
-}
-
-// Returns the statements that aren't spoiled. Doubt from another clause passes over a spoiled one
-// to the nearest of them, as in "1750, Tudor style, date uncertain". "About" doesn't, since it may
-// be said of a size.
-fn Finder.unspoiled(self) -> List<Statement> {
-  claim every statement in result { statement.is_faithful_to(@all) }
-
-  var kept = List<Statement>(), passed = Waiting {}
-  for statement in @found.statements {
-    invariant passed.is_faithful_to(@all)
-
-    var aside = copy statement.aside
-    if not statement.is_spoiled or aside.marks.certainty != :certain {
-      passed.take_over(edit aside)
-    }
-
-    if not statement.is_spoiled { kept.push(Statement { ..statement, aside: Waiting {} }) }
-    if edit kept.last() is some(last) { passed.give_to(edit last) }
-  }
-
-  kept
+  @doubts.end_sentence(edit @found)
+  (@found.sentence_has_date, @topic) = (false, dates.made)
 }
