@@ -3,11 +3,12 @@
 import ../dates { Topic }
 import ../grammar { Draft }
 import ../lists
-import ../statements { Hints, Statement, Tie, Waiting }
+import ../statements { Hints, Statement, Tie }
 import ../tokens { Token }
 import ../vocabulary { Direction, Marks, Word }
 import ./anchors { Anchor, Anchors }
 import ./doubts { Doubts }
+import ./events { Events }
 import ./found { Found }
 import ./spoilers { Spoilers }
 import ./styles { Styles }
@@ -51,19 +52,6 @@ fn is_leading_mark(all: [Token], at: Size) -> Bool {
     and tokens.word_at(all, at - 1) is :comma | :stop
 }
 
-// The word for an event that has no date yet, with the marks that will go to that date.
-type Lead { at: Size, waiting: Waiting = Waiting {}, is_later: Bool = false }
-
-// Whether only a colon or words such as "probably" part it from the date at `start`.
-fn Lead.is_straight_before(self, all: [Token], start: Size) -> Bool {
-  between = all.slice(@at + 1, start) else return false
-  between.all(token => {
-    token.is_colon
-      or token.word is :mark(_) | :trailing_mark(_) | :direction(_) | :verb(_)
-      or token.word is :open_bracket | :close_bracket
-  })
-}
-
 // Where a bracket opened, and what to go back to when it closes.
 type Bracket { at: Size, topic: Topic, anchor: Anchor? }
 
@@ -76,25 +64,17 @@ type Finder {
   styles: Styles = Styles(),
   anchors: Anchors = Anchors(),
   doubts: Doubts = Doubts(),
-  // An event goes on applying to the end of its sentence or its brackets.
-  topic: Topic = dates.made,
-  lead: Lead? = none,
-  // The position of a "later" that no event has taken yet.
-  later: Size? = none,
+  events: Events = Events(),
   brackets: List<Bracket> = [],
   // The positions of the statements in brackets that name no event, until an open end follows them.
   in_brackets: List<Size> = [],
-  clause_has_lead: Bool = false,
   // Whether the next date begins a side.
   awaits_side: Bool = false,
 }
   // However marks are passed about, none is parted from the word that it came from.
   claim @found.is_faithful_to(@all)
   claim @doubts.is_faithful_to(@all)
-  claim if @lead is some(lead) {
-    lead.waiting.is_faithful_to(@all) and tokens.word_at(@all, lead.at) is :verb(_) | :noun(_)
-  }
-  claim if @later is some(at) { tokens.word_at(@all, at) is :direction(_) }
+  claim @events.is_faithful_to(@all)
   claim @doubts.points_into(@found)
   claim every method { identical(@all, old @all) }
 
@@ -131,9 +111,9 @@ fn Finder.read_date(self, start: Size) -> (List<Draft>, Size)? {
     lists.parting_before_size(drafts)
   } else if @bracketed_event(start, end) is some((topic, _)) {
     // "Acquired 1950, 500 BC (made)" is parted just as it would be without its brackets.
-    is_objects = topic.role == :making and @lead is not none and @topic.role != :making
+    is_objects = topic.role == :making and @events.has_lead() and @events.topic.role != :making
     (if is_objects { lists.partings_after_event(drafts) } else { lists.partings(drafts) }).last()
-  } else if trailing_noun(@all, end) is not none and not @opens_event(start) {
+  } else if events.trailing_noun(@all, end) is not none and not @events.are_opened_at(@all, start) {
     // In "18th century, 19th or 20th century repairs", the list would leave the object no date.
     is_first_date = not @anchors.has_date()
     lists.partings(drafts).last()
@@ -144,9 +124,6 @@ fn Finder.read_date(self, start: Size) -> (List<Draft>, Size)? {
 
   if comma is some(at) { grammar.read_drafts(@all.first_items(at), start) } else { (drafts, end) }
 }
-
-// Whether "with" or "later" says that an event's dates begin at `at`.
-fn Finder.opens_event(self, at: Size) -> Bool { @word(at - 1) is :along_with or @later is not none }
 
 spec fn are_drafts_of(drafts: [Draft], all: [Token], start: Size, end: Size) -> Bool {
   grammar.are_faithful(drafts, all)
@@ -169,13 +146,18 @@ fn Finder.add_date(edit self, take drafts: List<Draft>, start: Size, end: Size) 
 
   // A side that's no date is kept, so that the other sides are refused with it.
   is_spoiled = is_last_style or is_margin or fills_gap or (not is_date and tie != :side)
-  var statement = Statement { topic: @topic, when: :written(drafts), last_topic, tie, is_spoiled }
+  var statement = Statement {
+    topic: @events.topic,
+    when: :written(drafts),
+    last_topic,
+    tie,
+    is_spoiled,
+  }
+
   var next = end
   if @hints.making is some((from, to)) and from <= start < to { statement.topic = dates.made }
   if bracketed is some((_, at)) { statement.tokens.push(at) }
-  if @lead is none and trailing_noun(@all, end) is some(topic) {
-    statement.topic = topic
-    if @later is some(later) { statement.tokens.push(later) }
+  if @events.give_noun_to(edit statement, events.trailing_noun(@all, end)) {
     next += 1
   } else if @styles.is_in_description() {
     statement.is_spoiled = true
@@ -190,14 +172,13 @@ fn Finder.add_date(edit self, take drafts: List<Draft>, start: Size, end: Size) 
 
   @add_statement(statement)
   @found.end_date(next)
-  @later = none
   @awaits_side = false
   next
 }
 
 fn Finder.tie_of(self, start: Size, end: Size) -> Tie {
   if @awaits_side { return :side }
-  if @lead is not none or trailing_noun(@all, end) is not none { return :event }
+  if @events.has_lead() or events.trailing_noun(@all, end) is not none { return :event }
   if @offered_for(start) is not none { return :alternative }
   link = @link_before(start) else return :nothing
   is_bracketed = @word(link) is :open_bracket and @found.end_of_date == link
@@ -214,19 +195,7 @@ fn Finder.bracketed_event(self, start: Size, end: Size) -> (Topic, Size)? {
   claim if result is some((_, at)) { tokens.word_at(@all, at) is :verb(_) | :noun(_) }
 
   if @hints.described == end or @spoilers.next is not none { return none }
-  opening = try end_of_wording(@all, start, end)
-  if @word(opening) is not :open_bracket or @word(opening + 2) is not :close_bracket { return none }
-  :verb(topic) | :noun(topic) = @word(opening + 1) else return none
-  (topic, opening + 1)
-}
-
-// Returns the position of the next word after a date. The grammar leaves the last bracket of "1850
-// (or 1860)" and the mark of "1850 ca." unread, though they're part of it.
-fn end_of_wording(all: [Token], start: Size, end: Size) -> Size? {
-  last = all.slice(start, end)?.last_where(token => token.word is :open_bracket | :close_bracket)
-  is_closing = last?.word == :open_bracket and tokens.word_at(all, end) is :close_bracket
-  from = if is_closing { end + 1 } else { end }
-  from + try (try all.slice(from, all.size)).find_where(token => token.word is not :mark(_))
+  events.in_brackets_after(@all, start, end)
 }
 
 // Returns that event, unless the drafts have their own event, as in "cast 1925 (restored)". One
@@ -241,9 +210,9 @@ fn Finder.take_bracketed_event(
 
   (topic, at) = try @bracketed_event(start, end)
   if lists.is_one_date(drafts) {
-    if @lead is some(lead) and lead.is_straight_before(@all, start) { return none }
-    if @lead is some(lead) and lead.is_later { @give_up_on_date() }
-    if edit @lead is some(lead) { lead.at = at }
+    if @events.has_lead_straight_before(@all, start) { return none }
+    if @events.has_later_lead() { @give_up_on_date() }
+    @events.replace_lead(at)
   }
 
   (topic, at)
@@ -252,7 +221,7 @@ fn Finder.take_bracketed_event(
 // The event in "1850 (restored) or 1860" is 1860's too.
 fn Finder.event_of_alternative(self, drafts: [Draft], start: Size, end: Size) -> Topic? {
   topic = try (try @found.statements.get(try @offered_for(start))).last_topic
-  if lists.is_one_date(drafts) and trailing_noun(@all, end) is none { topic } else { none }
+  if lists.is_one_date(drafts) and events.trailing_noun(@all, end) is none { topic } else { none }
 }
 
 // Returns the positions from `start` to `end`, but for the "slightly" of "or slightly later".
@@ -275,7 +244,7 @@ fn Finder.restated_by(self, topic: Topic) -> Size? {
 
   bracket = try @brackets.last()
   is_same = @found.end_of_date == bracket.at
-    and @lead is none
+    and not @events.has_lead()
     and (try @found.statements.last()).topic == topic
   if is_same { @found.statements.size - 1 } else { none }
 }
@@ -284,7 +253,7 @@ fn Finder.restated_by(self, topic: Topic) -> Size? {
 // returns the position of that one's statement.
 fn Finder.offered_for(self, start: Size) -> Size? {
   link = try @link_before(start)
-  if @word(link) is not :otherwise | :slash or @lead is not none { return none }
+  if @word(link) is not :otherwise | :slash or @events.has_lead() { return none }
   if not @found.sentence_has_date and @word(link - 1) is not :stop { return none }
   @anchors.current()?.statement
 }
@@ -305,15 +274,10 @@ fn Finder.offer_in_place_of_anchor(edit self, drafts: [Draft], start: Size) -> B
 fn Finder.add_statement(edit self, take statement: Statement) {
   proved require statement.is_faithful_to(@all)
 
-  if @lead.take() is some(lead) {
-    statement.marks.add(lead.waiting.marks)
-    statement.tokens.extend(lead.waiting.tokens + [lead.at])
-  }
-
+  @events.give_lead_to(edit statement)
   if @spoilers.next is not none { statement.is_spoiled = true }
-  @found.statements.push(statement)
   @spoilers.clear()
-  @clause_has_lead = false
+  @found.statements.push(statement)
 }
 
 fn Finder.refuse_parted_margin(edit self, at: Size) -> Size? {
@@ -328,7 +292,7 @@ fn Finder.add_parted_open_end(edit self, at: Size) -> Size? {
   claim if result is some(end) { at < end }
 
   (direction, marks, end) = try grammar.read_open_end(@all, at)
-  if not @found.sentence_has_date or @lead is not none or @styles.is_in_description() {
+  if not @found.sentence_has_date or @events.has_lead() or @styles.is_in_description() {
     return none
   }
 
@@ -361,18 +325,10 @@ fn Finder.open_brackets_after(edit self, outer: Size, direction: Direction, mark
     edit statement = @found.statements.get(at) else continue
 
     // Any other event was named inside the brackets, before an earlier date.
-    if statement.topic == @topic or statement.topic == outer_topic {
+    if statement.topic == @events.topic or statement.topic == outer_topic {
       statement.open(direction, marks)
     }
   }
-}
-
-// Reads the last word of "19th-century additions", unless it has a date of its own.
-fn trailing_noun(all: [Token], at: Size) -> Topic? {
-  :noun(topic) = tokens.word_at(all, at) else return none
-  has_date =
-    tokens.word_at(all, at + 1) is :direction(_) or grammar.read_drafts(all, at + 1) is not none
-  if has_date { none } else { topic }
 }
 
 // Takes note of a word that isn't part of a date.
@@ -387,17 +343,18 @@ fn Finder.add_word(edit self, at: Size) {
     :comma => @end_clause()
     :open_bracket => {
       @end_clause()
-      @brackets.push(Bracket { at, topic: @topic, anchor: @anchors.current() })
+      @brackets.push(Bracket { at, topic: @events.topic, anchor: @anchors.current() })
     }
     :close_bracket => {
       @end_clause()
       bracket = @brackets.pop() else return
-      if @lead is some(lead) and lead.at > bracket.at { @give_up_on_date() }
-      @topic = bracket.topic
+      if @events.has_lead_after(bracket.at) { @give_up_on_date() }
+      @events.go_back_to(bracket.topic)
       @anchors.leave_brackets(bracket.anchor)
     }
     :verb(topic) | :noun(topic) => @add_event(topic, at)
-    :direction(:later) => @add_later(at)
+    // There's nothing later in "no later additions".
+    :direction(:later) if not @spoilers.rules_out_next() => @events.add_later(edit @doubts, at)
     :otherwise | :slash => @doubts.add_choice(edit @found, @all, at)
     :in_style_of => {
       if @found.end_of_date == at { @end_clause() }
@@ -414,81 +371,44 @@ fn Finder.add_word(edit self, at: Size) {
 fn Finder.add_event(edit self, topic: Topic, at: Size) {
   proved require @word(at) is :verb(_) | :noun(_)
 
-  if edit @lead is some(lead) and topic == dates.made and lead.at == at - 1 {
-    lead.waiting.tokens.push(at)  // "alterations made in 1850"
-    return
-  }
-
-  if @lead is some(previous) and (previous.is_later or not @carries_marks_to(at)) {
-    @give_up_on_date()
-  }
-
+  if @events.add_to_lead(topic, at) { return }
+  if @events.is_lead_ended_by(@found, @all, at) { @give_up_on_date() }
   if @found.sentence_has_date or @doubts.has_trailing_mark() { @doubts.look_back(edit @found) }
-  var lead = @lead.take() else Lead { at }
-  lead.at = at
-  @doubts.hand_over(edit lead.waiting)
-  (@topic, @lead, @clause_has_lead) = (topic, lead, true)
+  may_be_later = not @spoilers.rules_out_next()
+  @events.begin(edit @doubts, topic, at, may_be_later)
   @styles.end_description()
-  if @later.take() is some(later) { @add_later(later) }
-}
-
-// Whether the marks of an event with no date may also be meant for the one at `at`, as in "probably
-// altered, restored and regilded 1850". They may if there's no earlier date, or if it's a list.
-fn Finder.carries_marks_to(self, at: Size) -> Bool {
-  lead = @lead else return false
-  if @clause_has_lead or @found.statements.is_empty() { return true }
-  for between in lead.at + 1..at {
-    if @word(between) is not :comma | :also | :otherwise { return false }
-  }
-
-  true
-}
-
-fn Finder.add_later(edit self, at: Size) {
-  proved require @word(at) is :direction(_)
-
-  if @spoilers.rules_out_next() { return }  // "no later additions"
-  if edit @lead is some(lead) and @clause_has_lead and not lead.is_later {
-    lead.is_later = true
-    lead.waiting.tokens.push(at)
-    @doubts.hand_over(edit lead.waiting)
-  } else {
-    @later = at
-  }
 }
 
 // Stops waiting for the lead's date. It still makes a statement if it was said to be later.
 fn Finder.give_up_on_date(edit self) {
-  is_later = @lead is some(lead) and lead.is_later
+  is_later = @events.has_later_lead()
   if is_later {
-    var statement = Statement { topic: @topic, when: :later }
+    var statement = Statement { topic: @events.topic, when: :later }
     @doubts.give_to_later(edit statement)
     @add_statement(statement)
+  } else {
+    @events.drop_lead(edit @doubts)
   }
 
-  // "Painted wood of uncertain date" describes the object, and so does its doubt.
-  if edit @lead is some(lead) and @topic.role == :making and lead.waiting.may_trail {
-    @doubts.take_back(edit lead.waiting)
-  }
-
-  @lead = none
   if is_later or @found.sentence_has_date { @doubts.look_back(edit @found) }
 }
 
 fn Finder.end_clause(edit self) {
-  if edit @lead is some(lead) and @clause_has_lead { @doubts.hand_over(edit lead.waiting) }
+  // An event that's waiting for its date has the first claim on the clause's marks.
+  @events.end_clause(edit @doubts)
   is_about_last = @found.clause_has_date or @styles.is_in_description()
   @doubts.end_clause(edit @found, is_about_last)
 
   // In "1750, painted wood, date uncertain", the doubt waits to see if "painted" gets a date.
-  if @lead is none and @found.sentence_has_date { @doubts.look_back(edit @found) }
+  if not @events.has_lead() and @found.sentence_has_date { @doubts.look_back(edit @found) }
   @spoilers.clear()
-  (@found.clause_has_date, @clause_has_lead, @later) = (false, false, none)
+  @found.clause_has_date = false
 }
 
 fn Finder.end_sentence(edit self) {
   @end_clause()
   @give_up_on_date()
   @doubts.end_sentence(edit @found)
-  (@found.sentence_has_date, @topic) = (false, dates.made)
+  @events.go_back_to(dates.made)
+  @found.sentence_has_date = false
 }
