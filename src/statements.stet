@@ -4,7 +4,7 @@ import ./dates { Certainty, Topic }
 import ./grammar { Draft }
 import ./lists
 import ./tokens { Token }
-import ./vocabulary { Direction, Marks, Word }
+import ./vocabulary { Marks, Word }
 
 // An event's date is either written out, or only said to be later, as in "with later additions".
 pub type When = written(List<Draft>) | later
@@ -77,23 +77,6 @@ pub fn Statement.certainty(self) -> Certainty {
   marks.certainty
 }
 
-// Gives its last date an open end. One that's limited the other way ends up refused.
-pub fn Statement.open(edit self, direction: Direction, marks: Marks) {
-  @marks.add(marks)
-  :written(drafts) = edit @when else return
-  if edit drafts.get(drafts.size - 2) is some(start) and start.opener == :between {
-    start.opener = none
-  }
-
-  edit last = drafts.last() else return
-  is_open = last.joint != :to and last.opener == if direction == :later { :after } else { :before }
-  if last.open_end is some(other) {
-    if other != direction { @is_spoiled = true }
-  } else if not is_open {
-    last.open_end = direction
-  }
-}
-
 // What only a reading of the whole phrase can tell.
 pub data Hints {
   // The position after a date that doesn't get the event in the brackets there.
@@ -139,4 +122,18 @@ pub fn Waiting.give_to(edit self, edit statement: Statement) {
   statement.marks.add(@marks)
   statement.tokens.extend(@tokens)
   self = Waiting {}
+}
+
+// Returns the positions from `start` to `end`, but for the "slightly" of "or slightly later".
+pub fn known_words(all: [Token], start: Size, end: Size) -> List<Size> {
+  claim every at in result {
+    start <= at < end and tokens.word_at(all, at) is not :unknown
+  }
+
+  var known = List<Size>()
+  for at in start..end {
+    if tokens.word_at(all, at) is not :unknown { known.push(at) }
+  }
+
+  known
 }

@@ -5,11 +5,13 @@ import ../grammar { Draft }
 import ../lists
 import ../statements { Hints, Statement, Tie }
 import ../tokens { Token }
-import ../vocabulary { Direction, Marks, Word }
-import ./anchors { Anchor, Anchors }
+import ../vocabulary { Word }
+import ./anchors { Anchors }
+import ./brackets { Bracket, Brackets }
 import ./doubts { Doubts }
 import ./events { Events }
 import ./found { Found }
+import ./open_ends
 import ./spoilers { Spoilers }
 import ./styles { Styles }
 
@@ -52,9 +54,6 @@ fn is_leading_mark(all: [Token], at: Size) -> Bool {
     and tokens.word_at(all, at - 1) is :comma | :stop
 }
 
-// Where a bracket opened, and what to go back to when it closes.
-type Bracket { at: Size, topic: Topic, anchor: Anchor? }
-
 type Finder {
   all: [Token],
   latest_year: Int,
@@ -65,9 +64,7 @@ type Finder {
   anchors: Anchors = Anchors(),
   doubts: Doubts = Doubts(),
   events: Events = Events(),
-  brackets: List<Bracket> = [],
-  // The positions of the statements in brackets that name no event, until an open end follows them.
-  in_brackets: List<Size> = [],
+  brackets: Brackets = Brackets(),
   // Whether the next date begins a side.
   awaits_side: Bool = false,
 }
@@ -163,13 +160,10 @@ fn Finder.add_date(edit self, take drafts: List<Draft>, start: Size, end: Size) 
     statement.is_spoiled = true
   }
 
-  statement.tokens.extend(known_words(@all, start, next))
-  restated = @restated_by(statement.topic)
+  statement.tokens.extend(statements.known_words(@all, start, next))
+  restated = if @events.has_lead() { none } else { @brackets.restated_by(statement, @found) }
   @doubts.give_to_date(edit statement, @found, restated)
-  if not @brackets.is_empty() and tie != :event and last_topic is none {
-    @in_brackets.push(@found.statements.size)
-  }
-
+  @brackets.add_date(statement, @found)
   @add_statement(statement)
   @found.end_date(next)
   @awaits_side = false
@@ -224,31 +218,6 @@ fn Finder.event_of_alternative(self, drafts: [Draft], start: Size, end: Size) ->
   if lists.is_one_date(drafts) and events.trailing_noun(@all, end) is none { topic } else { none }
 }
 
-// Returns the positions from `start` to `end`, but for the "slightly" of "or slightly later".
-fn known_words(all: [Token], start: Size, end: Size) -> List<Size> {
-  claim every at in result {
-    start <= at < end and tokens.word_at(all, at) is not :unknown
-  }
-
-  var known = List<Size>()
-  for at in start..end {
-    if tokens.word_at(all, at) is not :unknown { known.push(at) }
-  }
-
-  known
-}
-
-// A date in brackets says the one just before them again, unless it has an event of its own.
-fn Finder.restated_by(self, topic: Topic) -> Size? {
-  claim if result is some(at) { at < @found.statements.size }
-
-  bracket = try @brackets.last()
-  is_same = @found.end_of_date == bracket.at
-    and not @events.has_lead()
-    and (try @found.statements.last()).topic == topic
-  if is_same { @found.statements.size - 1 } else { none }
-}
-
 // If the date at `start` is an alternative to the last one, as in "1850 (Paris) or 1860", this
 // returns the position of that one's statement.
 fn Finder.offered_for(self, start: Size) -> Size? {
@@ -287,48 +256,17 @@ fn Finder.refuse_parted_margin(edit self, at: Size) -> Size? {
 }
 
 // Gives its open end to the date in "1850 (Paris) or later", and returns the position after that.
-// In "1850, frame contemporary or later", it's said of something else.
 fn Finder.add_parted_open_end(edit self, at: Size) -> Size? {
   claim if result is some(end) { at < end }
 
   (direction, marks, end) = try grammar.read_open_end(@all, at)
-  if not @found.sentence_has_date or @events.has_lead() or @styles.is_in_description() {
-    return none
-  }
-
-  if not @found.clause_has_date and not @word(at - 1).is_punctuation() { return none }
-  if not @word(end).ends_clause() and @word(end) is not :trailing_mark(_) { return none }
-
-  anchor = try @anchors.current()
-  if anchor.has_code { return none }
-  known = known_words(@all, at, end)
-  position = try anchor.statement
+  if @events.has_lead() or @styles.is_in_description() { return none }
+  position = try open_ends.find_date(@found, try @anchors.current(), @all, at, end)
   edit statement = @found.statements.get(position) else return none
-  :written(drafts) = edit statement.when else return none
-  edit last = drafts.last() else return none
-  if last.opener is not none or last.open_end is not none { return none }
-  last.open_end = direction
-  statement.marks.add(marks)
-  statement.tokens.extend(known)
-  @open_brackets_after(position, direction, marks)
+  if not open_ends.open_outer(edit statement, direction, marks) { return none }
+  statement.tokens.extend(statements.known_words(@all, at, end))
+  @brackets.open_dates_after(edit @found, position, @events.topic, direction, marks)
   end
-}
-
-// Opens the century of "Qing dynasty (18th century) or later" too, or it would close the dynasty.
-// `outer` is the position of the statement that the brackets follow.
-fn Finder.open_brackets_after(edit self, outer: Size, direction: Direction, marks: Marks) {
-  outer_topic = @found.statements.get(outer)?.topic
-  while @in_brackets.last() is some(at) and at > outer {
-    decreases @in_brackets.size
-
-    _ = @in_brackets.pop()
-    edit statement = @found.statements.get(at) else continue
-
-    // Any other event was named inside the brackets, before an earlier date.
-    if statement.topic == @events.topic or statement.topic == outer_topic {
-      statement.open(direction, marks)
-    }
-  }
 }
 
 // Takes note of a word that isn't part of a date.
@@ -336,18 +274,18 @@ fn Finder.add_word(edit self, at: Size) {
   proved require at < @all.size
 
   word = @all[at].word
-  @styles.end_description_at(word, @brackets.size)
+  @styles.end_description_at(word, @brackets.depth())
   @anchors.add_word(edit @found, @all, at)
   match word {
     :stop => @end_sentence()
     :comma => @end_clause()
     :open_bracket => {
       @end_clause()
-      @brackets.push(Bracket { at, topic: @events.topic, anchor: @anchors.current() })
+      @brackets.open(Bracket { at, topic: @events.topic, anchor: @anchors.current() })
     }
     :close_bracket => {
       @end_clause()
-      bracket = @brackets.pop() else return
+      bracket = @brackets.close() else return
       if @events.has_lead_after(bracket.at) { @give_up_on_date() }
       @events.go_back_to(bracket.topic)
       @anchors.leave_brackets(bracket.anchor)
@@ -358,7 +296,7 @@ fn Finder.add_word(edit self, at: Size) {
     :otherwise | :slash => @doubts.add_choice(edit @found, @all, at)
     :in_style_of => {
       if @found.end_of_date == at { @end_clause() }
-      @styles.begin_description(@found, @all, at, @brackets.size)
+      @styles.begin_description(@found, @all, at, @brackets.depth())
     }
     else => {}
   }
