@@ -1,4 +1,8 @@
 // Finds the dates in a phrase, and decides what the words around them say about each one.
+//
+// The finder goes through the tokens once. Each other module in this folder follows one concern,
+// and can be read by itself. This one tells them of each word and date, in the order that they
+// need.
 
 import ../dates { Topic }
 import ../grammar { Draft }
@@ -14,6 +18,7 @@ import ./found { Found }
 import ./open_ends
 import ./spoilers { Spoilers }
 import ./styles { Styles }
+import ./ties
 
 // A number after `latest_year` isn't a date.
 pub fn find(all: [Token], latest_year: Int, hints: Hints) -> List<Statement> {
@@ -83,9 +88,7 @@ fn Finder.add_mark(edit self, at: Size) { @doubts.add_mark(@all, at) }
 fn Finder.end_side(edit self, at: Size) -> Size? {
   claim if result is some(end) { at < end }
 
-  if @hints.sides.get(@hints.sides.partition_point(link => link < at)) != at { return none }
-  choice =
-    at + try (try @all.slice(at, @all.size)).find_where(token => token.word is :otherwise | :slash)
+  choice = try ties.between_sides(@hints, @all, at)
   @end_clause()
   edit last = @found.statements.last() else return none
   last.tokens.push(choice)
@@ -133,55 +136,77 @@ fn Finder.add_date(edit self, take drafts: List<Draft>, start: Size, end: Size) 
   proved require are_drafts_of(drafts, @all, start, end)
   claim result >= end
 
-  is_date = drafts.any(draft => draft.may_be_date(@latest_year))
-  bracketed = if is_date { @take_bracketed_event(drafts, start, end) } else { none }
-  last_topic = bracketed.map(event => event.0) else @event_of_alternative(drafts, start, end)
-  tie: Tie = if bracketed is none or @awaits_side { @tie_of(start, end) } else { :event }
-  is_last_style = @styles.add_to_list(edit @found, @all, drafts, @spoilers.next == :style)
-  fills_gap = is_date and tie != :side and @offer_in_place_of_anchor(drafts, start)
-  is_margin = @anchors.move_to(edit @found, edit @spoilers, @all, drafts)
+  // What's said of the dates before it comes first, while they're still the last ones.
+  noun = events.trailing_noun(@all, end)
+  var statement = @place_date(drafts, start, end, noun)
 
-  // A side that's no date is kept, so that the other sides are refused with it.
-  is_spoiled = is_last_style or is_margin or fills_gap or (not is_date and tie != :side)
-  var statement = Statement {
-    topic: @events.topic,
-    when: :written(drafts),
-    last_topic,
-    tie,
-    is_spoiled,
-  }
-
-  var next = end
-  if @hints.making is some((from, to)) and from <= start < to { statement.topic = dates.made }
-  if bracketed is some((_, at)) { statement.tokens.push(at) }
-  if @events.give_noun_to(edit statement, events.trailing_noun(@all, end)) {
-    next += 1
-  } else if @styles.is_in_description() {
-    statement.is_spoiled = true
-  }
-
+  // Then come the words before it. The lead is asked about here, and only used up in
+  // `add_statement`.
+  has_noun = @events.give_noun_to(edit statement, noun)
+  if @styles.is_in_description() and not has_noun { statement.is_spoiled = true }
+  next = if has_noun { end + 1 } else { end }
   statement.tokens.extend(statements.known_words(@all, start, next))
+
+  // Its marks come last, since a date in brackets only shares doubt with one of the same event.
   restated = if @events.has_lead() { none } else { @brackets.restated_by(statement, @found) }
   @doubts.give_to_date(edit statement, @found, restated)
   @brackets.add_date(statement, @found)
+
   @add_statement(statement)
   @found.end_date(next)
-  @awaits_side = false
   next
 }
 
-fn Finder.tie_of(self, start: Size, end: Size) -> Tie {
-  if @awaits_side { return :side }
-  if @events.has_lead() or events.trailing_noun(@all, end) is not none { return :event }
-  if @offered_for(start) is not none { return :alternative }
-  link = @link_before(start) else return :nothing
-  is_bracketed = @word(link) is :open_bracket and @found.end_of_date == link
-  if @word(link) is :also or is_bracketed { :addition } else { :nothing }
+// Settles how a date stands to the ones before it, which it may doubt or spoil, and returns its
+// statement so far. `noun` is the event of any noun that follows it.
+fn Finder.place_date(
+  edit self,
+  take drafts: List<Draft>,
+  start: Size,
+  end: Size,
+  noun: Topic?,
+) -> Statement {
+  proved require are_drafts_of(drafts, @all, start, end)
+  claim result.when == :written(old drafts) and result.is_faithful_to(@all)
+
+  // An event in brackets goes first. It may end the lead, which then gets a statement before this.
+  is_date = drafts.any(draft => draft.may_be_date(@latest_year))
+  bracketed = if is_date { @take_bracketed_event(drafts, start, end) } else { none }
+
+  // An "or" looks for the anchor, so that can't move yet.
+  offered = if @events.has_lead() { none } else { ties.offered_for(@found, @anchors, @all, start) }
+  tie = @tie_of(start, has_event: bracketed is not none or noun is not none, offered: offered)
+  @awaits_side = false
+  last_topic = bracketed.map(event => event.0)
+    else if offered is some(other) and noun is none {
+      ties.event_of_alternative(@found, other, drafts)
+    } else {
+      none
+    }
+
+  fills_gap = is_date
+    and tie != :side
+    and offered is some(other)
+    and ties.offer_in_place_of(edit @found, other, drafts)
+
+  // Styles go before the anchor moves, since a margin that it finds may replace the spoiler.
+  is_style = @styles.add_to_list(edit @found, @all, drafts, @spoilers.next == :style)
+  is_margin = @anchors.move_to(edit @found, edit @spoilers, @all, drafts)
+
+  // A side that's no date is kept, so that the other sides are refused with it.
+  is_spoiled = fills_gap or is_style or is_margin or (not is_date and tie != :side)
+  is_objects = @hints.making is some((from, to)) and from <= start < to
+  topic = if is_objects { dates.made } else { @events.topic }
+  var statement = Statement { topic, when: :written(drafts), last_topic, tie, is_spoiled }
+  if bracketed is some((_, at)) { statement.tokens.push(at) }
+  statement
 }
 
-// Returns the position of the word before the date at `start` and its marks.
-fn Finder.link_before(self, start: Size) -> Size? {
-  @all.first_items(start).find_last_where(token => token.word is not :mark(_))
+fn Finder.tie_of(self, start: Size, has_event: Bool, offered: Size?) -> Tie {
+  if @awaits_side { return :side }
+  if has_event or @events.has_lead() { return :event }
+  if offered is not none { return :alternative }
+  if ties.is_addition(@found, @all, start) { :addition } else { :nothing }
 }
 
 // Returns the event in "1850 (restored)" and its position, unless the date before it is refused.
@@ -210,33 +235,6 @@ fn Finder.take_bracketed_event(
   }
 
   (topic, at)
-}
-
-// The event in "1850 (restored) or 1860" is 1860's too.
-fn Finder.event_of_alternative(self, drafts: [Draft], start: Size, end: Size) -> Topic? {
-  topic = try (try @found.statements.get(try @offered_for(start))).last_topic
-  if lists.is_one_date(drafts) and events.trailing_noun(@all, end) is none { topic } else { none }
-}
-
-// If the date at `start` is an alternative to the last one, as in "1850 (Paris) or 1860", this
-// returns the position of that one's statement.
-fn Finder.offered_for(self, start: Size) -> Size? {
-  link = try @link_before(start)
-  if @word(link) is not :otherwise | :slash or @events.has_lead() { return none }
-  if not @found.sentence_has_date and @word(link - 1) is not :stop { return none }
-  @anchors.current()?.statement
-}
-
-// Doubts the date that the drafts are an alternative to, if there's one. Returns whether an open
-// end would fill the gap between them, which spoils both.
-fn Finder.offer_in_place_of_anchor(edit self, drafts: [Draft], start: Size) -> Bool {
-  at = @offered_for(start) else return false
-  edit other = @found.statements.get(at) else return false
-  :written(others) = other.when else return false
-  fills_gap = grammar.is_bare_from(others.last_items(1)) or grammar.is_bare_from(drafts)
-  other.marks.add(vocabulary.possibly)
-  if fills_gap { other.is_spoiled = true }
-  fills_gap
 }
 
 // Adds a statement, with what the words before it have said about it.
