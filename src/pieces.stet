@@ -3,6 +3,7 @@
 
 import scan { Scanner }
 import unicode
+import ./dots
 
 pub type Kind = letters | digits | sign
 
@@ -27,13 +28,10 @@ pub fn split(phrase: Str) -> List<Piece> {
     } else if unicode.is_letter(first) {
       key = spelling("{first}{scanner.eat_chars_while(is_in_word)}")
       pieces.push(Piece { kind: :letters, key, start, end: scanner.offset() })
-    } else if first == '.'
-        and eat_ellipsis(edit scanner, follows_word: ends_with(pieces, :letters, start)) {
-      // It may stand for an open end or a span, as "…" may.
-      pieces.push(Piece { kind: :sign, key: "...", start, end: scanner.offset() })
-    } else {
-      // A dot straight after a number ends a sentence. Any other is taken for an abbreviation's.
-      if is_blank(first) or (first == '.' and not ends_with(pieces, :digits, start)) { continue }
+    } else if first == '.' {
+      key = dots.read_sign(edit scanner, follows: kind_ending_at(pieces, start)) else continue
+      pieces.push(Piece { kind: :sign, key, start, end: scanner.offset() })
+    } else if not is_blank(first) {
       pieces.push(Piece { kind: :sign, key: sign_spelling(first), start, end: scanner.offset() })
     }
   }
@@ -77,15 +75,9 @@ fn eat_digits_after(edit scanner: Scanner, separator: Str, size: Int?) -> Text? 
   digits
 }
 
-// Moves past the dots that follow one. The second of "n.d.." is only a full stop.
-fn eat_ellipsis(edit scanner: Scanner, follows_word: Bool) -> Bool {
-  claim scanner.remaining() <= old scanner.remaining() and scanner.offset() >= old scanner.offset()
-
-  scanner.eat_while(".").size > if follows_word { 1 } else { 0 }
-}
-
-fn ends_with(pieces: [Piece], kind: Kind, offset: Size) -> Bool {
-  pieces.last() is some(last) and last.kind == kind and last.end == offset
+fn kind_ending_at(pieces: [Piece], offset: Size) -> Kind? {
+  last = try pieces.last()
+  if last.end == offset { last.kind } else { none }
 }
 
 fn is_in_word(c: Char) -> Bool {

@@ -5,7 +5,7 @@ import ./dates { Count, Number }
 import ./periods
 import ./pieces { Piece }
 import ./shared_names
-import ./stops
+import ./dots
 import ./tildes
 import ./vocabulary { Numeral, Vocabulary, Word }
 
@@ -17,8 +17,6 @@ pub data Token {
   end: Size,
   is_numeric: Bool = false,
   is_colon: Bool = false,
-  // Whether it's an event, and a dot that's in no token comes between it and the one before.
-  is_event_after_dot: Bool = false,
 }
 
 // Whether it's a comma or a stop that stands for the end of a sentence, and isn't written.
@@ -48,15 +46,13 @@ pub fn read(phrase: Str, known: Vocabulary, house: Conventions) -> List<Token> {
     is_numeric = phrase.get(all[at].start) is some('0'..='9')
     is_colon = word is :comma and all[at].key == ":"
     (start, end) = (all[at].start, all[last].end)
-    is_event_after_dot = word is :verb(_) | :noun(_)
-      and tokens.last() is some(previous)
-      and phrase.slice(previous.end, start)?.contains(".") == true
-    token = Token { word, start, end, is_numeric, is_colon, is_event_after_dot }
-    if implied_comma(tokens, token, phrase) is some(comma) { tokens.push(comma) }
+    token = Token { word, start, end, is_numeric, is_colon }
+    if dots.implied_comma(tokens, token, phrase) is some(comma) { tokens.push(comma) }
     if word is not :filler { tokens.push(token) }
     at = last + 1
   }
 
+  events = dots.find_events(phrase, tokens)
   take_years_of_periods(phrase, edit tokens, house)
   settle_bare_style_of(edit tokens)
   settle_on(edit tokens)
@@ -71,42 +67,13 @@ pub fn read(phrase: Str, known: Vocabulary, house: Conventions) -> List<Token> {
   settle_headings(phrase, edit tokens)
   shared_names.settle(phrase, edit tokens, known)
   for tilde in tildes.find_dashes(phrase, tokens) { tokens[tilde].word = :dash }
-  stops.add(phrase, tokens, known)
+  dots.add_stops(phrase, tokens, events, known)
 }
 
 pub spec fn are_in_order(tokens: [Token]) -> Bool {
   every at, token in tokens {
     token.start <= token.end and every earlier in 0..at { tokens[earlier].end <= token.start }
   }
-}
-
-// A mark or an open end that ends a sentence mustn't go to the next one, so it's given a comma, as
-// in "date uncertain. Restored" or "and later. Restored". There's none in "prob. restored".
-fn implied_comma(earlier: [Token], next: Token, phrase: Str) -> Token? {
-  last = try earlier.last()
-  has_dot = phrase.get(last.end) == '.'
-  ends_sentence = match last.word {
-    :direction(_) | :open_end(_) | :on => has_dot and not next.word.is_punctuation()
-    // "and after. Restored", but not "aft. c. 1850"
-    :opener(_) => has_dot and next.word is :verb(_) | :noun(_) | :direction(_) | :unknown
-    _ if next.word is not :verb(_) | :noun(_) | :direction(:later) | :mark(_) | :trailing_mark(_) =>
-      false
-    :mark(_) =>
-      has_dot and is_capitalized(phrase, last.end + 1) and not is_capitalized(phrase, last.start)
-    :trailing_mark(_) if has_dot => true
-    // "oak? Restored", but not "?restored"
-    :trailing_mark(marks) if not marks.is_approximate => {
-      earlier.get(earlier.size - 2) is some(other) and other.word is :unknown and touch(other, last)
-    }
-    else => false
-  }
-
-  if ends_sentence { Token { word: :comma, start: last.end, end: last.end } } else { none }
-}
-
-// Whether the next word from this offset on begins with a capital.
-pub fn is_capitalized(phrase: Str, offset: Int) -> Bool {
-  phrase.slice(offset, phrase.size)?.trim_start().get(0) is some('A'..='Z')
 }
 
 // Returns the number, ordinal or decade at `at`, and the position of its last piece.
