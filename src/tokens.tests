@@ -1,3 +1,6 @@
+import ./dates { Number }
+import ./vocabulary { Numeral }
+
 fn tokens_of(phrase: Str) -> List<Token> {
   read(phrase, Vocabulary.new(Conventions {}), Conventions {})
 }

@@ -1,10 +1,10 @@
 // Lets the "Middle" of "Middle to Late Bronze Age" borrow the rest of its name.
 
-import ./dates { Stage }
-import ./grammar { Draft }
+import ../dates { Stage }
+import ../grammar { Draft }
 import ./tildes
-import ./tokens { Token }
-import ./vocabulary { Name, Vocabulary, Word }
+import ../tokens { Token }
+import ../vocabulary { Name, Vocabulary, Word }
 
 // Makes a period of each such word. If the house has none, the period that it's joined to is
 // refused, and so takes the others with it.

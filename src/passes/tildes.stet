@@ -1,8 +1,8 @@
 // Tells the tilde of "1850~1860", which is a dash, from one that means "about".
 
-import ./grammar { Draft }
-import ./tokens { Token }
-import ./vocabulary
+import ../grammar { Draft }
+import ../tokens { Token }
+import ../vocabulary
 
 // Whether a token is a tilde with a space on both sides, or on neither.
 pub fn is_even(phrase: Str, token: Token) -> Bool {
