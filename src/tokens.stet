@@ -25,24 +25,41 @@ pub data Token {
 // Whether it's a comma or a stop that stands for the end of a sentence, and isn't written.
 pub fn Token.is_implied(self) -> Bool { @start == @end }
 
-// Returns the phrase's tokens, without its fillers.
+// Returns the phrase's tokens, without its fillers. Each pass settles some words by their
+// neighbors, and so comes after the passes that settle those neighbors.
 pub fn read(phrase: Str, known: Vocabulary, house: Conventions) -> List<Token> {
   claim are_in_order(result)
 
   var tokens = words.look_up(phrase, known)
   events = dots.find_events(phrase, tokens)
+
+  // First go the words that would hide one neighbor from another, as the years do in "Ming
+  // (1368-1644)~Qing", and the "on" in "before: on 5 March 1850". But that "on" still shows that
+  // something follows "in the style of".
   periods.take_own_years(phrase, edit tokens, house)
   last_words.settle_bare_style_of(edit tokens)
   last_words.settle_on(edit tokens)
+
+  // Codes are told by the unknown words that they touch, so they go before any pass that makes more
+  // words unknown. A Roman numeral needs its "c." to be a century already, as in "XVIII c.".
   numbers.forget_codes(edit tokens)
   numbers.forget_cut_years(phrase, edit tokens)
   numbers.expand_letter_c(edit tokens)
   numbers.settle_roman_numerals(phrase, edit tokens)
+
+  // The amount of "± 10%" is now a code, and the "c." of "± c. fifty" a mark. The plus of "1200
+  // +100/-150" has to be taken before the next pass gives up on it.
   amounts.find_odd_amounts(phrase, edit tokens)
   amounts.find_uneven_margins(edit tokens)
+
+  // Dashes and headings ask whether a date follows, as in "at the latest XVIII c.", so the numbers
+  // have to be settled. The plus goes first, or "+ 1850" would be taken for a heading.
   limits.settle_plus_signs(phrase, edit tokens)
   limits.settle_dashes(phrase, edit tokens)
   limits.settle_headings(phrase, edit tokens)
+
+  // These have the grammar read whole dates, which needs every other word settled. Stops are last,
+  // since names and tildes may still join two dates into one.
   shared_names.settle(phrase, edit tokens, known)
   for tilde in tildes.find_dashes(phrase, tokens) { tokens[tilde].word = :dash }
   dots.add_stops(phrase, tokens, events, known)

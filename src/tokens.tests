@@ -25,3 +25,13 @@ test "a number in a code, or one too long for a date, is unknown" {
 test "a token knows where it was written" {
   expect tokens_of("é A.D.")[1] == Token { word: :era(:ad), start: 3, end: 6 }
 }
+
+test "each pass sees what the ones before it have settled" {
+  expect words("Ming (1368-1644)~Qing")[1] == :dash
+  expect words("before: on 1850") == [:opener(:before), number(1850, 4)]
+  expect words("in the style of on")[0] == :in_style_of
+  expect words("1750 +1850") == [number(1750, 4), :unknown, number(1850, 4)]
+  expect words(each("± 10%", "± c. fifty", "1200 +100/-150")).has(:odd_amount)
+  expect words("at the latest XVIII c.") == [:opener(:by), :ordinal(18), :scale(:century)]
+  expect words("+ 1850") == [:unknown, number(1850, 4)]
+}
