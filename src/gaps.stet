@@ -65,26 +65,35 @@ fn parts_a_group(all: [Range], is_one_group: Bool) -> Bool {
 
   // A group has no gap if one run holds each of its ranges together with its first.
   var firsts = Map<Int, Span>()
-  for range in all {
+  for done, range in all {
+    invariant every _, first in firsts { first.from <= first.to }
+    invariant every earlier in all[..done] {
+      if earlier.role == :making {
+        firsts.get(group_of(earlier, is_one_group)) is some(first)
+          and is_all_making(first.spanning(earlier.span()), all)
+      }
+    }
+
     if range.role != :making { continue }
     own = range.span()
-    first = firsts.get_or_insert(group_of(range, is_one_group), own)
-    if not runs.cover(making, Span { from: min(first.from, own.from), to: max(first.to, own.to) }) {
-      return true
-    }
+    both = firsts.get_or_insert(group_of(range, is_one_group), own).spanning(own)
+    if not runs.cover(making, both) { return true }
   }
 
   false
 }
 
-fn runs_of_making(all: [Range]) -> List<Span> {
-  claim every run in result {
-    every year: Year {
-      if run.has(year) {
-        any range in all { range.role == :making and range.covers(year) }
-      }
+// Whether each year of a span is in some range of making.
+spec fn is_all_making(span: Span, all: [Range]) -> Bool {
+  every year: Year {
+    if span.has(year) {
+      any range in all { range.role == :making and range.covers(year) }
     }
   }
+}
+
+fn runs_of_making(all: [Range]) -> List<Span> {
+  claim every run in result { is_all_making(run, all) }
 
   runs.join(all.filter_map(range => if range.role == :making { range.span() } else { none }))
 }

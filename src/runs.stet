@@ -9,6 +9,11 @@ pub spec fn Span.has(self, year: Int) -> Bool { @from <= year <= @to }
 
 pub fn Span.holds(self, other: Span) -> Bool { @from <= other.from and other.to <= @to }
 
+// Returns the years of both, and any between them.
+pub fn Span.spanning(self, other: Span) -> Span {
+  Span { from: min(@from, other.from), to: max(@to, other.to) }
+}
+
 // Whether each year of a span is in one of the parts.
 pub spec fn is_filled(whole: Span, parts: [Span]) -> Bool {
   every year: Year {

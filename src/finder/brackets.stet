@@ -2,6 +2,7 @@
 
 import ../dates { Topic }
 import ../statements { Statement }
+import ../tokens { Token }
 import ../vocabulary { Direction, Marks }
 import ./anchors { Anchor }
 import ./found { Found }
@@ -53,6 +54,11 @@ pub fn Brackets.open_dates_after(
   direction: Direction,
   marks: Marks,
 ) {
+  claim found.statements.size == old found.statements.size
+  claim every all: [Token] {
+    if (old found).is_faithful_to(all) { found.is_faithful_to(all) }
+  }
+
   outer_topic = found.statements.get(outer)?.topic
   while @inner.last() is some(at) and at > outer {
     decreases @inner.size

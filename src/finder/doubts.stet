@@ -104,6 +104,11 @@ pub fn Doubts.end_sentence(edit self, edit found: Found) {
 // Gives the marks that have strayed to the last statement, as in "1850, probably".
 pub fn Doubts.look_back(edit self, edit found: Found) {
   proved require @points_into(found)
+  claim @points_into(found) and every all: [Token] {
+    if (old self).is_faithful_to(all) and (old found).is_faithful_to(all) {
+      @is_faithful_to(all) and found.is_faithful_to(all)
+    }
+  }
 
   @doubt_restated(edit found, @stray.marks.certainty)
   if edit found.statements.last() is some(last) { last.aside.take_over(edit @stray) }
