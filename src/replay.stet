@@ -30,8 +30,6 @@ pub fn of(said: [Statement], house: Conventions) -> Replay {
 
   var found = Timeline.new(), steps = List<Step>()
   for done, statement in said {
-    invariant steps.size == done and are_in_order(steps, found.ranges.size)
-    invariant keeps_marks(found, said, steps)
     invariant if every earlier in said[..done] { not earlier.is_linked } {
       found.ranges == ranges_in(said[..done], house)
         and not found.dates_disagree

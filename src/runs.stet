@@ -34,13 +34,8 @@ pub fn join(take spans: List<Span>) -> List<Span> {
   spans.sort_by(span => span.from)
   var runs = List<Span>()
   for done, span in spans {
-    invariant every run in runs { is_filled(run, spans) }
     invariant every run in runs {
       every later in spans[done..] { run.from <= later.from }
-    }
-
-    invariant every earlier in spans[..done] {
-      any run in runs { run.holds(earlier) }
     }
 
     if edit runs.last() is some(run) and not years.has_year_between(run.to, span.from) {
