@@ -99,14 +99,11 @@ pub fn Events.add_later(edit self, edit doubts: Doubts, at: Size) {
   }
 }
 
-// Gives a date the event of any noun that follows it, unless it has a lead. Returns whether it did.
-// Either way, no "later" reaches past a date.
-pub fn Events.give_noun_to(edit self, edit statement: Statement, noun: Topic?) -> Bool {
+// Gives a date the event of any noun that follows it. Either way, no "later" reaches past a date.
+pub fn Events.give_noun_to(edit self, edit statement: Statement, noun: Topic?) {
   later = @later.take()
-  if @lead is not none { return false }
-  statement.topic = noun else return false
+  statement.topic = noun else return
   if later is some(at) { statement.tokens.push(at) }
-  true
 }
 
 pub fn Events.give_lead_to(edit self, edit statement: Statement) {

@@ -1,8 +1,8 @@
 // Finds the dates in a phrase, and decides what the words around them say about each one.
 //
 // The finder goes through the tokens once. Each other module in this folder follows one concern,
-// and can be read by itself. This one tells them of each word and date, in the order that they
-// need.
+// and this one tells them of each word and date, in the order that they need. The lead is an event
+// that's waiting for its date, and the anchor is the date that later words may be about.
 
 import ../dates { Topic }
 import ../grammar { Draft }
@@ -136,15 +136,15 @@ fn Finder.add_date(edit self, take drafts: List<Draft>, start: Size, end: Size) 
   proved require are_drafts_of(drafts, @all, start, end)
   claim result >= end
 
-  // What's said of the dates before it comes first, while they're still the last ones.
-  noun = events.trailing_noun(@all, end)
+  // What's said of the dates before it comes first, while they're still the last ones. A noun after
+  // it is only its event if it has no lead.
+  noun = if @events.has_lead() { none } else { events.trailing_noun(@all, end) }
   var statement = @place_date(drafts, start, end, noun)
 
-  // Then come the words before it. The lead is asked about here, and only used up in
-  // `add_statement`.
-  has_noun = @events.give_noun_to(edit statement, noun)
-  if @styles.is_in_description() and not has_noun { statement.is_spoiled = true }
-  next = if has_noun { end + 1 } else { end }
+  // Then comes that event, which saves it from being a style's.
+  @events.give_noun_to(edit statement, noun)
+  if noun is none and @styles.is_in_description() { statement.is_spoiled = true }
+  next = if noun is none { end } else { end + 1 }
   statement.tokens.extend(statements.known_words(@all, start, next))
 
   // Its marks come last, since a date in brackets only shares doubt with one of the same event.
@@ -152,6 +152,7 @@ fn Finder.add_date(edit self, take drafts: List<Draft>, start: Size, end: Size) 
   @doubts.give_to_date(edit statement, @found, restated)
   @brackets.add_date(statement, @found)
 
+  // This uses up the lead and the spoiler, which all of the above may ask about.
   @add_statement(statement)
   @found.end_date(next)
   next

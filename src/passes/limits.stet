@@ -56,6 +56,10 @@ pub fn settle_headings(phrase: Str, edit all: List<Token>) {
   claim if tokens.are_in_order(old all) { tokens.are_in_order(all) }
 
   for at in 0..all.size {
+    if all[at].word is not :open_end(_) | :opener(_) | :to | :until | :spoiler(:next, _) {
+      continue
+    }
+
     has_colon = all.get(at + 1) is some(next) and tokens.is_spelled(phrase, next, ":")
     if not tokens.is_date_at(all, if has_colon { at + 2 } else { at + 1 }) { continue }
 
